@@ -1,0 +1,33 @@
+// What the planner knows about a module. A function is named by its position in `functions`.
+
+// Why a signature can't change.
+pub type PinReason =
+  | run_by_go          // main or init
+  | test               // a test, benchmark, fuzz test or example
+  | initializer        // a package's variable, which has no signature
+  | no_body            // it's written in assembly, or linked by name
+  | used_as_value      // the subject is where
+  | spread_call        // it's called as f(g()) with several results, and the subject is where
+  | outside_interface  // it implements the subject, which isn't the module's
+  | outside_type       // it's implemented by the subject, which isn't the module's
+
+pub data Pin { reason: PinReason, subject: Text = "" }
+
+// A function, a method, an interface's method or a variable's initializer. A function literal
+// counts as part of the function around it, unless it receives a context of its own.
+pub data Function {
+  name: Text,
+  place: Text = "",
+  has_context: Bool = false,
+  has_placeholder: Bool = false,
+  pins: List<Pin> = [],
+}
+
+pub data Call { caller: Size, callee: Size }
+
+// An interface's method and one that implements it. Their signatures have to stay alike.
+pub data Tie { first: Size, second: Size }
+
+pub data CallGraph { functions: List<Function>, calls: List<Call> = [], ties: List<Tie> = [] }
+  where calls.all(call => call.caller < functions.size and call.callee < functions.size),
+    ties.all(tie => tie.first < functions.size and tie.second < functions.size)

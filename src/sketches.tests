@@ -1,0 +1,35 @@
+// Small call graphs for generated tests. With only eight functions, calls often form cycles.
+import ./callgraph { Call, CallGraph, Function, Pin, Tie }
+import ./roles { Goal }
+
+pub type Id = Int where 0 <= it < 8
+
+pub type Stroke =
+  | call(caller: Id, callee: Id)
+  | chain(top: Id)
+  | tie(first: Id, second: Id)
+  | context(Id)
+  | placeholder(Id)
+  | pin(Id)
+  | entry(Id)
+  | target(Id)
+
+// Function 0 is always a target.
+pub fn sketch(strokes: [Stroke]) -> (CallGraph, Goal) {
+  var functions = List.filled_by(8, id => Function { name: "f{id}" })
+  var calls = List<Call>(), ties = List<Tie>(), goal = Goal { targets: [0] }
+  for stroke in strokes {
+    match stroke {
+      :call(caller, callee) => calls.push(Call { caller, callee })
+      :chain(top) => for callee in 0..top { calls.push(Call { caller: callee + 1, callee }) }
+      :tie(first, second) => ties.push(Tie { first, second })
+      :context(id) => functions[id].has_context = true
+      :placeholder(id) => functions[id].has_placeholder = true
+      :pin(id) => functions[id].pins.push(Pin { reason: :used_as_value })
+      :entry(id) => _ = goal.entries.add(id)
+      :target(id) => goal.targets.push(id)
+    }
+  }
+
+  (CallGraph { functions, calls, ties }, goal)
+}
