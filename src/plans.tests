@@ -1,0 +1,85 @@
+import ./sketches { Id, Stroke, sketch }
+
+fn plan_for(strokes: [Stroke], size: StageSize) -> Plan {
+  (code, goal) = sketch(strokes)
+  Plan(code, goal, size)
+}
+
+test "callees change first, in stages of the size that was asked for" {
+  expect plan_for([:chain(4)], 2).stages == [[[0], [1]], [[2], [3]], [[4]]]
+}
+
+test "a recursion stays in one stage, even one that's too large" {
+  expect plan_for([:chain(4), :call(1, 3)], 2).stages == [[[0]], [[1, 2, 3]], [[4]]]
+}
+
+test "an interface changes with its implementations" {
+  expect plan_for([:tie(1, 0), :tie(1, 2), :call(3, 1)], 1).stages == [[[0, 1, 2]], [[3]]]
+}
+
+test "a target that already has a context needs no stage" {
+  expect plan_for([:chain(2), :context(0)], 1).stages.is_empty()
+}
+
+test "a call passes a placeholder until its caller's turn" {
+  plan = plan_for([:chain(2)], 1)
+  call = Call { caller: 2, callee: 1 }
+  expect [0, 1, 2, 3].map(done => plan.argument(call, Size(done)))
+    == [:nothing, :nothing, :placeholder, :context]
+}
+
+// Whether calls and ties lead from one function to another, through functions that need a context.
+fn leads_to(plan: Plan, from: Size, to: Size) -> Bool {
+  var steps = plan.code.calls.map(call => (call.caller, call.callee))
+  for tie in plan.code.ties {
+    steps.append([(tie.first, tie.second), (tie.second, tie.first)])
+  }
+
+  var seen = Set.of([from])
+  for _ in plan.roles {
+    for (a, b) in steps {
+      if seen.has(a) and plan.roles[b] != :untouched { _ = seen.add(b) }
+    }
+  }
+
+  seen.has(to)
+}
+
+test "stages hold each change once, in order, in the smallest groups" (
+  strokes: List<Stroke>,
+  extra: Id,
+) {
+  size = 1 + extra / 2
+  plan = plan_for(strokes, size) catch roles.Blocked(_) { return }
+
+  var listed = List<(Size, Size, Group)>()
+  for number, stage in plan.stages {
+    expect stage.size == 1 or 0 < stage.sum(group => group.size) <= size
+    for group in stage {
+      for id in group { listed.push((id, number, group)) }
+    }
+  }
+
+  for id, role in plan.roles {
+    has_work = role == :gains or (role == :forwards and plan.code.functions[id].has_placeholder)
+    expect listed.count(each => each.0 == id) == if has_work { 1 } else { 0 }
+  }
+
+  for (a, stage, group) in listed {
+    expect plan.stage_of[a] == stage
+    for (b, other_stage, _) in listed {
+      expect group.has(b) == (leads_to(plan, a, b) and leads_to(plan, b, a))
+      if leads_to(plan, a, b) { expect other_stage <= stage }
+    }
+  }
+}
+
+test "at the end, only entry points pass placeholders" (strokes: List<Stroke>) {
+  (code, goal) = sketch(strokes)
+  plan = Plan(code, goal, 2) catch roles.Blocked(_) { return }
+  for call in code.calls {
+    if plan.argument(call, plan.stages.size) == :placeholder {
+      expect goal.entries.has(call.caller)
+    }
+  }
+}
