@@ -1,0 +1,3 @@
+module ctxplan
+
+go 1.24

@@ -1,0 +1,50 @@
+// The Go side of golang.stet. stet adds its types and a main function to this package.
+// This file only converts between those types and the ones in go/.
+package main
+
+import "ctxplan/go/load"
+
+type Module struct{ loaded *load.Module }
+
+func InstallationAt(folder string) (string, error) {
+	if !load.HasLibrary(folder) {
+		return "", rejected("GOROOT isn't a Go installation")
+	}
+	return folder, nil
+}
+
+// These are where Go's own installer, Debian and Fedora put it.
+func UsualInstallation() (string, error) {
+	for _, folder := range []string{"/usr/local/go", "/usr/lib/go", "/usr/lib/golang"} {
+		if load.HasLibrary(folder) {
+			return folder, nil
+		}
+	}
+	return "", rejected("can't find Go's standard library, so set GOROOT to what `go env GOROOT` prints")
+}
+
+func ModuleLoad(source Source, installation string, tags []string) (*Module, error) {
+	loaded, problems := load.New(source.ModulePath, source.GoVersion, sources(source.Files), installation, tags)
+	if problems != nil {
+		return nil, rejected(problems...)
+	}
+	return &Module{loaded}, nil
+}
+
+func (m *Module) LeftOut() []string { return m.loaded.LeftOut }
+
+func (m *Module) CheckWith(changed []File) []string { return m.loaded.CheckWith(sources(changed)) }
+
+func sources(files []File) []load.Source {
+	return each(files, func(file File) load.Source { return load.Source(file) })
+}
+
+func rejected(problems ...string) error { return Rejected{Errors: problems} }
+
+func each[A, B any](items []A, convert func(A) B) []B {
+	converted := make([]B, len(items))
+	for i, item := range items {
+		converted[i] = convert(item)
+	}
+	return converted
+}

@@ -1,0 +1,27 @@
+// Parses and type-checks Go. golang.go answers the port, using the packages in go/.
+import grants
+
+// The path is relative to the module's root, with slashes.
+pub data File { path: Text, text: Text }
+
+pub data Source { module_path: Text, go_version: Text, files: List<File> }
+
+pub data Rejected { errors: List<Text> }
+
+// A module's files as they stand, with the types of its packages.
+pub foreign type Module
+
+pub port Go {
+  // These return the root of a Go installation, which has the standard library's source.
+  installation_at(folder: grants.Readable) -> Text fails Rejected
+  usual_installation() -> Text fails Rejected
+
+  // Fails unless the module and its tests pass type checking.
+  Module.load(source: Source, installation: Str, tags: [Text]) -> Module fails Rejected
+
+  // The files that aren't part of the build, such as those for other systems.
+  Module.left_out(self) -> List<Text>
+
+  // Replaces some files, and returns the errors that the whole module then has.
+  Module.check_with(edit self, changed: [File]) -> List<Text>
+}
