@@ -2,7 +2,10 @@
 // This file only converts between those types and the ones in go/.
 package main
 
-import "ctxplan/go/load"
+import (
+	"ctxplan/go/load"
+	"ctxplan/go/survey"
+)
 
 type Module struct{ loaded *load.Module }
 
@@ -32,6 +35,25 @@ func ModuleLoad(source Source, installation string, tags []string) (*Module, err
 }
 
 func (m *Module) LeftOut() []string { return m.loaded.LeftOut }
+
+func (m *Module) Survey(kind Kind) (Survey, error) {
+	found, err := survey.Of(m.loaded, kind.TypeName, kind.Placeholder)
+	if err != nil {
+		return Survey{}, rejected(err.Error())
+	}
+	code := CallGraph{
+		Functions: each(found.Functions, convertFunction),
+		Calls:     each(found.Calls, func(call survey.Call) Call { return Call(call) }),
+	}
+	return Survey{Code: code}, nil
+}
+
+func convertFunction(f survey.Function) Function {
+	pins := each(f.Pins, func(pin survey.Pin) Pin {
+		return Pin{Reason: PinReason(pin.Reason), Subject: pin.Subject}
+	})
+	return Function{Name: f.Name, Place: f.Place, HasContext: f.HasContext, HasPlaceholder: f.HasPlaceholder, Pins: pins}
+}
 
 func (m *Module) CheckWith(changed []File) []string { return m.loaded.CheckWith(sources(changed)) }
 

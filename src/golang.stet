@@ -1,10 +1,16 @@
 // Parses and type-checks Go. golang.go answers the port, using the packages in go/.
 import grants
+import ./callgraph { CallGraph }
 
 // The path is relative to the module's root, with slashes.
 pub data File { path: Text, text: Text }
 
 pub data Source { module_path: Text, go_version: Text, files: List<File> }
+
+// The context type and the function that makes a placeholder, each with its import path.
+pub data Kind { type_name: Text = "context.Context", placeholder: Text = "context.TODO" }
+
+pub data Survey { code: CallGraph }
 
 pub data Rejected { errors: List<Text> }
 
@@ -21,6 +27,9 @@ pub port Go {
 
   // The files that aren't part of the build, such as those for other systems.
   Module.left_out(self) -> List<Text>
+
+  // Fails if the kind names something that isn't there, or doesn't suit.
+  Module.survey(edit self, kind: Kind) -> Survey fails Rejected
 
   // Replaces some files, and returns the errors that the whole module then has.
   Module.check_with(edit self, changed: [File]) -> List<Text>

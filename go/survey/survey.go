@@ -1,0 +1,168 @@
+// Package survey gathers the facts about a module that a plan is made from. It decides nothing about
+// the plan. Its records are explained in src/callgraph.stet.
+package survey
+
+import (
+	"fmt"
+	"go/ast"
+	"go/token"
+	"go/types"
+	"regexp"
+	"slices"
+	"strings"
+
+	"ctxplan/go/load"
+)
+
+type Pin struct{ Reason, Subject string }
+
+type Function struct {
+	Name, Place                string
+	HasContext, HasPlaceholder bool
+	Pins                       []Pin
+}
+
+type Call struct{ Caller, Callee int }
+
+type Survey struct {
+	Functions []Function
+	Calls     []Call
+}
+
+// A function is one of the survey's, with what's needed while the survey is made.
+type function struct {
+	Function
+	id      int
+	carrier *carrier
+}
+
+func (f *function) pin(reason, subject string) {
+	if pin := (Pin{reason, subject}); !slices.Contains(f.Pins, pin) {
+		f.Pins = append(f.Pins, pin)
+	}
+}
+
+type surveyor struct {
+	Survey
+	fset      *token.FileSet
+	kind      *kind
+	functions []*function
+	// The key is where the name is declared, which a generic function shares with its instances.
+	declared map[token.Pos]*function
+}
+
+// A fileSurveyor is a surveyor at work on one file.
+type fileSurveyor struct {
+	*surveyor
+	file *load.File
+	info *types.Info
+}
+
+func Of(module *load.Module, typeName, placeholderName string) (*Survey, error) {
+	packages := module.Describe()
+	kind, err := findKind(module, typeName, placeholderName)
+	if err != nil {
+		return nil, err
+	}
+	s := &surveyor{fset: module.Fset, kind: kind, declared: map[token.Pos]*function{}}
+	var files []*fileSurveyor
+	for _, p := range packages {
+		for _, file := range p.Files {
+			files = append(files, &fileSurveyor{surveyor: s, file: file, info: p.Info})
+		}
+	}
+	for _, file := range files {
+		file.eachDeclaration(file.declare)
+	}
+	for _, file := range files {
+		file.eachDeclaration(file.findUses)
+	}
+	for _, f := range s.functions {
+		s.Functions = append(s.Functions, f.Function)
+	}
+	return &s.Survey, nil
+}
+
+// eachDeclaration visits the file's functions, types, variables and constants, with their full names.
+func (s *fileSurveyor) eachDeclaration(visit func(name string, node ast.Node)) {
+	prefix := s.file.Package.Path + "."
+	for _, declaration := range s.file.Syntax.Decls {
+		switch declaration := declaration.(type) {
+		case *ast.FuncDecl:
+			name := declaration.Name.Name
+			if receiver := s.info.Defs[declaration.Name].(*types.Func).Signature().Recv(); receiver != nil {
+				name = baseType(receiver.Type()).(*types.Named).Obj().Name() + "." + name
+			}
+			visit(prefix+name, declaration)
+		case *ast.GenDecl:
+			for _, spec := range declaration.Specs {
+				switch spec := spec.(type) {
+				case *ast.TypeSpec:
+					visit(prefix+spec.Name.Name, spec)
+				case *ast.ValueSpec:
+					visit(prefix+spec.Names[0].Name, spec)
+				}
+			}
+		}
+	}
+}
+
+func baseType(t types.Type) types.Type {
+	if base := pointee(t); base != nil {
+		t = base
+	}
+	return types.Unalias(t)
+}
+
+var testName = regexp.MustCompile(`^(Test|Benchmark|Fuzz|Example)($|\P{Ll})`)
+
+// declare adds the function that node declares, and the methods of the interfaces that it contains.
+func (s *fileSurveyor) declare(name string, node ast.Node) {
+	if declaration, ok := node.(*ast.FuncDecl); ok {
+		f := s.addDeclared(name, declaration.Name)
+		switch short := declaration.Name.Name; {
+		case declaration.Body == nil || isLinked(declaration):
+			f.pin("no_body", "")
+		case declaration.Recv != nil:
+		case short == "init" || short == "main" && s.file.Syntax.Name.Name == "main":
+			f.pin("run_by_go", "")
+		case s.file.IsTest() && testName.MatchString(short):
+			f.pin("test", "")
+		}
+	}
+	ast.Inspect(node, func(node ast.Node) bool {
+		if methods, ok := node.(*ast.InterfaceType); ok {
+			for _, field := range methods.Methods.List {
+				for _, method := range field.Names {
+					s.addDeclared(name+"."+method.Name, method)
+				}
+			}
+		}
+		return true
+	})
+}
+
+func isLinked(declaration *ast.FuncDecl) bool {
+	return declaration.Doc != nil && slices.ContainsFunc(declaration.Doc.List, func(comment *ast.Comment) bool {
+		return strings.HasPrefix(comment.Text, "//go:linkname ")
+	})
+}
+
+func (s *fileSurveyor) addDeclared(name string, ident *ast.Ident) *function {
+	f := s.add(name, ident, s.kind.carrierOf(s.info.Defs[ident].(*types.Func).Signature()))
+	s.declared[ident.Pos()] = f
+	return f
+}
+
+func (s *fileSurveyor) add(name string, node ast.Node, carrier *carrier) *function {
+	f := &function{id: len(s.functions), carrier: carrier}
+	f.Function = Function{Name: name, Place: s.place(node), HasContext: carrier != nil}
+	s.functions = append(s.functions, f)
+	return f
+}
+
+// place ignores //line comments, since the user has to find it in this module.
+func (s *surveyor) place(node ast.Node) string {
+	position := s.fset.PositionFor(node.Pos(), false)
+	return fmt.Sprintf("%s:%d", position.Filename, position.Line)
+}

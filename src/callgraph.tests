@@ -1,0 +1,148 @@
+// What the Go side finds in real code.
+import ./golang { Kind, Rejected }
+import ./samples { load }
+
+fn graph_of(sample: Str, kind: Kind = Kind {}) -> CallGraph {
+  var module = load(sample)
+  module.survey(kind).code
+}
+
+fn Function.short_name(self) -> Str { @name.trim_prefix("x.io/m.").trim_prefix("x.io/m/") }
+
+fn CallGraph.call_names(self) -> List<Text> {
+  @calls.map(c => "{@functions[c.caller].short_name()} > {@functions[c.callee].short_name()}")
+}
+
+fn CallGraph.names_where(self, keep: fn(Function) -> Bool) -> List<Text> {
+  @functions.filter(keep).map(function => "{function.short_name()}")
+}
+
+fn CallGraph.pin_names(self) -> List<Text> {
+  @functions.flat_map(function => {
+    function.pins.map(pin => "{"{function.short_name()} {pin.reason} {pin.subject}".trim()}")
+  })
+}
+
+test "calls are found through methods, embedding, interfaces, generics and closures" {
+  sample = `
+    -- a.go
+    package m
+    import ("context"; "x.io/m/b")
+    type Outer struct{ *b.Box[int] }
+    type Getter interface{ Get() int }
+    func promoted(o Outer) { o.Get() }
+    func dynamic(g Getter) { (g.Get)(); Getter.Get(g) }
+    func closure() { go func() { b.Pair[int, int]() }() }
+    func own() { _ = func(context.Context) { closure() } }
+    var ready = b.Pair[int, bool]()
+    var unused = 1
+    -- b/b.go
+    package b
+    type Box[T any] struct{ item T }
+    func (b *Box[T]) Get() T { return b.item }
+    func Pair[A, B any]() bool { return true }
+    `
+  expect graph_of(sample).call_names() == [
+    "promoted > b.Box.Get",
+    "dynamic > Getter.Get",
+    "dynamic > Getter.Get",
+    "closure > b.Pair",
+    "own.func1 > closure",
+    "ready > b.Pair",
+  ]
+  expect graph_of(sample).pin_names() == ["ready initializer"]
+}
+
+test "a context counts in any position, under any name for its type" {
+  sample = `
+    -- a.go
+    package m
+    import (c "context"; "net/http")
+    type Alias = c.Context
+    type Wide interface{ c.Context; User() string }
+    func second(int, c.Context) {}
+    func alias(_ Alias) {}
+    func wide(w Wide) {}
+    func generic[C c.Context](ctx C) {}
+    func handler(w http.ResponseWriter, r *http.Request) {}
+    func outgoing(r *http.Request) {}
+    func many(all ...c.Context) {}
+    func anything(x any) {}
+    func maker() c.Context { return nil }
+    `
+  expect graph_of(sample).names_where(function => function.has_context)
+    == ["second", "alias", "wide", "generic", "handler"]
+}
+
+test "placeholders are found, apart from a default for nil" {
+  sample = `
+    -- a.go
+    package m
+    import "context"
+    func todo() { _ = context.TODO() }
+    func background() { _ = context.Background() }
+    func careful(ctx context.Context) { if ctx == nil { ctx = context.TODO() } }
+    `
+  expect graph_of(sample).names_where(function => function.has_placeholder) == ["todo"]
+}
+
+test "signatures that can't change are pinned" {
+  sample = `
+    -- a.go
+    package main
+    type T struct{}
+    func main() { _ = value; _ = T{}.method; spread(two()) }
+    func init() {}
+    func (T) init() {}
+    func (T) method() {}
+    func value() {}
+    func two() (int, int) { return 1, 2 }
+    func spread(int, int) {}
+    func assembly()
+    func TestNotInATestFile() {}
+    -- a_test.go
+    package main
+    func TestA() {}
+    func Example() {}
+    func Testify() {}
+    `
+  expect graph_of(sample).pin_names() == [
+    "main run_by_go",
+    "init run_by_go",
+    "T.method used_as_value a.go:3",
+    "value used_as_value a.go:3",
+    "spread spread_call a.go:3",
+    "assembly no_body",
+    "TestA test",
+    "Example test",
+  ]
+}
+
+const own_kind: Str = `
+  -- a.go
+  package m
+  type Scope struct{}
+  type Box[T any] struct{}
+  func None() *Scope { return nil }
+  func (s *Scope) Wait() {}
+  func byValue(s Scope) {}
+  `
+
+fn refusal(type_name: Str, placeholder: Str) -> Text {
+  _ = graph_of(own_kind, Kind { type_name, placeholder }) catch Rejected(e) { return e.errors[0] }
+  ""
+}
+
+test "the context type may be the module's own" {
+  code = graph_of(own_kind, Kind { type_name: "*x.io/m.Scope", placeholder: "x.io/m.None" })
+  expect code.names_where(function => function.has_context) == ["Scope.Wait"]
+}
+
+test "a context type or a placeholder that doesn't suit is refused" {
+  expect refusal("Scope", "x.io/m.None") == "Scope isn't an import path, a dot and a name"
+  expect refusal("x.io/m.Gone", "x.io/m.None") == "x.io/m doesn't declare Gone"
+  expect refusal("x.io/n.Scope", "x.io/m.None").starts_with("can't import x.io/n")
+  expect refusal("x.io/m.None", "x.io/m.None") == "x.io/m.None isn't a type without type parameters"
+  expect refusal("x.io/m.Box", "x.io/m.None") == "x.io/m.Box isn't a type without type parameters"
+  expect refusal("x.io/m.Scope", "x.io/m.None") == "x.io/m.None isn't a func() x.io/m.Scope"
+}
