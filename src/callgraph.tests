@@ -13,6 +13,10 @@ fn CallGraph.call_names(self) -> List<Text> {
   @calls.map(c => "{@functions[c.caller].short_name()} > {@functions[c.callee].short_name()}")
 }
 
+fn CallGraph.tie_names(self) -> List<Text> {
+  @ties.map(t => "{@functions[t.first].short_name()} ~ {@functions[t.second].short_name()}")
+}
+
 fn CallGraph.names_where(self, keep: fn(Function) -> Bool) -> List<Text> {
   @functions.filter(keep).map(function => "{function.short_name()}")
 }
@@ -145,4 +149,62 @@ test "a context type or a placeholder that doesn't suit is refused" {
   expect refusal("x.io/m.None", "x.io/m.None") == "x.io/m.None isn't a type without type parameters"
   expect refusal("x.io/m.Box", "x.io/m.None") == "x.io/m.Box isn't a type without type parameters"
   expect refusal("x.io/m.Scope", "x.io/m.None") == "x.io/m.None isn't a func() x.io/m.Scope"
+}
+
+test "an interface is tied to the types and interfaces that have all of its methods" {
+  sample = `
+    -- a.go
+    package m
+    type Store interface{ Load(string) int; Save() }
+    type half struct{}
+    func (half) Load(key string) int { return 0 }
+    type whole struct{ half }
+    func (*whole) Save() {}
+    type lonely struct{}
+    func (lonely) Load(string) int { return 0 }
+    type other struct{}
+    func (other) Load(int) int { return 0 }
+    func (other) Save() {}
+    func flush(x any) { x.(interface{ Save() }).Save() }
+    `
+  expect graph_of(sample).tie_names() == [
+    "Store.Load ~ half.Load",
+    "Store.Save ~ whole.Save",
+    "flush.Save ~ Store.Save",
+    "flush.Save ~ whole.Save",
+    "flush.Save ~ other.Save",
+  ]
+}
+
+test "generic interfaces and types are tied if some instances could match" {
+  sample = `
+    -- a.go
+    package m
+    type Repo[T any] interface{ Find(id int) ([]T, error) }
+    type users struct{}
+    func (users) Find(int) ([]string, error) { return nil, nil }
+    type memory[V any] struct{}
+    func (*memory[V]) Find(int) ([]V, error) { return nil, nil }
+    type single struct{}
+    func (single) Find(int) (string, error) { return "", nil }
+    `
+  expect graph_of(sample).tie_names() == ["Repo.Find ~ users.Find", "Repo.Find ~ memory.Find"]
+}
+
+test "a match with code outside the module pins the method" {
+  sample = `
+    -- a.go
+    package m
+    import ("encoding/json"; "os/exec")
+    type T struct{}
+    func (T) Error() string { return "" }
+    func (T) MarshalText() ([]byte, error) { return json.Marshal(0) }
+    type Job interface{ CombinedOutput() ([]byte, error) }
+    var _ = exec.Command("true")
+    `
+  expect graph_of(sample).pin_names() == [
+    "T.Error outside_interface error",
+    "T.MarshalText outside_interface encoding.TextMarshaler",
+    "Job.CombinedOutput outside_type os/exec.Cmd",
+  ]
 }

@@ -44,6 +44,7 @@ func (m *Module) Survey(kind Kind) (Survey, error) {
 	code := CallGraph{
 		Functions: each(found.Functions, convertFunction),
 		Calls:     each(found.Calls, func(call survey.Call) Call { return Call(call) }),
+		Ties:      each(found.Ties, func(tie survey.Tie) Tie { return Tie(tie) }),
 	}
 	return Survey{Code: code}, nil
 }

@@ -27,6 +27,7 @@ type Call struct{ Caller, Callee int }
 type Survey struct {
 	Functions []Function
 	Calls     []Call
+	Ties      []Tie
 }
 
 // A function is one of the survey's, with what's needed while the survey is made.
@@ -77,6 +78,7 @@ func Of(module *load.Module, typeName, placeholderName string) (*Survey, error) 
 	for _, file := range files {
 		file.eachDeclaration(file.findUses)
 	}
+	s.findTies(packages)
 	for _, f := range s.functions {
 		s.Functions = append(s.Functions, f.Function)
 	}
