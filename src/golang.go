@@ -3,6 +3,7 @@
 package main
 
 import (
+	"ctxplan/go/imports"
 	"ctxplan/go/load"
 	"ctxplan/go/survey"
 )
@@ -24,6 +25,14 @@ func UsualInstallation() (string, error) {
 		}
 	}
 	return "", rejected("can't find Go's standard library, so set GOROOT to what `go env GOROOT` prints")
+}
+
+func Tidy(original, edited string, wanted []Import) (string, error) {
+	tidied, err := imports.Tidy(original, edited, each(wanted, func(i Import) imports.Import { return imports.Import(i) }))
+	if err != nil {
+		return "", rejected(err.Error())
+	}
+	return tidied, nil
 }
 
 func ModuleLoad(source Source, installation string, tags []string) (*Module, error) {

@@ -1,6 +1,7 @@
 // Parses and type-checks Go. golang.go answers the port, using the packages in go/.
 import grants
 import ./callgraph { CallGraph }
+import ./layout { Import }
 
 // The path is relative to the module's root, with slashes.
 pub data File { path: Text, text: Text }
@@ -21,6 +22,10 @@ pub port Go {
   // These return the root of a Go installation, which has the standard library's source.
   installation_at(folder: grants.Readable) -> Text fails Rejected
   usual_installation() -> Text fails Rejected
+
+  // Gives `edited` each of the imports if and only if it uses it, and formats it if `original` was
+  // formatted. Fails if it doesn't parse.
+  tidy(original: Str, edited: Str, imports: [Import]) -> Text fails Rejected
 
   // Fails unless the module and its tests pass type checking.
   Module.load(source: Source, installation: Str, tags: [Text]) -> Module fails Rejected

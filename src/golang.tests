@@ -108,3 +108,42 @@ test "files for other builds are left out, unless their tag is given" {
   expect Module.load(source_of(sample), Go.usual_installation(), ["slow"]).left_out()
     == ["a_plan9.go", "c.go"]
 }
+
+const context_import = Import { name: "context", path: "context" }
+
+// Tidies a formatted file that has these imports and uses `context`, and returns its imports.
+fn after_adding(imports: Str, wanted: Import = context_import) -> Text {
+  body = "// A is documented.\nvar A = {wanted.name}.B\n"
+  text = "package m\n\n{imports}{body}"
+  "{Go.tidy(text, text, [wanted]).trim_prefix("package m\n\n").trim_suffix(body).trim()}"
+}
+
+test "an import is added beside those like it" {
+  expect after_adding("") == "import \"context\""
+  expect after_adding("import \"context\"\n\n") == "import \"context\""
+  expect after_adding("import \"bytes\" // why\n\n")
+    == "import (\n\t\"bytes\" // why\n\t\"context\"\n)"
+  expect after_adding("import (\n\t\"os\"\n\n\t\"x.io/a\"\n)\n\n")
+    == "import (\n\t\"context\"\n\t\"os\"\n\n\t\"x.io/a\"\n)"
+  expect after_adding("import (\n\t\"x.io/a\"\n)\n\n")
+    == "import (\n\t\"context\"\n\n\t\"x.io/a\"\n)"
+
+  alias = Import { name: "scope2", path: "x.io/scope", is_alias: true }
+  expect after_adding(each("import \"os\"\n\n", "import (\n\t\"os\"\n)\n\n"), alias)
+    == "import (\n\t\"os\"\n\n\tscope2 \"x.io/scope\"\n)"
+}
+
+fn tidied(text: Str) -> Text { Go.tidy(text, text, [context_import]) }
+
+test "an import is removed if only a variable of its name is used" {
+  body = "func f(context T) \{ context.Do() }\n"
+  expect tidied("package m\n\nimport \"context\"\n\n{body}") == "package m\n\n{body}"
+  expect tidied("package m\n\nimport (\n\t\"context\" // why\n\t\"os\"\n)\n\n{body}")
+    == "package m\n\nimport (\n\t\"os\"\n)\n\n{body}"
+  expect tidied(`package m; import ("context"; "os")`) == `package m; import ( "os")`
+}
+
+test "a file that isn't formatted keeps its layout and its line endings" {
+  expect tidied("package m\r\nvar  A = context.B\r\n")
+    == "package m\r\nimport \"context\"\r\n\r\nvar  A = context.B\r\n"
+}
