@@ -55,7 +55,7 @@ func (m *Module) Survey(kind Kind) (Survey, error) {
 		Calls:     each(found.Calls, func(call survey.Call) Call { return Call(call) }),
 		Ties:      each(found.Ties, func(tie survey.Tie) Tie { return Tie(tie) }),
 	}
-	return Survey{Code: code}, nil
+	return Survey{Code: code, Layouts: each(found.Layouts, convertLayout)}, nil
 }
 
 func convertFunction(f survey.Function) Function {
@@ -63,6 +63,27 @@ func convertFunction(f survey.Function) Function {
 		return Pin{Reason: PinReason(pin.Reason), Subject: pin.Subject}
 	})
 	return Function{Name: f.Name, Place: f.Place, HasContext: f.HasContext, HasPlaceholder: f.HasPlaceholder, Pins: pins}
+}
+
+func convertLayout(layout survey.Layout) Layout {
+	convertEdit := func(edit survey.Edit) Edit { return Edit(edit) }
+	return Layout{
+		Path:        layout.Path,
+		Placeholder: layout.Placeholder,
+		Imports:     each(layout.Imports, func(i imports.Import) Import { return Import(i) }),
+		Signatures: each(layout.Signatures, func(s survey.Signature) Signature {
+			return Signature{
+				Function: s.Function, Gain: each(s.Gain, convertEdit), Rename: each(s.Rename, convertEdit),
+				Context: s.Context, RenamedContext: s.RenamedContext,
+			}
+		}),
+		Sites: each(layout.Sites, func(s survey.Site) Site {
+			return Site{
+				Holder: s.Holder, Callee: s.Callee, From: s.From, To: s.To,
+				Before: s.Before, After: s.After, Sight: Sight(s.Sight),
+			}
+		}),
+	}
 }
 
 func (m *Module) CheckWith(changed []File) []string { return m.loaded.CheckWith(sources(changed)) }

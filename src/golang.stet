@@ -1,7 +1,7 @@
 // Parses and type-checks Go. golang.go answers the port, using the packages in go/.
 import grants
 import ./callgraph { CallGraph }
-import ./layout { Import }
+import ./layout { Import, Layout }
 
 // The path is relative to the module's root, with slashes.
 pub data File { path: Text, text: Text }
@@ -11,7 +11,7 @@ pub data Source { module_path: Text, go_version: Text, files: List<File> }
 // The context type and the function that makes a placeholder, each with its import path.
 pub data Kind { type_name: Text = "context.Context", placeholder: Text = "context.TODO" }
 
-pub data Survey { code: CallGraph }
+pub data Survey { code: CallGraph, layouts: List<Layout> }
 
 pub data Rejected { errors: List<Text> }
 

@@ -2,3 +2,39 @@
 
 // It's an alias if `name` isn't the package's own name.
 pub data Import { name: Text, path: Text, is_alias: Bool = false }
+
+pub data Edit { from: Size, to: Size, text: Text } where from <= to
+
+pub data Signature {
+  function: Size,
+  gain: List<Edit>,       // adds the parameter. It's empty if the function has a context.
+  rename: List<Edit>,     // gives the context that it has a name that nothing hides
+  context: Text,          // such as ctx or r.Context()
+  renamed_context: Text,  // the same, after the rename
+}
+
+// What the name of a function's context stands for at a site.
+pub type Sight =
+  | parameter
+  | inner_context  // a context that an inner block declares, such as one with a timeout
+  | hidden         // something else, or the parameter has no name
+
+// A place for a context in the body of `holder`. It's an argument that a call would need if
+// `callee` gained a parameter, or with no callee, a placeholder that's already there.
+pub data Site {
+  holder: Size,
+  callee: Size?,
+  from: Size,
+  to: Size,
+  before: Text,  // these two separate it from the other arguments
+  after: Text,
+  sight: Sight,
+} where from <= to
+
+pub data Layout {
+  path: Text,
+  placeholder: Text,      // such as context.TODO()
+  imports: List<Import>,  // those that edits may start or stop using
+  signatures: List<Signature>,
+  sites: List<Site>,
+}

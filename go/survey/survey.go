@@ -28,6 +28,7 @@ type Survey struct {
 	Functions []Function
 	Calls     []Call
 	Ties      []Tie
+	Layouts   []Layout
 }
 
 // A function is one of the survey's, with what's needed while the survey is made.
@@ -35,6 +36,11 @@ type function struct {
 	Function
 	id      int
 	carrier *carrier
+	node    ast.Node // a FuncDecl, a FuncLit, an interface method's FuncType, or a variable's spec
+	syntax  *ast.FuncType
+
+	spareName string
+	reserved  []string // the spare names of the functions around it
 }
 
 func (f *function) pin(reason, subject string) {
@@ -57,6 +63,10 @@ type fileSurveyor struct {
 	*surveyor
 	file *load.File
 	info *types.Info
+
+	own    []*function // the file's functions that have a signature
+	slots  []token.Pos // where a placeholder may be written
+	layout Layout
 }
 
 func Of(module *load.Module, typeName, placeholderName string) (*Survey, error) {
@@ -77,6 +87,7 @@ func Of(module *load.Module, typeName, placeholderName string) (*Survey, error) 
 	}
 	for _, file := range files {
 		file.eachDeclaration(file.findUses)
+		s.Layouts = append(s.Layouts, file.layOut())
 	}
 	s.findTies(packages)
 	for _, f := range s.functions {
@@ -121,7 +132,7 @@ var testName = regexp.MustCompile(`^(Test|Benchmark|Fuzz|Example)($|\P{Ll})`)
 // declare adds the function that node declares, and the methods of the interfaces that it contains.
 func (s *fileSurveyor) declare(name string, node ast.Node) {
 	if declaration, ok := node.(*ast.FuncDecl); ok {
-		f := s.addDeclared(name, declaration.Name)
+		f := s.addDeclared(name, declaration.Name, declaration, declaration.Type)
 		switch short := declaration.Name.Name; {
 		case declaration.Body == nil || isLinked(declaration):
 			f.pin("no_body", "")
@@ -136,7 +147,7 @@ func (s *fileSurveyor) declare(name string, node ast.Node) {
 		if methods, ok := node.(*ast.InterfaceType); ok {
 			for _, field := range methods.Methods.List {
 				for _, method := range field.Names {
-					s.addDeclared(name+"."+method.Name, method)
+					s.addDeclared(name+"."+method.Name, method, field.Type, field.Type.(*ast.FuncType))
 				}
 			}
 		}
@@ -150,17 +161,24 @@ func isLinked(declaration *ast.FuncDecl) bool {
 	})
 }
 
-func (s *fileSurveyor) addDeclared(name string, ident *ast.Ident) *function {
-	f := s.add(name, ident, s.kind.carrierOf(s.info.Defs[ident].(*types.Func).Signature()))
+func (s *fileSurveyor) addDeclared(name string, ident *ast.Ident, node ast.Node, syntax *ast.FuncType) *function {
+	f := s.add(name, node, s.kind.carrierOf(s.info.Defs[ident].(*types.Func).Signature()))
 	s.declared[ident.Pos()] = f
+	s.addSignature(f, syntax, nil)
 	return f
 }
 
 func (s *fileSurveyor) add(name string, node ast.Node, carrier *carrier) *function {
-	f := &function{id: len(s.functions), carrier: carrier}
+	f := &function{id: len(s.functions), carrier: carrier, node: node}
 	f.Function = Function{Name: name, Place: s.place(node), HasContext: carrier != nil}
 	s.functions = append(s.functions, f)
 	return f
+}
+
+func (s *fileSurveyor) addSignature(f *function, syntax *ast.FuncType, outer *function) {
+	f.syntax = syntax
+	s.chooseSpareName(f, outer)
+	s.own = append(s.own, f)
 }
 
 // place ignores //line comments, since the user has to find it in this module.

@@ -36,6 +36,7 @@ func (w *walk) visit(root ast.Node, holder func() *function) {
 			if carrier := w.kind.carrierOf(w.info.TypeOf(node).(*types.Signature)); carrier != nil {
 				w.literals++
 				literal := w.add(fmt.Sprintf("%s.func%d", w.name, w.literals), node, carrier)
+				w.addSignature(literal, node.Type, holder())
 				w.visit(node.Body, func() *function { return literal })
 				return false
 			}
@@ -73,11 +74,11 @@ func (w *walk) settleDefaults(assignment *ast.AssignStmt, holder func() *functio
 }
 
 func (w *walk) visitCall(call *ast.CallExpr, holder func() *function) {
-	name, _ := calledName(call)
+	name, selector := calledName(call)
 	w.isSettled[name] = true
 	if w.info.Uses[name] == w.kind.placeholder {
 		if !w.isSettled[call] {
-			holder().HasPlaceholder = true
+			w.addPlaceholder(holder(), call)
 		}
 		return
 	}
@@ -86,6 +87,9 @@ func (w *walk) visitCall(call *ast.CallExpr, holder func() *function) {
 		return
 	}
 	w.Calls = append(w.Calls, Call{Caller: holder().id, Callee: callee.id})
+	if !callee.HasContext {
+		w.addSlot(holder(), callee, call, selector)
+	}
 	if len(call.Args) == 1 {
 		if _, isSpread := w.info.TypeOf(call.Args[0]).(*types.Tuple); isSpread {
 			callee.pin("spread_call", w.place(call))

@@ -1,0 +1,73 @@
+// Works out a file's text once some stages have been applied. It always starts from the file as it
+// was read, so positions never shift, and a temporary placeholder or import leaves no trace.
+import ./callgraph { Call }
+import ./golang { Go }
+import ./layout { Edit, Layout, Site }
+import ./plans { Argument, Plan }
+
+// What the plan has written at a site.
+fn argument_at(plan: Plan, site: Site, done: Size) -> Argument {
+  if site.callee is some(callee) {
+    plan.argument(Call { caller: site.holder, callee }, done)
+  } else if plan.has_replaced(site.holder, done) {
+    :context
+  } else {
+    :nothing
+  }
+}
+
+fn edits(plan: Plan, layout: Layout, done: Size) -> List<Edit> {
+  var renamed = Set<Size>()
+  for site in layout.sites {
+    if site.sight == :hidden and argument_at(plan, site, done) == :context {
+      _ = renamed.add(site.holder)
+    }
+  }
+
+  var found = List<Edit>(), signature_of = Map<Size, Size>()
+  for at, signature in layout.signatures {
+    signature_of[signature.function] = at
+    if plan.has_gained(signature.function, done) { found.extend(signature.gain) }
+    if renamed.has(signature.function) { found.extend(signature.rename) }
+  }
+
+  for site in layout.sites {
+    value = match argument_at(plan, site, done) {
+      :nothing => continue
+      :placeholder => layout.placeholder
+      :context => {
+        at = signature_of.get(site.holder) else panic("a function with a context has a signature")
+        is_renamed = renamed.has(site.holder) and site.sight != :inner_context
+        if is_renamed {
+          layout.signatures[at].renamed_context
+        } else {
+          layout.signatures[at].context
+        }
+      }
+    }
+
+    found.push(Edit { from: site.from, to: site.to, text: "{site.before}{value}{site.after}" })
+  }
+
+  found
+}
+
+// Insertions at one position keep their order, and come before a replacement that starts there.
+fn apply(text: Str, take changes: List<Edit>) -> Text {
+  changes.sort_by(change => (change.from, change.to))
+  var edited = "", at = 0
+  for change in changes {
+    edited.add(text[at..change.from])
+    edited.add(change.text)
+    at = change.to
+  }
+
+  edited.add(text[at..])
+  edited
+}
+
+pub fn text_after(plan: Plan, layout: Layout, original: Str, done: Size) -> Text {
+  changes = edits(plan, layout, done)
+  if changes.is_empty() { return original }
+  Go.tidy(original, apply(original, changes), layout.imports)
+}
