@@ -74,6 +74,12 @@ pub fn Plan.new(code: CallGraph, goal: Goal, size: StageSize) -> Plan {
   Plan { code, roles: assigned, stages, stage_of }
 }
 
+// The position in `stages` of the one that changes this function's signature or its placeholders.
+pub fn Plan.stage_changing(self, function: Size) -> Size? {
+  if not changes(@roles[function], @code.functions[function].has_placeholder) { return none }
+  @stage_of[function]
+}
+
 // In these methods, `done` is how many stages have been applied.
 
 // Whether the function has its new parameter yet.
