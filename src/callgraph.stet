@@ -23,6 +23,9 @@ pub data Function {
   pins: List<Pin> = [],
 }
 
+// The name as a call would spell it, without its package or its type.
+pub fn Function.short_name(self) -> Str { @name.cut_last('.').1 else @name }
+
 pub data Call { caller: Size, callee: Size }
 
 // An interface's method and one that implements it. Their signatures have to stay alike.

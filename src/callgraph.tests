@@ -7,23 +7,23 @@ fn graph_of(sample: Str, kind: Kind = Kind {}) -> CallGraph {
   module.survey(kind).code
 }
 
-fn Function.short_name(self) -> Str { @name.trim_prefix("x.io/m.").trim_prefix("x.io/m/") }
+fn Function.in_module(self) -> Str { @name.trim_prefix("x.io/m.").trim_prefix("x.io/m/") }
 
 fn CallGraph.call_names(self) -> List<Text> {
-  @calls.map(c => "{@functions[c.caller].short_name()} > {@functions[c.callee].short_name()}")
+  @calls.map(c => "{@functions[c.caller].in_module()} > {@functions[c.callee].in_module()}")
 }
 
 fn CallGraph.tie_names(self) -> List<Text> {
-  @ties.map(t => "{@functions[t.first].short_name()} ~ {@functions[t.second].short_name()}")
+  @ties.map(t => "{@functions[t.first].in_module()} ~ {@functions[t.second].in_module()}")
 }
 
 fn CallGraph.names_where(self, keep: fn(Function) -> Bool) -> List<Text> {
-  @functions.filter(keep).map(function => "{function.short_name()}")
+  @functions.filter(keep).map(function => "{function.in_module()}")
 }
 
 fn CallGraph.pin_names(self) -> List<Text> {
   @functions.flat_map(function => {
-    function.pins.map(pin => "{"{function.short_name()} {pin.reason} {pin.subject}".trim()}")
+    function.pins.map(pin => "{"{function.in_module()} {pin.reason} {pin.subject}".trim()}")
   })
 }
 

@@ -1,0 +1,134 @@
+// Puts a plan, or the reasons why there is none, into words. Everything is returned as lines.
+import ./callgraph { CallGraph, Function, Pin }
+import ./golang { File }
+import ./plans { Plan }
+import ./roles { Obstacle }
+
+fn label(function: Function) -> Text { "{function.name} ({function.place})" }
+
+// For each stage, the callers that it gives a placeholder, and that a later stage will get to.
+fn edges(plan: Plan) -> List<Set<Size>> {
+  var callers = List.filled(plan.stages.size, Set<Size>())
+  for call in plan.code.calls {
+    stage = plan.stage_changing(call.callee) else continue
+    if plan.argument(call, stage + 1) == :placeholder and plan.roles[call.caller] != :entry {
+      _ = callers[stage].add(call.caller)
+    }
+  }
+
+  callers
+}
+
+fn change(plan: Plan, id: Size) -> Text {
+  action = if plan.roles[id] == :gains { "adds a context to" } else { "replaces placeholders in" }
+  "{action} {label(plan.code.functions[id])}"
+}
+
+pub fn describe_stages(plan: Plan) -> List<List<Text>> {
+  var descriptions = List<List<Text>>()
+  for at, callers in edges(plan) {
+    var lines: List<Text> = ["Stage {at + 1} of {plan.stages.size}"]
+    for group in plan.stages[at] {
+      if group is [only] {
+        lines.push("  {change(plan, only)}")
+      } else {
+        lines.push("  together, since they share an interface or a recursion:")
+        for id in group { lines.push("    {change(plan, id)}") }
+      }
+    }
+
+    for caller in callers {
+      name = plan.code.functions[caller].name
+      lines.push("  leaves a placeholder in {name} until stage {plan.stage_of[caller] + 1}")
+    }
+
+    descriptions.push(lines)
+  }
+
+  descriptions
+}
+
+pub fn summary(plan: Plan) -> List<Text> {
+  if plan.stages.is_empty() { return ["Nothing has to change, so there are no patches."] }
+
+  signatures = plan.roles.count(role => role == :gains).with_noun("signature", "signatures")
+  stages = plan.stages.size.with_noun("stage", "stages")
+  var lines: List<Text> = ["The plan changes {signatures} in {stages}. Each stage type-checks."]
+  for id, role in plan.roles {
+    if role == :entry {
+      lines.push("A placeholder remains at the entry point {label(plan.code.functions[id])}.")
+    }
+  }
+
+  lines
+}
+
+fn reason(pin: Pin) -> Text {
+  escape = "(if that's a coincidence, pass --ignore-match {pin.subject})"
+  match pin.reason {
+    :run_by_go => "Go itself calls it"
+    :test => "go test calls it (--entry-tests allows all tests as entry points)"
+    :initializer => "it's a package's variable"
+    :no_body => "it's written in assembly or linked by name"
+    :used_as_value => "it's used as a value at {pin.subject}"
+    :spread_call => "the call at {pin.subject} passes it another call's results"
+    :outside_interface => "it implements {pin.subject} {escape}"
+    :outside_type => "it's implemented by {pin.subject} {escape}"
+  }
+}
+
+pub fn explain(code: CallGraph, targets: [Size], obstacle: Obstacle) -> List<Text> {
+  match obstacle {
+    :pinned(id) => {
+      function = code.functions[id]
+      var lines: List<Text> = ["{label(function)} needs a context, but can't take a parameter:"]
+      for pin in function.pins { lines.push("  {reason(pin)}") }
+      if not targets.has(id) {
+        lines.push("  To allow a placeholder there, pass --entry {function.name}")
+      }
+
+      lines
+    }
+    :entry_is_target(id) => ["{label(code.functions[id])} is both a target and an entry point"]
+    :tied(changing, fixed) => {
+      other = code.functions[fixed]
+      why = if other.has_context { "already receives a context" } else { "is an entry point" }
+      [
+        "{label(code.functions[changing])} needs a context, but shares an interface with:",
+        "  {label(other)}, which {why}",
+      ]
+    }
+  }
+}
+
+fn is_generated(file: File) -> Bool {
+  file.text.lines().any(line => {
+    line.starts_with("// Code generated ") and line.ends_with(" DO NOT EDIT.")
+  })
+}
+
+const not_in_a_name = ascii_set_where(c => not (c.is_letter() or c.is_digit() or c == '_'))
+
+// Names the files where the patches may not be the whole job.
+pub fn warnings(plan: Plan, files: [File], patched: Set<Text>, left_out: Set<Text>) -> List<Text> {
+  var changed_names = Set<Text>(), lines = List<Text>()
+  for id, function in plan.code.functions {
+    if plan.roles[id] == :gains { _ = changed_names.add(function.short_name()) }
+  }
+
+  for file in files {
+    if patched.has(file.path) and is_generated(file) {
+      lines.push("{file.path} is generated, so change its generator too")
+    }
+
+    if left_out.has(file.path)
+        and file.text.split_in(not_in_a_name).first_where(word => changed_names.has(word))
+          is some(word) {
+      lines.push(
+        "{file.path} mentions {word}, but isn't in this build, so it's not patched or checked"
+      )
+    }
+  }
+
+  lines
+}
