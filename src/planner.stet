@@ -1,5 +1,6 @@
 // The whole job, from a loaded module to patches that are ready to write.
 import printf
+import ./callgraph { CallGraph }
 import ./golang { Kind, Module, Source }
 import ./plans { Plan, StageSize }
 import ./report
@@ -18,11 +19,23 @@ pub fn printable(lines: [Text]) -> Text {
   lines.map(line => "{printf.replace_control_chars(line)}\n").join("")
 }
 
-// Surveys what the last stage leaves as if it were a new module. It can't need any more changes.
-fn is_finished(edit module: Module, kind: Kind, request: Request) -> Bool {
-  code = request.unpinned(module.survey(kind).code)
-  plan = Plan(code, request.goal_in(code), 1) catch roles.Blocked(_) { return false }
-  plan.stages.is_empty()
+// Compares the plan with a new survey of what its last stage leaves. Edits add no functions and
+// remove none, so each is in the same position.
+fn is_finished(plan: Plan, after: CallGraph) -> Bool {
+  if after.functions.size != plan.code.functions.size { return false }
+  for id, function in after.functions {
+    before = plan.code.functions[id]
+    is_as_planned = match plan.roles[id] {
+      :gains | :forwards => function.has_context and not function.has_placeholder
+      :entry => not function.has_context
+      :untouched => function.has_context == before.has_context
+        and function.has_placeholder == before.has_placeholder
+    }
+
+    if not is_as_planned { return false }
+  }
+
+  true
 }
 
 pub fn offer(
@@ -42,7 +55,7 @@ pub fn offer(
   }
 
   checked = stages.carry_out(edit module, source.files, survey.layouts, plan)
-  if not is_finished(edit module, kind, request) { panic("the last stage left work undone") }
+  if not is_finished(plan, module.survey(kind).code) { panic("the last stage left work undone") }
 
   // The names sort in the order that the patches are applied.
   digits = max(3, "{checked.size}".size)
