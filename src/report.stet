@@ -109,6 +109,19 @@ fn is_generated(file: File) -> Bool {
 
 const not_in_a_name = ascii_set_where(c => not (c.is_letter() or c.is_digit() or c == '_'))
 
+// Finds one of the names just before a parenthesis. The file has no types, so this is only a hint.
+fn first_called(file: File, names: Set<Text>) -> Text? {
+  for line in file.text.lines() {
+    pieces = line.split('(').list()
+    for piece in pieces[..pieces.size - 1] {
+      word = piece.split_in(not_in_a_name).last() else continue
+      if names.has(word) { return word }
+    }
+  }
+
+  none
+}
+
 // Names the files where the patches may not be the whole job.
 pub fn warnings(plan: Plan, files: [File], patched: Set<Text>, left_out: Set<Text>) -> List<Text> {
   var changed_names = Set<Text>(), lines = List<Text>()
@@ -121,11 +134,9 @@ pub fn warnings(plan: Plan, files: [File], patched: Set<Text>, left_out: Set<Tex
       lines.push("{file.path} is generated, so change its generator too")
     }
 
-    if left_out.has(file.path)
-        and file.text.split_in(not_in_a_name).first_where(word => changed_names.has(word))
-          is some(word) {
+    if left_out.has(file.path) and first_called(file, changed_names) is some(word) {
       lines.push(
-        "{file.path} mentions {word}, but isn't in this build, so it's not patched or checked"
+        "{file.path} may use {word}, but isn't in this build, so it's not patched or checked"
       )
     }
   }

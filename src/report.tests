@@ -37,12 +37,12 @@ test "generated files and files of other builds get warnings, if the plan affect
     File { path: "mock.go", text: generated },
     File { path: "enum.go", text: generated },
     File { path: "a_plan9.go", text: "p.f1()" },
-    File { path: "b_plan9.go", text: "p.f10(f2)" },
+    File { path: "b_plan9.go", text: "p.f10(f2()) // unlike f1" },
   ]
   patched: List<Text> = ["mock.go"]
   left_out: List<Text> = ["a_plan9.go", "b_plan9.go"]
   expect warnings(plan_for([:chain(1)]), files, Set.of(patched), Set.of(left_out)) == [
     "mock.go is generated, so change its generator too",
-    "a_plan9.go mentions f1, but isn't in this build, so it's not patched or checked",
+    "a_plan9.go may use f1, but isn't in this build, so it's not patched or checked",
   ]
 }
