@@ -1,5 +1,5 @@
 import ./samples { load, source_of }
-import ./sketches { sketch }
+import ./sketches { Id, Stroke, sketch }
 
 fn offer_for(sample: Str, request: Request, size: StageSize = 10) -> Offer {
   offer(load(sample), source_of(sample), Kind {}, request, size)
@@ -25,4 +25,73 @@ test "the last check notices a missing context, or a placeholder that's left" {
   expect not is_finished(plan, sketch([:context(0), :placeholder(2)]).0)
   expect not is_finished(plan, sketch([:context(0), :context(1), :placeholder(each(1, 3))]).0)
   expect not is_finished(plan, sketch([:context(0), :context(1), :context(each(2, 3))]).0)
+}
+
+// Writes a sketch as Go, with a line for each function. Function n is a method of the type Tn. Tied
+// functions get the same name, and an interface that has it.
+fn as_go(code: CallGraph) -> List<Text> {
+  var names = List.filled_by(8, id => id)
+  for tie in code.ties {
+    (from, to) = (names[tie.first], names[tie.second])
+    for edit name in names {
+      if name == from { name = to }
+    }
+  }
+
+  var lines = List<Text>()
+  for id, function in code.functions {
+    var body = if function.has_placeholder { "_ = context.TODO(); " } else { "" }
+    for call in code.calls.filter(call => call.caller == id) {
+      at_hand = if function.has_context { "c" } else { "context.Background()" }
+      context = if code.functions[call.callee].has_context { ", {at_hand}" } else { "" }
+      body.add("T{call.callee}\{}.M{names[call.callee]}(1{context}); ")
+    }
+
+    parameters = if function.has_context { "n int, c context.Context" } else { "n int" }
+    lines.push("func (T{id}) M{names[id]}({parameters}) \{ {body}}")
+    if names[id] == id { lines.push("type I{id} interface\{ M{id}({parameters}) }") }
+    lines.push("type T{id} struct\{}")
+    if not function.pins.is_empty() { lines.push("var _ = T{id}.M{names[id]}") }
+  }
+
+  lines
+}
+
+// The last version of a line that any of the patches writes.
+fn final_line(patches: [Patch], start: Str) -> Text? {
+  added = patches.flat_map(patch => patch.bytes.utf8_lossy().lines().map(line => "{line}"))
+  "{(try added.last_where(line => line.starts_with("+{start}")))[1..]}"
+}
+
+test "generated modules are refused for a reason, or end as the spec says" (
+  strokes: List<Stroke>,
+  extra: Id,
+) {
+  set_time_limit(120s)
+  (code, goal) = sketch(strokes)
+  lines = as_go(code)
+  request = Request {
+    targets: goal.targets.map(id => "m.T{id}.*"),
+    entries: goal.entries.keys().map(id => "m.T{id}.*"),
+  }
+
+  sample = "-- a.go\npackage m\nimport \"context\"\nvar  _ context.Context\n{lines.join("\n")}"
+  patches = offer_for(sample, request, 1 + extra).patches catch NoPlan(_) {
+    expect strokes.any(stroke => stroke is :pin(_) | :entry(_))
+    return
+  }
+
+  for id, function in code.functions {
+    start = "func (T{id})"
+    before = lines.first_where(line => line.starts_with(start)) else panic("each has a line")
+    after = final_line(patches, start) else before
+    contexts = after.count("context.Context")
+    expect contexts <= 1
+    if function.has_context or goal.targets.has(id) { expect contexts == 1 }
+    if goal.entries.has(id) {
+      expect contexts == before.count("context.Context")
+    } else if after != before or goal.targets.has(id) {
+      expect not after.contains("TODO")
+    }
+  }
 }
