@@ -12,6 +12,10 @@ import ./requests { BadName, Request }
 import ./sources { Unusable }
 import ./stages { DoesNotCompile }
 
+// Nothing is saved until every stage has passed, and no file is ever replaced or removed.
+claim before io.save_new { stages.carry_out returned _ }
+claim never uses files except [files.read, io.make_folders, io.lock, io.save_new]
+
 // Plans how to pass a context down to some functions of a Go module, and writes a patch for each
 // stage. A NAME is written as store.Load or store.DB.Query, and may contain *.
 data Options {

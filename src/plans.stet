@@ -4,7 +4,7 @@
 // to them, and a caller whose turn hasn't come passes a placeholder.
 import graph
 import ./callgraph { Call, CallGraph }
-import ./roles { Goal, Role }
+import ./roles { Goal, Role, are_sound }
 
 pub type StageSize = Int where it >= 1
 
@@ -13,10 +13,13 @@ pub type Group = List<Size>
 
 pub type Plan {
   pub readonly code: CallGraph,
+  pub readonly goal: Goal,
   pub readonly roles: List<Role>,
   pub readonly stages: List<List<Group>>,
   pub readonly stage_of: List<Size>,  // by function. It only matters for those that change.
 }
+  claim are_sound(@code, @goal, @roles)
+  claim is_in_order(@code, @roles, @stage_of, @stages.size)
 
 // What a call passes for the parameter that its callee may have gained.
 pub type Argument = nothing | placeholder | context
@@ -66,12 +69,32 @@ fn pack(code: CallGraph, roles: [Role], size: StageSize) -> (List<List<Group>>, 
   (stages, stage_of)
 }
 
+// Every change has a stage, tied functions share one, and no caller comes before its callee. So the
+// functions of a recursion share one too.
+fn is_in_order(code: CallGraph, roles: [Role], stage_of: [Size], stage_count: Size) -> Bool {
+  roles.size == code.functions.size
+    and stage_of.size == code.functions.size
+    and (every id, function in code.functions {
+      not changes(roles[id], function.has_placeholder) or stage_of[id] < stage_count
+    })
+    and code.ties.all(
+      tie => roles[tie.first] != :gains or stage_of[tie.first] == stage_of[tie.second]
+    )
+    and code.calls.all(call => {
+      roles[call.caller] == :untouched
+        or roles[call.callee] == :untouched
+        or stage_of[call.callee] <= stage_of[call.caller]
+    })
+}
+
 pub fn Plan.new(code: CallGraph, goal: Goal, size: StageSize) -> Plan {
   require goal.targets.all(target => target < code.functions.size)
+  claim if succeeds { result.code == code and result.goal == goal }
 
   assigned = roles.assign(code, goal)
   (stages, stage_of) = pack(code, assigned, size)
-  Plan { code, roles: assigned, stages, stage_of }
+  if not is_in_order(code, assigned, stage_of, stages.size) { panic("the stages are out of order") }
+  Plan { code, goal, roles: assigned, stages, stage_of }
 }
 
 // The position in `stages` of the one that changes this function's signature or its placeholders.
@@ -98,5 +121,50 @@ pub fn Plan.argument(self, call: Call, done: Size) -> Argument {
     :context
   } else {
     :placeholder
+  }
+}
+
+pub proof fn no_second_context(plan: Plan, function: Size, done: Size) {
+  require function < plan.code.functions.size, plan.code.functions[function].has_context
+  claim not plan.has_gained(function, done)
+}
+
+pub proof fn entry_points_keep_their_signatures(plan: Plan, function: Size, done: Size) {
+  require function < plan.code.functions.size, plan.goal.entries.has(function)
+  claim not plan.has_gained(function, done)
+}
+
+pub proof fn ties_change_together(plan: Plan, done: Size) {
+  claim every tie in plan.code.ties {
+    plan.has_gained(tie.first, done) == plan.has_gained(tie.second, done)
+  }
+}
+
+// At every stage, a call has a new argument just if its callee has a new parameter. It only passes
+// a context that its caller has, and only passes a placeholder if its caller has none.
+pub proof fn calls_fit(plan: Plan, call: Call, done: Size) {
+  require plan.code.calls.has(call)
+
+  spec is_at_hand =
+    plan.code.functions[call.caller].has_context or plan.has_gained(call.caller, done)
+  claim (plan.argument(call, done) != :nothing) == plan.has_gained(call.callee, done)
+  claim if plan.argument(call, done) == :context { is_at_hand }
+  claim if plan.argument(call, done) == :placeholder { not is_at_hand }
+}
+
+pub proof fn the_last_stage_finishes_the_job(plan: Plan) {
+  spec done = plan.stages.size
+  claim every target in plan.goal.targets {
+    plan.code.functions[target].has_context or plan.has_gained(target, done)
+  }
+
+  claim every call in plan.code.calls {
+    if plan.argument(call, done) == :placeholder { plan.goal.entries.has(call.caller) }
+  }
+
+  claim every id, function in plan.code.functions {
+    if function.has_placeholder and plan.roles[id] != :untouched {
+      plan.has_replaced(id, done) or plan.goal.entries.has(id)
+    }
   }
 }

@@ -1,6 +1,6 @@
 // Decides which signatures must change, by following the need for a context up from the targets.
 import graph
-import ./callgraph { CallGraph, Function }
+import ./callgraph { Call, CallGraph, Function }
 
 // What the user asked for, by positions in the call graph.
 pub data Goal { targets: List<Size>, entries: Set<Size> = Set() }
@@ -37,29 +37,75 @@ fn has_chosen_a_context(caller: Function, callee: Function) -> Bool {
   callee.has_context and not caller.has_context and not caller.has_placeholder
 }
 
-// Each pair (a, b) says that if a needs a context, so does b.
-fn implications(code: CallGraph, goal: Goal) -> List<(Int, Int)> {
-  var pairs = List<(Int, Int)>()
-  for call in code.calls {
-    callee = code.functions[call.callee]
-    if asks_callers(callee, goal.entries.has(call.callee))
-        and not has_chosen_a_context(code.functions[call.caller], callee) {
-      pairs.push((call.callee, call.caller))
+fn spreads_to_caller(code: CallGraph, goal: Goal, call: Call) -> Bool {
+  callee = code.functions[call.callee]
+  asks_callers(callee, goal.entries.has(call.callee))
+    and not has_chosen_a_context(code.functions[call.caller], callee)
+}
+
+fn spreads_by_tie(code: CallGraph, goal: Goal, from: Size, to: Size) -> Bool {
+  asks_callers(code.functions[from], goal.entries.has(from))
+    and code.functions[from].has_context == code.functions[to].has_context
+}
+
+// For some functions, the others that need a context if they do.
+type Implications = Map<Size, List<Size>>
+
+fn implied_by(implied: Implications, id: Size) -> List<Size> { implied.get(id) else [] }
+
+fn implications(code: CallGraph, goal: Goal) -> Implications {
+  claim every call in code.calls {
+    if spreads_to_caller(code, goal, call) { implied_by(result, call.callee).has(call.caller) }
+  }
+
+  var implied: Implications = Map()
+  for tie in code.ties {
+    for (from, to) in [(tie.first, tie.second), (tie.second, tie.first)] {
+      if spreads_by_tie(code, goal, from, to) { implied.get_or_insert(from, []).push(to) }
     }
   }
 
-  for tie in code.ties {
-    first = code.functions[tie.first]
-    second = code.functions[tie.second]
-    if first.has_context != second.has_context { continue }
-    if asks_callers(first, goal.entries.has(tie.first)) { pairs.push((tie.first, tie.second)) }
-    if asks_callers(second, goal.entries.has(tie.second)) { pairs.push((tie.second, tie.first)) }
+  for call in code.calls {
+    if spreads_to_caller(code, goal, call) {
+      implied.get_or_insert(call.callee, []).push(call.caller)
+    }
   }
 
-  pairs
+  implied
+}
+
+fn find_needed(code: CallGraph, goal: Goal) -> Set<Size> {
+  claim every target in goal.targets { result.has(target) }
+  claim every call in code.calls {
+    if result.has(call.callee) and spreads_to_caller(code, goal, call) { result.has(call.caller) }
+  }
+
+  implied = implications(code, goal)
+  graph.reachable(goal.targets, id => implied_by(implied, id))
+}
+
+// Whether a tie would be broken because only its first end changes. If that end is pinned, the pin
+// is what's reported.
+fn is_torn(code: CallGraph, roles: [Role], changing: Size, fixed: Size) -> Bool {
+  roles[changing] == :gains and code.functions[changing].pins.is_empty() and roles[fixed] != :gains
 }
 
 fn obstacles(code: CallGraph, goal: Goal, roles: [Role]) -> List<Obstacle> {
+  claim if result.is_empty() {
+    every target in goal.targets { roles[target] != :entry }
+  }
+
+  claim if result.is_empty() {
+    every id, function in code.functions { roles[id] != :gains or function.pins.is_empty() }
+  }
+
+  claim if result.is_empty() {
+    every tie in code.ties {
+      not is_torn(code, roles, tie.first, tie.second)
+        and not is_torn(code, roles, tie.second, tie.first)
+    }
+  }
+
   var found = List<Obstacle>()
   for target in goal.targets {
     if roles[target] == :entry { found.push(:entry_is_target(target)) }
@@ -70,25 +116,53 @@ fn obstacles(code: CallGraph, goal: Goal, roles: [Role]) -> List<Obstacle> {
   }
 
   for tie in code.ties {
-    for (changing, fixed) in [(tie.first, tie.second), (tie.second, tie.first)] {
-      is_changing = roles[changing] == :gains and code.functions[changing].pins.is_empty()
-      if is_changing and roles[fixed] != :gains { found.push(:tied(changing, fixed)) }
-    }
+    if is_torn(code, roles, tie.first, tie.second) { found.push(:tied(tie.first, tie.second)) }
+    if is_torn(code, roles, tie.second, tie.first) { found.push(:tied(tie.second, tie.first)) }
   }
 
   found
 }
 
+// Only a function that has no context, no pin and isn't an entry point gains a parameter.
+spec fn suits(role: Role, function: Function, is_entry: Bool) -> Bool {
+  match role {
+    :untouched => true
+    :gains => not function.has_context and function.pins.is_empty() and not is_entry
+    :forwards => function.has_context
+    :entry => is_entry and not function.has_context
+  }
+}
+
+// The plan deals with a caller that would otherwise lack an argument, or could pass a better one.
+spec fn covers(code: CallGraph, goal: Goal, roles: [Role], call: Call) -> Bool {
+  caller = code.functions[call.caller]
+  is_involved = roles[call.callee] == :gains
+    or (roles[call.callee] == :forwards
+      and not goal.entries.has(call.callee)
+      and (caller.has_placeholder or caller.has_context))
+  not is_involved or roles[call.caller] != :untouched
+}
+
+pub spec fn are_sound(code: CallGraph, goal: Goal, roles: [Role]) -> Bool {
+  roles.size == code.functions.size
+    and (every id, function in code.functions { suits(roles[id], function, goal.entries.has(id)) })
+    and (every target in goal.targets {
+      target < roles.size and roles[target] is :gains | :forwards
+    })
+    and (every call in code.calls { covers(code, goal, roles, call) })
+    and (every tie in code.ties {
+      (roles[tie.first] == :gains) == (roles[tie.second] == :gains)
+    })
+}
+
 // Returns each function's role, or fails with everything that's in the way.
 pub fn assign(code: CallGraph, goal: Goal) -> List<Role> {
   require goal.targets.all(target => target < code.functions.size)
+  claim if succeeds { are_sound(code, goal, result) }
 
-  needs = graph.Graph.from_edges(code.functions.size, implications(code, goal))
-    else panic("a module has fewer than 2^30 calls")
-  is_needed = needs.reached(goal.targets.map(target => Int(target)))
-
+  needed = find_needed(code, goal)
   roles = List.filled_by(code.functions.size, id => {
-    role_of(is_needed[id], code.functions[id].has_context, goal.entries.has(id))
+    role_of(needed.has(id), code.functions[id].has_context, goal.entries.has(id))
   })
 
   found = obstacles(code, goal, roles)

@@ -51,6 +51,12 @@ fn text_at(texts: Map<Text, Text>, path: Str) -> Str {
 }
 
 fn checked(edit module: Module, number: Size, texts: Map<Text, Text>, changed: [File]) -> Stage {
+  claim if succeeds {
+    last Module.check_with(changed: files) returned errors
+      and files == changed
+      and errors.is_empty()
+  }
+
   errors = module.check_with(changed)
   if not errors.is_empty() { fail DoesNotCompile { number, errors } }
   Stage {
@@ -61,6 +67,14 @@ fn checked(edit module: Module, number: Size, texts: Map<Text, Text>, changed: [
 
 // `module` has to hold `files`. If this succeeds, it holds what the last stage leaves.
 pub fn carry_out(edit module: Module, files: [File], layouts: [Layout], plan: Plan) -> List<Stage> {
+  claim if succeeds {
+    result.size == plan.stages.size and checked.calls.size == result.size
+  }
+
+  claim if succeeds {
+    every Module.check_with returned errors { errors.is_empty() }
+  }
+
   originals = Map.of(files, file => (file.path, file.text))
   var texts = copy originals, stages = List<Stage>()
   for at, touched in files_by_stage(plan, layouts) {
