@@ -18,6 +18,27 @@ test "a method may come to match an interface that has nothing to do with the ta
   expect offer_for(sample, Request { targets: ["m.Job.Run"] }).patches.size == 1
 }
 
+test "constraints, promoted methods and a package's own tests are threaded" {
+  sample = `
+    -- a.go
+    package m
+    type G[T any] struct{}
+    func (G[T]) Slow(T) {}
+    func Use[T any, S interface{ Slow(T) }](s S, t T) { s.Slow(t) }
+    -- a_test.go
+    package m
+    import "testing"
+    type fake struct{ G[int] }
+    func (G[T]) extra(t T) { Use(G[T]{}, t) }
+    func TestA(t *testing.T) { fake{}.extra(1); (*fake).Slow(&fake{}, 2) }
+    `
+  patches = offer_for(sample, Request { targets: ["m.G.Slow"], tests_are_entries: true }, 1).patches
+  expect final_line(patches, "func Use")
+    == `func Use[T any, S interface{ Slow(context.Context, T) }](ctx context.Context, s S, t T) { s.Slow(ctx, t) }`
+  expect final_line(patches, "func TestA")
+    == `func TestA(t *testing.T) { fake{}.extra(context.TODO(), 1); (*fake).Slow(&fake{}, context.TODO(), 2) }`
+}
+
 test "the last check notices a missing context, or a placeholder that's left" {
   (code, goal) = sketch([:chain(2), :entry(2)])
   plan = Plan(code, goal, 1)
