@@ -21,3 +21,30 @@
    point's never does.
 6. A stage is no larger than I asked for, unless it's one group that has to change together.
 7. My source files and my earlier patches are never written over.
+
+## Other rules
+- The new parameter comes first. It's named `ctx`, or `ctx2` and so on if the function uses that name.
+- A function already receives a context if a parameter has that type or implements it, or its receiver
+  has exactly that type. A slice of contexts, or one in a struct's field, doesn't count.
+- A context parameter that has no name, or is hidden where it's needed, is renamed. If an inner block
+  declares another context of the same name, that one is passed.
+- A closure uses the context of the function around it, unless it receives its own. So work that's
+  started with `go` or `defer` is canceled along with its caller.
+- A caller that has no context, and already passes one that isn't a placeholder, such as
+  `context.Background()`, is left alone. Nothing above it changes on its account.
+- A placeholder that's assigned to the context parameter is a default for nil, and stays.
+- An entry point that receives a context passes it on, and its callers are left alone.
+- A type is tied to an interface if it has the interface's methods, even if it's never assigned to it.
+  A type parameter matches any type.
+- A signature can't change if the function is `main`, `init`, a test, without a body, linked by name,
+  used as a value or called as `f(g())` with several results. Nor can a method that matches a public
+  interface of a package that the module depends on, or an interface's method that an outside type in
+  use matches. A package's variable can be an entry point, under its own name.
+- If any stage would fail its type check, no patch is written. If nothing has to change, none is
+  written either, and the exit code is 0.
+- A run that's killed while it saves leaves the first few patches, each of them whole.
+- A file that gofmt would leave alone stays that way. Any other keeps its layout and its line endings.
+- Nested modules, testdata, and names that begin with `.` or `_` are passed over. Vendored code never
+  changes. A Go file that's a link, or isn't UTF-8, is refused.
+- There's a warning for a generated file that's patched, and for a file of another build that seems to
+  call a changed function.

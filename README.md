@@ -1,3 +1,80 @@
 # ctxplan
-Plans how to pass a cancellation parameter down through a Go module, in small stages that each still
-compile. SPEC.md has the brief, and NOTES.md the rules.
+Plans how to pass a context down through a Go module to some slow functions, and writes the change as
+small patches that each still compile. It never edits the module itself.
+
+Callees change first. A caller whose turn hasn't come passes a placeholder, `context.TODO()`, which a
+later stage replaces. Functions that share an interface or a recursion change together.
+
+## Running it
+Building needs Go 1.24 or later. Keep out/ctxplan.foreign beside the program.
+
+    stet release -o out/ctxplan
+
+In the example, a slow query goes on after its request has been abandoned. This mends a copy of it:
+
+    mkdir -p tmp && cp -R examples/shop tmp/shop
+    out/ctxplan tmp/shop --out tmp/patches --target store.query \
+      --entry shop.main --entry-tests --stage-size 3
+    for stage in tmp/patches/*; do patch -p1 -d tmp/shop < "$stage"; done
+    (cd tmp/shop && go run .)    # abandoned request: context canceled
+
+It prints what each stage does, and each patch begins with the same words:
+
+    Stage 1 of 2
+      together, since they share an interface or a recursion:
+        adds a context to example.com/shop/store.Store.Children (store/store.go:10)
+        adds a context to example.com/shop/store.Database.Children (store/store.go:16)
+        adds a context to example.com/shop/store.Memory.Children (store/store.go:31)
+      leaves a placeholder in example.com/shop/catalog.Size until stage 2
+
+| Option | Meaning |
+|-|-|
+| `--target NAME` | A function or method that needs a context. |
+| `--entry NAME` | One that keeps its signature, and may keep a placeholder. |
+| `--entry-tests` | Every test, benchmark, fuzz test and example is an entry point. |
+| `--out FOLDER` | Where the patches go. It has to be empty or new. |
+| `--stage-size N` | How many functions a stage may change, unless they're one group. The default is 10. |
+| `--context TYPE`, `--placeholder FUNC` | Your own type, such as `'*example.com/app/scope.Scope'`, and a function with no parameters that returns one. |
+| `--ignore-match TYPE` | An outside type, such as `io.Closer`, whose methods match yours only by chance. |
+| `--tag TAG` | A build tag. |
+
+A NAME is `package.Func` or `package.Type.Method`, with as much of the import path as it takes to be
+clear. A main package goes by its folder. `*` matches anything, and the options that name things can
+be repeated. If the code moves on while you're landing the stages, run the same command with a new
+folder, and it carries on from the placeholders that it finds.
+
+The exit code is 1 if there's no plan, 2 for bad input and 3 if the output couldn't be written. A
+refusal names each function that's in the way, and why.
+
+The module may import only itself, its vendor folder and the standard library. That's read from
+`$GOROOT`, or else from where Go is usually installed, and mustn't be newer than the Go that built
+this program. One build is planned: this system's, with its tests and without cgo. Calls by reflection,
+and from other modules, aren't seen.
+
+A module of 450,000 lines took 24 s for 294 stages, on four cores.
+
+## What's proved, and what's tested
+The Go code (go/ and src/golang.go) parses, type-checks and reports what it finds. The plan is made in
+Stet. The proofs take the Go code's call graph and its verdicts as given.
+
+**Proved,** for any plan that's made:
+- It never adds a context to a function that has one, or to an entry point.
+- At every stage, a call has a new argument just if its callee has a new parameter, and an interface's
+  method has gained one just if its implementations have.
+- Every target ends with a context. After the last stage, only entry points pass a placeholder of the
+  plan's.
+- No patch is saved until the type checker has been run for every stage, and has found no error. No
+  file is replaced or removed.
+
+**Checked on every run,** with a panic if it fails:
+- Every change has a stage, tied functions share one, and no caller comes before its callee, so a
+  recursion is never split. The proofs about stages rest on this.
+- In the final text, surveyed afresh, every function on the way to a target has a context and no
+  placeholder, unless it's an entry point.
+
+**Only tested:**
+- All of the Go code, including finding calls, contexts and interfaces.
+- Turning the plan into text, and that the patches hold the text that was checked. Scripts apply them
+  with `patch` and `git apply`, and run `go vet` after each stage of the example.
+- That nothing changes needlessly, that a plan is only refused when it has to be, and that stages keep
+  to their size. These are tried on generated call graphs, against slow models.
