@@ -1,16 +1,5 @@
 # Notes
 
-## Open questions
-- **Which placeholders must be gone after the last stage?** Those that the plan wrote, and those that
-  were already in a function on the way to a target. One that has nothing to do with the targets is
-  left alone.
-- **Does an HTTP handler "already receive a context"?** Here it does. If the context type is
-  `context.Context`, a function that takes both an `http.ResponseWriter` and an `*http.Request` passes
-  on `r.Context()`. A request alone doesn't count, since it may be an outgoing one with no context.
-- **What if a signature can't change,** as with `main` or a function that's used as a value? The plan
-  is refused, with the reason, until the user allows that function as an entry point. It's never
-  wrapped in a closure, which would capture the context of whoever stored it.
-
 ## Rules that must always hold
 1. Every stage that I'm offered passes type checking, on top of the stages before it.
 2. A function that already receives a context never gets a second one.
@@ -23,6 +12,14 @@
 7. My source files and my earlier patches are never written over.
 
 ## Other rules
+- The last stage leaves none of the plan's placeholders, and none in a function on the way to a target,
+  except at an entry point. One in any other function is left alone.
+- If the context type is `context.Context`, a function that takes both an `http.ResponseWriter` and an
+  `*http.Request` already receives a context, and passes on `r.Context()`. A request alone doesn't
+  count, since it may be an outgoing one with no context.
+- If a signature can't change, the plan is refused, with the reason, until the user allows that
+  function as an entry point. It's never wrapped in a closure, which would capture the context of
+  whoever stored it.
 - The new parameter comes first. It's named `ctx`, or `ctx2` and so on if the function uses that name.
 - A function already receives a context if a parameter has that type or implements it, or its receiver
   has exactly that type. A slice of contexts, or one in a struct's field, doesn't count.
