@@ -13,6 +13,11 @@ test "a recursion stays in one stage, even one that's too large" {
   expect plan_for([:chain(4), :call(1, 3)], 2).stages == [[[0]], [[1, 2, 3]], [[4]]]
 }
 
+test "a recursion stays in one stage, even if some of its functions don't change" {
+  ring: List<Stroke> = [:chain(3), :call(1, 3), :context(2), :placeholder(2)]
+  expect plan_for(ring, 1).stages == [[[0]], [[1, 2]]]
+}
+
 test "an interface changes with its implementations" {
   expect plan_for([:tie(1, 0), :tie(1, 2), :call(3, 1)], 1).stages == [[[0, 1, 2]], [[3]]]
 }
