@@ -33,21 +33,36 @@ test "a call passes a placeholder until its caller's turn" {
     == [:nothing, :nothing, :placeholder, :context]
 }
 
-// Whether calls and ties lead from one function to another, through functions that need a context.
-fn leads_to(plan: Plan, from: Size, to: Size) -> Bool {
-  var steps = plan.code.calls.map(call => (call.caller, call.callee))
-  for tie in plan.code.ties {
-    steps.append([(tie.first, tie.second), (tie.second, tie.first)])
-  }
-
+fn is_joined(steps: [(Size, Size)], from: Size, to: Size) -> Bool {
   var seen = Set.of([from])
-  for _ in plan.roles {
+  for _ in 0..8 {
     for (a, b) in steps {
-      if seen.has(a) and plan.roles[b] != :untouched { _ = seen.add(b) }
+      if seen.has(a) { _ = seen.add(b) }
     }
   }
 
   seen.has(to)
+}
+
+// Who may run whom. An interface's method runs those that implement it.
+fn runs(code: CallGraph) -> List<(Size, Size)> {
+  code.calls.map(call => (call.caller, call.callee)) + code.ties.map(tie => (tie.first, tie.second))
+}
+
+// The calls and ties among functions that need a context, and each step of any recursion.
+fn waits(plan: Plan) -> List<(Size, Size)> {
+  steps = runs(plan.code)
+  links = steps + plan.code.ties.map(tie => (tie.second, tie.first))
+  links.filter(((a, b)) => plan.roles[a] != :untouched and plan.roles[b] != :untouched)
+    + steps.filter(((a, b)) => is_joined(steps, b, a))
+}
+
+test "a recursion changes in one stage, whatever its functions are like" (strokes: List<Stroke>) {
+  ring: List<Stroke> = [:chain(4), :call(1, 4)]
+  for some_strokes in strokes.chunks(6) {
+    plan = plan_for(ring + some_strokes, 1) catch roles.Blocked(_) { continue }
+    expect Set.of([1, 2, 3, 4].filter_map(id => plan.stage_changing(Size(id)))).size <= 1
+  }
 }
 
 test "stages hold each change once, in order, in the smallest groups" (
@@ -70,11 +85,12 @@ test "stages hold each change once, in order, in the smallest groups" (
     expect listed.count(each => each.0 == id) == if has_work { 1 } else { 0 }
   }
 
+  steps = waits(plan)
   for (a, stage, group) in listed {
     expect plan.stage_of[a] == stage
     for (b, other_stage, _) in listed {
-      expect group.has(b) == (leads_to(plan, a, b) and leads_to(plan, b, a))
-      if leads_to(plan, a, b) { expect other_stage <= stage }
+      expect group.has(b) == (is_joined(steps, a, b) and is_joined(steps, b, a))
+      if is_joined(steps, a, b) { expect other_stage <= stage }
     }
   }
 }
