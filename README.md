@@ -67,8 +67,8 @@ Stet. The proofs take the Go code's call graph and its verdicts as given.
   file is replaced or removed.
 
 **Checked on every run,** with a panic if it fails:
-- Every change has a stage, tied functions share one, and no caller comes before its callee, so a
-  recursion is never split. The proofs about stages rest on this.
+- Every change has a stage, tied functions share one, and no caller comes before its callee. The
+  proofs about stages rest on this.
 - In the final text, surveyed afresh, every function on the way to a target has a context and no
   placeholder, unless it's an entry point.
 
@@ -76,5 +76,6 @@ Stet. The proofs take the Go code's call graph and its verdicts as given.
 - All of the Go code, including finding calls, contexts and interfaces.
 - Turning the plan into text, and that the patches hold the text that was checked. Scripts apply them
   with `patch` and `git apply`, and run `go vet` after each stage of the example.
-- That nothing changes needlessly, that a plan is only refused when it has to be, and that stages keep
-  to their size. These are tried on generated call graphs, against slow models.
+- That nothing changes needlessly, that a plan is only refused when it has to be, that a recursion is
+  never split, and that stages keep to their size. These are tried on generated call graphs, against
+  slow models.

@@ -31,18 +31,29 @@ table changes(role: Role, has_placeholder: Bool) -> Bool {
   _         | _    => false
 }
 
-// Returns the groups, with callees first. Untouched functions are each alone in theirs.
+fn components(code: CallGraph, edges: [(Int, Int)]) -> graph.Components {
+  whole = graph.Graph.from_edges(code.functions.size, edges)
+    else panic("a module has fewer than 2^30 calls")
+  whole.strongly_connected_components()
+}
+
+// Returns the groups, with callees first. An untouched function only links others if it's part of
+// their recursion.
 fn find_groups(code: CallGraph, roles: [Role]) -> List<List<Int>> {
   var edges = code.calls.map(call => (Int(call.caller), Int(call.callee)))
-  for tie in code.ties {
-    edges.push((tie.first, tie.second))
-    edges.push((tie.second, tie.first))
+  dispatches = code.ties.map(tie => (Int(tie.first), Int(tie.second)))
+  recursion_of = components(code, edges + dispatches).labels
+  for (method, implementation) in dispatches {
+    edges.push((method, implementation))
+    edges.push((implementation, method))
   }
 
-  edges.retain(((from, to)) => roles[from] != :untouched and roles[to] != :untouched)
-  waits_for = graph.Graph.from_edges(code.functions.size, edges)
-    else panic("a module has fewer than 2^30 calls")
-  waits_for.strongly_connected_components().to_lists()
+  edges.retain(((from, to)) => {
+    (roles[from] != :untouched and roles[to] != :untouched)
+      or recursion_of[from] == recursion_of[to]
+  })
+
+  components(code, edges).to_lists()
 }
 
 // Fills each stage with as many of the next groups as fit.
@@ -69,8 +80,8 @@ fn pack(code: CallGraph, roles: [Role], size: StageSize) -> (List<List<Group>>, 
   (stages, stage_of)
 }
 
-// Every change has a stage, tied functions share one, and no caller comes before its callee. So the
-// functions of a recursion share one too.
+// Every change has a stage, tied functions share one, and no caller comes before its callee. So a
+// recursion shares one too, if all its functions are on the way.
 fn is_in_order(code: CallGraph, roles: [Role], stage_of: [Size], stage_count: Size) -> Bool {
   roles.size == code.functions.size
     and stage_of.size == code.functions.size
