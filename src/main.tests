@@ -150,3 +150,88 @@ test "a module that's already threaded gets no patches" with scenarios {
       == CommandResult { stdout: "Nothing has to change, so there are no patches.\n" }
   })
 }
+
+// Plans for a program of one file, whose target is Query.
+fn run_on(code: Str, options: Str = "") -> CommandResult {
+  files = [("m/go.mod", "module m\n\ngo 1.22\n"), ("m/main.go", code)]
+  var result = CommandResult {}
+  scenarios.run(main, autostart: false, files: files.map(x => (x.0, x.1.bytes)), () => {
+    result = run_command("m --out out --target m.Query {options}".trim())
+  })
+
+  result
+}
+
+test "nothing changes for a context that doesn't reach the target" with scenarios {
+  code = `
+    package main
+
+    import "context"
+
+    func Query(ctx context.Context) {}
+
+    func Log(ctx context.Context) {}
+
+    func Flush() {
+      Query(context.Background())
+      Log(context.TODO())
+    }
+
+    func Audit(ctx context.Context) { Query(context.Background()) }
+
+    func Save() { Audit(context.TODO()) }
+
+    func main() {
+      Flush()
+      Save()
+    }
+    `
+  stdout = `
+    Nothing has to change, so there are no patches.
+
+    `
+  expect run_on(code) == CommandResult { stdout }
+}
+
+test "a derived context is judged by what it's derived from" with scenarios {
+  code = `
+    package main
+
+    import (
+      "context"
+      "time"
+    )
+
+    func Query(ctx context.Context) {}
+
+    func Log(ctx context.Context) {}
+
+    func Load() {
+      base := context.TODO()
+      ctx, cancel := context.WithTimeout(base, time.Second)
+      defer cancel()
+      Query(ctx)
+    }
+
+    func Flush() {
+      ctx, cancel := context.WithTimeout(context.Background(), time.Second)
+      defer cancel()
+      Query(ctx)
+      Log(context.TODO())
+    }
+
+    func main() {
+      Load()
+      Flush()
+    }
+    `
+  stdout = `
+    Stage 1 of 1
+      adds a context to m.Load (main.go:12)
+
+    The plan changes 1 signature in 1 stage. Each stage type-checks.
+    A placeholder remains at the entry point m.main (main.go:26).
+
+    `
+  expect run_on(code, "--entry m.main") == CommandResult { stdout }
+}
