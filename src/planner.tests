@@ -1,3 +1,4 @@
+import ./journeys { Journey, Origin, Place, Program, Route }
 import ./samples { load, source_of }
 import ./sketches { Id, Stroke, sketch }
 
@@ -115,4 +116,35 @@ test "generated modules are refused for a reason, or end as the spec says" (
       expect not after.contains("TODO")
     }
   }
+}
+
+// The patches have to give exactly the text that the model does.
+fn expect_threaded(program: Program) {
+  places: List<Place> = [0, 1, 2, 3]
+  lines = places.map(id => program.line(id))
+  sample = "-- a.go\n{journeys.preamble}\n{lines.join("\n")}"
+  entries: List<Text> = if program.entry is some(id) { ["m.F{id}"] } else { [] }
+  patches = offer_for(sample, Request { targets: ["m.F0"], entries }, 1).patches
+  for id in places {
+    after = final_line(patches, "func F{id}") else lines[id]
+    expect after == program.line(id, program.on_the_way())
+  }
+}
+
+// F2's placeholder is replaced just if F1 turns out to be on the way.
+fn expect_judged(journey: Journey, has_context: [Bool; 4]) {
+  above = Journey { caller: 2, callee: 1, origin: :placeholder, route: :direct }
+  has_stray_placeholder = [false, true, false, false]
+  expect_threaded(Program { has_context, journeys: [journey, above], has_stray_placeholder })
+}
+
+test "by each route, a call is judged by the context that it passes" {
+  set_time_limit(120s)
+  journey = Journey { caller: 1, callee: 0, origin: each(Origin.all), route: each(Route.all) }
+  expect_judged(journey, [true, each(false, true), false, false])
+}
+
+test "just the functions whose context reaches the target are threaded" (program: Program) {
+  set_time_limit(120s)
+  expect_threaded(program)
 }

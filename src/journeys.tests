@@ -1,0 +1,112 @@
+// Small Go programs in which contexts travel by many routes, and what a plan should make of them.
+// The model goes by how each program was put together, and knows nothing of the call graph.
+
+pub type Place = Int where 0 <= it < 4
+
+pub type Origin = placeholder | own | background
+
+// What a function does with the context FROM before it makes CALL, which is given `passed`.
+pub table Route | is_followed: Bool | passed: Str | code: Str {
+  direct    | true  | "FROM"      | `CALL`
+  derived   | true  | "with(FROM)" | `CALL`
+  variables | true  | "b"         | `a := FROM; b, _ := context.WithCancel(a); CALL`
+  declared  | true  | "b"         | `var a, b context.Context = nil, FROM; _ = a; CALL`
+  later     | true  | "a"         | `var a context.Context; for range 2 { CALL; a = FROM }`
+  circle    | true  | "a"         | `var a, b context.Context; a = b; b = with(a); b = FROM; CALL`
+  field     | true  | "s.all[0]"  | `var s box; s.all[0] = FROM; CALL`
+  pointer   | true  | "*p"        | `p := new(context.Context); (*p) = FROM; CALL`
+  ranged    | true  | "a"         | `for _, a := range []context.Context{FROM} { CALL }`
+  switched  | true  | "a"         | `switch a := any(FROM).(type) { case context.Context: CALL }`
+  captured  | true  | "a"         | `a := FROM; _ = func(context.Context) { CALL }`
+  beside    | false | "a"         | `a, b := context.Background(), FROM; _ = b; CALL`
+  hidden    | false | "a"         | `a := FROM; _ = a; { a := context.Background(); CALL }`
+  twin      | false | "t.one"     | `var s, t box; s.one = FROM; CALL`
+  global    | false | "global"    | `global = FROM; CALL`
+}
+
+pub data Journey { caller: Place, callee: Place, origin: Origin, route: Route }
+
+// Its functions are F0 to F3, and F0 is the target.
+pub data Program {
+  has_context: [Bool; 4],
+  journeys: Journeys,
+  has_stray_placeholder: [Bool; 4] = [false; 4],
+  entry: Entry? = none,
+}
+
+pub type Journeys = List<Journey> where it.size <= 8
+pub type Entry = Int where 1 <= it < 4
+
+// Its odd spacing keeps the planner from formatting the file.
+pub const preamble: Str = `
+  package m
+  import  "context"
+  type box struct{ one context.Context; all [1]context.Context }
+  var global context.Context
+  func with(c context.Context) context.Context { return c }
+  `
+
+fn Program.involves_caller(self, journey: Journey) -> Bool {
+  if not @has_context[journey.callee] { return true }
+  journey.route.is_followed and match journey.origin {
+    :placeholder => true
+    :own => @has_context[journey.caller]
+    :background => false
+  }
+}
+
+fn Program.is_entry(self, id: Place) -> Bool { @entry is some(entry) and entry == id }
+
+pub fn Program.on_the_way(self) -> Set<Place> {
+  var found = Set<Place>()
+  _ = found.add(0)
+  for _ in 0..4 {
+    for journey in @journeys {
+      if found.has(journey.callee) and not @is_entry(journey.callee) and @involves_caller(journey) {
+        _ = found.add(journey.caller)
+      }
+    }
+  }
+
+  found
+}
+
+fn Program.gains(self, id: Place, threaded: Set<Place>) -> Bool {
+  threaded.has(id) and not @has_context[id] and not @is_entry(id)
+}
+
+// The best context that a function can pass.
+fn Program.at_hand(self, id: Place, threaded: Set<Place>) -> Str {
+  if @has_context[id] { "c" } else if @gains(id, threaded) { "ctx" } else { "context.TODO()" }
+}
+
+fn Program.placeholder(self, id: Place, threaded: Set<Place>) -> Str {
+  if threaded.has(id) { @at_hand(id, threaded) } else { "context.TODO()" }
+}
+
+fn Program.statement(self, journey: Journey, threaded: Set<Place>) -> Text {
+  Journey { caller, callee, origin, route } = journey
+  if not @has_context[callee] {
+    return "F{callee}({if @gains(callee, threaded) { @at_hand(caller, threaded) } else { "" }})"
+  }
+
+  from = match origin {
+    :placeholder => @placeholder(caller, threaded)
+    :own if @has_context[caller] => "c"
+    else => "context.Background()"
+  }
+
+  route.code.replace("CALL", "F{callee}({route.passed})").replace("FROM", from)
+}
+
+// A function's text, once a context has been threaded through some of the functions.
+pub fn Program.line(self, id: Place, threaded: Set<Place> = Set()) -> Text {
+  var body = if @has_stray_placeholder[id] { "_ = {@placeholder(id, threaded)}; " } else { "" }
+  for journey in @journeys {
+    if journey.caller == id { body.add("\{ {@statement(journey, threaded)} }; ") }
+  }
+
+  has_one = @has_context[id] or @gains(id, threaded)
+  parameter = if has_one { "{@at_hand(id, threaded)} context.Context" } else { "" }
+  "func F{id}({parameter}) \{ {body}}"
+}
