@@ -27,8 +27,12 @@
   declares another context of the same name, that one is passed.
 - A closure uses the context of the function around it, unless it receives its own. So work that's
   started with `go` or `defer` is canceled along with its caller.
-- A caller that has no context, and already passes one that isn't a placeholder, such as
-  `context.Background()`, is left alone. Nothing above it changes on its account.
+- A call to a function that has a context is judged by the context that it passes. That comes from what
+  its expression mentions, from what's assigned anywhere to a local variable that it mentions or to a
+  part of one, and so on. A function whose placeholder or own context is among those is on the way.
+  Otherwise, as with `context.Background()`, the call puts nobody on the way.
+- A parameter counts as a local variable, and `range` and a type switch count as assignments.
+- A function that's on the way for any reason has all its placeholders replaced.
 - A placeholder that's assigned to the context parameter is a default for nil, and stays.
 - An entry point that receives a context passes it on, and its callers are left alone.
 - A type is tied to an interface if it has the interface's methods, even if it's never assigned to it.

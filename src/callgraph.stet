@@ -26,11 +26,15 @@ pub data Function {
 // The name as a call would spell it, without its package or its type.
 pub fn Function.short_name(self) -> Str { @name.cut_last('.').1 else @name }
 
-pub data Call { caller: Size, callee: Size }
+// `origins` are the functions whose placeholder or own context goes into the context that it
+// passes, or that it would pass if the callee gained a parameter. In a literal, they needn't be the
+// caller.
+pub data Call { caller: Size, callee: Size, origins: List<Size> = [] }
 
 // An interface's method and one that implements it. Their signatures have to stay alike.
 pub data Tie { first: Size, second: Size }
 
 pub data CallGraph { functions: List<Function>, calls: List<Call> = [], ties: List<Tie> = [] }
   where calls.all(call => call.caller < functions.size and call.callee < functions.size),
+    calls.all(call => call.origins.all(origin => origin < functions.size)),
     ties.all(tie => tie.first < functions.size and tie.second < functions.size)

@@ -90,6 +90,64 @@ test "placeholders are found, apart from a default for nil" {
   expect graph_of(sample).names_where(function => function.has_placeholder) == ["todo"]
 }
 
+// For each call to `slow`, its caller and the functions that its context comes from.
+fn CallGraph.origin_names(self) -> List<Text> {
+  @calls.filter(call => @functions[call.callee].short_name() == "slow").map(call => {
+    origins = call.origins.map(id => " {@functions[id].in_module()}")
+    "{@functions[call.caller].in_module()}:{origins.join("")}"
+  })
+}
+
+test "a call passes what it gives to the parameters that take a context, and nothing else" {
+  sample = `
+    -- a.go
+    package m
+    import ("context"; "net/http")
+    type T struct{}
+    func slow(first any, c context.Context, rest ...any) {}
+    func (T) slow(w http.ResponseWriter, r *http.Request) {}
+    func two(context.Context) (int, context.Context) { return 0, nil }
+    func others(c context.Context) { slow(c, context.Background(), context.TODO()) }
+    func spread(c context.Context) { slow(two(c)) }
+    func second(a, b context.Context) { slow(0, b) }
+    func handler(w http.ResponseWriter, r *http.Request) { slow(0, r.Context()); T.slow(T{}, w, r) }
+    func writer(w http.ResponseWriter, r *http.Request) { T{}.slow(w, nil) }
+    func outgoing(r *http.Request) { slow(0, r.Context()) }
+    `
+  expect graph_of(sample).origin_names() == [
+    "others:", "spread: spread", "second: second", "handler: handler", "handler: handler",
+    "writer:", "outgoing:",
+  ]
+}
+
+test "a context may come from the function around a literal, or from a literal inside it" {
+  sample = `
+    -- a.go
+    package m
+    import "context"
+    func slow(context.Context) {}
+    func out(c context.Context) { _ = func(context.Context) { slow(c) } }
+    func in() { var c context.Context; _ = func(context.Context) { c = context.TODO() }; slow(c) }
+    `
+  expect graph_of(sample).origin_names() == ["out.func1: out", "in: in.func1"]
+}
+
+test "a receiver of the context type is a context that the call passes" {
+  sample = `
+    -- a.go
+    package m
+    type Scope struct{}
+    func None() *Scope { return nil }
+    func (s *Scope) slow() {}
+    func (s *Scope) own() { s.slow() }
+    func chosen() { new(Scope).slow(); _ = None() }
+    func waiting() { None().slow(); (*Scope).slow(None()) }
+    `
+  expect graph_of(sample, Kind { type_name: "*x.io/m.Scope", placeholder: "x.io/m.None" })
+      .origin_names()
+    == ["Scope.own: Scope.own", "chosen:", "waiting: waiting", "waiting: waiting"]
+}
+
 test "signatures that can't change are pinned" {
   sample = `
     -- a.go

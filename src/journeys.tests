@@ -6,22 +6,22 @@ pub type Place = Int where 0 <= it < 4
 pub type Origin = placeholder | own | background
 
 // What a function does with the context FROM before it makes CALL, which is given `passed`.
-pub table Route | is_followed: Bool | passed: Str | code: Str {
-  direct    | true  | "FROM"      | `CALL`
-  derived   | true  | "with(FROM)" | `CALL`
-  variables | true  | "b"         | `a := FROM; b, _ := context.WithCancel(a); CALL`
-  declared  | true  | "b"         | `var a, b context.Context = nil, FROM; _ = a; CALL`
-  later     | true  | "a"         | `var a context.Context; for range 2 { CALL; a = FROM }`
-  circle    | true  | "a"         | `var a, b context.Context; a = b; b = with(a); b = FROM; CALL`
-  field     | true  | "s.all[0]"  | `var s box; s.all[0] = FROM; CALL`
-  pointer   | true  | "*p"        | `p := new(context.Context); (*p) = FROM; CALL`
-  ranged    | true  | "a"         | `for _, a := range []context.Context{FROM} { CALL }`
-  switched  | true  | "a"         | `switch a := any(FROM).(type) { case context.Context: CALL }`
-  captured  | true  | "a"         | `a := FROM; _ = func(context.Context) { CALL }`
-  beside    | false | "a"         | `a, b := context.Background(), FROM; _ = b; CALL`
-  hidden    | false | "a"         | `a := FROM; _ = a; { a := context.Background(); CALL }`
-  twin      | false | "t.one"     | `var s, t box; s.one = FROM; CALL`
-  global    | false | "global"    | `global = FROM; CALL`
+pub table Route | is_followed: Bool | passed: Str  | code: Str {
+  direct        | true              | "FROM"       | `CALL`
+  derived       | true              | "with(FROM)" | `CALL`
+  variables     | true              | "b"          | `a := FROM; b, _ := context.WithCancel(a); CALL`
+  declared      | true              | "b"          | `var a, b context.Context = nil, FROM; _ = a; CALL`
+  later         | true              | "a"          | `var a context.Context; for range 2 { CALL; a = FROM }`
+  circle        | true              | "a"          | `var a, b context.Context; a = b; b = with(a); b = FROM; CALL`
+  field         | true              | "s.all[0]"   | `var s box; s.all[0] = FROM; CALL`
+  pointer       | true              | "*p"         | `p := new(context.Context); (*p) = FROM; CALL`
+  ranged        | true              | "a"          | `for _, a := range []context.Context{FROM} { CALL }`
+  switched      | true              | "a"          | `switch a := any(FROM).(type) { case context.Context: CALL }`
+  captured      | true              | "a"          | `a := FROM; _ = func(context.Context) { CALL }`
+  beside        | false             | "a"          | `a, b := context.Background(), FROM; _ = b; CALL`
+  hidden        | false             | "a"          | `a := FROM; _ = a; { a := context.Background(); CALL }`
+  twin          | false             | "t.one"      | `var s, t box; s.one = FROM; CALL`
+  global        | false             | "global"     | `global = FROM; CALL`
 }
 
 pub data Journey { caller: Place, callee: Place, origin: Origin, route: Route }

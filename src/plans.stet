@@ -43,6 +43,12 @@ fn find_groups(code: CallGraph, roles: [Role]) -> List<List<Int>> {
   var edges = code.calls.map(call => (Int(call.caller), Int(call.callee)))
   dispatches = code.ties.map(tie => (Int(tie.first), Int(tie.second)))
   recursion_of = components(code, edges + dispatches).labels
+  for call in code.calls {
+    for origin in call.origins {
+      if origin != call.caller { edges.push((origin, call.callee)) }
+    }
+  }
+
   for (method, implementation) in dispatches {
     edges.push((method, implementation))
     edges.push((implementation, method))
@@ -171,6 +177,18 @@ pub proof fn the_last_stage_finishes_the_job(plan: Plan) {
 
   claim every call in plan.code.calls {
     if plan.argument(call, done) == :placeholder { plan.goal.entries.has(call.caller) }
+  }
+
+  // No placeholder is left in what's passed to a function on the way, unless an entry point has it
+  // or takes it.
+  claim every call in plan.code.calls {
+    if plan.roles[call.callee] != :untouched and not plan.goal.entries.has(call.callee) {
+      every origin in call.origins {
+        not plan.code.functions[origin].has_placeholder
+          or plan.has_replaced(origin, done)
+          or plan.goal.entries.has(origin)
+      }
+    }
   }
 
   claim every id, function in plan.code.functions {

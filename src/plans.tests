@@ -16,6 +16,7 @@ test "a recursion stays in one stage, even one that's too large" {
 test "a recursion stays in one stage, even if some of its functions don't change" {
   ring: List<Stroke> = [:chain(3), :call(1, 3), :context(2), :placeholder(2)]
   expect plan_for(ring, 1).stages == [[[0]], [[1, 2]]]
+  expect plan_for([:chain(4), :call(1, 4), :entry(3)], 1).stages == [[[0]], [[1, 2]]]
 }
 
 test "an interface changes with its implementations" {
@@ -49,10 +50,12 @@ fn runs(code: CallGraph) -> List<(Size, Size)> {
   code.calls.map(call => (call.caller, call.callee)) + code.ties.map(tie => (tie.first, tie.second))
 }
 
-// The calls and ties among functions that need a context, and each step of any recursion.
+// The calls, contexts and ties among functions that need a context, and each step of any recursion.
 fn waits(plan: Plan) -> List<(Size, Size)> {
   steps = runs(plan.code)
-  links = steps + plan.code.ties.map(tie => (tie.second, tie.first))
+  links = steps
+    + plan.code.ties.map(tie => (tie.second, tie.first))
+    + plan.code.calls.flat_map(call => call.origins.map(origin => (origin, call.callee)))
   links.filter(((a, b)) => plan.roles[a] != :untouched and plan.roles[b] != :untouched)
     + steps.filter(((a, b)) => is_joined(steps, b, a))
 }

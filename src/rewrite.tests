@@ -134,3 +134,16 @@ test "old placeholders are replaced on the way to a target, and nowhere else" {
     func top(c context.Context) { middle(c); slow(c) }
     `
 }
+
+test "a context that the plan itself passes is followed back to its placeholder" {
+  call = each("slow()", "pass(context.TODO())")
+  code = `
+    import "context"
+    func slow() {}
+    func pass(c context.Context) { slow() }
+    func top() { old := context.TODO()
+      _ = func(c context.Context) { { c := old; CALL; _ = c } } }
+    `
+  expect new_lines(code.replace("CALL", call))
+    .contains("func top(ctx context.Context) \{ old := ctx")
+}

@@ -31,16 +31,14 @@ fn asks_callers(function: Function, is_entry: Bool) -> Bool {
   not is_entry and (function.has_context or function.pins.is_empty())
 }
 
-// A caller with no context and no placeholder, that calls a function which already takes a context,
-// has chosen one on purpose, such as context.Background().
-fn has_chosen_a_context(caller: Function, callee: Function) -> Bool {
-  callee.has_context and not caller.has_context and not caller.has_placeholder
+fn spreads_to_origins(code: CallGraph, goal: Goal, call: Call) -> Bool {
+  asks_callers(code.functions[call.callee], goal.entries.has(call.callee))
 }
 
+// A caller that already passes a context only matters if it's one of that context's origins. It may
+// have chosen one on purpose, such as context.Background().
 fn spreads_to_caller(code: CallGraph, goal: Goal, call: Call) -> Bool {
-  callee = code.functions[call.callee]
-  asks_callers(callee, goal.entries.has(call.callee))
-    and not has_chosen_a_context(code.functions[call.caller], callee)
+  spreads_to_origins(code, goal, call) and not code.functions[call.callee].has_context
 }
 
 fn spreads_by_tie(code: CallGraph, goal: Goal, from: Size, to: Size) -> Bool {
@@ -58,6 +56,12 @@ fn implications(code: CallGraph, goal: Goal) -> Implications {
     if spreads_to_caller(code, goal, call) { implied_by(result, call.callee).has(call.caller) }
   }
 
+  claim every call in code.calls {
+    if spreads_to_origins(code, goal, call) {
+      call.origins.all(origin => implied_by(result, call.callee).has(origin))
+    }
+  }
+
   var implied: Implications = Map()
   for tie in code.ties {
     for (from, to) in [(tie.first, tie.second), (tie.second, tie.first)] {
@@ -69,6 +73,10 @@ fn implications(code: CallGraph, goal: Goal) -> Implications {
     if spreads_to_caller(code, goal, call) {
       implied.get_or_insert(call.callee, []).push(call.caller)
     }
+
+    if spreads_to_origins(code, goal, call) {
+      implied.get_or_insert(call.callee, []).extend(call.origins)
+    }
   }
 
   implied
@@ -78,6 +86,12 @@ fn find_needed(code: CallGraph, goal: Goal) -> Set<Size> {
   claim every target in goal.targets { result.has(target) }
   claim every call in code.calls {
     if result.has(call.callee) and spreads_to_caller(code, goal, call) { result.has(call.caller) }
+  }
+
+  claim every call in code.calls {
+    if result.has(call.callee) and spreads_to_origins(code, goal, call) {
+      call.origins.all(origin => result.has(origin))
+    }
   }
 
   implied = implications(code, goal)
@@ -133,14 +147,12 @@ spec fn suits(role: Role, function: Function, is_entry: Bool) -> Bool {
   }
 }
 
-// The plan deals with a caller that would otherwise lack an argument, or could pass a better one.
-spec fn covers(code: CallGraph, goal: Goal, roles: [Role], call: Call) -> Bool {
-  caller = code.functions[call.caller]
-  is_involved = roles[call.callee] == :gains
-    or (roles[call.callee] == :forwards
-      and not goal.entries.has(call.callee)
-      and (caller.has_placeholder or caller.has_context))
-  not is_involved or roles[call.caller] != :untouched
+// The plan deals with a caller that would otherwise lack an argument, and with each function that
+// the call's context comes from.
+spec fn covers(goal: Goal, roles: [Role], call: Call) -> Bool {
+  is_followed = roles[call.callee] != :untouched and not goal.entries.has(call.callee)
+  (roles[call.callee] != :gains or roles[call.caller] != :untouched)
+    and (not is_followed or call.origins.all(origin => roles[origin] != :untouched))
 }
 
 pub spec fn are_sound(code: CallGraph, goal: Goal, roles: [Role]) -> Bool {
@@ -149,7 +161,7 @@ pub spec fn are_sound(code: CallGraph, goal: Goal, roles: [Role]) -> Bool {
     and (every target in goal.targets {
       target < roles.size and roles[target] is :gains | :forwards
     })
-    and (every call in code.calls { covers(code, goal, roles, call) })
+    and (every call in code.calls { covers(goal, roles, call) })
     and (every tie in code.ties {
       (roles[tie.first] == :gains) == (roles[tie.second] == :gains)
     })

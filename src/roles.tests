@@ -41,13 +41,9 @@ fn slow_roles(code: CallGraph, goal: Goal) -> List<Role>? {
   var needed = Set.of(goal.targets)
   for _ in code.functions {
     for call in code.calls {
-      caller = code.functions[call.caller]
-      is_missing = not code.functions[call.callee].has_context
-      if needed.has(call.callee)
-          and not goal.entries.has(call.callee)
-          and (is_missing or caller.has_context or caller.has_placeholder) {
-        _ = needed.add(call.caller)
-      }
+      if not needed.has(call.callee) or goal.entries.has(call.callee) { continue }
+      if not code.functions[call.callee].has_context { _ = needed.add(call.caller) }
+      needed.extend(call.origins)
     }
 
     for tie in code.ties {

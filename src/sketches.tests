@@ -7,6 +7,8 @@ pub type Id = Int where 0 <= it < 8
 pub type Stroke =
   | call(caller: Id, callee: Id)
   | chain(top: Id)
+  | detached(caller: Id, callee: Id)              // passes a context that it chose
+  | captured(caller: Id, callee: Id, origin: Id)  // passes another function's
   | tie(first: Id, second: Id)
   | context(Id)
   | placeholder(Id)
@@ -14,14 +16,18 @@ pub type Stroke =
   | entry(Id)
   | target(Id)
 
-// Function 0 is always a target.
+// Function 0 is always a target. A plain call passes its caller's context or placeholder, if any.
 pub fn sketch(strokes: [Stroke]) -> (CallGraph, Goal) {
   var functions = List.filled_by(8, id => Function { name: "f{id}" })
   var calls = List<Call>(), ties = List<Tie>(), goal = Goal { targets: [0] }
   for stroke in strokes {
     match stroke {
-      :call(caller, callee) => calls.push(Call { caller, callee })
-      :chain(top) => for callee in 0..top { calls.push(Call { caller: callee + 1, callee }) }
+      :call(caller, callee) => calls.push(Call { caller, callee, origins: [caller] })
+      :chain(top) => for callee in 0..top {
+        calls.push(Call { caller: callee + 1, callee, origins: [callee + 1] })
+      }
+      :detached(caller, callee) => calls.push(Call { caller, callee })
+      :captured(caller, callee, origin) => calls.push(Call { caller, callee, origins: [origin] })
       :tie(first, second) => ties.push(Tie { first, second })
       :context(id) => functions[id].has_context = true
       :placeholder(id) => functions[id].has_placeholder = true
@@ -29,6 +35,10 @@ pub fn sketch(strokes: [Stroke]) -> (CallGraph, Goal) {
       :entry(id) => _ = goal.entries.add(id)
       :target(id) => goal.targets.push(id)
     }
+  }
+
+  for edit call in calls {
+    call.origins.retain(id => functions[id].has_context or functions[id].has_placeholder)
   }
 
   (CallGraph { functions, calls, ties }, goal)

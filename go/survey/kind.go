@@ -96,12 +96,23 @@ func (k *kind) carrierOf(signature *types.Signature) *carrier {
 	switch receiver := signature.Recv(); {
 	case wider != nil:
 		return &carrier{variable: wider}
-	case receiver != nil && types.Identical(receiver.Type(), k.typ):
+	case k.isReceiver(receiver):
 		return &carrier{variable: receiver}
 	case request != nil && hasWriter && isNamed(k.typ, "context", "Context"):
 		return &carrier{variable: request, isRequest: true}
 	}
 	return nil
+}
+
+// isReceiver reports whether a method's receiver, which may be nil, is a context.
+func (k *kind) isReceiver(receiver *types.Var) bool {
+	return receiver != nil && types.Identical(receiver.Type(), k.typ)
+}
+
+// carries reports whether a parameter brings a context. Several may, though only one is the carrier.
+func (k *kind) carries(signature *types.Signature, param *types.Var) bool {
+	carrier := k.carrierOf(signature)
+	return carrier != nil && (param == carrier.variable || k.accepts(param.Type()))
 }
 
 // pointee returns what t points to, or nil if it isn't a pointer.

@@ -22,7 +22,10 @@ type Function struct {
 	Pins                       []Pin
 }
 
-type Call struct{ Caller, Callee int }
+type Call struct {
+	Caller, Callee int
+	Origins        []int
+}
 
 type Survey struct {
 	Functions []Function

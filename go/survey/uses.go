@@ -14,10 +14,20 @@ type walk struct {
 	literals int
 	// These are names that are being called, and placeholders that are only a default for nil.
 	isSettled map[ast.Node]bool
+
+	// For each spot, the functions whose placeholders or own contexts it comes from.
+	origins flow
+	// These are judged last, since an assignment counts wherever it is.
+	calls []heldCall
+}
+
+type heldCall struct {
+	call   *ast.CallExpr
+	holder func() *function
 }
 
 func (s *fileSurveyor) findUses(name string, node ast.Node) {
-	w := &walk{fileSurveyor: s, name: name, isSettled: map[ast.Node]bool{}}
+	w := &walk{fileSurveyor: s, name: name, isSettled: map[ast.Node]bool{}, origins: newFlow()}
 	w.visit(node, sync.OnceValue(func() *function {
 		if declaration, ok := node.(*ast.FuncDecl); ok {
 			return s.declared[declaration.Name.Pos()]
@@ -26,22 +36,41 @@ func (s *fileSurveyor) findUses(name string, node ast.Node) {
 		initializer.pin("initializer", "")
 		return initializer
 	}))
+	for _, held := range w.calls {
+		w.addCalls(held.call, held.holder)
+	}
 }
 
 // visit takes the function that holds root lazily, so that a variable is only listed if it calls one.
 func (w *walk) visit(root ast.Node, holder func() *function) {
 	ast.Inspect(root, func(node ast.Node) bool {
 		switch node := node.(type) {
+		case *ast.FuncDecl:
+			w.receive(holder(), w.info.Defs[node.Name].(*types.Func).Signature())
 		case *ast.FuncLit:
-			if carrier := w.kind.carrierOf(w.info.TypeOf(node).(*types.Signature)); carrier != nil {
+			signature := w.info.TypeOf(node).(*types.Signature)
+			if carrier := w.kind.carrierOf(signature); carrier != nil {
 				w.literals++
 				literal := w.add(fmt.Sprintf("%s.func%d", w.name, w.literals), node, carrier)
 				w.addSignature(literal, node.Type, holder())
+				w.receive(literal, signature)
 				w.visit(node.Body, func() *function { return literal })
 				return false
 			}
 		case *ast.AssignStmt:
 			w.settleDefaults(node, holder)
+			for i, left := range node.Lhs {
+				w.assign(left, nth(node.Rhs, i))
+			}
+		case *ast.ValueSpec:
+			for i, name := range node.Names {
+				if node.Values != nil {
+					w.assign(name, nth(node.Values, i))
+				}
+			}
+		case *ast.RangeStmt:
+			w.assign(node.Key, node.X)
+			w.assign(node.Value, node.X)
 		case *ast.CallExpr:
 			w.visitCall(node, holder)
 		case *ast.Ident:
@@ -79,14 +108,16 @@ func (w *walk) visitCall(call *ast.CallExpr, holder func() *function) {
 	if w.info.Uses[name] == w.kind.placeholder {
 		if !w.isSettled[call] {
 			w.addPlaceholder(holder(), call)
+			w.origins.give(call.Lparen, holder().id)
+			w.origins.inherit(call.Lparen, w.atHand(holder(), call.Pos())) // That's what will replace it.
 		}
 		return
 	}
+	w.calls = append(w.calls, heldCall{call, holder})
 	callee := w.functionNamed(name)
 	if callee == nil {
 		return
 	}
-	w.Calls = append(w.Calls, Call{Caller: holder().id, Callee: callee.id})
 	if !callee.HasContext {
 		w.addSlot(holder(), callee, call, selector)
 	}
@@ -95,4 +126,17 @@ func (w *walk) visitCall(call *ast.CallExpr, holder func() *function) {
 			callee.pin("spread_call", w.place(call))
 		}
 	}
+}
+
+func (w *walk) addCalls(call *ast.CallExpr, holder func() *function) {
+	name, _ := calledName(call)
+	callee := w.functionNamed(name)
+	if callee == nil {
+		return
+	}
+	passed := w.atHand(holder(), call.Lparen)
+	if callee.HasContext {
+		passed = w.mentions(w.contextsPassed(call)...)
+	}
+	w.Calls = append(w.Calls, Call{Caller: holder().id, Callee: callee.id, Origins: w.origins.at(passed)})
 }

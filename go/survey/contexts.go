@@ -1,0 +1,107 @@
+package survey
+
+import (
+	"go/ast"
+	"go/token"
+	"go/types"
+)
+
+// local returns the spot of the local variable or parameter that name stands for, if it does.
+func (w *walk) local(name *ast.Ident) []token.Pos {
+	object := w.info.ObjectOf(name)
+	if object == nil {
+		return []token.Pos{name.Pos()} // A type switch has a variable in each clause, all declared here.
+	}
+	if v, ok := object.(*types.Var); ok && !v.IsField() && v.Parent() != v.Pkg().Scope() {
+		return []token.Pos{v.Pos()}
+	}
+	return nil
+}
+
+// mentions returns the spots of the local variables and the placeholders in some expressions.
+func (w *walk) mentions(values ...ast.Expr) (spots []token.Pos) {
+	for _, value := range values {
+		for node := range ast.Preorder(value) {
+			switch node := node.(type) {
+			case *ast.Ident:
+				spots = append(spots, w.local(node)...)
+			case *ast.CallExpr:
+				if name, _ := calledName(node); w.info.Uses[name] == w.kind.placeholder {
+					spots = append(spots, node.Lparen)
+				}
+			}
+		}
+	}
+	return spots
+}
+
+// wholeOf returns x for a part of it, such as x.f[i] or *x, and nil if no name holds that part.
+func wholeOf(part ast.Expr) *ast.Ident {
+	switch part := ast.Unparen(part).(type) {
+	case *ast.Ident:
+		return part
+	case *ast.SelectorExpr:
+		return wholeOf(part.X)
+	case *ast.IndexExpr:
+		return wholeOf(part.X)
+	case *ast.SliceExpr:
+		return wholeOf(part.X)
+	case *ast.StarExpr:
+		return wholeOf(part.X)
+	case *ast.TypeAssertExpr:
+		return wholeOf(part.X)
+	}
+	return nil
+}
+
+// nth returns the expression that gives a list's nth value. One expression may give them all.
+func nth(values []ast.Expr, n int) ast.Expr { return values[min(n, len(values)-1)] }
+
+func (w *walk) assign(to, value ast.Expr) {
+	if whole := wholeOf(to); whole != nil {
+		for _, variable := range w.local(whole) {
+			w.origins.inherit(variable, w.mentions(value))
+		}
+	}
+}
+
+// receive makes f the origin of the contexts that its signature gives it.
+func (w *walk) receive(f *function, signature *types.Signature) {
+	for variable := range signature.Params().Variables() {
+		if w.kind.carries(signature, variable) {
+			w.origins.give(variable.Pos(), f.id)
+		}
+	}
+	if receiver := signature.Recv(); w.kind.isReceiver(receiver) {
+		w.origins.give(receiver.Pos(), f.id)
+	}
+}
+
+// contextsPassed returns what a call gives to the parameters, or the receiver, that take a context.
+func (w *walk) contextsPassed(call *ast.CallExpr) (passed []ast.Expr) {
+	if signature, ok := w.info.TypeOf(call.Fun).Underlying().(*types.Signature); ok && call.Args != nil {
+		for i := range signature.Params().Len() {
+			if w.kind.carries(signature, signature.Params().At(i)) {
+				passed = append(passed, nth(call.Args, i))
+			}
+		}
+	}
+	_, selector := calledName(call)
+	if method := w.info.Selections[selector]; method != nil && method.Kind() == types.MethodVal {
+		if w.kind.isReceiver(method.Obj().(*types.Func).Signature().Recv()) {
+			passed = append(passed, selector.X)
+		}
+	}
+	return passed
+}
+
+// atHand returns the spot of the context that the plan would write at a position, if holder has one.
+func (w *walk) atHand(holder *function, at token.Pos) []token.Pos {
+	if holder.carrier == nil {
+		return nil
+	}
+	if w.sight(holder, at) == "inner_context" {
+		return []token.Pos{w.meaning(holder.carrier.variable.Name(), at).Pos()}
+	}
+	return []token.Pos{holder.carrier.variable.Pos()}
+}
