@@ -14,7 +14,7 @@ pub table Route | is_followed: Bool | passed: Str  | code: Str {
   later         | true              | "a"          | `var a context.Context; for range 2 { CALL; a = FROM }`
   circle        | true              | "a"          | `var a, b context.Context; a = b; b = with(a); b = FROM; CALL`
   field         | true              | "s.all[0]"   | `var s box; s.all[0] = FROM; CALL`
-  pointer       | true              | "*p"         | `p := new(context.Context); (*p) = FROM; CALL`
+  pointer       | true              | "(*p)"       | `p := new(context.Context); (*p) = FROM; CALL`
   ranged        | true              | "a"          | `for _, a := range []context.Context{FROM} { CALL }`
   switched      | true              | "a"          | `switch a := any(FROM).(type) { case context.Context: CALL }`
   captured      | true              | "a"          | `a := FROM; _ = func(context.Context) { CALL }`
@@ -24,7 +24,35 @@ pub table Route | is_followed: Bool | passed: Str  | code: Str {
   global        | false             | "global"     | `global = FROM; CALL`
 }
 
-pub data Journey { caller: Place, callee: Place, origin: Origin, route: Route }
+// How the context ARG gets to the function FUNC.
+pub table Way | is_followed: Bool | code: Str {
+  called | true | `FUNC(ARG)`
+  started | true | `go FUNC(ARG)`
+  deferred | true | `defer (FUNC)(ARG)`
+  variable | true | `f := FUNC; f(ARG)`
+  copied | true | `var f, g task; for range 2 { g(ARG); g = f; f = FUNC }`
+  asserted | true | `var f any = FUNC; f.(func(context.Context))(ARG)`
+  helper | true | `retry(ARG, FUNC)`
+  handed_on | true | `var f = FUNC; retry(ARG, nil, f)`
+  converted | true | `retry(ARG, task(FUNC))`
+  untyped | true | `keep(FUNC, ARG)`
+  other | false | `f, g := FUNC, task(nil); _ = f; g(ARG)`
+  field | false | `var h box; h.run = FUNC; h.run(ARG); retry(ARG, h.run)`
+  element | false | `h := map[int]task{0: FUNC}; h[0](ARG)`
+  result | false | `f := same(FUNC); f(ARG)`
+  global | false | `hook = FUNC; hook(ARG)`
+  no_context | false | `keep(FUNC, ARG.Err())`
+}
+
+// The function that's reached is the callee itself, or a literal that calls it.
+pub data Journey {
+  caller: Place,
+  callee: Place,
+  origin: Origin,
+  route: Route = :direct,
+  way: Way = :called,
+  has_literal: Bool = false,
+}
 
 // Its functions are F0 to F3, and F0 is the target.
 pub data Program {
@@ -41,14 +69,24 @@ pub type Entry = Int where 1 <= it < 4
 pub const preamble: Str = `
   package m
   import  "context"
-  type box struct{ one context.Context; all [1]context.Context }
+  type box struct{ one context.Context; all [1]context.Context; run task }
+  type task func(context.Context)
+  var hook task
   var global context.Context
   func with(c context.Context) context.Context { return c }
+  func same(f task) task { return f }
+  func keep(...any) {}
+  func retry(c context.Context, all ...task) { all[0](c); all[0](context.TODO()) }
   `
 
+// With no context to pass, it's just a call, whatever else was drawn.
+fn Program.is_bare(self, journey: Journey) -> Bool {
+  not @has_context[journey.callee] and not journey.has_literal
+}
+
 fn Program.involves_caller(self, journey: Journey) -> Bool {
-  if not @has_context[journey.callee] { return true }
-  journey.route.is_followed and match journey.origin {
+  if @is_bare(journey) { return true }
+  journey.route.is_followed and journey.way.is_followed and match journey.origin {
     :placeholder => true
     :own => @has_context[journey.caller]
     :background => false
@@ -84,11 +122,17 @@ fn Program.placeholder(self, id: Place, threaded: Set<Place>) -> Str {
   if threaded.has(id) { @at_hand(id, threaded) } else { "context.TODO()" }
 }
 
+fn Program.takes_one(self, id: Place, threaded: Set<Place>) -> Bool {
+  @has_context[id] or @gains(id, threaded)
+}
+
+fn Program.call(self, id: Place, context: Str, threaded: Set<Place>) -> Text {
+  if @takes_one(id, threaded) { "F{id}({context})" } else { "F{id}()" }
+}
+
 fn Program.statement(self, journey: Journey, threaded: Set<Place>) -> Text {
-  Journey { caller, callee, origin, route } = journey
-  if not @has_context[callee] {
-    return "F{callee}({if @gains(callee, threaded) { @at_hand(caller, threaded) } else { "" }})"
-  }
+  Journey { caller, callee, origin, route, way, has_literal } = journey
+  if @is_bare(journey) { return @call(callee, @at_hand(caller, threaded), threaded) }
 
   from = match origin {
     :placeholder => @placeholder(caller, threaded)
@@ -96,7 +140,9 @@ fn Program.statement(self, journey: Journey, threaded: Set<Place>) -> Text {
     else => "context.Background()"
   }
 
-  route.code.replace("CALL", "F{callee}({route.passed})").replace("FROM", from)
+  literal = "func(k context.Context) \{ {@call(callee, "k", threaded)} }"
+  call = way.code.replace("FUNC", if has_literal { literal } else { "F{callee}" })
+  route.code.replace("CALL", call).replace("ARG", route.passed).replace("FROM", from)
 }
 
 // A function's text, once a context has been threaded through some of the functions.
@@ -106,7 +152,6 @@ pub fn Program.line(self, id: Place, threaded: Set<Place> = Set()) -> Text {
     if journey.caller == id { body.add("\{ {@statement(journey, threaded)} }; ") }
   }
 
-  has_one = @has_context[id] or @gains(id, threaded)
-  parameter = if has_one { "{@at_hand(id, threaded)} context.Context" } else { "" }
+  parameter = if @takes_one(id, threaded) { "{@at_hand(id, threaded)} context.Context" } else { "" }
   "func F{id}({parameter}) \{ {body}}"
 }

@@ -1,4 +1,4 @@
-import ./journeys { Journey, Origin, Place, Program, Route }
+import ./journeys { Journey, Origin, Place, Program, Route, Way }
 import ./samples { load, source_of }
 import ./sketches { Id, Stroke, sketch }
 
@@ -129,11 +129,13 @@ fn expect_threaded(program: Program) {
     after = final_line(patches, "func F{id}") else lines[id]
     expect after == program.line(id, program.on_the_way())
   }
+
+  expect final_line(patches, "func retry") is none
 }
 
 // F2's placeholder is replaced just if F1 turns out to be on the way.
 fn expect_judged(journey: Journey, has_context: [Bool; 4]) {
-  above = Journey { caller: 2, callee: 1, origin: :placeholder, route: :direct }
+  above = Journey { caller: 2, callee: 1, origin: :placeholder }
   has_stray_placeholder = [false, true, false, false]
   expect_threaded(Program { has_context, journeys: [journey, above], has_stray_placeholder })
 }
@@ -142,6 +144,20 @@ test "by each route, a call is judged by the context that it passes" {
   set_time_limit(120s)
   journey = Journey { caller: 1, callee: 0, origin: each(Origin.all), route: each(Route.all) }
   expect_judged(journey, [true, each(false, true), false, false])
+}
+
+test "by each way, a callback is judged by the context that it's passed" {
+  set_time_limit(120s)
+  (has_literal, target_has_context) = each((false, true), (true, true), (true, false))
+  journey = Journey {
+    caller: 1,
+    callee: 0,
+    origin: each(Origin.all),
+    way: each(Way.all),
+    has_literal,
+  }
+
+  expect_judged(journey, [target_has_context, each(false, true), false, false])
 }
 
 test "just the functions whose context reaches the target are threaded" (program: Program) {
