@@ -27,10 +27,14 @@
   declares another context of the same name, that one is passed.
 - A closure uses the context of the function around it, unless it receives its own. So work that's
   started with `go` or `defer` is canceled along with its caller.
-- A call to a function that has a context is judged by the context that it passes. That comes from what
-  its expression mentions, from what's assigned anywhere to a local variable that it mentions or to a
-  part of one, and so on. A function whose placeholder or own context is among those is on the way.
-  Otherwise, as with `context.Background()`, the call puts nobody on the way.
+- A callback is a literal, a named function or a method value that has a context parameter. It's passed
+  a context if it's called where it's written or through a local variable, or if a call has both it and
+  a context among its arguments. That doesn't put the helper, or the helper's other callers, on the way.
+- A callback is still itself after a conversion, a type assertion or a copy to another local variable.
+- A call to a function that has a context, or to a callback, is judged by the context that it passes.
+  That comes from what its expression mentions, from what's assigned anywhere to a local variable that
+  it mentions or to a part of one, and so on. A function whose placeholder or own context is among
+  those is on the way. Otherwise, as with `context.Background()`, the call puts nobody on the way.
 - A parameter counts as a local variable, and `range` and a type switch count as assignments.
 - A function that's on the way for any reason has all its placeholders replaced.
 - A placeholder that's assigned to the context parameter is a default for nil, and stays.

@@ -132,6 +132,38 @@ test "a context may come from the function around a literal, or from a literal i
   expect graph_of(sample).origin_names() == ["out.func1: out", "in: in.func1"]
 }
 
+test "a method value, a generic function and a handler may be callbacks" {
+  sample = `
+    -- a.go
+    package m
+    import ("context"; "net/http")
+    type I interface{ slow(context.Context) }
+    type T struct{}
+    type H struct{}
+    func (T) slow(context.Context) {}
+    func (H) slow(http.ResponseWriter, *http.Request) {}
+    func slow[A any](context.Context, A) {}
+    func retry(context.Context, func(context.Context)) {}
+    func with[A any](A, func(context.Context, A), context.Context) {}
+    func guard(w http.ResponseWriter, r *http.Request, next http.HandlerFunc) { next(w, r) }
+    func values(i I) { retry(context.TODO(), T{}.slow); retry(context.Background(), i.slow) }
+    func expression(c context.Context) { f := T.slow; f(T{}, c) }
+    func generic(c context.Context) { with(1, slow, c); f := slow[int]; f(c, 1) }
+    func handler(w http.ResponseWriter, r *http.Request) { guard(w, r, H{}.slow) }
+    func route() { http.HandleFunc("/", H{}.slow) }
+    var early = func() int { retry(context.TODO(), T{}.slow); return 0 }()
+    `
+  expect graph_of(sample).origin_names() == [
+    "values: values",
+    "values:",
+    "expression: expression",
+    "generic: generic",
+    "generic: generic",
+    "handler: handler",
+    "early: early",
+  ]
+}
+
 test "a receiver of the context type is a context that the call passes" {
   sample = `
     -- a.go
@@ -142,10 +174,12 @@ test "a receiver of the context type is a context that the call passes" {
     func (s *Scope) own() { s.slow() }
     func chosen() { new(Scope).slow(); _ = None() }
     func waiting() { None().slow(); (*Scope).slow(None()) }
+    func (s *Scope) run(func(), func(*Scope)) {}
+    func helper() { None().run(new(Scope).slow, (*Scope).slow) }
     `
   expect graph_of(sample, Kind { type_name: "*x.io/m.Scope", placeholder: "x.io/m.None" })
       .origin_names()
-    == ["Scope.own: Scope.own", "chosen:", "waiting: waiting", "waiting: waiting"]
+    == ["Scope.own: Scope.own", "chosen:", "waiting: waiting", "waiting: waiting", "helper: helper"]
 }
 
 test "signatures that can't change are pinned" {

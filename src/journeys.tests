@@ -26,22 +26,22 @@ pub table Route | is_followed: Bool | passed: Str  | code: Str {
 
 // How the context ARG gets to the function FUNC.
 pub table Way | is_followed: Bool | code: Str {
-  called | true | `FUNC(ARG)`
-  started | true | `go FUNC(ARG)`
-  deferred | true | `defer (FUNC)(ARG)`
-  variable | true | `f := FUNC; f(ARG)`
-  copied | true | `var f, g task; for range 2 { g(ARG); g = f; f = FUNC }`
-  asserted | true | `var f any = FUNC; f.(func(context.Context))(ARG)`
-  helper | true | `retry(ARG, FUNC)`
-  handed_on | true | `var f = FUNC; retry(ARG, nil, f)`
-  converted | true | `retry(ARG, task(FUNC))`
-  untyped | true | `keep(FUNC, ARG)`
-  other | false | `f, g := FUNC, task(nil); _ = f; g(ARG)`
-  field | false | `var h box; h.run = FUNC; h.run(ARG); retry(ARG, h.run)`
-  element | false | `h := map[int]task{0: FUNC}; h[0](ARG)`
-  result | false | `f := same(FUNC); f(ARG)`
-  global | false | `hook = FUNC; hook(ARG)`
-  no_context | false | `keep(FUNC, ARG.Err())`
+  called      | true              | `FUNC(ARG)`
+  started     | true              | `go FUNC(ARG)`
+  deferred    | true              | `defer (FUNC)(ARG)`
+  variable    | true              | `f := FUNC; f(ARG)`
+  copied      | true              | `var f, g task; for range 2 { g(ARG); g = f; f = FUNC }`
+  asserted    | true              | `var f any = FUNC; f.(func(context.Context))(ARG)`
+  helper      | true              | `retry(ARG, FUNC)`
+  handed_on   | true              | `var f = FUNC; retry(ARG, nil, f)`
+  converted   | true              | `retry(ARG, task(FUNC))`
+  untyped     | true              | `keep(FUNC, ARG)`
+  other       | false             | `f, g := FUNC, task(nil); _ = f; g(ARG)`
+  field       | false             | `var h box; h.run = FUNC; h.run(ARG); retry(ARG, h.run)`
+  element     | false             | `h := map[int]task{0: FUNC}; h[0](ARG)`
+  result      | false             | `f := same(FUNC); f(ARG)`
+  global      | false             | `hook = FUNC; hook(ARG)`
+  no_context  | false             | `keep(FUNC, ARG.Err())`
 }
 
 // The function that's reached is the callee itself, or a literal that calls it.

@@ -40,6 +40,19 @@ test "constraints, promoted methods and a package's own tests are threaded" {
     == `func TestA(t *testing.T) { fake{}.extra(context.TODO(), 1); (*fake).Slow(&fake{}, context.TODO(), 2) }`
 }
 
+test "a recursion by way of a callback changes in one stage" {
+  sample = `
+    -- a.go
+    package m
+    import "context"
+    func slow() {}
+    func retry(c context.Context, try func(context.Context)) { try(c) }
+    func walk() { retry(context.TODO(), func(context.Context) { visit() }) }
+    func visit() { slow(); walk() }
+    `
+  expect offer_for(sample, Request { targets: ["m.slow"] }, 1).patches.size == 2
+}
+
 test "the last check notices a missing context, or a placeholder that's left" {
   (code, goal) = sketch([:chain(2), :entry(2)])
   plan = Plan(code, goal, 1)

@@ -61,6 +61,9 @@ func (w *walk) assign(to, value ast.Expr) {
 	if whole := wholeOf(to); whole != nil {
 		for _, variable := range w.local(whole) {
 			w.origins.inherit(variable, w.mentions(value))
+			if whole == ast.Unparen(to) {
+				w.callbacks.inherit(variable, w.callbackSpot(value))
+			}
 		}
 	}
 }

@@ -129,8 +129,10 @@ func isNamed(t types.Type, path, name string) bool {
 }
 
 // calledName returns the identifier that a call names, as in f(), p.f(), x.m() or f[T]().
-func calledName(call *ast.CallExpr) (*ast.Ident, *ast.SelectorExpr) {
-	called := ast.Unparen(call.Fun)
+func calledName(call *ast.CallExpr) (*ast.Ident, *ast.SelectorExpr) { return nameIn(call.Fun) }
+
+func nameIn(function ast.Expr) (*ast.Ident, *ast.SelectorExpr) {
+	called := ast.Unparen(function)
 	switch instance := called.(type) {
 	case *ast.IndexExpr:
 		called = ast.Unparen(instance.X)

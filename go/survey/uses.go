@@ -3,6 +3,7 @@ package survey
 import (
 	"fmt"
 	"go/ast"
+	"go/token"
 	"go/types"
 	"sync"
 )
@@ -17,6 +18,8 @@ type walk struct {
 
 	// For each spot, the functions whose placeholders or own contexts it comes from.
 	origins flow
+	// For each spot, the functions with a context parameter that it may be.
+	callbacks flow
 	// These are judged last, since an assignment counts wherever it is.
 	calls []heldCall
 }
@@ -27,7 +30,7 @@ type heldCall struct {
 }
 
 func (s *fileSurveyor) findUses(name string, node ast.Node) {
-	w := &walk{fileSurveyor: s, name: name, isSettled: map[ast.Node]bool{}, origins: newFlow()}
+	w := &walk{fileSurveyor: s, name: name, isSettled: map[ast.Node]bool{}, origins: newFlow(), callbacks: newFlow()}
 	w.visit(node, sync.OnceValue(func() *function {
 		if declaration, ok := node.(*ast.FuncDecl); ok {
 			return s.declared[declaration.Name.Pos()]
@@ -54,6 +57,7 @@ func (w *walk) visit(root ast.Node, holder func() *function) {
 				literal := w.add(fmt.Sprintf("%s.func%d", w.name, w.literals), node, carrier)
 				w.addSignature(literal, node.Type, holder())
 				w.receive(literal, signature)
+				w.callbacks.give(node.Pos(), literal.id)
 				w.visit(node.Body, func() *function { return literal })
 				return false
 			}
@@ -128,15 +132,31 @@ func (w *walk) visitCall(call *ast.CallExpr, holder func() *function) {
 	}
 }
 
+// addCalls records the function that a call names, and each callback that it passes a context to.
 func (w *walk) addCalls(call *ast.CallExpr, holder func() *function) {
+	add := func(callee int, passed []token.Pos) {
+		w.Calls = append(w.Calls, Call{Caller: holder().id, Callee: callee, Origins: w.origins.at(passed)})
+	}
 	name, _ := calledName(call)
-	callee := w.functionNamed(name)
-	if callee == nil {
+	switch callee := w.functionNamed(name); {
+	case w.isConversion(call):
 		return
+	case callee == nil:
+		for _, callback := range w.callbacks.at(w.callbackSpot(call.Fun)) {
+			add(callback, w.mentions(w.contextsPassed(call)...))
+		}
+	case callee.HasContext:
+		add(callee.id, w.mentions(w.contextsPassed(call)...))
+	default:
+		add(callee.id, w.atHand(holder(), call.Lparen))
 	}
-	passed := w.atHand(holder(), call.Lparen)
-	if callee.HasContext {
-		passed = w.mentions(w.contextsPassed(call)...)
+
+	// A helper is taken to call its callbacks with the contexts that it's given.
+	for _, argument := range call.Args {
+		for _, callback := range w.callbacks.at(w.callbackSpot(argument)) {
+			if contexts := w.contextsBeside(call); contexts != nil {
+				add(callback, w.mentions(contexts...))
+			}
+		}
 	}
-	w.Calls = append(w.Calls, Call{Caller: holder().id, Callee: callee.id, Origins: w.origins.at(passed)})
 }
