@@ -149,6 +149,7 @@ test "a method value, a generic function and a handler may be callbacks" {
     func values(i I) { retry(context.TODO(), T{}.slow); retry(context.Background(), i.slow) }
     func expression(c context.Context) { f := T.slow; f(T{}, c) }
     func generic(c context.Context) { with(1, slow, c); f := slow[int]; f(c, 1) }
+    func typed[F ~func(context.Context)](f F) { f = T{}.slow; f(context.TODO()) }
     func handler(w http.ResponseWriter, r *http.Request) { guard(w, r, H{}.slow) }
     func route() { http.HandleFunc("/", H{}.slow) }
     var early = func() int { retry(context.TODO(), T{}.slow); return 0 }()
@@ -159,6 +160,7 @@ test "a method value, a generic function and a handler may be callbacks" {
     "expression: expression",
     "generic: generic",
     "generic: generic",
+    "typed: typed",
     "handler: handler",
     "early: early",
   ]

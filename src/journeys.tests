@@ -15,6 +15,7 @@ pub table Route | is_followed: Bool | passed: Str  | code: Str {
   circle        | true              | "a"          | `var a, b context.Context; a = b; b = with(a); b = FROM; CALL`
   field         | true              | "s.all[0]"   | `var s box; s.all[0] = FROM; CALL`
   pointer       | true              | "(*p)"       | `p := new(context.Context); (*p) = FROM; CALL`
+  address       | true              | "s.one"      | `var s box; (&s).one = FROM; CALL`
   ranged        | true              | "a"          | `for _, a := range []context.Context{FROM} { CALL }`
   switched      | true              | "a"          | `switch a := any(FROM).(type) { case context.Context: CALL }`
   captured      | true              | "a"          | `a := FROM; _ = func(context.Context) { CALL }`

@@ -34,14 +34,3 @@ func (w *walk) callbackSpot(value ast.Expr) []token.Pos {
 	w.callbacks.give(name.Pos(), named.id)
 	return []token.Pos{name.Pos()}
 }
-
-// contextsBeside returns the contexts that a helper is given, even for parameters of other types.
-func (w *walk) contextsBeside(call *ast.CallExpr) []ast.Expr {
-	contexts := w.contextsPassed(call)
-	for _, argument := range call.Args {
-		if w.kind.accepts(w.info.TypeOf(argument)) {
-			contexts = append(contexts, argument)
-		}
-	}
-	return contexts
-}

@@ -50,6 +50,8 @@ func wholeOf(part ast.Expr) *ast.Ident {
 		return wholeOf(part.X)
 	case *ast.TypeAssertExpr:
 		return wholeOf(part.X)
+	case *ast.UnaryExpr:
+		return wholeOf(part.X)
 	}
 	return nil
 }
@@ -82,11 +84,13 @@ func (w *walk) receive(f *function, signature *types.Signature) {
 
 // contextsPassed returns what a call gives to the parameters, or the receiver, that take a context.
 func (w *walk) contextsPassed(call *ast.CallExpr) (passed []ast.Expr) {
-	if signature, ok := w.info.TypeOf(call.Fun).Underlying().(*types.Signature); ok && call.Args != nil {
-		for i := range signature.Params().Len() {
-			if w.kind.carries(signature, signature.Params().At(i)) {
-				passed = append(passed, nth(call.Args, i))
-			}
+	signature, ok := w.info.TypeOf(call.Fun).Underlying().(*types.Signature)
+	if !ok {
+		return w.contextsAmong(call.Args) // Its type is a type parameter.
+	}
+	for i := range signature.Params().Len() {
+		if call.Args != nil && w.kind.carries(signature, signature.Params().At(i)) {
+			passed = append(passed, nth(call.Args, i))
 		}
 	}
 	_, selector := calledName(call)
@@ -96,6 +100,15 @@ func (w *walk) contextsPassed(call *ast.CallExpr) (passed []ast.Expr) {
 		}
 	}
 	return passed
+}
+
+func (w *walk) contextsAmong(values []ast.Expr) (contexts []ast.Expr) {
+	for _, value := range values {
+		if w.kind.accepts(w.info.TypeOf(value)) {
+			contexts = append(contexts, value)
+		}
+	}
+	return contexts
 }
 
 // atHand returns the spot of the context that the plan would write at a position, if holder has one.

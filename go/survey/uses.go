@@ -154,7 +154,7 @@ func (w *walk) addCalls(call *ast.CallExpr, holder func() *function) {
 	// A helper is taken to call its callbacks with the contexts that it's given.
 	for _, argument := range call.Args {
 		for _, callback := range w.callbacks.at(w.callbackSpot(argument)) {
-			if contexts := w.contextsBeside(call); contexts != nil {
+			if contexts := append(w.contextsPassed(call), w.contextsAmong(call.Args)...); contexts != nil {
 				add(callback, w.mentions(contexts...))
 			}
 		}
