@@ -1,10 +1,17 @@
 # Notes
 
+## Open questions
+- **If a function takes several contexts, which does a call pass?** Here, all of them. So a placeholder
+  that's given for any of them is threaded, even if only another goes on to the target.
+- **Is every implementation of an interface's method on the way if one is, even when they all have a
+  context?** Here it is, so a caller that gives any of them a placeholder gains a context. A run that
+  starts halfway through a plan needs that to find the placeholders that the earlier stages left.
+
 ## Rules that must always hold
 1. Every stage that I'm offered passes type checking, on top of the stages before it.
 2. A function that already receives a context never gets a second one.
-3. After the last stage, placeholders on the way to my targets remain only at the entry points that I
-   allowed.
+3. After the last stage, a placeholder that reaches a target, by a call or a callback that's followed,
+   remains only at an entry point that I allowed.
 4. Functions that share an interface or a recursion change in the same stage.
 5. Every target ends up with a context, and no signature changes unless a target needs it to. An entry
    point's never does.
@@ -12,8 +19,8 @@
 7. My source files and my earlier patches are never written over.
 
 ## Other rules
-- The last stage leaves none of the plan's placeholders, and none in a function on the way to a target,
-  except at an entry point. One in any other function is left alone.
+- The last stage leaves none of the plan's placeholders, and none in a function that's on the way to a
+  target for any reason, except at an entry point. One in any other function is left alone.
 - If the context type is `context.Context`, a function that takes both an `http.ResponseWriter` and an
   `*http.Request` already receives a context, and passes on `r.Context()`. A request alone doesn't
   count, since it may be an outgoing one with no context.
@@ -36,7 +43,6 @@
   it mentions or to a part of one, and so on. A function whose placeholder or own context is among
   those is on the way. Otherwise, as with `context.Background()`, the call puts nobody on the way.
 - A parameter counts as a local variable, and `range` and a type switch count as assignments.
-- A function that's on the way for any reason has all its placeholders replaced.
 - A placeholder that's assigned to the context parameter is a default for nil, and stays.
 - An entry point that receives a context passes it on, and its callers are left alone.
 - A type is tied to an interface if it has the interface's methods, even if it's never assigned to it.

@@ -5,6 +5,15 @@ small patches that each still compile. It never edits the module itself.
 Callees change first. A caller whose turn hasn't come passes a placeholder, `context.TODO()`, which a
 later stage replaces. Functions that share an interface or a recursion change together.
 
+A call that already passes a context is judged by where that context comes from, through the function's
+local variables. So `Query(ctx)` after `ctx, cancel := context.WithTimeout(context.TODO(), d)` is
+threaded, and `Query(context.Background())` is left alone. A callback counts too, if it's called where
+it's written or through a local variable, or handed to a helper with a context, as in
+`Retry(context.TODO(), Query)`.
+
+A callback or a context that travels another way isn't followed, so a placeholder there may remain.
+That means by a field, a map, a result or a package's variable, or to a helper that's given no context.
+
 ## Running it
 Building needs Go 1.24 or later. Keep out/ctxplan.foreign beside the program.
 
@@ -63,6 +72,8 @@ Stet. The proofs take the Go code's call graph and its verdicts as given.
   method has gained one just if its implementations have.
 - Every target ends with a context. After the last stage, only entry points pass a placeholder of the
   plan's.
+- If a placeholder that was already there has been traced to a function on the way to a target, a stage
+  replaces it, unless an entry point holds it or receives it. Tracing it is only tested.
 - No patch is saved until the type checker has been run for every stage, and has found no error. No
   file is replaced or removed.
 
@@ -73,7 +84,8 @@ Stet. The proofs take the Go code's call graph and its verdicts as given.
   placeholder, unless it's an entry point.
 
 **Only tested:**
-- All of the Go code, including finding calls, contexts and interfaces.
+- All of the Go code, including finding calls, callbacks, contexts and interfaces, and tracing where a
+  call's context comes from. Generated programs try that, and must end with exactly a model's text.
 - Turning the plan into text, and that the patches hold the text that was checked. Scripts apply them
   with `patch` and `git apply`, and run `go vet` after each stage of the example.
 - That nothing changes needlessly, that a plan is only refused when it has to be, that a recursion is
