@@ -4,7 +4,7 @@
 // to them, and a caller whose turn hasn't come passes a placeholder.
 import graph
 import ./callgraph { Call, CallGraph }
-import ./roles { Goal, Role, are_sound }
+import ./roles { Goal, Role, are_least, are_sound, is_hopeless }
 
 pub type StageSize = Int where it >= 1
 
@@ -19,6 +19,7 @@ pub type Plan {
   pub readonly stage_of: List<Size>,  // by function. It only matters for those that change.
 }
   claim are_sound(@code, @goal, @roles)
+  claim are_least(@code, @goal, @roles)
   claim is_in_order(@code, @roles, @stage_of, @stages.size)
 
 // What a call passes for the parameter that its callee may have gained.
@@ -107,6 +108,7 @@ fn is_in_order(code: CallGraph, roles: [Role], stage_of: [Size], stage_count: Si
 pub fn Plan.new(code: CallGraph, goal: Goal, size: StageSize) -> Plan {
   require goal.targets.all(target => target < code.functions.size)
   claim if succeeds { result.code == code and result.goal == goal }
+  claim if fails { is_hopeless(code, goal) }
 
   assigned = roles.assign(code, goal)
   (stages, stage_of) = pack(code, assigned, size)
@@ -149,6 +151,29 @@ pub proof fn no_second_context(plan: Plan, function: Size, done: Size) {
 pub proof fn entry_points_keep_their_signatures(plan: Plan, function: Size, done: Size) {
   require function < plan.code.functions.size, plan.goal.entries.has(function)
   claim not plan.has_gained(function, done)
+}
+
+// A part of the module is left alone if it has no target, and doesn't call the rest, give it a
+// context or share an interface with it.
+pub proof fn unrelated_code_never_changes(plan: Plan, part: Set<Size>, done: Size) {
+  require every target in plan.goal.targets { not part.has(target) }
+  require every tie in plan.code.ties { part.has(tie.first) == part.has(tie.second) }
+  require every call in plan.code.calls {
+    part.has(call.callee)
+      or (not part.has(call.caller) and every origin in call.origins { not part.has(origin) })
+  }
+
+  claim every id in 0..plan.code.functions.size {
+    if part.has(id) {
+      not plan.has_gained(id, done) and not plan.has_replaced(id, done)
+    }
+  }
+
+  spec without = range_list(0, plan.roles.size).map(id => {
+    if part.has(id) { Role.untouched } else { plan.roles[id] }
+  })
+
+  prove are_sound(plan.code, plan.goal, without)
 }
 
 pub proof fn ties_change_together(plan: Plan, done: Size) {
