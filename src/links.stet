@@ -95,4 +95,48 @@ pub proof fn paths_join(links: [Link], from: Size, by_way_of: Size, to: Size) {
   }
 }
 
+// Whether one node is no higher than another, going by `ranks` and then by `tiebreaks`.
+pub spec fn is_no_higher(ranks: [Size], tiebreaks: [Size], node: Size, other: Size) -> Bool {
+  node < ranks.size
+    and other < ranks.size
+    and tiebreaks.size == ranks.size
+    and ranks[node] <= ranks[other]
+    and (ranks[node] < ranks[other] or tiebreaks[node] <= tiebreaks[other])
+}
+
+proof fn descends_within(
+  links: [Link],
+  ranks: [Size],
+  tiebreaks: [Size],
+  from: Size,
+  to: Size,
+  steps: Int,
+) {
+  require every link in links { is_no_higher(ranks, tiebreaks, link.to, link.from) }
+  require leads_within(links, from, to, steps)
+  claim from == to or is_no_higher(ranks, tiebreaks, to, from)
+  decreases max(steps, 0)
+  prove every link in links {
+    if steps > 0 and link.to == to and leads_within(links, from, link.from, steps - 1) {
+      is_no_higher(ranks, tiebreaks, to, from)
+    }
+  } by {
+    descends_within(links, ranks, tiebreaks, from, link.from, steps - 1)
+  }
+}
+
+// If no link climbs, then no path does.
+pub proof fn paths_descend(links: [Link], ranks: [Size], tiebreaks: [Size], from: Size, to: Size) {
+  require every link in links { is_no_higher(ranks, tiebreaks, link.to, link.from) }
+  require leads_to(links, from, to)
+  claim from == to or is_no_higher(ranks, tiebreaks, to, from)
+  prove every steps: Steps {
+    if leads_within(links, from, to, steps.count) {
+      from == to or is_no_higher(ranks, tiebreaks, to, from)
+    }
+  } by {
+    descends_within(links, ranks, tiebreaks, from, to, steps.count)
+  }
+}
+
 expect successors([Link { from: 0, to: 2 }, Link { from: 0, to: 1 }], 3) == [[2, 1], [], []]

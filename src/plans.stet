@@ -2,8 +2,8 @@
 //
 // Callees change before their callers. So a stage only has to edit its own functions and the calls
 // to them, and a caller whose turn hasn't come passes a placeholder.
-import graph
 import ./callgraph { Call, CallGraph }
+import ./groups { is_in_order, share_a_recursion }
 import ./roles { Goal, Role, are_least, are_sound, is_hopeless }
 
 pub type StageSize = Int where it >= 1
@@ -20,7 +20,10 @@ pub type Plan {
 }
   claim are_sound(@code, @goal, @roles)
   claim are_least(@code, @goal, @roles)
-  claim is_in_order(@code, @roles, @stage_of, @stages.size)
+  claim is_in_order(@code, @roles, @stage_of)
+  claim every id, function in @code.functions {
+    not changes(@roles[id], function.has_placeholder) or @stage_of[id] < @stages.size
+  }
 
 // What a call passes for the parameter that its callee may have gained.
 pub type Argument = nothing | placeholder | context
@@ -32,77 +35,47 @@ table changes(role: Role, has_placeholder: Bool) -> Bool {
   _         | _    => false
 }
 
-fn components(code: CallGraph, edges: [(Int, Int)]) -> graph.Components {
-  whole = graph.Graph.from_edges(code.functions.size, edges)
-    else panic("a module has fewer than 2^30 calls")
-  whole.strongly_connected_components()
-}
-
-// Returns the groups, with callees first. An untouched function only links others if it's part of
-// their recursion.
-fn find_groups(code: CallGraph, roles: [Role]) -> List<List<Int>> {
-  var edges = code.calls.map(call => (Int(call.caller), Int(call.callee)))
-  dispatches = code.ties.map(tie => (Int(tie.first), Int(tie.second)))
-  recursion_of = components(code, edges + dispatches).labels
-  for call in code.calls {
-    for origin in call.origins {
-      if origin != call.caller { edges.push((origin, call.callee)) }
-    }
+// For each group, the functions in it that change. There may be none.
+fn changing_members(code: CallGraph, roles: [Role], group_of: [Size]) -> List<Group> {
+  proved require roles.size == code.functions.size and group_of.size == roles.size
+  claim every group in group_of { group < result.size }
+  claim every id, function in code.functions {
+    not changes(roles[id], function.has_placeholder) or result[group_of[id]].has(id)
   }
 
-  for (method, implementation) in dispatches {
-    edges.push((method, implementation))
-    edges.push((implementation, method))
+  var members = List.filled(if group_of.max() is some(last) { last + 1 } else { 0 }, Group())
+  for id, function in code.functions {
+    if changes(roles[id], function.has_placeholder) { members[group_of[id]].push(id) }
   }
 
-  edges.retain(((from, to)) => {
-    (roles[from] != :untouched and roles[to] != :untouched)
-      or recursion_of[from] == recursion_of[to]
-  })
-
-  components(code, edges).to_lists()
+  members
 }
 
-// Fills each stage with as many of the next groups as fit.
-fn pack(code: CallGraph, roles: [Role], size: StageSize) -> (List<List<Group>>, List<Size>) {
-  var stages = List<List<Group>>(), stage = List<Group>(), filled = 0
-  var stage_of = List.filled(code.functions.size, Size(0))
-  for members in find_groups(code, roles) {
-    ids = members.map(id => Size(id))
-    group = ids.filter(id => changes(roles[id], code.functions[id].has_placeholder)).sorted()
+// Fills each stage with as many of the next groups as fit. Also returns each group's stage.
+fn pack(all: [Group], size: StageSize) -> (List<List<Group>>, List<Size>) {
+  claim result.1.size == all.size
+  claim every at, stage in result.1 {
+    every earlier in 0..at { result.1[earlier] <= stage }
+  }
+
+  claim every at, group in all { group.is_empty() or result.1[at] < result.0.size }
+
+  var stages = List<List<Group>>(), stage_of = List<Size>(), filled = 0
+  for group in all {
     if not group.is_empty() {
-      if filled > 0 and group.size > size - filled {
-        stages.push(replace(edit stage, []))
+      if stages.is_empty() or group.size > size - filled {
+        stages.push([])
         filled = 0
       }
 
       filled += group.size
-      stage.push(group)
+      stages[stages.size - 1].push(group)
     }
 
-    for id in ids { stage_of[id] = stages.size }
+    stage_of.push(max(stages.size - 1, 0))
   }
 
-  if not stage.is_empty() { stages.push(stage) }
   (stages, stage_of)
-}
-
-// Every change has a stage, tied functions share one, and no caller comes before its callee. So a
-// recursion shares one too, if all its functions are on the way.
-fn is_in_order(code: CallGraph, roles: [Role], stage_of: [Size], stage_count: Size) -> Bool {
-  roles.size == code.functions.size
-    and stage_of.size == code.functions.size
-    and (every id, function in code.functions {
-      not changes(roles[id], function.has_placeholder) or stage_of[id] < stage_count
-    })
-    and code.ties.all(
-      tie => roles[tie.first] != :gains or stage_of[tie.first] == stage_of[tie.second]
-    )
-    and code.calls.all(call => {
-      roles[call.caller] == :untouched
-        or roles[call.callee] == :untouched
-        or stage_of[call.callee] <= stage_of[call.caller]
-    })
 }
 
 pub fn Plan.new(code: CallGraph, goal: Goal, size: StageSize) -> Plan {
@@ -111,8 +84,9 @@ pub fn Plan.new(code: CallGraph, goal: Goal, size: StageSize) -> Plan {
   claim if fails { is_hopeless(code, goal) }
 
   assigned = roles.assign(code, goal)
-  (stages, stage_of) = pack(code, assigned, size)
-  if not is_in_order(code, assigned, stage_of, stages.size) { panic("the stages are out of order") }
+  group_of = groups.find(code, assigned)
+  (stages, stage_of_group) = pack(changing_members(code, assigned, group_of), size)
+  stage_of = group_of.map(group => stage_of_group[group])
   Plan { code, goal, roles: assigned, stages, stage_of }
 }
 
@@ -179,6 +153,16 @@ pub proof fn unrelated_code_never_changes(plan: Plan, part: Set<Size>, done: Siz
 pub proof fn ties_change_together(plan: Plan, done: Size) {
   claim every tie in plan.code.ties {
     plan.has_gained(tie.first, done) == plan.has_gained(tie.second, done)
+  }
+}
+
+// However it passes through interfaces, callbacks and functions that don't change.
+pub proof fn a_recursion_is_never_split(plan: Plan, first: Size, second: Size) {
+  require first < plan.code.functions.size, second < plan.code.functions.size
+  require share_a_recursion(plan.code, first, second)
+  claim if plan.stage_changing(first) is some(stage)
+      and plan.stage_changing(second) is some(other) {
+    stage == other
   }
 }
 
