@@ -39,6 +39,23 @@ pub spec fn is_in_order(code: CallGraph, roles: [Role], turn_of: [Size]) -> Bool
     }
 }
 
+// Whether no order could give two functions different turns.
+pub spec fn are_inseparable(code: CallGraph, roles: [Role], first: Size, second: Size) -> Bool {
+  first < code.functions.size and second < code.functions.size and every turn_of: List<Size> {
+    if is_in_order(code, roles, turn_of) { turn_of[first] == turn_of[second] }
+  }
+}
+
+spec fn is_dependency(code: CallGraph, link: Link) -> Bool {
+  (any call in code.calls {
+    link.to == call.callee and (link.from == call.caller or call.origins.has(link.from))
+  })
+    or any tie in code.ties {
+      link == Link { from: tie.first, to: tie.second }
+        or link == Link { from: tie.second, to: tie.first }
+    }
+}
+
 fn steps_in(code: CallGraph) -> List<Link> {
   claim result == runs(code)
   claim are_among(result, code.functions.size)
@@ -62,6 +79,8 @@ fn dependencies(code: CallGraph) -> List<Link> {
       and result.has(Link { from: tie.second, to: tie.first })
   }
 
+  claim every link in result { is_dependency(code, link) }
+
   var found = code.calls.map(call => Link { from: call.caller, to: call.callee })
   for call in code.calls {
     for origin in call.origins {
@@ -82,6 +101,11 @@ fn dependencies(code: CallGraph) -> List<Link> {
 pub fn find(code: CallGraph, roles: [Role]) -> List<Size> {
   proved require roles.size == code.functions.size
   claim is_in_order(code, roles, result)
+  claim every first in 0..result.size {
+    every second in 0..result.size {
+      if result[first] == result[second] { are_inseparable(code, roles, first, second) }
+    }
+  }
 
   recursion_of = components.label(steps_in(code), roles.size)
   waits = dependencies(code).filter(link => {
@@ -99,5 +123,39 @@ pub fn find(code: CallGraph, roles: [Role]) -> List<Size> {
     paths_descend(runs(code), recursion_of, group_of, second, first)
   }
 
+  prove every first in 0..roles.size {
+    every second in 0..roles.size {
+      if group_of[first] == group_of[second] { are_inseparable(code, roles, first, second) }
+    }
+  } by {
+    circles_stay_whole(code, roles, waits, first, second)
+  }
+
   group_of
+}
+
+proof fn circles_stay_whole(
+  code: CallGraph,
+  roles: [Role],
+  waits: [Link],
+  first: Size,
+  second: Size,
+) {
+  require roles.size == code.functions.size,
+    first < roles.size,
+    second < roles.size,
+    are_among(waits, roles.size)
+  require every link in waits {
+    (is_dependency(code, link) and roles[link.from] != :untouched and roles[link.to] != :untouched)
+      or share_a_recursion(code, link.from, link.to)
+  }
+
+  require leads_to(waits, first, second), leads_to(waits, second, first)
+  claim are_inseparable(code, roles, first, second)
+  prove every turn_of: List<Size> {
+    if is_in_order(code, roles, turn_of) { turn_of[first] == turn_of[second] }
+  } by {
+    paths_descend(waits, turn_of, turn_of, first, second)
+    paths_descend(waits, turn_of, turn_of, second, first)
+  }
 }

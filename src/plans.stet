@@ -3,7 +3,7 @@
 // Callees change before their callers. So a stage only has to edit its own functions and the calls
 // to them, and a caller whose turn hasn't come passes a placeholder.
 import ./callgraph { Call, CallGraph }
-import ./groups { is_in_order, share_a_recursion }
+import ./groups { are_inseparable, is_in_order, share_a_recursion }
 import ./roles { Goal, Role, are_least, are_sound, is_hopeless }
 
 pub type StageSize = Int where it >= 1
@@ -14,6 +14,7 @@ pub type Group = List<Size>
 pub type Plan {
   pub readonly code: CallGraph,
   pub readonly goal: Goal,
+  pub readonly size: StageSize,
   pub readonly roles: List<Role>,
   pub readonly stages: List<List<Group>>,
   pub readonly stage_of: List<Size>,  // by function. It only matters for those that change.
@@ -21,8 +22,19 @@ pub type Plan {
   claim are_sound(@code, @goal, @roles)
   claim are_least(@code, @goal, @roles)
   claim is_in_order(@code, @roles, @stage_of)
+  claim are_packed(@stages, @size)
+
+  // The stages list each change, where `stage_of` has it, and nothing else.
   claim every id, function in @code.functions {
-    not changes(@roles[id], function.has_placeholder) or @stage_of[id] < @stages.size
+    if changes(@roles[id], function.has_placeholder) {
+      @stage_of[id] < @stages.size and @stages[@stage_of[id]].any(group => group.has(id))
+    }
+  }
+
+  claim every at, stage in @stages {
+    every group in stage {
+      is_one_group(@code, @roles, group) and every id in group { @stage_of[id] == at }
+    }
   }
 
 // What a call passes for the parameter that its callee may have gained.
@@ -35,12 +47,40 @@ table changes(role: Role, has_placeholder: Bool) -> Bool {
   _         | _    => false
 }
 
+spec fn is_one_group(code: CallGraph, roles: [Role], group: Group) -> Bool {
+  roles.size == code.functions.size and every id in group {
+    id < roles.size
+      and changes(roles[id], code.functions[id].has_placeholder)
+      and every other in group { are_inseparable(code, roles, id, other) }
+  }
+}
+
+spec fn change_count(stage: [Group]) -> Int { stage.sum(group => group.size) }
+
+// Only a stage of one group is too large, and a stage only ends when the next group doesn't fit.
+spec fn are_packed(stages: [List<Group>], size: StageSize) -> Bool {
+  every at, stage in stages {
+    stage.size > 0
+      and stage[0].size > 0
+      and (stage.size == 1 or change_count(stage) <= size)
+      and (at == 0 or change_count(stages[at - 1]) + stage[0].size > size)
+  }
+}
+
 // For each group, the functions in it that change. There may be none.
 fn changing_members(code: CallGraph, roles: [Role], group_of: [Size]) -> List<Group> {
   proved require roles.size == code.functions.size and group_of.size == roles.size
   claim every group in group_of { group < result.size }
   claim every id, function in code.functions {
     not changes(roles[id], function.has_placeholder) or result[group_of[id]].has(id)
+  }
+
+  claim every at, group in result {
+    every id in group {
+      id < roles.size
+        and changes(roles[id], code.functions[id].has_placeholder)
+        and group_of[id] == at
+    }
   }
 
   var members = List.filled(if group_of.max() is some(last) { last + 1 } else { 0 }, Group())
@@ -58,10 +98,23 @@ fn pack(all: [Group], size: StageSize) -> (List<List<Group>>, List<Size>) {
     every earlier in 0..at { result.1[earlier] <= stage }
   }
 
-  claim every at, group in all { group.is_empty() or result.1[at] < result.0.size }
+  claim every at, group in all {
+    group.is_empty() or (result.1[at] < result.0.size and result.0[result.1[at]].has(group))
+  }
+
+  claim every number, stage in result.0 {
+    every group in stage {
+      any at in 0..all.size { all[at] == group and result.1[at] == number }
+    }
+  }
+
+  claim are_packed(result.0, size)
 
   var stages = List<List<Group>>(), stage_of = List<Size>(), filled = 0
   for group in all {
+    invariant are_packed(stages, size)
+    invariant if stages.last() is some(stage) { filled == change_count(stage) }
+
     if not group.is_empty() {
       if stages.is_empty() or group.size > size - filled {
         stages.push([])
@@ -80,14 +133,17 @@ fn pack(all: [Group], size: StageSize) -> (List<List<Group>>, List<Size>) {
 
 pub fn Plan.new(code: CallGraph, goal: Goal, size: StageSize) -> Plan {
   require goal.targets.all(target => target < code.functions.size)
-  claim if succeeds { result.code == code and result.goal == goal }
+  claim if succeeds {
+    result.code == code and result.goal == goal and result.size == size
+  }
+
   claim if fails { is_hopeless(code, goal) }
 
   assigned = roles.assign(code, goal)
   group_of = groups.find(code, assigned)
   (stages, stage_of_group) = pack(changing_members(code, assigned, group_of), size)
   stage_of = group_of.map(group => stage_of_group[group])
-  Plan { code, goal, roles: assigned, stages, stage_of }
+  Plan { code, goal, size, roles: assigned, stages, stage_of }
 }
 
 // The position in `stages` of the one that changes this function's signature or its placeholders.
@@ -163,6 +219,33 @@ pub proof fn a_recursion_is_never_split(plan: Plan, first: Size, second: Size) {
   claim if plan.stage_changing(first) is some(stage)
       and plan.stage_changing(second) is some(other) {
     stage == other
+  }
+}
+
+// If more functions change in a stage than were asked for, no order could have parted any two.
+pub proof fn a_stage_keeps_to_its_size(plan: Plan, stage: Size, changed: Set<Size>) {
+  require changed.size > plan.size
+  require every id in changed {
+    id < plan.code.functions.size and plan.stage_changing(id) == stage
+  }
+
+  claim every first in changed {
+    every second in changed { are_inseparable(plan.code, plan.roles, first, second) }
+  }
+
+  prove changed.has(changed.keys()[0])
+
+  spec listed = plan.stages[stage].flat_map(group => group)
+  lists_its_groups(plan.stages[stage])
+  pigeonhole(changed.keys(), id => id, listed)
+  prove plan.stages[stage].size == 1
+  prove every id in changed { plan.stages[stage][0].has(id) }
+}
+
+proof fn lists_its_groups(stage: [Group]) {
+  claim stage.flat_map(group => group).size == change_count(stage)
+  claim every group in stage {
+    every id in group { stage.flat_map(each => each).has(id) }
   }
 }
 
