@@ -1,0 +1,263 @@
+#!/usr/bin/env python3
+"""Runs generated programs to see whether a cancellation really arrives at the target.
+
+Each trial is a chain of functions, each in its own package, from a request down to a target. The
+target hands its context back to main, which cancels the request and looks at that context. So the
+judge is Go itself, and not the survey that the plan was made from. Set SEED to draw other trials.
+"""
+import os
+import random
+import subprocess
+from pathlib import Path
+from typing import NamedTuple
+
+DEPTH = 4
+DRAWN_TRIALS = 300
+
+
+class Signature(NamedTuple):
+    parameters: str
+    arguments: str  # how a caller passes the context ARG
+    own: str = ""  # how the body names its context, if it can
+
+
+SIGNATURES = {
+    "none": Signature("", ""),
+    "variadic": Signature("int, ...string", "1"),
+    "named": Signature("ctx context.Context", "ARG", "ctx"),
+    "blank": Signature("_ context.Context", "ARG"),
+    "second": Signature("n int, c context.Context", "1, ARG", "c"),
+    "unnamed": Signature("int, context.Context", "1, ARG"),
+    "wider": Signature("job kit.Job", "kit.Job{Context: ARG}", "job"),
+    "handler": Signature("w http.ResponseWriter, r *http.Request", "nil, kit.Request(ARG)", "r.Context()"),
+}
+
+
+class Form(NamedTuple):
+    declaration: str  # each # becomes the trial's number
+    value: str  # how the package above names it
+    signature: str = ""  # the only one that it can have, if any
+
+
+METHOD = "type T# struct{}\nfunc (T#) M#(PARAMS) { BODY }\n"
+INTERFACE = METHOD + "type I# interface{ M#(PARAMS) }\n"
+FORMS = {
+    "function": Form("func F#(PARAMS) { BODY }", "below.F#"),
+    "generic": Form("func F#[A any](PARAMS) { BODY }", "below.F#[int]"),
+    "method": Form(METHOD, "below.T#{}.M#"),
+    "promoted": Form(METHOD + "type U# struct{ *T# }", "below.U#{T#: &below.T#{}}.M#"),
+    "generic_type": Form("type T#[A any] struct{}\nfunc (*T#[A]) M#(PARAMS) { BODY }", "new(below.T#[int]).M#"),
+    "interface": Form(INTERFACE, "below.I#(below.T#{}).M#"),
+    "embedded": Form(INTERFACE + "type J# interface{ I# }\ntype U# struct{ J# }", "below.U#{J#: below.T#{}}.M#"),
+    "asserted": Form(INTERFACE, "any(below.T#{}).(below.I#).M#"),
+    "unnamed_interface": Form(METHOD + "var V# interface{ M#(PARAMS) } = T#{}", "below.V#.M#"),
+    "constraint": Form(INTERFACE + "func F#[A I#](PARAMS) { var a A; a.M#(OWN_ARGS) }", "below.F#[below.T#]"),
+    "recursion": Form(
+        "var again# bool\nfunc F#(PARAMS) { if again# { BODY } else { g#(OWN_ARGS) } }\n"
+        "func g#(PARAMS) { again# = true; F#(OWN_ARGS) }",
+        "below.F#",
+    ),
+}
+
+# What a function does with the context FROM, and the context that it then gives to CALL.
+ROUTES = {
+    "direct": ("CALL", "FROM"),
+    "derived": ("a, stop := context.WithTimeout(FROM, time.Hour); _ = stop; CALL", "a"),
+    "variables": ("var a, b context.Context = nil, FROM; a = b; CALL", "a"),
+    "later": ("var a context.Context; for range 2 { if a != nil { CALL }; a = FROM }", "a"),
+    "field": ("var s struct{ all [1]context.Context }; s.all[0] = FROM; CALL", "s.all[0]"),
+    "pointer": ("p := new(context.Context); *p = FROM; CALL", "*p"),
+    "ranged": ("for _, a := range []context.Context{FROM} { CALL }", "a"),
+    "switched": ("switch a := any(FROM).(type) { case context.Context: CALL }", "a"),
+    "closure": ("get := func() context.Context { return FROM }; CALL", "get()"),
+    "setter": ("var a context.Context; set := func(k context.Context) { a = k }; set(FROM); CALL", "a"),
+    "shadowed": ("{ ctx := context.WithValue(FROM, kit.Job{}, 1); CALL }", "ctx"),
+    "hidden": ("a := FROM; for ctx := range 1 { c, job, r := ctx, 0, 0; _ = c + job + r; CALL }", "a"),
+}
+
+# How FUNC is called with the context ARG. ARGS pass that on, and INNER pass a literal's own.
+WAYS = {
+    "called": "FUNC(ARGS)",
+    "started": "go FUNC(ARGS)",
+    "deferred": "defer FUNC(ARGS)",
+    "closure": "new(sync.Once).Do(func() { FUNC(ARGS) })",
+    "literal": "go func(k context.Context) { FUNC(INNER) }(ARG)",
+    "local_literal": "f := func(k context.Context) { FUNC(INNER) }; g := f; g(ARG)",
+    "helper": "kit.Retry(ARG, func(k context.Context) { FUNC(INNER) })",
+    "outside_helper": "pprof.Do(ARG, pprof.Labels(), func(k context.Context) { FUNC(INNER) })",
+    # These use FUNC as a value, so it must have a context already.
+    "value": "f := FUNC; f(ARGS)",
+    "value_to_helper": "kit.Retry(ARG, FUNC)",
+}
+
+# README.md says that these aren't followed. They show that a trial can fail.
+UNFOLLOWED_WAYS = {
+    "by_field": "h := struct{ f func(context.Context) }{FUNC}; h.f(ARG)",
+    "by_map": "h := map[int]func(context.Context){0: FUNC}; h[0](ARG)",
+    "by_global": "kit.Global = ARG; FUNC(kit.Global)",
+    "to_helper_without_context": "kit.Detach(FUNC)",
+}
+
+KIT = """package kit
+import ("context"; "net/http")
+type Job struct{ context.Context }
+var Global context.Context
+var Seen = make(chan context.Context, 1)
+func Request(c context.Context) *http.Request { return new(http.Request).WithContext(c) }
+func Detach(f func(context.Context)) { f(context.TODO()) }
+func Retry(c context.Context, f any) {
+	switch f := f.(type) {
+	case func(context.Context): f(c)
+	case func(context.Context) error: _ = f(c)
+	}
+}
+"""
+
+MAIN = """package main
+import ("context"; "fmt"; "time"; "x.io/m/kit"; "x.io/m/TOP")
+func try(serve func(context.Context)) (outcome any) {
+	defer func() { if r := recover(); r != nil { outcome = r } }()
+	request, cancel := context.WithCancel(context.Background())
+	defer cancel()
+	serve(request)
+	select {
+	case seen := <-kit.Seen:
+		if seen.Err() != nil { return "canceled too soon" }
+		cancel()
+		if seen.Err() != nil { return "canceled" }
+		return "still running"
+	case <-time.After(10 * time.Second):
+		return "never called"
+	}
+}
+func main() {
+	for _, serve := range []func(context.Context){ALL} { fmt.Println(try(serve)) }
+}
+"""
+
+
+class Hop(NamedTuple):
+    """One function of a trial, and how it calls the one below."""
+
+    signature: str = "none"
+    form: str = "function"
+    source: str = "placeholder"  # or "own", or "background"
+    route: str = "direct"
+    way: str = "called"
+
+
+def source_of(hop):
+    own = SIGNATURES[hop.signature].own
+    if hop.source == "own" and own:
+        return own
+    return "context.Background()" if hop.source == "background" else "context.TODO()"
+
+
+def can_call(hop, callee):
+    if hop.way == "value":
+        return "ARG" in SIGNATURES[callee.signature].arguments
+    return hop.way != "value_to_helper" or SIGNATURES[callee.signature].arguments == "ARG"
+
+
+def go_file(level, number, hop, callee):
+    if callee is None:
+        body = "kit.Seen <- FROM"
+    else:
+        route, passed = ROUTES[hop.route]
+        arguments = SIGNATURES[callee.signature].arguments
+        call = (WAYS | UNFOLLOWED_WAYS)[hop.way].replace("FUNC", FORMS[callee.form].value)
+        call = call.replace("ARGS", arguments).replace("INNER", arguments.replace("ARG", "k"))
+        # A route's variables have to be used, even if the callee takes no context.
+        if "ARG" not in call and hop.route != "direct":
+            call = "_ = ARG; " + call
+        body = route.replace("CALL", call).replace("ARG", passed)
+
+    signature = SIGNATURES[hop.signature]
+    text = FORMS[hop.form].declaration.replace("BODY", body).replace("PARAMS", signature.parameters)
+    text = text.replace("OWN_ARGS", signature.arguments.replace("ARG", "FROM"))
+    text = text.replace("FROM", source_of(hop)).replace("#", str(number))
+    paths = ["context", "database/sql/driver", "net/http", "runtime/pprof", "sync", "time", "x.io/m/kit"]
+    imports = [f'import "{path}"\n' for path in paths if path.split("/")[-1] + "." in text]
+    if callee is not None:
+        imports.append(f'import below "x.io/m/p{level - 1}"\n')
+    return f"package p{level}\n{''.join(imports)}{text}\n"
+
+
+def draw_trial(rng):
+    """Returns its hops, from the target up. The last one receives the request."""
+    hops = []
+    while len(hops) < DEPTH:
+        hop = Hop(*(rng.choice(list(names)) for names in [SIGNATURES, FORMS, ["placeholder", "own"], ROUTES, WAYS]))
+        hop = hop._replace(signature=FORMS[hop.form].signature or hop.signature)
+        if len(hops) in (0, DEPTH - 1):
+            hop = hop._replace(form="function", signature="named" if hops else hop.signature)
+        if not hops or can_call(hop, hops[-1]):
+            hops.append(hop)
+    return hops
+
+
+def plain_trial(hop):
+    return [Hop("named", source="own"), hop, Hop(), Hop("named")]
+
+
+def run(*command):
+    environment = os.environ | {"CGO_ENABLED": "0", "GOTOOLCHAIN": "local"}
+    return subprocess.run(command, cwd="module", env=environment, check=True, text=True, stdout=subprocess.PIPE).stdout
+
+
+def write(path, text):
+    file = Path("module", path)
+    file.parent.mkdir(parents=True, exist_ok=True)
+    file.write_text(text)
+
+
+def check(trials, when, is_right):
+    outcomes = run("go", "run", "-gcflags=-N -l", ".").splitlines()
+    assert len(outcomes) == len(trials), outcomes
+    wrong = [number for number, outcome in enumerate(outcomes) if not is_right(number, outcome)]
+    for number in wrong[:5]:
+        print(f"{when}, trial {number}: {outcomes[number]}\n{trials[number]}")
+        for level in range(DEPTH):
+            print(Path(f"module/p{level}/t{number}.go").read_text())
+    assert not wrong, f"{len(wrong)} trials went wrong {when}"
+    return outcomes
+
+
+def main():
+    rng = random.Random(int(os.environ.get("SEED", 1)))
+    threaded = [draw_trial(rng) for _ in range(DRAWN_TRIALS)]
+    left_alone = [plain_trial(Hop(way=way)) for way in UNFOLLOWED_WAYS]
+    left_alone += [plain_trial(Hop(source="background", route=route)) for route in ROUTES]
+    left_alone += [plain_trial(Hop(source="background", way=way)) for way in WAYS]
+    trials = threaded + left_alone
+
+    top = f"p{DEPTH - 1}"
+    write("go.mod", "module x.io/m\n\ngo 1.22\n")
+    write("kit/kit.go", KIT)
+    write("main.go", MAIN.replace("TOP", top).replace("ALL", ", ".join(f"{top}.F{n}" for n in range(len(trials)))))
+    for number, hops in enumerate(trials):
+        for level, hop in enumerate(hops):
+            write(f"p{level}/t{number}.go", go_file(level, number, hop, hops[level - 1] if level else None))
+
+    last = check(trials, "before the plan", lambda _, outcome: outcome in ("canceled", "still running"))
+    assert last.count("canceled") < len(threaded) / 10, "the trials leave too little to do"
+
+    # No stage may break a program, or lose a cancellation that used to arrive.
+    run(os.environ["PROGRAM"], ".", "--out", "../patches", "--target", "p0.*", "--stage-size", "300")
+    patches = sorted(Path("patches").iterdir())
+    assert len(patches) > 2
+    for patch in patches:
+        run("patch", "-s", "-p1", "-i", f"../{patch}")
+        last = check(trials, f"after {patch.name}", lambda n, outcome: outcome in ("canceled", last[n]))
+
+    check(trials, "at the end", lambda n, outcome: outcome == ("canceled" if n < len(threaded) else "still running"))
+    for level in range(DEPTH):
+        for number in range(len(threaded)):
+            assert "TODO" not in Path(f"module/p{level}/t{number}.go").read_text(), trials[number]
+        for number in range(len(threaded), len(trials)):
+            hops = trials[number]
+            original = go_file(level, number, hops[level], hops[level - 1] if level else None)
+            assert Path(f"module/p{level}/t{number}.go").read_text() == original, hops
+
+
+main()
