@@ -31,7 +31,8 @@
 - A function already receives a context if a parameter has that type or implements it, or its receiver
   has exactly that type. A slice of contexts, or one in a struct's field, doesn't count.
 - A context parameter that has no name, or is hidden where it's needed, is renamed. If an inner block
-  declares another context of the same name, that one is passed.
+  declares another context of the same name, that one is passed, once it surely has a value. That's
+  from its declaration, or from an earlier assignment in a block around the call.
 - A closure uses the context of the function around it, unless it receives its own. So work that's
   started with `go` or `defer` is canceled along with its caller.
 - A callback is a literal, a named function or a method value that has a context parameter. It's passed

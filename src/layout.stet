@@ -17,7 +17,7 @@ pub data Signature {
 pub type Sight =
   | parameter
   | inner_context  // a context that an inner block declares, such as one with a timeout
-  | hidden         // something else, or the parameter has no name
+  | hidden         // something else, a context that may be unset, or the parameter has no name
 
 // A place for a context in the body of `holder`. It's an argument that a call would need if
 // `callee` gained a parameter, or with no callee, a placeholder that's already there.

@@ -72,6 +72,10 @@ ROUTES = {
     "closure": ("get := func() context.Context { return FROM }; CALL", "get()"),
     "setter": ("var a context.Context; set := func(k context.Context) { a = k }; set(FROM); CALL", "a"),
     "shadowed": ("{ ctx := context.WithValue(FROM, kit.Job{}, 1); CALL }", "ctx"),
+    "declared_first": ("{ var ctx context.Context; ctx = context.WithValue(FROM, kit.Job{}, 1); CALL }", "ctx"),
+    "declared_for_later": ("a := FROM; { var ctx context.Context; CALL; ctx = a; _ = ctx }", "a"),
+    "maybe_assigned": ("a := FROM; { var ctx context.Context; if false { ctx = a }; CALL; _ = ctx }", "a"),
+    "named_result": ("a := func() (ctx context.Context) { ctx = FROM; return }(); CALL", "a"),
     "hidden": ("a := FROM; for ctx := range 1 { c, job, r := ctx, 0, 0; _ = c + job + r; CALL }", "a"),
 }
 
@@ -189,6 +193,8 @@ def draw_trial(rng):
     while len(hops) < DEPTH:
         hop = Hop(*(rng.choice(list(names)) for names in [SIGNATURES, FORMS, ["placeholder", "own"], ROUTES, WAYS]))
         hop = hop._replace(signature=FORMS[hop.form].signature or hop.signature)
+        if hop.route in ("declared_first", "named_result"):
+            hop = hop._replace(source="placeholder")  # Its own context is hidden there.
         if len(hops) in (0, DEPTH - 1):
             hop = hop._replace(form="function", signature="named" if hops else hop.signature)
         if not hops or can_call(hop, hops[-1]):
