@@ -43,6 +43,8 @@
   That comes from what its expression mentions, from what's assigned anywhere to a local variable that
   it mentions or to a part of one, and so on. A function whose placeholder or own context is among
   those is on the way. Otherwise, as with `context.Background()`, the call puts nobody on the way.
+- Passing a context to an outside interface's method, such as `http.Handler.ServeHTTP`, counts as a call
+  to each of the module's implementations. That doesn't tie them to each other.
 - A parameter counts as a local variable, and `range` and a type switch count as assignments.
 - A placeholder that's assigned to the context parameter is a default for nil, and stays.
 - An entry point that receives a context passes it on, and its callers are left alone.

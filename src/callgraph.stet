@@ -27,6 +27,7 @@ pub data Function {
 pub fn Function.short_name(self) -> Str { @name.cut_last('.').1 else @name }
 
 // Passing a context to a callback, even by way of a helper, counts as a call to that callback.
+// Passing one to an outside interface's method counts as a call to each implementation.
 //
 // `origins` are the functions whose placeholder or own context goes into the context that it
 // passes, or that it would pass if the callee gained a parameter. In a literal, they needn't be the

@@ -53,6 +53,32 @@ test "a recursion by way of a callback changes in one stage" {
   expect offer_for(sample, Request { targets: ["m.slow"] }, 1).patches.size == 2
 }
 
+test "a placeholder is followed through an outside interface, to just the method that it's given to" {
+  sample = `
+    -- a.go
+    package m
+    import ("context"; "database/sql/driver")
+    type Slow struct{}
+    type Quick struct{}
+    func slow() {}
+    func (Slow) Ping(c context.Context) error { slow(); return nil }
+    func (Quick) Ping(c context.Context) error { return context.TODO().Err() }
+    func call(p driver.Pinger) { p.Ping(context.TODO()) }
+    func value(p driver.Pinger) { ping := p.Ping; ping(context.TODO()) }
+    func detached(p driver.Pinger) { p.Ping(context.Background()) }
+    func quick() { Quick{}.Ping(context.TODO()) }
+    func other(r driver.SessionResetter) { r.ResetSession(context.TODO()) }
+    `
+  patches = offer_for(sample, Request { targets: ["m.slow"] }).patches
+  expect patches.size == 1
+  expect patches[0].bytes.utf8_lossy().lines().filter(line => line.starts_with("+func")) == [
+    `+func slow(ctx context.Context) {}`,
+    `+func (Slow) Ping(c context.Context) error { slow(c); return nil }`,
+    `+func call(ctx context.Context, p driver.Pinger) { p.Ping(ctx) }`,
+    `+func value(ctx context.Context, p driver.Pinger) { ping := p.Ping; ping(ctx) }`,
+  ]
+}
+
 test "the last check notices a missing context, or a placeholder that's left" {
   (code, goal) = sketch([:chain(2), :entry(2)])
   plan = Plan(code, goal, 1)

@@ -52,6 +52,14 @@ FORMS = {
     "asserted": Form(INTERFACE, "any(below.T#{}).(below.I#).M#"),
     "unnamed_interface": Form(METHOD + "var V# interface{ M#(PARAMS) } = T#{}", "below.V#.M#"),
     "constraint": Form(INTERFACE + "func F#[A I#](PARAMS) { var a A; a.M#(OWN_ARGS) }", "below.F#[below.T#]"),
+    "outside_interface": Form(
+        "type T# struct{}\nfunc (T#) Ping(PARAMS) error { BODY; return nil }", "driver.Pinger(below.T#{}).Ping", "named"
+    ),
+    "outside_embedded": Form(
+        "type T# struct{}\nfunc (T#) ServeHTTP(PARAMS) { BODY }\ntype I# interface{ http.Handler }",
+        "below.I#(below.T#{}).ServeHTTP",
+        "handler",
+    ),
     "recursion": Form(
         "var again# bool\nfunc F#(PARAMS) { if again# { BODY } else { g#(OWN_ARGS) } }\n"
         "func g#(PARAMS) { again# = true; F#(OWN_ARGS) }",

@@ -59,6 +59,8 @@ type surveyor struct {
 	functions []*function
 	// The key is where the name is declared, which a generic function shares with its instances.
 	declared map[token.Pos]*function
+	// For each method of an outside interface, the module's methods that implement it.
+	implementations map[token.Pos][]*function
 }
 
 // A fileSurveyor is a surveyor at work on one file.
@@ -79,6 +81,7 @@ func Of(module *load.Module, typeName, placeholderName string) (*Survey, error) 
 		return nil, err
 	}
 	s := &surveyor{fset: module.Fset, kind: kind, declared: map[token.Pos]*function{}}
+	s.implementations = map[token.Pos][]*function{}
 	var files []*fileSurveyor
 	for _, p := range packages {
 		for _, file := range p.Files {
@@ -93,6 +96,7 @@ func Of(module *load.Module, typeName, placeholderName string) (*Survey, error) 
 		s.Layouts = append(s.Layouts, file.layOut())
 	}
 	s.findTies(packages)
+	s.replaceStandIns()
 	for _, f := range s.functions {
 		s.Functions = append(s.Functions, f.Function)
 	}

@@ -66,6 +66,7 @@ func (s *surveyor) tie(wanted, given *types.Func) {
 	case first == second:
 	case first == nil:
 		second.pin("outside_interface", ownerName(wanted))
+		s.implementations[wanted.Pos()] = append(s.implementations[wanted.Pos()], second)
 	case second == nil:
 		first.pin("outside_type", ownerName(given))
 	default:

@@ -87,10 +87,14 @@ func (w *walk) visit(root ast.Node, holder func() *function) {
 }
 
 func (w *walk) functionNamed(name *ast.Ident) *function {
-	if used, ok := w.info.Uses[name].(*types.Func); ok {
-		return w.declared[used.Pos()]
+	used, ok := w.info.Uses[name].(*types.Func)
+	if !ok {
+		return nil
 	}
-	return nil
+	if declared := w.declared[used.Pos()]; declared != nil {
+		return declared
+	}
+	return w.standInFor(used)
 }
 
 // settleDefaults passes over the placeholder in `if ctx == nil { ctx = context.TODO() }`.
