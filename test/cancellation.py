@@ -37,6 +37,7 @@ class Form(NamedTuple):
     declaration: str  # each # becomes the trial's number
     value: str  # how the package above names it
     signature: str = ""  # the only one that it can have, if any
+    receiver: str = ""  # what comes before its arguments
 
 
 METHOD = "type T# struct{}\nfunc (T#) M#(PARAMS) { BODY }\n"
@@ -45,6 +46,8 @@ FORMS = {
     "function": Form("func F#(PARAMS) { BODY }", "below.F#"),
     "generic": Form("func F#[A any](PARAMS) { BODY }", "below.F#[int]"),
     "method": Form(METHOD, "below.T#{}.M#"),
+    "method_expression": Form(METHOD, "below.T#.M#", receiver="below.T#{}, "),
+    "interface_expression": Form(INTERFACE, "below.I#.M#", receiver="below.T#{}, "),
     "promoted": Form(METHOD + "type U# struct{ *T# }", "below.U#{T#: &below.T#{}}.M#"),
     "generic_type": Form("type T#[A any] struct{}\nfunc (*T#[A]) M#(PARAMS) { BODY }", "new(below.T#[int]).M#"),
     "interface": Form(INTERFACE, "below.I#(below.T#{}).M#"),
@@ -107,6 +110,11 @@ UNFOLLOWED_WAYS = {
     "by_field": "h := struct{ f func(context.Context) }{FUNC}; h.f(ARG)",
     "by_map": "h := map[int]func(context.Context){0: FUNC}; h[0](ARG)",
     "by_global": "kit.Global = ARG; FUNC(kit.Global)",
+    "by_result": "FUNC(kit.Placeholder())",
+    "by_channel": "all := make(chan context.Context, 1); all <- ARG; FUNC(<-all)",
+    "by_pointer": "var a context.Context; p := &a; *p = ARG; FUNC(a)",
+    "as_receiver": "kit.Task(FUNC).Run(ARG)",
+    "as_another_type": "f := func(v any) { FUNC(v.(context.Context)) }; f(ARG)",
     "to_helper_without_context": "kit.Detach(FUNC)",
 }
 
@@ -116,6 +124,9 @@ type Job struct{ context.Context }
 var Global context.Context
 var Seen = make(chan context.Context, 1)
 func Request(c context.Context) *http.Request { return new(http.Request).WithContext(c) }
+type Task func(context.Context)
+func (t Task) Run(c context.Context) { t(c) }
+func Placeholder() context.Context { return context.TODO() }
 func Detach(f func(context.Context)) { f(context.TODO()) }
 func Retry(c context.Context, f any) {
 	switch f := f.(type) {
@@ -165,10 +176,14 @@ def source_of(hop):
     return "context.Background()" if hop.source == "background" else "context.TODO()"
 
 
+def arguments_of(callee):
+    return FORMS[callee.form].receiver + SIGNATURES[callee.signature].arguments
+
+
 def can_call(hop, callee):
     if hop.way == "value":
-        return "ARG" in SIGNATURES[callee.signature].arguments
-    return hop.way != "value_to_helper" or SIGNATURES[callee.signature].arguments == "ARG"
+        return "ARG" in arguments_of(callee)
+    return hop.way != "value_to_helper" or arguments_of(callee) == "ARG"
 
 
 def go_file(level, number, hop, callee):
@@ -176,7 +191,7 @@ def go_file(level, number, hop, callee):
         body = "kit.Seen <- FROM"
     else:
         route, passed = ROUTES[hop.route]
-        arguments = SIGNATURES[callee.signature].arguments
+        arguments = arguments_of(callee)
         call = (WAYS | UNFOLLOWED_WAYS)[hop.way].replace("FUNC", FORMS[callee.form].value)
         call = call.replace("ARGS", arguments).replace("INNER", arguments.replace("ARG", "k"))
         # A route's variables have to be used, even if the callee takes no context.
