@@ -1,6 +1,6 @@
 import ./journeys { Journey, Origin, Place, Program, Route, Way }
 import ./samples { load, source_of }
-import ./sketches { Id, Stroke, sketch }
+import ./sketches { Id, Stroke, is_joined, sketch }
 
 fn offer_for(sample: Str, request: Request, size: StageSize = 10) -> Offer {
   offer(load(sample), source_of(sample), Kind {}, request, size)
@@ -153,6 +153,54 @@ test "generated modules are refused for a reason, or end as the spec says" (
       expect contexts == before.count("context.Context")
     } else if after != before or goal.targets.has(id) {
       expect not after.contains("TODO")
+    }
+  }
+}
+
+// The functions of a sketch whose lines a patch gives a context parameter.
+fn signatures_in(patch: Patch) -> List<Size> {
+  text = patch.bytes.utf8_lossy()
+  ids: List<Size> = [0, 1, 2, 3, 4, 5, 6, 7]
+  ids.filter(id => {
+    before = text.lines().first_where(line => line.starts_with("-func (T{id})")) else return false
+    after = final_line([patch], "func (T{id})") else return false
+    after.count("context.Context") > before.count("context.Context")
+  })
+}
+
+type Join = call(Id, Id) | tie(Id, Id)
+type Joins = List<Join> where it.size <= 10
+
+// This reads the patches' own text, and compares it with how the module was put together.
+test "each patch changes the signatures that are needed, in whole groups that fit" (
+  joins: Joins,
+  top: Id,
+  extra: Id,
+) {
+  set_time_limit(120s)
+  strokes = joins.map(join => match join {
+    :call(caller, callee) => Stroke.call(caller, callee)
+    :tie(first, second) => Stroke.tie(first, second)
+  })
+
+  (code, _) = sketch(strokes + [Stroke.chain(top)])
+  waits = code.calls.map(call => (call.caller, call.callee))
+    + code.ties.flat_map(tie => [(tie.first, tie.second), (tie.second, tie.first)])
+  size = 1 + extra / 2
+  sample = "-- a.go\npackage m\nvar  _ int\n{as_go(code).join("\n")}"
+  patches = offer_for(sample, Request { targets: ["m.T0.*"] }, size).patches
+  stages = patches.map(signatures_in)
+
+  for id in 0..8 {
+    expect stages.count(stage => stage.has(id)) == if is_joined(waits, id, 0) { 1 } else { 0 }
+  }
+
+  for at, stage in stages {
+    // The interfaces' methods count toward the size too.
+    interfaces = patches[at].bytes.utf8_lossy().count("\n+type I")
+    expect stage.size + interfaces <= size or stage.all(a => stage.all(b => is_joined(waits, a, b)))
+    for later in stages[at + 1..] {
+      expect not stage.any(a => later.any(b => is_joined(waits, a, b)))
     }
   }
 }

@@ -1,4 +1,4 @@
-import ./sketches { Id, Stroke, sketch }
+import ./sketches { Id, Stroke, is_joined, sketch }
 
 fn plan_for(strokes: [Stroke], size: StageSize) -> Plan {
   (code, goal) = sketch(strokes)
@@ -32,17 +32,6 @@ test "a call passes a placeholder until its caller's turn" {
   call = Call { caller: 2, callee: 1 }
   expect [0, 1, 2, 3].map(done => plan.argument(call, Size(done)))
     == [:nothing, :nothing, :placeholder, :context]
-}
-
-fn is_joined(steps: [(Size, Size)], from: Size, to: Size) -> Bool {
-  var seen = Set.of([from])
-  for _ in 0..8 {
-    for (a, b) in steps {
-      if seen.has(a) { _ = seen.add(b) }
-    }
-  }
-
-  seen.has(to)
 }
 
 // Who may run whom. An interface's method runs those that implement it.

@@ -43,3 +43,15 @@ pub fn sketch(strokes: [Stroke]) -> (CallGraph, Goal) {
 
   (CallGraph { functions, calls, ties }, goal)
 }
+
+// Whether some of the steps, or none, lead from one of a sketch's functions to another.
+pub fn is_joined(steps: [(Size, Size)], from: Size, to: Size) -> Bool {
+  var seen = Set.of([from])
+  for _ in 0..8 {
+    for (a, b) in steps {
+      if seen.has(a) { _ = seen.add(b) }
+    }
+  }
+
+  seen.has(to)
+}
