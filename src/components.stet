@@ -1,8 +1,6 @@
 // Finds a graph's strongly connected components, by the path-based search of Dijkstra and Gabow.
 // lib/graph gives the same answer, but doesn't prove it, and the rules about stages rest on this.
-import ./links {
-  Link, are_among, leads_along, leads_to, leads_to_itself, never_climb, paths_join, successors,
-}
+import ./links { Link, are_among, leads_along, leads_to, never_climb, paths_join, successors }
 
 type Mark = unseen | open(position: Size) | closed(component: Size)
 
@@ -86,7 +84,6 @@ fn Search.enter(edit self, node: Size) {
   claim @links == old @links and @marks == (old @marks).with_item_at(node, :open(old @open.size))
   claim @starts == old @starts + [old @open.size]
 
-  proof leads_to_itself(@links, node)
   position = @open.size
   @marks[node] = :open(position)
   @open.push(node)
@@ -116,6 +113,7 @@ fn Search.follow(edit self) {
           if is_no_later(@starts, other, at) { leads_to(@links, node, end) }
         }
       } by {
+        // Each node leads to `to`, which leads to its own run and to the later ones.
         paths_join(@links, node, to, end)
       }
 
@@ -134,7 +132,6 @@ fn Search.close(edit self) {
 
   start = @starts.pop() else panic("there's a run")
   for at in start..@open.size {
-    invariant @marks.size == (old @marks).size
     invariant every node, mark in old @marks {
       @marks[node]
         == if mark is :open(position) and start <= position < at {
@@ -159,8 +156,6 @@ fn Search.explore(edit self, root: Size) {
 
   @enter(root)
   while @starts.last() is some(start) {
-    invariant @links == old @links and keeps_seen(old @marks, @marks) and @marks[root] != :unseen
-
     if @pending.last() is some(next) and next.position >= start { @follow() } else { @close() }
   }
 }
@@ -182,9 +177,6 @@ pub fn label(links: [Link], count: Size) -> List<Size> {
   }
 
   for root in 0..count {
-    invariant search.links == links and search.marks.size == count and search.open.is_empty()
-    invariant every node in 0..root { search.marks[node] != :unseen }
-
     if search.marks[root] == :unseen { search.explore(root) }
   }
 

@@ -47,12 +47,6 @@ proof fn is_a_path(links: [Link], from: Size, to: Size, steps: Steps) {
   claim leads_to(links, from, to)
 }
 
-pub proof fn leads_to_itself(links: [Link], node: Size) {
-  claim leads_to(links, node, node)
-
-  is_a_path(links, node, node, Steps { count: 0 })
-}
-
 pub proof fn leads_along(links: [Link], link: Link) {
   require links.has(link)
   claim leads_to(links, link.from, link.to)

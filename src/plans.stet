@@ -112,7 +112,6 @@ fn pack(all: [Group], size: StageSize) -> (List<List<Group>>, List<Size>) {
 
   var stages = List<List<Group>>(), stage_of = List<Size>(), filled = 0
   for group in all {
-    invariant are_packed(stages, size)
     invariant if stages.last() is some(stage) { filled == change_count(stage) }
 
     if not group.is_empty() {
@@ -233,13 +232,9 @@ pub proof fn a_stage_keeps_to_its_size(plan: Plan, stage: Size, changed: Set<Siz
     every second in changed { are_inseparable(plan.code, plan.roles, first, second) }
   }
 
-  prove changed.has(changed.keys()[0])
-
   spec listed = plan.stages[stage].flat_map(group => group)
   lists_its_groups(plan.stages[stage])
   pigeonhole(changed.keys(), id => id, listed)
-  prove plan.stages[stage].size == 1
-  prove every id in changed { plan.stages[stage][0].has(id) }
 }
 
 proof fn lists_its_groups(stage: [Group]) {
