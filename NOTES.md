@@ -6,6 +6,8 @@
 - **Is every implementation of an interface's method on the way if one is, even when they all have a
   context?** Here it is, so a caller that gives any of them a placeholder gains a context. A run that
   starts halfway through a plan needs that to find the placeholders that the earlier stages left.
+- **Should `ctx = context.TODO()` stay if there's no test for nil around it?** Here it does, if `ctx` is
+  the function's context parameter. A cancellation then stops there, which is an exception to rule 3.
 
 ## Rules that must always hold
 1. Every stage that I'm offered passes type checking, on top of the stages before it.
@@ -21,6 +23,10 @@
 ## Other rules
 - The last stage leaves none of the plan's placeholders, and none in a function that's on the way to a
   target for any reason, except at an entry point. One in any other function is left alone.
+- A stage's size counts the functions that gain a context or have their old placeholders replaced, and
+  not the callers that only get a new argument.
+- Callees come first, so a group also takes in a function that calls one of its members and is called
+  by another.
 - If the context type is `context.Context`, a function that takes both an `http.ResponseWriter` and an
   `*http.Request` already receives a context, and passes on `r.Context()`. A request alone doesn't
   count, since it may be an outgoing one with no context.

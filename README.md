@@ -12,7 +12,9 @@ it's written or through a local variable, or handed to a helper with a context, 
 `Retry(context.TODO(), Query)`.
 
 A callback or a context that travels another way isn't followed, so a placeholder there may remain.
-That means by a field, a map, a result or a package's variable, or to a helper that's given no context.
+That includes by a field, a map, a channel, a result, a package's variable or a pointer to a variable.
+Nor is a context that's passed as another type, such as `any`, or a callback that's a method's receiver
+or goes to a helper that's given no context.
 
 ## Running it
 Building needs Go 1.24 or later. Keep out/ctxplan.foreign beside the program.
@@ -64,7 +66,10 @@ A module of 450,000 lines took 24 s for 294 stages, on four cores.
 
 ## What's proved, and what's tested
 The Go code (go/ and src/golang.go) parses, type-checks and reports what it finds. The plan is made in
-Stet. The proofs take the Go code's call graph and its verdicts as given.
+Stet. The proofs take the Go code's call graph and its verdicts as given, and those about the plan stop
+before it's turned into text. So a recursion by way of outside code, or of a callback that isn't
+followed, isn't one to them. They also rely on the claims of Stet's `graph.reachable`, and don't show
+that a run ends.
 
 **Proved,** for any plan that's made:
 - It never adds a context to a function that has one, or to an entry point.
@@ -74,20 +79,33 @@ Stet. The proofs take the Go code's call graph and its verdicts as given.
   plan's.
 - If a placeholder that was already there has been traced to a function on the way to a target, a stage
   replaces it, unless an entry point holds it or receives it. Tracing it is only tested.
+- Nothing changes needlessly. Each function that gains a context, or has its placeholders replaced,
+  would have to in any plan that keeps the rules (`are_sound` in src/roles.stet). Code that no call,
+  context or interface connects to a target is left alone.
+- A signature that can't change is only the reason for a refusal if no plan could keep those rules.
+- Every change has a stage. On the way to a target, no function changes before one that it calls or
+  gives a context to. Functions that share a recursion change in the same stage.
+- A stage adds contexts to, or replaces placeholders in, no more functions than were asked for, unless
+  no order that keeps to the last point, and keeps interfaces whole, could part any two of them. No
+  stage is empty, or ends while the next group would fit.
 - No patch is saved until the type checker has been run for every stage, and has found no error. No
   file is replaced or removed.
 
 **Checked on every run,** with a panic if it fails:
-- Every change has a stage, tied functions share one, and no caller comes before its callee. The
-  proofs about stages rest on this.
 - In the final text, surveyed afresh, every function on the way to a target has a context and no
-  placeholder, unless it's an entry point.
+  placeholder, unless it's an entry point. No other function has gained one. This is the survey that
+  the plan was made from, so it can catch a wrong edit, but not a route that the survey misses.
 
 **Only tested:**
-- All of the Go code, including finding calls, callbacks, contexts and interfaces, and tracing where a
-  call's context comes from. Generated programs try that, and must end with exactly a model's text.
-- Turning the plan into text, and that the patches hold the text that was checked. Scripts apply them
-  with `patch` and `git apply`, and run `go vet` after each stage of the example.
-- That nothing changes needlessly, that a plan is only refused when it has to be, that a recursion is
-  never split, and that stages keep to their size. These are tried on generated call graphs, against
-  slow models.
+- That a cancellation really arrives. test/cancellation.py, which needs Python 3.9 or later, draws 300 chains of
+  calls from many kinds of signature, method, interface, variable and callback. It builds and runs them
+  with Go before the plan and after each stage, cancels each request, and looks at the context that
+  the target got. Work that chose its own context has to keep running. It only tries the routes in its
+  tables, and only with `context.Context`.
+- All of the Go code, including finding calls, callbacks, contexts and interfaces, tracing where a
+  call's context comes from, and choosing which packages to check again after a stage. Generated
+  programs try the tracing, and must end with exactly a model's text.
+- Turning the options into targets, entry points and a size, and the wording of a refusal.
+- Turning the plan into text, and that the patches hold the text that was checked. The patches of
+  generated modules must change just the signatures that are needed, in whole groups that fit. Scripts
+  apply patches with `patch` and `git apply`, and run `go vet` after each stage of the example.
