@@ -97,11 +97,11 @@ that a run ends.
   the plan was made from, so it can catch a wrong edit, but not a route that the survey misses.
 
 **Only tested:**
-- That a cancellation really arrives. test/cancellation.py, which needs Python 3.9 or later, draws 300 chains of
-  calls from many kinds of signature, method, interface, variable and callback. It builds and runs them
-  with Go before the plan and after each stage, cancels each request, and looks at the context that
-  the target got. Work that chose its own context has to keep running. It only tries the routes in its
-  tables, and only with `context.Context`.
+- That a cancellation really arrives. test/cancellation.py, which needs Python 3.9 or later, draws 300
+  chains of calls from many kinds of signature, method, interface, variable and callback. It builds and
+  runs them with Go before the plan and after each stage, cancels each request, and looks at the context
+  that the target got. Work that chose its own context has to keep running. It only tries the routes in
+  its tables, and only with `context.Context`.
 - All of the Go code, including finding calls, callbacks, contexts and interfaces, tracing where a
   call's context comes from, and choosing which packages to check again after a stage. Generated
   programs try the tracing, and must end with exactly a model's text.
