@@ -406,3 +406,29 @@ test "a caller that chose its callback's context is left alone" with scenarios {
     `
   expect run_on(code) == CommandResult { stdout }
 }
+
+test "a plan that would pass on a nil context is refused" with scenarios {
+  code = `
+    package main
+
+    import "net/http"
+
+    func Query() {}
+
+    func Fail(w http.ResponseWriter, r *http.Request) {
+      if r != nil {
+        println(r.URL)
+      }
+      Query()
+    }
+
+    func main() { Fail(nil, nil) }
+    `
+  stderr = `
+    ctxplan: there's no plan, because:
+      m.Fail (main.go:7) would pass on its context at main.go:11, where it may be nil
+        Rule that out first, with a default or an early return
+
+    `
+  expect run_on(code) == CommandResult { exit_code: 1, stderr }
+}

@@ -165,3 +165,31 @@ test "a context that the plan itself passes is followed back to its placeholder"
   expect new_lines(code.replace("CALL", call))
     .contains("func top(ctx context.Context) \{ old := ctx")
 }
+
+test "a placeholder that stands in for a nil context stays" {
+  code = `
+    import "context"
+    func slow(context.Context) {}
+    func derived(c context.Context) { if c == nil { c = context.WithoutCancel(context.TODO()) }; slow(c) }
+    func again(c context.Context) { if c == nil { again(context.TODO()); return }; slow(c) }
+    func first(c context.Context) { d := context.TODO(); if c != nil { d = c }; slow(d) }
+    func copied(c context.Context) { d := c; if d == nil { d = context.TODO() }; slow(d) }
+    `
+  expect new_lines(code) == ""
+}
+
+test "an inner context isn't passed where the code shows that it may be nil" {
+  code = `
+    import "context"
+    var saved context.Context
+    func open() (context.Context, error) { return nil, nil }
+    func slow() {}
+    func tested(c context.Context) { { c := saved; if c == nil { c = context.TODO() }; slow() } }
+    func failed(c context.Context) { if c, err := open(); err != nil { slow() } else { slow(); _ = c } }
+    `
+  expect new_lines(code) == `
+    func slow(ctx context.Context) {}
+    func tested(ctx context.Context) { { c := saved; if c == nil { c = ctx }; slow(c) } }
+    func failed(ctx context.Context) { if c, err := open(); err != nil { slow(ctx) } else { slow(c); _ = c } }
+    `
+}
