@@ -1,0 +1,214 @@
+#!/usr/bin/env python3
+"""Runs programs before a plan and after each stage, to see that they still do what they did.
+
+A stage that compiles can still break a program. Each trial is a file with a function try#, which is
+given a canceled context and notes what happens. The notes may only change in one way: a target that
+ran may now have stopped. A trial that can't be patched safely has to be refused, and no other may be.
+"""
+import os
+import re
+import subprocess
+from pathlib import Path
+from typing import NamedTuple
+
+
+class Trial(NamedTuple):
+    code: str  # each # becomes the trial's number
+    is_refused: bool = False
+    must_stop: bool = False  # whether the cancellation has to arrive in the end
+
+
+MAIN = """package main
+import ("context"; "fmt"; "net/http")
+type Job struct{ context.Context }
+var trials = map[int]func(context.Context){}
+var yes = true
+func note(v any) { fmt.Print(" ", v) }
+func request(c context.Context) *http.Request { return new(http.Request).WithContext(c) }
+func slow() { slowWith(context.TODO()) }
+func slowWith(c context.Context) { if c.Err() == nil { note("ran") } else { note("stopped") } }
+func main() {
+	canceled, cancel := context.WithCancel(context.Background())
+	cancel()
+	for number, try := range trials {
+		func() {
+			defer fmt.Println()
+			defer func() { if recover() != nil { note("panicked") } }()
+			fmt.Print(number)
+			try(canceled)
+		}()
+	}
+}
+"""
+
+
+class Carrier(NamedTuple):
+    """How a function receives its context as v."""
+
+    parameters: str
+    type: str
+    wrap: str  # makes one from the context @
+    unwrap: str  # gets the context from @
+    before: str = ""  # its other arguments
+
+
+CARRIERS = [
+    Carrier("v context.Context", "context.Context", "@", "@"),
+    Carrier("v *Job", "*Job", "&Job{@}", "@"),
+    Carrier("w http.ResponseWriter, v *http.Request", "*http.Request", "request(@)", "@.Context()", "nil, "),
+]
+
+# Each way to reach a target, and whether it has a placeholder of its own.
+USES = {
+    "slow()": False,
+    "slowWith(context.TODO())": True,
+    "func() { defer slowWith(context.WithoutCancel(context.TODO())); slow() }()": False,
+}
+
+# Bodies that cope with a nil v, by what it is when they reach USE. same# fails if it's given nil.
+GUARDS = {
+    "never nil": [
+        "if v == nil { return }; USE",
+        "if nil == (v) || !yes { note(1); return }; USE",
+        "if v != nil { USE }",
+        "if !(v == nil) && yes { go func() {}(); func() { USE }() }",
+        "if v == nil { note(1) } else if yes { USE }",
+        "if v == nil { v = DEFAULT }; USE",
+        "if v != nil { note(1) } else { v = DEFAULT }; USE",
+        "if v == nil { F#(BEFORE DEFAULT); return }; USE",
+        "defer func() { recover() }(); if v == nil { panic(1) }; USE",
+        "for range 2 { if v == nil { continue }; USE }",
+        "switch { case v == nil: v = DEFAULT }; USE",
+        "switch v { default: USE; case nil: }",
+        "_ = v != nil && func() bool { USE; return true }()",
+        "u := v; if u == nil { return }; USE",
+        "v, err := same#(v); if err != nil { return }; USE",
+        "if v == nil { return }; if v, err := same#(nil); err != nil { USE } else { _ = v }",
+        "if v, err := same#(v); err == nil { USE; _ = v }",
+    ],
+    "nil": [
+        "if v == nil { USE }",
+        "if v != nil { return }; USE",
+        "if v != nil && yes || v != nil { note(1) } else { USE }",
+        "switch { case v != nil: default: USE }",
+        "switch v { case nil: for range 2 { USE } }",
+        "u := v; if u == nil { USE }",
+    ],
+    "either": [
+        "USE; if v == nil { return }",
+        "if v != nil { note(1) }; USE",
+        "if v == nil || yes { USE }",
+        "if v == nil && !yes { return }; USE",
+        "if v == nil { func() { return }() }; USE",
+        "switch { case v == nil: break; default: }; USE",
+        "isNil := v == nil; note(isNil); USE",
+        "v, err := same#(v); if err != nil { USE }",
+        "v, ok := map[bool]TYPE{true: v}[v != nil]; if !ok { USE }",
+    ],
+}
+
+# These choose the context c, with a placeholder in case v is nil.
+DEFAULTS = [
+    "c := context.TODO(); if v != nil { c = OWN }",
+    "var c context.Context; if v == nil { c = context.TODO() } else { c = OWN }",
+    "var c context.Context; if v != nil { c = OWN }; if c == nil { c = context.TODO() }",
+]
+
+
+def nil_trials():
+    for carrier in CARRIERS:
+
+        def trial(body, argument, **expected):
+            code = f"""
+                func same#(v TYPE) (TYPE, error) {{ if v == nil {{ return nil, io.EOF }}; return v, nil }}
+                func F#({carrier.parameters}) {{ {body} }}
+                func try#(c context.Context) {{ F#(BEFORE {argument}) }}"""
+            code = code.replace("DEFAULT", carrier.wrap.replace("@", "context.TODO()"))
+            code = code.replace("OWN", carrier.unwrap.replace("@", "v"))
+            return Trial(code.replace("TYPE", carrier.type).replace("BEFORE", carrier.before), **expected)
+
+        live = carrier.wrap.replace("@", "c")
+        for state, guards in GUARDS.items():
+            for guard in guards:
+                for use, has_placeholder in USES.items():
+                    body = guard.replace("USE", use)
+                    is_refused = state == "either" or state == "nil" and not has_placeholder
+                    yield trial(body, "nil", is_refused=is_refused)
+                    yield trial(body, live, is_refused=is_refused, must_stop="WithoutCancel" not in use)
+        for default in DEFAULTS:
+            yield trial(f"{default}; slowWith(c)", "nil")
+            yield trial(f"{default}; slowWith(c)", live, must_stop=True)
+
+
+def run(*command, check=True):
+    environment = os.environ | {"CGO_ENABLED": "0", "GOTOOLCHAIN": "local"}
+    result = subprocess.run(command, cwd="module", env=environment, text=True, capture_output=True)
+    assert not check or result.returncode == 0, result.stderr[:2000]
+    return result
+
+
+def write(path, text):
+    file = Path("module", path)
+    file.parent.mkdir(parents=True, exist_ok=True)
+    file.write_text(text)
+
+
+def go_file(number, trial):
+    code = (trial.code + "\nfunc init() { trials[#] = try# }\n").replace("#", str(number))
+    paths = ["context", "io", "net/http"]
+    imports = [f'import "{path}"\n' for path in paths if path.split("/")[-1] + "." in code]
+    return f"package main\n{''.join(imports)}{code}"
+
+
+def notes():
+    lines = [line.split() for line in run("go", "run", "-gcflags=-N -l", ".").stdout.splitlines()]
+    return {int(line[0]): line[1:] for line in lines}
+
+
+def plan():
+    """Takes out the trials that a refusal names, until there's a plan. Returns their numbers."""
+    refused = set()
+    while True:
+        options = ["--out", "../patches", "--target", "m.slow*", "--entry", "m.main", "--stage-size", "100"]
+        result = run(os.environ["PROGRAM"], ".", *options, check=False)
+        if result.returncode == 0:
+            return refused
+        named = {int(number) for number in re.findall(r"\(t(\d+)\.go:", result.stderr)}
+        assert result.returncode == 1 and named, result.stderr[:2000]
+        for number in named:
+            Path(f"module/t{number}.go").unlink()
+        refused |= named
+
+
+def check(trials, numbers, problem, is_right):
+    wrong = [number for number in sorted(numbers) if not is_right(number)]
+    for number in wrong[:5]:
+        print(f"trial {number} {problem}:{trials[number].code}\n")
+    assert not wrong, f"{len(wrong)} trials {problem}"
+
+
+def main():
+    trials = [*nil_trials()]
+    write("go.mod", "module x.io/m\n\ngo 1.22\n")
+    write("main.go", MAIN)
+    for number, trial in enumerate(trials):
+        write(f"t{number}.go", go_file(number, trial))
+
+    def unstopped(noted):
+        return ["ran" if word == "stopped" else word for word in noted]
+
+    before = notes()
+    check(trials, range(len(trials)), "failed before the plan", lambda n: "panicked" not in before[n])
+    refused = plan()
+    patched = before.keys() - refused
+    for patch in sorted(Path("patches").iterdir()):
+        run("patch", "-s", "-p1", "-i", f"../{patch}")
+        after = notes()
+        check(trials, patched, f"changed in {patch.name}", lambda n: unstopped(after[n]) == unstopped(before[n]))
+
+    check(trials, patched, "didn't stop", lambda n: not trials[n].must_stop or "ran" not in after[n])
+    check(trials, patched, "should have been refused", lambda n: not trials[n].is_refused)
+    check(trials, refused, "shouldn't have been refused", lambda n: trials[n].is_refused)
+
+
+main()
