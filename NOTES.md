@@ -37,8 +37,11 @@
 - A function already receives a context if a parameter has that type or implements it, or its receiver
   has exactly that type. A slice of contexts, or one in a struct's field, doesn't count.
 - A context parameter that has no name, or is hidden where it's needed, is renamed. If an inner block
-  declares another context of the same name, that one is passed, once it surely has a value. That's
-  from its declaration, or from an earlier assignment in a block around the call.
+  declares another context of the same name, that one is passed, unless it may be nil there.
+- A context or a request may be nil where the function's own code shows it: it's compared with nil, it's
+  declared with no value, or it came with an error or an `ok` that then says that it failed. A test
+  rules that out, as in `if ctx == nil { return }`, and so does an assignment. If the plan would have to
+  pass a function's own context where it may be nil, the plan is refused.
 - A closure uses the context of the function around it, unless it receives its own. So work that's
   started with `go` or `defer` is canceled along with its caller.
 - A callback is a literal, a named function or a method value that has a context parameter. It's passed
@@ -52,7 +55,8 @@
 - Passing a context to an outside interface's method, such as `http.Handler.ServeHTTP`, counts as a call
   to each of the module's implementations. That doesn't tie them to each other.
 - A parameter counts as a local variable, and `range` and a type switch count as assignments.
-- A placeholder that's assigned to the context parameter is a default for nil, and stays.
+- A placeholder is a default for nil, and stays, if it only runs when the function's context is nil, or
+  is assigned to the context parameter, or as in `c := context.TODO(); if ctx != nil { c = ctx }`.
 - An entry point that receives a context passes it on, and its callers are left alone.
 - A type is tied to an interface if it has the interface's methods, even if it's never assigned to it.
   A type parameter matches any type.

@@ -2,9 +2,11 @@
 import printf
 import ./callgraph { CallGraph }
 import ./golang { Kind, Module, Source }
+import ./layout { Layout }
 import ./plans { Plan, StageSize }
 import ./report
 import ./requests { Request }
+import ./rewrite
 import ./roles
 import ./stages
 
@@ -38,6 +40,21 @@ fn is_finished(plan: Plan, after: CallGraph) -> Bool {
   true
 }
 
+// Passing the context there could crash, and passing a placeholder could lose a cancellation. It's
+// enough to name each function's first such place.
+fn refuse_nils(plan: Plan, layouts: [Layout]) {
+  var reasons = List<Text>(), named = Set<Size>()
+  for layout in layouts {
+    for site in rewrite.nil_sites(plan, layout) {
+      if named.add(site.holder) {
+        reasons.extend(report.explain_nil(plan.code.functions[site.holder], layout.path, site.line))
+      }
+    }
+  }
+
+  if not reasons.is_empty() { fail NoPlan { reasons } }
+}
+
 pub fn offer(
   take module: Module,
   source: Source,
@@ -54,6 +71,7 @@ pub fn offer(
     }
   }
 
+  refuse_nils(plan, survey.layouts)
   checked = stages.carry_out(edit module, source.files, survey.layouts, plan)
   if not is_finished(plan, module.survey(kind).code) { panic("the last stage left work undone") }
 

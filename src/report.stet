@@ -101,6 +101,13 @@ pub fn explain(code: CallGraph, targets: [Size], obstacle: Obstacle) -> List<Tex
   }
 }
 
+pub fn explain_nil(holder: Function, path: Str, line: Size) -> List<Text> {
+  [
+    "{label(holder)} would pass on its context at {path}:{line}, where it may be nil",
+    "  Rule that out first, with a default or an early return",
+  ]
+}
+
 fn is_generated(file: File) -> Bool {
   file.text.lines().any(line => {
     line.starts_with("// Code generated ") and line.ends_with(" DO NOT EDIT.")

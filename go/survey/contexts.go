@@ -111,13 +111,13 @@ func (w *walk) contextsAmong(values []ast.Expr) (contexts []ast.Expr) {
 	return contexts
 }
 
-// atHand returns the spot of the context that the plan would write at a position, if holder has one.
-func (w *walk) atHand(holder *function, at token.Pos) []token.Pos {
+// atHand returns the spot of the context that the plan would write at a call, if holder has one.
+func (w *walk) atHand(holder *function, call *ast.CallExpr) []token.Pos {
 	if holder.carrier == nil {
 		return nil
 	}
-	if w.sight(holder, at) == "inner_context" {
-		return []token.Pos{w.meaning(holder.carrier.variable.Name(), at).Pos()}
+	if w.sight(holder, call) == "inner_context" {
+		return []token.Pos{w.meaning(holder.carrier.variable.Name(), call.Lparen).Pos()}
 	}
 	return []token.Pos{holder.carrier.variable.Pos()}
 }

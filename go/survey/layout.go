@@ -26,6 +26,7 @@ type Signature struct {
 type Site struct {
 	Holder        int
 	Callee        *int
+	Line          int
 	From, To      int
 	Before, After string
 	Sight         string
@@ -143,7 +144,8 @@ func (s *fileSurveyor) separators(opening, first token.Pos) (before, after strin
 
 // addSlot records where a context would go among a call's arguments.
 func (s *fileSurveyor) addSlot(holder, callee *function, call *ast.CallExpr, selector *ast.SelectorExpr) {
-	site := Site{Holder: holder.id, Callee: &callee.id, Sight: s.sight(holder, call.Lparen)}
+	site := s.siteAt(holder, call)
+	site.Callee = &callee.id
 	at := call.Lparen + 1
 	if method := s.info.Selections[selector]; method != nil && method.Kind() == types.MethodExpr {
 		at, site.Before = call.Args[0].End(), ", " // In T.m(x), the receiver stays first.
@@ -157,9 +159,13 @@ func (s *fileSurveyor) addSlot(holder, callee *function, call *ast.CallExpr, sel
 
 func (s *fileSurveyor) addPlaceholder(holder *function, call *ast.CallExpr) {
 	holder.HasPlaceholder = true
-	s.layout.Sites = append(s.layout.Sites, Site{
-		Holder: holder.id, From: s.offset(call.Pos()), To: s.offset(call.End()), Sight: s.sight(holder, call.Pos()),
-	})
+	site := s.siteAt(holder, call)
+	site.From, site.To = s.offset(call.Pos()), s.offset(call.End())
+	s.layout.Sites = append(s.layout.Sites, site)
+}
+
+func (s *fileSurveyor) siteAt(holder *function, call *ast.CallExpr) Site {
+	return Site{Holder: holder.id, Line: s.fset.PositionFor(call.Lparen, false).Line, Sight: s.sight(holder, call)}
 }
 
 func (s *fileSurveyor) noteImport(name string, p *types.Package) {

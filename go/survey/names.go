@@ -46,58 +46,25 @@ func (s *fileSurveyor) meaning(name string, at token.Pos) types.Object {
 	return object
 }
 
-// sight says what the name of holder's context stands for at a position.
-func (s *fileSurveyor) sight(holder *function, at token.Pos) string {
+// sight says what the name of holder's context stands for at a call.
+func (s *fileSurveyor) sight(holder *function, call *ast.CallExpr) string {
 	if holder.carrier == nil {
 		return "parameter" // It will have the spare name.
 	}
-	object := s.meaning(holder.carrier.variable.Name(), at)
-	if object == holder.carrier.variable {
-		return "parameter"
-	}
+	own := holder.carrier.variable
+	named, _ := s.meaning(own.Name(), call.Lparen).(*types.Var)
 	// An inner request may be an outgoing one, so only an inner context stands in for the parameter.
-	inner, ok := object.(*types.Var)
-	if ok && !holder.carrier.isRequest && s.kind.accepts(inner.Type()) && s.hasValue(holder, inner, at) {
+	isInner := named != nil && named != own && !holder.carrier.isRequest && s.kind.accepts(named.Type())
+	switch {
+	case isInner && s.nilsOf(holder, named).at(call) == aValue:
 		return "inner_context"
+	case s.nilsOf(holder, own).at(call)&aNil != 0:
+		return "maybe_nil"
+	case named == own:
+		return "parameter"
 	}
 	return "hidden"
 }
-
-// hasValue reports whether one of holder's variables has surely been given a value by a position,
-// where it's declared or by a statement of a block around that position.
-func (s *fileSurveyor) hasValue(holder *function, variable *types.Var, at token.Pos) bool {
-	isIt := func(value ast.Expr) bool {
-		name, ok := ast.Unparen(value).(*ast.Ident)
-		return ok && s.info.ObjectOf(name) == variable
-	}
-	setsIt := func(statement ast.Stmt) bool {
-		assignment, ok := statement.(*ast.AssignStmt)
-		return ok && assignment.End() <= at && slices.ContainsFunc(assignment.Lhs, isIt)
-	}
-	beginsEmpty, isSet := false, false
-	ast.Inspect(holder.node, func(node ast.Node) bool {
-		var statements []ast.Stmt
-		switch node := node.(type) {
-		case *ast.ValueSpec:
-			if i := slices.IndexFunc(node.Names, func(name *ast.Ident) bool { return isIt(name) }); i >= 0 {
-				beginsEmpty = node.Values == nil || s.info.Types[nth(node.Values, i)].IsNil()
-			}
-		case *ast.FuncType:
-			beginsEmpty = beginsEmpty || node.Results != nil && spans(node.Results, variable.Pos())
-		case *ast.BlockStmt:
-			statements = node.List
-		case *ast.CaseClause:
-			statements = node.Body
-		case *ast.CommClause:
-			statements = node.Body
-		}
-		isSet = isSet || slices.ContainsFunc(statements, setsIt) && spans(node, at)
-		return node != nil && (spans(node, at) || spans(node, variable.Pos()))
-	})
-	return !beginsEmpty || isSet
-}
-
-func spans(node ast.Node, at token.Pos) bool { return node.Pos() <= at && at < node.End() }
 
 func (c *carrier) expression(name string) string {
 	if c.isRequest {

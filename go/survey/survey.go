@@ -71,6 +71,7 @@ type fileSurveyor struct {
 
 	own    []*function // the file's functions that have a signature
 	slots  []token.Pos // where a placeholder may be written
+	nils   map[*types.Var]*nilReader
 	layout Layout
 }
 
@@ -85,7 +86,7 @@ func Of(module *load.Module, typeName, placeholderName string) (*Survey, error) 
 	var files []*fileSurveyor
 	for _, p := range packages {
 		for _, file := range p.Files {
-			files = append(files, &fileSurveyor{surveyor: s, file: file, info: p.Info})
+			files = append(files, &fileSurveyor{surveyor: s, file: file, info: p.Info, nils: map[*types.Var]*nilReader{}})
 		}
 	}
 	for _, file := range files {

@@ -13,7 +13,7 @@ type walk struct {
 	*fileSurveyor
 	name     string
 	literals int
-	// These are names that are being called, and placeholders that are only a default for nil.
+	// These are names that are being called.
 	isSettled map[ast.Node]bool
 
 	// For each spot, the functions whose placeholders or own contexts it comes from.
@@ -62,7 +62,6 @@ func (w *walk) visit(root ast.Node, holder func() *function) {
 				return false
 			}
 		case *ast.AssignStmt:
-			w.settleDefaults(node, holder)
 			for i, left := range node.Lhs {
 				w.assign(left, nth(node.Rhs, i))
 			}
@@ -97,27 +96,19 @@ func (w *walk) functionNamed(name *ast.Ident) *function {
 	return w.standInFor(used)
 }
 
-// settleDefaults passes over the placeholder in `if ctx == nil { ctx = context.TODO() }`.
-func (w *walk) settleDefaults(assignment *ast.AssignStmt, holder func() *function) {
-	for i, left := range assignment.Lhs {
-		name, ok := left.(*ast.Ident)
-		if !ok || len(assignment.Rhs) != len(assignment.Lhs) {
-			continue
-		}
-		if carrier := holder().carrier; carrier != nil && w.info.Uses[name] == carrier.variable {
-			w.isSettled[ast.Unparen(assignment.Rhs[i])] = true
-		}
-	}
+// isDefault reports whether a placeholder is only there for when holder's context is nil.
+func (w *walk) isDefault(holder *function, placeholder *ast.CallExpr) bool {
+	return holder.carrier != nil && w.nilsOf(holder, holder.carrier.variable).isDefault(placeholder)
 }
 
 func (w *walk) visitCall(call *ast.CallExpr, holder func() *function) {
 	name, selector := calledName(call)
 	w.isSettled[name] = true
 	if w.info.Uses[name] == w.kind.placeholder {
-		if !w.isSettled[call] {
+		if !w.isDefault(holder(), call) {
 			w.addPlaceholder(holder(), call)
 			w.origins.give(call.Lparen, holder().id)
-			w.origins.inherit(call.Lparen, w.atHand(holder(), call.Pos())) // That's what will replace it.
+			w.origins.inherit(call.Lparen, w.atHand(holder(), call)) // That's what will replace it.
 		}
 		return
 	}
@@ -152,7 +143,7 @@ func (w *walk) addCalls(call *ast.CallExpr, holder func() *function) {
 	case callee.HasContext:
 		add(callee.id, w.mentions(w.contextsPassed(call)...))
 	default:
-		add(callee.id, w.atHand(holder(), call.Lparen))
+		add(callee.id, w.atHand(holder(), call))
 	}
 
 	// A helper is taken to call its callbacks with the contexts that it's given.

@@ -1,0 +1,283 @@
+package survey
+
+import (
+	"go/ast"
+	"go/token"
+	"go/types"
+	"slices"
+	"strings"
+)
+
+// A holding is the set of things that a variable may hold at some point. It's empty in dead code.
+type holding uint8
+
+const (
+	aValue holding = 1 << iota
+	aNil
+	// This is what it was declared with. It's a value, unless the function tests it for nil somewhere.
+	itsFirst
+)
+
+// A nilReader follows one context variable through a function, to see where the function's own code
+// shows that it may be nil. A context that nothing tests is taken to have a value.
+type nilReader struct {
+	info     *types.Info
+	variable *types.Var
+
+	atCall     map[*ast.CallExpr]holding
+	isDoubted  bool                  // whether its first value is tested
+	atBreak    holding               // at the breaks in the switch that's being read
+	copies     map[types.Object]bool // variables that were declared as copies of it, and still are
+	outcome    types.Object          // the error or the ok that came along with its value
+	receivers  map[types.Object]bool // variables that are given something made from it
+	assignedTo map[ast.Expr]types.Object
+}
+
+// nilsOf returns what holder's code shows about one of its variables.
+func (s *fileSurveyor) nilsOf(holder *function, variable *types.Var) *nilReader {
+	if s.nils[variable] == nil {
+		s.nils[variable] = &nilReader{
+			info: s.info, variable: variable, atCall: map[*ast.CallExpr]holding{}, copies: map[types.Object]bool{},
+			receivers: map[types.Object]bool{variable: true}, assignedTo: map[ast.Expr]types.Object{},
+		}
+		s.nils[variable].readParts(holder.node, itsFirst)
+	}
+	return s.nils[variable]
+}
+
+// at returns what the variable may hold at a call, in terms of aValue and aNil.
+func (r *nilReader) at(call *ast.CallExpr) holding {
+	switch held := r.atCall[call]; {
+	case held&itsFirst == 0:
+		return held
+	case r.isDoubted:
+		return aValue | aNil
+	default:
+		return held&aNil | aValue
+	}
+}
+
+// isDefault reports whether a placeholder only stands in for the variable when that's nil. Either it
+// runs just then, or it's assigned to something that may get the variable in its place.
+func (r *nilReader) isDefault(placeholder *ast.CallExpr) bool {
+	held, to := r.at(placeholder), r.assignedTo[placeholder]
+	return held == aNil || to == r.variable || held&aNil != 0 && r.receivers[to]
+}
+
+// read returns what the variable may hold after node, given what it may hold before.
+func (r *nilReader) read(node ast.Node, held holding) holding {
+	if scope := r.variable.Parent(); node == nil || scope != nil && (node.End() < scope.Pos() || scope.End() < node.Pos()) {
+		return held
+	}
+	switch node := node.(type) {
+	case *ast.CallExpr:
+		r.atCall[node] = held
+		if held = r.readParts(node, held); neverReturns(node) {
+			return 0
+		}
+		return held
+	case *ast.BinaryExpr:
+		yes, no := r.split(node, held)
+		return yes | no
+	case *ast.AssignStmt:
+		return r.assign(node.Lhs, node.Rhs, r.readParts(node, held))
+	case *ast.ValueSpec:
+		var names []ast.Expr
+		for _, name := range node.Names {
+			names = append(names, name)
+		}
+		return r.assign(names, node.Values, r.readParts(node, held))
+	case *ast.FuncType:
+		if node.Results != nil && spans(node.Results, r.variable.Pos()) {
+			return unlessDead(held, aNil)
+		}
+		return held
+	case *ast.IfStmt:
+		yes, no := r.split(node.Cond, r.read(node.Init, held))
+		return r.read(node.Body, yes) | r.read(node.Else, no)
+	case *ast.SwitchStmt:
+		return r.readSwitch(node, r.read(node.Tag, r.read(node.Init, held)))
+	case *ast.ForStmt, *ast.RangeStmt, *ast.CommClause, *ast.CaseClause:
+		return held | r.readParts(node, held) // Its body may not run.
+	case *ast.FuncLit:
+		r.readParts(node, held)
+		return held
+	case *ast.BranchStmt:
+		if node.Tok == token.BREAK {
+			r.atBreak |= held
+		}
+		return 0
+	case *ast.ReturnStmt:
+		r.readParts(node, held)
+		return 0
+	}
+	return r.readParts(node, held)
+}
+
+func (r *nilReader) readParts(whole ast.Node, held holding) holding {
+	ast.Inspect(whole, func(node ast.Node) bool {
+		if node != whole {
+			held = r.read(node, held)
+		}
+		return node == whole
+	})
+	return held
+}
+
+func (r *nilReader) readSwitch(node *ast.SwitchStmt, rest holding) (after holding) {
+	outer := r.atBreak
+	r.atBreak = 0
+	readBody := func(body []ast.Stmt, held holding) {
+		after |= r.read(&ast.BlockStmt{List: body}, held)
+	}
+	var fallback []ast.Stmt
+	for _, clause := range node.Body.List {
+		clause := clause.(*ast.CaseClause)
+		if clause.List == nil {
+			fallback = clause.Body
+			continue
+		}
+		var chosen, yes holding
+		for _, value := range clause.List {
+			if node.Tag == nil {
+				yes, rest = r.split(value, rest)
+			} else {
+				yes, rest = r.compare(node.Tag, value, r.read(value, rest))
+			}
+			chosen |= yes
+		}
+		readBody(clause.Body, chosen)
+	}
+	readBody(fallback, rest)
+	after, r.atBreak = after|r.atBreak, outer
+	return after
+}
+
+// split returns what the variable may hold if a condition is true, and if it's false.
+func (r *nilReader) split(condition ast.Expr, held holding) (yes, no holding) {
+	switch condition := ast.Unparen(condition).(type) {
+	case *ast.Ident:
+		if r.isOutcome(condition) {
+			return unlessDead(held, aValue), unlessDead(held, aValue|aNil)
+		}
+	case *ast.UnaryExpr:
+		if condition.Op == token.NOT {
+			no, yes = r.split(condition.X, held)
+			return yes, no
+		}
+	case *ast.BinaryExpr:
+		switch condition.Op {
+		case token.LAND:
+			first, early := r.split(condition.X, held)
+			yes, no = r.split(condition.Y, first)
+			return yes, early | no
+		case token.LOR:
+			early, first := r.split(condition.X, held)
+			yes, no = r.split(condition.Y, first)
+			return early | yes, no
+		case token.EQL:
+			return r.compare(condition.X, condition.Y, r.readParts(condition, held))
+		case token.NEQ:
+			no, yes = r.compare(condition.X, condition.Y, r.readParts(condition, held))
+			return yes, no
+		}
+		held = r.readParts(condition, held)
+		return held, held
+	}
+	held = r.read(condition, held)
+	return held, held
+}
+
+func (r *nilReader) compare(a, b ast.Expr, held holding) (equal, unequal holding) {
+	if r.isNil(a) {
+		a, b = b, a
+	}
+	switch tested := r.named(a); {
+	case held == 0 || !r.isNil(b):
+	case tested == r.variable || r.copies[tested]:
+		r.isDoubted = r.isDoubted || held&itsFirst != 0
+		return aNil, aValue
+	case r.isOutcome(a):
+		return aValue, aValue | aNil
+	}
+	return held, held
+}
+
+// assign takes no values for a declaration that has none.
+func (r *nilReader) assign(targets, values []ast.Expr, held holding) holding {
+	for i, target := range targets {
+		to := r.named(target)
+		if to == nil {
+			continue
+		}
+		delete(r.copies, to)
+		if to == r.outcome {
+			r.outcome = nil
+		}
+		isDeclared := to.Pos() == target.Pos()
+		if values != nil {
+			value := ast.Unparen(nth(values, i))
+			r.assignedTo[value] = to
+			r.receivers[to] = r.receivers[to] || r.isMentionedIn(value)
+			r.copies[to] = isDeclared && r.named(value) == r.variable
+		}
+		if to != r.variable {
+			continue
+		}
+		clear(r.copies)
+		r.outcome = nil
+		switch {
+		case values == nil || r.isNil(nth(values, i)):
+			held = unlessDead(held, aNil)
+		case isDeclared:
+			held = unlessDead(held, itsFirst)
+		default:
+			held = unlessDead(held, aValue)
+		}
+	}
+
+	isSet := slices.ContainsFunc(targets, func(target ast.Expr) bool { return r.named(target) == r.variable })
+	if last := r.named(targets[len(targets)-1]); isSet && len(values) == 1 && tellsOfFailure(last) {
+		r.outcome = last
+	}
+	return held
+}
+
+func (r *nilReader) named(value ast.Expr) types.Object {
+	name, _ := ast.Unparen(value).(*ast.Ident)
+	return r.info.ObjectOf(name)
+}
+
+func (r *nilReader) isNil(value ast.Expr) bool { return r.info.Types[value].IsNil() }
+
+func (r *nilReader) isOutcome(value ast.Expr) bool {
+	return r.outcome != nil && r.named(value) == r.outcome
+}
+
+func (r *nilReader) isMentionedIn(value ast.Expr) bool {
+	for node := range ast.Preorder(value) {
+		if name, ok := node.(*ast.Ident); ok && r.info.Uses[name] == r.variable {
+			return true
+		}
+	}
+	return false
+}
+
+func unlessDead(before, after holding) holding {
+	if before == 0 {
+		return 0
+	}
+	return after
+}
+
+func tellsOfFailure(result types.Object) bool {
+	return result != nil && (result.Name() == "ok" || types.Identical(result.Type(), types.Universe.Lookup("error").Type()))
+}
+
+// neverReturns goes by the name, so that it knows the loggers of other packages too.
+func neverReturns(call *ast.CallExpr) bool {
+	name, _ := calledName(call)
+	return name != nil && (name.Name == "panic" || name.Name == "Exit" || strings.HasPrefix(name.Name, "Fatal"))
+}
+
+func spans(node ast.Node, at token.Pos) bool { return node.Pos() <= at && at < node.End() }
