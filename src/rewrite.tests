@@ -193,3 +193,16 @@ test "an inner context isn't passed where the code shows that it may be nil" {
     func failed(ctx context.Context) { if c, err := open(); err != nil { slow(ctx) } else { slow(c); _ = c } }
     `
 }
+
+test "a placeholder that overwrites a context is replaced" {
+  code = `
+    import "context"
+    func slow(context.Context) {}
+    func own(c context.Context) { c = context.TODO(); slow(c) }
+    func inner(c context.Context) { { c := context.Background(); c = context.TODO(); slow(c) } }
+    `
+  expect new_lines(code) == `
+    func own(c context.Context) { c = c; slow(c) }
+    func inner(ctx context.Context) { { c := context.Background(); c = ctx; slow(c) } }
+    `
+}
