@@ -23,6 +23,7 @@ import ("context"; "fmt"; "net/http")
 type Job struct{ context.Context }
 var trials = map[int]func(context.Context){}
 var yes = true
+func isNil(v any) bool { return v == nil }
 func note(v any) { fmt.Print(" ", v) }
 func request(c context.Context) *http.Request { return new(http.Request).WithContext(c) }
 func slow() { slowWith(context.TODO()) }
@@ -140,6 +141,35 @@ def nil_trials():
             yield trial(f"{default}; slowWith(c)", live, must_stop=True)
 
 
+# A placeholder that's assigned to v is only a default if the code has asked about v.
+OVERWRITES = ["SET", "if yes { SET }", "for range 2 { SET }", "func() { SET }()", "switch { case yes: SET }"]
+ASKED = [
+    "if isNil(v) { SET }",
+    "if missing := isNil(v); missing { if yes { SET } }",
+    "if !isNil(v) { note(1) } else { SET }",
+    "switch { case isNil(v): SET }",
+    "switch isNil(v) { case true: SET }",
+    "switch v.(type) { case nil: SET }",
+]
+
+
+def assignment_trials():
+    def trial(body, argument, **expected):
+        code = f"func F#(v context.Context) {{ {body} }}\nfunc try#(c context.Context) {{ F#({argument}) }}"
+        return Trial(code, **expected)
+
+    for assignment in ["v = context.TODO()", "_, v = 1, (context.TODO())"]:
+        for use in ["slow()", "slowWith(v)"]:
+            for overwrite in OVERWRITES:
+                body = f"{overwrite.replace('SET', assignment)}; {use}"
+                yield trial(body, "c", must_stop=True)
+                yield trial(f"{{ v := context.Background(); {body}; _ = v }}", "c", must_stop=True)
+            for asked in ASKED:
+                body = f"{asked.replace('SET', assignment)}; {use}"
+                yield trial(body, "nil")
+                yield trial(body, "c", must_stop=True)
+
+
 def run(*command, check=True):
     environment = os.environ | {"CGO_ENABLED": "0", "GOTOOLCHAIN": "local"}
     result = subprocess.run(command, cwd="module", env=environment, text=True, capture_output=True)
@@ -188,7 +218,7 @@ def check(trials, numbers, problem, is_right):
 
 
 def main():
-    trials = [*nil_trials()]
+    trials = [*nil_trials(), *assignment_trials()]
     write("go.mod", "module x.io/m\n\ngo 1.22\n")
     write("main.go", MAIN)
     for number, trial in enumerate(trials):
