@@ -6,8 +6,6 @@
 - **Is every implementation of an interface's method on the way if one is, even when they all have a
   context?** Here it is, so a caller that gives any of them a placeholder gains a context. A run that
   starts halfway through a plan needs that to find the placeholders that the earlier stages left.
-- **Should `ctx = context.TODO()` stay if there's no test for nil around it?** Here it does, if `ctx` is
-  the function's context parameter. A cancellation then stops there, which is an exception to rule 3.
 
 ## Rules that must always hold
 1. Every stage that I'm offered passes type checking, on top of the stages before it.
@@ -56,7 +54,8 @@
   to each of the module's implementations. That doesn't tie them to each other.
 - A parameter counts as a local variable, and `range` and a type switch count as assignments.
 - A placeholder is a default for nil, and stays, if it only runs when the function's context is nil, or
-  is assigned to the context parameter, or as in `c := context.TODO(); if ctx != nil { c = ctx }`.
+  as in `c := context.TODO(); if ctx != nil { c = ctx }`. So is `ctx = context.TODO()` under an `if` or a
+  `switch` that looks at `ctx`. Anywhere else that becomes `ctx = ctx`, which can then be deleted.
 - An entry point that receives a context passes it on, and its callers are left alone.
 - A type is tied to an interface if it has the interface's methods, even if it's never assigned to it.
   A type parameter matches any type.

@@ -26,7 +26,7 @@ func (w *walk) mentions(values ...ast.Expr) (spots []token.Pos) {
 			case *ast.Ident:
 				spots = append(spots, w.local(node)...)
 			case *ast.CallExpr:
-				if name, _ := calledName(node); w.info.Uses[name] == w.kind.placeholder {
+				if w.isPlaceholder(node) {
 					spots = append(spots, node.Lparen)
 				}
 			}

@@ -56,7 +56,7 @@ func (s *fileSurveyor) sight(holder *function, call *ast.CallExpr) string {
 	// An inner request may be an outgoing one, so only an inner context stands in for the parameter.
 	isInner := named != nil && named != own && !holder.carrier.isRequest && s.kind.accepts(named.Type())
 	switch {
-	case isInner && s.nilsOf(holder, named).at(call) == aValue:
+	case isInner && s.canStandIn(s.nilsOf(holder, named), call):
 		return "inner_context"
 	case s.nilsOf(holder, own).at(call)&aNil != 0:
 		return "maybe_nil"
@@ -64,6 +64,12 @@ func (s *fileSurveyor) sight(holder *function, call *ast.CallExpr) string {
 		return "parameter"
 	}
 	return "hidden"
+}
+
+// canStandIn reports whether an inner context surely has a value at a call, and the call isn't a
+// placeholder that overwrites it.
+func (s *fileSurveyor) canStandIn(inner *nilReader, call *ast.CallExpr) bool {
+	return inner.at(call) == aValue && !(s.isPlaceholder(call) && inner.assignedTo[call] == inner.variable)
 }
 
 func (c *carrier) expression(name string) string {

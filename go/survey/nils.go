@@ -22,6 +22,7 @@ const (
 // shows that it may be nil. A context that nothing tests is taken to have a value.
 type nilReader struct {
 	info     *types.Info
+	function ast.Node
 	variable *types.Var
 
 	atCall     map[*ast.CallExpr]holding
@@ -37,7 +38,8 @@ type nilReader struct {
 func (s *fileSurveyor) nilsOf(holder *function, variable *types.Var) *nilReader {
 	if s.nils[variable] == nil {
 		s.nils[variable] = &nilReader{
-			info: s.info, variable: variable, atCall: map[*ast.CallExpr]holding{}, copies: map[types.Object]bool{},
+			info: s.info, function: holder.node, variable: variable,
+			atCall: map[*ast.CallExpr]holding{}, copies: map[types.Object]bool{},
 			receivers: map[types.Object]bool{variable: true}, assignedTo: map[ast.Expr]types.Object{},
 		}
 		s.nils[variable].readParts(holder.node, itsFirst)
@@ -61,7 +63,35 @@ func (r *nilReader) at(call *ast.CallExpr) holding {
 // runs just then, or it's assigned to something that may get the variable in its place.
 func (r *nilReader) isDefault(placeholder *ast.CallExpr) bool {
 	held, to := r.at(placeholder), r.assignedTo[placeholder]
-	return held == aNil || to == r.variable || held&aNil != 0 && r.receivers[to]
+	return held == aNil || held&aNil != 0 && r.receivers[to] || to == r.variable && r.isAskedAbout(placeholder)
+}
+
+// isAskedAbout reports whether an if or a switch around a call looks at the variable in any way, since
+// a helper may be testing it for nil.
+func (r *nilReader) isAskedAbout(call *ast.CallExpr) (isAsked bool) {
+	ast.Inspect(r.function, func(node ast.Node) bool {
+		if node == nil || !spans(node, call.Pos()) {
+			return false
+		}
+		var head []ast.Node
+		switch node := node.(type) {
+		case *ast.IfStmt:
+			head = []ast.Node{node.Init, node.Cond}
+		case *ast.SwitchStmt:
+			head = []ast.Node{node.Init, node.Tag}
+		case *ast.TypeSwitchStmt:
+			head = []ast.Node{node.Init, node.Assign}
+		case *ast.CaseClause:
+			for _, value := range node.List {
+				head = append(head, value)
+			}
+		}
+		isAsked = isAsked || slices.ContainsFunc(head, func(part ast.Node) bool {
+			return part != nil && !spans(part, call.Pos()) && r.isMentionedIn(part)
+		})
+		return true
+	})
+	return isAsked
 }
 
 // read returns what the variable may hold after node, given what it may hold before.
@@ -254,8 +284,8 @@ func (r *nilReader) isOutcome(value ast.Expr) bool {
 	return r.outcome != nil && r.named(value) == r.outcome
 }
 
-func (r *nilReader) isMentionedIn(value ast.Expr) bool {
-	for node := range ast.Preorder(value) {
+func (r *nilReader) isMentionedIn(code ast.Node) bool {
+	for node := range ast.Preorder(code) {
 		if name, ok := node.(*ast.Ident); ok && r.info.Uses[name] == r.variable {
 			return true
 		}

@@ -96,6 +96,11 @@ func (w *walk) functionNamed(name *ast.Ident) *function {
 	return w.standInFor(used)
 }
 
+func (s *fileSurveyor) isPlaceholder(call *ast.CallExpr) bool {
+	name, _ := calledName(call)
+	return s.info.Uses[name] == s.kind.placeholder
+}
+
 // isDefault reports whether a placeholder is only there for when holder's context is nil.
 func (w *walk) isDefault(holder *function, placeholder *ast.CallExpr) bool {
 	return holder.carrier != nil && w.nilsOf(holder, holder.carrier.variable).isDefault(placeholder)
@@ -104,7 +109,7 @@ func (w *walk) isDefault(holder *function, placeholder *ast.CallExpr) bool {
 func (w *walk) visitCall(call *ast.CallExpr, holder func() *function) {
 	name, selector := calledName(call)
 	w.isSettled[name] = true
-	if w.info.Uses[name] == w.kind.placeholder {
+	if w.isPlaceholder(call) {
 		if !w.isDefault(holder(), call) {
 			w.addPlaceholder(holder(), call)
 			w.origins.give(call.Lparen, holder().id)
