@@ -206,3 +206,12 @@ test "a placeholder that overwrites a context is replaced" {
     func inner(ctx context.Context) { { c := context.Background(); c = ctx; slow(c) } }
     `
 }
+
+test "a placeholder that's only compared with stays" {
+  code = `
+    import "context"
+    func slow(context.Context) {}
+    func top(c context.Context) { if c == context.TODO() { c = context.Background() }; slow(c) }
+    `
+  expect new_lines(code) == ""
+}
