@@ -170,6 +170,25 @@ def assignment_trials():
                 yield trial(body, "c", must_stop=True)
 
 
+COMPARISONS = [
+    "note(v == context.TODO())",
+    "note((context.TODO()) != v)",
+    "if v == context.Background() || v == context.TODO() { v = context.Background() }",
+    "switch v { case context.Background(), context.TODO(): note(1); default: note(2) }",
+    "switch context.TODO() { case v: note(1) }",
+    # This one is passed, though a comparison is around it.
+    "note(func() bool { slowWith(context.TODO()); return true }() == yes)",
+]
+
+
+def comparison_trials():
+    for comparison in COMPARISONS:
+        for parameter, body in [("v context.Context", "@"), ("", "v := context.WithoutCancel(context.Background()); @")]:
+            body = body.replace("@", f"{comparison}; slow(); _ = v")
+            code = f"func F#({parameter}) {{ {body} }}\nfunc try#(c context.Context) {{ F#({parameter and 'c'}) }}"
+            yield Trial(code, must_stop=True)
+
+
 def run(*command, check=True):
     environment = os.environ | {"CGO_ENABLED": "0", "GOTOOLCHAIN": "local"}
     result = subprocess.run(command, cwd="module", env=environment, text=True, capture_output=True)
@@ -218,7 +237,7 @@ def check(trials, numbers, problem, is_right):
 
 
 def main():
-    trials = [*nil_trials(), *assignment_trials()]
+    trials = [*nil_trials(), *assignment_trials(), *comparison_trials()]
     write("go.mod", "module x.io/m\n\ngo 1.22\n")
     write("main.go", MAIN)
     for number, trial in enumerate(trials):
