@@ -56,6 +56,7 @@
 - A placeholder is a default for nil, and stays, if it only runs when the function's context is nil, or
   as in `c := context.TODO(); if ctx != nil { c = ctx }`. So is `ctx = context.TODO()` under an `if` or a
   `switch` that looks at `ctx`. Anywhere else that becomes `ctx = ctx`, which can then be deleted.
+- A placeholder stays if it's an operand of `==` or `!=`, or a `switch` compares it.
 - An entry point that receives a context passes it on, and its callers are left alone.
 - A type is tied to an interface if it has the interface's methods, even if it's never assigned to it.
   A type parameter matches any type.

@@ -13,7 +13,7 @@ type walk struct {
 	*fileSurveyor
 	name     string
 	literals int
-	// These are names that are being called.
+	// These are names that are being called, and calls whose results are only being compared.
 	isSettled map[ast.Node]bool
 
 	// For each spot, the functions whose placeholders or own contexts it comes from.
@@ -74,6 +74,12 @@ func (w *walk) visit(root ast.Node, holder func() *function) {
 		case *ast.RangeStmt:
 			w.assign(node.Key, node.X)
 			w.assign(node.Value, node.X)
+		case *ast.BinaryExpr:
+			w.settle(node.X, node.Y) // A context can only be an operand of == or !=.
+		case *ast.SwitchStmt:
+			w.settle(node.Tag)
+		case *ast.CaseClause:
+			w.settle(node.List...)
 		case *ast.CallExpr:
 			w.visitCall(node, holder)
 		case *ast.Ident:
@@ -83,6 +89,15 @@ func (w *walk) visit(root ast.Node, holder func() *function) {
 		}
 		return true
 	})
+}
+
+// settle passes over any placeholder among values that are being compared.
+func (w *walk) settle(values ...ast.Expr) {
+	for _, value := range values {
+		if call, ok := ast.Unparen(value).(*ast.CallExpr); ok {
+			w.isSettled[call] = true
+		}
+	}
 }
 
 func (w *walk) functionNamed(name *ast.Ident) *function {
@@ -110,7 +125,7 @@ func (w *walk) visitCall(call *ast.CallExpr, holder func() *function) {
 	name, selector := calledName(call)
 	w.isSettled[name] = true
 	if w.isPlaceholder(call) {
-		if !w.isDefault(holder(), call) {
+		if !w.isSettled[call] && !w.isDefault(holder(), call) {
 			w.addPlaceholder(holder(), call)
 			w.origins.give(call.Lparen, holder().id)
 			w.origins.inherit(call.Lparen, w.atHand(holder(), call)) // That's what will replace it.
