@@ -302,3 +302,26 @@ test "a match with code outside the module pins the method" {
     "Job.CombinedOutput outside_type os/exec.Cmd",
   ]
 }
+
+test "a match with outside code that's only made at run time pins the method too" {
+  sample = `
+    -- a.go
+    package m
+    import ("errors"; "net"; "y.io/z")
+    type T struct{}
+    func (T) Unwrap() error { return errors.New("") }
+    func (T) Validate() bool { return z.Accept(T{}) }
+    func (T) Unasked() {}
+    func tune(c net.Conn) { c.(interface{ SetNoDelay(bool) error }).SetNoDelay(true) }
+    -- vendor/y.io/z/z.go
+    package z
+    type validator interface{ Validate() bool }
+    type unasked interface{ Unasked() }
+    func Accept(x any) bool { v, ok := x.(validator); return !ok || v.Validate() }
+    `
+  expect graph_of(sample).pin_names() == [
+    `T.Unwrap outside_interface interface{Unwrap() error}`,
+    "T.Validate outside_interface y.io/z.validator",
+    "tune.SetNoDelay outside_type net.TCPConn",
+  ]
+}
