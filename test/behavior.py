@@ -14,6 +14,7 @@ from typing import NamedTuple
 
 class Trial(NamedTuple):
     code: str  # each # becomes the trial's number
+    outside: str = ""  # its part of a vendored package
     is_refused: bool = False
     must_stop: bool = False  # whether the cancellation has to arrive in the end
 
@@ -189,6 +190,50 @@ def comparison_trials():
             yield Trial(code, must_stop=True)
 
 
+# Ways for a vendored package to find the method M# of x at run time: a declaration, and a statement.
+PROBES = [
+    ("type I# interface{ M#() }", "x.(I#).M#()"),
+    ("type i# interface{ M#() }", "x.(i#).M#()"),
+    ("type i# = interface{ M#() }", "if v, ok := x.((i#)); ok { v.M#() }"),
+    ("type i#[A any] interface{ M#(...A) }", "x.(i#[int]).M#()"),
+    ("type i# interface{ M#() }", "switch v := x.(type) { case nil, int: case i#: v.M#() }"),
+    ("type i# interface{ M#() }", "x.(interface{ i# }).M#()"),
+    ("", "x.(interface{ M#() }).M#()"),
+    ("", "type local interface{ M#() }; x.(local).M#()"),
+    ("var f# = func(x any) { x.(interface{ M#() }).M#() }", "f#(x)"),
+]
+
+# The methods of an error, and how the standard library comes to call them.
+LIBRARY_PROBES = [
+    ("Unwrap() error { slow(); return io.EOF }", "errors.Is(T#{}, io.EOF)"),
+    ("Unwrap() []error { slow(); return []error{io.EOF} }", "errors.Is(T#{}, io.EOF)"),
+    ("Is(error) bool { slow(); return true }", "errors.Is(T#{}, io.EOF)"),
+    ("As(any) bool { slow(); return true }", "errors.As(T#{}, new(*os.PathError))"),
+    ("Timeout() bool { slow(); return true }", "os.IsTimeout(T#{})"),
+]
+
+
+def assertion_trials():
+    for declaration, statement in PROBES:
+        method = f"type T# struct{{}}\nfunc (T#) M#({'...int' if '...' in declaration else ''}) {{ slow() }}\n"
+        code = method + "func try#(context.Context) { outside.Probe#(T#{}) }"
+        yield Trial(code, f"{declaration}\nfunc Probe#(x any) {{ {statement} }}", is_refused=True)
+    for method, call in LIBRARY_PROBES:
+        code = f"type T# struct{{ error }}\nfunc (T#) {method}\nfunc try#(context.Context) {{ note({call}) }}"
+        yield Trial(code, is_refused=True)
+
+    # The module asks an outside value for a method that one of its own types has too.
+    hidden = "type B# interface{ N#() }\ntype t# struct{}\nfunc (t#) N#() {}\nfunc (*t#) M#() {}\n"
+    hidden += "func New#() B# { return &t#{} }"
+    own = "type I# interface{ M#() }\ntype T# struct{}\nfunc (T#) M#() { slow() }\n"
+    for statement in ["outside.New#().(I#).M#()", "switch v := outside.New#().(type) { case I#: v.M#(); note(1) }"]:
+        yield Trial(own + f"func try#(context.Context) {{ {statement} }}", hidden, is_refused=True)
+
+    # A private likeness that nothing asks about is no obstacle.
+    for outside in [hidden, "type i# interface{ M#() }\nfunc New#() any { return nil }"]:
+        yield Trial(own + "func try#(context.Context) { outside.New#(); any(T#{}).(I#).M#() }", outside, must_stop=True)
+
+
 def run(*command, check=True):
     environment = os.environ | {"CGO_ENABLED": "0", "GOTOOLCHAIN": "local"}
     result = subprocess.run(command, cwd="module", env=environment, text=True, capture_output=True)
@@ -204,7 +249,7 @@ def write(path, text):
 
 def go_file(number, trial):
     code = (trial.code + "\nfunc init() { trials[#] = try# }\n").replace("#", str(number))
-    paths = ["context", "io", "net/http"]
+    paths = ["context", "errors", "io", "net/http", "os", "y.io/outside"]
     imports = [f'import "{path}"\n' for path in paths if path.split("/")[-1] + "." in code]
     return f"package main\n{''.join(imports)}{code}"
 
@@ -232,16 +277,19 @@ def plan():
 def check(trials, numbers, problem, is_right):
     wrong = [number for number in sorted(numbers) if not is_right(number)]
     for number in wrong[:5]:
-        print(f"trial {number} {problem}:{trials[number].code}\n")
+        print(f"trial {number} {problem}:\n{trials[number].code}\n{trials[number].outside}")
     assert not wrong, f"{len(wrong)} trials {problem}"
 
 
 def main():
-    trials = [*nil_trials(), *assignment_trials(), *comparison_trials()]
-    write("go.mod", "module x.io/m\n\ngo 1.22\n")
+    trials = [*nil_trials(), *assignment_trials(), *comparison_trials(), *assertion_trials()]
+    write("go.mod", "module x.io/m\n\ngo 1.22\n\nrequire y.io/outside v1.0.0\n")
+    write("vendor/modules.txt", "# y.io/outside v1.0.0\n## explicit; go 1.22\ny.io/outside\n")
     write("main.go", MAIN)
     for number, trial in enumerate(trials):
         write(f"t{number}.go", go_file(number, trial))
+        if trial.outside:
+            write(f"vendor/y.io/outside/t{number}.go", f"package outside\n{trial.outside}\n".replace("#", str(number)))
 
     def unstopped(noted):
         return ["ran" if word == "stopped" else word for word in noted]
