@@ -61,9 +61,12 @@
 - A type is tied to an interface if it has the interface's methods, even if it's never assigned to it.
   A type parameter matches any type.
 - A signature can't change if the function is `main`, `init`, a test, without a body, linked by name,
-  used as a value or called as `f(g())` with several results. Nor can a method that matches a public
-  interface of a package that the module depends on, or an interface's method that an outside type in
-  use matches. A package's variable can be an entry point, under its own name.
+  used as a value or called as `f(g())` with several results. A package's variable can be an entry
+  point, under its own name.
+- Nor can a method that matches an interface of a package that the module depends on, if that's public
+  or the package asks about it at run time, as `errors.Is` does for `Unwrap`. Nor can an interface's
+  method that an outside type matches, if the module uses that type, or asserts the interface on a value
+  that could have it, such as a `net.Conn`. A value of type `any` doesn't count.
 - If any stage would fail its type check, no patch is written. If nothing has to change, none is
   written either, and the exit code is 0.
 - A run that's killed while it saves leaves the first few patches, each of them whole.

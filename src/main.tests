@@ -432,3 +432,17 @@ test "a plan that would pass on a nil context is refused" with scenarios {
     `
   expect run_on(code) == CommandResult { exit_code: 1, stderr }
 }
+
+test "an outside interface that has no name can be ignored as it's written" with scenarios {
+  code = `
+    package main
+    import "errors"
+    type T struct{ error }
+    func Query() {}
+    func (T) Unwrap() error { Query(); return errors.ErrUnsupported }
+    func main() {}
+    `
+  option = `--ignore-match 'interface{Unwrap() error}'`
+  expect run_on(code).stderr.contains("pass {option})")
+  expect run_on(code, option).exit_code == 0
+}

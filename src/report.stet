@@ -64,7 +64,9 @@ pub fn summary(plan: Plan) -> List<Text> {
 }
 
 fn reason(pin: Pin) -> Text {
-  escape = "(if that's a coincidence, pass --ignore-match {pin.subject})"
+  // An interface with no name is written out, and has to be quoted for the shell.
+  quote = if pin.subject.has('{') { "'" } else { "" }
+  escape = "(if that's a coincidence, pass --ignore-match {quote}{pin.subject}{quote})"
   match pin.reason {
     :run_by_go => "Go itself calls it"
     :test => "go test calls it (--entry-tests allows all tests as entry points)"

@@ -19,6 +19,7 @@ type library struct {
 	fset     *token.FileSet
 	lock     sync.Mutex
 	packages map[string]*types.Package
+	asked    map[*types.Package][]types.Type
 }
 
 // Reading net/http takes most of a second, so modules share what has been read, by its root.
@@ -29,6 +30,7 @@ func libraryAt(root string) *library {
 		build:    buildContext(root),
 		fset:     token.NewFileSet(),
 		packages: map[string]*types.Package{"unsafe": types.Unsafe},
+		asked:    map[*types.Package][]types.Type{},
 	})
 	return shared.(*library)
 }
@@ -56,6 +58,12 @@ func (l *library) Import(path string) (*types.Package, error) {
 	l.lock.Lock()
 	defer l.lock.Unlock()
 	return l.read(path)
+}
+
+func (l *library) askedBy(p *types.Package) []types.Type {
+	l.lock.Lock()
+	defer l.lock.Unlock()
+	return l.asked[p]
 }
 
 func (l *library) read(path string) (*types.Package, error) {
@@ -90,7 +98,7 @@ func (l *library) readFrom(folder, path string) (*types.Package, error) {
 	if err != nil {
 		return nil, err
 	}
-	l.packages[path] = checked
+	l.packages[path], l.asked[checked] = checked, askedIn(l.fset, checked, files)
 	return checked, nil
 }
 

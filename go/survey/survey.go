@@ -96,7 +96,7 @@ func Of(module *load.Module, typeName, placeholderName string) (*Survey, error) 
 		file.eachDeclaration(file.findUses)
 		s.Layouts = append(s.Layouts, file.layOut())
 	}
-	s.findTies(packages)
+	s.findTies(module, packages)
 	s.replaceStandIns()
 	for _, f := range s.functions {
 		s.Functions = append(s.Functions, f.Function)

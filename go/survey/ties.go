@@ -18,37 +18,51 @@ type shape struct {
 	isInterface bool
 }
 
+// shapes lists each shape under each of its methods' ids.
+type shapes map[string][]shape
+
+func (all shapes) add(one shape) {
+	for id := range one.methods {
+		all[id] = append(all[id], one)
+	}
+}
+
+// implementing returns nothing for an interface that has no methods.
+func (all shapes) implementing(wanted shape) (found []shape) {
+	var fewest []shape
+	for id := range wanted.methods {
+		if all[id] == nil {
+			return nil
+		}
+		if fewest == nil || len(all[id]) < len(fewest) {
+			fewest = all[id]
+		}
+	}
+	for _, candidate := range fewest {
+		if candidate.mayImplement(wanted) {
+			found = append(found, candidate)
+		}
+	}
+	return found
+}
+
 // findTies matches each interface with each type that has its methods, whether or not one is ever
 // assigned to the other. A type assertion would still compile if only one of them changed, but it
 // would stop succeeding.
-func (s *surveyor) findTies(packages []*load.Package) {
+func (s *surveyor) findTies(module *load.Module, packages []*load.Package) {
 	var interfaces []shape
-	byMethod := map[string][]shape{}
+	inPlay := shapes{}
 	for _, t := range typesInPlay(packages) {
 		found := shapeOf(t)
-		if found.isInterface && len(found.methods) > 0 {
+		if found.isInterface {
 			interfaces = append(interfaces, found)
 		}
-		for id := range found.methods {
-			byMethod[id] = append(byMethod[id], found)
-		}
+		inPlay.add(found)
 	}
-
 	for _, wanted := range interfaces {
-		var fewest []shape
-		for id := range wanted.methods {
-			if fewest == nil || len(byMethod[id]) < len(fewest) {
-				fewest = byMethod[id]
-			}
-		}
-		for _, candidate := range fewest {
-			if candidate.mayImplement(wanted) {
-				for id, method := range wanted.methods {
-					s.tie(method, candidate.methods[id])
-				}
-			}
-		}
+		s.tieAll(wanted, inPlay.implementing(wanted)...)
 	}
+	s.findAssertedTies(module, packages, inPlay)
 
 	// They were found in the order of Go's maps, and the same module must always get the same plan.
 	slices.SortFunc(s.Ties, func(a, b Tie) int { return cmp.Or(a.First-b.First, a.Second-b.Second) })
@@ -57,6 +71,14 @@ func (s *surveyor) findTies(packages []*load.Package) {
 		slices.SortStableFunc(f.Pins, func(a, b Pin) int {
 			return cmp.Or(cmp.Compare(a.Reason, b.Reason), cmp.Compare(a.Subject, b.Subject))
 		})
+	}
+}
+
+func (s *surveyor) tieAll(wanted shape, candidates ...shape) {
+	for _, candidate := range candidates {
+		for id, method := range wanted.methods {
+			s.tie(method, candidate.methods[id])
+		}
 	}
 }
 
@@ -101,29 +123,20 @@ func typesInPlay(packages []*load.Package) (found []types.Type) {
 		}
 	}
 
-	isVisited := map[*types.Package]bool{}
-	var addInterfaces func(*types.Package)
-	addInterfaces = func(p *types.Package) {
-		if isVisited[p] {
-			return
+	for _, p := range withDependencies(packages) {
+		if strings.Contains("/"+p.Path()+"/", "/internal/") || strings.HasPrefix(p.Path(), "vendor/") {
+			continue
 		}
-		isVisited[p] = true
-		if !strings.Contains("/"+p.Path()+"/", "/internal/") && !strings.HasPrefix(p.Path(), "vendor/") {
-			for _, name := range p.Scope().Names() {
-				declared, isType := p.Scope().Lookup(name).(*types.TypeName)
-				if isType && ast.IsExported(name) && types.IsInterface(declared.Type()) {
-					add(declared.Type())
-				}
+		for _, name := range p.Scope().Names() {
+			declared, isType := p.Scope().Lookup(name).(*types.TypeName)
+			if isType && ast.IsExported(name) && types.IsInterface(declared.Type()) {
+				add(declared.Type())
 			}
-		}
-		for _, imported := range p.Imports() {
-			addInterfaces(imported)
 		}
 	}
 
 	add(types.Universe.Lookup("error").Type())
 	for _, p := range packages {
-		addInterfaces(p.Types)
 		for _, value := range p.Info.Types {
 			add(value.Type)
 		}
@@ -132,6 +145,25 @@ func typesInPlay(packages []*load.Package) (found []types.Type) {
 				add(object.Type())
 			}
 		}
+	}
+	return found
+}
+
+// withDependencies returns the packages, and all that they import, even indirectly.
+func withDependencies(packages []*load.Package) (found []*types.Package) {
+	isFound := map[*types.Package]bool{}
+	var add func(*types.Package)
+	add = func(p *types.Package) {
+		if !isFound[p] {
+			isFound[p] = true
+			found = append(found, p)
+			for _, imported := range p.Imports() {
+				add(imported)
+			}
+		}
+	}
+	for _, p := range packages {
+		add(p.Types)
 	}
 	return found
 }
