@@ -325,3 +325,22 @@ test "a match with outside code that's only made at run time pins the method too
     "tune.SetNoDelay outside_type net.TCPConn",
   ]
 }
+
+test "a function is pinned wherever the comment that links it by name is" {
+  sample = `
+    -- a.go
+    package m
+    import _ "unsafe"
+    //go:linkname pull x.io/m/b.pulled
+    func pull(n int)
+    -- b/b.go
+    package b
+    import _ "unsafe"
+    //go:linkname pushed
+
+    func pushed() {}
+    func pulled(n int) {}
+    func free() {}
+    `
+  expect graph_of(sample).pin_names() == ["pull no_body", "b.pushed no_body", "b.pulled no_body"]
+}
