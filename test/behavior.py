@@ -234,6 +234,27 @@ def assertion_trials():
         yield Trial(own + "func try#(context.Context) { outside.New#(); any(T#{}).(I#).M#() }", outside, must_stop=True)
 
 
+# Ways to link pull# to a function or a method that calls the target, by its symbol.
+LINKS = [
+    ("f#", "func f#(_ *T#, n int)"),
+    ("(*T#).m", "func (*T#) m(n int)"),
+    ("U#.m", "func (U#) m(n int)"),
+]
+
+
+def link_trials():
+    types = "type T# struct{}\ntype U# struct{ *T# }\n"
+    call = "func try#(context.Context) { pull#(nil, 7) }"
+    for symbol, declaration in LINKS:
+        for gap in ["\n", "\n\nvar _ int\n"]:
+            pull = f"//go:linkname pull# main.{symbol}{gap}func pull#(_ *T#, n int)\n"
+            yield Trial(f"{types}{declaration} {{ slow(); note(n) }}\n{pull}{call}", is_refused=True)
+    for gap in ["\n", "\n\nvar _ int\n"]:
+        push = f"//go:linkname push# y.io/outside.Pull#{gap}func push#(n int) {{ slow(); note(n) }}\n"
+        pull = 'import _ "unsafe"\n//go:linkname Pull#\nfunc Pull#(n int)'
+        yield Trial(push + "func try#(context.Context) { outside.Pull#(7) }", pull, is_refused=True)
+
+
 def run(*command, check=True):
     environment = os.environ | {"CGO_ENABLED": "0", "GOTOOLCHAIN": "local"}
     result = subprocess.run(command, cwd="module", env=environment, text=True, capture_output=True)
@@ -251,6 +272,7 @@ def go_file(number, trial):
     code = (trial.code + "\nfunc init() { trials[#] = try# }\n").replace("#", str(number))
     paths = ["context", "errors", "io", "net/http", "os", "y.io/outside"]
     imports = [f'import "{path}"\n' for path in paths if path.split("/")[-1] + "." in code]
+    imports += ['import _ "unsafe"\n'] if "go:linkname" in code else []
     return f"package main\n{''.join(imports)}{code}"
 
 
@@ -282,7 +304,7 @@ def check(trials, numbers, problem, is_right):
 
 
 def main():
-    trials = [*nil_trials(), *assignment_trials(), *comparison_trials(), *assertion_trials()]
+    trials = [*nil_trials(), *assignment_trials(), *comparison_trials(), *assertion_trials(), *link_trials()]
     write("go.mod", "module x.io/m\n\ngo 1.22\n\nrequire y.io/outside v1.0.0\n")
     write("vendor/modules.txt", "# y.io/outside v1.0.0\n## explicit; go 1.22\ny.io/outside\n")
     write("main.go", MAIN)
