@@ -9,7 +9,6 @@ import (
 	"go/types"
 	"regexp"
 	"slices"
-	"strings"
 
 	"ctxplan/go/load"
 )
@@ -61,6 +60,7 @@ type surveyor struct {
 	declared map[token.Pos]*function
 	// For each method of an outside interface, the module's methods that implement it.
 	implementations map[token.Pos][]*function
+	isLinked        map[string]bool
 }
 
 // A fileSurveyor is a surveyor at work on one file.
@@ -81,7 +81,7 @@ func Of(module *load.Module, typeName, placeholderName string) (*Survey, error) 
 	if err != nil {
 		return nil, err
 	}
-	s := &surveyor{fset: module.Fset, kind: kind, declared: map[token.Pos]*function{}}
+	s := &surveyor{fset: module.Fset, kind: kind, declared: map[token.Pos]*function{}, isLinked: linkedSymbols(module)}
 	s.implementations = map[token.Pos][]*function{}
 	var files []*fileSurveyor
 	for _, p := range packages {
@@ -142,7 +142,7 @@ func (s *fileSurveyor) declare(name string, node ast.Node) {
 	if declaration, ok := node.(*ast.FuncDecl); ok {
 		f := s.addDeclared(name, declaration.Name, declaration, declaration.Type)
 		switch short := declaration.Name.Name; {
-		case declaration.Body == nil || isLinked(declaration):
+		case declaration.Body == nil || s.isLinked[symbolOf(s.file, name)]:
 			f.pin("no_body", "")
 		case declaration.Recv != nil:
 		case short == "init" || short == "main" && s.file.Syntax.Name.Name == "main":
@@ -160,12 +160,6 @@ func (s *fileSurveyor) declare(name string, node ast.Node) {
 			}
 		}
 		return true
-	})
-}
-
-func isLinked(declaration *ast.FuncDecl) bool {
-	return declaration.Doc != nil && slices.ContainsFunc(declaration.Doc.List, func(comment *ast.Comment) bool {
-		return strings.HasPrefix(comment.Text, "//go:linkname ")
 	})
 }
 
