@@ -215,3 +215,15 @@ test "a placeholder that's only compared with stays" {
     `
   expect new_lines(code) == ""
 }
+
+test "a list whose items are all commented out gets its context" {
+  code = `
+    func slow(options ...int) {}
+    func top() {
+      slow(
+        // 1,
+      )
+    }
+    `
+  expect new_lines(code).ends_with("func top(ctx context.Context) \{\n    ctx,")
+}
