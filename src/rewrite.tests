@@ -227,3 +227,19 @@ test "a list whose items are all commented out gets its context" {
     `
   expect new_lines(code).ends_with("func top(ctx context.Context) \{\n    ctx,")
 }
+
+test "a context is added to any list, whatever comes after its parenthesis" {
+  gap = each("", " ", "\n", "\r\n\t", "\n\n", " // a\n", "\n\t// a\n", "/* a */", "/* a\n*/")
+  (parameter, argument) = each(("", ""), ("n int", "1"), ("...int", ""), ("int,\n", "1,\n"))
+  code = `
+    type I interface{ slow(GAPPARAMETER) }
+    type T struct{}
+    func (T) slow(GAPPARAMETER) {}
+    func top(i I) { i.slow(GAPARGUMENT); T.slow(GAPT{},GAPARGUMENT) }
+    `
+  lines = new_lines(
+    code.replace("GAP", gap).replace("PARAMETER", parameter).replace("ARGUMENT", argument)
+  )
+
+  expect lines.count("context.Context") == 3 and not lines.contains("TODO")
+}
