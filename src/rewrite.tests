@@ -225,7 +225,7 @@ test "a list whose items are all commented out gets its context" {
       )
     }
     `
-  expect new_lines(code).ends_with("func top(ctx context.Context) \{\n    ctx,")
+  expect new_lines(code).ends_with("func top(ctx context.Context) \{\n  \tctx,")
 }
 
 test "a context is added to any list, whatever comes after its parenthesis" {

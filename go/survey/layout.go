@@ -81,7 +81,8 @@ func (s *fileSurveyor) gain(f *function, typeName string) []Edit {
 	params := f.syntax.Params
 	param := f.spareName + " " + typeName
 	if len(params.List) == 0 {
-		return []Edit{s.insert(params.Opening+1, param)}
+		before, after := s.separatorsAlone(params.Opening, params.Closing)
+		return []Edit{s.insert(params.Opening+1, before+param+after)}
 	}
 	var blanks []Edit
 	if _, isAbstract := f.node.(*ast.FuncType); isAbstract && params.List[0].Names == nil {
@@ -142,6 +143,15 @@ func (s *fileSurveyor) separators(opening, first token.Pos) (before, after strin
 	return "\n" + indent, ","
 }
 
+// separatorsAlone returns what goes around the only item of a list that was empty. Go wants a comma if
+// the list closes on a later line.
+func (s *fileSurveyor) separatorsAlone(opening, closing token.Pos) (before, after string) {
+	if before, after = s.separators(opening, closing); before == "" {
+		return "", ""
+	}
+	return before + "\t", after
+}
+
 // addSlot records where a context would go among a call's arguments.
 func (s *fileSurveyor) addSlot(holder, callee *function, call *ast.CallExpr, selector *ast.SelectorExpr) {
 	site := s.siteAt(holder, call)
@@ -151,6 +161,8 @@ func (s *fileSurveyor) addSlot(holder, callee *function, call *ast.CallExpr, sel
 		at, site.Before = call.Args[0].End(), ", " // In T.m(x), the receiver stays first.
 	} else if len(call.Args) > 0 {
 		site.Before, site.After = s.separators(call.Lparen, call.Args[0].Pos())
+	} else {
+		site.Before, site.After = s.separatorsAlone(call.Lparen, call.Rparen)
 	}
 	site.From, site.To = s.offset(at), s.offset(at)
 	s.layout.Sites = append(s.layout.Sites, site)
