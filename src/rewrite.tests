@@ -243,3 +243,14 @@ test "a context is added to any list, whatever comes after its parenthesis" {
 
   expect lines.count("context.Context") == 3 and not lines.contains("TODO")
 }
+
+test "a variable keeps its type when its placeholder gives way to a wider context" {
+  code = `
+    import "context"
+    type Request struct{ context.Context }
+    func slow(context.Context) {}
+    func top(r *Request) { c := context.TODO(); c, stop := context.WithCancel(c); slow(c); stop() }
+    `
+  expect new_lines(code)
+    == `func top(r *Request) { c := context.Context(r); c, stop := context.WithCancel(c); slow(c); stop() }`
+}
