@@ -254,3 +254,34 @@ test "a variable keeps its type when its placeholder gives way to a wider contex
   expect new_lines(code)
     == `func top(r *Request) { c := context.Context(r); c, stop := context.WithCancel(c); slow(c); stop() }`
 }
+
+test "any context can replace a placeholder, wherever that's written" {
+  receives = each(
+    `(v context.Context) { USE }`,
+    `(v *Request) { USE }`,
+    `(v interface{ context.Context; User() }) { USE }`,
+    `[C context.Context](v C) { USE }`,
+    `(v context.Context) { { v := Request{v}; USE; _ = v } }`,
+  )
+
+  use = each(
+    "c := TODO; c = other; slow(c)",
+    "var n, c = 1, (TODO); c = other; slow(c); _ = n",
+    "c := first(TODO, other); slow(c)",
+    "c := first(TODO); c = other; slow(c)",
+    "switch c := TODO.(type) \{ case Request: slow(c) }",
+    "slow(TODO)",
+  )
+
+  code = `
+    import "context"
+    type Request struct{ context.Context }
+    var other context.Context
+    func first[A any](all ...A) A { return all[0] }
+    func slow(context.Context) {}
+    func top
+    `
+  lines = new_lines(code + receives.replace("USE", use.replace("TODO", "context.TODO()")))
+  expect lines.starts_with("func top") and not lines.contains("TODO")
+  if use == "slow(TODO)" { expect lines.contains("slow(v)") }
+}
