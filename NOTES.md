@@ -34,6 +34,8 @@
 - The new parameter comes first. It's named `ctx`, or `ctx2` and so on if the function uses that name.
 - A function already receives a context if a parameter has that type or implements it, or its receiver
   has exactly that type. A slice of contexts, or one in a struct's field, doesn't count.
+- A context of another type replaces a placeholder as `context.Context(c)`, unless it's an argument to a
+  function that isn't generic.
 - A context parameter that has no name, or is hidden where it's needed, is renamed. If an inner block
   declares another context of the same name, that one is passed, unless it may be nil there.
 - A context or a request may be nil where the function's own code shows it: it's compared with nil, it's

@@ -28,7 +28,7 @@ pub data Site {
   line: Size,
   from: Size,
   to: Size,
-  before: Text,  // these two separate it from the other arguments
+  before: Text,  // these two separate it from the other arguments, or convert it
   after: Text,
   sight: Sight,
 } where from <= to

@@ -113,11 +113,8 @@ func (w *walk) contextsAmong(values []ast.Expr) (contexts []ast.Expr) {
 
 // atHand returns the spot of the context that the plan would write at a call, if holder has one.
 func (w *walk) atHand(holder *function, call *ast.CallExpr) []token.Pos {
-	if holder.carrier == nil {
-		return nil
+	if passed := w.passedAt(holder, call); passed != nil {
+		return []token.Pos{passed.Pos()}
 	}
-	if w.sight(holder, call) == "inner_context" {
-		return []token.Pos{w.meaning(holder.carrier.variable.Name(), call.Lparen).Pos()}
-	}
-	return []token.Pos{holder.carrier.variable.Pos()}
+	return nil
 }

@@ -72,6 +72,9 @@ func (k *kind) accepts(t types.Type) bool {
 	return types.Identical(t, k.typ) || isInterface && !methods.Empty() && types.Implements(t, methods)
 }
 
+// isWider reports whether t can be passed as the context, but is another type.
+func (k *kind) isWider(t types.Type) bool { return k.accepts(t) && !types.Identical(t, k.typ) }
+
 // A carrier is the parameter or receiver by which a function already gets a context.
 type carrier struct {
 	variable  *types.Var

@@ -4,6 +4,7 @@ import (
 	"go/ast"
 	"go/token"
 	"go/types"
+	"maps"
 	"slices"
 	"strings"
 
@@ -47,13 +48,16 @@ func (s *fileSurveyor) insert(pos token.Pos, text string) Edit {
 
 // layOut finishes the file's layout, once its sites have been found.
 func (s *fileSurveyor) layOut() Layout {
-	var signatures []token.Pos
+	typeSlots := slices.Collect(maps.Values(s.conversions))
 	for _, f := range s.own {
-		signatures = append(signatures, f.syntax.Params.Opening)
+		typeSlots = append(typeSlots, f.syntax.Params.Opening)
 	}
-	typeName := s.qualified(s.kind.name, signatures)
+	typeName := s.qualified(s.kind.name, typeSlots)
 	if s.kind.isPointer {
 		typeName = "*" + typeName
+	}
+	for at := range s.conversions {
+		s.layout.Sites[at].Before, s.layout.Sites[at].After = typeName+"(", ")"
 	}
 	s.layout.Path = s.file.Path
 	s.layout.Placeholder = s.qualified(s.kind.placeholder, s.slots) + "()"
@@ -169,10 +173,15 @@ func (s *fileSurveyor) addSlot(holder, callee *function, call *ast.CallExpr, sel
 	s.slots = append(s.slots, call.Lparen)
 }
 
-func (s *fileSurveyor) addPlaceholder(holder *function, call *ast.CallExpr) {
+// addPlaceholder takes whether the placeholder is an argument for a parameter of a fixed type. Anywhere
+// else its own type may matter, so a context of another type is converted.
+func (s *fileSurveyor) addPlaceholder(holder *function, call *ast.CallExpr, isArgument bool) {
 	holder.HasPlaceholder = true
 	site := s.siteAt(holder, call)
 	site.From, site.To = s.offset(call.Pos()), s.offset(call.End())
+	if passed := s.passedAt(holder, call); !isArgument && passed != nil && s.kind.isWider(passed.Type()) {
+		s.conversions[len(s.layout.Sites)] = call.Pos()
+	}
 	s.layout.Sites = append(s.layout.Sites, site)
 }
 

@@ -66,6 +66,17 @@ func (s *fileSurveyor) sight(holder *function, call *ast.CallExpr) string {
 	return "hidden"
 }
 
+// passedAt returns the variable that the plan would pass at a call, or nil if holder has no context.
+func (s *fileSurveyor) passedAt(holder *function, call *ast.CallExpr) types.Object {
+	if holder.carrier == nil {
+		return nil
+	}
+	if s.sight(holder, call) == "inner_context" {
+		return s.meaning(holder.carrier.variable.Name(), call.Lparen)
+	}
+	return holder.carrier.variable
+}
+
 // canStandIn reports whether an inner context surely has a value at a call, and the call isn't a
 // placeholder that overwrites it.
 func (s *fileSurveyor) canStandIn(inner *nilReader, call *ast.CallExpr) bool {

@@ -73,6 +73,8 @@ type fileSurveyor struct {
 	slots  []token.Pos // where a placeholder may be written
 	nils   map[*types.Var]*nilReader
 	layout Layout
+	// The sites whose context has to be converted, by their places in the layout.
+	conversions map[int]token.Pos
 }
 
 func Of(module *load.Module, typeName, placeholderName string) (*Survey, error) {
@@ -86,7 +88,10 @@ func Of(module *load.Module, typeName, placeholderName string) (*Survey, error) 
 	var files []*fileSurveyor
 	for _, p := range packages {
 		for _, file := range p.Files {
-			files = append(files, &fileSurveyor{surveyor: s, file: file, info: p.Info, nils: map[*types.Var]*nilReader{}})
+			files = append(files, &fileSurveyor{
+				surveyor: s, file: file, info: p.Info,
+				nils: map[*types.Var]*nilReader{}, conversions: map[int]token.Pos{},
+			})
 		}
 	}
 	for _, file := range files {

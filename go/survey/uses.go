@@ -15,6 +15,8 @@ type walk struct {
 	literals int
 	// These are names that are being called, and calls whose results are only being compared.
 	isSettled map[ast.Node]bool
+	// These are passed to something that isn't generic.
+	isArgument map[ast.Node]bool
 
 	// For each spot, the functions whose placeholders or own contexts it comes from.
 	origins flow
@@ -30,7 +32,10 @@ type heldCall struct {
 }
 
 func (s *fileSurveyor) findUses(name string, node ast.Node) {
-	w := &walk{fileSurveyor: s, name: name, isSettled: map[ast.Node]bool{}, origins: newFlow(), callbacks: newFlow()}
+	w := &walk{
+		fileSurveyor: s, name: name, isSettled: map[ast.Node]bool{}, isArgument: map[ast.Node]bool{},
+		origins: newFlow(), callbacks: newFlow(),
+	}
 	w.visit(node, sync.OnceValue(func() *function {
 		if declaration, ok := node.(*ast.FuncDecl); ok {
 			return s.declared[declaration.Name.Pos()]
@@ -126,11 +131,16 @@ func (w *walk) visitCall(call *ast.CallExpr, holder func() *function) {
 	w.isSettled[name] = true
 	if w.isPlaceholder(call) {
 		if !w.isSettled[call] && !w.isDefault(holder(), call) {
-			w.addPlaceholder(holder(), call)
+			w.addPlaceholder(holder(), call, w.isArgument[call])
 			w.origins.give(call.Lparen, holder().id)
 			w.origins.inherit(call.Lparen, w.atHand(holder(), call)) // That's what will replace it.
 		}
 		return
+	}
+	if called := w.info.Uses[name]; called == nil || !isGeneric(called.Type()) {
+		for _, argument := range call.Args {
+			w.isArgument[ast.Unparen(argument)] = true
+		}
 	}
 	w.calls = append(w.calls, heldCall{call, holder})
 	callee := w.functionNamed(name)
