@@ -1,3 +1,4 @@
+import system
 import ./golang { Kind }
 import ./requests { Request }
 import ./samples { files_of, load }
@@ -81,3 +82,9 @@ test "a later stage that breaks a match which the user ignored isn't offered" {
 
 expect header_name("a/é.go") == "a/é.go"
 expect header_name("a/x y\"\n.go") == `"a/x y\042\012.go"`
+
+test "a patch names a file by its own bytes, even if they aren't UTF-8" {
+  latin: List<u8> = ['c', 0xe9]
+  patch = file_diff("a\n", File { path: system.decode_file_name(latin), text: "b\n" })
+  expect patch.starts_with(concat(["diff --git a/", latin, " b/", latin, "\n--- a/", latin, "\n"]))
+}
