@@ -1,5 +1,6 @@
 // Carries out a plan in memory, and type-checks the module after each stage.
 import diff
+import system
 import ./golang { File, Module, Rejected }
 import ./layout { Layout }
 import ./plans { Plan }
@@ -43,7 +44,8 @@ fn header_name(name: Str) -> Text {
 fn file_diff(before: Str, after: File) -> List<u8> {
   from = header_name("a/{after.path}")
   to = header_name("b/{after.path}")
-  concat(["diff --git {from} {to}\n--- {from}\n+++ {to}\n", diff.unified(before, after.text, 3)])
+  header = system.raw_name_bytes("diff --git {from} {to}\n--- {from}\n+++ {to}\n")
+  concat([header, diff.unified(before, after.text, 3)])
 }
 
 fn text_at(texts: Map<Text, Text>, path: Str) -> Str {

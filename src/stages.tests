@@ -1,4 +1,3 @@
-import system
 import ./golang { Kind }
 import ./requests { Request }
 import ./samples { files_of, load }
