@@ -6,12 +6,27 @@
 - **Is every implementation of an interface's method on the way if one is, even when they all have a
   context?** Here it is, so a caller that gives any of them a placeholder gains a context. A run that
   starts halfway through a plan needs that to find the placeholders that the earlier stages left.
+- **Should a context that may be nil stop the plan?** Here it does, if the function's own code shows
+  that, as in `if ctx != nil { trace(ctx) }; Query()`. There's no option to go on, even for a type of your
+  own whose nil is valid. The other choices are a warning, or a placeholder that loses the cancellation.
+- **Should the plan look for a nil that the function's own code doesn't show?** Here it doesn't. After
+  `Handle(w, nil)`, a new `r.Context()` in `Handle` panics, with no warning. So can the context that
+  replaces the placeholder in `if isNil(ctx) { Query(context.TODO()) }`.
+- **Should a call get a context that the function has already canceled?** Here it gets whatever `ctx`
+  holds. After `g, ctx := errgroup.WithContext(ctx)` and `g.Wait()`, the target always stops at once.
+  Keeping the first context under another name would lose the function's own timeouts.
+- **Should there be a warning for a placeholder that isn't followed?** Here there's none. With
+  `var ctx = context.TODO()` and `Query(ctx)`, the answer is "Nothing has to change".
+- **Should there be a warning for a method that may be called by reflection?** Here there's none. A
+  method that a template calls gains a context, and the template then fails when it's run.
+- **May a method come to match an interface that it didn't match before?** Here it may. A type switch
+  that tries `Run(ctx)` before `Run()` then takes its first case, with no warning.
 
 ## Rules that must always hold
 1. Every stage that I'm offered passes type checking, on top of the stages before it.
 2. A function that already receives a context never gets a second one.
 3. After the last stage, a placeholder that reaches a target, by a call or a callback that's followed,
-   remains only at an entry point that I allowed.
+   remains only at an entry point that I allowed, or as a default for a nil context.
 4. Functions that share an interface or a recursion change in the same stage.
 5. Every target ends up with a context, and no signature changes unless a target needs it to. An entry
    point's never does.
@@ -20,7 +35,8 @@
 
 ## Other rules
 - The last stage leaves none of the plan's placeholders, and none in a function that's on the way to a
-  target for any reason, except at an entry point. One in any other function is left alone.
+  target for any reason, except at an entry point, or where a rule below says that it stays. One in any
+  other function is left alone.
 - A stage's size counts the functions that gain a context or have their old placeholders replaced, and
   not the callers that only get a new argument.
 - Callees come first, so a group also takes in a function that calls one of its members and is called
@@ -58,22 +74,25 @@
 - A placeholder is a default for nil, and stays, if it only runs when the function's context is nil, or
   as in `c := context.TODO(); if ctx != nil { c = ctx }`. So is `ctx = context.TODO()` under an `if` or a
   `switch` that looks at `ctx`. Anywhere else that becomes `ctx = ctx`, which can then be deleted.
-- A placeholder stays if it's an operand of `==` or `!=`, or a `switch` compares it.
+- A placeholder stays if it's an operand of `==` or `!=`, or a `switch` compares it. One that's put in a
+  variable first is replaced, which changes what the comparison finds.
 - An entry point that receives a context passes it on, and its callers are left alone.
 - A type is tied to an interface if it has the interface's methods, even if it's never assigned to it.
   A type parameter matches any type.
 - A signature can't change if the function is `main`, `init`, a test, without a body, linked by name,
   used as a value or called as `f(g())` with several results. A package's variable can be an entry
-  point, under its own name.
+  point, under the first name in its declaration.
 - Nor can a method that matches an interface of a package that the module depends on, if that's public
   or the package asks about it at run time, as `errors.Is` does for `Unwrap`. Nor can an interface's
   method that an outside type matches, if the module uses that type, or asserts the interface on a value
   that could have it, such as a `net.Conn`. A value of type `any` doesn't count.
 - If any stage would fail its type check, no patch is written. If nothing has to change, none is
-  written either, and the exit code is 0.
+  written either, and the exit code is 0. Replacing a placeholder fails that check if it's a statement by
+  itself, or the last use of a dot import.
 - A run that's killed while it saves leaves the first few patches, each of them whole.
 - A file that gofmt would leave alone stays that way. Any other keeps its layout and its line endings.
-- Nested modules, testdata, and names that begin with `.` or `_` are passed over. Vendored code never
-  changes. A Go file that's a link, or isn't UTF-8, is refused.
+- Nested modules, testdata, and names that begin with `.` or `_` are passed over, but not a folder
+  that go.mod says to `ignore`. Vendored code never changes. A Go file that's a link, or whose text isn't
+  UTF-8, is refused.
 - There's a warning for a generated file that's patched, and for a file of another build that seems to
-  call a changed function.
+  call a changed function. There's none if it only uses the function as a value.

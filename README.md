@@ -12,9 +12,12 @@ it's written or through a local variable, or handed to a helper with a context, 
 `Retry(context.TODO(), Query)`.
 
 A callback or a context that travels another way isn't followed, so a placeholder there may remain.
-That includes by a field, a map, a channel, a result, a package's variable or a pointer to a variable.
-Nor is a context that's passed as another type, such as `any`, or a callback that's a method's receiver
-or goes to a helper that's given no context.
+That includes by a field, a map, a slice, a channel, a result, a package's variable or a pointer to a
+variable. Nor is a context that's passed as another type, such as `any`, or a callback that's a method's
+receiver or goes to a helper that's given no context or that passes it a placeholder of its own.
+
+A placeholder that's only a default for a nil context stays. If a function's own code shows that its
+context may be nil where it would be passed, the plan is refused until you've ruled that out.
 
 ## Running it
 Building needs Go 1.24 or later. Keep out/ctxplan.foreign beside the program.
@@ -50,9 +53,10 @@ It prints what each stage does, and each patch begins with the same words:
 | `--tag TAG` | A build tag. |
 
 A NAME is `package.Func` or `package.Type.Method`, with as much of the import path as it takes to be
-clear. A main package goes by its folder. `*` matches anything, and the options that name things can
-be repeated. If the code moves on while you're landing the stages, run the same command with a new
-folder, and it carries on from the placeholders that it finds.
+clear. A package goes by the end of that path, as in `shop/v2.Load`, even if it's a main package. `*`
+matches anything, and the options that name things can be repeated. If the code moves on while you're
+landing the stages, run the same command with a new folder, and it carries on from the placeholders that
+it finds.
 
 The exit code is 1 if there's no plan, 2 for bad input and 3 if the output couldn't be written. A
 refusal names each function that's in the way, and why.
@@ -93,8 +97,9 @@ that a run ends.
 
 **Checked on every run,** with a panic if it fails:
 - In the final text, surveyed afresh, every function on the way to a target has a context and no
-  placeholder, unless it's an entry point. No other function has gained one. This is the survey that
-  the plan was made from, so it can catch a wrong edit, but not a route that the survey misses.
+  placeholder, unless it's an entry point. No other function has gained one. A placeholder that's a
+  default for nil, or is only compared, doesn't count. This is the survey that the plan was made from, so
+  it can catch a wrong edit, but not a route that the survey misses.
 
 **Only tested:**
 - That a cancellation really arrives. test/cancellation.py, which needs Python 3.9 or later, draws 300
@@ -102,6 +107,11 @@ that a run ends.
   runs them with Go before the plan and after each stage, cancels each request, and looks at the context
   that the target got. Work that chose its own context has to keep running. It only tries the routes in
   its tables, and only with `context.Context`.
+- That a patched program still does what it did. A stage that compiles may not, so run your tests after
+  each one. NOTES.md's open questions list the known ways. test/behavior.py runs programs that test a
+  context for nil, compare it, assert an outside interface or link by name. Each must work as before,
+  or be refused.
+- Which signatures can't change, and the refusals for a context that may be nil.
 - All of the Go code, including finding calls, callbacks, contexts and interfaces, tracing where a
   call's context comes from, and choosing which packages to check again after a stage. Generated
   programs try the tracing, and must end with exactly a model's text.
