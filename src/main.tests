@@ -151,9 +151,10 @@ test "a module that's already threaded gets no patches" with scenarios {
   })
 }
 
-// Plans for a program of one file, whose target is Query.
-fn run_on(code: Str, options: Str = "") -> CommandResult {
-  files = [("m/go.mod", "module m\n\ngo 1.22\n"), ("m/main.go", code)]
+// Plans for a program whose main.go is `code`, and whose target is Query.
+fn run_on(code: Str, options: Str = "", others: [(Str, Str)] = []) -> CommandResult {
+  var files: List<(Str, Str)> = [("m/go.mod", "module m\n\ngo 1.22\n"), ("m/main.go", code)]
+  files.extend(others)
   var result = CommandResult {}
   scenarios.run(main, autostart: false, files: files.map(x => (x.0, x.1.bytes)), () => {
     result = run_command("m --out out --target m.Query {options}".trim())
@@ -445,4 +446,186 @@ test "an outside interface that has no name can be ignored as it's written" with
   option = `--ignore-match 'interface{Unwrap() error}'`
   expect run_on(code).stderr.contains("pass {option})")
   expect run_on(code, option).exit_code == 0
+}
+
+test "there's a warning for a context that's passed on after its cancel" with scenarios {
+  code = `
+    package main
+
+    import (
+      "context"
+      "time"
+    )
+
+    func Query() {}
+
+    func Ping(ctx context.Context) {}
+
+    func Save(ctx context.Context) {
+      ctx, cancel := context.WithTimeout(ctx, time.Second)
+      Ping(ctx)
+      cancel()
+      Query() // late
+    }
+
+    func main() { Save(context.Background()) }
+    `
+  stdout = `
+    Stage 1 of 1
+      adds a context to m.Query (main.go:8)
+
+    The plan changes 1 signature in 1 stage. Each stage type-checks.
+
+    `
+  stderr = `
+    ctxplan: warning: m.Save passes on its context at main.go:16, after it has ended
+
+    `
+  expect run_on(code, "--entry m.main") == CommandResult { stdout, stderr }
+}
+
+test "there's a warning for a context that's passed on after its group's Wait" with scenarios {
+  code = `
+    package main
+
+    import (
+      "context"
+
+      "m/group"
+    )
+
+    func Query() error { return nil }
+
+    func Gather(ctx context.Context) error {
+      g, ctx := group.WithContext(ctx)
+      g.Go(func() error { return Query() })
+      if err := g.Wait(); err != nil {
+        return err
+      }
+      return Query() // late
+    }
+
+    func main() { Gather(context.Background()) }
+    `
+  group = `
+    package group
+
+    import "context"
+
+    type Group struct {
+      cancel func()
+      err    error
+    }
+
+    func WithContext(ctx context.Context) (*Group, context.Context) {
+      ctx, cancel := context.WithCancel(ctx)
+      return &Group{cancel: cancel}, ctx
+    }
+
+    func (g *Group) Go(work func() error) { g.err = work() }
+
+    func (g *Group) Wait() error {
+      g.cancel()
+      return g.err
+    }
+    `
+  stdout = `
+    Stage 1 of 1
+      adds a context to m.Query (main.go:9)
+
+    The plan changes 1 signature in 1 stage. Each stage type-checks.
+
+    `
+  stderr = `
+    ctxplan: warning: m.Gather passes on its context at main.go:17, after it has ended
+
+    `
+  expect run_on(code, "--entry m.main", [("m/group/group.go", group)])
+    == CommandResult { stdout, stderr }
+}
+
+test "there's a warning for a context that's passed on after its Done" with scenarios {
+  code = `
+    package main
+
+    import "context"
+
+    func Query() {}
+
+    func Work(ctx context.Context, jobs chan int) {
+      for {
+        select {
+        case <-ctx.Done():
+          Query() // late
+          return
+        case _, open := <-jobs:
+          if !open {
+            return
+          }
+          Query()
+        }
+      }
+    }
+
+    func main() {
+      jobs := make(chan int)
+      close(jobs)
+      Work(context.Background(), jobs)
+    }
+    `
+  stdout = `
+    Stage 1 of 1
+      adds a context to m.Query (main.go:5)
+
+    The plan changes 1 signature in 1 stage. Each stage type-checks.
+
+    `
+  stderr = `
+    ctxplan: warning: m.Work passes on its context at main.go:11, after it has ended
+
+    `
+  expect run_on(code, "--entry m.main") == CommandResult { stdout, stderr }
+}
+
+test "there's no warning for careful code" with scenarios {
+  code = `
+    package main
+
+    import (
+      "context"
+      "time"
+    )
+
+    func Query() {}
+
+    func Ping(ctx context.Context) bool { return true }
+
+    func Careful(ctx context.Context) {
+      if ctx == nil {
+        ctx = context.Background()
+      }
+      ctx, cancel := context.WithTimeout(ctx, time.Second)
+      defer cancel()
+      if !Ping(ctx) {
+        cancel()
+        return
+      }
+      Query()
+    }
+
+    func Detached() { Careful(context.Background()) }
+
+    func main() {
+      Careful(nil)
+      Ping(nil)
+    }
+    `
+  stdout = `
+    Stage 1 of 1
+      adds a context to m.Query (main.go:8)
+
+    The plan changes 1 signature in 1 stage. Each stage type-checks.
+
+    `
+  expect run_on(code, "--entry m.main") == CommandResult { stdout }
 }
