@@ -251,3 +251,88 @@ test "just the functions whose context reaches the target are threaded" (program
   set_time_limit(120s)
   expect_threaded(program)
 }
+
+// Each line of `code` is a function, and has to get one warning just if its name begins with Late.
+fn expect_ended(code: Str) {
+  sample = `
+    -- a.go
+    package m
+    import ("context"; "net/http"; "time")
+    type C = context.Context
+    type Group struct{ cancel func() }
+    func (*Group) Wait() error { return nil }
+    func gather(c C) (*Group, C) { return nil, c }
+    func start(c C) (C, func()) { return context.WithTimeout(c, time.Hour) }
+    func with[F any](c C) (d C, f F) { return c, f }
+    func slow(...any) {}
+    func slowWith(C, ...any) {}
+    func quick(*http.Request) {}
+
+    `
+    + code
+  var expected = List<Text>()
+  for at, line in sample.lines() {
+    if line.starts_with("func Late") {
+      name = line.trim_prefix("func ").cut('(').0
+      expected.push("x.io/m.{name} passes on its context at a.go:{at}, after it has ended")
+    }
+  }
+
+  expect offer_for(sample, Request { targets: ["m.slow*"] }).warnings == expected
+}
+
+test "a context ends by what was returned with it, however that's held" {
+  expect_ended(`
+    func LateCause(c C) { c, stop := context.WithCancelCause(c); stop(nil); slow() }
+    func LateReason(c C) { c, cancel := with[func(string)](c); cancel("done"); slow() }
+    func LateField(c C, g *Group) { c, g.cancel = start(c); (g.cancel)(); slow() }
+    func LateDeclared(c C) { { var g, c = gather(c); _, _ = g.Wait(), c; slow() } }
+    func LateStarted(c C) { c, stop := start(c); go stop(); slow() }
+    func LateSet(c C) { var stop func(); func() { c, stop = start(c) }(); stop(); slow() }
+    func Logger(c C) { c, log := with[func(string)](c); log("done"); slow() }
+    func Getter(c C) { c, get := with[func() int](c); get(); slow() }
+    func OtherField(c C, g, h *Group) { c, g.cancel = start(c); h.cancel(); slow() }
+    func OtherOwner(c C, g, h *Group) { c, g.cancel = start(c); g = h; g.cancel(); slow() }
+    func OtherGroup(c C, h *Group) { g, c := gather(c); h.Wait(); slow(g) }
+    func Pair(c C) { c, stop := context.WithValue(c, 1, 1), func() {}; stop(); slow() }
+    func Detached(c C) { c, stop := start(c); c = context.WithoutCancel(c); stop(); slow() }
+    `)
+}
+
+test "only the context that the plan passes is looked at, and once for each line" {
+  expect_ended(`
+    func LateTwice(c C) { <-c.Done(); slow(); slowWith(context.TODO()) }
+    func LateHidden(c C) { for range c.Done() {}; for c := range 2 { slow(c) } }
+    func LateSwitched(c C, x any) { switch c := x.(type) { case C: <-c.Done(); slow() } }
+    func LateRequest(w http.ResponseWriter, r *http.Request) { <-r.Context().Done(); slow() }
+    func LateNamed(w http.ResponseWriter, r *http.Request) { c := r.Context(); <-c.Done(); slow() }
+    func Renamed(w http.ResponseWriter, r *http.Request) { c := r.Context(); c, _ = start(c); <-c.Done(); slow() }
+    func Child(c C) { d, stop := start(c); stop(); <-d.Done(); slow() }
+    func Gains() { ctx, stop := start(context.TODO()); stop(); slow(ctx) }
+    func Written(c C) { <-c.Done(); slowWith(c); quick(nil) }
+    func Untouched(c C) { <-c.Done(); _ = context.TODO() }
+    `)
+}
+
+test "a call counts when it's made, and not where it's written" {
+  expect_ended(`
+    func LateArgument(c C) { g, c := gather(c); slow(g.Wait()) }
+    func LatePlaceholder(c C) { g, c := gather(c); slowWith(context.TODO(), g.Wait()) }
+    func LateOperand(c C, e chan error) { g, c := gather(c); select { case e <- g.Wait(): default: slow() } }
+    func LateDeferred(c C) { defer slow(); <-c.Done() }
+    func LateDeferredAfter(c C) { <-c.Done(); defer slow() }
+    func LateDeferredPlaceholder(c C) { defer slowWith(context.TODO()); <-c.Done() }
+    func LateDeferredLiteral(c C) { defer func() { slow() }(); c, stop := start(c); stop() }
+    func LateDeferredStop(c C) { var stop func(); defer func() { stop(); slow() }(); c, stop = start(c) }
+    func LateStored(c C) { tidy := func() { slow() }; <-c.Done(); tidy() }
+    func LateDeferredPanic(c C) { defer panic(1); <-c.Done(); slow() }
+    func Stored(c C) { tidy := func() { slow() }; tidy(); <-c.Done() }
+    func Started(c C) { go slow(); go func() { slow() }(); <-c.Done() }
+    func DeferredFirst(c C) { defer slow(); c, stop := start(c); stop() }
+    func DeferredBoth(c C) { c, stop := start(c); defer slow(); defer stop() }
+    func DeferredElsewhere(c C, b bool) { if b { <-c.Done(); return }; defer func() { slow() }() }
+    func DeferredWithin(c C) { func() { defer slow() }(); <-c.Done() }
+    func DeferredAround(c C) { defer slow(); go func() { <-c.Done() }() }
+    func DeferredRenewed(c, d C) { defer func() { slow() }(); <-c.Done(); c = d }
+    `)
+}
