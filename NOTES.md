@@ -12,9 +12,6 @@
 - **Should the plan look for a nil that the function's own code doesn't show?** Here it doesn't. After
   `Handle(w, nil)`, a new `r.Context()` in `Handle` panics, with no warning. So can the context that
   replaces the placeholder in `if isNil(ctx) { Query(context.TODO()) }`.
-- **Should a call get a context that the function has already canceled?** Here it gets whatever `ctx`
-  holds. After `g, ctx := errgroup.WithContext(ctx)` and `g.Wait()`, the target always stops at once.
-  Keeping the first context under another name would lose the function's own timeouts.
 - **Should there be a warning for a placeholder that isn't followed?** Here there's none. With
   `var ctx = context.TODO()` and `Query(ctx)`, the answer is "Nothing has to change".
 - **Should there be a warning for a method that may be called by reflection?** Here there's none. A
@@ -32,6 +29,7 @@
    point's never does.
 6. A stage is no larger than I asked for, unless it's one group that has to change together.
 7. My source files and my earlier patches are never written over.
+8. If a function's own code shows that the context which the plan passes has ended, I'm told where.
 
 ## Other rules
 - The last stage leaves none of the plan's placeholders, and none in a function that's on the way to a
@@ -58,6 +56,15 @@
   declared with no value, or it came with an error or an `ok` that then says that it failed. A test
   rules that out, as in `if ctx == nil { return }`, and so does an assignment. If the plan would have to
   pass a function's own context where it may be nil, the plan is refused.
+- A context variable has ended once its function calls the cancel function that was returned with it,
+  calls `Wait` on a value that was returned with it, or receives from its `Done()`. That lasts until the
+  variable is next assigned. It doesn't count if it's deferred, inside another literal, or can't lead to
+  the call. The plan still passes the context, with one warning for each line.
+- A cancel function takes and returns nothing but errors, or has "cancel" in its name. It, or the value
+  with `Wait`, still counts after `ctx = context.WithValue(ctx, k, v)`, but not once either is replaced.
+  A handler's context variable is `r.Context()`, or one that's assigned just that.
+- A call that's deferred comes after an ending that follows the `defer`, as in
+  `defer Query(); <-ctx.Done()`. A literal runs where it's written, and where its variable is called.
 - A closure uses the context of the function around it, unless it receives its own. So work that's
   started with `go` or `defer` is canceled along with its caller.
 - A callback is a literal, a named function or a method value that has a context parameter. It's passed

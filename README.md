@@ -19,6 +19,9 @@ receiver or goes to a helper that's given no context or that passes it a placeho
 A placeholder that's only a default for a nil context stays. If a function's own code shows that its
 context may be nil where it would be passed, the plan is refused until you've ruled that out.
 
+If a function's own code shows that its context has ended where the plan passes it, as after `cancel()`,
+a group's `Wait` or `<-ctx.Done()`, there's a warning. That call would stop at once, so look at it.
+
 ## Running it
 Building needs Go 1.24 or later. Keep out/ctxplan.foreign beside the program.
 
@@ -111,6 +114,8 @@ that a run ends.
   each one. NOTES.md's open questions list the known ways. test/behavior.py runs programs that test a
   context for nil, compare it, assert an outside interface or link by name. Each must work as before,
   or be refused.
+- The warnings for a context that has ended. test/endings.py draws 1,500 functions, and runs them along
+  their paths once they're patched. Just the lines that passed an ended context must have a warning.
 - Which signatures can't change, and the refusals for a context that may be nil.
 - All of the Go code, including finding calls, callbacks, contexts and interfaces, tracing where a
   call's context comes from, and choosing which packages to check again after a stage. Generated

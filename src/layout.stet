@@ -31,6 +31,7 @@ pub data Site {
   before: Text,  // these two separate it from the other arguments, or convert it
   after: Text,
   sight: Sight,
+  has_ended: Bool,  // the function's own code shows that the context there may have ended
 } where from <= to
 
 pub data Layout {

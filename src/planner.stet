@@ -45,8 +45,8 @@ fn is_finished(plan: Plan, after: CallGraph) -> Bool {
 fn refuse_nils(plan: Plan, layouts: [Layout]) {
   var reasons = List<Text>(), named = Set<Size>()
   for layout in layouts {
-    for site in rewrite.nil_sites(plan, layout) {
-      if named.add(site.holder) {
+    for site in rewrite.passing_sites(plan, layout) {
+      if site.sight == :maybe_nil and named.add(site.holder) {
         reasons.extend(report.explain_nil(plan.code.functions[site.holder], layout.path, site.line))
       }
     }
@@ -89,6 +89,7 @@ pub fn offer(
   Offer {
     patches,
     description: description + printable(report.summary(plan)),
-    warnings: report.warnings(plan, source.files, patched, Set.of(module.left_out())),
+    warnings: report.ended_contexts(plan, survey.layouts)
+      + report.warnings(plan, source.files, patched, Set.of(module.left_out())),
   }
 }

@@ -1,7 +1,9 @@
 // Puts a plan, or the reasons why there is none, into words. Everything is returned as lines.
 import ./callgraph { CallGraph, Function, Pin }
 import ./golang { File }
+import ./layout { Layout }
 import ./plans { Plan }
+import ./rewrite
 import ./roles { Obstacle }
 
 fn label(function: Function) -> Text { "{function.name} ({function.place})" }
@@ -108,6 +110,23 @@ pub fn explain_nil(holder: Function, path: Str, line: Size) -> List<Text> {
     "{label(holder)} would pass on its context at {path}:{line}, where it may be nil",
     "  Rule that out first, with a default or an early return",
   ]
+}
+
+// A call that's given such a context stops at once. A line may have several sites.
+pub fn ended_contexts(plan: Plan, layouts: [Layout]) -> List<Text> {
+  var lines = Set<Text>()
+  for layout in layouts {
+    for site in rewrite.passing_sites(plan, layout) {
+      if site.has_ended {
+        name = plan.code.functions[site.holder].name
+        _ = lines.add(
+          "{name} passes on its context at {layout.path}:{site.line}, after it has ended"
+        )
+      }
+    }
+  }
+
+  lines.keys()
 }
 
 fn is_generated(file: File) -> Bool {

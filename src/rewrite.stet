@@ -16,11 +16,9 @@ fn argument_at(plan: Plan, site: Site, done: Size) -> Argument {
   }
 }
 
-// The sites at which the plan would end up passing a context that may be nil.
-pub fn nil_sites(plan: Plan, layout: Layout) -> List<Site> {
-  layout.sites.filter(site => {
-    site.sight == :maybe_nil and argument_at(plan, site, plan.stages.size) == :context
-  })
+// The sites at which the plan ends up passing their holder's context.
+pub fn passing_sites(plan: Plan, layout: Layout) -> List<Site> {
+  layout.sites.filter(site => argument_at(plan, site, plan.stages.size) == :context)
 }
 
 fn edits(plan: Plan, layout: Layout, done: Size) -> List<Edit> {

@@ -31,6 +31,7 @@ type Site struct {
 	From, To      int
 	Before, After string
 	Sight         string
+	HasEnded      bool
 }
 
 type Layout struct {
@@ -186,7 +187,8 @@ func (s *fileSurveyor) addPlaceholder(holder *function, call *ast.CallExpr, isAr
 }
 
 func (s *fileSurveyor) siteAt(holder *function, call *ast.CallExpr) Site {
-	return Site{Holder: holder.id, Line: s.fset.PositionFor(call.Lparen, false).Line, Sight: s.sight(holder, call)}
+	line := s.fset.PositionFor(call.Lparen, false).Line
+	return Site{Holder: holder.id, Line: line, Sight: s.sight(holder, call), HasEnded: s.hasEnded(holder, call)}
 }
 
 func (s *fileSurveyor) noteImport(name string, p *types.Package) {

@@ -112,11 +112,7 @@ func (r *nilReader) read(node ast.Node, held holding) holding {
 	case *ast.AssignStmt:
 		return r.assign(node.Lhs, node.Rhs, r.readParts(node, held))
 	case *ast.ValueSpec:
-		var names []ast.Expr
-		for _, name := range node.Names {
-			names = append(names, name)
-		}
-		return r.assign(names, node.Values, r.readParts(node, held))
+		return r.assign(namesOf(node), node.Values, r.readParts(node, held))
 	case *ast.FuncType:
 		if node.Results != nil && spans(node.Results, r.variable.Pos()) {
 			return unlessDead(held, aNil)
@@ -301,8 +297,10 @@ func unlessDead(before, after holding) holding {
 }
 
 func tellsOfFailure(result types.Object) bool {
-	return result != nil && (result.Name() == "ok" || types.Identical(result.Type(), types.Universe.Lookup("error").Type()))
+	return result != nil && (result.Name() == "ok" || isError(result.Type()))
 }
+
+func isError(t types.Type) bool { return types.Identical(t, types.Universe.Lookup("error").Type()) }
 
 // neverReturns goes by the name, so that it knows the loggers of other packages too.
 func neverReturns(call *ast.CallExpr) bool {

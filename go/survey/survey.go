@@ -75,6 +75,10 @@ type fileSurveyor struct {
 	layout Layout
 	// The sites whose context has to be converted, by their places in the layout.
 	conversions map[int]token.Pos
+
+	steps map[*function][]*step
+	// For each context variable, the calls that may be made after it has ended.
+	lateCalls map[types.Object]map[*ast.CallExpr]bool
 }
 
 func Of(module *load.Module, typeName, placeholderName string) (*Survey, error) {
@@ -91,6 +95,7 @@ func Of(module *load.Module, typeName, placeholderName string) (*Survey, error) 
 			files = append(files, &fileSurveyor{
 				surveyor: s, file: file, info: p.Info,
 				nils: map[*types.Var]*nilReader{}, conversions: map[int]token.Pos{},
+				steps: map[*function][]*step{}, lateCalls: map[types.Object]map[*ast.CallExpr]bool{},
 			})
 		}
 	}

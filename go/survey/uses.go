@@ -121,6 +121,13 @@ func (s *fileSurveyor) isPlaceholder(call *ast.CallExpr) bool {
 	return s.info.Uses[name] == s.kind.placeholder
 }
 
+// isCallTo takes a function's import path and name.
+func (s *fileSurveyor) isCallTo(call *ast.CallExpr, fullName string) bool {
+	name, _ := calledName(call)
+	called, ok := s.info.Uses[name].(*types.Func)
+	return ok && called.Pkg() != nil && called.Pkg().Path()+"."+called.Name() == fullName
+}
+
 // isDefault reports whether a placeholder is only there for when holder's context is nil.
 func (w *walk) isDefault(holder *function, placeholder *ast.CallExpr) bool {
 	return holder.carrier != nil && w.nilsOf(holder, holder.carrier.variable).isDefault(placeholder)
