@@ -629,3 +629,29 @@ test "there's no warning for careful code" with scenarios {
     `
   expect run_on(code, "--entry m.main") == CommandResult { stdout }
 }
+
+test "a plan that would pass on a caller's nil is refused" with scenarios {
+  code = `
+    package main
+
+    import "net/http"
+
+    func Query() {}
+
+    func Handle(w http.ResponseWriter, r *http.Request) {
+      Query()
+    }
+
+    func main() {
+      Handle(nil, nil)
+    }
+    `
+  stderr = `
+    ctxplan: there's no plan, because:
+      m.Handle (main.go:7) would pass on its context at main.go:8, where it may be nil
+        The call at main.go:12 gives it nil
+        Rule that out first, with a default or an early return
+
+    `
+  expect run_on(code, "--entry m.main") == CommandResult { exit_code: 1, stderr }
+}
