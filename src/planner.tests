@@ -336,3 +336,50 @@ test "a call counts when it's made, and not where it's written" {
     func DeferredRenewed(c, d C) { defer func() { slow() }(); <-c.Done(); c = d }
     `)
 }
+
+// The calls that a refusal blames for a nil.
+fn nil_calls(sample: Str, kind: Kind = Kind {}) -> List<Text> {
+  request = Request { targets: ["m.slow"] }
+  _ = offer(load(sample), source_of(sample), kind, request, 10) catch NoPlan(refusal) {
+    return refusal.reasons.filter(line => line.ends_with("gives it nil"))
+  }
+
+  []
+}
+
+test "a refusal names the first call by name that writes nil for the context that's passed" {
+  sample = `
+    -- a.go
+    package m
+    import "context"
+    type I interface{ Run(context.Context) }
+    type T struct{}
+    func slow() {}
+    func (T) Run(c context.Context) { slow() }
+    func Two(c, other context.Context) { slow() }
+    func Asks(c context.Context) { slow(); if c.Err() != nil { c = context.TODO() } }
+    func unseen(i I, c context.Context) { i.Run(nil); f := T{}.Run; f(nil); Two(c, nil) }
+    -- a_test.go
+    package m_test
+    import "x.io/m"
+    func first() { m.T{}.Run(nil) }
+    func second() { m.T{}.Run(nil); m.Asks(nil) }
+    `
+  expect nil_calls(sample)
+    == ["  The call at a_test.go:3 gives it nil", "  The call at a_test.go:4 gives it nil"]
+}
+
+test "a nil may be written for a receiver that's the context" {
+  sample = `
+    -- a.go
+    package m
+    type Scope struct{}
+    func None() *Scope { return nil }
+    func slow() {}
+    func (s *Scope) run(other any) { slow() }
+    func fine(s *Scope) { s.run(nil); (*Scope).run(s, nil) }
+    func bad() { CALL }
+    `.replace("CALL", each("(*Scope).run(nil, 1)", "(*Scope)(nil).run(1)"))
+  expect nil_calls(sample, Kind { type_name: "*x.io/m.Scope", placeholder: "x.io/m.None" })
+    == ["  The call at a.go:7 gives it nil"]
+}

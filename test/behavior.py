@@ -142,6 +142,38 @@ def nil_trials():
             yield trial(f"{default}; slowWith(c)", live, must_stop=True)
 
 
+# Ways to declare a function, and to call it by name.
+METHOD = "type T# struct{}\nfunc (T#) m(PARAMS) { BODY }\n"
+NAMED_CALLS = [
+    ("func F#(PARAMS) { BODY }", "F#(ARGS)"),
+    ("func F#(PARAMS) { BODY }", "func() { defer (F#)(ARGS) }()"),
+    ("func F#(n int, PARAMS, rest ...any) { BODY }", "F#(1, ARGS, 2)"),
+    ("func F#[A any](PARAMS) { BODY }", "F#[int](ARGS)"),
+    (METHOD, "T#{}.m(ARGS)"),
+    (METHOD, "(*T#).m(&T#{}, ARGS)"),
+    (METHOD + "type U# struct{ T# }", "U#{}.m(ARGS)"),
+    ("type T#[A any] struct{}\nfunc (T#[A]) m(PARAMS) { BODY }", "T#[int]{}.m(ARGS)"),
+]
+
+
+def caller_trials():
+    """Nothing but the call shows that v may be nil."""
+    for carrier in CARRIERS:
+        live = carrier.wrap.replace("@", "c")
+        for declaration, call in NAMED_CALLS:
+
+            def trial(body, argument, **expected):
+                code = declaration.replace("PARAMS", carrier.parameters).replace("BODY", body)
+                caller = call.replace("ARGS", carrier.before + argument)
+                return Trial(f"{code}\nfunc try#(c context.Context) {{ {caller} }}", **expected)
+
+            yield trial("slow()", "nil", is_refused=True)
+            yield trial("slowWith(context.TODO())", f"({carrier.type})((nil))", is_refused=True)
+            yield trial("slow()", live, must_stop=True)
+            yield trial(f"v = {carrier.wrap.replace('@', 'context.Background()')}; slow()", "nil")
+            yield trial("slowWith(context.Background())", "nil")
+
+
 # A placeholder that's assigned to v is only a default if the code has asked about v.
 OVERWRITES = ["SET", "if yes { SET }", "for range 2 { SET }", "func() { SET }()", "switch { case yes: SET }"]
 ASKED = [
@@ -304,7 +336,8 @@ def check(trials, numbers, problem, is_right):
 
 
 def main():
-    trials = [*nil_trials(), *assignment_trials(), *comparison_trials(), *assertion_trials(), *link_trials()]
+    kinds = [nil_trials, caller_trials, assignment_trials, comparison_trials, assertion_trials, link_trials]
+    trials = [trial for kind in kinds for trial in kind()]
     write("go.mod", "module x.io/m\n\ngo 1.22\n\nrequire y.io/outside v1.0.0\n")
     write("vendor/modules.txt", "# y.io/outside v1.0.0\n## explicit; go 1.22\ny.io/outside\n")
     write("main.go", MAIN)
