@@ -9,9 +9,6 @@
 - **Should a context that may be nil stop the plan?** Here it does, if the function's own code shows
   that, as in `if ctx != nil { trace(ctx) }; Query()`. There's no option to go on, even for a type of your
   own whose nil is valid. The other choices are a warning, or a placeholder that loses the cancellation.
-- **Should the plan look for a nil that the function's own code doesn't show?** Here it doesn't. After
-  `Handle(w, nil)`, a new `r.Context()` in `Handle` panics, with no warning. So can the context that
-  replaces the placeholder in `if isNil(ctx) { Query(context.TODO()) }`.
 - **Should there be a warning for a placeholder that isn't followed?** Here there's none. With
   `var ctx = context.TODO()` and `Query(ctx)`, the answer is "Nothing has to change".
 - **Should there be a warning for a method that may be called by reflection?** Here there's none. A
@@ -56,6 +53,10 @@
   declared with no value, or it came with an error or an `ok` that then says that it failed. A test
   rules that out, as in `if ctx == nil { return }`, and so does an assignment. If the plan would have to
   pass a function's own context where it may be nil, the plan is refused.
+- A call by name, not through an interface or a variable, that writes `nil` for a function's context or
+  request shows that it may be nil when the function starts. So does a converted nil. A test, an
+  assignment or a placeholder that's a default for nil rules that out. The refusal names the first such
+  call, going by package and then by file.
 - A context variable has ended once its function calls the cancel function that was returned with it,
   calls `Wait` on a value that was returned with it, or receives from its `Done()`. That lasts until the
   variable is next assigned. It doesn't count if it's deferred, inside another literal, or can't lead to

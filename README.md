@@ -16,11 +16,13 @@ That includes by a field, a map, a slice, a channel, a result, a package's varia
 variable. Nor is a context that's passed as another type, such as `any`, or a callback that's a method's
 receiver or goes to a helper that's given no context or that passes it a placeholder of its own.
 
-A placeholder that's only a default for a nil context stays. If a function's own code shows that its
-context may be nil where it would be passed, the plan is refused until you've ruled that out.
+A placeholder that's only a default for a nil context stays. If a function's own code, or a call such as
+`Handle(w, nil)`, shows that its context may be nil where it would be passed, the plan is refused until
+you've ruled that out.
 
 If a function's own code shows that its context has ended where the plan passes it, as after `cancel()`,
 a group's `Wait` or `<-ctx.Done()`, there's a warning. That call would stop at once, so look at it.
+A nil or an ended context that shows only in some other way, such as in a helper, isn't seen.
 
 ## Running it
 Building needs Go 1.24 or later. Keep out/ctxplan.foreign beside the program.
@@ -111,9 +113,9 @@ that a run ends.
   that the target got. Work that chose its own context has to keep running. It only tries the routes in
   its tables, and only with `context.Context`.
 - That a patched program still does what it did. A stage that compiles may not, so run your tests after
-  each one. NOTES.md's open questions list the known ways. test/behavior.py runs programs that test a
-  context for nil, compare it, assert an outside interface or link by name. Each must work as before,
-  or be refused.
+  each one. NOTES.md's open questions list the known ways. test/behavior.py runs programs that pass nil
+  for a context, test for that, compare it, assert an outside interface or link by name. Each must work
+  as before, or be refused.
 - The warnings for a context that has ended. test/endings.py draws 1,500 functions, and runs them along
   their paths once they're patched. Just the lines that passed an ended context must have a warning.
 - Which signatures can't change, and the refusals for a context that may be nil.

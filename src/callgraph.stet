@@ -21,6 +21,7 @@ pub data Function {
   has_context: Bool = false,
   has_placeholder: Bool = false,
   pins: List<Pin> = [],
+  nil_call: Text? = none,  // the place of the first call by name that writes nil for its context
 }
 
 // The name as a call would spell it, without its package or its type.

@@ -62,7 +62,10 @@ func convertFunction(f survey.Function) Function {
 	pins := each(f.Pins, func(pin survey.Pin) Pin {
 		return Pin{Reason: PinReason(pin.Reason), Subject: pin.Subject}
 	})
-	return Function{Name: f.Name, Place: f.Place, HasContext: f.HasContext, HasPlaceholder: f.HasPlaceholder, Pins: pins}
+	return Function{
+		Name: f.Name, Place: f.Place, HasContext: f.HasContext, HasPlaceholder: f.HasPlaceholder,
+		Pins: pins, NilCall: f.NilCall,
+	}
 }
 
 func convertLayout(layout survey.Layout) Layout {

@@ -18,7 +18,7 @@ pub type Sight =
   | parameter
   | inner_context  // a context that an inner block declares, such as one with a timeout
   | hidden  // something else, a context that may be nil, or the parameter has no name
-  | maybe_nil  // the function's own code shows that its context may be nil, so none can be passed
+  | maybe_nil  // the function's code or a call to it shows that it may be nil, so none is passed
 
 // A place for a context in the body of `holder`. It's an argument that a call would need if
 // `callee` gained a parameter, or with no callee, a placeholder that's already there.

@@ -428,6 +428,7 @@ test "a plan that would pass on a nil context is refused" with scenarios {
   stderr = `
     ctxplan: there's no plan, because:
       m.Fail (main.go:7) would pass on its context at main.go:11, where it may be nil
+        The call at main.go:14 gives it nil
         Rule that out first, with a default or an early return
 
     `

@@ -106,10 +106,12 @@ pub fn explain(code: CallGraph, targets: [Size], obstacle: Obstacle) -> List<Tex
 }
 
 pub fn explain_nil(holder: Function, path: Str, line: Size) -> List<Text> {
-  [
+  var lines: List<Text> = [
     "{label(holder)} would pass on its context at {path}:{line}, where it may be nil",
-    "  Rule that out first, with a default or an early return",
   ]
+  if holder.nil_call is some(place) { lines.push("  The call at {place} gives it nil") }
+  lines.push("  Rule that out first, with a default or an early return")
+  lines
 }
 
 // A call that's given such a context stops at once. A line may have several sites.

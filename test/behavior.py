@@ -135,7 +135,12 @@ def nil_trials():
                 for use, has_placeholder in USES.items():
                     body = guard.replace("USE", use)
                     is_refused = state == "either" or state == "nil" and not has_placeholder
-                    yield trial(body, "nil", is_refused=is_refused)
+                    if "Request" in carrier.type and guard.startswith("if v, err := same#(v)"):
+                        # The outer request is the one that's passed, and only the helper tests that.
+                        yield trial(body, "nil", is_refused=True)
+                        yield trial(body, "*new(TYPE)")
+                    else:
+                        yield trial(body, "nil", is_refused=is_refused)
                     yield trial(body, live, is_refused=is_refused, must_stop="WithoutCancel" not in use)
         for default in DEFAULTS:
             yield trial(f"{default}; slowWith(c)", "nil")

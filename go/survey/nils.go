@@ -16,12 +16,14 @@ const (
 	aNil
 	// This is what it was declared with. It's a value, unless the function tests it for nil somewhere.
 	itsFirst
+	// This is a nil that a caller writes out. Unlike aNil, any default for nil rules it out.
+	aCallersNil
 )
 
-// A nilReader follows one context variable through a function, to see where the function's own code
-// shows that it may be nil. A context that nothing tests is taken to have a value.
+// A nilReader follows one context variable through a function, to see where the function's own code,
+// or a call to it, shows that it may be nil. Any other context is taken to have a value.
 type nilReader struct {
-	info     *types.Info
+	*fileSurveyor
 	function ast.Node
 	variable *types.Var
 
@@ -32,17 +34,22 @@ type nilReader struct {
 	outcome    types.Object          // the error or the ok that came along with its value
 	receivers  map[types.Object]bool // variables that are given something made from it
 	assignedTo map[ast.Expr]types.Object
+	overwrites []*ast.CallExpr // the placeholders that are assigned to it
 }
 
 // nilsOf returns what holder's code shows about one of its variables.
 func (s *fileSurveyor) nilsOf(holder *function, variable *types.Var) *nilReader {
 	if s.nils[variable] == nil {
 		s.nils[variable] = &nilReader{
-			info: s.info, function: holder.node, variable: variable,
+			fileSurveyor: s, function: holder.node, variable: variable,
 			atCall: map[*ast.CallExpr]holding{}, copies: map[types.Object]bool{},
 			receivers: map[types.Object]bool{variable: true}, assignedTo: map[ast.Expr]types.Object{},
 		}
-		s.nils[variable].readParts(holder.node, itsFirst)
+		held := itsFirst
+		if holder.NilCall != nil && variable == holder.carrier.variable {
+			held |= aCallersNil
+		}
+		s.nils[variable].readParts(holder.node, held)
 	}
 	return s.nils[variable]
 }
@@ -52,7 +59,7 @@ func (r *nilReader) at(call *ast.CallExpr) holding {
 	switch held := r.atCall[call]; {
 	case held&itsFirst == 0:
 		return held
-	case r.isDoubted:
+	case r.isDoubted || held&aCallersNil != 0:
 		return aValue | aNil
 	default:
 		return held&aNil | aValue
@@ -73,25 +80,43 @@ func (r *nilReader) isAskedAbout(call *ast.CallExpr) (isAsked bool) {
 		if node == nil || !spans(node, call.Pos()) {
 			return false
 		}
-		var head []ast.Node
-		switch node := node.(type) {
-		case *ast.IfStmt:
-			head = []ast.Node{node.Init, node.Cond}
-		case *ast.SwitchStmt:
-			head = []ast.Node{node.Init, node.Tag}
-		case *ast.TypeSwitchStmt:
-			head = []ast.Node{node.Init, node.Assign}
-		case *ast.CaseClause:
-			for _, value := range node.List {
-				head = append(head, value)
-			}
-		}
-		isAsked = isAsked || slices.ContainsFunc(head, func(part ast.Node) bool {
-			return part != nil && !spans(part, call.Pos()) && r.isMentionedIn(part)
-		})
+		isAsked = isAsked || r.asks(node, call)
 		return true
 	})
 	return isAsked
+}
+
+// asks reports whether node is an if or a switch that looks at the variable on its way to a call in it.
+func (r *nilReader) asks(node ast.Node, call *ast.CallExpr) bool {
+	var head []ast.Node
+	switch node := node.(type) {
+	case *ast.IfStmt:
+		head = []ast.Node{node.Init, node.Cond}
+	case *ast.SwitchStmt:
+		head = []ast.Node{node.Init, node.Tag}
+		for _, clause := range node.Body.List {
+			if spans(clause, call.Pos()) {
+				for _, value := range clause.(*ast.CaseClause).List {
+					head = append(head, value)
+				}
+			}
+		}
+	case *ast.TypeSwitchStmt:
+		head = []ast.Node{node.Init, node.Assign}
+	}
+	return slices.ContainsFunc(head, func(part ast.Node) bool {
+		return part != nil && !spans(part, call.Pos()) && r.isMentionedIn(part)
+	})
+}
+
+// afterChoice rules out a caller's nil after an if or a switch that has a default for it.
+func (r *nilReader) afterChoice(choice ast.Stmt, held holding) holding {
+	for _, placeholder := range r.overwrites {
+		if spans(choice, placeholder.Pos()) && r.asks(choice, placeholder) {
+			return held &^ aCallersNil
+		}
+	}
+	return held
 }
 
 // read returns what the variable may hold after node, given what it may hold before.
@@ -120,9 +145,11 @@ func (r *nilReader) read(node ast.Node, held holding) holding {
 		return held
 	case *ast.IfStmt:
 		yes, no := r.split(node.Cond, r.read(node.Init, held))
-		return r.read(node.Body, yes) | r.read(node.Else, no)
+		return r.afterChoice(node, r.read(node.Body, yes)|r.read(node.Else, no))
 	case *ast.SwitchStmt:
-		return r.readSwitch(node, r.read(node.Tag, r.read(node.Init, held)))
+		return r.afterChoice(node, r.readSwitch(node, r.read(node.Tag, r.read(node.Init, held))))
+	case *ast.TypeSwitchStmt:
+		return r.afterChoice(node, r.readParts(node, held))
 	case *ast.ForStmt, *ast.RangeStmt, *ast.CommClause, *ast.CaseClause:
 		return held | r.readParts(node, held) // Its body may not run.
 	case *ast.FuncLit:
@@ -246,6 +273,9 @@ func (r *nilReader) assign(targets, values []ast.Expr, held holding) holding {
 			r.assignedTo[value] = to
 			r.receivers[to] = r.receivers[to] || r.isMentionedIn(value)
 			r.copies[to] = isDeclared && r.named(value) == r.variable
+			if call, ok := value.(*ast.CallExpr); ok && to == r.variable && r.isPlaceholder(call) {
+				r.overwrites = append(r.overwrites, call)
+			}
 		}
 		if to != r.variable {
 			continue

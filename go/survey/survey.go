@@ -19,6 +19,7 @@ type Function struct {
 	Name, Place                string
 	HasContext, HasPlaceholder bool
 	Pins                       []Pin
+	NilCall                    *string
 }
 
 type Call struct {
@@ -101,6 +102,9 @@ func Of(module *load.Module, typeName, placeholderName string) (*Survey, error) 
 	}
 	for _, file := range files {
 		file.eachDeclaration(file.declare)
+	}
+	for _, file := range files {
+		file.findNilCalls()
 	}
 	for _, file := range files {
 		file.eachDeclaration(file.findUses)
