@@ -656,3 +656,33 @@ test "a plan that would pass on a caller's nil is refused" with scenarios {
     `
   expect run_on(code, "--entry m.main") == CommandResult { exit_code: 1, stderr }
 }
+
+test "there's a warning for a context that isn't followed, even with no patches" with scenarios {
+  code = `
+    package main
+
+    import "context"
+
+    var ctx = context.TODO()
+
+    func Query(ctx context.Context) {}
+
+    func Load() { Query(ctx) }
+
+    func Flush() { Query(context.Background()) }
+
+    func main() {
+      Load()
+      Flush()
+    }
+    `
+  stdout = `
+    Nothing has to change, so there are no patches.
+
+    `
+  stderr = `
+    ctxplan: warning: m.Load passes a context at main.go:9 that isn't followed, so a placeholder may remain
+
+    `
+  expect run_on(code, "--entry m.main") == CommandResult { stdout, stderr }
+}
