@@ -110,6 +110,22 @@ pub fn Program.on_the_way(self) -> Set<Place> {
   found
 }
 
+// Whether a journey gives a context to a function on the way, though nobody is threaded for that and
+// it can't be seen to be Background. A literal counts as the function that it's in.
+pub fn Program.needs_warning(self, journey: Journey) -> Bool {
+  Journey { caller, callee, origin, route, way, has_literal } = journey
+  if @is_bare(journey) or not @on_the_way().has(callee) { return false }
+
+  // An entry point's callers are left alone, so a literal that calls one isn't on the way.
+  if has_literal and @is_entry(callee) { return @has_context[callee] }
+
+  is_allowed = @is_entry(caller) and route != :captured
+  is_traced = @involves_caller(journey) and not @is_entry(callee)
+  is_background = origin == :background or (origin == :own and not @has_context[caller])
+  is_chosen = route is :beside | :hidden or (route.is_followed and is_background)
+  way.is_followed and not (is_allowed or is_traced or is_chosen)
+}
+
 fn Program.gains(self, id: Place, threaded: Set<Place>) -> Bool {
   threaded.has(id) and not @has_context[id] and not @is_entry(id)
 }

@@ -205,16 +205,18 @@ test "each patch changes the signatures that are needed, in whole groups that fi
   }
 }
 
-// The patches have to give exactly the text that the model does.
+// The patches have to give exactly the text that the model does, and the warnings its functions.
 fn expect_threaded(program: Program) {
   places: List<Place> = [0, 1, 2, 3]
   lines = places.map(id => program.line(id))
   sample = "-- a.go\n{journeys.preamble}\n{lines.join("\n")}"
   entries: List<Text> = if program.entry is some(id) { ["m.F{id}"] } else { [] }
-  patches = offer_for(sample, Request { targets: ["m.F0"], entries }, 1).patches
+  Offer { patches, warnings, .. } = offer_for(sample, Request { targets: ["m.F0"], entries }, 1)
   for id in places {
     after = final_line(patches, "func F{id}") else lines[id]
     expect after == program.line(id, program.on_the_way())
+    expect warnings.any(warning => warning.starts_with("x.io/m.F{id}"))
+      == program.journeys.any(journey => journey.caller == id and program.needs_warning(journey))
   }
 
   expect final_line(patches, "func retry") is none
@@ -382,4 +384,32 @@ test "a nil may be written for a receiver that's the context" {
     `.replace("CALL", each("(*Scope).run(nil, 1)", "(*Scope)(nil).run(1)"))
   expect nil_calls(sample, Kind { type_name: "*x.io/m.Scope", placeholder: "x.io/m.None" })
     == ["  The call at a.go:7 gives it nil"]
+}
+
+test "a function is warned of once, at its first call whose context isn't followed" {
+  sample = `
+    -- a.go
+    package m
+    import ("context"; "database/sql/driver")
+    type S struct{ ctx context.Context }
+    func (s S) slow(context.Context) S { return s }
+    func (s S) Ping(c context.Context) error { s.slow(c); return nil }
+    func quick(context.Context) {}
+    func chained(s S) {
+      quick(s.ctx)
+      s.slow(context.Background()).
+        slow(s.ctx).
+        slow(s.ctx)
+    }
+    func outside(s S, p driver.Pinger) { p.Ping(s.ctx) }
+    func empty(s S) { s.slow(nil) }
+    func mixed(s S) { c := s.ctx; if c == nil { c = context.Background() }; s.slow(c) }
+    func allowed(s S) { s.slow(s.ctx) }
+    `
+  request = Request { targets: ["m.S.slow"], entries: ["m.allowed"] }
+  expect offer_for(sample, request).warnings == [
+    "x.io/m.chained passes a context at a.go:10 that isn't followed, so a placeholder may remain",
+    "x.io/m.outside passes a context at a.go:13 that isn't followed, so a placeholder may remain",
+    "x.io/m.empty passes a context at a.go:14 that isn't followed, so a placeholder may remain",
+  ]
 }

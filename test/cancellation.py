@@ -7,6 +7,7 @@ judge is Go itself, and not the survey that the plan was made from. Set SEED to 
 """
 import os
 import random
+import re
 import subprocess
 from pathlib import Path
 from typing import NamedTuple
@@ -106,17 +107,21 @@ WAYS = {
 }
 
 # README.md says that these aren't followed. They show that a trial can fail.
-UNFOLLOWED_WAYS = {
+UNFOLLOWED_CALLBACKS = {
     "by_field": "h := struct{ f func(context.Context) }{FUNC}; h.f(ARG)",
     "by_map": "h := map[int]func(context.Context){0: FUNC}; h[0](ARG)",
+    "as_receiver": "kit.Task(FUNC).Run(ARG)",
+    "to_helper_without_context": "kit.Detach(FUNC)",
+}
+# Nor are these, but the call can be seen, so they get a warning.
+UNFOLLOWED_CONTEXTS = {
     "by_global": "kit.Global = ARG; FUNC(kit.Global)",
     "by_result": "FUNC(kit.Placeholder())",
     "by_channel": "all := make(chan context.Context, 1); all <- ARG; FUNC(<-all)",
     "by_pointer": "var a context.Context; p := &a; *p = ARG; FUNC(a)",
-    "as_receiver": "kit.Task(FUNC).Run(ARG)",
     "as_another_type": "f := func(v any) { FUNC(v.(context.Context)) }; f(ARG)",
-    "to_helper_without_context": "kit.Detach(FUNC)",
 }
+UNFOLLOWED_WAYS = UNFOLLOWED_CONTEXTS | UNFOLLOWED_CALLBACKS
 
 KIT = """package kit
 import ("context"; "net/http")
@@ -231,7 +236,9 @@ def plain_trial(hop):
 
 def run(*command):
     environment = os.environ | {"CGO_ENABLED": "0", "GOTOOLCHAIN": "local"}
-    return subprocess.run(command, cwd="module", env=environment, check=True, text=True, stdout=subprocess.PIPE).stdout
+    result = subprocess.run(command, cwd="module", env=environment, text=True, capture_output=True)
+    assert result.returncode == 0, result.stderr[:2000]
+    return result
 
 
 def write(path, text):
@@ -241,7 +248,7 @@ def write(path, text):
 
 
 def check(trials, when, is_right):
-    outcomes = run("go", "run", "-gcflags=-N -l", ".").splitlines()
+    outcomes = run("go", "run", "-gcflags=-N -l", ".").stdout.splitlines()
     assert len(outcomes) == len(trials), outcomes
     wrong = [number for number, outcome in enumerate(outcomes) if not is_right(number, outcome)]
     for number in wrong[:5]:
@@ -272,7 +279,7 @@ def main():
     assert last.count("canceled") < len(threaded) / 10, "the trials leave too little to do"
 
     # No stage may break a program, or lose a cancellation that used to arrive.
-    run(os.environ["PROGRAM"], ".", "--out", "../patches", "--target", "p0.*", "--stage-size", "300")
+    planned = run(os.environ["PROGRAM"], ".", "--out", "../patches", "--target", "p0.*", "--stage-size", "300")
     patches = sorted(Path("patches").iterdir())
     assert len(patches) > 2
     for patch in patches:
@@ -280,6 +287,9 @@ def main():
         last = check(trials, f"after {patch.name}", lambda n, outcome: outcome in ("canceled", last[n]))
 
     check(trials, "at the end", lambda n, outcome: outcome == ("canceled" if n < len(threaded) else "still running"))
+    warned = re.findall(r"at p(\d)/t(\d+)\.go:\d+ that isn't followed", planned.stderr)
+    lost = [("1", str(n)) for n, hops in enumerate(trials) if hops[1].way in UNFOLLOWED_CONTEXTS]
+    assert sorted(warned) == sorted(lost), f"the warnings name {warned}, and not {lost}"
     for level in range(DEPTH):
         for number in range(len(threaded)):
             assert "TODO" not in Path(f"module/p{level}/t{number}.go").read_text(), trials[number]
