@@ -9,8 +9,9 @@
 - **Should a context that may be nil stop the plan?** Here it does, if the function's own code shows
   that, as in `if ctx != nil { trace(ctx) }; Query()`. There's no option to go on, even for a type of your
   own whose nil is valid. The other choices are a warning, or a placeholder that loses the cancellation.
-- **Should there be a warning for a placeholder that isn't followed?** Here there's none. With
-  `var ctx = context.TODO()` and `Query(ctx)`, the answer is "Nothing has to change".
+- **Should the callers of an entry point that receives a context get a warning?** Here they do, since
+  those calls put nobody on the way, and the ticket only excuses a caller that's an entry point itself.
+- **Is `Query(nil)` a context that isn't followed?** Here it is, since that query can't be stopped either.
 - **Should there be a warning for a method that may be called by reflection?** Here there's none. A
   method that a template calls gains a context, and the template then fails when it's run.
 - **May a method come to match an interface that it didn't match before?** Here it may. A type switch
@@ -76,6 +77,9 @@
   That comes from what its expression mentions, from what's assigned anywhere to a local variable that
   it mentions or to a part of one, and so on. A function whose placeholder or own context is among
   those is on the way. Otherwise, as with `context.Background()`, the call puts nobody on the way.
+- There's a warning for a call that gives a context to a function on the way, and puts nobody on the
+  way, unless `context.Background()` is among what it comes from or the caller is an entry point. Each
+  calling function gets one, at its first such call. A literal with its own context is its own caller.
 - Passing a context to an outside interface's method, such as `http.Handler.ServeHTTP`, counts as a call
   to each of the module's implementations. That doesn't tie them to each other.
 - A parameter counts as a local variable, and `range` and a type switch count as assignments.

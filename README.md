@@ -15,6 +15,8 @@ A callback or a context that travels another way isn't followed, so a placeholde
 That includes by a field, a map, a slice, a channel, a result, a package's variable or a pointer to a
 variable. Nor is a context that's passed as another type, such as `any`, or a callback that's a method's
 receiver or goes to a helper that's given no context or that passes it a placeholder of its own.
+There's a warning for a call whose context isn't followed, as in `Query(s.ctx)`, even if there are no
+patches. There's none for a callback that isn't followed, since the call to it isn't seen.
 
 A placeholder that's only a default for a nil context stays. If a function's own code, or a call such as
 `Handle(w, nil)`, shows that its context may be nil where it would be passed, the plan is refused until
@@ -88,6 +90,9 @@ that a run ends.
   plan's.
 - If a placeholder that was already there has been traced to a function on the way to a target, a stage
   replaces it, unless an entry point holds it or receives it. Tracing it is only tested.
+- If a call to a function on the way is traced to nobody on the way, its caller is picked for a warning,
+  at that line or an earlier one, unless either is an entry point or the context comes from
+  `context.Background()`. Wording the warning, and that no other caller gets one, are only tested.
 - Nothing changes needlessly. Each function that gains a context, or has its placeholders replaced,
   would have to in any plan that keeps the rules (`are_sound` in src/roles.stet). Code that no call,
   context or interface connects to a target is left alone.

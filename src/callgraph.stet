@@ -27,13 +27,22 @@ pub data Function {
 // The name as a call would spell it, without its package or its type.
 pub fn Function.short_name(self) -> Str { @name.cut_last('.').1 else @name }
 
+// The file that it's in, which has its calls too.
+pub fn Function.path(self) -> Str { @place.cut_last(':').0 }
+
 // Passing a context to a callback, even by way of a helper, counts as a call to that callback.
 // Passing one to an outside interface's method counts as a call to each implementation.
 //
 // `origins` are the functions whose placeholder or own context goes into the context that it
 // passes, or that it would pass if the callee gained a parameter. In a literal, they needn't be the
 // caller.
-pub data Call { caller: Size, callee: Size, origins: List<Size> = [] }
+pub data Call {
+  caller: Size,
+  callee: Size,
+  origins: List<Size> = [],
+  is_from_background: Bool = false,  // whether context.Background() goes into that context
+  line: Size = 0,
+}
 
 // An interface's method and one that implements it. Their signatures have to stay alike.
 pub data Tie { first: Size, second: Size }

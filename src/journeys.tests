@@ -110,8 +110,8 @@ pub fn Program.on_the_way(self) -> Set<Place> {
   found
 }
 
-// Whether a journey gives a context to a function on the way, though nobody is threaded for that and
-// it can't be seen to be Background. A literal counts as the function that it's in.
+// Whether a journey gives a context to a function on the way, though nobody is threaded for that
+// and it can't be seen to be Background. A literal counts as the function that it's in.
 pub fn Program.needs_warning(self, journey: Journey) -> Bool {
   Journey { caller, callee, origin, route, way, has_literal } = journey
   if @is_bare(journey) or not @on_the_way().has(callee) { return false }

@@ -131,6 +131,40 @@ pub fn ended_contexts(plan: Plan, layouts: [Layout]) -> List<Text> {
   lines.keys()
 }
 
+// By caller, the first line on which it gives a context to a function on the way, and puts nobody
+// on the way. Callers that chose Background there, or are entry points, are left out.
+fn unfollowed_lines(plan: Plan) -> Map<Size, Size> {
+  // No other route to a target is dropped in silence.
+  claim every call in plan.code.calls {
+    if plan.roles[call.callee] != :untouched and not call.is_from_background {
+      plan.roles[call.callee] == :entry
+        or (plan.roles[call.callee] == :gains and plan.roles[call.caller] != :untouched)
+        or call.origins.any(origin => plan.roles[origin] != :untouched)
+        or plan.goal.entries.has(call.caller)
+        or (result.get(call.caller) is some(line) and line <= call.line)
+    }
+  }
+
+  var first = Map<Size, Size>()
+  for call in plan.code.calls {
+    is_followed = not call.origins.is_empty() and not plan.goal.entries.has(call.callee)
+    is_meant = call.is_from_background or plan.goal.entries.has(call.caller)
+    if plan.roles[call.callee] == :forwards and not is_followed and not is_meant {
+      first[call.caller] = min(call.line, first.get(call.caller) else call.line)
+    }
+  }
+
+  first
+}
+
+pub fn unfollowed_contexts(plan: Plan) -> List<Text> {
+  unfollowed_lines(plan).map((id, line) => {
+    caller = plan.code.functions[id]
+    place = "{caller.path()}:{line}"
+    "{caller.name} passes a context at {place} that isn't followed, so a placeholder may remain"
+  })
+}
+
 fn is_generated(file: File) -> Bool {
   file.text.lines().any(line => {
     line.starts_with("// Code generated ") and line.ends_with(" DO NOT EDIT.")

@@ -18,7 +18,8 @@ func (w *walk) local(name *ast.Ident) []token.Pos {
 	return nil
 }
 
-// mentions returns the spots of the local variables and the placeholders in some expressions.
+// mentions returns the spots of the local variables, the placeholders and the calls of
+// context.Background in some expressions.
 func (w *walk) mentions(values ...ast.Expr) (spots []token.Pos) {
 	for _, value := range values {
 		for node := range ast.Preorder(value) {
@@ -26,7 +27,7 @@ func (w *walk) mentions(values ...ast.Expr) (spots []token.Pos) {
 			case *ast.Ident:
 				spots = append(spots, w.local(node)...)
 			case *ast.CallExpr:
-				if w.isPlaceholder(node) {
+				if w.isPlaceholder(node) || w.isBackground(node) {
 					spots = append(spots, node.Lparen)
 				}
 			}

@@ -137,7 +137,7 @@ func (r endingReader) isDerived(value ast.Expr) (isDerived bool) {
 			isDerived = isDerived || r.isVariable(node)
 		case *ast.CallExpr:
 			isDerived = isDerived || r.isPlaceholder(node)
-			return !r.isCallTo(node, "context.WithoutCancel")
+			return !r.isCallTo(node, "context", "WithoutCancel")
 		}
 		return true
 	})

@@ -187,8 +187,7 @@ func (s *fileSurveyor) addPlaceholder(holder *function, call *ast.CallExpr, isAr
 }
 
 func (s *fileSurveyor) siteAt(holder *function, call *ast.CallExpr) Site {
-	line := s.fset.PositionFor(call.Lparen, false).Line
-	return Site{Holder: holder.id, Line: line, Sight: s.sight(holder, call), HasEnded: s.hasEnded(holder, call)}
+	return Site{Holder: holder.id, Line: s.line(call), Sight: s.sight(holder, call), HasEnded: s.hasEnded(holder, call)}
 }
 
 func (s *fileSurveyor) noteImport(name string, p *types.Package) {

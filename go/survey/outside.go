@@ -36,7 +36,8 @@ func (s *surveyor) replaceStandIns() {
 		}
 		slices.Sort(callees) // They were found in the order of Go's maps.
 		for _, callee := range slices.Compact(callees) {
-			calls = append(calls, Call{Caller: call.Caller, Callee: callee, Origins: call.Origins})
+			call.Callee = callee
+			calls = append(calls, call)
 		}
 	}
 	s.Calls = calls

@@ -23,8 +23,10 @@ type Function struct {
 }
 
 type Call struct {
-	Caller, Callee int
-	Origins        []int
+	Caller, Callee   int
+	Origins          []int
+	IsFromBackground bool
+	Line             int
 }
 
 type Survey struct {
@@ -202,3 +204,6 @@ func (s *surveyor) place(node ast.Node) string {
 	position := s.fset.PositionFor(node.Pos(), false)
 	return fmt.Sprintf("%s:%d", position.Filename, position.Line)
 }
+
+// line returns the line on which a call's arguments begin.
+func (s *surveyor) line(call *ast.CallExpr) int { return s.fset.PositionFor(call.Lparen, false).Line }

@@ -5,8 +5,12 @@ import (
 	"go/ast"
 	"go/token"
 	"go/types"
+	"slices"
 	"sync"
 )
+
+// background stands among a context's origins for context.Background(). It sorts before the functions.
+const background = -1
 
 // A walk finds the calls, placeholders and function values in one declaration.
 type walk struct {
@@ -121,11 +125,14 @@ func (s *fileSurveyor) isPlaceholder(call *ast.CallExpr) bool {
 	return s.info.Uses[name] == s.kind.placeholder
 }
 
-// isCallTo takes a function's import path and name.
-func (s *fileSurveyor) isCallTo(call *ast.CallExpr, fullName string) bool {
+func (s *fileSurveyor) isBackground(call *ast.CallExpr) bool {
+	return s.isCallTo(call, "context", "Background")
+}
+
+func (s *fileSurveyor) isCallTo(call *ast.CallExpr, path, function string) bool {
 	name, _ := calledName(call)
 	called, ok := s.info.Uses[name].(*types.Func)
-	return ok && called.Pkg() != nil && called.Pkg().Path()+"."+called.Name() == fullName
+	return ok && called.Name() == function && called.Pkg() != nil && called.Pkg().Path() == path
 }
 
 // isDefault reports whether a placeholder is only there for when holder's context is nil.
@@ -136,6 +143,9 @@ func (w *walk) isDefault(holder *function, placeholder *ast.CallExpr) bool {
 func (w *walk) visitCall(call *ast.CallExpr, holder func() *function) {
 	name, selector := calledName(call)
 	w.isSettled[name] = true
+	if w.isBackground(call) {
+		w.origins.give(call.Lparen, background)
+	}
 	if w.isPlaceholder(call) {
 		if !w.isSettled[call] && !w.isDefault(holder(), call) {
 			w.addPlaceholder(holder(), call, w.isArgument[call])
@@ -167,7 +177,11 @@ func (w *walk) visitCall(call *ast.CallExpr, holder func() *function) {
 // addCalls records the function that a call names, and each callback that it passes a context to.
 func (w *walk) addCalls(call *ast.CallExpr, holder func() *function) {
 	add := func(callee int, passed []token.Pos) {
-		w.Calls = append(w.Calls, Call{Caller: holder().id, Callee: callee, Origins: w.origins.at(passed)})
+		found := Call{Caller: holder().id, Callee: callee, Origins: w.origins.at(passed), Line: w.line(call)}
+		if found.IsFromBackground = slices.Contains(found.Origins, background); found.IsFromBackground {
+			found.Origins = found.Origins[1:]
+		}
+		w.Calls = append(w.Calls, found)
 	}
 	name, _ := calledName(call)
 	switch callee := w.functionNamed(name); {
