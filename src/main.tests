@@ -686,3 +686,41 @@ test "there's a warning for a context that isn't followed, even with no patches"
     `
   expect run_on(code, "--entry m.main") == CommandResult { stdout, stderr }
 }
+
+test "there's a warning for another build that uses a changed function as a value" with scenarios {
+  code = `
+    package main
+
+    func Query() {}
+
+    func main() { Query() }
+    `
+  hook = `
+    //go:build integration
+
+    package main
+
+    var hook func() = Query
+    `
+  other = `
+    //go:build integration
+
+    package main
+
+    var QueryCount, lastQuery int
+    `
+  stdout = `
+    Stage 1 of 1
+      adds a context to m.Query (main.go:3)
+
+    The plan changes 1 signature in 1 stage. Each stage type-checks.
+    A placeholder remains at the entry point m.main (main.go:5).
+
+    `
+  stderr = `
+    ctxplan: warning: hook.go may use Query, but isn't in this build, so it's not patched or checked
+
+    `
+  expect run_on(code, "--entry m.main", [("m/hook.go", hook), ("m/other.go", other)])
+    == CommandResult { stdout, stderr }
+}
