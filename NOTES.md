@@ -106,5 +106,5 @@
 - Nested modules, testdata, and names that begin with `.` or `_` are passed over, but not a folder
   that go.mod says to `ignore`. Vendored code never changes. A Go file that's a link, or whose text isn't
   UTF-8, is refused.
-- There's a warning for a generated file that's patched, and for a file of another build that seems to
-  call a changed function. There's none if it only uses the function as a value.
+- There's a warning for a generated file that's patched, and for a file of another build in which the
+  name of a function that gains a context is a whole word, even in a comment.

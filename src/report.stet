@@ -1,4 +1,5 @@
 // Puts a plan, or the reasons why there is none, into words. Everything is returned as lines.
+import unicode
 import ./callgraph { CallGraph, Function, Pin }
 import ./golang { File }
 import ./layout { Layout }
@@ -171,15 +172,20 @@ fn is_generated(file: File) -> Bool {
   })
 }
 
-const not_in_a_name = ascii_set_where(c => not (c.is_letter() or c.is_digit() or c == '_'))
+fn is_in_a_name(char: Char) -> Bool {
+  unicode.is_letter(char) or unicode.is_digit(char) or char == '_'
+}
 
-// Finds one of the names just before a parenthesis. The file has no types, so this is only a hint.
-fn first_called(file: File, names: Set<Text>) -> Text? {
-  for line in file.text.lines() {
-    pieces = line.split('(').list()
-    for piece in pieces[..pieces.size - 1] {
-      word = piece.split_in(not_in_a_name).last() else continue
-      if names.has(word) { return word }
+// Finds one of the names as a whole word. The file has no types, so this is only a hint.
+fn first_named(file: File, names: Set<Text>) -> Text? {
+  var word = ""
+  for char in "{file.text}\n".chars {
+    if is_in_a_name(char) {
+      word.push_char(char)
+    } else if names.has(word) {
+      return word
+    } else {
+      word.clear()
     }
   }
 
@@ -198,7 +204,7 @@ pub fn warnings(plan: Plan, files: [File], patched: Set<Text>, left_out: Set<Tex
       lines.push("{file.path} is generated, so change its generator too")
     }
 
-    if left_out.has(file.path) and first_called(file, changed_names) is some(word) {
+    if left_out.has(file.path) and first_named(file, changed_names) is some(word) {
       lines.push(
         "{file.path} may use {word}, but isn't in this build, so it's not patched or checked"
       )
