@@ -724,3 +724,31 @@ test "there's a warning for another build that uses a changed function as a valu
   expect run_on(code, "--entry m.main", [("m/hook.go", hook), ("m/other.go", other)])
     == CommandResult { stdout, stderr }
 }
+
+test "a placeholder in a variable that's only compared isn't listed as replaced" with scenarios {
+  code = `
+    package main
+
+    import "context"
+
+    func Query() {}
+
+    func Load(ctx context.Context) {
+      todo := context.TODO()
+      if ctx == todo {
+        return
+      }
+      Query()
+    }
+
+    func main() { Load(context.Background()) }
+    `
+  stdout = `
+    Stage 1 of 1
+      adds a context to m.Query (main.go:5)
+
+    The plan changes 1 signature in 1 stage. Each stage type-checks.
+
+    `
+  expect run_on(code, "--entry m.main") == CommandResult { stdout }
+}

@@ -285,3 +285,19 @@ test "any context can replace a placeholder, wherever that's written" {
   expect lines.starts_with("func top") and not lines.contains("TODO")
   if use == "slow(TODO)" { expect lines.contains("slow(v)") }
 }
+
+test "a placeholder stays in a variable that's only compared" {
+  code = `
+    import "context"
+    func slow() {}
+    func load(ctx context.Context) {
+      todo := context.TODO()
+      if ctx == todo { return }
+      slow()
+    }
+    `
+  expect new_lines(code) == `
+    func slow(ctx context.Context) {}
+      slow(ctx)
+    `
+}
