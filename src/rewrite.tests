@@ -301,3 +301,22 @@ test "a placeholder stays in a variable that's only compared" {
       slow(ctx)
     `
 }
+
+test "a variable isn't only compared if the plan passes it" {
+  code = `
+    import "context"
+    func slow() {}
+    func load(ctx context.Context, all []context.Context) {
+      for _, ctx := range all {
+        if ctx == nil { ctx = context.TODO() }
+        slow()
+      }
+    }
+    `
+  expect new_lines(code) == `
+    func slow(ctx context.Context) {}
+    func load(ctx2 context.Context, all []context.Context) {
+        if ctx == nil { ctx = ctx2 }
+        slow(ctx)
+    `
+}

@@ -219,8 +219,35 @@ COMPARISONS = [
 ]
 
 
+# Ways to put a placeholder straight into the variable todo, before USE.
+STORES = [
+    "todo := context.TODO(); USE",
+    "var todo context.Context = (context.TODO()); USE",
+    "var todo any; todo = context.TODO(); USE",
+    "_, todo := 1, context.TODO(); func() { USE }()",
+    "if todo := context.TODO(); yes { USE }",
+    "todo := context.Background(); func() { (todo) = context.TODO() }(); USE",
+    "func(todo any) { todo = context.TODO(); USE }(nil)",
+]
+
+# Here a variable is compared, but the target mustn't be left with its placeholder.
+ALSO_PASSED = [
+    "todo := context.TODO(); note(todo == nil); slowWith(todo)",
+    "todo := context.TODO(); p := &todo; note(todo == nil); slowWith(*p)",
+    "slowWith(func() (r context.Context) { r = context.TODO(); note(r == nil); return }())",
+    "v = context.TODO(); note(v == context.Background())",
+    "func(u any) { v := context.TODO(); note(u == v); slow() }(v)",
+]
+
+
 def comparison_trials():
-    for comparison in COMPARISONS:
+    stored = [
+        store.replace("USE", comparison.replace("context.TODO()", "todo"))
+        for store in STORES
+        for comparison in COMPARISONS
+        if "slowWith" not in comparison
+    ]
+    for comparison in COMPARISONS + stored + ALSO_PASSED:
         for parameter, body in [("v context.Context", "@"), ("", "v := context.WithoutCancel(context.Background()); @")]:
             body = body.replace("@", f"{comparison}; slow(); _ = v")
             code = f"func F#({parameter}) {{ {body} }}\nfunc try#(c context.Context) {{ F#({parameter and 'c'}) }}"
