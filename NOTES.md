@@ -86,8 +86,10 @@
 - A placeholder is a default for nil, and stays, if it only runs when the function's context is nil, or
   as in `c := context.TODO(); if ctx != nil { c = ctx }`. So is `ctx = context.TODO()` under an `if` or a
   `switch` that looks at `ctx`. Anywhere else that becomes `ctx = ctx`, which can then be deleted.
-- A placeholder stays if it's an operand of `==` or `!=`, or a `switch` compares it. One that's put in a
-  variable first is replaced, which changes what the comparison finds.
+- A placeholder stays if it's an operand of `==` or `!=`, or a `switch` compares it. So does one that's
+  put straight into a local variable that's only ever compared, and the plan never passes that variable.
+  A named result doesn't count as one. Nor does the function's own context, or an inner one of its name
+  that holds other values too, since the plan may pass those, and rule 3 comes first.
 - An entry point that receives a context passes it on, and its callers are left alone.
 - A type is tied to an interface if it has the interface's methods, even if it's never assigned to it.
   A type parameter matches any type.

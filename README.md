@@ -18,9 +18,9 @@ receiver or goes to a helper that's given no context or that passes it a placeho
 There's a warning for a call whose context isn't followed, as in `Query(s.ctx)`, even if there are no
 patches. There's none for a callback that isn't followed, since the call to it isn't seen.
 
-A placeholder that's only a default for a nil context stays. If a function's own code, or a call such as
-`Handle(w, nil)`, shows that its context may be nil where it would be passed, the plan is refused until
-you've ruled that out.
+A placeholder that's only compared, or is only a default for a nil context, stays. If a function's own
+code, or a call such as `Handle(w, nil)`, shows that its context may be nil where it would be passed, the
+plan is refused until you've ruled that out.
 
 If a function's own code shows that its context has ended where the plan passes it, as after `cancel()`,
 a group's `Wait` or `<-ctx.Done()`, there's a warning. That call would stop at once, so look at it.

@@ -56,7 +56,7 @@ func (s *fileSurveyor) sight(holder *function, call *ast.CallExpr) string {
 	// An inner request may be an outgoing one, so only an inner context stands in for the parameter.
 	isInner := named != nil && named != own && !holder.carrier.isRequest && s.kind.accepts(named.Type())
 	switch {
-	case isInner && s.canStandIn(s.nilsOf(holder, named), call):
+	case isInner && !s.keepsPlaceholder[named.Pos()] && s.canStandIn(s.nilsOf(holder, named), call):
 		return "inner_context"
 	case s.nilsOf(holder, own).at(call)&aNil != 0:
 		return "maybe_nil"

@@ -78,6 +78,8 @@ type fileSurveyor struct {
 	layout Layout
 	// The sites whose context has to be converted, by their places in the layout.
 	conversions map[int]token.Pos
+	// The variables whose placeholder stays, since they're only compared, by where they're declared.
+	keepsPlaceholder map[token.Pos]bool
 
 	steps map[*function][]*step
 	// For each context variable, the calls that may be made after it has ended.
@@ -97,7 +99,7 @@ func Of(module *load.Module, typeName, placeholderName string) (*Survey, error) 
 		for _, file := range p.Files {
 			files = append(files, &fileSurveyor{
 				surveyor: s, file: file, info: p.Info,
-				nils: map[*types.Var]*nilReader{}, conversions: map[int]token.Pos{},
+				nils: map[*types.Var]*nilReader{}, conversions: map[int]token.Pos{}, keepsPlaceholder: map[token.Pos]bool{},
 				steps: map[*function][]*step{}, lateCalls: map[types.Object]map[*ast.CallExpr]bool{},
 			})
 		}

@@ -40,6 +40,7 @@ func (s *fileSurveyor) findUses(name string, node ast.Node) {
 		fileSurveyor: s, name: name, isSettled: map[ast.Node]bool{}, isArgument: map[ast.Node]bool{},
 		origins: newFlow(), callbacks: newFlow(),
 	}
+	w.settleComparisons(node)
 	w.visit(node, sync.OnceValue(func() *function {
 		if declaration, ok := node.(*ast.FuncDecl); ok {
 			return s.declared[declaration.Name.Pos()]
@@ -83,12 +84,6 @@ func (w *walk) visit(root ast.Node, holder func() *function) {
 		case *ast.RangeStmt:
 			w.assign(node.Key, node.X)
 			w.assign(node.Value, node.X)
-		case *ast.BinaryExpr:
-			w.settle(node.X, node.Y) // A context can only be an operand of == or !=.
-		case *ast.SwitchStmt:
-			w.settle(node.Tag)
-		case *ast.CaseClause:
-			w.settle(node.List...)
 		case *ast.CallExpr:
 			w.visitCall(node, holder)
 		case *ast.Ident:
@@ -98,15 +93,6 @@ func (w *walk) visit(root ast.Node, holder func() *function) {
 		}
 		return true
 	})
-}
-
-// settle passes over any placeholder among values that are being compared.
-func (w *walk) settle(values ...ast.Expr) {
-	for _, value := range values {
-		if call, ok := ast.Unparen(value).(*ast.CallExpr); ok {
-			w.isSettled[call] = true
-		}
-	}
 }
 
 func (w *walk) functionNamed(name *ast.Ident) *function {
