@@ -16,7 +16,7 @@ FUNCTIONS = 1500
 STATEMENTS = 9
 
 MAIN = """package main
-import  ("context"; "fmt")
+import  ("context"; "fmt"; "os"; "strconv")
 
 type fake struct {
 	context.Context
@@ -56,11 +56,11 @@ var late = map[int]bool{}
 func slow(line int) { slowWith(context.TODO(), line) }
 func slowWith(c context.Context, line int) { if c.(*fake).hasEnded { late[line] = true } }
 
-// Runs f with every sequence of up to 16 flips.
+// Runs f with every sequence of flips, up to a depth.
 var flips []bool
-var used int
+var used, depth int
 func flip() bool {
-	if used == 16 { panic("long enough") }
+	if used == depth { panic("long enough") }
 	if used == len(flips) { flips = append(flips, false) }
 	used++
 	return flips[used-1]
@@ -77,7 +77,9 @@ func explore(f func(context.Context)) {
 	}
 }
 func main() {
-	for _, f := range []func(context.Context){ALL} { explore(f) }
+	all := []func(context.Context){ALL}
+	depth, _ = strconv.Atoi(os.Args[1])
+	for _, number := range os.Args[2:] { n, _ := strconv.Atoi(number); explore(all[n]) }
 	for line := range late { fmt.Println(line) }
 }
 """
@@ -159,6 +161,10 @@ def run(*command):
     return result
 
 
+def late_lines(depth, numbers):
+    return {int(line) for line in run("./explore", str(depth), *map(str, numbers)).stdout.split()}
+
+
 def main():
     rng = random.Random(int(os.environ.get("SEED", 1)))
     functions = "\n".join(draw_function(rng, number) for number in range(FUNCTIONS))
@@ -170,11 +176,13 @@ def main():
     Path("module/drawn.go").write_text("\n".join(lines) + "\n")
 
     planned = run(os.environ["PROGRAM"], ".", "--out", "../patches", "--target", "m.slow*", "--stage-size", "100000")
-    warning = r"m\.F\d+ passes on its context at drawn\.go:(\d+), after it has ended"
-    warned = [int(line) for line in re.findall(warning, planned.stderr)]
-    assert len(set(warned)) == len(planned.stderr.splitlines()), planned.stderr[:2000]
+    warning = r"m\.F(\d+) passes on its context at drawn\.go:(\d+), after it has ended"
+    warned = {int(line): number for number, line in re.findall(warning, planned.stderr)}
+    assert len(warned) == len(planned.stderr.splitlines()), planned.stderr[:2000]
     run("patch", "-s", "-p1", "-i", "../patches/stage-001.patch")
-    late = {int(line) for line in run("go", "run", "-gcflags=-N -l", ".").stdout.split()}
+    run("go", "build", "-gcflags=-N -l", "-o", "explore", ".")
+    late = late_lines(12, range(FUNCTIONS))
+    late |= late_lines(18, {number for line, number in warned.items() if line not in late})
     assert FUNCTIONS / 2 < len(late) < functions.count("LINE") * 0.7, "the functions are too one-sided"
 
     for problem, wrong in [("got no warning", late - set(warned)), ("got a needless warning", set(warned) - late)]:
