@@ -43,31 +43,34 @@ func (r endingReader) findLateCalls() map[*ast.CallExpr]bool {
 			}
 		}
 	}
-	isEnding := r.findEndings()
-	if len(isEnding) == 0 {
+	endings := r.findEndings()
+	if endings == nil {
 		return isLate
 	}
-	endingsAfter := func(s *step, onward func(*step) []*step) []*step {
-		return slices.DeleteFunc(reach(s.next, onward), func(later *step) bool { return !isEnding[later] })
+	var ended, exits []*step
+	for _, s := range endings {
+		ended, exits = append(ended, s.next...), append(exits, s.exit)
 	}
-	var ended []*step
-	for _, s := range r.steps {
-		if isEnding[s] {
-			ended = append(ended, s.next...)
-		}
-		if !s.isDeferred {
-			continue
-		}
-		// A deferred call was given the context at once, but a literal only reads the variable at the exit.
-		if len(endingsAfter(s, r.untilAssigned)) > 0 {
+
+	// A deferred call is given the context at once, so any ending of that context that follows counts.
+	for _, s := range reach(endings, r.sinceAssigned) {
+		if s.isDeferred {
 			mark(s.call)
 		}
-		later := endingsAfter(s, func(s *step) []*step { return s.next })
-		if slices.Contains(reach(later, r.untilAssigned), s.exit) {
+	}
+	// A deferred literal only reads the variable at the exit, so just the last context's endings count.
+	isLast := map[*step]bool{}
+	for _, s := range reach(exits, r.sinceAssigned) {
+		isLast[s] = true
+	}
+	lastEndings := slices.DeleteFunc(endings, func(s *step) bool { return !isLast[s] })
+	for _, s := range reach(lastEndings, func(s *step) []*step { return s.previous }) {
+		if s.isDeferred {
 			ended = append(ended, s.literals...)
 		}
 	}
-	for _, s := range reach(ended, func(s *step) []*step { return slices.Concat(r.untilAssigned(s), s.literals) }) {
+
+	for _, s := range reach(ended, r.untilAssigned) {
 		if s.call != nil {
 			mark(s.call)
 		}
@@ -79,15 +82,21 @@ func (r endingReader) untilAssigned(s *step) []*step {
 	if slices.ContainsFunc(s.targets, r.isVariable) {
 		return nil
 	}
-	return s.next
+	return slices.Concat(s.next, s.literals)
+}
+
+func (r endingReader) sinceAssigned(s *step) []*step {
+	if slices.ContainsFunc(s.targets, r.isVariable) {
+		return nil
+	}
+	return s.previous
 }
 
 // findEndings returns the steps that end the context, or show that it has ended.
-func (r endingReader) findEndings() map[*step]bool {
-	isEnding := map[*step]bool{}
+func (r endingReader) findEndings() (endings []*step) {
 	for _, s := range r.steps {
 		if r.isContext(receiverOf(s.channel, "Done")) {
-			isEnding[s] = true
+			endings = append(endings, s)
 		}
 		isReturned := len(s.values) == 1 && slices.ContainsFunc(s.targets, r.isVariable)
 		for i, target := range s.targets {
@@ -96,19 +105,19 @@ func (r endingReader) findEndings() map[*step]bool {
 			case isReturned:
 				for _, later := range r.whileTied(s, target) {
 					if later.call != nil && !later.isDeferred && r.endsBy(later.call, target) {
-						isEnding[later] = true
+						endings = append(endings, later)
 					}
 				}
 			case r.isRequest && r.isContext(nth(s.values, i)):
 				for _, later := range r.whileTied(s, target) {
 					if r.isSame(receiverOf(later.channel, "Done"), target) {
-						isEnding[later] = true
+						endings = append(endings, later)
 					}
 				}
 			}
 		}
 	}
-	return isEnding
+	return endings
 }
 
 // whileTied returns the steps after an assignment at which other still belongs to the context. It goes

@@ -15,9 +15,9 @@ type step struct {
 	channel         ast.Expr
 	targets, values []ast.Expr // A declaration or a range may have no values.
 
-	next     []*step // in the same function or literal
-	literals []*step // the first steps of those that are written or called here
-	exit     *step   // the last step of the function or literal that it's in
+	next, previous []*step // in the same function or literal
+	literals       []*step // the first steps of those that are written or called here
+	exit           *step   // the last step of the function or literal that it's in
 
 	// Only an exit has these.
 	deferred []*step // the first steps of the literals that may run then
@@ -66,6 +66,9 @@ func stepsOf(info *types.Info, function ast.Node) []*step {
 	}
 	steps := reach([]*step{t.traceBody(function)}, func(s *step) []*step { return slices.Concat(s.next, s.literals) })
 	for _, s := range steps {
+		for _, next := range s.next {
+			next.previous = append(next.previous, s)
+		}
 		if s.call != nil {
 			s.literals = t.literalsCalledBy(s.call)
 		}
