@@ -1,21 +1,9 @@
 # Notes
 
 ## Open questions
-- **If a function takes several contexts, which does a call pass?** Here, all of them. So a placeholder
-  that's given for any of them is threaded, even if only another goes on to the target.
-- **Is every implementation of an interface's method on the way if one is, even when they all have a
-  context?** Here it is, so a caller that gives any of them a placeholder gains a context. A run that
-  starts halfway through a plan needs that to find the placeholders that the earlier stages left.
-- **Should a context that may be nil stop the plan?** Here it does, if the function's own code shows
-  that, as in `if ctx != nil { trace(ctx) }; Query()`. There's no option to go on, even for a type of your
-  own whose nil is valid. The other choices are a warning, or a placeholder that loses the cancellation.
 - **Should the callers of an entry point that receives a context get a warning?** Here they do, since
   those calls put nobody on the way, and the ticket only excuses a caller that's an entry point itself.
 - **Is `Query(nil)` a context that isn't followed?** Here it is, since that query can't be stopped either.
-- **Should there be a warning for a method that may be called by reflection?** Here there's none. A
-  method that a template calls gains a context, and the template then fails when it's run.
-- **May a method come to match an interface that it didn't match before?** Here it may. A type switch
-  that tries `Run(ctx)` before `Run()` then takes its first case, with no warning.
 
 ## Rules that must always hold
 1. Every stage that I'm offered passes type checking, on top of the stages before it.
@@ -46,6 +34,8 @@
 - The new parameter comes first. It's named `ctx`, or `ctx2` and so on if the function uses that name.
 - A function already receives a context if a parameter has that type or implements it, or its receiver
   has exactly that type. A slice of contexts, or one in a struct's field, doesn't count.
+- If a function takes several contexts, a call passes all of them. So a placeholder that's given for
+  any of them is threaded, even if only another goes on to the target.
 - A context of another type replaces a placeholder as `context.Context(c)`, unless it's an argument to a
   function that isn't generic.
 - A context parameter that has no name, or is hidden where it's needed, is renamed. If an inner block
@@ -53,7 +43,8 @@
 - A context or a request may be nil where the function's own code shows it: it's compared with nil, it's
   declared with no value, or it came with an error or an `ok` that then says that it failed. A test
   rules that out, as in `if ctx == nil { return }`, and so does an assignment. If the plan would have to
-  pass a function's own context where it may be nil, the plan is refused.
+  pass a function's own context where it may be nil, the plan is refused. There's no option to go on,
+  even for a type of your own whose nil is valid.
 - A call by name, not through an interface or a variable, that writes `nil` for a function's context or
   request shows that it may be nil when the function starts. So does a converted nil. A test, an
   assignment or a placeholder that's a default for nil rules that out. The refusal names the first such
@@ -93,6 +84,12 @@
 - An entry point that receives a context passes it on, and its callers are left alone.
 - A type is tied to an interface if it has the interface's methods, even if it's never assigned to it.
   A type parameter matches any type.
+- If one implementation of an interface's method is on the way, they all are, even when they all have a
+  context. So a caller that gives any of them a placeholder gains a context.
+- A method may come to match an interface that it didn't match before, with no warning. A type switch
+  that tries `Run(ctx)` before `Run()` then takes its first case.
+- There's no warning for a call by reflection. A method that a template calls gains a context, and the
+  template then fails when it's run.
 - A signature can't change if the function is `main`, `init`, a test, without a body, linked by name,
   used as a value or called as `f(g())` with several results. A package's variable can be an entry
   point, under the first name in its declaration.

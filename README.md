@@ -118,12 +118,14 @@ that a run ends.
   that the target got. Work that chose its own context has to keep running. It only tries the routes in
   its tables, and only with `context.Context`.
 - That a patched program still does what it did. A stage that compiles may not, so run your tests after
-  each one. NOTES.md's open questions list the known ways. test/behavior.py runs programs that pass nil
-  for a context, test for that, compare it, assert an outside interface or link by name. Each must work
-  as before, or be refused.
+  each one. The known ways are a nil or an ended context that isn't seen, a call by reflection, a method
+  that comes to match another interface, and a comparison with a placeholder that's also used in some
+  other way. test/behavior.py runs programs that pass nil for a context, test for that, compare it,
+  assert an outside interface or link by name. Each must work as before, or be refused.
 - The warnings for a context that has ended. test/endings.py draws 1,500 functions, and runs them along
   their paths once they're patched. Just the lines that passed an ended context must have a warning.
-- Which signatures can't change, and the refusals for a context that may be nil.
+- Which signatures can't change, the refusals for a context that may be nil, and the warnings for files
+  of other builds.
 - All of the Go code, including finding calls, callbacks, contexts and interfaces, tracing where a
   call's context comes from, and choosing which packages to check again after a stage. Generated
   programs try the tracing, and must end with exactly a model's text.
