@@ -90,9 +90,10 @@ that a run ends.
   plan's.
 - If a placeholder that was already there has been traced to a function on the way to a target, a stage
   replaces it, unless an entry point holds it or receives it. Tracing it is only tested.
-- If a call to a function on the way is traced to nobody on the way, its caller is picked for a warning,
-  at that line or an earlier one, unless either is an entry point or the context comes from
-  `context.Background()`. Wording the warning, and that no other caller gets one, are only tested.
+- If a call gives a context to a function on the way, and that's traced to nobody on the way, the caller
+  is picked for a warning, at that line or an earlier one. It's only excused if it's an entry point, or
+  the context comes from `context.Background()`. Printing the warning, and that no other caller gets
+  one, are only tested.
 - Nothing changes needlessly. Each function that gains a context, or has its placeholders replaced,
   would have to in any plan that keeps the rules (`are_sound` in src/roles.stet). Code that no call,
   context or interface connects to a target is left alone.
