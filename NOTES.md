@@ -1,28 +1,35 @@
 # Notes
 
 ## Open questions
-- **Should the callers of an entry point that receives a context get a warning?** Here they do, since
-  those calls put nobody on the way, and the ticket only excuses a caller that's an entry point itself.
-- **Is `Query(nil)` a context that isn't followed?** Here it is, since that query can't be stopped either.
+- **Does a helper that hands its callback to a second helper "only call it"?** Here it doesn't. Its
+  parameter is a hook, so if one of its callbacks is on the way, all of its callers' placeholders are.
+- **Does a function leave its hook when a named function type is put in one of the module's interfaces,
+  or by `copy`?** Here it does, since the ticket lists neither, so the plan is refused.
+- **If a field has a named function type, does a literal that's stored in it get the warning?** Here it
+  does, and the warning names the field. As a target, that field stands for its type.
 
 ## Rules that must always hold
 1. Every stage that I'm offered passes type checking, on top of the stages before it.
 2. A function that already receives a context never gets a second one.
 3. After the last stage, a placeholder that reaches a target, by a call or a callback that's followed,
    remains only at an entry point that I allowed, or as a default for a nil context.
-4. Functions that share an interface or a recursion change in the same stage.
+4. Functions that share an interface or a recursion change in the same stage. So do joined hooks that
+   change, and all that's stored in them.
 5. Every target ends up with a context, and no signature changes unless a target needs it to. An entry
    point's never does.
 6. A stage is no larger than I asked for, unless it's one group that has to change together.
 7. My source files and my earlier patches are never written over.
 8. If a function's own code shows that the context which the plan passes has ended, I'm told where.
+9. A stored function that gains a context gets it from whoever calls it, never from whoever stored it.
+10. A module that had a plan before hooks were followed gets the same patches, unless it stores a function
+    that already has a context and is on the way.
 
 ## Other rules
 - The last stage leaves none of the plan's placeholders, and none in a function that's on the way to a
   target for any reason, except at an entry point, or where a rule below says that it stays. One in any
   other function is left alone.
 - A stage's size counts the functions that gain a context or have their old placeholders replaced, and
-  not the callers that only get a new argument.
+  the hooks and literals that get a line, and not the callers that only get a new argument.
 - Callees come first, so a group also takes in a function that calls one of its members and is called
   by another.
 - If the context type is `context.Context`, a function that takes both an `http.ResponseWriter` and an
@@ -58,11 +65,12 @@
   A handler's context variable is `r.Context()`, or one that's assigned just that.
 - A call that's deferred comes after an ending that follows the `defer`, as in
   `defer Query(); <-ctx.Done()`. A literal runs where it's written, and where its variable is called.
-- A closure uses the context of the function around it, unless it receives its own. So work that's
-  started with `go` or `defer` is canceled along with its caller.
+- A closure uses the context of the function around it, unless it receives its own or its hook changes.
+  So work that's started with `go` or `defer` is canceled along with its caller.
 - A callback is a literal, a named function or a method value that has a context parameter. It's passed
   a context if it's called where it's written or through a local variable, or if a call has both it and
-  a context among its arguments. That doesn't put the helper, or the helper's other callers, on the way.
+  a context among its arguments. If the helper only calls it, that doesn't put the helper, or the
+  helper's other callers, on the way.
 - A callback is still itself after a conversion, a type assertion or a copy to another local variable.
 - A call to a function that has a context, or to a callback, is judged by the context that it passes.
   That comes from what its expression mentions, from what's assigned anywhere to a local variable that
@@ -71,6 +79,7 @@
 - There's a warning for a call that gives a context to a function on the way, and puts nobody on the
   way, unless `context.Background()` is among what it comes from or the caller is an entry point. Each
   calling function gets one, at its first such call. A literal with its own context is its own caller.
+- The callers of an entry point that receives a context get that warning, and so does `Query(nil)`.
 - Passing a context to an outside interface's method, such as `http.Handler.ServeHTTP`, counts as a call
   to each of the module's implementations. That doesn't tie them to each other.
 - A parameter counts as a local variable, and `range` and a type switch count as assignments.
@@ -91,8 +100,8 @@
 - There's no warning for a call by reflection. A method that a template calls gains a context, and the
   template then fails when it's run.
 - A signature can't change if the function is `main`, `init`, a test, without a body, linked by name,
-  used as a value or called as `f(g())` with several results. A package's variable can be an entry
-  point, under the first name in its declaration.
+  used as a value other than by storing it in a hook, or called as `f(g())` with several results. A
+  package's variable can be an entry point, under the first name in its declaration.
 - Nor can a method that matches an interface of a package that the module depends on, if that's public
   or the package asks about it at run time, as `errors.Is` does for `Unwrap`. Nor can an interface's
   method that an outside type matches, if the module uses that type, or asserts the interface on a value
@@ -106,4 +115,41 @@
   that go.mod says to `ignore`. Vendored code never changes. A Go file that's a link, or whose text isn't
   UTF-8, is refused.
 - There's a warning for a generated file that's patched, and for a file of another build in which the
-  name of a function that gains a context is a whole word, even in a comment.
+  name of a function that gains a context is a whole word, even in a comment. So is the name of a hook
+  that changes, or of a function that has one in its signature.
+
+### Hooks
+- A hook is a variable, field, parameter or result in the module that holds a function, or slices, arrays
+  or maps of them. All that have one of the module's named function types are one hook: that type. An
+  alias counts as such a type, and so does a named slice, array or map of functions.
+- Hooks are joined where a function goes from one to another, by assignment, composite literal, call,
+  return, `append`, `range` or conversion. So are those whose types have to match, such as a parameter of
+  an interface's method and of its implementations. Assigning `nil`, or comparing with it, is harmless.
+- Joined hooks are to what's stored in them as an interface's method is to its implementations, even if
+  they already have a context. Storing a function puts nobody on the way. A recursion through hooks only
+  counts if they're on the way.
+- A helper only calls its callback if it otherwise just compares it with nil, or has it in local
+  variables, and doesn't store a literal that has its own context and calls it. A helper that does more
+  is judged by the calls through its hook. But it's still taken to call it too, if a function leaves that
+  hook in some other way, or a call through it passes a context that isn't followed.
+- A package's variable, a field or a named type that's a hook can be a target or an entry point, which
+  stands for all that are joined to it. `*` matches none, and a name that fits a function means that.
+- A literal gains its own context if its hook changes, and its calls then don't put the function around
+  it on the way. Where it names that function's context itself, that stays, and is traced as usual.
+- If a literal outside any function needs a context, its hook changes, unless the variable around it is an
+  entry point. A hook also changes if its literal would otherwise make it change, by way of the function
+  around that literal.
+- If the plan passes the surrounding context inside a literal whose joined hooks include a field or a
+  package's variable, there's one warning for that literal. It names the first of those by place.
+- Joined hooks can't change if a function enters or leaves them in any other way, such as by outside
+  code, a channel, an interface, a pointer or a type parameter. Nor if they hold an outside function, a
+  method expression, an entry point or a function that can't change. Nor if one is an entry point, has an
+  outside type, or is in the signature of an entry point or one that can't change. If they have to
+  change, the refusal gives the place that prevents it.
+- Each hook that changes gets a line, except a local variable, and so does each literal that gains a
+  context. A group in which a hook changes is listed by path and then by position.
+- A parameter or a result that has no name goes by `param` or `result`, then `result2` and so on. A
+  declaration's literals are numbered in order, first those that have a context and then the others.
+- A function type's new parameter comes first, and is named only if the others are.
+- A declaration such as `a, b func()` is split if only one of them changes. They're joined instead if it
+  gives them values too, or if the type has another function type in it.
