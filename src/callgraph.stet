@@ -13,11 +13,19 @@ pub type PinReason =
 
 pub data Pin { reason: PinReason, subject: Text = "" }
 
-// A function, a method, an interface's method or a variable's initializer. A function literal
-// counts as part of the function around it, unless it receives a context of its own.
+// A hook is a variable, a field, a parameter, a result or a named type that holds functions.
+pub type Form =
+  | function    // or a method, a variable's initializer, or a literal that receives a context
+  | variable    // the initializer of a hook, or one that calls none of the module's functions
+  | literal     // one with no context. Its code counts as part of the function around it.
+  | named_hook  // a package's variable, a field or a named type
+  | other_hook
+
+// Anything that may need a context. An interface's method and a hook stand for what they may run.
 pub data Function {
   name: Text,
   place: Text = "",
+  form: Form = :function,
   has_context: Bool = false,
   has_placeholder: Bool = false,
   pins: List<Pin> = [],

@@ -300,6 +300,7 @@ test "a match with code outside the module pins the method" {
     "T.Error outside_interface error",
     "T.MarshalText outside_interface encoding.TextMarshaler",
     "Job.CombinedOutput outside_type os/exec.Cmd",
+    "_ initializer",
   ]
 }
 
@@ -343,4 +344,32 @@ test "a function is pinned wherever the comment that links it by name is" {
     func free() {}
     `
   expect graph_of(sample).pin_names() == ["pull no_body", "b.pushed no_body", "b.pulled no_body"]
+}
+
+test "hooks and literals are named after the declarations that they're in" {
+  sample = `
+    -- a.go
+    package m
+    import "context"
+    type Command func(done func()) error
+    type Server struct{ load func(); Command; options struct{ all map[string][]func() }; n int }
+    type Runner interface{ Run(func(), int, func()) }
+    type Tree []Tree
+    var count, fetch = 0, func() {}
+    var jobs chan func()
+    func Pick(f func()) (int, func(), func()) {
+      local := func(inner func()) {}
+      _, _ = local, func(context.Context) {}
+      return 0, nil, nil
+    }
+    `
+  code = graph_of(sample)
+  expect code.names_where(function => function.form == :named_hook)
+    == ["Command", "Server.load", "Server.Command", "Server.options.all", "fetch"]
+  expect code.names_where(function => function.form == :other_hook) == [
+    "Command.done", "Runner.Run.param", "Runner.Run.param2", "Pick.f", "Pick.result",
+    "Pick.result2", "Pick", "Pick.func2.inner",
+  ]
+  expect code.names_where(function => function.form == :literal) == ["count.func1", "Pick.func2"]
+  expect code.names_where(function => function.has_context) == ["Pick.func1"]
 }

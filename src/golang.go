@@ -63,8 +63,8 @@ func convertFunction(f survey.Function) Function {
 		return Pin{Reason: PinReason(pin.Reason), Subject: pin.Subject}
 	})
 	return Function{
-		Name: f.Name, Place: f.Place, HasContext: f.HasContext, HasPlaceholder: f.HasPlaceholder,
-		Pins: pins, NilCall: f.NilCall,
+		Name: f.Name, Place: f.Place, Form: Form(f.Form),
+		HasContext: f.HasContext, HasPlaceholder: f.HasPlaceholder, Pins: pins, NilCall: f.NilCall,
 	}
 }
 

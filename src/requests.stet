@@ -1,6 +1,6 @@
 // Turns the names that the user gave into positions in the call graph.
 import glob
-import ./callgraph { CallGraph, Pin }
+import ./callgraph { CallGraph, Form, Pin }
 import ./roles { Goal }
 
 pub data Request {
@@ -17,9 +17,10 @@ fn matches(pattern: Str, name: Str) -> Bool {
   glob.matches_wildcard(pattern, name) or glob.matches_wildcard("*/{pattern}", name)
 }
 
-fn select(code: CallGraph, pattern: Str) -> List<Size> {
+fn select(code: CallGraph, pattern: Str, forms: [Form]) -> List<Size> {
   var exact = List<Size>(), found = List<Size>(), names = Set<Text>()
   for id, function in code.functions {
+    if not forms.has(function.form) { continue }
     if function.name == pattern { exact.push(id) }
     if matches(pattern, function.name) {
       found.push(id)
@@ -28,15 +29,22 @@ fn select(code: CallGraph, pattern: Str) -> List<Size> {
   }
 
   if not exact.is_empty() { return exact }
-  if found.is_empty() { fail BadName.unknown(pattern) }
   if names.size > 1 and not pattern.has('*') { fail BadName.ambiguous(pattern, names.keys()) }
+  found
+}
+
+// Looks among the functions, and then among some other forms.
+fn resolve(code: CallGraph, pattern: Str, others: [Form]) -> List<Size> {
+  var found = select(code, pattern, [:function])
+  if found.is_empty() or pattern.has('*') { found.extend(select(code, pattern, others)) }
+  if found.is_empty() { fail BadName.unknown(pattern) }
   found
 }
 
 pub fn Request.goal_in(self, code: CallGraph) -> Goal {
   var goal = Goal { targets: [] }
-  for pattern in @targets { goal.targets.extend(select(code, pattern)) }
-  for pattern in @entries { goal.entries.extend(select(code, pattern)) }
+  for pattern in @targets { goal.targets.extend(resolve(code, pattern, [])) }
+  for pattern in @entries { goal.entries.extend(resolve(code, pattern, [:variable])) }
   if @tests_are_entries {
     for id, function in code.functions {
       if function.pins.any(pin => pin.reason == :test) { _ = goal.entries.add(id) }

@@ -42,3 +42,18 @@ test "only a match with outside code can be ignored" {
   code = Request { targets: [], ignored_matches: ["io.Closer", ""] }.unpinned(example())
   expect code.functions[3].pins == [Pin { reason: :no_body }]
 }
+
+test "a star matches no hook, and no literal that has no context" {
+  code = CallGraph {
+    functions: [
+      Function { name: "app.New" },
+      Function { name: "app.New.func1", form: :literal },
+      Function { name: "app.New.load", form: :other_hook },
+      Function { name: "app.fetch", form: :variable },
+      Function { name: "app.fetch", form: :named_hook },
+    ],
+  }
+
+  expect Request { targets: ["app.*"], entries: ["app.*"] }.goal_in(code)
+    == Goal { targets: [0], entries: Set.of([0, 3]) }
+}

@@ -16,7 +16,7 @@ import (
 type Pin struct{ Reason, Subject string }
 
 type Function struct {
-	Name, Place                string
+	Name, Place, Form          string
 	HasContext, HasPlaceholder bool
 	Pins                       []Pin
 	NilCall                    *string
@@ -43,6 +43,7 @@ type function struct {
 	carrier *carrier
 	node    ast.Node // a FuncDecl, a FuncLit, an interface method's FuncType, or a variable's spec
 	syntax  *ast.FuncType
+	hook    *hook // if it's one
 
 	spareName string
 	reserved  []string // the spare names of the functions around it
@@ -61,6 +62,9 @@ type surveyor struct {
 	functions []*function
 	// The key is where the name is declared, which a generic function shares with its instances.
 	declared map[token.Pos]*function
+	// The literals and the variables' initializers, by their syntax.
+	written map[ast.Node]*function
+	hooks   map[types.Object]*function
 	// For each method of an outside interface, the module's methods that implement it.
 	implementations map[token.Pos][]*function
 	isLinked        map[string]bool
@@ -94,6 +98,7 @@ func Of(module *load.Module, typeName, placeholderName string) (*Survey, error) 
 	}
 	s := &surveyor{fset: module.Fset, kind: kind, declared: map[token.Pos]*function{}, isLinked: linkedSymbols(module)}
 	s.implementations = map[token.Pos][]*function{}
+	s.written, s.hooks = map[ast.Node]*function{}, map[types.Object]*function{}
 	var files []*fileSurveyor
 	for _, p := range packages {
 		for _, file := range p.Files {
@@ -108,6 +113,10 @@ func Of(module *load.Module, typeName, placeholderName string) (*Survey, error) 
 		file.eachDeclaration(file.declare)
 	}
 	for _, file := range files {
+		file.eachDeclaration(file.declareLiterals)
+	}
+	for _, file := range files {
+		file.eachDeclaration(file.declareHooks)
 		file.findNilCalls()
 	}
 	for _, file := range files {
@@ -181,6 +190,35 @@ func (s *fileSurveyor) declare(name string, node ast.Node) {
 	})
 }
 
+// declareLiterals adds a declaration's literals, and its initializer if it's a variable that runs code.
+// A plan adds and removes none of them, so each has the same position in every survey of the module.
+func (s *fileSurveyor) declareLiterals(name string, node ast.Node) {
+	_, isFunction := node.(*ast.FuncDecl)
+	var with, without []*function
+	for part := range ast.Preorder(node) {
+		syntax, isLiteral := part.(*ast.FuncLit)
+		_, isCall := part.(*ast.CallExpr)
+		if (isLiteral || isCall) && !isFunction && s.written[node] == nil {
+			initializer := s.add(name, node, nil)
+			initializer.Form = "variable"
+			initializer.pin("initializer", "")
+			s.written[node] = initializer
+		}
+		if isLiteral {
+			literal := s.add("", syntax, s.kind.carrierOf(s.info.TypeOf(syntax).(*types.Signature)))
+			if s.written[syntax] = literal; literal.HasContext {
+				with = append(with, literal)
+			} else {
+				literal.Form = "literal"
+				without = append(without, literal)
+			}
+		}
+	}
+	for at, literal := range slices.Concat(with, without) {
+		literal.Name = fmt.Sprintf("%s.func%d", name, at+1)
+	}
+}
+
 func (s *fileSurveyor) addDeclared(name string, ident *ast.Ident, node ast.Node, syntax *ast.FuncType) *function {
 	f := s.add(name, node, s.kind.carrierOf(s.info.Defs[ident].(*types.Func).Signature()))
 	s.declared[ident.Pos()] = f
@@ -190,7 +228,7 @@ func (s *fileSurveyor) addDeclared(name string, ident *ast.Ident, node ast.Node,
 
 func (s *fileSurveyor) add(name string, node ast.Node, carrier *carrier) *function {
 	f := &function{id: len(s.functions), carrier: carrier, node: node}
-	f.Function = Function{Name: name, Place: s.place(node), HasContext: carrier != nil}
+	f.Function = Function{Name: name, Place: s.place(node), Form: "function", HasContext: carrier != nil}
 	s.functions = append(s.functions, f)
 	return f
 }

@@ -1,12 +1,10 @@
 package survey
 
 import (
-	"fmt"
 	"go/ast"
 	"go/token"
 	"go/types"
 	"slices"
-	"sync"
 )
 
 // background stands among a context's origins for context.Background(). It sorts before the functions.
@@ -15,8 +13,6 @@ const background = -1
 // A walk finds the calls, placeholders and function values in one declaration.
 type walk struct {
 	*fileSurveyor
-	name     string
-	literals int
 	// These are names that are being called, and calls whose results are only being compared.
 	isSettled map[ast.Node]bool
 	// These are passed to something that isn't generic.
@@ -35,38 +31,36 @@ type heldCall struct {
 	holder func() *function
 }
 
-func (s *fileSurveyor) findUses(name string, node ast.Node) {
+func (s *fileSurveyor) findUses(_ string, node ast.Node) {
 	w := &walk{
-		fileSurveyor: s, name: name, isSettled: map[ast.Node]bool{}, isArgument: map[ast.Node]bool{},
+		fileSurveyor: s, isSettled: map[ast.Node]bool{}, isArgument: map[ast.Node]bool{},
 		origins: newFlow(), callbacks: newFlow(),
 	}
 	w.settleComparisons(node)
-	w.visit(node, sync.OnceValue(func() *function {
+	w.visit(node, func() *function {
 		if declaration, ok := node.(*ast.FuncDecl); ok {
 			return s.declared[declaration.Name.Pos()]
 		}
-		initializer := s.add(name, node, nil)
-		initializer.pin("initializer", "")
-		return initializer
-	}))
+		if spec, ok := node.(*ast.ValueSpec); !ok || s.hooks[s.info.Defs[spec.Names[0]]] == nil {
+			s.written[node].Form = "function"
+		}
+		return s.written[node]
+	})
 	for _, held := range w.calls {
 		w.addCalls(held.call, held.holder)
 	}
 }
 
-// visit takes the function that holds root lazily, so that a variable is only listed if it calls one.
+// visit takes the function that holds root lazily, so that a variable only counts as one if it has to.
 func (w *walk) visit(root ast.Node, holder func() *function) {
 	ast.Inspect(root, func(node ast.Node) bool {
 		switch node := node.(type) {
 		case *ast.FuncDecl:
 			w.receive(holder(), w.info.Defs[node.Name].(*types.Func).Signature())
 		case *ast.FuncLit:
-			signature := w.info.TypeOf(node).(*types.Signature)
-			if carrier := w.kind.carrierOf(signature); carrier != nil {
-				w.literals++
-				literal := w.add(fmt.Sprintf("%s.func%d", w.name, w.literals), node, carrier)
+			if literal := w.written[node]; literal.HasContext {
 				w.addSignature(literal, node.Type, holder())
-				w.receive(literal, signature)
+				w.receive(literal, w.info.TypeOf(node).(*types.Signature))
 				w.callbacks.give(node.Pos(), literal.id)
 				w.visit(node.Body, func() *function { return literal })
 				return false

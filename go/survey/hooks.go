@@ -1,0 +1,170 @@
+package survey
+
+import (
+	"go/ast"
+	"go/types"
+	"slices"
+)
+
+// A hook holds functions. It's listed among the survey's functions, since it can gain a context too.
+type hook struct {
+	// Whether it outlives a call, as a field or a package's variable does.
+	isKept bool
+	// Whether it gets a line if it changes. A local variable doesn't, nor does a use of a named type.
+	isListed bool
+}
+
+// held returns the signature of the functions that a value of type t holds, if it holds any. owner is
+// the innermost named type or alias on the way to that signature.
+func held(t types.Type) (signature *types.Signature, owner *types.TypeName) {
+	seen := make([]*types.Named, 0, 4) // A slice or a map may hold itself.
+	for {
+		switch outer := t.(type) {
+		case *types.Signature:
+			return outer, owner
+		case *types.Alias:
+			t, owner = outer.Rhs(), outer.Origin().Obj()
+		case *types.Named:
+			if slices.Contains(seen, outer.Origin()) {
+				return nil, nil
+			}
+			seen = append(seen, outer.Origin())
+			t, owner = outer.Underlying(), outer.Origin().Obj()
+		case *types.Slice:
+			t = outer.Elem()
+		case *types.Array:
+			t = outer.Elem()
+		case *types.Map:
+			t = outer.Elem()
+		default:
+			return nil, nil
+		}
+	}
+}
+
+func holdsFunctions(t types.Type) bool {
+	signature, _ := held(t)
+	return signature != nil
+}
+
+// declareHooks adds the hooks in some code. Each is named after the declarations that it's in.
+func (s *fileSurveyor) declareHooks(name string, root ast.Node) {
+	switch root := root.(type) {
+	case *ast.FuncDecl:
+		signature := s.info.Defs[root.Name].(*types.Func).Signature()
+		if root.Recv != nil {
+			s.declareHook(name, signature.Recv(), root.Recv, asLocal)
+		}
+		if root.Type.TypeParams != nil {
+			s.declareHooksIn(name, root.Type.TypeParams)
+		}
+		s.declareSignature(name, signature, root.Type)
+		if root.Body != nil {
+			s.declareHooksIn(name, root.Body)
+		}
+	case *ast.TypeSpec:
+		s.declareHook(name, s.info.Defs[root.Name], root.Name, asType)
+		if root.TypeParams != nil {
+			s.declareHooksIn(name, root.TypeParams)
+		}
+		s.declareHooksIn(name, root.Type)
+	case *ast.ValueSpec:
+		for _, ident := range root.Names {
+			s.declareHook(s.file.Package.Path+"."+ident.Name, s.info.Defs[ident], ident, asKept)
+		}
+		if root.Type != nil {
+			s.declareHooksIn(name, root.Type)
+		}
+		for _, value := range root.Values {
+			s.declareHooksIn(name, value)
+		}
+	}
+}
+
+func (s *fileSurveyor) declareHooksIn(name string, root ast.Node) {
+	ast.Inspect(root, func(node ast.Node) bool {
+		switch node := node.(type) {
+		case *ast.Ident:
+			if variable, ok := s.info.Defs[node].(*types.Var); ok && !variable.IsField() {
+				s.declareHook(name, variable, node, asLocal)
+			}
+			return false
+		case *ast.TypeSpec:
+			s.declareHooks(name+"."+node.Name.Name, node)
+		case *ast.FuncLit:
+			s.declareSignature(s.written[node].Name, s.info.TypeOf(node).(*types.Signature), node.Type)
+			s.declareHooksIn(name, node.Body)
+		case *ast.FuncType:
+			s.declareSignature(name, s.info.TypeOf(node).(*types.Signature), node)
+		case *ast.StructType:
+			s.declareList(name, "", node.Fields, s.info.TypeOf(node).(*types.Struct).Field, asKept)
+		case *ast.InterfaceType:
+			for _, field := range node.Methods.List {
+				if field.Names == nil {
+					s.declareHooksIn(name, field.Type)
+				} else {
+					s.declareHooksIn(name+"."+field.Names[0].Name, field.Type)
+				}
+			}
+		default:
+			return true
+		}
+		return false
+	})
+}
+
+func (s *fileSurveyor) declareSignature(name string, signature *types.Signature, syntax *ast.FuncType) {
+	s.declareList(name, "param", syntax.Params, signature.Params().At, asParameter)
+	if syntax.Results != nil {
+		s.declareList(name, "result", syntax.Results, signature.Results().At, asParameter)
+	}
+}
+
+// declareList adds the hooks among some fields, parameters or results. One with no name goes by unnamed.
+func (s *fileSurveyor) declareList(outer, unnamed string, list *ast.FieldList, at func(int) *types.Var, as use) {
+	isTaken := map[string]bool{}
+	next := 0
+	for _, field := range list.List {
+		var names []string
+		for i := range max(1, len(field.Names)) {
+			variable := at(next)
+			next++
+			short := variable.Name()
+			if short == "" {
+				short = firstFree(unnamed, func(name string) bool { return isTaken[name] })
+				isTaken[short] = holdsFunctions(variable.Type())
+			}
+			names = append(names, outer+"."+short)
+			if field.Names == nil {
+				s.declareHook(names[i], variable, field, as)
+			} else {
+				s.declareHook(names[i], variable, field.Names[i], as)
+			}
+		}
+		s.declareHooksIn(names[0], field.Type)
+	}
+}
+
+// A use is what a hook is declared as.
+type use int
+
+const (
+	asLocal     use = iota
+	asParameter     // or as a result
+	asKept          // as a field or a package's variable
+	asType
+)
+
+// declareHook adds a variable or a type, if it holds functions.
+func (s *fileSurveyor) declareHook(name string, object types.Object, node ast.Node, as use) {
+	signature, owner := held(object.Type())
+	if signature == nil {
+		return
+	}
+	h := s.add(name, node, s.kind.carrierOf(signature))
+	h.hook = &hook{isKept: as == asKept, isListed: as != asLocal && (owner == nil || owner == object)}
+	if h.Form = "other_hook"; as == asKept || as == asType {
+		h.Form = "named_hook"
+	}
+	s.hooks[object] = h
+}
