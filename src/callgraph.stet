@@ -2,14 +2,16 @@
 
 // Why a signature can't change.
 pub type PinReason =
-  | run_by_go          // main or init
-  | test               // a test, benchmark, fuzz test or example
-  | initializer        // a package's variable, which has no signature
-  | no_body            // it's written in assembly, or linked by name
-  | used_as_value      // the subject is where
-  | spread_call        // it's called as f(g()) with several results, and the subject is where
+  | run_by_go  // main or init
+  | test  // a test, benchmark, fuzz test or example
+  | initializer  // a package's variable, which has no signature
+  | no_body  // it's written in assembly, or linked by name
+  | used_as_value  // the subject is where
+  | spread_call  // it's called as f(g()) with several results, and the subject is where
   | outside_interface  // it implements the subject, which isn't the module's
-  | outside_type       // it's implemented by the subject, which isn't the module's
+  | outside_type  // it's implemented by the subject, which isn't the module's
+  | open_hook  // a function enters or leaves it at the subject, and not by another hook
+  | foreign_type  // it's a hook whose type, at the subject, is outside or has it as an argument
 
 pub data Pin { reason: PinReason, subject: Text = "" }
 
@@ -30,6 +32,10 @@ pub data Function {
   has_placeholder: Bool = false,
   pins: List<Pin> = [],
   nil_call: Text? = none,  // the place of the first call by name that writes nil for its context
+
+  // If it's a hook or is stored in one, the hook that stands for all that are joined to that. This
+  // is called their head, and has all of their pins.
+  joined: Size? = none,
 }
 
 // The name as a call would spell it, without its package or its type.

@@ -368,8 +368,84 @@ test "hooks and literals are named after the declarations that they're in" {
     == ["Command", "Server.load", "Server.Command", "Server.options.all", "fetch"]
   expect code.names_where(function => function.form == :other_hook) == [
     "Command.done", "Runner.Run.param", "Runner.Run.param2", "Pick.f", "Pick.result",
-    "Pick.result2", "Pick", "Pick.func2.inner",
+    "Pick.result2", "Pick.local", "Pick.func2.inner",
   ]
   expect code.names_where(function => function.form == :literal) == ["count.func1", "Pick.func2"]
   expect code.names_where(function => function.has_context) == ["Pick.func1"]
+}
+
+// The hooks and functions that are joined to the package's variable `hook`, and its pins.
+fn joined_to_hook(code: Str) -> Text {
+  sample = `
+    -- a.go
+    package m
+    import ("slices"; "strings"; "time")
+    var _, _, _ = slices.Max[[]int], strings.Cut, time.Now
+    type T struct{ field func() }
+    func (T) M() {}
+    func F() {}
+    var hook func()
+
+    `
+  found = graph_of(sample + code)
+  hook = found.functions.last_where(each => each.in_module() == "hook") else panic("it's declared")
+  head = hook.joined else panic("a hook has a head")
+  names = found.names_where(each => each.joined == head and each.in_module() != "hook")
+  (names.sorted() + found.functions[head].pins.map(pin => "{pin.reason} {pin.subject}")).join(", ")
+}
+
+table Joining | joined: Str            | code: Str {
+  assigned    | "F, T.M, f.func1, f.g" | `func f() { g := F; hook = g; g = T{}.M; (g) = func() {} }`
+  composed    | "F, T.field"           | `var _ = []*T{{hook}, {field: F}}`
+  passed      | "F, f.all"             | `func f(all ...func()) { f(hook, F); f(all[1:]...) }`
+  returned    | "f.g, f.result"        | `func f() (int, func()) { _, g := f(); g(); return 1, hook }`
+  ranged      | "all, f.g"             | `var all []func(); func f() { for _, g := range append(all, hook) { g() } }`
+  looked_up   | "all"                  | `var all map[int]func(); func f() { hook, _ = all[len(all)] }`
+  converted   | "C, C, F, c"           | `type C func(); var c C = F; func f() { C(hook)() }`
+  aliased     | "A, a, b"              | `type A = func(); var a A = hook; var b []A`
+  received    | "C, C, C.Run"          | `type C func(); func (c C) Run() { C(hook).Run() }`
+  implemented | "I.Do.f, T.Do.g"       | `type I interface{ Do(f func()) }; func (T) Do(g func()) { hook = g }`
+  nested      | "f.g, run.param"       | `var run func(func()) = f; func f(g func()) { hook = g }`
+  recast      | "T.field, U.field"     | `type U struct{ field func() }; var _ = U(T{hook})`
+  generic     | "f.g"                  | `func f[A any](a A, g func()) { f(a, hook) }`
+  harmless    | ""                     | `func f() { if hook != nil { hook = nil }; _ = hook; go hook() }`
+}
+
+test "hooks are joined where a function goes from one to another" {
+  joining = each(Joining.all)
+  expect joined_to_hook(joining.code) == joining.joined
+}
+
+test "a hook is pinned where a function enters or leaves it in any other way" {
+  code = each(
+    `func f() { time.AfterFunc(0, hook) }`,
+    `func f() { hook = new(strings.Builder).Reset }`,
+    `func f(c chan func()) { c <- hook }`,
+    `func f(c chan func()) { hook = <-c }`,
+    `func f(c chan func()) { for hook = range c {} }`,
+    `func f(all func(func(func()) bool)) { for hook = range all {} }`,
+    `var _ any = hook`,
+    `var _ = []any{hook}`,
+    `func f(x any) { hook, _ = x.(func()) }`,
+    `func f(x any) { switch x := x.(type) { case func(): hook = x } }`,
+    `var _ any = struct{ f func() }{hook}`,
+    `func f(g func()) { hook = g; println(f) }`,
+    `var _ = &hook`,
+    `func f(p *func()) { *p = hook }`,
+    `func f[A any](a A) { f(hook) }`,
+    `func f[A ~func()](a A) { hook = a }`,
+    `type B[A any] struct{ a A }; var _ = B[func()]{hook}`,
+    `type C func(); var c chan C; func f() { hook = C(nil); (<-c)() }`,
+    `func f(all []func()) { copy(all, []func(){hook}) }`,
+    `type I[A any] interface{ Do(A) }; func (T) Do(g func()) { hook = g }`,
+  )
+  expect joined_to_hook(code).ends_with("open_hook a.go:8")
+}
+
+test "a hook is pinned if its function type can't be edited, or a call can't" {
+  expect joined_to_hook(`type L[A any] []A; var l = L[func()]{hook}`)
+    .ends_with("foreign_type a.go:8")
+  expect graph_of("-- a.go\npackage m\nfunc f(g func(int, int) (int, int)) \{ g(g(1, 2)) }")
+      .pin_names()
+    == ["f.g spread_call a.go:2"]
 }

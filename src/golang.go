@@ -65,6 +65,7 @@ func convertFunction(f survey.Function) Function {
 	return Function{
 		Name: f.Name, Place: f.Place, Form: Form(f.Form),
 		HasContext: f.HasContext, HasPlaceholder: f.HasPlaceholder, Pins: pins, NilCall: f.NilCall,
+		Joined: f.Joined,
 	}
 }
 

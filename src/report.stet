@@ -79,6 +79,8 @@ fn reason(pin: Pin) -> Text {
     :spread_call => "the call at {pin.subject} passes it another call's results"
     :outside_interface => "it implements {pin.subject} {escape}"
     :outside_type => "it's implemented by {pin.subject} {escape}"
+    :open_hook => "a function enters or leaves it at {pin.subject}, in a way that isn't followed"
+    :foreign_type => "the function type at {pin.subject} is outside the module, or a type argument"
   }
 }
 

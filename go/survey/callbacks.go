@@ -6,7 +6,7 @@ import (
 	"go/types"
 )
 
-func (w *walk) isConversion(call *ast.CallExpr) bool { return w.info.Types[call.Fun].IsType() }
+func (s *fileSurveyor) isConversion(call *ast.CallExpr) bool { return s.info.Types[call.Fun].IsType() }
 
 // callbackSpot returns the spot of an expression that may be a callback, or a local variable that
 // holds one. A field, an element or a result has none.

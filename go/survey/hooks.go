@@ -8,11 +8,14 @@ import (
 
 // A hook holds functions. It's listed among the survey's functions, since it can gain a context too.
 type hook struct {
+	typ types.Type // what it's declared as
 	// Whether it outlives a call, as a field or a package's variable does.
 	isKept bool
 	// Whether it gets a line if it changes. A local variable doesn't, nor does a use of a named type.
 	isListed bool
 }
+
+func (f *function) isHook() bool { return f != nil && f.hook != nil }
 
 // held returns the signature of the functions that a value of type t holds, if it holds any. owner is
 // the innermost named type or alias on the way to that signature.
@@ -53,7 +56,7 @@ func (s *fileSurveyor) declareHooks(name string, root ast.Node) {
 	case *ast.FuncDecl:
 		signature := s.info.Defs[root.Name].(*types.Func).Signature()
 		if root.Recv != nil {
-			s.declareHook(name, signature.Recv(), root.Recv, asLocal)
+			s.declareHook(name, signature.Recv(), root.Recv, nil, asLocal)
 		}
 		if root.Type.TypeParams != nil {
 			s.declareHooksIn(name, root.Type.TypeParams)
@@ -63,21 +66,25 @@ func (s *fileSurveyor) declareHooks(name string, root ast.Node) {
 			s.declareHooksIn(name, root.Body)
 		}
 	case *ast.TypeSpec:
-		s.declareHook(name, s.info.Defs[root.Name], root.Name, asType)
+		s.declareHook(name, s.info.Defs[root.Name], root.Name, root.Type, asType)
 		if root.TypeParams != nil {
 			s.declareHooksIn(name, root.TypeParams)
 		}
 		s.declareHooksIn(name, root.Type)
 	case *ast.ValueSpec:
-		for _, ident := range root.Names {
-			s.declareHook(s.file.Package.Path+"."+ident.Name, s.info.Defs[ident], ident, asKept)
-		}
-		if root.Type != nil {
-			s.declareHooksIn(name, root.Type)
-		}
+		s.declareVariables(s.file.Package.Path, root, asKept)
 		for _, value := range root.Values {
 			s.declareHooksIn(name, value)
 		}
+	}
+}
+
+func (s *fileSurveyor) declareVariables(outer string, spec *ast.ValueSpec, as use) {
+	for _, ident := range spec.Names {
+		s.declareHook(outer+"."+ident.Name, s.info.Defs[ident], ident, spec.Type, as)
+	}
+	if spec.Type != nil {
+		s.declareHooksIn(outer+"."+spec.Names[0].Name, spec.Type)
 	}
 }
 
@@ -86,9 +93,13 @@ func (s *fileSurveyor) declareHooksIn(name string, root ast.Node) {
 		switch node := node.(type) {
 		case *ast.Ident:
 			if variable, ok := s.info.Defs[node].(*types.Var); ok && !variable.IsField() {
-				s.declareHook(name, variable, node, asLocal)
+				s.declareHook(name+"."+node.Name, variable, node, nil, asLocal)
 			}
-			return false
+		case *ast.ValueSpec:
+			s.declareVariables(name, node, asLocal)
+			for _, value := range node.Values {
+				s.declareHooksIn(name, value)
+			}
 		case *ast.TypeSpec:
 			s.declareHooks(name+"."+node.Name.Name, node)
 		case *ast.FuncLit:
@@ -136,9 +147,9 @@ func (s *fileSurveyor) declareList(outer, unnamed string, list *ast.FieldList, a
 			}
 			names = append(names, outer+"."+short)
 			if field.Names == nil {
-				s.declareHook(names[i], variable, field, as)
+				s.declareHook(names[i], variable, field, field.Type, as)
 			} else {
-				s.declareHook(names[i], variable, field.Names[i], as)
+				s.declareHook(names[i], variable, field.Names[i], field.Type, as)
 			}
 		}
 		s.declareHooksIn(names[0], field.Type)
@@ -155,16 +166,43 @@ const (
 	asType
 )
 
-// declareHook adds a variable or a type, if it holds functions.
-func (s *fileSurveyor) declareHook(name string, object types.Object, node ast.Node, as use) {
-	signature, owner := held(object.Type())
-	if signature == nil {
+// declareHook adds a variable or a type, if it holds functions. syntax is its type, if that's written.
+func (s *fileSurveyor) declareHook(name string, object types.Object, node ast.Node, syntax ast.Expr, as use) {
+	h := s.addHook(name, node, object.Type())
+	if h == nil {
 		return
 	}
-	h := s.add(name, node, s.kind.carrierOf(signature))
-	h.hook = &hook{isKept: as == asKept, isListed: as != asLocal && (owner == nil || owner == object)}
-	if h.Form = "other_hook"; as == asKept || as == asType {
+	s.hooks[object] = h
+	_, owner := held(object.Type())
+	h.hook.isKept, h.hook.isListed = as == asKept, as != asLocal && (owner == nil || owner == object)
+	if as == asKept || as == asType {
 		h.Form = "named_hook"
 	}
-	s.hooks[object] = h
+	if as == asType {
+		h.hook.typ = s.info.TypeOf(syntax)
+	}
+	if as == asKept && s.isLinked[symbolOf(s.file, name)] {
+		h.pin("no_body", "")
+	}
+}
+
+// addUnnamedHook adds a value that spells out a type of its own, such as a conversion.
+func (s *fileSurveyor) addUnnamedHook(value, syntax ast.Expr) *function {
+	h := s.addHook(s.info.TypeOf(value).String(), value, s.info.TypeOf(value))
+	if h != nil {
+		s.linkToType(h)
+	}
+	return h
+}
+
+// addHook passes over the context type, even if it's a function type, since a plan adds more of those.
+func (s *fileSurveyor) addHook(name string, node ast.Node, t types.Type) *function {
+	signature, _ := held(t)
+	if signature == nil || types.Identical(t, s.kind.typ) {
+		return nil
+	}
+	h := s.add(name, node, s.kind.carrierOf(signature))
+	h.Form, h.hook = "other_hook", &hook{typ: t}
+	s.ownHooks = append(s.ownHooks, h)
+	return h
 }

@@ -25,10 +25,10 @@ type step struct {
 }
 
 // reach returns some steps and all that they lead to, where onward says what may follow each.
-func reach(from []*step, onward func(*step) []*step) []*step {
-	var found []*step
-	isFound := map[*step]bool{}
-	add := func(steps []*step) {
+func reach[T comparable](from []T, onward func(T) []T) []T {
+	var found []T
+	isFound := map[T]bool{}
+	add := func(steps []T) {
 		for _, s := range steps {
 			if !isFound[s] {
 				isFound[s], found = true, append(found, s)

@@ -3,6 +3,7 @@
 package survey
 
 import (
+	"cmp"
 	"fmt"
 	"go/ast"
 	"go/token"
@@ -20,6 +21,7 @@ type Function struct {
 	HasContext, HasPlaceholder bool
 	Pins                       []Pin
 	NilCall                    *string
+	Joined                     *int
 }
 
 type Call struct {
@@ -43,7 +45,10 @@ type function struct {
 	carrier *carrier
 	node    ast.Node // a FuncDecl, a FuncLit, an interface method's FuncType, or a variable's spec
 	syntax  *ast.FuncType
-	hook    *hook // if it's one
+
+	hook   *hook       // if it's one
+	links  []*function // the hooks that it's stored in or joined to, and what's stored in it
+	joined *joined
 
 	spareName string
 	reserved  []string // the spare names of the functions around it
@@ -76,10 +81,12 @@ type fileSurveyor struct {
 	file *load.File
 	info *types.Info
 
-	own    []*function // the file's functions that have a signature
-	slots  []token.Pos // where a placeholder may be written
-	nils   map[*types.Var]*nilReader
-	layout Layout
+	own      []*function // the file's functions that have a signature
+	ownHooks []*function
+	slotOf   map[ast.Expr]slot // for each expression that holds functions
+	slots    []token.Pos       // where a placeholder may be written
+	nils     map[*types.Var]*nilReader
+	layout   Layout
 	// The sites whose context has to be converted, by their places in the layout.
 	conversions map[int]token.Pos
 	// The variables whose placeholder stays, since they're only compared, by where they're declared.
@@ -103,7 +110,7 @@ func Of(module *load.Module, typeName, placeholderName string) (*Survey, error) 
 	for _, p := range packages {
 		for _, file := range p.Files {
 			files = append(files, &fileSurveyor{
-				surveyor: s, file: file, info: p.Info,
+				surveyor: s, file: file, info: p.Info, slotOf: map[ast.Expr]slot{},
 				nils: map[*types.Var]*nilReader{}, conversions: map[int]token.Pos{}, keepsPlaceholder: map[token.Pos]bool{},
 				steps: map[*function][]*step{}, lateCalls: map[types.Object]map[*ast.CallExpr]bool{},
 			})
@@ -119,13 +126,24 @@ func Of(module *load.Module, typeName, placeholderName string) (*Survey, error) 
 		file.eachDeclaration(file.declareHooks)
 		file.findNilCalls()
 	}
+	s.findTies(module, packages)
+	for _, file := range files {
+		file.findJoins()
+	}
+	s.joinHooks()
 	for _, file := range files {
 		file.eachDeclaration(file.findUses)
 		s.Layouts = append(s.Layouts, file.layOut())
 	}
-	s.findTies(module, packages)
 	s.replaceStandIns()
+
+	// Some were found in the order of Go's maps, and the same module must always get the same plan.
+	slices.SortFunc(s.Ties, func(a, b Tie) int { return cmp.Or(a.First-b.First, a.Second-b.Second) })
+	s.Ties = slices.Compact(s.Ties)
 	for _, f := range s.functions {
+		slices.SortStableFunc(f.Pins, func(a, b Pin) int {
+			return cmp.Or(cmp.Compare(a.Reason, b.Reason), cmp.Compare(a.Subject, b.Subject))
+		})
 		s.Functions = append(s.Functions, f.Function)
 	}
 	return &s.Survey, nil
@@ -239,9 +257,11 @@ func (s *fileSurveyor) addSignature(f *function, syntax *ast.FuncType, outer *fu
 	s.own = append(s.own, f)
 }
 
-// place ignores //line comments, since the user has to find it in this module.
-func (s *surveyor) place(node ast.Node) string {
-	position := s.fset.PositionFor(node.Pos(), false)
+func (s *surveyor) place(node ast.Node) string { return s.placeOf(node.Pos()) }
+
+// placeOf ignores //line comments, since the user has to find it in this module.
+func (s *surveyor) placeOf(at token.Pos) string {
+	position := s.fset.PositionFor(at, false)
 	return fmt.Sprintf("%s:%d", position.Filename, position.Line)
 }
 

@@ -1,7 +1,6 @@
 package survey
 
 import (
-	"cmp"
 	"go/ast"
 	"go/types"
 	"slices"
@@ -63,15 +62,6 @@ func (s *surveyor) findTies(module *load.Module, packages []*load.Package) {
 		s.tieAll(wanted, inPlay.implementing(wanted)...)
 	}
 	s.findAssertedTies(module, packages, inPlay)
-
-	// They were found in the order of Go's maps, and the same module must always get the same plan.
-	slices.SortFunc(s.Ties, func(a, b Tie) int { return cmp.Or(a.First-b.First, a.Second-b.Second) })
-	s.Ties = slices.Compact(s.Ties)
-	for _, f := range s.functions {
-		slices.SortStableFunc(f.Pins, func(a, b Pin) int {
-			return cmp.Or(cmp.Compare(a.Reason, b.Reason), cmp.Compare(a.Subject, b.Subject))
-		})
-	}
 }
 
 func (s *surveyor) tieAll(wanted shape, candidates ...shape) {
@@ -93,6 +83,7 @@ func (s *surveyor) tie(wanted, given *types.Func) {
 		first.pin("outside_type", ownerName(given))
 	default:
 		s.Ties = append(s.Ties, Tie{first.id, second.id})
+		s.match(wanted.Type(), given.Type(), given.Pos())
 	}
 }
 

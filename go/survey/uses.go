@@ -147,11 +147,18 @@ func (w *walk) visitCall(call *ast.CallExpr, holder func() *function) {
 	if !callee.HasContext {
 		w.addSlot(holder(), callee, call, selector)
 	}
-	if len(call.Args) == 1 {
-		if _, isSpread := w.info.TypeOf(call.Args[0]).(*types.Tuple); isSpread {
-			callee.pin("spread_call", w.place(call))
-		}
+	if w.isSpread(call) {
+		callee.pin("spread_call", w.place(call))
 	}
+}
+
+// isSpread reports whether a call's arguments are the several results of another.
+func (s *fileSurveyor) isSpread(call *ast.CallExpr) bool {
+	if len(call.Args) != 1 {
+		return false
+	}
+	_, isSeveral := s.info.TypeOf(call.Args[0]).(*types.Tuple)
+	return isSeveral
 }
 
 // addCalls records the function that a call names, and each callback that it passes a context to.

@@ -1,0 +1,290 @@
+package survey
+
+import (
+	"go/ast"
+	"go/token"
+	"go/types"
+
+	"ctxplan/go/load"
+)
+
+// A slot is a value, or a place for one. If it holds functions, holder is its hook, or the function or
+// literal that it is. It has none if that isn't the module's, or is reached some way that isn't followed.
+// The zero slot stands for nil and for _.
+type slot struct {
+	holder *function
+	typ    types.Type
+	name   *ast.Ident // if it names a function
+}
+
+// A joiner finds where functions go in a file. It knows the ways that join hooks, and any other use of a
+// hook pins it.
+type joiner struct{ *fileSurveyor }
+
+func (s *fileSurveyor) findJoins() {
+	for _, h := range s.ownHooks {
+		s.linkToType(h)
+	}
+	joiner{s}.visit(s.file.Syntax, nil)
+	load.EachAssertion(s.file.Syntax, func(_, asked ast.Expr) { s.openAll(s.info.TypeOf(asked), asked.Pos()) })
+}
+
+// visit takes the signature of the function or literal that root is in.
+func (j joiner) visit(root ast.Node, around *types.Signature) {
+	ast.Inspect(root, func(node ast.Node) bool {
+		if value, ok := node.(ast.Expr); ok && value == ast.Unparen(value) && j.info.Types[value].IsValue() {
+			if _, isUsed := j.slotOf[value]; !isUsed && holdsFunctions(j.info.TypeOf(value)) {
+				j.leave(j.use(value), value.Pos())
+			}
+		}
+		switch node := node.(type) {
+		case *ast.FuncDecl:
+			around = j.info.Defs[node.Name].(*types.Func).Signature()
+		case *ast.FuncLit:
+			j.visit(node.Body, j.info.TypeOf(node).(*types.Signature))
+			return false
+		case *ast.AssignStmt:
+			j.giveAll(node.Rhs, func(i int) slot { return j.use(node.Lhs[i]) })
+		case *ast.ValueSpec:
+			j.giveAll(node.Values, func(i int) slot { return j.use(node.Names[i]) })
+		case *ast.ReturnStmt:
+			j.giveAll(node.Results, func(i int) slot { return j.variable(around.Results().At(i), node.Pos()) })
+		case *ast.SendStmt:
+			if element := elementOf(j.info.TypeOf(node.Chan)); element != nil {
+				j.give(j.unfollowed(element, node.Pos()), j.use(node.Value), node.Pos())
+			}
+		case *ast.RangeStmt:
+			j.visitRange(node)
+		case *ast.CallExpr:
+			j.visitCall(node)
+		case *ast.CompositeLit:
+			j.visitComposite(node)
+		case *ast.ExprStmt:
+			j.use(node.X)
+		case *ast.GoStmt:
+			j.use(node.Call)
+		case *ast.DeferStmt:
+			j.use(node.Call)
+		case *ast.SwitchStmt:
+			j.use(node.Tag)
+		case *ast.BinaryExpr: // A function can only be compared with nil.
+			j.use(node.X)
+			j.use(node.Y)
+		}
+		return true
+	})
+}
+
+// elementOf returns the type of the values in a slice, an array, a map or a channel, and otherwise nil.
+func elementOf(t types.Type) types.Type {
+	if container, ok := baseType(t).Underlying().(interface{ Elem() types.Type }); ok {
+		return container.Elem()
+	}
+	return nil
+}
+
+func (j joiner) visitRange(loop *ast.RangeStmt) {
+	key, value := j.use(loop.Key), j.use(loop.Value)
+	j.give(key, slot{typ: key.typ}, loop.Pos())
+	if element := elementOf(j.info.TypeOf(loop.X)); element != nil {
+		j.give(value, slot{holder: j.use(loop.X).holder, typ: element}, loop.Pos())
+	} else {
+		j.give(value, slot{typ: value.typ}, loop.Pos())
+	}
+}
+
+func (j joiner) visitComposite(literal *ast.CompositeLit) {
+	fields, isStruct := baseType(j.info.TypeOf(literal)).Underlying().(*types.Struct)
+	element := elementOf(j.info.TypeOf(literal))
+	for i, value := range literal.Elts {
+		var key ast.Expr
+		if pair, ok := value.(*ast.KeyValueExpr); ok {
+			key, value = pair.Key, pair.Value
+		}
+		switch {
+		case isStruct && key != nil:
+			j.give(j.variable(j.info.Uses[key.(*ast.Ident)].(*types.Var), value.Pos()), j.use(value), value.Pos())
+		case isStruct:
+			j.give(j.variable(fields.Field(i), value.Pos()), j.use(value), value.Pos())
+		case element != nil:
+			j.give(slot{holder: j.use(literal).holder, typ: element}, j.use(value), value.Pos())
+		}
+	}
+}
+
+func (j joiner) visitCall(call *ast.CallExpr) {
+	signature, hasSignature := j.info.TypeOf(call.Fun).Underlying().(*types.Signature)
+	switch builtin := j.builtinName(call); {
+	case j.isConversion(call):
+		j.give(j.use(call), j.use(call.Args[0]), call.Args[0].Pos())
+	case builtin == "len" || builtin == "cap" || builtin == "delete" || builtin == "clear":
+		j.use(call.Args[0])
+	case !hasSignature: // Its type is a type parameter.
+		j.giveAll(call.Args, func(int) slot { return slot{typ: types.Universe.Lookup("any").Type()} })
+	case builtin == "append":
+		j.giveAll(call.Args, func(i int) slot {
+			_, typ := parameterFor(call, signature, i)
+			return slot{holder: j.use(call).holder, typ: typ}
+		})
+	case builtin == "":
+		if called := j.use(call.Fun).holder; called.isHook() && j.isSpread(call) {
+			called.pin("spread_call", j.place(call))
+		}
+		j.giveAll(call.Args, func(i int) slot {
+			parameter, typ := parameterFor(call, signature, i)
+			return slot{holder: j.variable(parameter, nth(call.Args, i).Pos()).holder, typ: typ}
+		})
+	}
+}
+
+func (j joiner) builtinName(call *ast.CallExpr) string {
+	if name, _ := calledName(call); j.info.Types[call.Fun].IsBuiltin() {
+		return name.Name
+	}
+	return ""
+}
+
+// parameterFor returns the parameter that takes a call's ith value, and the type that it takes it as.
+func parameterFor(call *ast.CallExpr, signature *types.Signature, i int) (*types.Var, types.Type) {
+	last := signature.Params().Len() - 1
+	parameter := signature.Params().At(min(i, last))
+	if signature.Variadic() && i >= last && !call.Ellipsis.IsValid() {
+		return parameter, elementOf(parameter.Type())
+	}
+	return parameter, parameter.Type()
+}
+
+func (j joiner) giveAll(values []ast.Expr, to func(int) slot) {
+	for i, from := range j.useAll(values) {
+		j.give(to(i), from, nth(values, i).Pos())
+	}
+}
+
+// useAll returns the slots of a list of values, which one call may give.
+func (j joiner) useAll(values []ast.Expr) (slots []slot) {
+	for _, value := range values {
+		results, isSeveral := j.info.TypeOf(value).(*types.Tuple)
+		if _, isCall := ast.Unparen(value).(*ast.CallExpr); isCall && isSeveral {
+			for result := range results.Variables() {
+				slots = append(slots, j.variable(result, value.Pos()))
+			}
+		} else {
+			slots = append(slots, j.use(value))
+		}
+	}
+	return slots
+}
+
+// use returns an expression's slot, and notes that the code around it has dealt with it.
+func (j joiner) use(value ast.Expr) slot {
+	if value = ast.Unparen(value); value == nil || j.info.Types[value].IsNil() {
+		return slot{}
+	}
+	t := j.info.TypeOf(value)
+	if pair, ok := t.(*types.Tuple); ok {
+		if _, isCall := value.(*ast.CallExpr); isCall {
+			return slot{}
+		}
+		t = pair.At(0).Type() // It comes with an ok.
+	}
+	if !holdsFunctions(t) {
+		return slot{typ: t}
+	}
+	found, isKnown := j.slotOf[value]
+	if !isKnown {
+		found = j.findSlot(value, t)
+		found.typ = t
+		j.slotOf[value] = found
+	}
+	return found
+}
+
+func (j joiner) findSlot(value ast.Expr, t types.Type) slot {
+	var found slot
+	switch value := value.(type) {
+	case *ast.FuncLit:
+		found.holder = j.written[value]
+	case *ast.Ident:
+		found = j.slotNamed(value)
+	case *ast.SelectorExpr:
+		found = j.slotNamed(value.Sel)
+		switch selection := j.info.Selections[value]; {
+		case selection == nil || selection.Kind() == types.FieldVal:
+		case selection.Kind() == types.MethodExpr:
+			found.name = nil // Its context wouldn't come first, so it's still used as a value.
+		case holdsFunctions(selection.Recv()):
+			receiver := selection.Obj().(*types.Func).Origin().Signature().Recv()
+			j.give(j.variable(receiver, value.Pos()), j.use(value.X), value.Pos())
+		}
+	case *ast.IndexExpr:
+		found = j.use(value.X)
+	case *ast.IndexListExpr:
+		found = j.use(value.X)
+	case *ast.SliceExpr:
+		found = j.use(value.X)
+	case *ast.CompositeLit:
+		found.holder = j.addUnnamedHook(value, value.Type)
+	case *ast.CallExpr:
+		signature, hasSignature := j.info.TypeOf(value.Fun).Underlying().(*types.Signature)
+		switch builtin := j.builtinName(value); {
+		case j.isConversion(value):
+			found.holder = j.addUnnamedHook(value, value.Fun)
+		case builtin == "make":
+			found.holder = j.addUnnamedHook(value, value.Args[0])
+		case builtin == "append":
+			found = j.useAll(value.Args)[0]
+		case hasSignature:
+			found = j.variable(signature.Results().At(0), value.Pos())
+		}
+	}
+	if found.holder == nil {
+		return j.unfollowed(t, value.Pos())
+	}
+	return found
+}
+
+func (j joiner) slotNamed(name *ast.Ident) slot {
+	switch object := j.info.ObjectOf(name).(type) {
+	case *types.Var:
+		return j.variable(object, name.Pos())
+	case *types.Func:
+		return slot{holder: j.declared[object.Pos()], name: name}
+	}
+	return slot{}
+}
+
+// variable has no hook for one that's outside the module, or is declared with a type parameter.
+func (s *surveyor) variable(variable *types.Var, at token.Pos) slot {
+	if h := s.hooks[variable.Origin()]; h != nil {
+		return slot{holder: h, typ: variable.Type()}
+	}
+	return s.unfollowed(variable.Type(), at)
+}
+
+// unfollowed returns the slot of something that isn't a hook. Its type may still be one.
+func (s *surveyor) unfollowed(t types.Type, at token.Pos) slot {
+	_, owner := held(t)
+	s.open(s.hooks[owner], at)
+	return slot{holder: s.hooks[owner], typ: t}
+}
+
+func (j joiner) give(to, from slot, at token.Pos) {
+	if to.typ == nil || from.typ == nil {
+		return
+	}
+	j.match(to.typ, from.typ, at)
+	switch {
+	case from.holder == nil:
+		j.open(to.holder, at)
+	case to.holder == nil:
+		j.leave(from, at)
+	default:
+		j.link(from.holder, to.holder)
+	}
+}
+
+// leave notes that a value goes somewhere that isn't followed.
+func (j joiner) leave(value slot, at token.Pos) {
+	j.open(value.holder, at)
+	j.openAll(value.typ, at)
+}
