@@ -12,6 +12,7 @@ pub type PinReason =
   | outside_type  // it's implemented by the subject, which isn't the module's
   | open_hook  // a function enters or leaves it at the subject, and not by another hook
   | foreign_type  // it's a hook whose type, at the subject, is outside or has it as an argument
+  | fixed_hook  // it's stored in a hook that can't change
 
 pub data Pin { reason: PinReason, subject: Text = "" }
 
@@ -19,7 +20,7 @@ pub data Pin { reason: PinReason, subject: Text = "" }
 pub type Form =
   | function    // or a method, a variable's initializer, or a literal that receives a context
   | variable    // the initializer of a hook, or one that calls none of the module's functions
-  | literal     // one with no context. Its code counts as part of the function around it.
+  | literal     // one with no context. It's part of the function around it, unless it's followed.
   | named_hook  // a package's variable, a field or a named type
   | other_hook
 
@@ -27,6 +28,7 @@ pub type Form =
 pub data Function {
   name: Text,
   place: Text = "",
+  offset: Size = 0,  // in its file
   form: Form = :function,
   has_context: Bool = false,
   has_placeholder: Bool = false,
@@ -40,6 +42,8 @@ pub data Function {
 
 // The name as a call would spell it, without its package or its type.
 pub fn Function.short_name(self) -> Str { @name.cut_last('.').1 else @name }
+
+pub fn Function.is_hook(self) -> Bool { @form is :named_hook | :other_hook }
 
 // The file that it's in, which has its calls too.
 pub fn Function.path(self) -> Str { @place.cut_last(':').0 }
@@ -58,7 +62,8 @@ pub data Call {
   line: Size = 0,
 }
 
-// An interface's method and one that implements it. Their signatures have to stay alike.
+// An interface's method and one that implements it, or a hook and what's stored in it or joined to
+// it. Their signatures have to stay alike.
 pub data Tie { first: Size, second: Size }
 
 pub data CallGraph { functions: List<Function>, calls: List<Call> = [], ties: List<Tie> = [] }

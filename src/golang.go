@@ -45,8 +45,8 @@ func ModuleLoad(source Source, installation string, tags []string) (*Module, err
 
 func (m *Module) LeftOut() []string { return m.loaded.LeftOut }
 
-func (m *Module) Survey(kind Kind) (Survey, error) {
-	found, err := survey.Of(m.loaded, kind.TypeName, kind.Placeholder)
+func (m *Module) Survey(kind Kind, followed []int) (Survey, error) {
+	found, err := survey.Of(m.loaded, kind.TypeName, kind.Placeholder, followed)
 	if err != nil {
 		return Survey{}, rejected(err.Error())
 	}
@@ -63,7 +63,7 @@ func convertFunction(f survey.Function) Function {
 		return Pin{Reason: PinReason(pin.Reason), Subject: pin.Subject}
 	})
 	return Function{
-		Name: f.Name, Place: f.Place, Form: Form(f.Form),
+		Name: f.Name, Place: f.Place, Offset: f.Offset, Form: Form(f.Form),
 		HasContext: f.HasContext, HasPlaceholder: f.HasPlaceholder, Pins: pins, NilCall: f.NilCall,
 		Joined: f.Joined,
 	}
@@ -80,6 +80,9 @@ func convertLayout(layout survey.Layout) Layout {
 				Function: s.Function, Gain: each(s.Gain, convertEdit), Rename: each(s.Rename, convertEdit),
 				Context: s.Context, RenamedContext: s.RenamedContext,
 			}
+		}),
+		HookTypes: each(layout.HookTypes, func(t survey.HookType) HookType {
+			return HookType{Function: t.Function, Gain: each(t.Gain, convertEdit)}
 		}),
 		Sites: each(layout.Sites, func(s survey.Site) Site {
 			return Site{

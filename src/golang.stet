@@ -33,8 +33,9 @@ pub port Go {
   // The files that aren't part of the build, such as those for other systems.
   Module.left_out(self) -> List<Text>
 
-  // Fails if the kind names something that isn't there, or doesn't suit.
-  Module.survey(edit self, kind: Kind) -> Survey fails Rejected
+  // Fails if the kind names something that isn't there, or doesn't suit. Only the hooks whose heads
+  // are in `followed` get ties and calls. A function's position doesn't depend on that.
+  Module.survey(edit self, kind: Kind, followed: [Size]) -> Survey fails Rejected
 
   // Replaces some files, and returns the errors that the whole module then has.
   Module.check_with(edit self, changed: [File]) -> List<Text>

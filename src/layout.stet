@@ -13,6 +13,9 @@ pub data Signature {
   renamed_context: Text,  // the same, after the rename
 }
 
+// A function type that's written out for a hook. It changes when `function` gains a context.
+pub data HookType { function: Size, gain: List<Edit> }
+
 // What the name of a function's context stands for at a site.
 pub type Sight =
   | parameter
@@ -39,5 +42,6 @@ pub data Layout {
   placeholder: Text,      // such as context.TODO()
   imports: List<Import>,  // those that edits may start or stop using
   signatures: List<Signature>,
+  hook_types: List<HookType>,
   sites: List<Site>,
 }

@@ -151,13 +151,18 @@ test "a module that's already threaded gets no patches" with scenarios {
   })
 }
 
-// Plans for a program whose main.go is `code`, and whose target is Query.
-fn run_on(code: Str, options: Str = "", others: [(Str, Str)] = []) -> CommandResult {
+// Plans for a program whose main.go is `code`.
+fn run_on(
+  code: Str,
+  options: Str = "",
+  others: [(Str, Str)] = [],
+  target: Str = "m.Query",
+) -> CommandResult {
   var files: List<(Str, Str)> = [("m/go.mod", "module m\n\ngo 1.22\n"), ("m/main.go", code)]
   files.extend(others)
   var result = CommandResult {}
   scenarios.run(main, autostart: false, files: files.map(x => (x.0, x.1.bytes)), () => {
-    result = run_command("m --out out --target m.Query {options}".trim())
+    result = run_command("m --out out --target {target} {options}".trim())
   })
 
   result
@@ -751,4 +756,162 @@ test "a placeholder in a variable that's only compared isn't listed as replaced"
 
     `
   expect run_on(code, "--entry m.main") == CommandResult { stdout }
+}
+
+test "a test seam changes with its function, and with a test's literal" with scenarios {
+  code = `
+    package main
+
+    func Query() {}
+
+    func doFetch() { Query() }
+
+    var fetch = doFetch
+
+    func Load() { fetch() }
+
+    func main() { Load() }
+    `
+  tests = `
+    package main
+
+    import "testing"
+
+    func TestLoad(t *testing.T) {
+      saved := fetch
+      fetch = func() {}
+      Load()
+      fetch = saved
+    }
+    `
+  stdout = `
+    Stage 1 of 3
+      adds a context to m.Query (main.go:3)
+      leaves a placeholder in m.doFetch until stage 2
+
+    Stage 2 of 3
+      together, since they share a function type:
+        adds a context to m.doFetch (main.go:5)
+        adds a context to m.fetch (main.go:7)
+        adds a context to m.TestLoad.func1 (main_test.go:7)
+      leaves a placeholder in m.Load until stage 3
+
+    Stage 3 of 3
+      adds a context to m.Load (main.go:9)
+
+    The plan changes 5 signatures in 3 stages. Each stage type-checks.
+    A placeholder remains at the entry point m.main (main.go:11).
+    A placeholder remains at the entry point m.TestLoad (main_test.go:5).
+
+    `
+  expect run_on(code, "--entry m.main --entry-tests --stage-size 1", [("m/main_test.go", tests)])
+    == CommandResult { stdout }
+}
+
+test "a method value changes with the parameter and the field that it's stored in" with scenarios {
+  code = `
+    package main
+
+    import "context"
+
+    type DB struct{}
+
+    func (DB) Query() {}
+
+    type Server struct{ load func() }
+
+    func New(load func()) *Server { return &Server{load: load} }
+
+    func (s *Server) Handle(ctx context.Context) {
+      if s.load != nil {
+        s.load()
+      }
+    }
+
+    func main() { New(DB{}.Query).Handle(context.Background()) }
+    `
+  stdout = `
+    Stage 1 of 1
+      together, since they share a function type:
+        adds a context to m.DB.Query (main.go:7)
+        adds a context to m.Server.load (main.go:9)
+        adds a context to m.New.load (main.go:11)
+
+    The plan changes 3 signatures in 1 stage. Each stage type-checks.
+
+    `
+  expect run_on(code, target: "m.DB.Query") == CommandResult { stdout }
+}
+
+test "a result changes with the parameter that it's passed to" with scenarios {
+  code = `
+    package main
+
+    import "context"
+
+    func Query() {}
+
+    func Pick() func() { return Query }
+
+    func Retry(f func()) { f() }
+
+    func Load() { Retry(Pick()) }
+
+    func Tidy(ctx context.Context) { Retry(func() {}) }
+
+    func main() {
+      Load()
+      Tidy(context.Background())
+    }
+    `
+  stdout = `
+    Stage 1 of 2
+      together, since they share a function type:
+        adds a context to m.Query (main.go:5)
+        adds a context to m.Pick.result (main.go:7)
+        adds a context to m.Retry.f (main.go:9)
+        adds a context to m.Tidy.func1 (main.go:13)
+      leaves a placeholder in m.Retry until stage 2
+
+    Stage 2 of 2
+      adds a context to m.Retry (main.go:9)
+      adds a context to m.Load (main.go:11)
+
+    The plan changes 6 signatures in 2 stages. Each stage type-checks.
+    A placeholder remains at the entry point m.main (main.go:15).
+
+    `
+  expect run_on(code, "--entry m.main --stage-size 2") == CommandResult { stdout }
+}
+
+test "a hook that's passed to outside code refuses the plan" with scenarios {
+  code = `
+    package main
+
+    import "time"
+
+    func Query() {}
+
+    func doFetch() { Query() }
+
+    var fetch = doFetch
+
+    func Load() { fetch() }
+
+    func Later() { time.AfterFunc(time.Second, fetch) }
+
+    func main() {
+      Load()
+      Later()
+    }
+    `
+  stderr = `
+    ctxplan: there's no plan, because:
+      m.doFetch (main.go:7) needs a context, but can't take a parameter:
+        its hook m.fetch (main.go:9) can't change:
+          a function enters or leaves it at main.go:13, in a way that isn't followed
+        To allow a placeholder there, pass --entry m.doFetch
+
+    `
+  expect run_on(code, "--entry m.main") == CommandResult { exit_code: 1, stderr }
 }

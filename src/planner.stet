@@ -1,13 +1,14 @@
 // The whole job, from a loaded module to patches that are ready to write.
 import printf
 import ./callgraph { CallGraph }
-import ./golang { Kind, Module, Source }
+import ./golang { Kind, Module, Source, Survey }
+import ./hooks
 import ./layout { Layout }
 import ./plans { Plan, StageSize }
 import ./report
 import ./requests { Request }
 import ./rewrite
-import ./roles
+import ./roles { Goal }
 import ./stages
 
 pub data Patch { name: Text, bytes: List<u8> }
@@ -30,8 +31,9 @@ fn is_finished(plan: Plan, after: CallGraph) -> Bool {
     is_as_planned = match plan.roles[id] {
       :gains | :forwards => function.has_context and not function.has_placeholder
       :entry => not function.has_context
-      :untouched => function.has_context == before.has_context
-        and function.has_placeholder == before.has_placeholder
+      // A local variable's type changes along with the hooks that it's joined to.
+      :untouched => function.has_placeholder == before.has_placeholder
+        and (function.has_context == before.has_context or function.is_hook())
     }
 
     if not is_as_planned { return false }
@@ -55,6 +57,23 @@ fn refuse_nils(plan: Plan, layouts: [Layout]) {
   if not reasons.is_empty() { fail NoPlan { reasons } }
 }
 
+fn survey_with(edit module: Module, kind: Kind, request: Request, followed: Set<Size>) -> Survey {
+  Survey { code, layouts } = module.survey(kind, followed.keys())
+  Survey { code: hooks.pinned(request.unpinned(code)), layouts }
+}
+
+// Returns a survey that follows just the hooks that are on the way, and the goal in its terms.
+fn study(edit module: Module, kind: Kind, request: Request) -> (Survey, Goal) {
+  var followed = Set<Size>(), survey = survey_with(edit module, kind, request, followed)
+  goal = request.goal_in(survey.code)
+  loop {
+    reached = hooks.reached(survey.code, goal)
+    if followed.has_all(reached) { return (survey, goal) }
+    followed.add_all(reached)
+    survey = survey_with(edit module, kind, request, followed)
+  }
+}
+
 pub fn offer(
   take module: Module,
   source: Source,
@@ -62,9 +81,8 @@ pub fn offer(
   request: Request,
   size: StageSize,
 ) -> Offer {
-  survey = module.survey(kind)
-  code = request.unpinned(survey.code)
-  goal = request.goal_in(code)
+  (survey, goal) = study(edit module, kind, request)
+  code = survey.code
   plan = Plan(code, goal, size) catch roles.Blocked(blocked) {
     fail NoPlan {
       reasons: blocked.obstacles.flat_map(obstacle => report.explain(code, goal.targets, obstacle)),
@@ -73,7 +91,9 @@ pub fn offer(
 
   refuse_nils(plan, survey.layouts)
   checked = stages.carry_out(edit module, source.files, survey.layouts, plan)
-  if not is_finished(plan, module.survey(kind).code) { panic("the last stage left work undone") }
+  if not is_finished(plan, module.survey(kind, []).code) {
+    panic("the last stage left work undone")
+  }
 
   // The names sort in the order that the patches are applied.
   digits = max(3, "{checked.size}".size)

@@ -27,18 +27,25 @@ fn change(plan: Plan, id: Size) -> Text {
   "{action} {label(plan.code.functions[id])}"
 }
 
+fn describe_group(plan: Plan, group: [Size]) -> List<Text> {
+  if group is [only] { return ["  {change(plan, only)}"] }
+
+  functions = plan.code.functions
+  has_hook = group.any(id => plan.roles[id] == :gains and functions[id].joined is not none)
+  (shared_part, listed) = if has_hook {
+    ("a function type", group.sorted_by(id => (functions[id].path(), functions[id].offset)))
+  } else {
+    ("an interface or a recursion", copy group)
+  }
+
+  ["  together, since they share {shared_part}:"] + listed.map(id => "    {change(plan, id)}")
+}
+
 pub fn describe_stages(plan: Plan) -> List<List<Text>> {
   var descriptions = List<List<Text>>()
   for at, callers in edges(plan) {
     var lines: List<Text> = ["Stage {at + 1} of {plan.stages.size}"]
-    for group in plan.stages[at] {
-      if group is [only] {
-        lines.push("  {change(plan, only)}")
-      } else {
-        lines.push("  together, since they share an interface or a recursion:")
-        for id in group { lines.push("    {change(plan, id)}") }
-      }
-    }
+    for group in plan.stages[at] { lines.extend(describe_group(plan, group)) }
 
     for caller in callers {
       name = plan.code.functions[caller].name
@@ -81,7 +88,19 @@ fn reason(pin: Pin) -> Text {
     :outside_type => "it's implemented by {pin.subject} {escape}"
     :open_hook => "a function enters or leaves it at {pin.subject}, in a way that isn't followed"
     :foreign_type => "the function type at {pin.subject} is outside the module, or a type argument"
+    :fixed_hook => "its hook can't change"
   }
+}
+
+fn reasons(code: CallGraph, function: Function) -> List<Text> {
+  function.pins.flat_map(pin => {
+    if pin.reason == :fixed_hook and function.joined is some(head) {
+      hook = code.functions[head]
+      ["  its hook {label(hook)} can't change:"] + hook.pins.map(cause => "    {reason(cause)}")
+    } else {
+      ["  {reason(pin)}"]
+    }
+  })
 }
 
 pub fn explain(code: CallGraph, targets: [Size], obstacle: Obstacle) -> List<Text> {
@@ -89,7 +108,7 @@ pub fn explain(code: CallGraph, targets: [Size], obstacle: Obstacle) -> List<Tex
     :pinned(id) => {
       function = code.functions[id]
       var lines: List<Text> = ["{label(function)} needs a context, but can't take a parameter:"]
-      for pin in function.pins { lines.push("  {reason(pin)}") }
+      lines.extend(reasons(code, function))
       if not targets.has(id) {
         lines.push("  To allow a placeholder there, pass --entry {function.name}")
       }
@@ -100,8 +119,10 @@ pub fn explain(code: CallGraph, targets: [Size], obstacle: Obstacle) -> List<Tex
     :tied(changing, fixed) => {
       other = code.functions[fixed]
       why = if other.has_context { "already receives a context" } else { "is an entry point" }
+      is_stored = other.joined is not none and other.joined == code.functions[changing].joined
+      link = if is_stored { "a function type" } else { "an interface" }
       [
-        "{label(code.functions[changing])} needs a context, but shares an interface with:",
+        "{label(code.functions[changing])} needs a context, but shares {link} with:",
         "  {label(other)}, which {why}",
       ]
     }

@@ -36,6 +36,10 @@ fn edits(plan: Plan, layout: Layout, done: Size) -> List<Edit> {
     if renamed.has(signature.function) { found.extend(signature.rename) }
   }
 
+  for written in layout.hook_types {
+    if plan.has_gained(written.function, done) { found.extend(written.gain) }
+  }
+
   for site in layout.sites {
     value = match argument_at(plan, site, done) {
       :nothing => continue

@@ -109,7 +109,7 @@ spec fn is_forced(code: CallGraph, goal: Goal, link: Link) -> Bool {
   }
 }
 
-fn find_needed(code: CallGraph, goal: Goal) -> Set<Size> {
+pub fn find_needed(code: CallGraph, goal: Goal) -> Set<Size> {
   proved require goal.targets.all(target => target < code.functions.size)
   claim every target in goal.targets { result.has(target) }
   claim every call in code.calls {

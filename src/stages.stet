@@ -17,6 +17,7 @@ fn files_by_stage(plan: Plan, layouts: [Layout]) -> List<Set<Size>> {
   var touched = List.filled(plan.stages.size, Set<Size>())
   for at, layout in layouts {
     functions = layout.signatures.map(signature => signature.function)
+      + layout.hook_types.map(written => written.function)
       + layout.sites.filter_map(site => site.callee)
     for function in functions {
       if plan.stage_changing(function) is some(stage) { _ = touched[stage].add(at) }

@@ -47,10 +47,11 @@ type Module struct {
 	Packages []*Package
 	LeftOut  []string
 
-	goVersion string
-	library   *library
-	byPath    map[string]*Package
-	files     map[string]*File
+	isDescribed bool
+	goVersion   string
+	library     *library
+	byPath      map[string]*Package
+	files       map[string]*File
 }
 
 // New returns the module, or the reasons why it doesn't compile.
@@ -142,6 +143,7 @@ func (m *Module) own() []*Package {
 // CheckWith replaces some files, and checks again all that they could affect. After it has reported
 // a problem, the module is of no further use.
 func (m *Module) CheckWith(changed []Source) []string {
+	m.isDescribed = false
 	var packages []*Package
 	hasNewImports := false
 	for _, source := range changed {
@@ -165,6 +167,10 @@ func (m *Module) CheckWith(changed []Source) []string {
 // Describe returns the module's own packages, with their Info filled in.
 func (m *Module) Describe() []*Package {
 	own := m.own()
+	if m.isDescribed {
+		return own
+	}
+	m.isDescribed = true
 	if problems := m.check(m.withImporters(own), true); problems != nil {
 		panic("only a module that compiles can be described: " + problems[0])
 	}

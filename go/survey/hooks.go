@@ -168,7 +168,7 @@ const (
 
 // declareHook adds a variable or a type, if it holds functions. syntax is its type, if that's written.
 func (s *fileSurveyor) declareHook(name string, object types.Object, node ast.Node, syntax ast.Expr, as use) {
-	h := s.addHook(name, node, object.Type())
+	h := s.addHook(name, node, object.Type(), syntax)
 	if h == nil {
 		return
 	}
@@ -188,7 +188,7 @@ func (s *fileSurveyor) declareHook(name string, object types.Object, node ast.No
 
 // addUnnamedHook adds a value that spells out a type of its own, such as a conversion.
 func (s *fileSurveyor) addUnnamedHook(value, syntax ast.Expr) *function {
-	h := s.addHook(s.info.TypeOf(value).String(), value, s.info.TypeOf(value))
+	h := s.addHook(s.info.TypeOf(value).String(), value, s.info.TypeOf(value), syntax)
 	if h != nil {
 		s.linkToType(h)
 	}
@@ -196,13 +196,33 @@ func (s *fileSurveyor) addUnnamedHook(value, syntax ast.Expr) *function {
 }
 
 // addHook passes over the context type, even if it's a function type, since a plan adds more of those.
-func (s *fileSurveyor) addHook(name string, node ast.Node, t types.Type) *function {
+func (s *fileSurveyor) addHook(name string, node ast.Node, t types.Type, syntax ast.Expr) *function {
 	signature, _ := held(t)
 	if signature == nil || types.Identical(t, s.kind.typ) {
 		return nil
 	}
 	h := s.add(name, node, s.kind.carrierOf(signature))
 	h.Form, h.hook = "other_hook", &hook{typ: t}
+	h.syntax = funcTypeIn(syntax)
+	if last := len(s.ownHooks) - 1; h.syntax != nil && last >= 0 && s.ownHooks[last].syntax == h.syntax {
+		s.link(s.ownHooks[last], h) // They're declared together, as in a, b func().
+		return h
+	}
 	s.ownHooks = append(s.ownHooks, h)
 	return h
+}
+
+// funcTypeIn returns the function type that a hook's type spells out, if it does.
+func funcTypeIn(syntax ast.Expr) *ast.FuncType {
+	switch syntax := ast.Unparen(syntax).(type) {
+	case *ast.FuncType:
+		return syntax
+	case *ast.ArrayType:
+		return funcTypeIn(syntax.Elt)
+	case *ast.Ellipsis:
+		return funcTypeIn(syntax.Elt)
+	case *ast.MapType:
+		return funcTypeIn(syntax.Value)
+	}
+	return nil
 }

@@ -1,6 +1,8 @@
 package survey
 
 import (
+	"cmp"
+	"go/ast"
 	"go/token"
 	"go/types"
 	"slices"
@@ -10,6 +12,19 @@ import (
 type joined struct {
 	head *function   // the hook that stands for them, and has all of their pins
 	all  []*function // in the survey's order
+
+	isFollowed bool
+	// What a call through them is a call to. Local variables have no line in a plan, so if they're all
+	// that there is, this is one of the functions.
+	callee *function
+}
+
+// isTied reports whether f takes part in a plan that follows its hooks.
+func (f *function) isTied() bool { return !f.isHook() || f.hook.isListed }
+
+// mayGain reports whether f is a followed hook that has no context, or is stored in one.
+func (f *function) mayGain() bool {
+	return f != nil && f.joined != nil && f.joined.isFollowed && !f.joined.head.HasContext
 }
 
 func (s *surveyor) link(from, to *function) {
@@ -117,9 +132,7 @@ func (s *surveyor) joinHooks() {
 		}
 		set := &joined{head: first, all: reach([]*function{first}, func(f *function) []*function { return f.links })}
 		slices.SortFunc(set.all, func(a, b *function) int { return a.id - b.id })
-		if at := slices.IndexFunc(set.all, func(f *function) bool { return f.isHook() && f.hook.isListed }); at >= 0 {
-			set.head = set.all[at]
-		}
+		set.head = cmp.Or(set.first(func(f *function) bool { return f.isHook() && f.isTied() }), first)
 		for _, f := range set.all {
 			f.joined, f.Joined = set, &set.head.id
 			if f.isHook() && f != set.head {
@@ -130,4 +143,33 @@ func (s *surveyor) joinHooks() {
 			}
 		}
 	}
+}
+
+func (set *joined) first(suits func(*function) bool) *function {
+	if at := slices.IndexFunc(set.all, suits); at >= 0 {
+		return set.all[at]
+	}
+	return nil
+}
+
+// follow makes joined hooks to what's stored in them as an interface's method is to its implementations.
+func (s *surveyor) follow(set *joined) {
+	set.isFollowed, set.callee = true, set.head
+	if !set.head.isTied() {
+		isNamed := func(f *function) bool { return f.Form == "function" }
+		set.callee = cmp.Or(set.first(isNamed), set.first((*function).isTied), set.head)
+	}
+	for _, f := range set.all {
+		if f.isTied() && f != set.callee {
+			s.Ties = append(s.Ties, Tie{set.callee.id, f.id})
+		}
+	}
+}
+
+// hookIn returns the hook that a value is read from, if any.
+func (s *fileSurveyor) hookIn(value ast.Expr) *function {
+	if holder := s.slotOf[ast.Unparen(value)].holder; holder.isHook() {
+		return holder
+	}
+	return nil
 }

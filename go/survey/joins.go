@@ -280,6 +280,7 @@ func (j joiner) give(to, from slot, at token.Pos) {
 		j.leave(from, at)
 	default:
 		j.link(from.holder, to.holder)
+		j.isStored[from.name] = true
 	}
 }
 

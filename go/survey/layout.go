@@ -24,6 +24,11 @@ type Signature struct {
 	Context, RenamedContext string
 }
 
+type HookType struct {
+	Function int
+	Gain     []Edit
+}
+
 type Site struct {
 	Holder        int
 	Callee        *int
@@ -38,6 +43,7 @@ type Layout struct {
 	Path, Placeholder string
 	Imports           []imports.Import
 	Signatures        []Signature
+	HookTypes         []HookType
 	Sites             []Site
 }
 
@@ -50,7 +56,8 @@ func (s *fileSurveyor) insert(pos token.Pos, text string) Edit {
 // layOut finishes the file's layout, once its sites have been found.
 func (s *fileSurveyor) layOut() Layout {
 	typeSlots := slices.Collect(maps.Values(s.conversions))
-	for _, f := range s.own {
+	hooks := slices.DeleteFunc(slices.Clone(s.ownHooks), func(h *function) bool { return h.syntax == nil || !h.mayGain() })
+	for _, f := range slices.Concat(s.own, hooks) {
 		typeSlots = append(typeSlots, f.syntax.Params.Opening)
 	}
 	typeName := s.qualified(s.kind.name, typeSlots)
@@ -78,6 +85,9 @@ func (s *fileSurveyor) layOut() Layout {
 		}
 		s.layout.Signatures = append(s.layout.Signatures, signature)
 	}
+	for _, h := range hooks {
+		s.layout.HookTypes = append(s.layout.HookTypes, HookType{h.joined.callee.id, s.gainOfType(h.syntax, typeName)})
+	}
 	return s.layout
 }
 
@@ -97,6 +107,17 @@ func (s *fileSurveyor) gain(f *function, typeName string) []Edit {
 	}
 	before, after := s.separators(params.Opening, params.List[0].Pos())
 	return append([]Edit{s.insert(params.Opening+1, before+param+after)}, blanks...)
+}
+
+// gainOfType is like gain, for a hook's function type. The parameter is only named if the others are.
+func (s *fileSurveyor) gainOfType(syntax *ast.FuncType, typeName string) []Edit {
+	if params := syntax.Params; len(params.List) == 0 {
+		before, after := s.separatorsAlone(params.Opening, params.Closing)
+		return []Edit{s.insert(params.Opening+1, before+typeName+after)}
+	}
+	abstract := &function{node: syntax, syntax: syntax}
+	s.chooseSpareName(abstract)
+	return s.gain(abstract, typeName)
 }
 
 // nameParams names a list's parameters if they have no names, since Go wants all named or none. They

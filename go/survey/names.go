@@ -19,12 +19,8 @@ func firstFree(base string, isTaken func(string) bool) string {
 	return name
 }
 
-// chooseSpareName picks a name for f's context that neither hides another name nor is hidden. outer
-// is the function around a literal, whose own context may be renamed inside it.
-func (s *fileSurveyor) chooseSpareName(f, outer *function) {
-	if outer != nil && outer.carrier != nil {
-		f.reserved = append(slices.Clone(outer.reserved), outer.spareName)
-	}
+// chooseSpareName picks a name for f's context that neither hides another name nor is hidden.
+func (s *fileSurveyor) chooseSpareName(f *function) {
 	isUsed := map[string]bool{}
 	for node := range ast.Preorder(f.node) {
 		if name, ok := node.(*ast.Ident); ok {
@@ -33,11 +29,17 @@ func (s *fileSurveyor) chooseSpareName(f, outer *function) {
 			}
 		}
 	}
+	// The context of a function around a literal may be renamed inside it.
+	for outer := f.outer; outer != nil; outer = outer.outer {
+		if outer.carrier != nil && (f.carrier != nil || isUsed[outer.carrier.variable.Name()]) {
+			isUsed[outer.spareName] = true
+		}
+	}
 	base := "ctx"
 	if f.carrier != nil && f.carrier.isRequest {
 		base = "req"
 	}
-	f.spareName = firstFree(base, func(name string) bool { return isUsed[name] || slices.Contains(f.reserved, name) })
+	f.spareName = firstFree(base, func(name string) bool { return isUsed[name] })
 }
 
 // meaning returns what a name stands for at a position, if anything.

@@ -21,6 +21,7 @@ type Function struct {
 	HasContext, HasPlaceholder bool
 	Pins                       []Pin
 	NilCall                    *string
+	Offset                     int
 	Joined                     *int
 }
 
@@ -51,7 +52,7 @@ type function struct {
 	joined *joined
 
 	spareName string
-	reserved  []string // the spare names of the functions around it
+	outer     *function // the function around it, if it's a literal that has a context or may gain one
 }
 
 func (f *function) pin(reason, subject string) {
@@ -83,8 +84,9 @@ type fileSurveyor struct {
 
 	own      []*function // the file's functions that have a signature
 	ownHooks []*function
-	slotOf   map[ast.Expr]slot // for each expression that holds functions
-	slots    []token.Pos       // where a placeholder may be written
+	slotOf   map[ast.Expr]slot   // for each expression that holds functions
+	isStored map[*ast.Ident]bool // for the names of functions that are put in a hook
+	slots    []token.Pos         // where a placeholder may be written
 	nils     map[*types.Var]*nilReader
 	layout   Layout
 	// The sites whose context has to be converted, by their places in the layout.
@@ -97,7 +99,7 @@ type fileSurveyor struct {
 	lateCalls map[types.Object]map[*ast.CallExpr]bool
 }
 
-func Of(module *load.Module, typeName, placeholderName string) (*Survey, error) {
+func Of(module *load.Module, typeName, placeholderName string, followed []int) (*Survey, error) {
 	packages := module.Describe()
 	kind, err := findKind(module, typeName, placeholderName)
 	if err != nil {
@@ -110,7 +112,7 @@ func Of(module *load.Module, typeName, placeholderName string) (*Survey, error) 
 	for _, p := range packages {
 		for _, file := range p.Files {
 			files = append(files, &fileSurveyor{
-				surveyor: s, file: file, info: p.Info, slotOf: map[ast.Expr]slot{},
+				surveyor: s, file: file, info: p.Info, slotOf: map[ast.Expr]slot{}, isStored: map[*ast.Ident]bool{},
 				nils: map[*types.Var]*nilReader{}, conversions: map[int]token.Pos{}, keepsPlaceholder: map[token.Pos]bool{},
 				steps: map[*function][]*step{}, lateCalls: map[types.Object]map[*ast.CallExpr]bool{},
 			})
@@ -131,6 +133,9 @@ func Of(module *load.Module, typeName, placeholderName string) (*Survey, error) 
 		file.findJoins()
 	}
 	s.joinHooks()
+	for _, head := range followed {
+		s.follow(s.functions[head].joined)
+	}
 	for _, file := range files {
 		file.eachDeclaration(file.findUses)
 		s.Layouts = append(s.Layouts, file.layOut())
@@ -246,14 +251,14 @@ func (s *fileSurveyor) addDeclared(name string, ident *ast.Ident, node ast.Node,
 
 func (s *fileSurveyor) add(name string, node ast.Node, carrier *carrier) *function {
 	f := &function{id: len(s.functions), carrier: carrier, node: node}
-	f.Function = Function{Name: name, Place: s.place(node), Form: "function", HasContext: carrier != nil}
+	f.Function = Function{Name: name, Place: s.place(node), Offset: s.offset(node.Pos()), Form: "function", HasContext: carrier != nil}
 	s.functions = append(s.functions, f)
 	return f
 }
 
 func (s *fileSurveyor) addSignature(f *function, syntax *ast.FuncType, outer *function) {
-	f.syntax = syntax
-	s.chooseSpareName(f, outer)
+	f.syntax, f.outer = syntax, outer
+	s.chooseSpareName(f)
 	s.own = append(s.own, f)
 }
 

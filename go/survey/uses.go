@@ -58,7 +58,7 @@ func (w *walk) visit(root ast.Node, holder func() *function) {
 		case *ast.FuncDecl:
 			w.receive(holder(), w.info.Defs[node.Name].(*types.Func).Signature())
 		case *ast.FuncLit:
-			if literal := w.written[node]; literal.HasContext {
+			if literal := w.written[node]; literal.HasContext || literal.mayGain() {
 				w.addSignature(literal, node.Type, holder())
 				w.receive(literal, w.info.TypeOf(node).(*types.Signature))
 				w.callbacks.give(node.Pos(), literal.id)
@@ -81,7 +81,7 @@ func (w *walk) visit(root ast.Node, holder func() *function) {
 		case *ast.CallExpr:
 			w.visitCall(node, holder)
 		case *ast.Ident:
-			if used := w.functionNamed(node); used != nil && !w.isSettled[node] {
+			if used := w.functionNamed(node); used != nil && !w.isSettled[node] && !w.isStored[node] {
 				used.pin("used_as_value", w.place(node))
 			}
 		}
@@ -140,6 +140,9 @@ func (w *walk) visitCall(call *ast.CallExpr, holder func() *function) {
 		}
 	}
 	w.calls = append(w.calls, heldCall{call, holder})
+	if through := w.hookIn(call.Fun); through.mayGain() {
+		w.addSlot(holder(), through.joined.callee, call, selector)
+	}
 	callee := w.functionNamed(name)
 	if callee == nil {
 		return
@@ -161,7 +164,7 @@ func (s *fileSurveyor) isSpread(call *ast.CallExpr) bool {
 	return isSeveral
 }
 
-// addCalls records the function that a call names, and each callback that it passes a context to.
+// addCalls records the function or the hook that a call names, and each callback that it passes a context to.
 func (w *walk) addCalls(call *ast.CallExpr, holder func() *function) {
 	add := func(callee int, passed []token.Pos) {
 		found := Call{Caller: holder().id, Callee: callee, Origins: w.origins.at(passed), Line: w.line(call)}
@@ -171,9 +174,11 @@ func (w *walk) addCalls(call *ast.CallExpr, holder func() *function) {
 		w.Calls = append(w.Calls, found)
 	}
 	name, _ := calledName(call)
-	switch callee := w.functionNamed(name); {
+	switch callee, through := w.functionNamed(name), w.hookIn(call.Fun); {
 	case w.isConversion(call):
 		return
+	case through.mayGain():
+		add(through.joined.callee.id, w.atHand(holder(), call))
 	case callee == nil:
 		for _, callback := range w.callbacks.at(w.callbackSpot(call.Fun)) {
 			add(callback, w.mentions(w.contextsPassed(call)...))
