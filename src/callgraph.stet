@@ -13,6 +13,7 @@ pub type PinReason =
   | open_hook  // a function enters or leaves it at the subject, and not by another hook
   | foreign_type  // it's a hook whose type, at the subject, is outside or has it as an argument
   | fixed_hook  // it's stored in a hook that can't change
+  | kept_hook  // it's a hook that another function keeps as it is, and the subject says why
 
 pub data Pin { reason: PinReason, subject: Text = "" }
 
@@ -38,6 +39,7 @@ pub data Function {
   // If it's a hook or is stored in one, the hook that stands for all that are joined to that. This
   // is called their head, and has all of their pins.
   joined: Size? = none,
+  keeps: List<Size> = [],  // the heads of the hooks that can't change unless it does
 }
 
 // The name as a call would spell it, without its package or its type.

@@ -3,11 +3,23 @@
 //
 // A set of joined hooks goes by the position of its head.
 import ./callgraph { CallGraph, Pin }
+import ./report
 import ./roles { Goal }
 
-// Pins each function that's stored in hooks that can't change.
-pub fn pinned(take code: CallGraph) -> CallGraph {
-  var functions = take code.functions
+// Pins the hooks in each signature that can't change, and then each function that's stored in hooks
+// that can't.
+pub fn pinned(take code: CallGraph, goal: Goal) -> CallGraph {
+  var functions = take code.functions, kept = List<(Size, Text)>()
+  for id, function in functions {
+    for head in function.keeps.filter(head => head != id) {
+      if report.why_kept(function, goal.entries.has(id)) is some(why) { kept.push((head, why)) }
+    }
+  }
+
+  for (head, subject) in kept {
+    functions[head].pins.push(Pin { reason: :kept_hook, subject })
+  }
+
   for id in 0..functions.size {
     head = functions[id].joined else continue
     if not functions[id].is_hook() and not functions[head].pins.is_empty() {

@@ -108,3 +108,44 @@ test "so are hooks that hold an entry point, a method expression or a function t
   expect refusal(code).contains("it's used as a value at a.go:6")
   expect refusal(`func bare(); var all = []func(){slow, bare}`).starts_with("bare (a.go:3) needs")
 }
+
+test "so are hooks in the signature of an entry point" {
+  code = each(
+    `func Serve(f func()) {}; func start() { Serve(slow) }`,
+    `func Serve() []func() { return []func(){slow} }`,
+    `func Serve(add func(func())) { add(slow) }`,
+    `func Serve(c C, options struct{ f func() }) { options.f = slow }`,
+    `type Task func(); func Serve(Task) {}; var _ Task = slow`,
+  )
+  expect refusal(code) == ""
+  expect refusal(code, ["m.Serve"]).contains("signature of Serve (a.go:3), which is an entry point")
+}
+
+test "and hooks in a signature that can't change" {
+  (code, place) = each(
+    (`func use(f func()) {}; var _ any = use; func g() { use(slow) }`, "leaves it at a.go:3"),
+    (`func bare(f func()); func g() { bare(slow) }`, "signature of bare (a.go:3)"),
+    (`func use(f func(), n int) (func(), int) { return use(use(slow, 1)) }`, "the call at a.go:3"),
+    (`var use func(func()); var _ = &use; func g() { use(slow) }`, "signature of use (a.go:3)"),
+  )
+  expect refusal(code).contains(place)
+}
+
+test "a hook in a method's signature can change once a match with outside code is ignored" {
+  sample = `
+    -- a.go
+    package m
+    import "y.io/z"
+    var _ z.Doer
+    type T struct{}
+    func (T) Do(f func()) {}
+    func slow() { T{}.Do(slow) }
+    -- vendor/y.io/z/z.go
+    package z
+    type Doer interface{ Do(func()) }
+    `
+  request = Request { targets: ["m.slow"] }
+  expect planner.offer(load(sample), source_of(sample), Kind {}, request, 10) fails NoPlan { .. }
+  ignoring = Request { ..request, ignored_matches: ["y.io/z.Doer"] }
+  expect planner.offer(load(sample), source_of(sample), Kind {}, ignoring, 10).patches.size == 1
+}

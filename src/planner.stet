@@ -57,20 +57,23 @@ fn refuse_nils(plan: Plan, layouts: [Layout]) {
   if not reasons.is_empty() { fail NoPlan { reasons } }
 }
 
-fn survey_with(edit module: Module, kind: Kind, request: Request, followed: Set<Size>) -> Survey {
-  Survey { code, layouts } = module.survey(kind, followed.keys())
-  Survey { code: hooks.pinned(request.unpinned(code)), layouts }
+fn with_pins(take survey: Survey, request: Request, goal: Goal) -> Survey {
+  Survey {
+    code: hooks.pinned(request.unpinned(take survey.code), goal),
+    layouts: take survey.layouts,
+  }
 }
 
 // Returns a survey that follows just the hooks that are on the way, and the goal in its terms.
 fn study(edit module: Module, kind: Kind, request: Request) -> (Survey, Goal) {
-  var followed = Set<Size>(), survey = survey_with(edit module, kind, request, followed)
-  goal = request.goal_in(survey.code)
+  plain = module.survey(kind, [])
+  goal = request.goal_in(plain.code)
+  var followed = Set<Size>(), survey = with_pins(plain, request, goal)
   loop {
     reached = hooks.reached(survey.code, goal)
     if followed.has_all(reached) { return (survey, goal) }
     followed.add_all(reached)
-    survey = survey_with(edit module, kind, request, followed)
+    survey = with_pins(module.survey(kind, followed.keys()), request, goal)
   }
 }
 

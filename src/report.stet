@@ -89,7 +89,15 @@ fn reason(pin: Pin) -> Text {
     :open_hook => "a function enters or leaves it at {pin.subject}, in a way that isn't followed"
     :foreign_type => "the function type at {pin.subject} is outside the module, or a type argument"
     :fixed_hook => "its hook can't change"
+    :kept_hook => pin.subject
   }
+}
+
+// Why the hooks in a function's signature can't change, if they can't.
+pub fn why_kept(function: Function, is_entry: Bool) -> Text? {
+  start = "it's in the signature of {label(function)}"
+  if is_entry { return "{start}, which is an entry point" }
+  "{start}, which can't change, since {reason(try function.pins.first())}"
 }
 
 fn reasons(code: CallGraph, function: Function) -> List<Text> {

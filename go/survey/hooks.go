@@ -201,7 +201,7 @@ func (s *fileSurveyor) addHook(name string, node ast.Node, t types.Type, syntax 
 	if signature == nil || types.Identical(t, s.kind.typ) {
 		return nil
 	}
-	h := s.add(name, node, s.kind.carrierOf(signature))
+	h := s.add(name, node, signature)
 	h.Form, h.hook = "other_hook", &hook{typ: t}
 	h.syntax = funcTypeIn(syntax)
 	if last := len(s.ownHooks) - 1; h.syntax != nil && last >= 0 && s.ownHooks[last].syntax == h.syntax {

@@ -145,6 +145,20 @@ func (s *surveyor) joinHooks() {
 	}
 }
 
+// findKeptHooks notes the hooks in each signature.
+func (s *surveyor) findKeptHooks() {
+	for _, f := range s.functions {
+		if f.signature == nil {
+			continue
+		}
+		for _, h := range s.hooksIn(f.signature) {
+			if !slices.Contains(f.Keeps, *h.Joined) {
+				f.Keeps = append(f.Keeps, *h.Joined)
+			}
+		}
+	}
+}
+
 func (set *joined) first(suits func(*function) bool) *function {
 	if at := slices.IndexFunc(set.all, suits); at >= 0 {
 		return set.all[at]

@@ -23,6 +23,7 @@ type Function struct {
 	NilCall                    *string
 	Offset                     int
 	Joined                     *int
+	Keeps                      []int
 }
 
 type Call struct {
@@ -42,10 +43,11 @@ type Survey struct {
 // A function is one of the survey's, with what's needed while the survey is made.
 type function struct {
 	Function
-	id      int
-	carrier *carrier
-	node    ast.Node // a FuncDecl, a FuncLit, an interface method's FuncType, or a variable's spec
-	syntax  *ast.FuncType
+	id        int
+	signature *types.Signature
+	carrier   *carrier
+	node      ast.Node // a FuncDecl, a FuncLit, an interface method's FuncType, or a variable's spec
+	syntax    *ast.FuncType
 
 	hook   *hook       // if it's one
 	links  []*function // the hooks that it's stored in or joined to, and what's stored in it
@@ -133,6 +135,7 @@ func Of(module *load.Module, typeName, placeholderName string, followed []int) (
 		file.findJoins()
 	}
 	s.joinHooks()
+	s.findKeptHooks()
 	for _, head := range followed {
 		s.follow(s.functions[head].joined)
 	}
@@ -228,7 +231,7 @@ func (s *fileSurveyor) declareLiterals(name string, node ast.Node) {
 			s.written[node] = initializer
 		}
 		if isLiteral {
-			literal := s.add("", syntax, s.kind.carrierOf(s.info.TypeOf(syntax).(*types.Signature)))
+			literal := s.add("", syntax, s.info.TypeOf(syntax).(*types.Signature))
 			if s.written[syntax] = literal; literal.HasContext {
 				with = append(with, literal)
 			} else {
@@ -243,15 +246,19 @@ func (s *fileSurveyor) declareLiterals(name string, node ast.Node) {
 }
 
 func (s *fileSurveyor) addDeclared(name string, ident *ast.Ident, node ast.Node, syntax *ast.FuncType) *function {
-	f := s.add(name, node, s.kind.carrierOf(s.info.Defs[ident].(*types.Func).Signature()))
+	f := s.add(name, node, s.info.Defs[ident].(*types.Func).Signature())
 	s.declared[ident.Pos()] = f
 	s.addSignature(f, syntax, nil)
 	return f
 }
 
-func (s *fileSurveyor) add(name string, node ast.Node, carrier *carrier) *function {
-	f := &function{id: len(s.functions), carrier: carrier, node: node}
-	f.Function = Function{Name: name, Place: s.place(node), Offset: s.offset(node.Pos()), Form: "function", HasContext: carrier != nil}
+// add takes no signature for an initializer.
+func (s *fileSurveyor) add(name string, node ast.Node, signature *types.Signature) *function {
+	f := &function{id: len(s.functions), signature: signature, node: node}
+	if signature != nil {
+		f.carrier = s.kind.carrierOf(signature)
+	}
+	f.Function = Function{Name: name, Place: s.place(node), Offset: s.offset(node.Pos()), Form: "function", HasContext: f.carrier != nil}
 	s.functions = append(s.functions, f)
 	return f
 }

@@ -56,11 +56,11 @@ func (w *walk) visit(root ast.Node, holder func() *function) {
 	ast.Inspect(root, func(node ast.Node) bool {
 		switch node := node.(type) {
 		case *ast.FuncDecl:
-			w.receive(holder(), w.info.Defs[node.Name].(*types.Func).Signature())
+			w.receive(holder(), holder().signature)
 		case *ast.FuncLit:
 			if literal := w.written[node]; literal.HasContext || literal.mayGain() {
 				w.addSignature(literal, node.Type, holder())
-				w.receive(literal, w.info.TypeOf(node).(*types.Signature))
+				w.receive(literal, literal.signature)
 				w.callbacks.give(node.Pos(), literal.id)
 				w.visit(node.Body, func() *function { return literal })
 				return false
