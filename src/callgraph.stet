@@ -40,12 +40,15 @@ pub data Function {
   // is called their head, and has all of their pins.
   joined: Size? = none,
   keeps: List<Size> = [],  // the heads of the hooks that can't change unless it does
+  around: Size? = none,    // what a literal is in, unless it counts as part of that
 }
 
 // The name as a call would spell it, without its package or its type.
 pub fn Function.short_name(self) -> Str { @name.cut_last('.').1 else @name }
 
 pub fn Function.is_hook(self) -> Bool { @form is :named_hook | :other_hook }
+
+pub fn Function.is_initializer(self) -> Bool { @pins.any(pin => pin.reason == :initializer) }
 
 // The file that it's in, which has its calls too.
 pub fn Function.path(self) -> Str { @place.cut_last(':').0 }

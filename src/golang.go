@@ -65,7 +65,7 @@ func convertFunction(f survey.Function) Function {
 	return Function{
 		Name: f.Name, Place: f.Place, Offset: f.Offset, Form: Form(f.Form),
 		HasContext: f.HasContext, HasPlaceholder: f.HasPlaceholder, Pins: pins, NilCall: f.NilCall,
-		Joined: f.Joined, Keeps: f.Keeps,
+		Joined: f.Joined, Keeps: f.Keeps, Around: f.Around,
 	}
 }
 

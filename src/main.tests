@@ -915,3 +915,46 @@ test "a hook that's passed to outside code refuses the plan" with scenarios {
     `
   expect run_on(code, "--entry m.main") == CommandResult { exit_code: 1, stderr }
 }
+
+test "a named function type changes with all that's stored in a command table" with scenarios {
+  code = `
+    package main
+
+    func Query() error { return nil }
+
+    type Command func(args []string) error
+
+    func list(args []string) error { return nil }
+
+    func twice(c Command) Command {
+      return func(args []string) error {
+        c(args)
+        return c(args)
+      }
+    }
+
+    var commands = map[string]Command{
+      "list": list,
+      "find": func(args []string) error { return Query() },
+    }
+
+    func Run(name string) error { return twice(commands[name])(nil) }
+
+    func main() { Run("find") }
+    `
+  stdout = `
+    Stage 1 of 1
+      adds a context to m.Query (main.go:3)
+      together, since they share a function type:
+        adds a context to m.Command (main.go:5)
+        adds a context to m.list (main.go:7)
+        adds a context to m.twice.func1 (main.go:10)
+        adds a context to m.commands.func1 (main.go:18)
+      adds a context to m.Run (main.go:21)
+
+    The plan changes 6 signatures in 1 stage. Each stage type-checks.
+    A placeholder remains at the entry point m.main (main.go:23).
+
+    `
+  expect run_on(code, "--entry m.main") == CommandResult { stdout }
+}

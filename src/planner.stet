@@ -68,12 +68,23 @@ fn with_pins(take survey: Survey, request: Request, goal: Goal) -> Survey {
 fn study(edit module: Module, kind: Kind, request: Request) -> (Survey, Goal) {
   plain = module.survey(kind, [])
   goal = request.goal_in(plain.code)
-  var followed = Set<Size>(), survey = with_pins(plain, request, goal)
+  var survey = with_pins(plain, request, goal)
+  if not hooks.may_matter(survey.code, goal) { return (survey, goal) }
+
+  survey = with_pins(module.survey(kind, hooks.all_heads(survey.code).keys()), request, goal)
+  var followed = hooks.choose(survey.code, goal)
+
+  // That choice can be slightly off, since it doesn't see a literal with the context around it.
+  // Hooks that turn out not to be on the way can be dropped without affecting the others.
   loop {
-    reached = hooks.reached(survey.code, goal)
-    if followed.has_all(reached) { return (survey, goal) }
-    followed.add_all(reached)
     survey = with_pins(module.survey(kind, followed.keys()), request, goal)
+    reached = hooks.reached(survey.code, goal)
+    if reached == followed { return (survey, goal) }
+    if followed.has_all(reached) {
+      return (with_pins(module.survey(kind, reached.keys()), request, goal), goal)
+    }
+
+    followed.add_all(reached)
   }
 }
 

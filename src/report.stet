@@ -117,8 +117,9 @@ pub fn explain(code: CallGraph, targets: [Size], obstacle: Obstacle) -> List<Tex
       function = code.functions[id]
       var lines: List<Text> = ["{label(function)} needs a context, but can't take a parameter:"]
       lines.extend(reasons(code, function))
-      if not targets.has(id) {
-        lines.push("  To allow a placeholder there, pass --entry {function.name}")
+      holder = if function.around is some(around) { code.functions[around] } else { function }
+      if not targets.has(id) and holder.form is :function | :variable {
+        lines.push("  To allow a placeholder there, pass --entry {holder.name}")
       }
 
       lines

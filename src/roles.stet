@@ -48,7 +48,7 @@ fn spreads_by_tie(code: CallGraph, goal: Goal, from: Size, to: Size) -> Bool {
 }
 
 // Each link leads from a function to one that needs a context if that does.
-fn implications(code: CallGraph, goal: Goal) -> List<Link> {
+pub fn implications(code: CallGraph, goal: Goal) -> List<Link> {
   claim are_among(result, code.functions.size)
   claim every call in code.calls {
     if spreads_to_caller(code, goal, call) {

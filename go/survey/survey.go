@@ -24,6 +24,7 @@ type Function struct {
 	Offset                     int
 	Joined                     *int
 	Keeps                      []int
+	Around                     *int
 }
 
 type Call struct {

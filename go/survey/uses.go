@@ -60,6 +60,7 @@ func (w *walk) visit(root ast.Node, holder func() *function) {
 		case *ast.FuncLit:
 			if literal := w.written[node]; literal.HasContext || literal.mayGain() {
 				w.addSignature(literal, node.Type, holder())
+				literal.Around = &holder().id
 				w.receive(literal, literal.signature)
 				w.callbacks.give(node.Pos(), literal.id)
 				w.visit(node.Body, func() *function { return literal })
