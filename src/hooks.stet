@@ -8,11 +8,15 @@ import ./links
 import ./report
 import ./roles { Goal }
 
-// Pins the hooks in each signature that can't change, and then each function that's stored in hooks
-// that can't.
+// Pins the hooks that are entry points or are in a signature that can't change, and then each
+// function that's stored in hooks that can't.
 pub fn pinned(take code: CallGraph, goal: Goal) -> CallGraph {
   var functions = take code.functions, kept = List<(Size, Text)>()
   for id, function in functions {
+    if function.is_hook() and goal.entries.has(id) and function.joined is some(head) {
+      kept.push((head, "{report.label(function)} is an entry point"))
+    }
+
     for head in function.keeps.filter(head => head != id) {
       if report.why_kept(function, goal.entries.has(id)) is some(why) { kept.push((head, why)) }
     }

@@ -289,3 +289,34 @@ test "that holds for small circles too, where the function around a literal is s
   ]
   expect is_exact(Program { statements })
 }
+
+test "a variable, a field or a named type can be a target" {
+  code = `
+    type Task func()
+    type T struct{ task Task }
+    var task Task = func() {}
+    func run(t T) { t.task() }
+    `
+  expect patched(code, [], [each("m.Task", "m.T.task", "m.task")]) == `
+    type Task func(C)
+    var task Task = func(ctx C) {}
+    func run(ctx C, t T) { t.task(ctx) }
+    `
+}
+
+test "a hook that can't change is refused as a target" {
+  expect refusal(`var stop context.CancelFunc`, [], ["m.stop"]) == `
+    stop (a.go:3) needs a context, but can't take a parameter:
+      the function type at a.go:3 is outside the module, or a type argument
+    `
+}
+
+test "hooks can't change if one is an entry point" {
+  code = `
+    var first = slow
+    type T struct{ second func() }
+    var t = T{first}
+    `
+  expect refusal(code, ["m.first"]).contains("first (a.go:3) is an entry point")
+  expect refusal(code, ["m.T.second"]).contains("T.second (a.go:4) is an entry point")
+}

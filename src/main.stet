@@ -21,7 +21,7 @@ claim never uses files except [files.read, io.make_folders, io.lock, io.save_new
 data Options {
   module: cli.File,  // the folder that has go.mod
   out: cli.File,  // an empty or new folder for the patches
-  target: List<Text>,  // a function that needs a context. Repeat it for more
+  target: List<Text>,  // a function or a hook that needs a context. Repeat it for more
   entry: List<Text>,  // a function that keeps its signature, and may keep a placeholder
   entry_tests: Bool,  // make every test, benchmark, fuzz test and example an entry point
   stage_size: StageSize = 10,  // how many functions a stage may change

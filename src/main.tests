@@ -958,3 +958,32 @@ test "a named function type changes with all that's stored in a command table" w
     `
   expect run_on(code, "--entry m.main") == CommandResult { stdout }
 }
+
+test "a field that's a target gives its literal a context of its own" with scenarios {
+  code = `
+    package main
+
+    import "context"
+
+    func Query() {}
+
+    type Server struct{ load func() }
+
+    func New() *Server { return &Server{load: func() { Query() }} }
+
+    func (s *Server) Handle(ctx context.Context) { s.load() }
+
+    func main() { New().Handle(context.Background()) }
+    `
+  stdout = `
+    Stage 1 of 1
+      adds a context to m.Query (main.go:5)
+      together, since they share a function type:
+        adds a context to m.Server.load (main.go:7)
+        adds a context to m.New.func1 (main.go:9)
+
+    The plan changes 3 signatures in 1 stage. Each stage type-checks.
+
+    `
+  expect run_on(code, "--target m.Server.load") == CommandResult { stdout }
+}

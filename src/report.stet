@@ -7,7 +7,7 @@ import ./plans { Plan }
 import ./rewrite
 import ./roles { Obstacle }
 
-fn label(function: Function) -> Text { "{function.name} ({function.place})" }
+pub fn label(function: Function) -> Text { "{function.name} ({function.place})" }
 
 // For each stage, the callers that it gives a placeholder, and that a later stage will get to.
 fn edges(plan: Plan) -> List<Set<Size>> {

@@ -33,17 +33,30 @@ fn select(code: CallGraph, pattern: Str, forms: [Form]) -> List<Size> {
   found
 }
 
-// Looks among the functions, and then among some other forms.
+// A hook or a variable is only looked for if no function has the name, and a star matches no hook.
 fn resolve(code: CallGraph, pattern: Str, others: [Form]) -> List<Size> {
   var found = select(code, pattern, [:function])
-  if found.is_empty() or pattern.has('*') { found.extend(select(code, pattern, others)) }
+  if pattern.has('*') {
+    found.extend(select(code, pattern, others))
+  } else if found.is_empty() {
+    found = select(code, pattern, others + [Form.named_hook])
+  }
+
   if found.is_empty() { fail BadName.unknown(pattern) }
   found
 }
 
+// A hook stands for all that are joined to it.
+fn head_or_self(code: CallGraph, id: Size) -> Size {
+  if code.functions[id].is_hook() and code.functions[id].joined is some(head) { head } else { id }
+}
+
 pub fn Request.goal_in(self, code: CallGraph) -> Goal {
   var goal = Goal { targets: [] }
-  for pattern in @targets { goal.targets.extend(resolve(code, pattern, [])) }
+  for pattern in @targets {
+    goal.targets.extend(resolve(code, pattern, []).map(id => head_or_self(code, id)))
+  }
+
   for pattern in @entries { goal.entries.extend(resolve(code, pattern, [:variable])) }
   if @tests_are_entries {
     for id, function in code.functions {

@@ -57,3 +57,22 @@ test "a star matches no hook, and no literal that has no context" {
   expect Request { targets: ["app.*"], entries: ["app.*"] }.goal_in(code)
     == Goal { targets: [0], entries: Set.of([0, 3]) }
 }
+
+test "a hook is named in full, if no function has that name" {
+  code = CallGraph {
+    functions: [
+      Function { name: "app/db.Get" },
+      Function { name: "app/old/db.Get", form: :named_hook, joined: 1 },
+      Function { name: "app.fetch", form: :variable },
+      Function { name: "app.fetch", form: :named_hook, joined: 1 },
+      Function { name: "app.Retry.f", form: :other_hook, joined: 1 },
+    ],
+  }
+
+  expect Request { targets: ["db.Get", "old/db.Get", "app.fetch"], entries: ["app.fetch"] }.goal_in(
+    code
+  ) == Goal { targets: [0, 1, 1], entries: Set.of([2, 3]) }
+  expect Request { targets: [each("app.Retry.f", "app.fet*")] }.goal_in(code) fails BadName.unknown(
+    _
+  )
+}
