@@ -39,8 +39,9 @@ pub data Function {
   // If it's a hook or is stored in one, the hook that stands for all that are joined to that. This
   // is called their head, and has all of their pins.
   joined: Size? = none,
-  keeps: List<Size> = [],  // the heads of the hooks that can't change unless it does
-  around: Size? = none,    // what a literal is in, unless it counts as part of that
+  keeps: List<Size> = [],   // the heads of the hooks that can't change unless it does
+  around: Size? = none,     // what a literal is in, unless it counts as part of that
+  stored_in: Size? = none,  // the first field or package's variable among a literal's hooks
 }
 
 // The name as a call would spell it, without its package or its type.

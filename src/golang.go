@@ -65,7 +65,7 @@ func convertFunction(f survey.Function) Function {
 	return Function{
 		Name: f.Name, Place: f.Place, Offset: f.Offset, Form: Form(f.Form),
 		HasContext: f.HasContext, HasPlaceholder: f.HasPlaceholder, Pins: pins, NilCall: f.NilCall,
-		Joined: f.Joined, Keeps: f.Keeps, Around: f.Around,
+		Joined: f.Joined, Keeps: f.Keeps, Around: f.Around, StoredIn: f.StoredIn,
 	}
 }
 
@@ -87,7 +87,7 @@ func convertLayout(layout survey.Layout) Layout {
 		Sites: each(layout.Sites, func(s survey.Site) Site {
 			return Site{
 				Holder: s.Holder, Callee: s.Callee, Line: s.Line, From: s.From, To: s.To,
-				Before: s.Before, After: s.After, Sight: Sight(s.Sight), HasEnded: s.HasEnded,
+				Before: s.Before, After: s.After, Sight: Sight(s.Sight), HasEnded: s.HasEnded, Literals: s.Literals,
 			}
 		}),
 	}

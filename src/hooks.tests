@@ -320,3 +320,41 @@ test "hooks can't change if one is an entry point" {
   expect refusal(code, ["m.first"]).contains("first (a.go:3) is an entry point")
   expect refusal(code, ["m.T.second"]).contains("T.second (a.go:4) is an entry point")
 }
+
+test "a literal that keeps the context around it is warned of once, with its first field or variable" {
+  code = `
+    func twice() { second = func() { slow(); go func() { slow() }() }; first = second }
+    type T struct{ task Task }
+    var first func()
+    var second func()
+    type Task func(int)
+    func typed(ctx C) { var _ Task = func(int) { ctx := context.WithoutCancel(ctx); _ = ctx; slow() } }
+    func own(ctx C) { first = func() { ctx := context.Background(); _ = ctx; slow() } }
+    func local() { f := func() { slow() }; f() }
+    func named(ctx C) { first = func() { _ = ctx } }
+    func entry() { first = func() { slow() } }
+    func replaced(ctx C) { first = func() { typed(context.TODO()) } }
+    `
+  expect offer_for(code, ["m.entry"]).warnings.map(line => line.replace("x.io/m.", "")) == [
+    "twice gives its context to a literal at a.go:3 that's stored in first",
+    "typed gives its context to a literal at a.go:8 that's stored in T.task",
+    "replaced gives its context to a literal at a.go:13 that's stored in first",
+  ]
+}
+
+test "another build's file gets a warning for a hook's name, or a function's that takes one" {
+  (word, count) = each(("hook", 1), ("task", 1), ("Retry", 1), ("f", 0), ("func1", 0), ("store", 0))
+  sample = `
+    -- a.go
+    package m
+    type Task func()
+    var hook, task = slow, Task(slow)
+    func slow() {}
+    func Retry(f func()) {}
+    func store() { Retry(hook); hook = func() {} }
+    -- a_plan9.go
+    package m // WORD
+    `.replace("WORD", word)
+  request = Request { targets: ["m.slow"] }
+  expect planner.offer(load(sample), source_of(sample), Kind {}, request, 10).warnings.size == count
+}

@@ -34,7 +34,8 @@ pub data Site {
   before: Text,  // these two separate it from the other arguments, or convert it
   after: Text,
   sight: Sight,
-  has_ended: Bool,  // the function's own code shows that the context there may have ended
+  has_ended: Bool,       // the function's own code shows that the context there may have ended
+  literals: List<Size>,  // those that would keep the holder's context in a field or a variable
 } where from <= to
 
 pub data Layout {

@@ -987,3 +987,35 @@ test "a field that's a target gives its literal a context of its own" with scena
     `
   expect run_on(code, "--target m.Server.load") == CommandResult { stdout }
 }
+
+test "there's a warning for a literal that keeps the context around it in a field" with scenarios {
+  code = `
+    package main
+
+    import "context"
+
+    func Query() {}
+
+    type Server struct{ load func() }
+
+    func New() *Server { return &Server{load: func() { Query() }} }
+
+    func (s *Server) Handle(ctx context.Context) { s.load() }
+
+    func main() { New().Handle(context.Background()) }
+    `
+  stdout = `
+    Stage 1 of 1
+      adds a context to m.Query (main.go:5)
+      adds a context to m.New (main.go:9)
+
+    The plan changes 2 signatures in 1 stage. Each stage type-checks.
+    A placeholder remains at the entry point m.main (main.go:13).
+
+    `
+  stderr = `
+    ctxplan: warning: m.New gives its context to a literal at main.go:9 that's stored in m.Server.load
+
+    `
+  expect run_on(code, "--entry m.main") == CommandResult { stdout, stderr }
+}

@@ -124,6 +124,7 @@ pub fn offer(
     patches,
     description: description + printable(report.summary(plan)),
     warnings: report.ended_contexts(plan, survey.layouts)
+      + report.stored_contexts(plan, survey.layouts)
       + report.unfollowed_contexts(plan)
       + report.warnings(plan, source.files, patched, Set.of(module.left_out())),
   }

@@ -164,6 +164,24 @@ pub fn ended_contexts(plan: Plan, layouts: [Layout]) -> List<Text> {
   lines.keys()
 }
 
+// Such a literal may be called long after that context has ended, and by work that has its own.
+pub fn stored_contexts(plan: Plan, layouts: [Layout]) -> List<Text> {
+  var holder_of = Map<Size, Size>()
+  for layout in layouts {
+    for site in rewrite.passing_sites(plan, layout) {
+      for literal in site.literals { holder_of[literal] = site.holder }
+    }
+  }
+
+  functions = plan.code.functions
+  holder_of.map((id, holder) => {
+    hook =
+      functions[functions[id].stored_in else panic("a site only lists literals that are stored")]
+    place = functions[id].place
+    "{functions[holder].name} gives its context to a literal at {place} that's stored in {hook.name}"
+  })
+}
+
 // By caller, the first line on which it gives a context to a function on the way, and puts nobody
 // on the way. Callers that chose Background there, or are entry points, are left out.
 fn unfollowed_lines(plan: Plan) -> Map<Size, Size> {
@@ -228,7 +246,11 @@ fn first_named(file: File, names: Set<Text>) -> Text? {
 pub fn warnings(plan: Plan, files: [File], patched: Set<Text>, left_out: Set<Text>) -> List<Text> {
   var changed_names = Set<Text>(), lines = List<Text>()
   for id, function in plan.code.functions {
-    if plan.roles[id] == :gains { _ = changed_names.add(function.short_name()) }
+    if function.form is :literal | :other_hook { continue }  // Code can't use these names.
+    head = if function.is_hook() { function.joined else id } else { id }
+    if plan.roles[head] == :gains or function.keeps.any(hook => plan.roles[hook] == :gains) {
+      _ = changed_names.add(function.short_name())
+    }
   }
 
   for file in files {

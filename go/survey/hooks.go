@@ -10,7 +10,7 @@ import (
 type hook struct {
 	typ types.Type // what it's declared as
 	// Whether it outlives a call, as a field or a package's variable does.
-	isKept bool
+	isLasting bool
 	// Whether it gets a line if it changes. A local variable doesn't, nor does a use of a named type.
 	isListed bool
 }
@@ -72,7 +72,7 @@ func (s *fileSurveyor) declareHooks(name string, root ast.Node) {
 		}
 		s.declareHooksIn(name, root.Type)
 	case *ast.ValueSpec:
-		s.declareVariables(s.file.Package.Path, root, asKept)
+		s.declareVariables(s.file.Package.Path, root, asLasting)
 		for _, value := range root.Values {
 			s.declareHooksIn(name, value)
 		}
@@ -108,7 +108,7 @@ func (s *fileSurveyor) declareHooksIn(name string, root ast.Node) {
 		case *ast.FuncType:
 			s.declareSignature(name, s.info.TypeOf(node).(*types.Signature), node)
 		case *ast.StructType:
-			s.declareList(name, "", node.Fields, s.info.TypeOf(node).(*types.Struct).Field, asKept)
+			s.declareList(name, "", node.Fields, s.info.TypeOf(node).(*types.Struct).Field, asLasting)
 		case *ast.InterfaceType:
 			for _, field := range node.Methods.List {
 				if field.Names == nil {
@@ -162,7 +162,7 @@ type use int
 const (
 	asLocal     use = iota
 	asParameter     // or as a result
-	asKept          // as a field or a package's variable
+	asLasting       // as a field or a package's variable
 	asType
 )
 
@@ -174,14 +174,14 @@ func (s *fileSurveyor) declareHook(name string, object types.Object, node ast.No
 	}
 	s.hooks[object] = h
 	_, owner := held(object.Type())
-	h.hook.isKept, h.hook.isListed = as == asKept, as != asLocal && (owner == nil || owner == object)
-	if as == asKept || as == asType {
+	h.hook.isLasting, h.hook.isListed = as == asLasting, as != asLocal && (owner == nil || owner == object)
+	if as == asLasting || as == asType {
 		h.Form = "named_hook"
 	}
 	if as == asType {
 		h.hook.typ = s.info.TypeOf(syntax)
 	}
-	if as == asKept && s.isLinked[symbolOf(s.file, name)] {
+	if as == asLasting && s.isLinked[symbolOf(s.file, name)] {
 		h.pin("no_body", "")
 	}
 }

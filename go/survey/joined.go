@@ -133,8 +133,12 @@ func (s *surveyor) joinHooks() {
 		set := &joined{head: first, all: reach([]*function{first}, func(f *function) []*function { return f.links })}
 		slices.SortFunc(set.all, func(a, b *function) int { return a.id - b.id })
 		set.head = cmp.Or(set.first(func(f *function) bool { return f.isHook() && f.isTied() }), first)
+		lasting := s.firstLasting(set)
 		for _, f := range set.all {
 			f.joined, f.Joined = set, &set.head.id
+			if f.Form == "literal" && lasting != nil {
+				f.StoredIn = &lasting.id
+			}
 			if f.isHook() && f != set.head {
 				for _, pin := range f.Pins {
 					set.head.pin(pin.Reason, pin.Subject)
@@ -145,8 +149,18 @@ func (s *surveyor) joinHooks() {
 	}
 }
 
-// findKeptHooks notes the hooks in each signature.
-func (s *surveyor) findKeptHooks() {
+// firstLasting returns the first field or package's variable among some hooks, by path and then position.
+func (s *surveyor) firstLasting(set *joined) *function {
+	lasting := slices.DeleteFunc(slices.Clone(set.all), func(f *function) bool { return !f.isHook() || !f.hook.isLasting })
+	if len(lasting) == 0 {
+		return nil
+	}
+	path := func(f *function) string { return s.fset.File(f.node.Pos()).Name() }
+	return slices.MinFunc(lasting, func(a, b *function) int { return cmp.Or(cmp.Compare(path(a), path(b)), a.Offset-b.Offset) })
+}
+
+// findSignatureHooks notes the hooks in each signature.
+func (s *surveyor) findSignatureHooks() {
 	for _, f := range s.functions {
 		if f.signature == nil {
 			continue

@@ -37,6 +37,7 @@ type Site struct {
 	Before, After string
 	Sight         string
 	HasEnded      bool
+	Literals      []int
 }
 
 type Layout struct {

@@ -24,7 +24,7 @@ type Function struct {
 	Offset                     int
 	Joined                     *int
 	Keeps                      []int
-	Around                     *int
+	Around, StoredIn           *int
 }
 
 type Call struct {
@@ -136,7 +136,7 @@ func Of(module *load.Module, typeName, placeholderName string, followed []int) (
 		file.findJoins()
 	}
 	s.joinHooks()
-	s.findKeptHooks()
+	s.findSignatureHooks()
 	for _, head := range followed {
 		s.follow(s.functions[head].joined)
 	}

@@ -23,7 +23,8 @@ type walk struct {
 	// For each spot, the functions with a context parameter that it may be.
 	callbacks flow
 	// These are judged last, since an assignment counts wherever it is.
-	calls []heldCall
+	calls    []heldCall
+	captures []capture
 }
 
 type heldCall struct {
@@ -37,7 +38,7 @@ func (s *fileSurveyor) findUses(_ string, node ast.Node) {
 		origins: newFlow(), callbacks: newFlow(),
 	}
 	w.settleComparisons(node)
-	w.visit(node, func() *function {
+	w.visit(node, nil, func() *function {
 		if declaration, ok := node.(*ast.FuncDecl); ok {
 			return s.declared[declaration.Name.Pos()]
 		}
@@ -49,10 +50,14 @@ func (s *fileSurveyor) findUses(_ string, node ast.Node) {
 	for _, held := range w.calls {
 		w.addCalls(held.call, held.holder)
 	}
+	for _, c := range w.captures {
+		w.addCapture(c)
+	}
 }
 
 // visit takes the function that holds root lazily, so that a variable only counts as one if it has to.
-func (w *walk) visit(root ast.Node, holder func() *function) {
+// literals are those around root that are part of that function.
+func (w *walk) visit(root ast.Node, literals []*function, holder func() *function) {
 	ast.Inspect(root, func(node ast.Node) bool {
 		switch node := node.(type) {
 		case *ast.FuncDecl:
@@ -63,9 +68,11 @@ func (w *walk) visit(root ast.Node, holder func() *function) {
 				literal.Around = &holder().id
 				w.receive(literal, literal.signature)
 				w.callbacks.give(node.Pos(), literal.id)
-				w.visit(node.Body, func() *function { return literal })
-				return false
+				w.visit(node.Body, nil, func() *function { return literal })
+			} else {
+				w.visit(node.Body, append(slices.Clip(literals), literal), holder)
 			}
+			return false
 		case *ast.AssignStmt:
 			for i, left := range node.Lhs {
 				w.assign(left, nth(node.Rhs, i))
@@ -80,7 +87,10 @@ func (w *walk) visit(root ast.Node, holder func() *function) {
 			w.assign(node.Key, node.X)
 			w.assign(node.Value, node.X)
 		case *ast.CallExpr:
-			w.visitCall(node, holder)
+			sites := len(w.layout.Sites)
+			if w.visitCall(node, holder); len(w.layout.Sites) > sites {
+				w.noteCaptures(node, holder(), literals)
+			}
 		case *ast.Ident:
 			if used := w.functionNamed(node); used != nil && !w.isSettled[node] && !w.isStored[node] {
 				used.pin("used_as_value", w.place(node))
