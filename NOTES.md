@@ -130,8 +130,8 @@
   counts if they're on the way.
 - A helper only calls its callback if it otherwise just compares it with nil, or has it in local
   variables, and doesn't store a literal that has its own context and calls it. A helper that does more
-  is judged by the calls through its hook. But it's still taken to call it too, if a function leaves that
-  hook in some other way, or a call through it passes a context that isn't followed.
+  is judged by the calls through its hook. But it's still taken to call it too, if a function enters or
+  leaves that hook in some other way, or a call through it passes a context that isn't followed.
 - A package's variable, a field or a named type that's a hook can be a target or an entry point, which
   stands for all that are joined to it. `*` matches none, and a name that fits a function means that.
 - A literal gains its own context if its hook changes, and its calls then don't put the function around

@@ -45,7 +45,11 @@ pub fn all_heads(code: CallGraph) -> Set<Size> {
 fn hooks_led_to(code: CallGraph, goal: Goal, id: Size) -> Size? {
   function = code.functions[id]
   head = try function.joined
-  if function.has_context or goal.entries.has(id) { return none }
+  if goal.entries.has(id) { return none }
+  if function.has_context {
+    return if code.functions[head].has_context { head } else { none }
+  }
+
   if function.pins.is_empty() or function.form == :literal { head } else { none }
 }
 

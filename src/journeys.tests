@@ -25,24 +25,29 @@ pub table Route | is_followed: Bool | passed: Str  | code: Str {
   global        | false             | "global"     | `global = FROM; CALL`
 }
 
-// How the context ARG gets to the function FUNC.
-pub table Way | is_followed: Bool | code: Str {
-  called      | true              | `FUNC(ARG)`
-  started     | true              | `go FUNC(ARG)`
-  deferred    | true              | `defer (FUNC)(ARG)`
-  variable    | true              | `f := FUNC; f(ARG)`
-  copied      | true              | `var f, g task; for range 2 { g(ARG); g = f; f = FUNC }`
-  asserted    | true              | `var f any = FUNC; f.(func(context.Context))(ARG)`
-  helper      | true              | `retry(ARG, FUNC)`
-  handed_on   | true              | `var f = FUNC; retry(ARG, nil, f)`
-  converted   | true              | `retry(ARG, task(FUNC))`
-  untyped     | true              | `keep(FUNC, ARG)`
-  other       | false             | `f, g := FUNC, task(nil); _ = f; g(ARG)`
-  field       | false             | `var h box; h.run = FUNC; h.run(ARG); retry(ARG, h.run)`
-  element     | false             | `h := map[int]task{0: FUNC}; h[0](ARG)`
-  result      | false             | `f := same(FUNC); f(ARG)`
-  global      | false             | `hook = FUNC; hook(ARG)`
-  no_context  | false             | `keep(FUNC, ARG.Err())`
+// The hook that FUNC is stored in and called through. All that have the type task are one. With
+// `other`, it's in a local variable, and the call is through task.
+pub type Hook = no_hook | local | task | other
+
+// How the context ARG gets to the function FUNC. It's direct if it's followed without any hook.
+pub table Way | is_direct: Bool | hook: Hook | code: Str {
+  called      | true            | :no_hook   | `FUNC(ARG)`
+  started     | true            | :no_hook   | `go FUNC(ARG)`
+  deferred    | true            | :no_hook   | `defer (FUNC)(ARG)`
+  variable    | true            | :local     | `f := FUNC; f(ARG)`
+  copied      | true            | :task      | `var f, g task; for range 2 { g(ARG); g = f; f = FUNC }`
+  asserted    | true            | :no_hook   | `var f any = FUNC; f.(func(context.Context))(ARG)`
+  helper      | true            | :no_hook   | `retry(ARG, FUNC)`
+  handed_on   | true            | :local     | `var f = FUNC; retry(ARG, nil, f)`
+  converted   | true            | :local     | `retry(ARG, task(FUNC))`
+  untyped     | true            | :no_hook   | `keep(FUNC, ARG)`
+  other       | false           | :other     | `f, g := FUNC, task(nil); _ = f; g(ARG)`
+  field       | false           | :task      | `var h box; h.run = FUNC; h.run(ARG); retry(ARG, h.run)`
+  element     | false           | :task      | `h := map[int]task{0: FUNC}; h[0](ARG)`
+  result      | false           | :task      | `f := same(FUNC); f(ARG)`
+  global      | false           | :task      | `hook = FUNC; hook(ARG)`
+  channel     | false           | :no_hook   | `h := make(chan func(context.Context)); h <- FUNC; (<-h)(ARG)`
+  no_context  | false           | :no_hook   | `keep(FUNC, ARG.Err())`
 }
 
 // The function that's reached is the callee itself, or a literal that calls it.
@@ -85,16 +90,41 @@ fn Program.is_bare(self, journey: Journey) -> Bool {
   not @has_context[journey.callee] and not journey.has_literal
 }
 
-fn Program.involves_caller(self, journey: Journey) -> Bool {
-  if @is_bare(journey) { return true }
-  journey.route.is_followed and journey.way.is_followed and match journey.origin {
+// Whether the context that it passes comes from its caller.
+fn Program.is_traced(self, journey: Journey) -> Bool {
+  journey.route.is_followed and match journey.origin {
     :placeholder => true
     :own => @has_context[journey.caller]
     :background => false
   }
 }
 
+fn Program.involves_caller(self, journey: Journey) -> Bool {
+  @is_bare(journey) or (journey.way.is_direct and @is_traced(journey))
+}
+
 fn Program.is_entry(self, id: Place) -> Bool { @entry is some(entry) and entry == id }
+
+fn Program.stores_task(self, journey: Journey) -> Bool {
+  journey.way.hook == :task and not @is_bare(journey)
+}
+
+// A function that's stored in two hooks joins them.
+fn Program.calls_task(self, journey: Journey) -> Bool {
+  not @is_bare(journey) and match journey.way.hook {
+    :no_hook => false
+    :task | :other => true
+    :local => not journey.has_literal and @journeys.any(other => {
+      @stores_task(other) and not other.has_literal and other.callee == journey.callee
+    })
+  }
+}
+
+fn Program.needs_task(self, found: Set<Place>) -> Bool {
+  @journeys.any(
+    each => @stores_task(each) and found.has(each.callee) and not @is_entry(each.callee)
+  )
+}
 
 pub fn Program.on_the_way(self) -> Set<Place> {
   var found = Set<Place>()
@@ -103,6 +133,11 @@ pub fn Program.on_the_way(self) -> Set<Place> {
     for journey in @journeys {
       if found.has(journey.callee) and not @is_entry(journey.callee) and @involves_caller(journey) {
         _ = found.add(journey.caller)
+      }
+
+      if @needs_task(found) {
+        if @stores_task(journey) and not journey.has_literal { _ = found.add(journey.callee) }
+        if @calls_task(journey) and @is_traced(journey) { _ = found.add(journey.caller) }
       }
     }
   }
@@ -114,16 +149,17 @@ pub fn Program.on_the_way(self) -> Set<Place> {
 // and it can't be seen to be Background. A literal counts as the function that it's in.
 pub fn Program.needs_warning(self, journey: Journey) -> Bool {
   Journey { caller, callee, origin, route, way, has_literal } = journey
+  is_allowed = @is_entry(caller) and route != :captured
+  is_background = origin == :background or (origin == :own and not @has_context[caller])
+  is_chosen = route is :beside | :hidden or (route.is_followed and is_background)
+  is_lost = not (is_allowed or is_chosen or @is_traced(journey))
+  if @calls_task(journey) and @needs_task(@on_the_way()) and is_lost { return true }
   if @is_bare(journey) or not @on_the_way().has(callee) { return false }
 
   // An entry point's callers are left alone, so a literal that calls one isn't on the way.
   if has_literal and @is_entry(callee) { return @has_context[callee] }
 
-  is_allowed = @is_entry(caller) and route != :captured
-  is_traced = @involves_caller(journey) and not @is_entry(callee)
-  is_background = origin == :background or (origin == :own and not @has_context[caller])
-  is_chosen = route is :beside | :hidden or (route.is_followed and is_background)
-  way.is_followed and not (is_allowed or is_traced or is_chosen)
+  way.is_direct and (is_lost or (@is_entry(callee) and not is_allowed and not is_chosen))
 }
 
 fn Program.gains(self, id: Place, threaded: Set<Place>) -> Bool {

@@ -1019,3 +1019,34 @@ test "there's a warning for a literal that keeps the context around it in a fiel
     `
   expect run_on(code, "--entry m.main") == CommandResult { stdout, stderr }
 }
+
+test "a call through a hook that already has a context is followed" with scenarios {
+  code = `
+    package main
+
+    import "context"
+
+    func Query(ctx context.Context) {}
+
+    var steps []func(context.Context)
+
+    func init() { steps = append(steps, Query) }
+
+    func Load() {
+      for _, step := range steps {
+        step(context.TODO())
+      }
+    }
+
+    func main() { Load() }
+    `
+  stdout = `
+    Stage 1 of 1
+      adds a context to m.Load (main.go:11)
+
+    The plan changes 1 signature in 1 stage. Each stage type-checks.
+    A placeholder remains at the entry point m.main (main.go:17).
+
+    `
+  expect run_on(code, "--entry m.main") == CommandResult { stdout }
+}

@@ -57,7 +57,13 @@ pub fn Request.goal_in(self, code: CallGraph) -> Goal {
     goal.targets.extend(resolve(code, pattern, []).map(id => head_or_self(code, id)))
   }
 
-  for pattern in @entries { goal.entries.extend(resolve(code, pattern, [:variable])) }
+  for pattern in @entries {
+    for id in resolve(code, pattern, [:variable]) {
+      _ = goal.entries.add(id)
+      if code.functions[id].has_context { _ = goal.entries.add(head_or_self(code, id)) }
+    }
+  }
+
   if @tests_are_entries {
     for id, function in code.functions {
       if function.pins.any(pin => pin.reason == :test) { _ = goal.entries.add(id) }

@@ -43,6 +43,7 @@ class Form(NamedTuple):
 
 METHOD = "type T# struct{}\nfunc (T#) M#(PARAMS) { BODY }\n"
 INTERFACE = METHOD + "type I# interface{ M#(PARAMS) }\n"
+STORED = "func f#(PARAMS) { BODY }\n"
 FORMS = {
     "function": Form("func F#(PARAMS) { BODY }", "below.F#"),
     "generic": Form("func F#[A any](PARAMS) { BODY }", "below.F#[int]"),
@@ -68,6 +69,19 @@ FORMS = {
         "var again# bool\nfunc F#(PARAMS) { if again# { BODY } else { g#(OWN_ARGS) } }\n"
         "func g#(PARAMS) { again# = true; F#(OWN_ARGS) }",
         "below.F#",
+    ),
+    # These are called through hooks.
+    "seam": Form(STORED + "var V# = f#", "below.V#"),
+    "literal_seam": Form("var V# = func(PARAMS) { BODY }", "below.V#"),
+    "hook_field": Form(METHOD + "type S# struct{ F func(PARAMS) }\nvar V# = &S#{T#{}.M#}", "below.V#.F"),
+    "table": Form("var V# = map[int][]func(PARAMS){0: {func(PARAMS) {}, func(PARAMS) { BODY }}}", "below.V#[0][1]"),
+    "hook_result": Form(STORED + "func P#() func(PARAMS) { return f# }", "below.P#()"),
+    "hook_parameter": Form(STORED + "func F#(PARAMS) { func(f func(PARAMS)) { f(OWN_ARGS) }(f#) }", "below.F#"),
+    "named_type": Form(STORED + "type N# func(PARAMS)\nvar V# []N#\nfunc init() { V# = append(V#, f#) }", "below.V#[0]"),
+    # Its literal has to get the request's context, and not the one that P# is given.
+    "stored_literal": Form(
+        STORED + "func P#(context.Context) func(PARAMS) { if false { return f# }; return func(PARAMS) { BODY } }",
+        "below.P#(context.Background())",
     ),
 }
 
@@ -101,17 +115,23 @@ WAYS = {
     "local_literal": "f := func(k context.Context) { FUNC(INNER) }; g := f; g(ARG)",
     "helper": "kit.Retry(ARG, func(k context.Context) { FUNC(INNER) })",
     "outside_helper": "pprof.Do(ARG, pprof.Labels(), func(k context.Context) { FUNC(INNER) })",
-    # These use FUNC as a value, so it must have a context already.
     "value": "f := FUNC; f(ARGS)",
-    "value_to_helper": "kit.Retry(ARG, FUNC)",
 }
-
-# README.md says that these aren't followed. They show that a trial can fail.
-UNFOLLOWED_CALLBACKS = {
+# These need FUNC to be a func(context.Context) already.
+CALLBACK_WAYS = {
+    "value_to_helper": "kit.Retry(ARG, FUNC)",
     "by_field": "h := struct{ f func(context.Context) }{FUNC}; h.f(ARG)",
     "by_map": "h := map[int]func(context.Context){0: FUNC}; h[0](ARG)",
     "as_receiver": "kit.Task(FUNC).Run(ARG)",
-    "to_helper_without_context": "kit.Detach(FUNC)",
+}
+WAYS |= CALLBACK_WAYS
+# This has no context to pass until its helper gains one.
+DETACHED = {"to_helper_without_context": "kit.Detach(FUNC)"}
+
+# README.md says that these aren't followed. They show that a trial can fail.
+UNFOLLOWED_CALLBACKS = {
+    "callback_by_channel": "all := make(chan func(context.Context), 1); all <- FUNC; (<-all)(ARG)",
+    "callback_by_pointer": "p := new(func(context.Context)); *p = FUNC; (*p)(ARG)",
 }
 # Nor are these, but the call can be seen, so they get a warning.
 UNFOLLOWED_CONTEXTS = {
@@ -186,9 +206,10 @@ def arguments_of(callee):
 
 
 def can_call(hop, callee):
-    if hop.way == "value":
-        return "ARG" in arguments_of(callee)
-    return hop.way != "value_to_helper" or arguments_of(callee) == "ARG"
+    if hop.way == "value":  # These can't be stored unless they have a context.
+        return "ARG" in arguments_of(callee) or not FORMS[callee.form].receiver
+    odd_form = "named_type" if hop.way == "value_to_helper" else "outside_interface"
+    return hop.way not in CALLBACK_WAYS or arguments_of(callee) == "ARG" and callee.form != odd_form
 
 
 def go_file(level, number, hop, callee):
@@ -197,7 +218,7 @@ def go_file(level, number, hop, callee):
     else:
         route, passed = ROUTES[hop.route]
         arguments = arguments_of(callee)
-        call = (WAYS | UNFOLLOWED_WAYS)[hop.way].replace("FUNC", FORMS[callee.form].value)
+        call = (WAYS | DETACHED | UNFOLLOWED_WAYS)[hop.way].replace("FUNC", FORMS[callee.form].value)
         call = call.replace("ARGS", arguments).replace("INNER", arguments.replace("ARG", "k"))
         # A route's variables have to be used, even if the callee takes no context.
         if "ARG" not in call and hop.route != "direct":
@@ -262,6 +283,7 @@ def check(trials, when, is_right):
 def main():
     rng = random.Random(int(os.environ.get("SEED", 1)))
     threaded = [draw_trial(rng) for _ in range(DRAWN_TRIALS)]
+    threaded += [plain_trial(Hop(way=way)) for way in CALLBACK_WAYS | DETACHED]
     left_alone = [plain_trial(Hop(way=way)) for way in UNFOLLOWED_WAYS]
     left_alone += [plain_trial(Hop(source="background", route=route)) for route in ROUTES]
     left_alone += [plain_trial(Hop(source="background", way=way)) for way in WAYS]

@@ -175,7 +175,8 @@ def main():
     Path("module/main.go").write_text(MAIN.replace("ALL", ", ".join(f"F{n}" for n in range(FUNCTIONS))))
     Path("module/drawn.go").write_text("\n".join(lines) + "\n")
 
-    planned = run(os.environ["PROGRAM"], ".", "--out", "../patches", "--target", "m.slow*", "--stage-size", "100000")
+    options = ["--out", "../patches", "--target", "m.slow*", "--entry", "m.explore", "--stage-size", "100000"]
+    planned = run(os.environ["PROGRAM"], ".", *options)
     warning = r"m\.F(\d+) passes on its context at drawn\.go:(\d+), after it has ended"
     warned = {int(line): number for number, line in re.findall(warning, planned.stderr)}
     assert len(warned) == len(planned.stderr.splitlines()), planned.stderr[:2000]

@@ -13,6 +13,14 @@ type hook struct {
 	isLasting bool
 	// Whether it gets a line if it changes. A local variable doesn't, nor does a use of a named type.
 	isListed bool
+	// Whether it's a local variable, or has no name.
+	isLocal bool
+
+	// These are for go/survey/helpers.go.
+	isHanded bool        // it's a parameter for a callback, of a function that has a context
+	isLeft   bool        // a function leaves it in a way that isn't followed
+	calledIn []*function // the literals with a context of their own that call it from further in
+	isLent   bool
 }
 
 func (f *function) isHook() bool { return f != nil && f.hook != nil }
@@ -126,6 +134,11 @@ func (s *fileSurveyor) declareHooksIn(name string, root ast.Node) {
 
 func (s *fileSurveyor) declareSignature(name string, signature *types.Signature, syntax *ast.FuncType) {
 	s.declareList(name, "param", syntax.Params, signature.Params().At, asParameter)
+	for parameter := range signature.Params().Variables() {
+		if h := s.hooks[parameter]; h != nil {
+			h.hook.isHanded = h.HasContext && s.kind.carrierOf(signature) != nil
+		}
+	}
 	if syntax.Results != nil {
 		s.declareList(name, "result", syntax.Results, signature.Results().At, asParameter)
 	}
@@ -174,7 +187,8 @@ func (s *fileSurveyor) declareHook(name string, object types.Object, node ast.No
 	}
 	s.hooks[object] = h
 	_, owner := held(object.Type())
-	h.hook.isLasting, h.hook.isListed = as == asLasting, as != asLocal && (owner == nil || owner == object)
+	h.hook.isLasting, h.hook.isLocal = as == asLasting, as == asLocal
+	h.hook.isListed = as != asLocal && (owner == nil || owner == object)
 	if as == asLasting || as == asType {
 		h.Form = "named_hook"
 	}
@@ -202,10 +216,10 @@ func (s *fileSurveyor) addHook(name string, node ast.Node, t types.Type, syntax 
 		return nil
 	}
 	h := s.add(name, node, signature)
-	h.Form, h.hook = "other_hook", &hook{typ: t}
+	h.Form, h.hook = "other_hook", &hook{typ: t, isLocal: true}
 	h.syntax = funcTypeIn(syntax)
 	if last := len(s.ownHooks) - 1; h.syntax != nil && last >= 0 && s.ownHooks[last].syntax == h.syntax {
-		s.link(s.ownHooks[last], h) // They're declared together, as in a, b func().
+		h.link(s.ownHooks[last], byMatch) // They're declared together, as in a, b func().
 		return h
 	}
 	s.ownHooks = append(s.ownHooks, h)

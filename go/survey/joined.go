@@ -17,19 +17,45 @@ type joined struct {
 	// What a call through them is a call to. Local variables have no line in a plan, so if they're all
 	// that there is, this is one of the functions.
 	callee *function
+	// Whether a call through them passes a context that comes from nobody, and not from Background.
+	hasUntracedCall bool
 }
 
 // isTied reports whether f takes part in a plan that follows its hooks.
-func (f *function) isTied() bool { return !f.isHook() || f.hook.isListed }
+func (f *function) isTied() bool { return !f.isHook() || f.hook.isListed || f.HasContext }
 
 // mayGain reports whether f is a followed hook that has no context, or is stored in one.
 func (f *function) mayGain() bool {
 	return f != nil && f.joined != nil && f.joined.isFollowed && !f.joined.head.HasContext
 }
 
-func (s *surveyor) link(from, to *function) {
-	if from != to {
-		from.links, to.links = append(from.links, to), append(to.links, from)
+// takesContext reports whether f is a followed hook that has a context already.
+func (f *function) takesContext() bool {
+	return f != nil && f.joined.isFollowed && f.joined.head.HasContext
+}
+
+// A link leads from a hook or a stored function to a hook that it's joined to.
+type link struct {
+	to  *function
+	way way
+}
+
+type way int
+
+const (
+	byValue    way = iota // functions go along it
+	byArgument            // the same, in a call
+	byType                // it leads to a named type
+	byMatch               // the two have to have the same type. There's a link back too.
+)
+
+func (f *function) link(to *function, way way) {
+	if f == to {
+		return
+	}
+	f.links = append(f.links, link{to, way})
+	if way == byMatch {
+		to.links = append(to.links, link{f, way})
 	}
 }
 
@@ -40,7 +66,7 @@ func (s *surveyor) linkToType(h *function) {
 	case s.hooks[owner] == nil:
 		h.pin("foreign_type", h.Place)
 	default:
-		s.link(h, s.hooks[owner])
+		h.link(s.hooks[owner], byType)
 	}
 }
 
@@ -113,7 +139,7 @@ func (s *surveyor) match(first, second types.Type, at token.Pos) {
 	others := variablesOf(b)
 	for i, variable := range variablesOf(a) {
 		if one, other := s.hooks[variable.Origin()], s.hooks[others[i].Origin()]; one != nil && other != nil {
-			s.link(one, other)
+			one.link(other, byMatch)
 		} else {
 			s.open(one, at)
 			s.open(other, at)
@@ -126,11 +152,20 @@ func (s *surveyor) match(first, second types.Type, at token.Pos) {
 
 // joinHooks gathers the hooks into sets, once all of their links have been found.
 func (s *surveyor) joinHooks() {
+	s.findLentHooks()
+	neighbors := map[*function][]*function{}
+	for _, f := range s.functions {
+		for _, l := range f.links {
+			if !l.isLoan() && !(l.way == byType && f.hook.isLent) {
+				neighbors[f], neighbors[l.to] = append(neighbors[f], l.to), append(neighbors[l.to], f)
+			}
+		}
+	}
 	for _, first := range s.functions {
 		if !first.isHook() || first.joined != nil {
 			continue
 		}
-		set := &joined{head: first, all: reach([]*function{first}, func(f *function) []*function { return f.links })}
+		set := &joined{head: first, all: reach([]*function{first}, func(f *function) []*function { return neighbors[f] })}
 		slices.SortFunc(set.all, func(a, b *function) int { return a.id - b.id })
 		set.head = cmp.Or(set.first(func(f *function) bool { return f.isHook() && f.isTied() }), first)
 		lasting := s.firstLasting(set)
@@ -145,6 +180,15 @@ func (s *surveyor) joinHooks() {
 				}
 				f.Pins = nil
 			}
+		}
+	}
+
+	// A hook that holds an outside interface's method passes its context to each implementation.
+	for _, standIn := range s.storedStandIns {
+		if l := standIn.links[0]; !l.isLoan() && l.to.joined.head.HasContext {
+			head := l.to.joined.head
+			line := s.fset.PositionFor(head.node.Pos(), false).Line
+			s.Calls = append(s.Calls, Call{Caller: head.id, Callee: standIn.id, Origins: []int{head.id}, Line: line})
 		}
 	}
 }

@@ -15,17 +15,21 @@ type slot struct {
 	holder *function
 	typ    types.Type
 	name   *ast.Ident // if it names a function
+	way    way        // how a value gets here
 }
 
 // A joiner finds where functions go in a file. It knows the ways that join hooks, and any other use of a
 // hook pins it.
-type joiner struct{ *fileSurveyor }
+type joiner struct {
+	*fileSurveyor
+	literal *function // the innermost one around the code that has a context of its own
+}
 
 func (s *fileSurveyor) findJoins() {
 	for _, h := range s.ownHooks {
 		s.linkToType(h)
 	}
-	joiner{s}.visit(s.file.Syntax, nil)
+	joiner{fileSurveyor: s}.visit(s.file.Syntax, nil)
 	load.EachAssertion(s.file.Syntax, func(_, asked ast.Expr) { s.openAll(s.info.TypeOf(asked), asked.Pos()) })
 }
 
@@ -41,7 +45,11 @@ func (j joiner) visit(root ast.Node, around *types.Signature) {
 		case *ast.FuncDecl:
 			around = j.info.Defs[node.Name].(*types.Func).Signature()
 		case *ast.FuncLit:
-			j.visit(node.Body, j.info.TypeOf(node).(*types.Signature))
+			inner := j
+			if j.written[node].HasContext {
+				inner.literal = j.written[node]
+			}
+			inner.visit(node.Body, j.written[node].signature)
 			return false
 		case *ast.AssignStmt:
 			j.giveAll(node.Rhs, func(i int) slot { return j.use(node.Lhs[i]) })
@@ -127,12 +135,21 @@ func (j joiner) visitCall(call *ast.CallExpr) {
 			return slot{holder: j.use(call).holder, typ: typ}
 		})
 	case builtin == "":
-		if called := j.use(call.Fun).holder; called.isHook() && j.isSpread(call) {
+		called := j.use(call.Fun).holder
+		if called.isHook() && j.isSpread(call) {
 			called.pin("spread_call", j.place(call))
+		}
+		if called.isHook() && j.literal != nil && !spans(j.literal.node, called.node.Pos()) {
+			called.hook.calledIn = append(called.hook.calledIn, j.literal)
 		}
 		j.giveAll(call.Args, func(i int) slot {
 			parameter, typ := parameterFor(call, signature, i)
-			return slot{holder: j.variable(parameter, nth(call.Args, i).Pos()).holder, typ: typ}
+			argument := nth(call.Args, i)
+			to := j.variable(parameter, argument.Pos()).holder
+			if to != nil {
+				j.parameterOf[argument] = to
+			}
+			return slot{holder: to, typ: typ, way: byArgument}
 		})
 	}
 }
@@ -213,8 +230,9 @@ func (j joiner) findSlot(value ast.Expr, t types.Type) slot {
 		case selection.Kind() == types.MethodExpr:
 			found.name = nil // Its context wouldn't come first, so it's still used as a value.
 		case holdsFunctions(selection.Recv()):
-			receiver := selection.Obj().(*types.Func).Origin().Signature().Recv()
-			j.give(j.variable(receiver, value.Pos()), j.use(value.X), value.Pos())
+			receiver := j.variable(selection.Obj().(*types.Func).Origin().Signature().Recv(), value.Pos())
+			receiver.way = byArgument
+			j.give(receiver, j.use(value.X), value.Pos())
 		}
 	case *ast.IndexExpr:
 		found = j.use(value.X)
@@ -248,7 +266,7 @@ func (j joiner) slotNamed(name *ast.Ident) slot {
 	case *types.Var:
 		return j.variable(object, name.Pos())
 	case *types.Func:
-		return slot{holder: j.declared[object.Pos()], name: name}
+		return slot{holder: j.functionNamed(name), name: name}
 	}
 	return slot{}
 }
@@ -279,13 +297,20 @@ func (j joiner) give(to, from slot, at token.Pos) {
 	case to.holder == nil:
 		j.leave(from, at)
 	default:
-		j.link(from.holder, to.holder)
+		from.holder.link(to.holder, to.way)
 		j.isStored[from.name] = true
+		if from.holder.id < 0 {
+			j.storedStandIns = append(j.storedStandIns, from.holder)
+			j.open(to.holder, at)
+		}
 	}
 }
 
 // leave notes that a value goes somewhere that isn't followed.
 func (j joiner) leave(value slot, at token.Pos) {
+	if value.holder.isHook() {
+		value.holder.hook.isLeft = true
+	}
 	j.open(value.holder, at)
 	j.openAll(value.typ, at)
 }

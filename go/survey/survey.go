@@ -50,8 +50,8 @@ type function struct {
 	node      ast.Node // a FuncDecl, a FuncLit, an interface method's FuncType, or a variable's spec
 	syntax    *ast.FuncType
 
-	hook   *hook       // if it's one
-	links  []*function // the hooks that it's stored in or joined to, and what's stored in it
+	hook   *hook // if it's one
+	links  []link
 	joined *joined
 
 	spareName string
@@ -77,6 +77,9 @@ type surveyor struct {
 	// For each method of an outside interface, the module's methods that implement it.
 	implementations map[token.Pos][]*function
 	isLinked        map[string]bool
+	storedStandIns  []*function
+	// For each call that a helper is supposed to make to its callback, the hooks that it stores that in.
+	storedBy map[int]*joined
 }
 
 // A fileSurveyor is a surveyor at work on one file.
@@ -85,13 +88,14 @@ type fileSurveyor struct {
 	file *load.File
 	info *types.Info
 
-	own      []*function // the file's functions that have a signature
-	ownHooks []*function
-	slotOf   map[ast.Expr]slot   // for each expression that holds functions
-	isStored map[*ast.Ident]bool // for the names of functions that are put in a hook
-	slots    []token.Pos         // where a placeholder may be written
-	nils     map[*types.Var]*nilReader
-	layout   Layout
+	own         []*function // the file's functions that have a signature
+	ownHooks    []*function
+	slotOf      map[ast.Expr]slot      // for each expression that holds functions
+	parameterOf map[ast.Expr]*function // for each argument that's given to a hook
+	isStored    map[*ast.Ident]bool    // for the names of functions that are put in a hook
+	slots       []token.Pos            // where a placeholder may be written
+	nils        map[*types.Var]*nilReader
+	layout      Layout
 	// The sites whose context has to be converted, by their places in the layout.
 	conversions map[int]token.Pos
 	// The variables whose placeholder stays, since they're only compared, by where they're declared.
@@ -111,11 +115,13 @@ func Of(module *load.Module, typeName, placeholderName string, followed []int) (
 	s := &surveyor{fset: module.Fset, kind: kind, declared: map[token.Pos]*function{}, isLinked: linkedSymbols(module)}
 	s.implementations = map[token.Pos][]*function{}
 	s.written, s.hooks = map[ast.Node]*function{}, map[types.Object]*function{}
+	s.storedBy = map[int]*joined{}
 	var files []*fileSurveyor
 	for _, p := range packages {
 		for _, file := range p.Files {
 			files = append(files, &fileSurveyor{
-				surveyor: s, file: file, info: p.Info, slotOf: map[ast.Expr]slot{}, isStored: map[*ast.Ident]bool{},
+				surveyor: s, file: file, info: p.Info,
+				slotOf: map[ast.Expr]slot{}, parameterOf: map[ast.Expr]*function{}, isStored: map[*ast.Ident]bool{},
 				nils: map[*types.Var]*nilReader{}, conversions: map[int]token.Pos{}, keepsPlaceholder: map[token.Pos]bool{},
 				steps: map[*function][]*step{}, lateCalls: map[types.Object]map[*ast.CallExpr]bool{},
 			})
@@ -144,6 +150,7 @@ func Of(module *load.Module, typeName, placeholderName string, followed []int) (
 		file.eachDeclaration(file.findUses)
 		s.Layouts = append(s.Layouts, file.layOut())
 	}
+	s.dropStoringCalls()
 	s.replaceStandIns()
 
 	// Some were found in the order of Go's maps, and the same module must always get the same plan.

@@ -100,15 +100,15 @@ func (w *walk) visit(root ast.Node, literals []*function, holder func() *functio
 	})
 }
 
-func (w *walk) functionNamed(name *ast.Ident) *function {
-	used, ok := w.info.Uses[name].(*types.Func)
+func (s *fileSurveyor) functionNamed(name *ast.Ident) *function {
+	used, ok := s.info.Uses[name].(*types.Func)
 	if !ok {
 		return nil
 	}
-	if declared := w.declared[used.Pos()]; declared != nil {
+	if declared := s.declared[used.Pos()]; declared != nil {
 		return declared
 	}
-	return w.standInFor(used)
+	return s.standInFor(used)
 }
 
 func (s *fileSurveyor) isPlaceholder(call *ast.CallExpr) bool {
@@ -184,6 +184,10 @@ func (w *walk) addCalls(call *ast.CallExpr, holder func() *function) {
 		}
 		w.Calls = append(w.Calls, found)
 	}
+	addThrough := func(through *function, passed []token.Pos) {
+		add(through.joined.callee.id, passed)
+		through.joined.hasUntracedCall = through.joined.hasUntracedCall || w.origins.at(passed) == nil
+	}
 	name, _ := calledName(call)
 	switch callee, through := w.functionNamed(name), w.hookIn(call.Fun); {
 	case w.isConversion(call):
@@ -194,6 +198,9 @@ func (w *walk) addCalls(call *ast.CallExpr, holder func() *function) {
 		for _, callback := range w.callbacks.at(w.callbackSpot(call.Fun)) {
 			add(callback, w.mentions(w.contextsPassed(call)...))
 		}
+		if through.takesContext() {
+			addThrough(through, w.mentions(w.contextsPassed(call)...))
+		}
 	case callee.HasContext:
 		add(callee.id, w.mentions(w.contextsPassed(call)...))
 	default:
@@ -202,9 +209,25 @@ func (w *walk) addCalls(call *ast.CallExpr, holder func() *function) {
 
 	// A helper is taken to call its callbacks with the contexts that it's given.
 	for _, argument := range call.Args {
-		for _, callback := range w.callbacks.at(w.callbackSpot(argument)) {
-			if contexts := append(w.contextsPassed(call), w.contextsAmong(call.Args)...); contexts != nil {
-				add(callback, w.mentions(contexts...))
+		callbacks := w.callbacks.at(w.callbackSpot(argument))
+		through := w.hookIn(argument)
+		if callbacks == nil && !through.takesContext() {
+			continue
+		}
+		contexts := append(w.contextsPassed(call), w.contextsAmong(call.Args)...)
+		if contexts == nil {
+			continue
+		}
+		first := len(w.Calls)
+		for _, callback := range callbacks {
+			add(callback, w.mentions(contexts...))
+		}
+		if through.takesContext() {
+			addThrough(through, w.mentions(contexts...))
+		}
+		if parameter := w.parameterOf[argument]; parameter.takesContext() && !parameter.hook.isLent {
+			for at := first; at < len(w.Calls); at++ {
+				w.storedBy[at] = parameter.joined
 			}
 		}
 	}
