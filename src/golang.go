@@ -84,6 +84,9 @@ func convertLayout(layout survey.Layout) Layout {
 		HookTypes: each(layout.HookTypes, func(t survey.HookType) HookType {
 			return HookType{Function: t.Function, Gain: each(t.Gain, convertEdit)}
 		}),
+		Splits: each(layout.Splits, func(s survey.Split) Split {
+			return Split{Function: s.Function, Next: s.Next, Plain: Edit(s.Plain), Gained: Edit(s.Gained)}
+		}),
 		Sites: each(layout.Sites, func(s survey.Site) Site {
 			return Site{
 				Holder: s.Holder, Callee: s.Callee, Line: s.Line, From: s.From, To: s.To,

@@ -432,3 +432,41 @@ test "a hook that has a context can be a target, and as an entry point its calle
   expect patched(code, [], ["m.other"]) == `func run(ctx C) { hook(ctx) }`
   expect patched(code, ["m.other"]) == `var hook = func(c C) { slow(c) }`
 }
+
+test "a declaration is split if only some of its hooks change" {
+  code = `
+    type T struct{ a, b, c []func() "tag" }
+    var d, e func()
+    var ( f, g func() )
+    func fill(t T, h, i func()) (j, k func()) { t.b[0], d, g, h, j, k = slow, slow, slow, slow, slow, slow; return }
+    var l, m func() = slow, nil
+    var n, o func(func())
+    func other() { n = func(func()) { slow() }; n = last }
+    func last(func()) { slow() }
+    `
+  expect patched(code) == `
+    type T struct{ a []func() "tag"; b []func(C) "tag"; c []func() "tag" }
+    var d func(C); var e func()
+    var ( f func(); g func(C) )
+    func fill(t T, h func(C), i func()) (j, k func(C)) { t.b[0], d, g, h, j, k = slow, slow, slow, slow, slow, slow; return }
+    var l, m func(C) = slow, nil
+    var n, o func(C, func())
+    func other() { n = func(ctx C, _ func()) { slow(ctx) }; n = last }
+    func last(ctx C, _ func()) { slow(ctx) }
+    `
+}
+
+test "a declaration is whole again once all of its hooks have changed" {
+  sample = `
+    -- a.go
+    package m
+    var  a, b func()
+    func slow() {}
+    func later() { a() }
+    func init() { a, b = slow, later }
+    `
+  offer =
+    planner.offer(load(sample), source_of(sample), Kind {}, Request { targets: ["m.slow"] }, 1)
+  expect offer.patches[0].bytes.contains("+var  a func(context.Context); var b func()\n")
+  expect offer.patches[1].bytes.contains("+var  a, b func(context.Context)\n")
+}

@@ -16,6 +16,10 @@ pub data Signature {
 // A function type that's written out for a hook. It changes when `function` gains a context.
 pub data HookType { function: Size, gain: List<Edit> }
 
+// Two hooks that are declared together, as in `a, b func()`. They change when `function` and `next`
+// gain a context. While only one has, the first gets a type of its own by one of the edits.
+pub data Split { function: Size, next: Size, plain: Edit, gained: Edit }
+
 // What the name of a function's context stands for at a site.
 pub type Sight =
   | parameter
@@ -44,5 +48,6 @@ pub data Layout {
   imports: List<Import>,  // those that edits may start or stop using
   signatures: List<Signature>,
   hook_types: List<HookType>,
+  splits: List<Split>,
   sites: List<Site>,
 }

@@ -40,6 +40,13 @@ fn edits(plan: Plan, layout: Layout, done: Size) -> List<Edit> {
     if plan.has_gained(written.function, done) { found.extend(written.gain) }
   }
 
+  for split in layout.splits {
+    has_gained = plan.has_gained(split.function, done)
+    if has_gained != plan.has_gained(split.next, done) {
+      found.push(if has_gained { split.gained } else { split.plain })
+    }
+  }
+
   for site in layout.sites {
     value = match argument_at(plan, site, done) {
       :nothing => continue

@@ -18,6 +18,7 @@ fn files_by_stage(plan: Plan, layouts: [Layout]) -> List<Set<Size>> {
   for at, layout in layouts {
     functions = layout.signatures.map(signature => signature.function)
       + layout.hook_types.map(written => written.function)
+      + layout.splits.map(split => split.function)
       + layout.sites.filter_map(site => site.callee)
     for function in functions {
       if plan.stage_changing(function) is some(stage) { _ = touched[stage].add(at) }

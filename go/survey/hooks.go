@@ -92,6 +92,7 @@ func (s *fileSurveyor) declareVariables(outer string, spec *ast.ValueSpec, as us
 		s.declareHook(outer+"."+ident.Name, s.info.Defs[ident], ident, spec.Type, as)
 	}
 	if spec.Type != nil {
+		s.noteSharedVariables(spec)
 		s.declareHooksIn(outer+"."+spec.Names[0].Name, spec.Type)
 	}
 }
@@ -165,6 +166,14 @@ func (s *fileSurveyor) declareList(outer, unnamed string, list *ast.FieldList, a
 				s.declareHook(names[i], variable, field.Names[i], field.Type, as)
 			}
 		}
+		switch {
+		case as == asParameter:
+			s.noteSharedType(field.Names, field.Type, ",")
+		case field.Tag != nil:
+			s.noteSharedType(field.Names, field.Type, " "+field.Tag.Value+";")
+		default:
+			s.noteSharedType(field.Names, field.Type, ";")
+		}
 		s.declareHooksIn(names[0], field.Type)
 	}
 }
@@ -218,10 +227,6 @@ func (s *fileSurveyor) addHook(name string, node ast.Node, t types.Type, syntax 
 	h := s.add(name, node, signature)
 	h.Form, h.hook = "other_hook", &hook{typ: t, isLocal: true}
 	h.syntax = funcTypeIn(syntax)
-	if last := len(s.ownHooks) - 1; h.syntax != nil && last >= 0 && s.ownHooks[last].syntax == h.syntax {
-		h.link(s.ownHooks[last], byMatch) // They're declared together, as in a, b func().
-		return h
-	}
 	s.ownHooks = append(s.ownHooks, h)
 	return h
 }

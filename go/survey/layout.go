@@ -45,6 +45,7 @@ type Layout struct {
 	Imports           []imports.Import
 	Signatures        []Signature
 	HookTypes         []HookType
+	Splits            []Split
 	Sites             []Site
 }
 
@@ -60,6 +61,10 @@ func (s *fileSurveyor) layOut() Layout {
 	hooks := slices.DeleteFunc(slices.Clone(s.ownHooks), func(h *function) bool { return h.syntax == nil || !h.mayGain() })
 	for _, f := range slices.Concat(s.own, hooks) {
 		typeSlots = append(typeSlots, f.syntax.Params.Opening)
+	}
+	shared := slices.DeleteFunc(s.sharedTypes, func(t sharedType) bool { return !slices.ContainsFunc(t.hooks, (*function).mayGain) })
+	for _, t := range shared {
+		typeSlots = append(typeSlots, funcTypeIn(t.syntax).Params.Opening)
 	}
 	typeName := s.qualified(s.kind.name, typeSlots)
 	if s.kind.isPointer {
@@ -88,6 +93,9 @@ func (s *fileSurveyor) layOut() Layout {
 	}
 	for _, h := range hooks {
 		s.layout.HookTypes = append(s.layout.HookTypes, HookType{h.joined.callee.id, s.gainOfType(h.syntax, typeName)})
+	}
+	for _, t := range shared {
+		s.layout.Splits = append(s.layout.Splits, s.splits(t, typeName)...)
 	}
 	return s.layout
 }

@@ -90,7 +90,8 @@ type fileSurveyor struct {
 
 	own         []*function // the file's functions that have a signature
 	ownHooks    []*function
-	slotOf      map[ast.Expr]slot      // for each expression that holds functions
+	slotOf      map[ast.Expr]slot // for each expression that holds functions
+	sharedTypes []sharedType
 	parameterOf map[ast.Expr]*function // for each argument that's given to a hook
 	isStored    map[*ast.Ident]bool    // for the names of functions that are put in a hook
 	slots       []token.Pos            // where a placeholder may be written
