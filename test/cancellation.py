@@ -8,6 +8,7 @@ judge is Go itself, and not the survey that the plan was made from. Set SEED to 
 import os
 import random
 import re
+import shutil
 import subprocess
 from pathlib import Path
 from typing import NamedTuple
@@ -262,6 +263,11 @@ def run(*command):
     return result
 
 
+def plan(folder):
+    planned = run(os.environ["PROGRAM"], ".", "--out", f"../{folder}", "--target", "p0.*", "--stage-size", "300")
+    return planned, sorted(Path(folder).iterdir())
+
+
 def write(path, text):
     file = Path("module", path)
     file.parent.mkdir(parents=True, exist_ok=True)
@@ -301,14 +307,18 @@ def main():
     assert last.count("canceled") < len(threaded) / 10, "the trials leave too little to do"
 
     # No stage may break a program, or lose a cancellation that used to arrive.
-    planned = run(os.environ["PROGRAM"], ".", "--out", "../patches", "--target", "p0.*", "--stage-size", "300")
-    patches = sorted(Path("patches").iterdir())
+    planned, patches = plan("patches")
     assert len(patches) > 2
     for patch in patches:
+        if patch == patches[len(patches) // 2]:
+            shutil.copytree("module", "halfway")
         run("patch", "-s", "-p1", "-i", f"../{patch}")
         last = check(trials, f"after {patch.name}", lambda n, outcome: outcome in ("canceled", last[n]))
 
-    check(trials, "at the end", lambda n, outcome: outcome == ("canceled" if n < len(threaded) else "still running"))
+    def is_finished(number, outcome):
+        return outcome == ("canceled" if number < len(threaded) else "still running")
+
+    check(trials, "at the end", is_finished)
     warned = re.findall(r"at p(\d)/t(\d+)\.go:\d+ that isn't followed", planned.stderr)
     lost = [("1", str(n)) for n, hops in enumerate(trials) if hops[1].way in UNFOLLOWED_CONTEXTS]
     assert sorted(warned) == sorted(lost), f"the warnings name {warned}, and not {lost}"
@@ -319,6 +329,13 @@ def main():
             hops = trials[number]
             original = go_file(level, number, hops[level], hops[level - 1] if level else None)
             assert Path(f"module/p{level}/t{number}.go").read_text() == original, hops
+
+    # The same command carries on from halfway.
+    shutil.rmtree("module")
+    Path("halfway").rename("module")
+    for patch in plan("rest")[1]:
+        run("patch", "-s", "-p1", "-i", f"../{patch}")
+    check(trials, "after a second run", is_finished)
 
 
 main()
