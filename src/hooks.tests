@@ -323,7 +323,7 @@ test "hooks can't change if one is an entry point" {
 
 test "a literal that keeps the context around it is warned of once, with its first field or variable" {
   code = `
-    func twice() { second = func() { slow(); go func() { slow() }() }; first = second }
+    var _ = first; func twice() { second = func() { slow(); go func() { slow() }() }; first = second }
     type T struct{ task Task }
     var first func()
     var second func()

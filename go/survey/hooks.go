@@ -196,7 +196,7 @@ func (s *fileSurveyor) declareHook(name string, object types.Object, node ast.No
 	}
 	s.hooks[object] = h
 	_, owner := held(object.Type())
-	h.hook.isLasting, h.hook.isLocal = as == asLasting, as == asLocal
+	h.hook.isLasting, h.hook.isLocal = as == asLasting && object.Name() != "_", as == asLocal
 	h.hook.isListed = as != asLocal && (owner == nil || owner == object)
 	if as == asLasting || as == asType {
 		h.Form = "named_hook"

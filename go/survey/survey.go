@@ -47,7 +47,7 @@ type function struct {
 	id        int
 	signature *types.Signature
 	carrier   *carrier
-	node      ast.Node // a FuncDecl, a FuncLit, an interface method's FuncType, or a variable's spec
+	node      ast.Node // a FuncDecl, a FuncLit, an interface method's FuncType, a variable's spec, or a hook
 	syntax    *ast.FuncType
 
 	hook   *hook // if it's one
