@@ -80,11 +80,7 @@ fn study(edit module: Module, kind: Kind, request: Request) -> (Survey, Goal) {
     survey = with_pins(module.survey(kind, followed.keys()), request, goal)
     reached = hooks.reached(survey.code, goal)
     if reached == followed { return (survey, goal) }
-    if followed.has_all(reached) {
-      return (with_pins(module.survey(kind, reached.keys()), request, goal), goal)
-    }
-
-    followed.add_all(reached)
+    followed = if followed.has_all(reached) { reached } else { followed.union(reached) }
   }
 }
 
