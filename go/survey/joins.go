@@ -10,7 +10,7 @@ import (
 
 // A slot is a value, or a place for one. If it holds functions, holder is its hook, or the function or
 // literal that it is. It has none if that isn't the module's, or is reached some way that isn't followed.
-// The zero slot stands for nil and for _.
+// The zero slot stands for _, and for a value with nothing in it to follow.
 type slot struct {
 	holder *function
 	typ    types.Type
@@ -36,8 +36,8 @@ func (s *fileSurveyor) findJoins() {
 // visit takes the signature of the function or literal that root is in.
 func (j joiner) visit(root ast.Node, around *types.Signature) {
 	ast.Inspect(root, func(node ast.Node) bool {
-		if value, ok := node.(ast.Expr); ok && value == ast.Unparen(value) && j.info.Types[value].IsValue() {
-			if _, isUsed := j.slotOf[value]; !isUsed && holdsFunctions(j.info.TypeOf(value)) {
+		if value, ok := node.(ast.Expr); ok && mayHoldFunctions(value) {
+			if found := j.info.Types[value]; found.IsValue() && holdsFunctions(found.Type) && j.slotOf[value].typ == nil {
 				j.leave(j.use(value), value.Pos())
 			}
 		}
@@ -75,12 +75,23 @@ func (j joiner) visit(root ast.Node, around *types.Signature) {
 			j.use(node.Call)
 		case *ast.SwitchStmt:
 			j.use(node.Tag)
-		case *ast.BinaryExpr: // A function can only be compared with nil.
-			j.use(node.X)
-			j.use(node.Y)
+		case *ast.BinaryExpr:
+			if node.Op == token.EQL || node.Op == token.NEQ { // A function can only be compared with nil.
+				j.use(node.X)
+				j.use(node.Y)
+			}
 		}
 		return true
 	})
+}
+
+// mayHoldFunctions saves looking up the types of most of a module's tables and arithmetic.
+func mayHoldFunctions(value ast.Expr) bool {
+	switch value.(type) {
+	case nil, *ast.BasicLit, *ast.BinaryExpr, *ast.KeyValueExpr, *ast.ParenExpr:
+		return false
+	}
+	return true
 }
 
 // elementOf returns the type of the values in a slice, an array, a map or a channel, and otherwise nil.
@@ -194,7 +205,7 @@ func (j joiner) useAll(values []ast.Expr) (slots []slot) {
 
 // use returns an expression's slot, and notes that the code around it has dealt with it.
 func (j joiner) use(value ast.Expr) slot {
-	if value = ast.Unparen(value); value == nil || j.info.Types[value].IsNil() {
+	if value = ast.Unparen(value); !mayHoldFunctions(value) {
 		return slot{}
 	}
 	t := j.info.TypeOf(value)
@@ -287,7 +298,7 @@ func (s *surveyor) unfollowed(t types.Type, at token.Pos) slot {
 }
 
 func (j joiner) give(to, from slot, at token.Pos) {
-	if to.typ == nil || from.typ == nil {
+	if to.typ == nil || from.typ == nil || from.typ == types.Typ[types.UntypedNil] {
 		return
 	}
 	j.match(to.typ, from.typ, at)
