@@ -403,7 +403,7 @@ table Joining | joined: Str            | code: Str {
   looked_up   | "all"                  | `var all map[int]func(); func f() { hook, _ = all[len(all)] }`
   converted   | "C, C, F, c"           | `type C func(); var c C = F; func f() { C(hook)() }`
   aliased     | "A, a, b"              | `type A = func(); var a A = hook; var b []A`
-  received    | "C, C, C.Run"          | `type C func(); func (c C) Run() { C(hook).Run() }`
+  received    | "C, C, C.Run"          | `type C func(); func (c C) Run() { C(hook).Run(); C.Run(c) }`
   implemented | "I.Do.f, T.Do.g"       | `type I interface{ Do(f func()) }; func (T) Do(g func()) { hook = g }`
   nested      | "f.g, run.param"       | `var run func(func()) = f; func f(g func()) { hook = g }`
   recast      | "T.field, U.field"     | `type U struct{ field func() }; var _ = U(T{hook})`

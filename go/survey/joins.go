@@ -155,6 +155,10 @@ func (j joiner) visitCall(call *ast.CallExpr) {
 		}
 		j.giveAll(call.Args, func(i int) slot {
 			parameter, typ := parameterFor(call, signature, i)
+			_, selector := calledName(call)
+			if method := j.info.Selections[selector]; i == 0 && method != nil && method.Kind() == types.MethodExpr {
+				parameter = receiverOfMethod(method)
+			}
 			argument := nth(call.Args, i)
 			to := j.variable(parameter, argument.Pos()).holder
 			if to != nil {
@@ -163,6 +167,10 @@ func (j joiner) visitCall(call *ast.CallExpr) {
 			return slot{holder: to, typ: typ, way: byArgument}
 		})
 	}
+}
+
+func receiverOfMethod(method *types.Selection) *types.Var {
+	return method.Obj().(*types.Func).Origin().Signature().Recv()
 }
 
 func (j joiner) builtinName(call *ast.CallExpr) string {
@@ -241,7 +249,7 @@ func (j joiner) findSlot(value ast.Expr, t types.Type) slot {
 		case selection.Kind() == types.MethodExpr:
 			found.name = nil // Its context wouldn't come first, so it's still used as a value.
 		case holdsFunctions(selection.Recv()):
-			receiver := j.variable(selection.Obj().(*types.Func).Origin().Signature().Recv(), value.Pos())
+			receiver := j.variable(receiverOfMethod(selection), value.Pos())
 			receiver.way = byArgument
 			j.give(receiver, j.use(value.X), value.Pos())
 		}
