@@ -11,10 +11,20 @@ threaded, and `Query(context.Background())` is left alone. A callback counts too
 it's written or through a local variable, or handed to a helper with a context, as in
 `Retry(context.TODO(), Query)`.
 
-A callback or a context that travels another way isn't followed, so a placeholder there may remain.
-That includes by a field, a map, a slice, a channel, a result, a package's variable or a pointer to a
-variable. Nor is a context that's passed as another type, such as `any`, or a callback that's a method's
-receiver or goes to a helper that's given no context or that passes it a placeholder of its own.
+Stored functions are followed too. A *hook* is a variable, field, parameter, result or named type that
+holds a function, or a slice, array or map of them, such as `var fetch = doFetch`. Hooks are joined where
+a function goes from one to another. If a function in them needs a context, they all gain one together,
+with all that's stored in them, and each call through them passes its own caller's. If a function enters
+or leaves them another way, as by outside code, a channel, `any` or a pointer, the plan is refused.
+
+A literal uses the context of the function around it, unless its hook changes. If it's stored in a field
+or a package's variable, there's a warning, since it may run much later. Make that hook a target to give
+it its caller's context instead.
+
+A context that travels another way isn't followed, so a placeholder there may remain. That includes by a
+field, a map, a slice, a channel, a result, a package's variable or a pointer to a variable, or as another
+type, such as `any`. Nor is a callback that travels by a channel, a pointer or outside code, or a
+placeholder that a helper passes to its callback in place of the context that it was handed.
 There's a warning for a call whose context isn't followed, as in `Query(s.ctx)`, even if there are no
 patches. There's none for a callback that isn't followed, since the call to it isn't seen.
 
@@ -50,20 +60,20 @@ It prints what each stage does, and each patch begins with the same words:
 
 | Option | Meaning |
 |-|-|
-| `--target NAME` | A function or method that needs a context. |
+| `--target NAME` | A function, method or hook that needs a context. |
 | `--entry NAME` | One that keeps its signature, and may keep a placeholder. |
 | `--entry-tests` | Every test, benchmark, fuzz test and example is an entry point. |
 | `--out FOLDER` | Where the patches go. It has to be empty or new. |
-| `--stage-size N` | How many functions a stage may change, unless they're one group. The default is 10. |
+| `--stage-size N` | How many functions and hooks a stage may change, unless they're one group. The default is 10. |
 | `--context TYPE`, `--placeholder FUNC` | Your own type, such as `'*example.com/app/scope.Scope'`, and a function with no parameters that returns one. |
 | `--ignore-match TYPE` | An outside type, such as `io.Closer`, whose methods match yours only by chance. |
 | `--tag TAG` | A build tag. |
 
 A NAME is `package.Func` or `package.Type.Method`, with as much of the import path as it takes to be
-clear. A package goes by the end of that path, as in `shop/v2.Load`, even if it's a main package. `*`
-matches anything, and the options that name things can be repeated. If the code moves on while you're
-landing the stages, run the same command with a new folder, and it carries on from the placeholders that
-it finds.
+clear. A package goes by the end of that path, as in `shop/v2.Load`, even if it's a main package. A
+hook is `package.Var`, `package.Type.Field` or `package.Type`. `*` matches anything but a hook, and the
+options that name things can be repeated. If the code moves on while you're landing the stages, run the
+same command with a new folder, and it carries on from the placeholders that it finds.
 
 The exit code is 1 if there's no plan, 2 for bad input and 3 if the output couldn't be written. A
 refusal names each function that's in the way, and why.
@@ -79,13 +89,15 @@ A module of 450,000 lines took 24 s for 294 stages, on four cores.
 The Go code (go/ and src/golang.go) parses, type-checks and reports what it finds. The plan is made in
 Stet. The proofs take the Go code's call graph and its verdicts as given, and those about the plan stop
 before it's turned into text. So a recursion by way of outside code, or of a callback that isn't
-followed, isn't one to them. They also rely on the claims of Stet's `graph.reachable`, and don't show
-that a run ends.
+followed, isn't one to them. In that graph a hook is like an interface's method, and a literal that gains
+a context is a function. Which hooks it follows is chosen beforehand, and that choice is only tested. The
+proofs also rely on the claims of Stet's `graph.reachable`, and don't show that a run ends.
 
 **Proved,** for any plan that's made:
 - It never adds a context to a function that has one, or to an entry point.
 - At every stage, a call has a new argument just if its callee has a new parameter, and an interface's
-  method has gained one just if its implementations have.
+  method has gained one just if its implementations have. The same goes for a hook that gets a line in
+  the plan, and all that was found to be stored in it.
 - Every target ends with a context. After the last stage, only entry points pass a placeholder of the
   plan's.
 - If a placeholder that was already there has been traced to a function on the way to a target, a stage
@@ -94,15 +106,16 @@ that a run ends.
   is picked for a warning, at that line or an earlier one. It's only excused if it's an entry point, or
   the context comes from `context.Background()`. Printing the warning, and that no other caller gets
   one, are only tested.
-- Nothing changes needlessly. Each function that gains a context, or has its placeholders replaced,
-  would have to in any plan that keeps the rules (`are_sound` in src/roles.stet). Code that no call,
-  context or interface connects to a target is left alone.
-- A signature that can't change is only the reason for a refusal if no plan could keep those rules.
+- Given the hooks that are followed, nothing changes needlessly. Each function that gains a context, or
+  has its placeholders replaced, would have to in any plan that keeps the rules (`are_sound` in
+  src/roles.stet). Code that no call, context, interface or hook connects to a target is left alone.
+- A signature that can't change is only the reason for a refusal if no plan that follows those hooks
+  could keep those rules.
 - Every change has a stage. On the way to a target, no function changes before one that it calls or
   gives a context to. Functions that share a recursion change in the same stage.
 - A stage adds contexts to, or replaces placeholders in, no more functions than were asked for, unless
-  no order that keeps to the last point, and keeps interfaces whole, could part any two of them. No
-  stage is empty, or ends while the next group would fit.
+  no order that keeps to the last point, and keeps interfaces and hooks whole, could part any two of
+  them. No stage is empty, or ends while the next group would fit.
 - No patch is saved until the type checker has been run for every stage, and has found no error. No
   file is replaced or removed.
 
@@ -114,10 +127,14 @@ that a run ends.
 
 **Only tested:**
 - That a cancellation really arrives. test/cancellation.py, which needs Python 3.9 or later, draws 300
-  chains of calls from many kinds of signature, method, interface, variable and callback. It builds and
-  runs them with Go before the plan and after each stage, cancels each request, and looks at the context
-  that the target got. Work that chose its own context has to keep running. It only tries the routes in
-  its tables, and only with `context.Context`.
+  chains of calls from many kinds of signature, method, interface, variable, callback and hook. It
+  builds and runs them with Go before the plan, after each stage and after a second plan from halfway,
+  cancels each request, and looks at the context that the target got. Work that chose its own context has
+  to keep running. It only tries the routes in its tables, and only with `context.Context`.
+- Finding and joining hooks, which of them can't change, and the warning for a stored literal.
+- Which hooks change. Generated programs are compared with a model that tries every choice. Where the
+  functions around several stored literals lead back to each other's hooks, the plan is still whole, but
+  may change a hook that another choice would have spared.
 - That a patched program still does what it did. A stage that compiles may not, so run your tests after
   each one. The known ways are a nil or an ended context that isn't seen, a call by reflection, a method
   that comes to match another interface, and a comparison with a placeholder that's also used in some
