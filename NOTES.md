@@ -1,12 +1,12 @@
 # Notes
 
 ## Open questions
-- **Does a helper that hands its callback to a second helper "only call it"?** Here it doesn't. Its
-  parameter is a hook, so if one of its callbacks is on the way, all of its callers' placeholders are.
-- **Does a function leave its hook when a named function type is put in one of the module's interfaces,
-  or by `copy`?** Here it does, since the ticket lists neither, so the plan is refused.
-- **If a field has a named function type, does a literal that's stored in it get the warning?** Here it
-  does, and the warning names the field. As a target, that field stands for its type.
+- **What should `--entry-context` do with a variable that may be nil at the call?** The ticket doesn't
+  except it, but passing it could crash, and a refusal would change which signatures change. Here it's
+  passed over, as an inner context is, for the one before it or a placeholder. So is one that only holds
+  a placeholder to compare with.
+- **Has a variable ended if the one that it was derived from has?** Here it hasn't, as before. So after
+  `c := context.WithValue(ctx, k, v); <-ctx.Done()`, an entry point passes `c` with no warning.
 
 ## Rules that must always hold
 1. Every stage that I'm offered passes type checking, on top of the stages before it.
@@ -22,7 +22,9 @@
 8. If a function's own code shows that the context which the plan passes has ended, I'm told where.
 9. A stored function that gains a context gets it from whoever calls it, never from whoever stored it.
 10. A module that had a plan before hooks were followed gets the same patches, unless it stores a function
-    that already has a context and is on the way.
+    that already has a context and is on the way, or I give `--entry-context`.
+11. `--entry-context` never changes which signatures change, or in which stage.
+12. Without that option, an entry point that has no context passes a placeholder, and never a variable.
 
 ## Other rules
 - The last stage leaves none of the plan's placeholders, and none in a function that's on the way to a
@@ -118,6 +120,21 @@
   name of a function that gains a context is a whole word, even in a comment. So is the name of a hook
   that changes, or of a function that has one in its signature.
 
+### Entry points' variables
+- With `--entry-context`, wherever the plan would leave a new placeholder in an entry point for good, it
+  passes that entry point's variable, from the stage in which the callee changes. Placeholders that were
+  already there stay, even those of an earlier plan.
+- That's the last declared local variable of exactly the context type whose name means it at the call.
+  A named result counts, and so do the variables of a literal that's part of the entry point. If there's
+  none, the call gets a placeholder.
+- A variable is passed over where it may be nil, or if it's only compared and keeps its placeholder. So
+  is one that's traced to a literal that has its own context and a placeholder, since rule 3 comes first.
+- The warnings for a context that has ended, and for a stored literal, cover such a variable too.
+- An entry point loses its "A placeholder remains" line if it's left with none, even one that reaches no
+  target. One that's only compared doesn't count.
+- After those lines there's one for each variable that's passed, with its first such call, in order of
+  path and position. Two variables of one name get a line each.
+
 ### Hooks
 - A hook is a variable, field, parameter or result in the module that holds a function, or slices, arrays
   or maps of them. All that have one of the module's named function types are one hook: that type. An
@@ -129,9 +146,10 @@
   they already have a context. Storing a function puts nobody on the way. A recursion through hooks only
   counts if they're on the way.
 - A helper only calls its callback if it otherwise just compares it with nil, or has it in local
-  variables, and doesn't store a literal that has its own context and calls it. A helper that does more
-  is judged by the calls through its hook. But it's still taken to call it too, if a function enters or
-  leaves that hook in some other way, or a call through it passes a context that isn't followed.
+  variables, and doesn't store a literal that has its own context and calls it. A helper that does more,
+  such as handing it to a second helper, is judged by the calls through its hook. But it's still taken to
+  call it too, if a function enters or leaves that hook in some other way, or a call through it passes a
+  context that isn't followed.
 - A package's variable, a field or a named type that's a hook can be a target or an entry point, which
   stands for all that are joined to it. `*` matches none, and a name that fits a function means that.
 - A literal gains its own context if its hook changes, and its calls then don't put the function around
@@ -140,12 +158,16 @@
   entry point. A hook also changes if its literal would otherwise make it change, by way of the function
   around that literal.
 - If the plan passes the surrounding context inside a literal whose joined hooks include a field or a
-  package's variable, there's one warning for that literal. It names the first of those by place.
+  package's variable, there's one warning for that literal. It names the first of those by place, even
+  if that has a named function type. As a target, such a field stands for its type.
+- A named function type that's put in one of the module's interfaces that has methods doesn't leave its
+  hook. That's an interface that the module names, or one with no name that has a method of the module's.
+  A pointer to such a type does leave it, and so does asserting the type.
 - Joined hooks can't change if a function enters or leaves them in any other way, such as by outside
-  code, a channel, an interface, a pointer or a type parameter. Nor if they hold an outside function, a
-  method expression, an entry point or a function that can't change. Nor if one is an entry point, has an
-  outside type, or is in the signature of an entry point or one that can't change. If they have to
-  change, the refusal gives the place that prevents it.
+  code, a channel, any other interface, a pointer, a type parameter or `copy`. Nor if they hold an outside
+  function, a method expression, an entry point or a function that can't change. Nor if one is an entry
+  point, has an outside type, or is in the signature of an entry point or one that can't change. If they
+  have to change, the refusal gives the place that prevents it.
 - Each hook that changes gets a line, except a local variable, and so does each literal that gains a
   context. A group in which a hook changes is listed by path and then by position.
 - A parameter or a result that has no name goes by `param` or `result`, then `result2` and so on. A
