@@ -407,6 +407,58 @@ test "a helper that does more is judged by the calls through its hook" {
   expect threaded_by(helper) == threaded
 }
 
+test "a helper that puts its callback in an interface does more than call it" {
+  helper = `
+    type I interface{ Run(C) }; func (f Op) Run(c C) { f(c) }
+    var kept I; func help(c C, f Op) { kept = f }; func later() { kept.Run(GIVEN) }
+    `
+  expect threaded_by(helper.replace("GIVEN", "context.Background()")) == ""
+  code = "{helper.replace("GIVEN", "context.TODO()")}; type Op func(C)"
+    + `; func first() { help(context.Background(), func(C) { slow() }) }`
+  expect offer_for(code).description.contains("adds a context to x.io/m.later ")
+  expect threaded_by(helper.replace("GIVEN", "nil").replace("kept = f", "I(f).Run(c)"))
+    == "first second"
+}
+
+const adapter: Str = `
+  type Job interface{ Run() }
+  type JobFunc func()
+  func (f JobFunc) Run() { f() }
+  func (JobFunc) Error() string { return "" }
+
+  `
+
+test "a named function type can be put in one of the module's interfaces that has methods" {
+  code = each(
+    `var _ Job = JobFunc(slow)`,
+    `var _ = Job(JobFunc(slow))`,
+    `var f JobFunc = slow; var _ = []Job{f}`,
+    `func add(all []Job, more ...Job) Job { add(append(all, JobFunc(slow)), JobFunc(nil)); return JobFunc(slow) }`,
+    `func send(c chan Job) { c <- JobFunc(slow) }`,
+    `func last(all []JobFunc) (j Job) { for _, j = range append(all, slow) {}; return }`,
+    `var _ interface{ Run() } = JobFunc(slow)`,
+    `type A = Job; type B = JobFunc; var _ A = B(slow)`,
+    `type E interface{ error }; var _ E = JobFunc(slow)`,
+    `type I[A any] interface{ Do(A) }; type F[A any] func(); func (F[A]) Do(A) {}; var _ I[int] = F[int](slow)`,
+    `type Jobs []JobFunc; func (all Jobs) Run() { all[0]() }; var _ Job = Jobs{slow}`,
+  )
+  expect refusal(adapter + code) == ""
+}
+
+test "but it leaves its hook by any other interface, or by a pointer or an assertion" {
+  code = each(
+    `var _ any = JobFunc(slow)`,
+    `type Any interface{}; var _ Any = JobFunc(slow)`,
+    `var _ error = JobFunc(slow)`,
+    `type E = error; var _ E = JobFunc(slow)`,
+    `var f JobFunc = slow; var _ Job = &f`,
+    `var j Job = JobFunc(slow); var _ = j.(JobFunc)`,
+    `func run[J Job](j J) { run(JobFunc(slow)) }`,
+    `var _ JobFunc = slow; func last(p *[1]JobFunc) (j Job) { for _, j = range p {}; return }`,
+  )
+  expect refusal(adapter + code).contains("a function enters or leaves it at a.go:7")
+}
+
 test "a hook that holds an outside interface's method leads to its implementations" {
   sample = `
     -- a.go

@@ -1050,3 +1050,36 @@ test "a call through a hook that already has a context is followed" with scenari
     `
   expect run_on(code, "--entry m.main") == CommandResult { stdout }
 }
+
+test "an adapter changes with its function type and its interface" with scenarios {
+  code = `
+    package main
+
+    func Query() {}
+
+    type Job interface{ Run() }
+
+    type JobFunc func()
+
+    func (f JobFunc) Run() { f() }
+
+    func main() {
+      var j Job = JobFunc(Query)
+      j.Run()
+    }
+    `
+  stdout = `
+    Stage 1 of 1
+      together, since they share a function type:
+        adds a context to m.Query (main.go:3)
+        adds a context to m.JobFunc (main.go:7)
+      together, since they share an interface or a recursion:
+        adds a context to m.Job.Run (main.go:5)
+        adds a context to m.JobFunc.Run (main.go:9)
+
+    The plan changes 4 signatures in 1 stage. Each stage type-checks.
+    A placeholder remains at the entry point m.main (main.go:11).
+
+    `
+  expect run_on(code, "--entry m.main") == CommandResult { stdout }
+}

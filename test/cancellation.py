@@ -79,6 +79,11 @@ FORMS = {
     "hook_result": Form(STORED + "func P#() func(PARAMS) { return f# }", "below.P#()"),
     "hook_parameter": Form(STORED + "func F#(PARAMS) { func(f func(PARAMS)) { f(OWN_ARGS) }(f#) }", "below.F#"),
     "named_type": Form(STORED + "type N# func(PARAMS)\nvar V# []N#\nfunc init() { V# = append(V#, f#) }", "below.V#[0]"),
+    "adapter": Form(
+        STORED + "type N# func(PARAMS)\nfunc (f N#) M#(PARAMS) { f(OWN_ARGS) }\n"
+        "type I# interface{ M#(PARAMS) }\nvar V# I# = N#(f#)",
+        "below.V#.M#",
+    ),
     # Its literal has to get the request's context, and not the one that P# is given.
     "stored_literal": Form(
         STORED + "func P#(context.Context) func(PARAMS) { if false { return f# }; return func(PARAMS) { BODY } }",

@@ -4,6 +4,7 @@ import (
 	"go/ast"
 	"go/token"
 	"go/types"
+	"slices"
 
 	"ctxplan/go/load"
 )
@@ -309,6 +310,11 @@ func (j joiner) give(to, from slot, at token.Pos) {
 	if to.typ == nil || from.typ == nil || from.typ == types.Typ[types.UntypedNil] {
 		return
 	}
+	// From there it can only be called by its type's methods, whose receivers are that hook too.
+	if named := j.hookNaming(from.typ); named != nil && from.holder != nil && j.isOwnInterface(to.typ) {
+		from.holder.link(named, byValue)
+		return
+	}
 	j.match(to.typ, from.typ, at)
 	switch {
 	case from.holder == nil:
@@ -323,6 +329,28 @@ func (j joiner) give(to, from slot, at token.Pos) {
 			j.open(to.holder, at)
 		}
 	}
+}
+
+// hookNaming returns the hook that t is, if it's one of the module's named function types.
+func (s *surveyor) hookNaming(t types.Type) *function {
+	if named, ok := types.Unalias(t).(*types.Named); ok {
+		return s.hooks[named.Obj()]
+	}
+	return nil
+}
+
+// isOwnInterface reports whether t is one of the module's interfaces, and has methods. One with no name
+// goes by its methods.
+func (s *surveyor) isOwnInterface(t types.Type) bool {
+	t = types.Unalias(t)
+	methods, isInterface := t.Underlying().(*types.Interface)
+	if !isInterface || isTypeParam(t) {
+		return false
+	}
+	if named, ok := t.(*types.Named); ok {
+		return s.isOwn[named.Obj().Pkg()] && methods.NumMethods() > 0
+	}
+	return slices.ContainsFunc(slices.Collect(methods.Methods()), func(method *types.Func) bool { return s.isOwn[method.Pkg()] })
 }
 
 // leave notes that a value goes somewhere that isn't followed.

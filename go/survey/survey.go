@@ -77,6 +77,7 @@ type surveyor struct {
 	// For each method of an outside interface, the module's methods that implement it.
 	implementations map[token.Pos][]*function
 	isLinked        map[string]bool
+	isOwn           map[*types.Package]bool
 	storedStandIns  []*function
 	// For each call that a helper is supposed to make to its callback, the hooks that it stores that in.
 	storedBy map[int]*joined
@@ -116,9 +117,10 @@ func Of(module *load.Module, typeName, placeholderName string, followed []int) (
 	s := &surveyor{fset: module.Fset, kind: kind, declared: map[token.Pos]*function{}, isLinked: linkedSymbols(module)}
 	s.implementations = map[token.Pos][]*function{}
 	s.written, s.hooks = map[ast.Node]*function{}, map[types.Object]*function{}
-	s.storedBy = map[int]*joined{}
+	s.storedBy, s.isOwn = map[int]*joined{}, map[*types.Package]bool{}
 	var files []*fileSurveyor
 	for _, p := range packages {
+		s.isOwn[p.Types] = true
 		for _, file := range p.Files {
 			files = append(files, &fileSurveyor{
 				surveyor: s, file: file, info: p.Info,
