@@ -91,6 +91,7 @@ func convertLayout(layout survey.Layout) Layout {
 			return Site{
 				Holder: s.Holder, Callee: s.Callee, Line: s.Line, From: s.From, To: s.To,
 				Before: s.Before, After: s.After, Sight: Sight(s.Sight), HasEnded: s.HasEnded, Literals: s.Literals,
+				Variable: (*Variable)(s.Variable),
 			}
 		}),
 	}

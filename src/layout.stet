@@ -27,6 +27,10 @@ pub type Sight =
   | hidden  // something else, a context that may be nil, or the parameter has no name
   | maybe_nil  // the function's code or a call to it shows that it may be nil, so none is passed
 
+// A local variable of exactly the context type, that a function with no context could pass at a
+// site. It's the last declared of those that can be named there and are safe to pass.
+pub data Variable { name: Text, declared_at: Size }
+
 // A place for a context in the body of `holder`. It's an argument that a call would need if
 // `callee` gained a parameter, or with no callee, a placeholder that's already there.
 pub data Site {
@@ -40,6 +44,7 @@ pub data Site {
   sight: Sight,
   has_ended: Bool,       // the function's own code shows that the context there may have ended
   literals: List<Size>,  // those that would keep the holder's context in a field or a variable
+  variable: Variable?,
 } where from <= to
 
 pub data Layout {

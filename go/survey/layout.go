@@ -38,6 +38,7 @@ type Site struct {
 	Sight         string
 	HasEnded      bool
 	Literals      []int
+	Variable      *Variable
 }
 
 type Layout struct {

@@ -1,6 +1,7 @@
 package survey
 
 import (
+	"cmp"
 	"go/ast"
 	"go/token"
 	"go/types"
@@ -28,6 +29,7 @@ type nilReader struct {
 	variable *types.Var
 
 	atCall     map[*ast.CallExpr]holding
+	anywhere   holding               // all that it may hold at some point
 	isDoubted  bool                  // whether its first value is tested
 	atBreak    holding               // at the breaks in the switch that's being read
 	copies     map[types.Object]bool // variables that were declared as copies of it, and still are
@@ -64,6 +66,11 @@ func (r *nilReader) at(call *ast.CallExpr) holding {
 	default:
 		return held&aNil | aValue
 	}
+}
+
+// mayBeNil goes by the whole function if a call seems dead, since a goto may still lead there.
+func (r *nilReader) mayBeNil(call *ast.CallExpr) bool {
+	return cmp.Or(r.at(call), r.anywhere)&aNil != 0
 }
 
 // isDefault reports whether a placeholder only stands in for the variable when that's nil. Either it
@@ -124,6 +131,7 @@ func (r *nilReader) read(node ast.Node, held holding) holding {
 	if scope := r.variable.Parent(); node == nil || scope != nil && (node.End() < scope.Pos() || scope.End() < node.Pos()) {
 		return held
 	}
+	r.anywhere |= held
 	switch node := node.(type) {
 	case *ast.CallExpr:
 		r.atCall[node] = held

@@ -23,8 +23,9 @@ type walk struct {
 	// For each spot, the functions with a context parameter that it may be.
 	callbacks flow
 	// These are judged last, since an assignment counts wherever it is.
-	calls    []heldCall
-	captures []capture
+	calls     []heldCall
+	captures  []capture
+	bareSites []bareSite
 }
 
 type heldCall struct {
@@ -53,6 +54,7 @@ func (s *fileSurveyor) findUses(_ string, node ast.Node) {
 	for _, c := range w.captures {
 		w.addCapture(c)
 	}
+	w.addVariables(node)
 }
 
 // visit takes the function that holds root lazily, so that a variable only counts as one if it has to.
@@ -90,6 +92,9 @@ func (w *walk) visit(root ast.Node, literals []*function, holder func() *functio
 			sites := len(w.layout.Sites)
 			if w.visitCall(node, holder); len(w.layout.Sites) > sites {
 				w.noteCaptures(node, holder(), literals)
+				if w.layout.Sites[sites].Callee != nil && !holder().HasContext {
+					w.bareSites = append(w.bareSites, bareSite{sites, node, holder()})
+				}
 			}
 		case *ast.Ident:
 			if used := w.functionNamed(node); used != nil && !w.isSettled[node] && !w.isStored[node] {

@@ -1,0 +1,85 @@
+// Which variable the Go side finds for each call in real code.
+import ./golang { Kind }
+import ./samples { load }
+
+// For each call to `slow` in some code, its variable, or - if it has none.
+fn variables_in(code: Str) -> Text {
+  sample = `
+    -- a.go
+    package m
+    import ("context"; "os")
+    type C = context.Context
+    type Wider interface{ C; More() }
+    type Named C
+    var global, yes = context.Background(), os.Args == nil
+    func slow(...any) C { return global }
+    func load() (C, error) { return global, nil }
+
+    `
+  var module = load(sample + code)
+  survey = module.survey(Kind {}, [])
+  survey.layouts[0].sites
+    .filter(site => site.callee is some(id) and survey.code.functions[id].short_name() == "slow")
+    .map(site => site.variable?.name else "-")
+    .join(" ")
+}
+
+test "a call's variable is the last declared whose name means it there" {
+  (body, names) = each(
+    (`slow(); a := global; slow(a); b, c := a, a; slow(b, c); a = b; slow()`, "- a c c"),
+    (`a := slow(); var b, c = slow(a), slow(); slow(b, c)`, "- a a c"),
+    (`a := global; { a := slow(a); slow(a) }; { b := a; _ = b }; slow()`, "a a a"),
+    (`a, b := global, global; _ = b; { slow(a); b := 1; slow(b) }; slow()`, "b a b"),
+    (`a := global; _ = a; func(a int) { slow() }(1); { type a int; slow() }`, "- -"),
+    (`a := global; go func() { slow(a); b := a; defer slow(b) }(); slow()`, "a b a"),
+    (`if a := slow(); slow(a) == nil { slow() } else { slow() }; slow()`, "- a a a -"),
+    (`for _, a := range []C{slow()} { slow(a) }`, "- a"),
+    (
+      `switch a := slow().(type) { case C: slow(a); case Wider: slow(); default: slow() }`,
+      "- a - a",
+    ),
+    (`select { case a := <-map[C]chan C{}[slow()]: slow(a); default: slow() }`, "- a -"),
+    (`var _ C = global; var _ func(a C); slow()`, "-"),
+  )
+  expect variables_in("func f() \{ {body} }") == names
+}
+
+test "it has to have exactly the context type, and be in a function that has no context" {
+  code = each(
+    `func f(w Wider) { a := global; slow(a) }`,
+    `func f() { a := global; func(C) { slow(a) }(a) }`,
+    `func f(all ...C) { a, b, c, d := Wider(nil), Named(global), any(global), &global; slow(a, b, c, d) }`,
+    `func f[T C](all []T) { a := all[0]; slow(a) }`,
+  )
+  expect variables_in(code) == "-"
+}
+
+test "a named result counts, and so does a variable in an initializer's literal" {
+  expect variables_in(`func f() (a C) { slow(); a = global; slow(); return }`) == "- a"
+  expect variables_in(`var v = func() (a C) { slow(); b := global; return slow(b) }()`) == "- b"
+}
+
+test "a variable is passed over where it may be nil" {
+  (body, names) = each(
+    (`var b C; slow(); b = a; slow(b)`, "a b"),
+    (`var b C; if yes { b = a }; slow(b)`, "a"),
+    (`var b C; if yes { b = a } else { b = global }; slow(b)`, "b"),
+    (`b, err := load(); if err != nil { slow(); os.Exit(1) }; slow(b)`, "a b"),
+    (`b := global; slow(); if b == nil { slow(); return }; slow()`, "a a b"),
+    (`b := a; slow(); if b == nil { slow(); return }; slow()`, "- - b"),
+    (`a = nil; slow()`, "-"),
+    (`if yes { goto end }; return; end: slow()`, "a"),
+    (`var b C; if yes { goto end }; b = a; return; end: slow(b)`, "a"),
+  )
+  expect variables_in("func f() \{ a := global; _ = a; {body} }") == names
+}
+
+test "so is one that's only compared, or has a placeholder that isn't its function's" {
+  (body, names) = each(
+    (`b := context.TODO(); slow(a == b)`, "a"),
+    (`b := context.TODO(); slow(a == b, b)`, "b"),
+    (`b := func(C) C { return context.TODO() }(a); slow(b)`, "a"),
+    (`b := func(c C) C { return c }(a); slow(b)`, "b"),
+  )
+  expect variables_in("func f() \{ a := global; {body} }") == names
+}
