@@ -24,6 +24,7 @@ data Options {
   target: List<Text>,  // a function or a hook that needs a context. Repeat it for more
   entry: List<Text>,  // a function that keeps its signature, and may keep a placeholder
   entry_tests: Bool,  // make every test, benchmark, fuzz test and example an entry point
+  entry_context: Bool,  // have an entry point pass its own context variable, and not a placeholder
   stage_size: StageSize = 10,  // how many functions a stage may change
   context: Text = "context.Context",  // the type to pass, such as *example.com/app/scope.Scope
   placeholder: Text = "context.TODO",  // a function that takes nothing and returns that type
@@ -87,6 +88,7 @@ fn make_offer(options: Options) -> planner.Offer {
     targets: options.target,
     entries: options.entry,
     tests_are_entries: options.entry_tests,
+    entries_pass_variables: options.entry_context,
     ignored_matches: options.ignore_match,
   }
 

@@ -93,12 +93,13 @@ pub fn offer(
 ) -> Offer {
   (survey, goal) = study(edit module, kind, request)
   code = survey.code
-  plan = Plan(code, goal, size) catch roles.Blocked(blocked) {
+  var plan = Plan(code, goal, size) catch roles.Blocked(blocked) {
     fail NoPlan {
       reasons: blocked.obstacles.flat_map(obstacle => report.explain(code, goal.targets, obstacle)),
     }
   }
 
+  if request.entries_pass_variables { plan.pass_entry_variables() }
   refuse_nils(plan, survey.layouts)
   checked = stages.carry_out(edit module, source.files, survey.layouts, plan)
   if not is_finished(plan, module.survey(kind, []).code) {
@@ -118,7 +119,7 @@ pub fn offer(
 
   Offer {
     patches,
-    description: description + printable(report.summary(plan)),
+    description: description + printable(report.summary(plan, survey.layouts)),
     warnings: report.ended_contexts(plan, survey.layouts)
       + report.stored_contexts(plan, survey.layouts)
       + report.unfollowed_contexts(plan)

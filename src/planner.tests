@@ -413,3 +413,118 @@ test "a function is warned of once, at its first call whose context isn't follow
     "x.io/m.empty passes a context at a.go:14 that isn't followed, so a placeholder may remain",
   ]
 }
+
+const with_variables = Request {
+  targets: ["m.slow*"],
+  entries: ["*.Entry*"],
+  entries_pass_variables: true,
+}
+
+// The module's one file begins with `code`, on line 3. Its odd spacing keeps it from being
+// formatted.
+fn entry_offer(code: Str, size: StageSize = 10) -> Offer {
+  rest = `
+    func slow(...any) {}
+    type C = context.Context
+    func fresh() C { return context.Background() }
+    `
+  offer_for("-- a.go\npackage m\nimport  \"context\"\n{code}\n{rest}", with_variables, size)
+}
+
+// The lines that follow "The plan changes".
+fn closing_lines(offer: Offer) -> List<Text> {
+  lines = offer.description.replace("x.io/m", "m").lines().map(line => "{line}")
+  at = lines.find_where(line => line.starts_with("The plan changes")) else panic("there's a plan")
+  copy lines[at + 1..]
+}
+
+test "an entry point passes its variable from the stage in which the callee changes" {
+  code = `
+    func middle() { c := fresh(); slow(c) }
+    func Entry() { c := fresh(); slow(c); middle() }
+    `
+  patches = entry_offer(code, 1).patches
+  expect final_line(patches[..1], "func middle")
+    == `func middle() { c := fresh(); slow(context.TODO(), c) }`
+  expect final_line(patches[..1], "func Entry")
+    == `func Entry() { c := fresh(); slow(c, c); middle() }`
+  expect final_line(patches, "func middle")
+    == `func middle(ctx context.Context) { c := fresh(); slow(ctx, c) }`
+  expect final_line(patches, "func Entry") == `func Entry() { c := fresh(); slow(c, c); middle(c) }`
+}
+
+test "it passes it through a hook, but not in a literal that has or gains a context" {
+  code = `
+    var hook = func() {}; func init() { hook = stored }; func stored() { slow() }
+    func Entry() { c := fresh(); hook(); hook = func() { slow(c) }; func(k C) { slow() }(c) }
+    func EntryWith(own C) { c := fresh(); slow(c) }
+    var EntryValue = func() int { c := fresh(); slow(c); return 0 }()
+    `
+  offer = entry_offer(code)
+  expect final_line(offer.patches, "func Entry(")
+    == `func Entry() { c := fresh(); hook(c); hook = func(ctx context.Context) { slow(ctx, c) }; func(k C) { slow(k) }(c) }`
+  expect final_line(offer.patches, "func EntryWith")
+    == `func EntryWith(own C) { c := fresh(); slow(own, c) }`
+  expect closing_lines(offer)
+    == ["m.Entry passes its variable c at a.go:4.", "m.EntryValue passes its variable c at a.go:6."]
+}
+
+test "placeholders that were there stay, and keep their entry point's line unless they're compared" {
+  code = `
+    func slowWith(C) {}
+    func EntryGiven() { c := fresh(); slowWith(context.TODO()); slow(c) }
+    func EntryStray() { c := fresh(); slow(c); _ = context.TODO() }
+    func EntryCompared() { c := fresh(); slow(c == context.TODO()) }
+    `
+  offer = entry_offer(code)
+  expect final_line(offer.patches, "func EntryGiven")
+    == `func EntryGiven() { c := fresh(); slowWith(context.TODO()); slow(c, c) }`
+  expect closing_lines(offer) == [
+    "A placeholder remains at the entry point m.EntryGiven (a.go:4).",
+    "A placeholder remains at the entry point m.EntryStray (a.go:5).",
+    "m.EntryGiven passes its variable c at a.go:4.",
+    "m.EntryStray passes its variable c at a.go:5.",
+    "m.EntryCompared passes its variable c at a.go:6.",
+  ]
+}
+
+test "each variable gets a line for its first call that changes, in order of path and position" {
+  sample = `
+    -- z.go
+    package m
+    import "context"
+    type T struct{}
+    func (t T) Slow() T { return t }
+    func quick(...any) {}
+    func Entry() {
+      c := context.Background(); quick(c)
+      { c := c; quick(c); T{}.Slow() }
+      T{}.Slow().
+        Slow()
+    }
+    -- a/a.go
+    package a
+    import ("context"; "x.io/m")
+    func Entry() { c := context.Background(); m.T{}.Slow(); _ = c }
+    `
+  expect closing_lines(offer_for(sample, Request { ..with_variables, targets: ["m.T.Slow"] })) == [
+    "m/a.Entry passes its variable c at a/a.go:3.",
+    "m.Entry passes its variable c at z.go:8.",
+    "m.Entry passes its variable c at z.go:9.",
+  ]
+}
+
+test "a file isn't given an import for a placeholder that it doesn't get" {
+  sample = `
+    -- a.go
+    package m
+    import "context"
+    func slow() {}
+    func fresh() context.Context { return context.Background() }
+    -- b.go
+    package m
+    func  Entry() { context := fresh(); _ = context; slow() }
+    `
+  patch = offer_for(sample, with_variables).patches[0].bytes.utf8_lossy()
+  expect patch.contains("_ = context; slow(context) }") and not patch.contains("+import")
+}

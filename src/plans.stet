@@ -18,6 +18,7 @@ pub type Plan {
   pub readonly roles: List<Role>,
   pub readonly stages: List<List<Group>>,
   pub readonly stage_of: List<Size>,  // by function. It only matters for those that change.
+  pub readonly entries_pass_variables: Bool = false,
 }
   claim are_sound(@code, @goal, @roles)
   claim are_least(@code, @goal, @roles)
@@ -144,6 +145,10 @@ pub fn Plan.new(code: CallGraph, goal: Goal, size: StageSize) -> Plan {
   stage_of = group_of.map(group => stage_of_group[group])
   Plan { code, goal, size, roles: assigned, stages, stage_of }
 }
+
+// Has the entry points pass their own variables where they can. The plan is made without knowing
+// about this, so it can't affect what changes, or when.
+pub fn Plan.pass_entry_variables(edit self) { @entries_pass_variables = true }
 
 // The position in `stages` of the one that changes this function's signature or its placeholders.
 pub fn Plan.stage_changing(self, function: Size) -> Size? {

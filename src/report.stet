@@ -58,19 +58,50 @@ pub fn describe_stages(plan: Plan) -> List<List<Text>> {
   descriptions
 }
 
-pub fn summary(plan: Plan) -> List<Text> {
+// The entry points that are left with a placeholder, of the plan's or of their own.
+fn entries_with_placeholders(plan: Plan, layouts: [Layout]) -> List<Size> {
+  var given_one = Set<Size>()
+  for layout in layouts {
+    for site in layout.sites {
+      if rewrite.final_argument(plan, site) == :placeholder { _ = given_one.add(site.holder) }
+    }
+  }
+
+  var found = List<Size>()
+  for id, function in plan.code.functions {
+    has_one = not plan.entries_pass_variables or function.has_placeholder or given_one.has(id)
+    if plan.roles[id] == :entry and has_one { found.push(id) }
+  }
+
+  found
+}
+
+// A line for each variable that an entry point passes, at its first such call.
+fn passed_variables(plan: Plan, layout: Layout) -> List<Text> {
+  var lines = List<Text>(), named = Set<Size>()
+  passing = layout.sites.filter(site => rewrite.final_argument(plan, site) is :variable(_))
+  for site in passing.sorted_by(site => (site.line, site.from)) {
+    if site.variable is some(variable) and named.add(variable.declared_at) {
+      name = plan.code.functions[site.holder].name
+      lines.push("{name} passes its variable {variable.name} at {layout.path}:{site.line}.")
+    }
+  }
+
+  lines
+}
+
+pub fn summary(plan: Plan, layouts: [Layout]) -> List<Text> {
   if plan.stages.is_empty() { return ["Nothing has to change, so there are no patches."] }
 
   signatures = plan.roles.count(role => role == :gains).with_noun("signature", "signatures")
   stages = plan.stages.size.with_noun("stage", "stages")
   var lines: List<Text> = ["The plan changes {signatures} in {stages}. Each stage type-checks."]
-  for id, role in plan.roles {
-    if role == :entry {
-      lines.push("A placeholder remains at the entry point {label(plan.code.functions[id])}.")
-    }
+  for id in entries_with_placeholders(plan, layouts) {
+    lines.push("A placeholder remains at the entry point {label(plan.code.functions[id])}.")
   }
 
-  lines
+  by_file = layouts.map(layout => (layout.path, passed_variables(plan, layout)))
+  lines + by_file.sorted_by(file => file.0[..]).flat_map(file => file.1)
 }
 
 fn reason(pin: Pin) -> Text {

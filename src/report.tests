@@ -19,7 +19,7 @@ test "a stage lists its groups, and the placeholders at its edge" {
     Stage 3 of 3
       adds a context to f3 ()
     `
-  expect summary(plan) == [
+  expect summary(plan, []) == [
     "The plan changes 4 signatures in 3 stages. Each stage type-checks.",
     "A placeholder remains at the entry point f4 ().",
   ]

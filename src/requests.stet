@@ -7,6 +7,7 @@ pub data Request {
   targets: List<Text>,
   entries: List<Text> = [],
   tests_are_entries: Bool = false,
+  entries_pass_variables: Bool = false,
   ignored_matches: List<Text> = [],
 }
 

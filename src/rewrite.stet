@@ -2,23 +2,33 @@
 // was read, so positions never shift, and a temporary placeholder or import leaves no trace.
 import ./callgraph { Call }
 import ./golang { Go }
-import ./layout { Edit, Layout, Site }
-import ./plans { Argument, Plan }
+import ./layout { Edit, Layout, Site, Variable }
+import ./plans { Plan }
+
+pub type Written = nothing | placeholder | context | variable(Variable)
 
 // What the plan has written at a site.
-fn argument_at(plan: Plan, site: Site, done: Size) -> Argument {
-  if site.callee is some(callee) {
-    plan.argument(Call { caller: site.holder, callee }, done)
-  } else if plan.has_replaced(site.holder, done) {
-    :context
-  } else {
-    :nothing
+fn argument_at(plan: Plan, site: Site, done: Size) -> Written {
+  callee = site.callee else {
+    return if plan.has_replaced(site.holder, done) { :context } else { :nothing }
   }
+
+  may_pass_variable = plan.entries_pass_variables and plan.roles[site.holder] == :entry
+  match plan.argument(Call { caller: site.holder, callee }, done) {
+    :nothing => :nothing
+    :context => :context
+    :placeholder if may_pass_variable and site.variable is some(variable) => :variable(variable)
+    :placeholder => :placeholder
+  }
+}
+
+pub fn final_argument(plan: Plan, site: Site) -> Written {
+  argument_at(plan, site, plan.stages.size)
 }
 
 // The sites at which the plan ends up passing their holder's context.
 pub fn passing_sites(plan: Plan, layout: Layout) -> List<Site> {
-  layout.sites.filter(site => argument_at(plan, site, plan.stages.size) == :context)
+  layout.sites.filter(site => final_argument(plan, site) == :context)
 }
 
 fn edits(plan: Plan, layout: Layout, done: Size) -> List<Edit> {
@@ -51,6 +61,7 @@ fn edits(plan: Plan, layout: Layout, done: Size) -> List<Edit> {
     value = match argument_at(plan, site, done) {
       :nothing => continue
       :placeholder => layout.placeholder
+      :variable(variable) => variable.name
       :context => {
         at = signature_of.get(site.holder) else panic("a function with a context has a signature")
         is_renamed = renamed.has(site.holder) and site.sight != :inner_context
