@@ -29,7 +29,11 @@ pub type Sight =
 
 // A local variable of exactly the context type, that a function with no context could pass at a
 // site. It's the last declared of those that can be named there and are safe to pass.
-pub data Variable { name: Text, declared_at: Size }
+pub data Variable {
+  name: Text,
+  declared_at: Size,
+  has_ended: Bool,  // as in a Site, but of this variable
+}
 
 // A place for a context in the body of `holder`. It's an argument that a call would need if
 // `callee` gained a parameter, or with no callee, a placeholder that's already there.

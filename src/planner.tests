@@ -422,13 +422,14 @@ const with_variables = Request {
 
 // The module's one file begins with `code`, on line 3. Its odd spacing keeps it from being
 // formatted.
-fn entry_offer(code: Str, size: StageSize = 10) -> Offer {
+fn entry_offer(code: Str, size: StageSize = 10, passes_variables: Bool = true) -> Offer {
+  request = Request { ..with_variables, entries_pass_variables: passes_variables }
   rest = `
     func slow(...any) {}
     type C = context.Context
     func fresh() C { return context.Background() }
     `
-  offer_for("-- a.go\npackage m\nimport  \"context\"\n{code}\n{rest}", with_variables, size)
+  offer_for("-- a.go\npackage m\nimport  \"context\"\n{code}\n{rest}", request, size)
 }
 
 // The lines that follow "The plan changes".
@@ -527,4 +528,28 @@ test "a file isn't given an import for a placeholder that it doesn't get" {
     `
   patch = offer_for(sample, with_variables).patches[0].bytes.utf8_lossy()
   expect patch.contains("_ = context; slow(context) }") and not patch.contains("+import")
+}
+
+test "there's a warning where an entry point passes a variable that has ended" {
+  code = `
+    func start(c C) (C, func()) { return context.WithCancel(c) }
+    func EntryDone() { c := fresh(); slow(); <-c.Done(); slow(); slow() }
+    func EntryStopped() { c, stop := start(fresh()); c = context.WithValue(c, 1, 1); stop(); slow() }
+    func EntryDeferred() { c := fresh(); defer slow(); <-c.Done() }
+    var EntryValue = func() int { c := fresh(); <-c.Done(); slow(); return 0 }()
+    func EntryCareful() { c, stop := start(fresh()); defer stop(); slow(c) }
+    func EntryShutdown() { c := fresh(); <-c.Done(); d, stop := start(fresh()); slow(d); stop() }
+    func EntryReplaced() { c, stop := start(fresh()); c = context.TODO(); stop(); slow(c) }
+    func gains() { c := fresh(); <-c.Done(); slow() }
+    `
+  offer = entry_offer(code)
+  expect final_line(offer.patches, "func EntryDeferred")
+    == `func EntryDeferred() { c := fresh(); defer slow(c); <-c.Done() }`
+  expect offer.warnings == [
+    "x.io/m.EntryDone passes on its context at a.go:4, after it has ended",
+    "x.io/m.EntryStopped passes on its context at a.go:5, after it has ended",
+    "x.io/m.EntryDeferred passes on its context at a.go:6, after it has ended",
+    "x.io/m.EntryValue passes on its context at a.go:7, after it has ended",
+  ]
+  expect entry_offer(code, passes_variables: false).warnings == []
 }

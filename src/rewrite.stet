@@ -26,9 +26,14 @@ pub fn final_argument(plan: Plan, site: Site) -> Written {
   argument_at(plan, site, plan.stages.size)
 }
 
-// The sites at which the plan ends up passing their holder's context.
+// The sites at which the plan ends up passing their holder's context. Where that's an entry
+// point's variable, the site describes that.
 pub fn passing_sites(plan: Plan, layout: Layout) -> List<Site> {
-  layout.sites.filter(site => final_argument(plan, site) == :context)
+  layout.sites.filter_map(site => match final_argument(plan, site) {
+    :context => site
+    :variable(variable) => Site { ..site, has_ended: variable.has_ended }
+    :nothing | :placeholder => none
+  })
 }
 
 fn edits(plan: Plan, layout: Layout, done: Size) -> List<Edit> {

@@ -3,7 +3,8 @@
 
 The warnings have to name just the lines at which some run of the patched program passed one. So the
 judge of what can lead to what is Go itself. The contexts are fakes, which end only as NOTES.md says
-that a function's own code shows it. Set SEED to draw other functions.
+that a function's own code shows it. The last functions are entry points, which make their own context.
+Set SEED to draw other functions.
 """
 import itertools
 import os
@@ -12,7 +13,8 @@ import re
 import subprocess
 from pathlib import Path
 
-FUNCTIONS = 1500
+RECEIVERS = 1500
+FUNCTIONS = RECEIVERS + 500
 STATEMENTS = 9
 
 MAIN = """package main
@@ -151,7 +153,14 @@ def draw_function(rng, number):
     lines = []
     while room > 0:
         lines.append(statement([], True))
-    return "\n".join([f"func F{number}(ctx context.Context) {{", DECLARATIONS, *lines, USES[0], "}"])
+    if number < RECEIVERS:
+        return "\n".join([f"func F{number}(ctx context.Context) {{", DECLARATIONS, *lines, USES[0], "}"])
+    # An entry point's own placeholders would stay.
+    return "\n".join([f"func FEntry{number}() {{", DECLARATIONS, *lines, USES[0], "}"]).replace(USES[1], USES[0])
+
+
+def value_of(number):
+    return f"F{number}" if number < RECEIVERS else f"func(context.Context) {{ FEntry{number}() }}"
 
 
 def run(*command):
@@ -172,12 +181,13 @@ def main():
     lines = [line.replace("LINE", str(at + 1)) for at, line in enumerate(lines)]
     Path("module").mkdir()
     Path("module/go.mod").write_text("module m\n\ngo 1.22\n")
-    Path("module/main.go").write_text(MAIN.replace("ALL", ", ".join(f"F{n}" for n in range(FUNCTIONS))))
+    Path("module/main.go").write_text(MAIN.replace("ALL", ", ".join(map(value_of, range(FUNCTIONS)))))
     Path("module/drawn.go").write_text("\n".join(lines) + "\n")
 
     options = ["--out", "../patches", "--target", "m.slow*", "--entry", "m.explore", "--stage-size", "100000"]
+    options += ["--entry", "m.FEntry*", "--entry-context"]
     planned = run(os.environ["PROGRAM"], ".", *options)
-    warning = r"m\.F(\d+) passes on its context at drawn\.go:(\d+), after it has ended"
+    warning = r"m\.F(?:Entry)?(\d+) passes on its context at drawn\.go:(\d+), after it has ended"
     warned = {int(line): number for number, line in re.findall(warning, planned.stderr)}
     assert len(warned) == len(planned.stderr.splitlines()), planned.stderr[:2000]
     run("patch", "-s", "-p1", "-i", "../patches/stage-001.patch")

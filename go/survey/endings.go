@@ -14,19 +14,26 @@ type endingReader struct {
 	variable  types.Object
 	isRequest bool
 	steps     []*step
+	// An entry point's variable doesn't.
+	replacesPlaceholders bool
 }
 
 // hasEnded reports whether the context that the plan would pass at a call may have ended by then.
 func (s *fileSurveyor) hasEnded(holder *function, call *ast.CallExpr) bool {
 	passed := s.passedAt(holder, call)
-	if passed == nil {
-		return false
-	}
+	return passed != nil && s.isLate(holder, passed, call)
+}
+
+// isLate reports whether one of holder's variables may have ended by the time of a call.
+func (s *fileSurveyor) isLate(holder *function, passed types.Object, call *ast.CallExpr) bool {
 	if s.steps[holder] == nil {
 		s.steps[holder] = stepsOf(s.info, holder.node)
 	}
 	if s.lateCalls[passed] == nil {
-		s.lateCalls[passed] = endingReader{s, passed, holder.carrier.isRequest, s.steps[holder]}.findLateCalls()
+		s.lateCalls[passed] = endingReader{
+			fileSurveyor: s, variable: passed, steps: s.steps[holder],
+			isRequest: holder.HasContext && holder.carrier.isRequest, replacesPlaceholders: holder.HasContext,
+		}.findLateCalls()
 	}
 	return s.lateCalls[passed][call]
 }
@@ -145,7 +152,7 @@ func (r endingReader) isDerived(value ast.Expr) (isDerived bool) {
 		case *ast.Ident:
 			isDerived = isDerived || r.isVariable(node)
 		case *ast.CallExpr:
-			isDerived = isDerived || r.isPlaceholder(node)
+			isDerived = isDerived || r.replacesPlaceholders && r.isPlaceholder(node)
 			return !r.isCallTo(node, "context", "WithoutCancel")
 		}
 		return true

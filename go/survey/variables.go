@@ -11,6 +11,7 @@ import (
 type Variable struct {
 	Name       string
 	DeclaredAt int
+	HasEnded   bool
 }
 
 // A bareSite is an argument that a call would need, in a function that has no context.
@@ -28,7 +29,10 @@ func (w *walk) addVariables(declaration ast.Node) {
 	all := w.contextVariables(declaration)
 	for _, bare := range w.bareSites {
 		if at := slices.IndexFunc(all, func(v *types.Var) bool { return w.canPass(v, bare) }); at >= 0 {
-			w.layout.Sites[bare.site].Variable = &Variable{Name: all[at].Name(), DeclaredAt: w.offset(all[at].Pos())}
+			v := all[at]
+			w.layout.Sites[bare.site].Variable = &Variable{
+				Name: v.Name(), DeclaredAt: w.offset(v.Pos()), HasEnded: w.isLate(bare.holder, v, bare.call),
+			}
 		}
 	}
 }
