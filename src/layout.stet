@@ -32,7 +32,8 @@ pub type Sight =
 pub data Variable {
   name: Text,
   declared_at: Size,
-  has_ended: Bool,  // as in a Site, but of this variable
+  has_ended: Bool,  // these two are as in a Site, but of this variable
+  literals: List<Size>,
 }
 
 // A place for a context in the body of `holder`. It's an argument that a call would need if

@@ -553,3 +553,19 @@ test "there's a warning where an entry point passes a variable that has ended" {
   ]
   expect entry_offer(code, passes_variables: false).warnings == []
 }
+
+test "there's a warning for a stored literal that keeps an entry point's variable" {
+  code = `
+    var hook func()
+    func EntryKept() { c := fresh(); hook = func() { slow(c); slow() } }
+    func EntryDerived() { c := fresh(); hook = func() { d := context.WithValue(c, 1, 1); slow(d) } }
+    func EntryOwn() { c := fresh(); hook = func() { d := fresh(); slow(c, d) } }
+    func EntryLate() { hook = func() { slow() }; c := fresh(); _ = c }
+    func EntryLocal() { c := fresh(); f := func() { slow(c) }; f() }
+    `
+  expect entry_offer(code).warnings == [
+    "x.io/m.EntryKept gives its context to a literal at a.go:4 that's stored in x.io/m.hook",
+    "x.io/m.EntryDerived gives its context to a literal at a.go:5 that's stored in x.io/m.hook",
+  ]
+  expect entry_offer(code, passes_variables: false).warnings == []
+}

@@ -31,7 +31,11 @@ pub fn final_argument(plan: Plan, site: Site) -> Written {
 pub fn passing_sites(plan: Plan, layout: Layout) -> List<Site> {
   layout.sites.filter_map(site => match final_argument(plan, site) {
     :context => site
-    :variable(variable) => Site { ..site, has_ended: variable.has_ended }
+    :variable(variable) => Site {
+      ..site,
+      has_ended: variable.has_ended,
+      literals: variable.literals,
+    }
     :nothing | :placeholder => none
   })
 }

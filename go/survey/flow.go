@@ -46,3 +46,8 @@ func (f flow) at(spots []token.Pos) (found []int) {
 	slices.Sort(found)
 	return slices.Compact(found)
 }
+
+// madeFrom returns some spots, and all that inherit from them.
+func (f flow) madeFrom(spots []token.Pos) []token.Pos {
+	return reach(spots, func(spot token.Pos) []token.Pos { return f.heirs[spot] })
+}

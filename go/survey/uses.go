@@ -93,7 +93,7 @@ func (w *walk) visit(root ast.Node, literals []*function, holder func() *functio
 			if w.visitCall(node, holder); len(w.layout.Sites) > sites {
 				w.noteCaptures(node, holder(), literals)
 				if w.layout.Sites[sites].Callee != nil && !holder().HasContext {
-					w.bareSites = append(w.bareSites, bareSite{sites, node, holder()})
+					w.bareSites = append(w.bareSites, bareSite{sites, node, holder(), literals})
 				}
 			}
 		case *ast.Ident:

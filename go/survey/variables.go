@@ -12,13 +12,15 @@ type Variable struct {
 	Name       string
 	DeclaredAt int
 	HasEnded   bool
+	Literals   []int
 }
 
 // A bareSite is an argument that a call would need, in a function that has no context.
 type bareSite struct {
-	site   int // its position in the layout
-	call   *ast.CallExpr
-	holder *function
+	site     int // its position in the layout
+	call     *ast.CallExpr
+	holder   *function
+	literals []*function // those around it that are part of holder
 }
 
 // addVariables gives each of a declaration's bare sites the variable that could be passed there, if any.
@@ -32,6 +34,7 @@ func (w *walk) addVariables(declaration ast.Node) {
 			v := all[at]
 			w.layout.Sites[bare.site].Variable = &Variable{
 				Name: v.Name(), DeclaredAt: w.offset(v.Pos()), HasEnded: w.isLate(bare.holder, v, bare.call),
+				Literals: w.literalsKeeping(v, bare.literals, all),
 			}
 		}
 	}
@@ -63,4 +66,24 @@ func (w *walk) canPass(v *types.Var, at bareSite) bool {
 		return origin != background && origin != at.holder.id && w.functions[origin].HasPlaceholder
 	})
 	return !hasOthersPlaceholder && !w.nilsOf(at.holder, v).mayBeNil(at.call)
+}
+
+// literalsKeeping returns the stored literals for which v is a context from around them, or is made from
+// one. all are the declaration's context variables.
+func (w *walk) literalsKeeping(v *types.Var, literals []*function, all []*types.Var) (found []int) {
+	for _, literal := range literals {
+		if literal.StoredIn == nil {
+			continue
+		}
+		var around []token.Pos
+		for _, other := range all {
+			if other.Pos() < literal.node.Pos() && other.Parent().Contains(literal.node.Pos()) {
+				around = append(around, other.Pos())
+			}
+		}
+		if slices.Contains(w.origins.madeFrom(around), v.Pos()) {
+			found = append(found, literal.id)
+		}
+	}
+	return found
 }
