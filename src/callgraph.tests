@@ -4,7 +4,7 @@ import ./samples { load }
 
 fn graph_of(sample: Str, kind: Kind = Kind {}) -> CallGraph {
   var module = load(sample)
-  module.survey(kind, []).code
+  module.survey(kind, [], with_variables: false).code
 }
 
 fn Function.in_module(self) -> Str { @name.trim_prefix("x.io/m.").trim_prefix("x.io/m/") }

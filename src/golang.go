@@ -45,8 +45,8 @@ func ModuleLoad(source Source, installation string, tags []string) (*Module, err
 
 func (m *Module) LeftOut() []string { return m.loaded.LeftOut }
 
-func (m *Module) Survey(kind Kind, followed []int) (Survey, error) {
-	found, err := survey.Of(m.loaded, kind.TypeName, kind.Placeholder, followed)
+func (m *Module) Survey(kind Kind, followed []int, withVariables bool) (Survey, error) {
+	found, err := survey.Of(m.loaded, kind.TypeName, kind.Placeholder, followed, withVariables)
 	if err != nil {
 		return Survey{}, rejected(err.Error())
 	}

@@ -34,8 +34,10 @@ pub port Go {
   Module.left_out(self) -> List<Text>
 
   // Fails if the kind names something that isn't there, or doesn't suit. Only the hooks whose heads
-  // are in `followed` get ties and calls. A function's position doesn't depend on that.
-  Module.survey(edit self, kind: Kind, followed: [Size]) -> Survey fails Rejected
+  // are in `followed` get ties and calls. A function's position doesn't depend on that. Sites
+  // only get variables if they're asked for, since that takes time, and nothing else depends on it.
+  Module.survey(edit self, kind: Kind, followed: [Size], with_variables: Bool) -> Survey
+    fails Rejected
 
   // Replaces some files, and returns the errors that the whole module then has.
   Module.check_with(edit self, changed: [File]) -> List<Text>

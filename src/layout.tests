@@ -17,7 +17,8 @@ fn variables_in(code: Str) -> Text {
 
     `
   var module = load(sample + code)
-  survey = module.survey(Kind {}, [])
+  survey = module.survey(Kind {}, [], with_variables: true)
+  expect survey.code == module.survey(Kind {}, [], with_variables: false).code
   survey.layouts[0].sites
     .filter(site => site.callee is some(id) and survey.code.functions[id].short_name() == "slow")
     .map(site => site.variable?.name else "-")

@@ -66,18 +66,23 @@ fn with_pins(take survey: Survey, request: Request, goal: Goal) -> Survey {
 
 // Returns a survey that follows just the hooks that are on the way, and the goal in its terms.
 fn study(edit module: Module, kind: Kind, request: Request) -> (Survey, Goal) {
-  plain = module.survey(kind, [])
+  with_variables = request.entries_pass_variables
+  plain = module.survey(kind, [], with_variables)
   goal = request.goal_in(plain.code)
   var survey = with_pins(plain, request, goal)
   if not hooks.may_matter(survey.code, goal) { return (survey, goal) }
 
-  survey = with_pins(module.survey(kind, hooks.all_heads(survey.code).keys()), request, goal)
+  survey = with_pins(
+    module.survey(kind, hooks.all_heads(survey.code).keys(), with_variables: false),
+    request,
+    goal,
+  )
   var followed = hooks.choose(survey.code, goal)
 
   // That choice can be slightly off, since it doesn't see a literal with the context around it.
   // Hooks that turn out not to be on the way can be dropped without affecting the others.
   loop {
-    survey = with_pins(module.survey(kind, followed.keys()), request, goal)
+    survey = with_pins(module.survey(kind, followed.keys(), with_variables), request, goal)
     reached = hooks.reached(survey.code, goal)
     if reached == followed { return (survey, goal) }
     followed = if followed.has_all(reached) { reached } else { followed.union(reached) }
@@ -102,7 +107,7 @@ pub fn offer(
   if request.entries_pass_variables { plan.pass_entry_variables() }
   refuse_nils(plan, survey.layouts)
   checked = stages.carry_out(edit module, source.files, survey.layouts, plan)
-  if not is_finished(plan, module.survey(kind, []).code) {
+  if not is_finished(plan, module.survey(kind, [], with_variables: false).code) {
     panic("the last stage left work undone")
   }
 

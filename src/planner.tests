@@ -414,7 +414,7 @@ test "a function is warned of once, at its first call whose context isn't follow
   ]
 }
 
-const with_variables = Request {
+const with_entry_context = Request {
   targets: ["m.slow*"],
   entries: ["*.Entry*"],
   entries_pass_variables: true,
@@ -423,7 +423,7 @@ const with_variables = Request {
 // The module's one file begins with `code`, on line 3. Its odd spacing keeps it from being
 // formatted.
 fn entry_offer(code: Str, size: StageSize = 10, passes_variables: Bool = true) -> Offer {
-  request = Request { ..with_variables, entries_pass_variables: passes_variables }
+  request = Request { ..with_entry_context, entries_pass_variables: passes_variables }
   rest = `
     func slow(...any) {}
     type C = context.Context
@@ -508,11 +508,12 @@ test "each variable gets a line for its first call that changes, in order of pat
     import ("context"; "x.io/m")
     func Entry() { c := context.Background(); m.T{}.Slow(); _ = c }
     `
-  expect closing_lines(offer_for(sample, Request { ..with_variables, targets: ["m.T.Slow"] })) == [
-    "m/a.Entry passes its variable c at a/a.go:3.",
-    "m.Entry passes its variable c at z.go:8.",
-    "m.Entry passes its variable c at z.go:9.",
-  ]
+  expect closing_lines(offer_for(sample, Request { ..with_entry_context, targets: ["m.T.Slow"] }))
+    == [
+      "m/a.Entry passes its variable c at a/a.go:3.",
+      "m.Entry passes its variable c at z.go:8.",
+      "m.Entry passes its variable c at z.go:9.",
+    ]
 }
 
 test "a file isn't given an import for a placeholder that it doesn't get" {
@@ -526,7 +527,7 @@ test "a file isn't given an import for a placeholder that it doesn't get" {
     package m
     func  Entry() { context := fresh(); _ = context; slow() }
     `
-  patch = offer_for(sample, with_variables).patches[0].bytes.utf8_lossy()
+  patch = offer_for(sample, with_entry_context).patches[0].bytes.utf8_lossy()
   expect patch.contains("_ = context; slow(context) }") and not patch.contains("+import")
 }
 

@@ -146,8 +146,8 @@ pub fn Plan.new(code: CallGraph, goal: Goal, size: StageSize) -> Plan {
   Plan { code, goal, size, roles: assigned, stages, stage_of }
 }
 
-// Has the entry points pass their own variables where they can. The plan is made without knowing
-// about this, so it can't affect what changes, or when.
+// Has the entry points pass their own variables where they can. The roles and the stages are
+// settled by then, so this can't affect what changes, or when.
 pub fn Plan.pass_entry_variables(edit self) { @entries_pass_variables = true }
 
 // The position in `stages` of the one that changes this function's signature or its placeholders.

@@ -7,7 +7,7 @@ import ./samples { files_of, load }
 fn new_lines(code: Str, done: Size? = none, entries: List<Text> = []) -> Text {
   sample = "-- a.go\npackage m\n{code}"
   var module = load(sample)
-  survey = module.survey(Kind {}, [])
+  survey = module.survey(Kind {}, [], with_variables: false)
   goal = Request { targets: ["*.slow"], entries }.goal_in(survey.code)
   plan = Plan(survey.code, goal, 1)
 

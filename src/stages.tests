@@ -4,7 +4,7 @@ import ./samples { files_of, load }
 
 fn diffs(sample: Str, request: Request, kind: Kind = Kind {}) -> List<Text> {
   var module = load(sample)
-  survey = module.survey(kind, [])
+  survey = module.survey(kind, [], with_variables: false)
   plan = Plan(request.unpinned(survey.code), request.goal_in(survey.code), 1)
   carry_out(edit module, files_of(sample), survey.layouts, plan)
     .map(stage => stage.diff.utf8_lossy())

@@ -80,7 +80,8 @@ type surveyor struct {
 	isOwn           map[*types.Package]bool
 	storedStandIns  []*function
 	// For each call that a helper is supposed to make to its callback, the hooks that it stores that in.
-	storedBy map[int]*joined
+	storedBy      map[int]*joined
+	withVariables bool
 }
 
 // A fileSurveyor is a surveyor at work on one file.
@@ -108,13 +109,14 @@ type fileSurveyor struct {
 	lateCalls map[types.Object]map[*ast.CallExpr]bool
 }
 
-func Of(module *load.Module, typeName, placeholderName string, followed []int) (*Survey, error) {
+func Of(module *load.Module, typeName, placeholderName string, followed []int, withVariables bool) (*Survey, error) {
 	packages := module.Describe()
 	kind, err := findKind(module, typeName, placeholderName)
 	if err != nil {
 		return nil, err
 	}
 	s := &surveyor{fset: module.Fset, kind: kind, declared: map[token.Pos]*function{}, isLinked: linkedSymbols(module)}
+	s.withVariables = withVariables
 	s.implementations = map[token.Pos][]*function{}
 	s.written, s.hooks = map[ast.Node]*function{}, map[types.Object]*function{}
 	s.storedBy, s.isOwn = map[int]*joined{}, map[*types.Package]bool{}

@@ -92,7 +92,7 @@ func (w *walk) visit(root ast.Node, literals []*function, holder func() *functio
 			sites := len(w.layout.Sites)
 			if w.visitCall(node, holder); len(w.layout.Sites) > sites {
 				w.noteCaptures(node, holder(), literals)
-				if w.layout.Sites[sites].Callee != nil && !holder().HasContext {
+				if w.withVariables && w.layout.Sites[sites].Callee != nil && !holder().HasContext {
 					w.bareSites = append(w.bareSites, bareSite{sites, node, holder(), literals})
 				}
 			}
