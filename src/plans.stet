@@ -134,7 +134,10 @@ fn pack(all: [Group], size: StageSize) -> (List<List<Group>>, List<Size>) {
 pub fn Plan.new(code: CallGraph, goal: Goal, size: StageSize) -> Plan {
   require goal.targets.all(target => target < code.functions.size)
   claim if succeeds {
-    result.code == code and result.goal == goal and result.size == size
+    result.code == code
+      and result.goal == goal
+      and result.size == size
+      and not result.entries_pass_variables
   }
 
   claim if fails { is_hopeless(code, goal) }
@@ -148,7 +151,12 @@ pub fn Plan.new(code: CallGraph, goal: Goal, size: StageSize) -> Plan {
 
 // Has the entry points pass their own variables where they can. The roles and the stages are
 // settled by then, so this can't affect what changes, or when.
-pub fn Plan.pass_entry_variables(edit self) { @entries_pass_variables = true }
+pub fn Plan.pass_entry_variables(edit self) {
+  claim @entries_pass_variables
+  claim @roles == old @roles and @stages == old @stages and @stage_of == old @stage_of
+
+  @entries_pass_variables = true
+}
 
 // The position in `stages` of the one that changes this function's signature or its placeholders.
 pub fn Plan.stage_changing(self, function: Size) -> Size? {

@@ -58,15 +58,37 @@ pub fn describe_stages(plan: Plan) -> List<List<Text>> {
   descriptions
 }
 
-// The entry points that are left with a placeholder, of the plan's or of their own.
-fn entries_with_placeholders(plan: Plan, layouts: [Layout]) -> List<Size> {
-  var given_one = Set<Size>()
-  for layout in layouts {
-    for site in layout.sites {
-      if rewrite.final_argument(plan, site) == :placeholder { _ = given_one.add(site.holder) }
+// The functions in which the last stage leaves a placeholder of the plan's.
+fn given_placeholders(plan: Plan, layouts: [Layout]) -> Set<Size> {
+  claim every layout in layouts {
+    every site in layout.sites {
+      if rewrite.final_argument(plan, site) == :placeholder { result.has(site.holder) }
     }
   }
 
+  var holders = Set<Size>()
+  for layout in layouts {
+    for site in layout.sites {
+      if rewrite.final_argument(plan, site) == :placeholder { _ = holders.add(site.holder) }
+    }
+  }
+
+  holders
+}
+
+// The entry points that are left with a placeholder, of the plan's or of their own.
+fn entries_with_placeholders(plan: Plan, layouts: [Layout]) -> List<Size> {
+  // None of the plan's is left in silence.
+  claim every layout in layouts {
+    every site in layout.sites {
+      if plan.roles.get(site.holder) is some(:entry)
+          and rewrite.final_argument(plan, site) == :placeholder {
+        result.has(site.holder)
+      }
+    }
+  }
+
+  given_one = given_placeholders(plan, layouts)
   var found = List<Size>()
   for id, function in plan.code.functions {
     has_one = not plan.entries_pass_variables or function.has_placeholder or given_one.has(id)

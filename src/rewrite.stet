@@ -107,3 +107,39 @@ pub fn text_after(plan: Plan, layout: Layout, original: Str, done: Size) -> Text
   if changes.is_empty() { return original }
   Go.tidy(original, apply(original, changes), layout.imports)
 }
+
+// A variable is only passed if that was asked for, as a new argument, and by an entry point that
+// has no context. No later stage takes it back.
+pub proof fn only_entry_points_pass_variables(plan: Plan, site: Site, done: Size, later: Size) {
+  require site.holder < plan.code.functions.size, done <= later
+  require if site.callee is some(callee) { callee < plan.code.functions.size }
+  claim if argument_at(plan, site, done) is :variable(variable) {
+    plan.entries_pass_variables
+      and plan.goal.entries.has(site.holder)
+      and not plan.code.functions[site.holder].has_context
+      and site.variable == variable
+      and (site.callee is some(callee) and plan.has_gained(callee, done))
+      and argument_at(plan, site, later) == :variable(variable)
+  }
+}
+
+// From the stage in which its callee changes, such an entry point's call passes its variable if it
+// has one and that was asked for, and otherwise a placeholder.
+pub proof fn entry_points_pass_what_they_have(plan: Plan, site: Site, call: Call, done: Size) {
+  require plan.code.calls.has(call), site.holder == call.caller, site.callee == call.callee
+  require plan.goal.entries.has(call.caller), not plan.code.functions[call.caller].has_context
+  claim argument_at(plan, site, done)
+    == if not plan.has_gained(call.callee, done) {
+      Written.nothing
+    } else if plan.entries_pass_variables and site.variable is some(variable) {
+      Written.variable(variable)
+    } else {
+      Written.placeholder
+    }
+}
+
+pub proof fn entry_points_keep_their_own_placeholders(plan: Plan, site: Site, done: Size) {
+  require site.holder < plan.code.functions.size, site.callee is none
+  require plan.goal.entries.has(site.holder), not plan.code.functions[site.holder].has_context
+  claim argument_at(plan, site, done) == :nothing
+}
