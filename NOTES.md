@@ -129,7 +129,8 @@
   none, the call gets a placeholder.
 - A variable is passed over where it may be nil, or if it's only compared and keeps its placeholder. So
   is one that's traced to a literal that has its own context and a placeholder, since rule 3 comes first.
-- The warnings for a context that has ended, and for a stored literal, cover such a variable too.
+- The warnings for a context that has ended, and for a stored literal, cover such a variable too. One that
+  the literal declares only gets the second if it's made from a context variable around that literal.
 - An entry point loses its "A placeholder remains" line if it's left with none, even one that reaches no
   target. One that's only compared doesn't count.
 - After those lines there's one for each variable that's passed, with its first such call, in order of

@@ -15,7 +15,8 @@ Stored functions are followed too. A *hook* is a variable, field, parameter, res
 holds a function, or a slice, array or map of them, such as `var fetch = doFetch`. Hooks are joined where
 a function goes from one to another. If a function in them needs a context, they all gain one together,
 with all that's stored in them, and each call through them passes its own caller's. If a function enters
-or leaves them another way, as by outside code, a channel, `any` or a pointer, the plan is refused.
+or leaves them another way, as by outside code, a channel, `any` or a pointer, the plan is refused. A
+named function type may be put in one of the module's interfaces that has methods, as an adapter is.
 
 A literal uses the context of the function around it, unless its hook changes. If it's stored in a field
 or a package's variable, there's a warning, since it may run much later. Make that hook a target to give
@@ -35,6 +36,12 @@ plan is refused until you've ruled that out.
 If a function's own code shows that its context has ended where the plan passes it, as after `cancel()`,
 a group's `Wait` or `<-ctx.Done()`, there's a warning. That call would stop at once, so look at it.
 A nil or an ended context that shows only in some other way, such as in a helper, isn't seen.
+
+An entry point passes a placeholder for good. With `--entry-context` it passes its own variable instead,
+such as the one from `signal.NotifyContext`. That's the last declared local variable of exactly the context
+type that can be named at the call, and that its code doesn't show may be nil. If there's none it still
+gets a placeholder, and those that you wrote stay. The warnings above cover that variable too. But passing
+it puts nobody on the way, so if a callback assigns it, a placeholder in that callback's callers may remain.
 
 ## Running it
 Building needs Go 1.24 or later. Keep out/ctxplan.foreign beside the program.
@@ -63,6 +70,7 @@ It prints what each stage does, and each patch begins with the same words:
 | `--target NAME` | A function, method or hook that needs a context. |
 | `--entry NAME` | One that keeps its signature, and may keep a placeholder. |
 | `--entry-tests` | Every test, benchmark, fuzz test and example is an entry point. |
+| `--entry-context` | An entry point passes its own context variable, where it has one. The plan names each that's passed. |
 | `--out FOLDER` | Where the patches go. It has to be empty or new. |
 | `--stage-size N` | How many functions and hooks a stage may change, unless they're one group. The default is 10. |
 | `--context TYPE`, `--placeholder FUNC` | Your own type, such as `'*example.com/app/scope.Scope'`, and a function with no parameters that returns one. |
@@ -116,6 +124,11 @@ proofs also rely on the claims of Stet's `graph.reachable`, and don't show that 
 - A stage adds contexts to, or replaces placeholders in, no more functions than were asked for, unless
   no order that keeps to the last point, and keeps interfaces and hooks whole, could part any two of
   them. No stage is empty, or ends while the next group would fit.
+- Turning on `--entry-context` leaves a plan's changes and stages as they are. A variable is only passed
+  with that option, as a new argument, by an entry point that has no context. Such an entry point passes
+  the one that was found for the call, from the stage in which the callee changes, and otherwise a
+  placeholder. Its own placeholders stay. If it's left with one of the plan's, it's picked for the line
+  that says so. Finding the variable is only tested, and so is that looking for it leaves the call graph alone.
 - No patch is saved until the type checker has been run for every stage, and has found no error. No
   file is replaced or removed.
 
@@ -140,8 +153,12 @@ proofs also rely on the claims of Stet's `graph.reachable`, and don't show that 
   that comes to match another interface, and a comparison with a placeholder that's also used in some
   other way. test/behavior.py runs programs that pass nil for a context, test for that, compare it,
   assert an outside interface or link by name. Each must work as before, or be refused.
-- The warnings for a context that has ended. test/endings.py draws 1,500 functions, and runs them along
-  their paths once they're patched. Just the lines that passed an ended context must have a warning.
+- The warnings for a context that has ended. test/endings.py draws 1,500 functions and 500 entry points,
+  and runs them along their paths once they're patched. Just the lines that passed an ended context must
+  have a warning.
+- Which variable an entry point passes, and the lines that say so. test/entries.py draws 1,000 entry points
+  and runs them after each stage, with and without `--entry-context`. Each call must pass the context that
+  a model of Go's scopes gives, and the stages must be described alike.
 - Which signatures can't change, the refusals for a context that may be nil, and the warnings for files
   of other builds.
 - All of the Go code, including finding calls, callbacks, contexts and interfaces, tracing where a
