@@ -71,6 +71,9 @@ test "a variable is passed over where it may be nil" {
     (`a = nil; slow()`, "-"),
     (`if yes { goto end }; return; end: slow()`, "a"),
     (`var b C; if yes { goto end }; b = a; return; end: slow(b)`, "a"),
+    (`defer os.Exit(0); var b C; slow(b)`, "a"),
+    (`defer os.Exit(0); func() (b C) { return slow() }()`, "a"),
+    (`defer os.Exit(0); b := a; slow(b)`, "b"),
   )
   expect variables_in("func f() \{ a := global; _ = a; {body} }") == names
 }

@@ -148,7 +148,7 @@ func (r *nilReader) read(node ast.Node, held holding) holding {
 		return r.assign(namesOf(node), node.Values, r.readParts(node, held))
 	case *ast.FuncType:
 		if node.Results != nil && spans(node.Results, r.variable.Pos()) {
-			return unlessDead(held, aNil)
+			return r.setToNil(held)
 		}
 		return held
 	case *ast.IfStmt:
@@ -292,7 +292,7 @@ func (r *nilReader) assign(targets, values []ast.Expr, held holding) holding {
 		r.outcome = nil
 		switch {
 		case values == nil || r.isNil(nth(values, i)):
-			held = unlessDead(held, aNil)
+			held = r.setToNil(held)
 		case isDeclared:
 			held = unlessDead(held, itsFirst)
 		default:
@@ -325,6 +325,12 @@ func (r *nilReader) isMentionedIn(code ast.Node) bool {
 		}
 	}
 	return false
+}
+
+// setToNil notes the nil even in code that seems dead.
+func (r *nilReader) setToNil(held holding) holding {
+	r.anywhere |= aNil
+	return unlessDead(held, aNil)
 }
 
 func unlessDead(before, after holding) holding {
