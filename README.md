@@ -94,41 +94,48 @@ and from other modules, aren't seen.
 A module of 450,000 lines took 24 s for 294 stages, on four cores.
 
 ## What's proved, and what's tested
-The Go code (go/ and src/golang.go) parses, type-checks and reports what it finds. The plan is made in
-Stet. The proofs take the Go code's call graph and its verdicts as given, and those about the plan stop
-before it's turned into text. So a recursion by way of outside code, or of a callback that isn't
-followed, isn't one to them. In that graph a hook is like an interface's method, and a literal that gains
-a context is a function. Which hooks it follows is chosen beforehand, and that choice is only tested. The
-proofs also rely on the claims of Stet's `graph.reachable`, and don't show that a run ends.
+The Go code (go/ and src/golang.go) reads your module and finds its calls, interfaces, hooks and contexts.
+The plan is made from those findings, in Stet. The proofs take the findings, the choice of hooks to follow
+and the type checker's verdicts as given, and those about the plan stop before it's turned into text. So
+they say nothing of a call or a recursion that wasn't found, such as one by way of outside code. **Nothing
+proves that a context that's passed isn't nil, or hasn't ended.** The proofs also rely on the claims of
+Stet's `graph.reachable`, and don't show that a run ends.
+
+Below, a function is *on the way* if it's a target or a context has to pass through it to reach one, or if
+it shares an interface or a hook with such a function. A literal that gains a context counts as a function.
 
 **Proved,** for any plan that's made:
 - It never adds a context to a function that has one, or to an entry point.
-- At every stage, a call has a new argument just if its callee has a new parameter, and an interface's
-  method has gained one just if its implementations have. The same goes for a hook that gets a line in
-  the plan, and all that was found to be stored in it.
-- Every target ends with a context. After the last stage, only entry points pass a placeholder of the
-  plan's.
-- If a placeholder that was already there has been traced to a function on the way to a target, a stage
-  replaces it, unless an entry point holds it or receives it. Tracing it is only tested.
-- If a call gives a context to a function on the way, and that's traced to nobody on the way, the caller
-  is picked for a warning, at that line or an earlier one. It's only excused if it's an entry point, or
-  the context comes from `context.Background()`. Printing the warning, and that no other caller gets
+- At every stage, a call has a new argument just if its callee has a new parameter. An interface's method
+  gains one in the same stage as its implementations, and a hook that the plan lists does so in the same
+  stage as the functions that are stored in it.
+- Every target ends with a context. After the last stage, only entry points pass a placeholder that the
+  plan wrote.
+- If a placeholder of yours is traced to a call of a function on the way, a stage replaces it, unless it's
+  in an entry point or is passed to one.
+- If a call gives a function on the way a context that isn't followed, its caller is listed for a warning,
+  at that line or an earlier one. That excepts entry points, and any context that may come from
+  `context.Background()`, even just as a fallback. Printing the warning, and that no other caller gets
   one, are only tested.
-- Given the hooks that are followed, nothing changes needlessly. Each function that gains a context, or
-  has its placeholders replaced, would have to in any plan that keeps the rules (`are_sound` in
-  src/roles.stet). Code that no call, context, interface or hook connects to a target is left alone.
-- A signature that can't change is only the reason for a refusal if no plan that follows those hooks
-  could keep those rules.
-- Every change has a stage. On the way to a target, no function changes before one that it calls or
-  gives a context to. Functions that share a recursion change in the same stage.
-- A stage adds contexts to, or replaces placeholders in, no more functions than were asked for, unless
-  no order that keeps to the last point, and keeps interfaces and hooks whole, could part any two of
-  them. No stage is empty, or ends while the next group would fit.
-- Turning on `--entry-context` leaves a plan's changes and stages as they are. A variable is only passed
-  with that option, as a new argument, by an entry point that has no context. Such an entry point passes
-  the one that was found for the call, from the stage in which the callee changes, and otherwise a
-  placeholder. Its own placeholders stay. If it's left with one of the plan's, it's picked for the line
-  that says so. Finding the variable is only tested, and so is that looking for it leaves the call graph alone.
+- Nothing changes needlessly. Each function that gains a context, or has its placeholders replaced, would
+  have to in any plan that keeps the rules (`are_sound` in src/roles.stet). Code that no call, context,
+  interface or hook connects to a target is left alone.
+- Every change has a stage. No function on the way changes before another that it calls or gives a context
+  to. Functions that share a recursion change in the same stage.
+- A stage changes no more functions than you asked for, unless they all have to change together, to keep
+  to that order and keep interfaces and hooks whole. Callers that only get a new argument don't count. No
+  stage is empty, or ends while the next group would fit.
+- `--entry-context` leaves the plan's changes and stages as they are. That the option doesn't affect the
+  findings is only tested.
+- Only with that option, and only in an entry point that has no context, does a call's new argument come
+  from a variable. It's the one that was found for the call, from the stage in which the callee changes, or
+  a placeholder if none was found. Finding the right variable is only tested.
+- Such an entry point keeps the placeholders that you wrote. If it's left with one of the plan's, it's
+  listed for an "A placeholder remains" line.
+
+**Also proved:**
+- If a plan is refused because a signature can't change, then no plan could keep those rules. That doesn't
+  cover the other refusals, for a context that may be nil or a stage that wouldn't compile.
 - No patch is saved until the type checker has been run for every stage, and has found no error. No
   file is replaced or removed.
 
@@ -149,9 +156,10 @@ proofs also rely on the claims of Stet's `graph.reachable`, and don't show that 
   functions around several stored literals lead back to each other's hooks, the plan is still whole, but
   may change a hook that another choice would have spared.
 - That a patched program still does what it did. A stage that compiles may not, so run your tests after
-  each one. The known ways are a nil or an ended context that isn't seen, a call by reflection, a method
-  that comes to match another interface, and a comparison with a placeholder that's also used in some
-  other way. test/behavior.py runs programs that pass nil for a context, test for that, compare it,
+  each one. The known ways are a nil or an ended context that isn't seen, a goroutine that now reads a
+  context variable while other code assigns it, a call by reflection, a method that comes to match another
+  interface, and a comparison with a placeholder that's also used in some other way. REVIEWS.md has
+  examples. test/behavior.py runs programs that pass nil for a context, test for that, compare it,
   assert an outside interface or link by name. Each must work as before, or be refused.
 - The warnings for a context that has ended. test/endings.py draws 1,500 functions and 500 entry points,
   and runs them along their paths once they're patched. Just the lines that passed an ended context must
