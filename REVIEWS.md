@@ -115,3 +115,106 @@ I saw each of these, and none gets a warning. Most are named in README.md or NOT
 - **Other changes that compile.** A nil that comes by way of another function, as in `Outer(nil)`, now
   crashes. A template's call to a changed method fails. A type comes to match `interface{ Run(context.Context) }`.
   `d := context.TODO(); if ctx == d {…}; Slow(d)` always takes the branch.
+
+## 2027-01-07, second review, at d453f2a
+I looked where the first review didn't. I ran about 75 small modules before and after their plans, with
+jumps, misleading names, handlers, context types of my own, odd folders and bad options, and timed large
+single files. I also stopped plans partway and planned again, 175 times on copies of real code (x/tools,
+pprof, database/sql and others) and 1,690 times on random programs with hooks and literals. Nothing panicked
+or hung. Each ended with the whole plan's text, apart from names, split declarations and one unused
+placeholder. I didn't retry the first review's bugs, and the code hasn't changed since.
+
+`Slow`, `Query` and the options are as above.
+
+### Bugs, worst first
+1. **After a call such as `FatalIf(err)` or `defer entry.Exit()`, which returns, the rules for nil, ended and
+   inner contexts all fail in silence.** With `func FatalIf(err error) { if err != nil { log.Fatal(err) } }`,
+   take each of these as the body of `func Handle(ctx context.Context)`:
+
+       FatalIf(nil); if ctx != nil { Slow(ctx) }; Query()
+       FatalIf(nil); c := context.TODO(); if ctx != nil { c = ctx }; Slow(c)
+       FatalIf(nil); <-ctx.Done(); Query()
+       { ctx, cancel := context.WithTimeout(ctx, 0); defer cancel(); FatalIf(nil); Slow(ctx); Query() }
+
+   By NOTES.md, the first is refused, the second keeps its default, the third gets a warning (rule 8), and
+   the fourth passes the inner `ctx`. That's what happens if the helper is named `Must`. As it is, all four
+   get a plan, exit code 0 and no warning:
+   - The first gets `Query(ctx)` and the second `c := ctx`, so `Handle(nil)`, which worked, now crashes.
+   - The third gets `Query(ctx)`, which prints `context canceled`.
+   - The fourth renames the parameter and passes `ctx2`, so `Query` escapes the timeout.
+
+   A method named `Exit` does it too: I saw the first with `defer e.Exit()` and the third with `E{}.Exit()`.
+   With the option, `main` loses its warning for `FatalIf(nil); cancel(); Query()`.
+
+2. **A context that's just been found to be nil is passed after `goto` or `fallthrough`, or in a type
+   switch.** Each of these bodies works for a nil `ctx` before the plan:
+
+       if ctx == nil { goto done }; Slow(ctx); return; done: Query()
+       switch { case ctx == nil: fmt.Println("none"); fallthrough; default: Query() }
+       switch ctx.(type) { case nil: Query() }
+
+   They should be refused, since the function's own code shows the nil. For the first two, `main` even
+   writes `Handle(nil)`. Each gets `Query(ctx)`, exit code 0 and no warning, and then crashes.
+
+3. **A handler passes an outgoing request's context, so cancellation never arrives.**
+
+       func Handle(w http.ResponseWriter, req *http.Request) {
+           req, err := http.NewRequest("GET", "http://backend"+req.URL.Path, nil)
+           if err != nil { return }
+           Query()
+       }
+
+   `Query` should get the incoming request's context, or there should be a warning. It gets
+   `Query(req.Context())`, which is `context.Background()` by then. So `Slow` prints `<nil>` for a canceled
+   request, with no warning and no placeholder left to find. The same lines in an inner block are planned
+   correctly, and print `context canceled`.
+
+4. **A method's name also selects a method of an interface that's written out in one of its type's fields.**
+
+       type S struct{ db interface{ Load(int) } }
+       func (s *S) Load() { s.db.Load(1) }
+       type D struct{}
+       func (D) Load(int) { Query() }
+       func main() { s := &S{D{}}; s.Load() }
+
+   `--target m.Slow --entry m.S.Load` should get a plan, as it does once the interface has a name. It
+   exits 1 with "m.D.Load needs a context, but shares an interface with m.S.Load, which is an entry point".
+   No name picks just the method. As a target, such a name also changes the interface and `D`'s method,
+   even if they have nothing to do with it, against rule 5.
+
+5. **A local name can hide a placeholder of your own.** Take `type Scope struct{}`,
+   `func root() *Scope { return &Scope{} }`, `func Slow() {}` and `--context '*m.Scope' --placeholder m.root`.
+   With `func main() { root := "/srv"; _ = root; Slow() }` there's no plan, since "stage 1 wouldn't compile".
+   If the local is itself a `func() *Scope`, the patch calls that in silence, and mine passed nil. It should
+   call the placeholder or say that it's hidden. Likewise, if the context's package is named `ctx`, the new
+   parameter hides it from a local hook's type: "ctx.Context is not a type". Naming it `ctx2` would compile.
+
+6. **Two modules that Go builds are refused with "the module doesn't compile as it is"** (exit code 2).
+   Both pass `go vet ./...`, and should get a plan.
+   - One has a vendor folder further down, as in web/vendor/github.com/x/y/y.go, which imports a package
+     that isn't there. `./...` leaves that folder out.
+   - The other has a/a_test.go in `package a_test`, and also a folder a_test/ that holds `package b`.
+
+7. **A generator is called generated.** A patched file with the line `// Code generated by gen. DO NOT EDIT.`
+   inside a raw string gets "main.go is generated, so change its generator too". By Go's rule that line
+   only counts above the package clause, so there should be no warning.
+
+### Gaps that could hurt, for the owner to decide
+I saw each of these, and none gets a warning. Most follow from a rule in NOTES.md.
+- **Work that outlives a request is now canceled.** A handler with `go func() { …; Query() }()` that then
+  answers 202 loses that work, though nobody abandoned the request. So does `time.AfterFunc`, and so does a
+  literal that a constructor returns, if it's only kept in local variables and parameters.
+- **`sync.Once` keeps one caller's cancellation for good.** After `once.Do(func() { err = Load() })` is
+  patched, one abandoned request leaves `context canceled` in `err` for all later ones.
+- **A struct that embeds a context is taken to be the context.** `func Save(j Job) { Query() }` gets
+  `Query(j)`, and `Save(Job{id: 1})` then crashes. A handler that also takes such an `app *App` passes `app`
+  and not `r.Context()`, so the request's cancellation never arrives.
+- **Of two contexts, the first is passed.** `func Handle(app, req context.Context)` gets `Query(app)`.
+- **An unrelated assignment hides the warning for `Slow(s.ctx)`.** With `s.n = Count(ctx)` in the same
+  method, and `context.TODO()` in that field, all that's printed is "Nothing has to change".
+- **A `net/rpc` method that gains a context is dropped.** `Register` still succeeds, and callers get
+  "can't find method".
+- **A nil request that's passed through an interface now crashes,** as in `h.ServeHTTP(nil, nil)`.
+- **One large file takes minutes.** A client with 6,000 methods that each call the target, in one file of
+  54,000 lines, took 452 s for 601 stages, printing nothing meanwhile. Half of it took 59 s. In 60 files it
+  took 131 s, and as one stage 3 s. README.md's only figure is 24 s for 450,000 lines.
