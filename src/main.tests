@@ -1332,3 +1332,60 @@ test "an entry point only passes its variable if it's asked to" with scenarios {
     `
   expect run_on(code, "--entry m.main") == CommandResult { stdout }
 }
+
+test "a helper that returns hides no ending, even if it's named FatalIf" with scenarios {
+  code = `
+    package main
+
+    import (
+      "context"
+      "log"
+    )
+
+    func Query() {}
+
+    func Lookup(ctx context.Context) { Query() }
+
+    func FatalIf(err error) {
+      if err != nil {
+        log.Fatal(err)
+      }
+    }
+
+    func Handle(ctx context.Context) {
+      FatalIf(nil)
+      c := context.TODO()
+      if ctx != nil {
+        c = ctx
+      }
+      Lookup(c)
+    }
+
+    func Strict(ctx context.Context) {
+      if ctx == nil {
+        log.Fatal("none")
+      }
+      Query()
+    }
+
+    func Drain(ctx context.Context) {
+      FatalIf(nil)
+      <-ctx.Done()
+      Query() // late
+    }
+
+    func main() { Strict(context.Background()) }
+    `
+  stdout = `
+    Stage 1 of 1
+      adds a context to m.Query (main.go:8)
+
+    The plan changes 1 signature in 1 stage. Each stage type-checks.
+
+    `
+  stderr = `
+    ctxplan: warning: m.Drain passes on its context at main.go:37, after it has ended
+
+    `
+  expect run_on(code, "--entry m.main") == CommandResult { stdout, stderr }
+}
