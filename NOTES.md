@@ -58,6 +58,8 @@
   request shows that it may be nil when the function starts. So does a converted nil. A test, an
   assignment or a placeholder that's a default for nil rules that out. The refusal names the first such
   call, going by package and then by file.
+- Whether a call returns never depends on a name of mine. One that's deferred or started by `go` stops
+  nothing. A function may return if it defers a call that could recover, or whose code isn't known.
 - A context variable has ended once its function calls the cancel function that was returned with it,
   calls `Wait` on a value that was returned with it, or receives from its `Done()`. That lasts until the
   variable is next assigned. It doesn't count if it's deferred, inside another literal, or can't lead to

@@ -37,6 +37,13 @@ If a function's own code shows that its context has ended where the plan passes 
 a group's `Wait` or `<-ctx.Done()`, there's a warning. That call would stop at once, so look at it.
 A nil or an ended context that shows only in some other way, such as in a helper, isn't seen.
 
+A guard that stops is as good as one that returns, as in `if ctx == nil { log.Fatal("none") }`. These stop:
+`panic`, `os.Exit`, `syscall.Exit`, `runtime.Goexit`, the `Fatal`, `Panic`, `FailNow` and `Skip` calls of log
+and testing, and a function of yours that has no path to a return. **Any other call is taken to return,**
+whatever its name, such as one through a variable, through your own interface or to vendored code. So a
+vendored logger's `Fatal` rules nothing out, and you may get a needless refusal, warning or placeholder
+until you put a `return` after it.
+
 An entry point passes a placeholder for good. With `--entry-context` it passes its own variable instead,
 such as the one from `signal.NotifyContext`. That's the last declared local variable of exactly the context
 type that can be named at the call, and that its code doesn't show may be nil. If there's none it still

@@ -27,7 +27,7 @@ func (s *fileSurveyor) hasEnded(holder *function, call *ast.CallExpr) bool {
 // isLate reports whether one of holder's variables may have ended by the time of a call.
 func (s *fileSurveyor) isLate(holder *function, passed types.Object, call *ast.CallExpr) bool {
 	if s.steps[holder] == nil {
-		s.steps[holder] = stepsOf(s.info, holder.node)
+		s.steps[holder] = s.newTracer(s.info).stepsOf(holder.node)
 	}
 	if s.lateCalls[passed] == nil {
 		s.lateCalls[passed] = endingReader{

@@ -6,7 +6,6 @@ import (
 	"go/token"
 	"go/types"
 	"slices"
-	"strings"
 )
 
 // A holding is the set of things that a variable may hold at some point. It's empty in dead code.
@@ -134,11 +133,14 @@ func (r *nilReader) read(node ast.Node, held holding) holding {
 	r.anywhere |= held
 	switch node := node.(type) {
 	case *ast.CallExpr:
-		r.atCall[node] = held
-		if held = r.readParts(node, held); neverReturns(node) {
+		if held = r.readCall(node, held); r.fateOf(r.info, node) != returns {
 			return 0
 		}
 		return held
+	case *ast.DeferStmt:
+		return r.readCall(node.Call, held)
+	case *ast.GoStmt:
+		return r.readCall(node.Call, held)
 	case *ast.BinaryExpr:
 		yes, no := r.split(node, held)
 		return yes | no
@@ -173,6 +175,11 @@ func (r *nilReader) read(node ast.Node, held holding) holding {
 		return 0
 	}
 	return r.readParts(node, held)
+}
+
+func (r *nilReader) readCall(call *ast.CallExpr, held holding) holding {
+	r.atCall[call] = held
+	return r.readParts(call, held)
 }
 
 func (r *nilReader) readParts(whole ast.Node, held holding) holding {
@@ -345,11 +352,5 @@ func tellsOfFailure(result types.Object) bool {
 }
 
 func isError(t types.Type) bool { return types.Identical(t, types.Universe.Lookup("error").Type()) }
-
-// neverReturns goes by the name, so that it knows the loggers of other packages too.
-func neverReturns(call *ast.CallExpr) bool {
-	name, _ := calledName(call)
-	return name != nil && (name.Name == "panic" || name.Name == "Exit" || strings.HasPrefix(name.Name, "Fatal"))
-}
 
 func spans(node ast.Node, at token.Pos) bool { return node.Pos() <= at && at < node.End() }

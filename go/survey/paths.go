@@ -12,6 +12,7 @@ import (
 type step struct {
 	call            *ast.CallExpr
 	isDeferred      bool
+	fate            fate
 	channel         ast.Expr
 	targets, values []ast.Expr // A declaration or a range may have no values.
 
@@ -50,6 +51,7 @@ type jump struct {
 
 // A tracer links a function's steps in the order that they may happen. Any condition may go either way.
 type tracer struct {
+	*surveyor
 	info      *types.Info
 	at, exit  *step
 	landings  map[jump]*step
@@ -58,12 +60,15 @@ type tracer struct {
 	literalIn map[types.Object][]*ast.FuncLit // what's assigned to each variable, anywhere
 }
 
-// stepsOf returns the steps that can happen in a function and its literals.
-func stepsOf(info *types.Info, function ast.Node) []*step {
-	t := &tracer{
-		info: info, landings: map[jump]*step{}, labels: map[ast.Node]types.Object{},
+func (s *surveyor) newTracer(info *types.Info) *tracer {
+	return &tracer{
+		surveyor: s, info: info, landings: map[jump]*step{}, labels: map[ast.Node]types.Object{},
 		firstOf: map[*ast.FuncLit]*step{}, literalIn: map[types.Object][]*ast.FuncLit{},
 	}
+}
+
+// stepsOf returns the steps that can happen in a function and its literals.
+func (t *tracer) stepsOf(function ast.Node) []*step {
 	steps := reach([]*step{t.traceBody(function)}, func(s *step) []*step { return slices.Concat(s.next, s.literals) })
 	for _, s := range steps {
 		for _, next := range s.next {
@@ -115,6 +120,16 @@ func (t *tracer) leave(s *step) {
 	t.at = &step{}
 }
 
+// finish ends the path at a call that doesn't return.
+func (t *tracer) finish(call *step) {
+	switch call.fate {
+	case unwinds:
+		t.leave(t.exit)
+	case halts:
+		t.at = &step{}
+	}
+}
+
 func (t *tracer) landing(j jump) *step {
 	if t.landings[j] == nil {
 		t.landings[j] = &step{}
@@ -144,13 +159,23 @@ func (t *tracer) trace(node ast.Node) {
 	case nil:
 	case *ast.CallExpr:
 		t.traceParts(node)
-		t.add(&step{call: node})
+		t.finish(t.add(&step{call: node, fate: t.fateOf(t.info, node)}))
+	case *ast.GoStmt:
+		t.traceParts(node.Call)
+		t.add(&step{call: node.Call})
 	case *ast.DeferStmt:
 		t.traceParts(node.Call)
 		t.add(&step{call: node.Call, isDeferred: true})
 	case *ast.UnaryExpr:
 		if t.trace(node.X); node.Op == token.ARROW {
 			t.add(&step{channel: node.X})
+		}
+	case *ast.BinaryExpr:
+		t.trace(node.X)
+		early := t.at
+		if t.trace(node.Y); node.Op == token.LAND || node.Op == token.LOR {
+			after := t.add(&step{})
+			early.next = append(early.next, after)
 		}
 	case *ast.AssignStmt:
 		t.traceParts(node)
@@ -162,11 +187,6 @@ func (t *tracer) trace(node ast.Node) {
 		first := t.traceBody(node)
 		t.firstOf[node] = first
 		first.exit.around = t.add(&step{literals: []*step{first}})
-	case *ast.ExprStmt:
-		t.trace(node.X)
-		if call, ok := node.X.(*ast.CallExpr); ok && neverReturns(call) {
-			t.leave(t.exit)
-		}
 	case *ast.ReturnStmt:
 		t.traceParts(node)
 		t.leave(t.exit)

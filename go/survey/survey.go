@@ -49,6 +49,7 @@ type function struct {
 	carrier   *carrier
 	node      ast.Node // a FuncDecl, a FuncLit, an interface method's FuncType, a variable's spec, or a hook
 	syntax    *ast.FuncType
+	info      *types.Info
 
 	hook   *hook // if it's one
 	links  []link
@@ -82,6 +83,7 @@ type surveyor struct {
 	// For each call that a helper is supposed to make to its callback, the hooks that it stores that in.
 	storedBy      map[int]*joined
 	withVariables bool
+	fates         map[*function]fate
 }
 
 // A fileSurveyor is a surveyor at work on one file.
@@ -116,7 +118,7 @@ func Of(module *load.Module, typeName, placeholderName string, followed []int, w
 		return nil, err
 	}
 	s := &surveyor{fset: module.Fset, kind: kind, declared: map[token.Pos]*function{}, isLinked: linkedSymbols(module)}
-	s.withVariables = withVariables
+	s.withVariables, s.fates = withVariables, map[*function]fate{}
 	s.implementations = map[token.Pos][]*function{}
 	s.written, s.hooks = map[ast.Node]*function{}, map[types.Object]*function{}
 	s.storedBy, s.isOwn = map[int]*joined{}, map[*types.Package]bool{}
@@ -267,7 +269,7 @@ func (s *fileSurveyor) addDeclared(name string, ident *ast.Ident, node ast.Node,
 
 // add takes no signature for an initializer.
 func (s *fileSurveyor) add(name string, node ast.Node, signature *types.Signature) *function {
-	f := &function{id: len(s.functions), signature: signature, node: node}
+	f := &function{id: len(s.functions), signature: signature, node: node, info: s.info}
 	if signature != nil {
 		f.carrier = s.kind.carrierOf(signature)
 	}
