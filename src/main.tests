@@ -1389,3 +1389,81 @@ test "a helper that returns hides no ending, even if it's named FatalIf" with sc
     `
   expect run_on(code, "--entry m.main") == CommandResult { stdout, stderr }
 }
+
+test "a plan that would pass on a failed context is refused" with scenarios {
+  code = `
+    package main
+
+    import (
+      "context"
+      "errors"
+      "io"
+    )
+
+    func Query() {}
+
+    func Begin(ctx context.Context) (context.Context, error) { return nil, io.EOF }
+
+    func Handle(ctx context.Context) {
+      ctx, err := Begin(ctx)
+      if errors.Is(err, io.EOF) {
+        Query() // failed
+        return
+      }
+      if err != nil {
+        return
+      }
+      Query()
+    }
+
+    func main() { Handle(context.Background()) }
+    `
+  stderr = `
+    ctxplan: there's no plan, because:
+      m.Handle (main.go:13) would pass on its context at main.go:16, where it may be nil
+        Rule that out first, with a default or an early return
+
+    `
+  expect run_on(code, "--entry m.main") == CommandResult { exit_code: 1, stderr }
+}
+
+test "an entry point passes over a failed context" with scenarios {
+  code = `
+    package main
+
+    import (
+      "context"
+      "io"
+    )
+
+    func Query() {}
+
+    func Ping(ctx context.Context) {}
+
+    func Begin(ctx context.Context) (context.Context, error) { return nil, io.EOF }
+
+    func main() {
+      root := context.Background()
+      ctx, err := Begin(root)
+      if err == io.EOF {
+        Query() // failed
+        return
+      }
+      if err != nil {
+        return
+      }
+      Ping(ctx)
+      Query() // begun
+    }
+    `
+  stdout = `
+    Stage 1 of 1
+      adds a context to m.Query (main.go:8)
+
+    The plan changes 1 signature in 1 stage. Each stage type-checks.
+    m.main passes its variable root at main.go:18.
+    m.main passes its variable ctx at main.go:25.
+
+    `
+  expect run_on(code, "--entry m.main --entry-context") == CommandResult { stdout }
+}
