@@ -78,6 +78,35 @@ test "a variable is passed over where it may be nil" {
   expect variables_in("func f() \{ a := global; _ = a; {body} }") == names
 }
 
+test "a failure counts wherever it leads, but only if its own error is tested" {
+  (body, names) = each(
+    (`slow(b, err)`, "b"),
+    (`slow(b, err); _, err = load(); if err != nil { slow() }`, "b b"),
+    (`slow(b); if err != nil { return }; slow()`, "a b"),
+    (`if err == os.ErrExist { return }; slow(b)`, "a"),
+    (`if _, is := err.(*os.PathError); is { slow(b) }`, "a"),
+    (`if os.NewSyscallError("", err) != nil { slow(); return }; slow(b)`, "a b"),
+    (`var failed func(error) bool; if failed(err) { slow(); return }; slow(b)`, "a b"),
+    (`err = os.NewSyscallError("", err); if err != nil { slow(); return }; slow(b)`, "a b"),
+    (
+      `if err != nil { return }; defer func() { if err != nil { slow(b) } }(); _, err = load()`,
+      "b",
+    ),
+    (`defer func() { slow(b) }(); if b, err = load(); err != nil { os.Exit(1) }`, "b"),
+    (`defer func() { slow(b) }(); if b, err = load(); err != nil { panic(1) }`, "a"),
+    (`defer func() { slow(b, err) }(); defer func() { slow(); b = nil }()`, "a b"),
+    (`f := func() { slow(b) }; if b, err = load(); err != nil { context.AfterFunc(a, f) }`, "a"),
+    (`var s struct{ err error }; if b, s.err = load(); s.err != nil { slow(b, err) }`, "a"),
+    (`switch c := any(b).(C).(type) { case nil: slow(c, err); default: slow() }`, "b c"),
+  )
+  expect variables_in("func f() \{ a := global; _ = a; b, err := load(); {body} }") == names
+}
+
+test "code that's only dead after a stub is planned as if the stub returned" {
+  code = `func stub() { panic(1) }; func f() { stub(); var a C; slow(); a = global; slow(a) }`
+  expect variables_in(code) == "- a"
+}
+
 test "so is one that's only compared, or has a placeholder that isn't its function's" {
   (body, names) = each(
     (`b := context.TODO(); slow(a == b)`, "a"),
