@@ -1,10 +1,6 @@
 # Notes
 
 ## Open questions
-- **What should `--entry-context` do with a variable that may be nil at the call?** The ticket doesn't
-  except it, but passing it could crash, and a refusal would change which signatures change. Here it's
-  passed over, as an inner context is, for the one before it or a placeholder. So is one that only holds
-  a placeholder to compare with.
 - **Has a variable ended if the one that it was derived from has?** Here it hasn't, as before. So after
   `c := context.WithValue(ctx, k, v); <-ctx.Done()`, an entry point passes `c` with no warning.
 
@@ -25,6 +21,8 @@
     that already has a context and is on the way, or I give `--entry-context`.
 11. `--entry-context` never changes which signatures change, or in which stage.
 12. Without that option, an entry point that has no context passes a placeholder, and never a variable.
+13. A context that my function's own code shows may be nil is never passed.
+14. A call to a function of mine that returns is planned alike, whatever its name.
 
 ## Other rules
 - The last stage leaves none of the plan's placeholders, and none in a function that's on the way to a
@@ -49,17 +47,25 @@
   function that isn't generic.
 - A context parameter that has no name, or is hidden where it's needed, is renamed. If an inner block
   declares another context of the same name, that one is passed, unless it may be nil there.
-- A context or a request may be nil where the function's own code shows it: it's compared with nil, it's
-  declared with no value, or it came with an error or an `ok` that then says that it failed. A test
-  rules that out, as in `if ctx == nil { return }`, and so does an assignment. If the plan would have to
-  pass a function's own context where it may be nil, the plan is refused. There's no option to go on,
-  even for a type of your own whose nil is valid.
+- A context or a request may be nil where the function's own code shows it: it's compared with nil, even
+  by a type switch, it's declared with no value or given nil, it's a copy of a local variable that may be
+  nil, or a failure reaches there. A test rules that out, as in `if ctx == nil { return }`, and so does an
+  assignment. If the plan would have to pass a function's own context where it may be nil, the plan is
+  refused. There's no option to go on, even for a type of your own whose nil is valid.
+- A context may have failed if it came with an error or a bool, of any name, that's tested anywhere before
+  it's overwritten. The failure reaches along every path, even before that test, until the error is found
+  to be nil or the bool to be true. So `if err == io.EOF { return }` doesn't rule it out.
+- An error is tested by a comparison, a switch, a type assertion, or a call such as `errors.Is` or
+  `os.IsNotExist`. Any other condition that mentions it, such as `isMissing(err)` or `code(err) == 404`, only
+  shows a failure from the branch where it holds. One that's never tested, as with `Must(err)`, shows nothing.
 - A call by name, not through an interface or a variable, that writes `nil` for a function's context or
   request shows that it may be nil when the function starts. So does a converted nil. A test, an
   assignment or a placeholder that's a default for nil rules that out. The refusal names the first such
   call, going by package and then by file.
-- Whether a call returns never depends on a name of mine. One that's deferred or started by `go` stops
-  nothing. A function may return if it defers a call that could recover, or whose code isn't known.
+- A call that's deferred or started by `go` stops nothing. A function may return if it defers a call that
+  could recover. Code that's only dead after a stub of mine or a `t.Skip` is planned as if that returned.
+- A literal runs where it's written, and where it or its variable is called or passed. One that's deferred
+  also runs at each exit that follows, but not at `os.Exit` or `log.Fatal`. What it assigns counts after it.
 - A context variable has ended once its function calls the cancel function that was returned with it,
   calls `Wait` on a value that was returned with it, or receives from its `Done()`. That lasts until the
   variable is next assigned. It doesn't count if it's deferred, inside another literal, or can't lead to
@@ -68,7 +74,7 @@
   with `Wait`, still counts after `ctx = context.WithValue(ctx, k, v)`, but not once either is replaced.
   A handler's context variable is `r.Context()`, or one that's assigned just that.
 - A call that's deferred comes after an ending that follows the `defer`, as in
-  `defer Query(); <-ctx.Done()`. A literal runs where it's written, and where its variable is called.
+  `defer Query(); <-ctx.Done()`.
 - A closure uses the context of the function around it, unless it receives its own or its hook changes.
   So work that's started with `go` or `defer` is canceled along with its caller.
 - A callback is a literal, a named function or a method value that has a context parameter. It's passed

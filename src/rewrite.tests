@@ -113,14 +113,16 @@ test "an inner context is only passed once it surely has a value" {
     func slow() {}
     func first(c context.Context) { { var c context.Context; c = context.WithoutCancel(context.TODO()); slow(); _ = c } }
     func maybe(c context.Context, b bool) { { var c context.Context = nil; if b { c = context.Background(); slow() }; slow(); _ = c } }
-    func clause(c context.Context) { var d context.Context; switch { default: var c context.Context; slow(); c = d; slow(); _ = c } }
+    func clause(c context.Context) { d := context.Background(); switch { default: var c context.Context; slow(); c = d; slow(); _ = c } }
+    func copied(c context.Context) { var d context.Context; switch { default: var c context.Context; slow(); c = d; slow(); _ = c } }
     func result(c context.Context) { _ = func() (c context.Context) { slow(); return } }
     `
   expect new_lines(code) == `
     func slow(ctx context.Context) {}
     func first(ctx context.Context) { { var c context.Context; c = context.WithoutCancel(ctx); slow(c); _ = c } }
     func maybe(ctx context.Context, b bool) { { var c context.Context = nil; if b { c = context.Background(); slow(c) }; slow(ctx); _ = c } }
-    func clause(ctx context.Context) { var d context.Context; switch { default: var c context.Context; slow(ctx); c = d; slow(c); _ = c } }
+    func clause(ctx context.Context) { d := context.Background(); switch { default: var c context.Context; slow(ctx); c = d; slow(c); _ = c } }
+    func copied(ctx context.Context) { var d context.Context; switch { default: var c context.Context; slow(ctx); c = d; slow(ctx); _ = c } }
     func result(ctx context.Context) { _ = func() (c context.Context) { slow(ctx); return } }
     `
 }

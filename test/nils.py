@@ -34,8 +34,8 @@ func probe(c C, line int) { if c == nil { note(line) } }
 
 IMPORTS = 'import  ("errors"; "io"; "os")\nvar _, _, _ = errors.Is, io.EOF, os.Args\n'
 
-# A literal also counts where it's written, so HERE looks at the context there.
-USES = ["slow(LINE)"] * 4 + ["defer slow(LINE)", "/*HERE LINE*/ defer func() { slow(LINE) }()"]
+# A deferred call gets its context at once, and a literal also counts where it is written. HERE looks there.
+USES = ["slow(LINE)"] * 4 + ["/*HERE LINE*/ defer slow(LINE)", "/*HERE LINE*/ defer func() { slow(LINE) }()"]
 EVENTS = ["Fatal()", "if flip() { ctx = nil; giveUp() }", "ctx = fresh()", "ctx = fresh()", "other = fresh()"]
 ASSIGNMENTS = [
     "ctx = nil",
@@ -65,7 +65,7 @@ FAILURES = [
 COMPOUNDS = [(f"if {failure} {{@}}{rest}", []) for failure in FAILURES for rest in ["", " else {@}"]] + [
     ("other, err = begin(); ctx = other; if err != nil {@}", []),
     ("ctx, err = begin(); if copied := err; copied == nil {@} else {@}", []),
-    ("ctx = find(); if copied := ctx; copied != nil {@} else {@}", []),
+    ("ctx = find(); if copied := any(ctx); copied != nil {@} else {@}", []),
     ("L#: switch ctx, err = begin(); err { case nil:@ case io.EOF:@}", CHOICE),
     ("L#: switch ctx, err = begin(); err.(type) { case *os.PathError:@ case nil:@}", CHOICE),
     ("L#: switch ctx, err = begin(); { case err != nil:@ fallthrough; default:@}", CHOICE),

@@ -26,12 +26,9 @@ func (s *fileSurveyor) hasEnded(holder *function, call *ast.CallExpr) bool {
 
 // isLate reports whether one of holder's variables may have ended by the time of a call.
 func (s *fileSurveyor) isLate(holder *function, passed types.Object, call *ast.CallExpr) bool {
-	if s.steps[holder] == nil {
-		s.steps[holder] = s.newTracer(s.info).stepsOf(holder.node)
-	}
 	if s.lateCalls[passed] == nil {
 		s.lateCalls[passed] = endingReader{
-			fileSurveyor: s, variable: passed, steps: s.steps[holder],
+			fileSurveyor: s, variable: passed, steps: s.stepsOf(holder),
 			isRequest: holder.HasContext && holder.carrier.isRequest, replacesPlaceholders: holder.HasContext,
 		}.findLateCalls()
 	}
@@ -71,9 +68,9 @@ func (r endingReader) findLateCalls() map[*ast.CallExpr]bool {
 		isLast[s] = true
 	}
 	lastEndings := slices.DeleteFunc(endings, func(s *step) bool { return !isLast[s] })
-	for _, s := range reach(lastEndings, func(s *step) []*step { return s.previous }) {
+	for _, s := range reach(lastEndings, before) {
 		if s.isDeferred {
-			ended = append(ended, s.literals...)
+			ended = append(ended, s.postponed[0].starts...)
 		}
 	}
 
@@ -96,7 +93,12 @@ func (r endingReader) sinceAssigned(s *step) []*step {
 	if slices.ContainsFunc(s.targets, r.isVariable) {
 		return nil
 	}
-	return s.previous
+	return before(s)
+}
+
+// before returns the steps that lead to s in its own function or literal.
+func before(s *step) []*step {
+	return slices.DeleteFunc(slices.Clone(s.previous), func(other *step) bool { return other.exit != s.exit })
 }
 
 // findEndings returns the steps that end the context, or show that it has ended.
@@ -141,7 +143,15 @@ func (r endingReader) whileTied(assignment *step, other ast.Expr) []*step {
 				return nil
 			}
 		}
-		return slices.Concat(s.next, s.literals, s.deferred)
+		onward := s.onward()
+		if s.hasPostponed {
+			for _, other := range r.steps {
+				if other.isDeferred && other.exit == s {
+					onward = append(onward, other.postponed[0].starts...)
+				}
+			}
+		}
+		return onward
 	})
 }
 

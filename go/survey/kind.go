@@ -75,6 +75,12 @@ func (k *kind) accepts(t types.Type) bool {
 // isWider reports whether t can be passed as the context, but is another type.
 func (k *kind) isWider(t types.Type) bool { return k.accepts(t) && !types.Identical(t, k.typ) }
 
+// isIn reports whether a value of type t is a context, or a request that has one. A type switch's
+// variable, which has no type, may be.
+func (k *kind) isIn(t types.Type) bool {
+	return t == nil || k.accepts(t) || isNamed(t, "context", "Context") || isNamed(baseType(t), "net/http", "Request")
+}
+
 // A carrier is the parameter or receiver by which a function already gets a context.
 type carrier struct {
 	variable  *types.Var

@@ -58,9 +58,9 @@ func (s *fileSurveyor) sight(holder *function, call *ast.CallExpr) string {
 	// An inner request may be an outgoing one, so only an inner context stands in for the parameter.
 	isInner := named != nil && named != own && !holder.carrier.isRequest && s.kind.accepts(named.Type())
 	switch {
-	case isInner && !s.keepsPlaceholder[named.Pos()] && s.canStandIn(s.nilsOf(holder, named), call):
+	case isInner && !s.keepsPlaceholder[named.Pos()] && s.nilsOf(holder).canStandIn(named, call):
 		return "inner_context"
-	case s.nilsOf(holder, own).at(call)&aNil != 0:
+	case s.nilsOf(holder).at(own, call)&aNil != 0:
 		return "maybe_nil"
 	case named == own:
 		return "parameter"
@@ -81,8 +81,8 @@ func (s *fileSurveyor) passedAt(holder *function, call *ast.CallExpr) types.Obje
 
 // canStandIn reports whether an inner context surely has a value at a call, and the call isn't a
 // placeholder that overwrites it.
-func (s *fileSurveyor) canStandIn(inner *nilReader, call *ast.CallExpr) bool {
-	return inner.at(call) == aValue && !(s.isPlaceholder(call) && inner.assignedTo[call] == inner.variable)
+func (r *nilReader) canStandIn(inner *types.Var, call *ast.CallExpr) bool {
+	return r.at(inner, call) == aValue && !(r.isPlaceholder(call) && r.assignedTo[call].at == inner.Pos())
 }
 
 func (c *carrier) expression(name string) string {

@@ -1,7 +1,6 @@
 package survey
 
 import (
-	"cmp"
 	"go/ast"
 	"go/token"
 	"go/types"
@@ -14,343 +13,270 @@ type holding uint8
 const (
 	aValue holding = 1 << iota
 	aNil
-	// This is what it was declared with. It's a value, unless the function tests it for nil somewhere.
-	itsFirst
+	// This is a value, unless the function doubts its origin somewhere.
+	untested
 	// This is a nil that a caller writes out. Unlike aNil, any default for nil rules it out.
 	aCallersNil
 )
 
-// A nilReader follows one context variable through a function, to see where the function's own code,
-// or a call to it, shows that it may be nil. Any other context is taken to have a value.
+// An origin is where a variable was given something untested.
+type origin struct {
+	step    *step
+	of      cell
+	outcome cell // an error or a bool that came along with it
+}
+
+type nilFact struct {
+	of      cell
+	held    holding
+	origin  origin
+	isStale bool // whether its outcome has been overwritten
+}
+
+// A nilReader follows a function's context variables, to see where its own code, or a call to it, shows
+// that one may be nil. Any other context is taken to have a value.
 type nilReader struct {
 	*fileSurveyor
-	function ast.Node
-	variable *types.Var
+	holder *function
 
-	atCall     map[*ast.CallExpr]holding
-	anywhere   holding               // all that it may hold at some point
-	isDoubted  bool                  // whether its first value is tested
-	atBreak    holding               // at the breaks in the switch that's being read
-	copies     map[types.Object]bool // variables that were declared as copies of it, and still are
-	outcome    types.Object          // the error or the ok that came along with its value
-	receivers  map[types.Object]bool // variables that are given something made from it
-	assignedTo map[ast.Expr]types.Object
-	overwrites []*ast.CallExpr // the placeholders that are assigned to it
+	atCall     map[cellAtCall]holding
+	isDoubted  map[origin]bool // whether it's compared with nil, or its outcome is tested
+	areSame    map[cellPair]bool
+	assignedTo map[ast.Expr]cell
+	valuesOf   map[cell][]ast.Expr
 }
 
-// nilsOf returns what holder's code shows about one of its variables.
-func (s *fileSurveyor) nilsOf(holder *function, variable *types.Var) *nilReader {
-	if s.nils[variable] == nil {
-		s.nils[variable] = &nilReader{
-			fileSurveyor: s, function: holder.node, variable: variable,
-			atCall: map[*ast.CallExpr]holding{}, copies: map[types.Object]bool{},
-			receivers: map[types.Object]bool{variable: true}, assignedTo: map[ast.Expr]types.Object{},
-		}
-		held := itsFirst
-		if holder.NilCall != nil && variable == holder.carrier.variable {
-			held |= aCallersNil
-		}
-		s.nils[variable].readParts(holder.node, held)
+type cellAtCall struct {
+	cell cell
+	call *ast.CallExpr
+}
+
+// nilsOf returns what holder's code shows about its variables.
+func (s *fileSurveyor) nilsOf(holder *function) *nilReader {
+	if s.nils[holder] != nil {
+		return s.nils[holder]
 	}
-	return s.nils[variable]
-}
-
-// at returns what the variable may hold at a call, in terms of aValue and aNil.
-func (r *nilReader) at(call *ast.CallExpr) holding {
-	switch held := r.atCall[call]; {
-	case held&itsFirst == 0:
-		return held
-	case r.isDoubted || held&aCallersNil != 0:
-		return aValue | aNil
-	default:
-		return held&aNil | aValue
+	r := &nilReader{
+		fileSurveyor: s, holder: holder, atCall: map[cellAtCall]holding{}, isDoubted: map[origin]bool{},
+		areSame: map[cellPair]bool{}, assignedTo: map[ast.Expr]cell{}, valuesOf: map[cell][]ast.Expr{},
 	}
-}
-
-// mayBeNil goes by the whole function if a call seems dead, since a goto may still lead there.
-func (r *nilReader) mayBeNil(call *ast.CallExpr) bool {
-	return cmp.Or(r.at(call), r.anywhere)&aNil != 0
-}
-
-// isDefault reports whether a placeholder only stands in for the variable when that's nil. Either it
-// runs just then, or it's assigned to something that may get the variable in its place.
-func (r *nilReader) isDefault(placeholder *ast.CallExpr) bool {
-	held, to := r.at(placeholder), r.assignedTo[placeholder]
-	return held == aNil || held&aNil != 0 && r.receivers[to] || to == r.variable && r.isAskedAbout(placeholder)
-}
-
-// isAskedAbout reports whether an if or a switch around a call looks at the variable in any way, since
-// a helper may be testing it for nil.
-func (r *nilReader) isAskedAbout(call *ast.CallExpr) (isAsked bool) {
-	ast.Inspect(r.function, func(node ast.Node) bool {
-		if node == nil || !spans(node, call.Pos()) {
-			return false
-		}
-		isAsked = isAsked || r.asks(node, call)
-		return true
-	})
-	return isAsked
-}
-
-// asks reports whether node is an if or a switch that looks at the variable on its way to a call in it.
-func (r *nilReader) asks(node ast.Node, call *ast.CallExpr) bool {
-	var head []ast.Node
-	switch node := node.(type) {
-	case *ast.IfStmt:
-		head = []ast.Node{node.Init, node.Cond}
-	case *ast.SwitchStmt:
-		head = []ast.Node{node.Init, node.Tag}
-		for _, clause := range node.Body.List {
-			if spans(clause, call.Pos()) {
-				for _, value := range clause.(*ast.CaseClause).List {
-					head = append(head, value)
-				}
+	s.nils[holder] = r
+	for _, at := range s.stepsOf(holder) {
+		for _, w := range at.writes {
+			if w.value != nil && w.to.part == "" {
+				r.assignedTo[w.value], r.valuesOf[w.to] = w.to, append(r.valuesOf[w.to], w.value)
 			}
 		}
-	case *ast.TypeSwitchStmt:
-		head = []ast.Node{node.Init, node.Assign}
 	}
-	return slices.ContainsFunc(head, func(part ast.Node) bool {
-		return part != nil && !spans(part, call.Pos()) && r.isMentionedIn(part)
-	})
+	points := pointsFrom(s.stepsOf(holder)[0], r)
+	r.doubtCompared(points)
+	for _, p := range points {
+		held := p.fact.held
+		if held == aCallersNil || held == untested && r.isDoubted[p.fact.origin] {
+			held = aValue | aNil
+		} else if held == untested {
+			held = aValue
+		}
+		if p.step.call != nil {
+			r.atCall[cellAtCall{p.fact.of, p.step.call}] |= held
+		}
+	}
+	return r
 }
 
-// afterChoice rules out a caller's nil after an if or a switch that has a default for it.
-func (r *nilReader) afterChoice(choice ast.Stmt, held holding) holding {
-	for _, placeholder := range r.overwrites {
-		if spans(choice, placeholder.Pos()) && r.asks(choice, placeholder) {
-			return held &^ aCallersNil
-		}
-	}
-	return held
+// at returns what a variable may hold at a call, in terms of aValue and aNil.
+func (r *nilReader) at(variable *types.Var, call *ast.CallExpr) holding {
+	return r.atCall[cellAtCall{cell{at: variable.Pos()}, call}]
 }
 
-// read returns what the variable may hold after node, given what it may hold before.
-func (r *nilReader) read(node ast.Node, held holding) holding {
-	if scope := r.variable.Parent(); node == nil || scope != nil && (node.End() < scope.Pos() || scope.End() < node.Pos()) {
-		return held
+// doubtCompared takes a comparison with nil to be about the value that the variable was declared with, or
+// the only one that it can have. So in a loop, it isn't about the default that it leads to.
+func (r *nilReader) doubtCompared(points []point[nilFact]) {
+	compared := map[*step][]nilFact{}
+	for _, p := range points {
+		if r.comparesWithNil(p.step, p.fact.of) {
+			compared[p.step] = append(compared[p.step], p.fact)
+		}
 	}
-	r.anywhere |= held
-	switch node := node.(type) {
-	case *ast.CallExpr:
-		if held = r.readCall(node, held); r.fateOf(r.info, node) != returns {
-			return 0
-		}
-		return held
-	case *ast.DeferStmt:
-		return r.readCall(node.Call, held)
-	case *ast.GoStmt:
-		return r.readCall(node.Call, held)
-	case *ast.BinaryExpr:
-		yes, no := r.split(node, held)
-		return yes | no
-	case *ast.AssignStmt:
-		return r.assign(node.Lhs, node.Rhs, r.readParts(node, held))
-	case *ast.ValueSpec:
-		return r.assign(namesOf(node), node.Values, r.readParts(node, held))
-	case *ast.FuncType:
-		if node.Results != nil && spans(node.Results, r.variable.Pos()) {
-			return r.setToNil(held)
-		}
-		return held
-	case *ast.IfStmt:
-		yes, no := r.split(node.Cond, r.read(node.Init, held))
-		return r.afterChoice(node, r.read(node.Body, yes)|r.read(node.Else, no))
-	case *ast.SwitchStmt:
-		return r.afterChoice(node, r.readSwitch(node, r.read(node.Tag, r.read(node.Init, held))))
-	case *ast.TypeSwitchStmt:
-		return r.afterChoice(node, r.readParts(node, held))
-	case *ast.ForStmt, *ast.RangeStmt, *ast.CommClause, *ast.CaseClause:
-		return held | r.readParts(node, held) // Its body may not run.
-	case *ast.FuncLit:
-		r.readParts(node, held)
-		return held
-	case *ast.BranchStmt:
-		if node.Tok == token.BREAK {
-			r.atBreak |= held
-		}
-		return 0
-	case *ast.ReturnStmt:
-		r.readParts(node, held)
-		return 0
-	}
-	return r.readParts(node, held)
-}
-
-func (r *nilReader) readCall(call *ast.CallExpr, held holding) holding {
-	r.atCall[call] = held
-	return r.readParts(call, held)
-}
-
-func (r *nilReader) readParts(whole ast.Node, held holding) holding {
-	ast.Inspect(whole, func(node ast.Node) bool {
-		if node != whole {
-			held = r.read(node, held)
-		}
-		return node == whole
-	})
-	return held
-}
-
-func (r *nilReader) readSwitch(node *ast.SwitchStmt, rest holding) (after holding) {
-	outer := r.atBreak
-	r.atBreak = 0
-	readBody := func(body []ast.Stmt, held holding) {
-		after |= r.read(&ast.BlockStmt{List: body}, held)
-	}
-	var fallback []ast.Stmt
-	for _, clause := range node.Body.List {
-		clause := clause.(*ast.CaseClause)
-		if clause.List == nil {
-			fallback = clause.Body
-			continue
-		}
-		var chosen, yes holding
-		for _, value := range clause.List {
-			if node.Tag == nil {
-				yes, rest = r.split(value, rest)
-			} else {
-				yes, rest = r.compare(node.Tag, value, r.read(value, rest))
-			}
-			chosen |= yes
-		}
-		readBody(clause.Body, chosen)
-	}
-	readBody(fallback, rest)
-	after, r.atBreak = after|r.atBreak, outer
-	return after
-}
-
-// split returns what the variable may hold if a condition is true, and if it's false.
-func (r *nilReader) split(condition ast.Expr, held holding) (yes, no holding) {
-	switch condition := ast.Unparen(condition).(type) {
-	case *ast.Ident:
-		if r.isOutcome(condition) {
-			return unlessDead(held, aValue), unlessDead(held, aValue|aNil)
-		}
-	case *ast.UnaryExpr:
-		if condition.Op == token.NOT {
-			no, yes = r.split(condition.X, held)
-			return yes, no
-		}
-	case *ast.BinaryExpr:
-		switch condition.Op {
-		case token.LAND:
-			first, early := r.split(condition.X, held)
-			yes, no = r.split(condition.Y, first)
-			return yes, early | no
-		case token.LOR:
-			early, first := r.split(condition.X, held)
-			yes, no = r.split(condition.Y, first)
-			return early | yes, no
-		case token.EQL:
-			return r.compare(condition.X, condition.Y, r.readParts(condition, held))
-		case token.NEQ:
-			no, yes = r.compare(condition.X, condition.Y, r.readParts(condition, held))
-			return yes, no
-		}
-		held = r.readParts(condition, held)
-		return held, held
-	}
-	held = r.read(condition, held)
-	return held, held
-}
-
-func (r *nilReader) compare(a, b ast.Expr, held holding) (equal, unequal holding) {
-	if r.isNil(a) {
-		a, b = b, a
-	}
-	switch tested := r.named(a); {
-	case held == 0 || !r.isNil(b):
-	case tested == r.variable || r.copies[tested]:
-		r.isDoubted = r.isDoubted || held&itsFirst != 0
-		return aNil, aValue
-	case r.isOutcome(a):
-		return aValue, aValue | aNil
-	}
-	return held, held
-}
-
-// assign takes no values for a declaration that has none.
-func (r *nilReader) assign(targets, values []ast.Expr, held holding) holding {
-	for i, target := range targets {
-		to := r.named(target)
-		if to == nil {
-			continue
-		}
-		delete(r.copies, to)
-		if to == r.outcome {
-			r.outcome = nil
-		}
-		isDeclared := to.Pos() == target.Pos()
-		if values != nil {
-			value := ast.Unparen(nth(values, i))
-			r.assignedTo[value] = to
-			r.receivers[to] = r.receivers[to] || r.isMentionedIn(value)
-			r.copies[to] = isDeclared && r.named(value) == r.variable
-			if call, ok := value.(*ast.CallExpr); ok && to == r.variable && r.isPlaceholder(call) {
-				r.overwrites = append(r.overwrites, call)
+	for _, facts := range compared {
+		isOnly := !slices.ContainsFunc(facts, func(f nilFact) bool { return f.origin.step != facts[0].origin.step })
+		for _, f := range facts {
+			if f.held == untested && (isOnly || f.origin.step.declares(f.of)) {
+				r.isDoubted[f.origin] = true
 			}
 		}
-		if to != r.variable {
-			continue
-		}
-		clear(r.copies)
-		r.outcome = nil
-		switch {
-		case values == nil || r.isNil(nth(values, i)):
-			held = r.setToNil(held)
-		case isDeclared:
-			held = unlessDead(held, itsFirst)
-		default:
-			held = unlessDead(held, aValue)
-		}
 	}
+}
 
-	isSet := slices.ContainsFunc(targets, func(target ast.Expr) bool { return r.named(target) == r.variable })
-	if last := r.named(targets[len(targets)-1]); isSet && len(values) == 1 && tellsOfFailure(last) {
-		r.outcome = last
+func (r *nilReader) comparesWithNil(s *step, c cell) bool {
+	return s.test != nil && r.info.Types[s.test.right].IsNil() && r.isCopy(s, s.test.left, c)
+}
+
+func (r *nilReader) subject(f nilFact) cell { return f.of }
+
+func (r *nilReader) later(_ *step, _ postponed, _, now nilFact) nilFact { return now }
+
+func (r *nilReader) after(s *step, f nilFact) (facts []nilFact) {
+	switch {
+	case f.of == noCell:
+		for _, w := range s.writes {
+			if r.isFollowed(w) {
+				facts = append(facts, r.given(s, w)...)
+			}
+		}
+		return facts
+	case f.held == aCallersNil && s.choice != nil && r.hasDefault(s.choice, f.of):
+		return nil
+	case r.comparesWithNil(s, f.of) && s.test.holds:
+		return []nilFact{{of: f.of, held: aNil}}
+	case r.comparesWithNil(s, f.of):
+		return []nilFact{{of: f.of, held: aValue}}
 	}
-	return held
-}
-
-func (r *nilReader) named(value ast.Expr) types.Object {
-	name, _ := ast.Unparen(value).(*ast.Ident)
-	return r.info.ObjectOf(name)
-}
-
-func (r *nilReader) isNil(value ast.Expr) bool { return r.info.Types[value].IsNil() }
-
-func (r *nilReader) isOutcome(value ast.Expr) bool {
-	return r.outcome != nil && r.named(value) == r.outcome
-}
-
-func (r *nilReader) isMentionedIn(code ast.Node) bool {
-	for node := range ast.Preorder(code) {
-		if name, ok := node.(*ast.Ident); ok && r.info.Uses[name] == r.variable {
-			return true
+	for _, f := range r.afterOutcome(s, f) {
+		if !s.overwrites(f.of) {
+			facts = append(facts, f)
+		}
+		for _, w := range s.writes {
+			if cellOf(r.info, w.value) == f.of && r.isFollowed(w) {
+				facts = append(facts, nilFact{w.to, f.held, f.origin, f.isStale})
+			}
 		}
 	}
-	return false
+	return facts
 }
 
-// setToNil notes the nil even in code that seems dead.
-func (r *nilReader) setToNil(held holding) holding {
-	r.anywhere |= aNil
-	return unlessDead(held, aNil)
-}
+func (r *nilReader) isLocal(c cell) bool { return c.part == "" && spans(r.holder.node, c.at) }
 
-func unlessDead(before, after holding) holding {
-	if before == 0 {
-		return 0
+func (r *nilReader) isFollowed(w write) bool { return r.isLocal(w.to) && r.kind.isIn(w.typ) }
+
+// given returns what a write puts in its variable, apart from what it copies from another.
+func (r *nilReader) given(s *step, w write) (facts []nilFact) {
+	call, isCall := w.value.(*ast.CallExpr)
+	switch {
+	case w.isZero || r.writesNil(w.value):
+		return []nilFact{{of: w.to, held: aNil}}
+	case w.isDeclaration:
+	case r.isFollowed(write{to: cellOf(r.info, w.value), typ: r.info.TypeOf(w.value)}):
+		return nil
+	case isCall && (r.isPlaceholder(call) || r.packageCalled(call) == "context"):
+		return []nilFact{{of: w.to, held: aValue}}
 	}
-	return after
+	for _, other := range s.writes {
+		if w.value != nil && other.value == w.value && other.to != w.to && tellsOfFailure(other.typ) {
+			facts = append(facts, nilFact{of: w.to, held: untested, origin: origin{s, w.to, other.to}})
+		}
+	}
+	if facts == nil {
+		facts = []nilFact{{of: w.to, held: untested, origin: origin{s, w.to, noCell}}}
+	}
+	if w.isDeclaration && r.holder.NilCall != nil && w.to.at == r.holder.carrier.variable.Pos() {
+		facts = append(facts, nilFact{of: w.to, held: aCallersNil})
+	}
+	return facts
 }
 
-func tellsOfFailure(result types.Object) bool {
-	return result != nil && (result.Name() == "ok" || isError(result.Type()))
+// afterOutcome applies what a step does with the error or the bool that came with a value.
+func (r *nilReader) afterOutcome(s *step, f nilFact) (facts []nilFact) {
+	outcome := f.origin.outcome
+	if outcome == noCell || f.isStale {
+		return []nilFact{f}
+	}
+	isOutcome := func(value ast.Expr) bool { return r.isCopy(s, value, outcome) }
+	if s.test != nil {
+		switch s.test.verdict(r.info, isOutcome) {
+		case succeeded:
+			f = nilFact{of: f.of, held: aValue}
+		case failed, undecided:
+			r.isDoubted[f.origin], f.held = true, aValue|aNil
+		case suspected:
+			f.held = aValue | aNil
+		}
+	}
+	if s.call != nil && r.testsError(s.call) && slices.ContainsFunc(s.call.Args, isOutcome) {
+		r.isDoubted[f.origin] = true
+	}
+	isStale := s.overwrites(outcome)
+	for _, w := range s.writes {
+		switch asserted, isAsserted := w.value.(*ast.TypeAssertExpr); {
+		case isAsserted && isOutcome(asserted.X):
+			r.isDoubted[f.origin] = true
+		case w.to == outcome:
+			isStale = !r.keepsOutcome(w.value, f)
+		case cellOf(r.info, w.value) == outcome:
+			copied := f
+			copied.origin.outcome = w.to
+			facts = append(facts, copied)
+		}
+	}
+	f.isStale = isStale
+	return append(facts, f)
 }
 
-func isError(t types.Type) bool { return types.Identical(t, types.Universe.Lookup("error").Type()) }
+// keepsOutcome reports whether a new value for an outcome still says the same. A helper is taken to wrap
+// an error that's untested, but may be putting up with one that has been found.
+func (r *nilReader) keepsOutcome(value ast.Expr, f nilFact) bool {
+	call, isCall := value.(*ast.CallExpr)
+	isWrapped := isCall && r.isMentioned(f.origin.outcome, call) && (f.held == untested || r.isCallTo(call, "fmt", "Errorf"))
+	return isWrapped || cellOf(r.info, value) == f.origin.outcome
+}
+
+// testsError reports whether a call is one such as errors.Is or os.IsNotExist.
+func (r *nilReader) testsError(call *ast.CallExpr) bool {
+	from := r.packageCalled(call)
+	return (from == "errors" || from == "os") && isBool(r.info.TypeOf(call)) || r.isCallTo(call, "errors", "AsType")
+}
+
+// A cellPair is two cells, just before a step.
+type cellPair struct {
+	step *step
+	a, b cell
+}
+
+// isCopy reports whether a value is a cell, or is sure to hold the same by the time of a step.
+func (r *nilReader) isCopy(s *step, value ast.Expr, c cell) bool {
+	asked := cellPair{s, cellOf(r.info, value), c}
+	if asked.a == noCell || c == noCell || asked.a == c {
+		return c != noCell && asked.a == c
+	}
+	isSame, isKnown := r.areSame[asked]
+	if isKnown {
+		return isSame
+	}
+	isSame = true
+	reach([]cellPair{asked}, func(pair cellPair) (earlier []cellPair) {
+		isSame = isSame && pair.step.previous != nil
+		for _, previous := range pair.step.previous {
+			a, b := r.copiedFrom(previous, pair.a), r.copiedFrom(previous, pair.b)
+			if isSame = isSame && a != noCell && b != noCell; isSame && a != b {
+				earlier = append(earlier, cellPair{previous, a, b})
+			}
+		}
+		return earlier
+	})
+	r.areSame[asked] = isSame
+	return isSame
+}
+
+// copiedFrom returns the cell that held, before a step, what c holds after it. Other code may change any
+// but a local variable, so a copy of anything else doesn't count.
+func (r *nilReader) copiedFrom(s *step, c cell) cell {
+	for _, w := range s.writes {
+		if w.to == c && r.isLocal(cellOf(r.info, w.value)) {
+			return cellOf(r.info, w.value)
+		}
+	}
+	if s.overwrites(c) {
+		return noCell
+	}
+	return c
+}
+
+func tellsOfFailure(t types.Type) bool { return isBool(t) || types.AssignableTo(t, errorType) }
+
+var errorType = types.Universe.Lookup("error").Type()
+
+func isError(t types.Type) bool { return types.Identical(t, errorType) }
+
+func isBool(t types.Type) bool { return types.Identical(t.Underlying(), types.Typ[types.Bool]) }
 
 func spans(node ast.Node, at token.Pos) bool { return node.Pos() <= at && at < node.End() }

@@ -7,23 +7,34 @@ import (
 	"slices"
 )
 
-// A step is one thing that a function does: a call, a receive or an assignment. An empty one is where
-// paths meet.
+// A step is one thing that a function does: a call, a receive, an assignment or a test. An empty one is
+// where paths meet.
 type step struct {
 	call            *ast.CallExpr
 	isDeferred      bool
 	fate            fate
 	channel         ast.Expr
 	targets, values []ast.Expr // A declaration or a range may have no values.
+	writes          []write
+	test            *test
+	choice          ast.Stmt // the if or the switch that ends here
 
-	next, previous []*step // in the same function or literal
-	literals       []*step // the first steps of those that are written or called here
-	exit           *step   // the last step of the function or literal that it's in
+	next      []*step // in the same function or literal
+	literals  []*step // the first steps of those that are written, called or passed here
+	postponed []postponed
+	previous  []*step // even in another literal
+	exit      *step   // the last step of the function or literal that it's in
 
 	// Only an exit has these.
-	deferred []*step // the first steps of the literals that may run then
-	around   *step   // where its literal is written
+	function     ast.Node
+	first        *step
+	hasPostponed bool
+	around       *step // where its literal is written
+	returnsTo    []*step
+	outerWrites  map[cell]bool // the cells around its literal that this writes
 }
+
+func (s *step) onward() []*step { return slices.Concat(s.next, s.literals) }
 
 // reach returns some steps and all that they lead to, where onward says what may follow each.
 func reach[T comparable](from []T, onward func(T) []T) []T {
@@ -57,54 +68,103 @@ type tracer struct {
 	landings  map[jump]*step
 	labels    map[ast.Node]types.Object
 	firstOf   map[*ast.FuncLit]*step
-	literalIn map[types.Object][]*ast.FuncLit // what's assigned to each variable, anywhere
+	literalIn map[cell][]*step // the first steps of those that are assigned to it, anywhere
+	calls     []*step
+	results   []ast.Expr      // those that have names
+	deadAfter map[*step]*step // what would follow a call if it returned
 }
 
 func (s *surveyor) newTracer(info *types.Info) *tracer {
 	return &tracer{
 		surveyor: s, info: info, landings: map[jump]*step{}, labels: map[ast.Node]types.Object{},
-		firstOf: map[*ast.FuncLit]*step{}, literalIn: map[types.Object][]*ast.FuncLit{},
+		firstOf: map[*ast.FuncLit]*step{}, literalIn: map[cell][]*step{}, deadAfter: map[*step]*step{},
 	}
 }
 
-// stepsOf returns the steps that can happen in a function and its literals.
-func (t *tracer) stepsOf(function ast.Node) []*step {
-	steps := reach([]*step{t.traceBody(function)}, func(s *step) []*step { return slices.Concat(s.next, s.literals) })
-	for _, s := range steps {
-		for _, next := range s.next {
-			next.previous = append(next.previous, s)
+// stepsOf returns the steps that can happen in a function and its literals, beginning with its first.
+func (s *fileSurveyor) stepsOf(f *function) []*step {
+	if s.steps[f] == nil {
+		t := s.newTracer(s.info)
+		first := t.traceBody(f.node)
+		t.linkLiterals()
+		s.steps[f] = t.withDeadCode(reach([]*step{first}, (*step).onward))
+		for _, at := range s.steps[f] {
+			onward := at.onward()
+			if len(at.outerWrites) > 0 {
+				onward = at.returnsTo
+			}
+			for _, next := range onward {
+				next.previous = append(next.previous, at)
+			}
 		}
-		if s.call != nil {
-			s.literals = t.literalsCalledBy(s.call)
+	}
+	return s.steps[f]
+}
+
+// withDeadCode adds the code that's only dead after a stub or a t.Skip, since that may be removed. No
+// path leads from there to code that's alive.
+func (t *tracer) withDeadCode(steps []*step) []*step {
+	isAlive := map[*step]bool{}
+	dead := func(all []*step) []*step {
+		return slices.DeleteFunc(slices.Clone(all), func(s *step) bool { return isAlive[s] })
+	}
+	for _, call := range t.calls {
+		after := t.deadAfter[call]
+		if after == nil {
+			continue
 		}
-		if s.isDeferred {
-			s.exit.deferred = append(s.exit.deferred, s.literals...)
+		for _, s := range steps[len(isAlive):] {
+			isAlive[s] = true
+		}
+		if isAlive[call] {
+			call.next = append(call.next, after)
+			steps = append(steps, reach([]*step{after}, func(s *step) []*step {
+				s.next, s.literals = dead(s.next), dead(s.literals)
+				return s.onward()
+			})...)
 		}
 	}
 	return steps
 }
 
-func (t *tracer) literalsCalledBy(call *ast.CallExpr) (firsts []*step) {
-	switch called := ast.Unparen(call.Fun).(type) {
-	case *ast.FuncLit:
-		firsts = append(firsts, t.firstOf[called])
-	case *ast.Ident:
-		for _, literal := range t.literalIn[t.info.Uses[called]] {
-			firsts = append(firsts, t.firstOf[literal])
-		}
-	}
-	return firsts
-}
-
 // traceBody returns the first step of a function or a literal.
 func (t *tracer) traceBody(function ast.Node) *step {
-	at, exit := t.at, t.exit
-	first := &step{exit: &step{}}
-	t.at, t.exit = first, first.exit
+	at, exit, results := t.at, t.exit, t.results
+	first := &step{}
+	first.exit = &step{function: function, first: first, outerWrites: map[cell]bool{}}
+	if exit != nil {
+		at = t.add(&step{literals: []*step{first}})
+		first.exit.around = at
+	}
+	t.at, t.exit, t.results = first, first.exit, nil
+	switch function := function.(type) {
+	case *ast.FuncDecl:
+		t.begin(t.info.Defs[function.Name].(*types.Func).Signature(), function.Type)
+	case *ast.FuncLit:
+		t.begin(t.info.TypeOf(function).(*types.Signature), function.Type)
+	}
 	t.traceParts(function)
 	t.add(t.exit)
-	t.at, t.exit = at, exit
+	t.at, t.exit, t.results = at, exit, results
 	return first
+}
+
+// begin declares a function's receiver, parameters and named results.
+func (t *tracer) begin(signature *types.Signature, syntax *ast.FuncType) {
+	given := t.add(&step{})
+	for _, v := range append(slices.Collect(signature.Params().Variables()), signature.Recv()) {
+		if v != nil {
+			given.writes = append(given.writes, write{to: cell{at: v.Pos()}, typ: v.Type(), isDeclaration: true})
+		}
+	}
+	if syntax.Results != nil {
+		for _, field := range syntax.Results.List {
+			for _, name := range field.Names {
+				t.results = append(t.results, name)
+			}
+		}
+		t.declare(t.results, nil)
+	}
 }
 
 // add makes s the next step, and returns it.
@@ -122,12 +182,23 @@ func (t *tracer) leave(s *step) {
 
 // finish ends the path at a call that doesn't return.
 func (t *tracer) finish(call *step) {
-	switch call.fate {
-	case unwinds:
-		t.leave(t.exit)
-	case halts:
-		t.at = &step{}
+	if call.fate = t.fateOf(t.info, call.call); call.fate == returns {
+		return
 	}
+	if call.fate == unwinds {
+		t.add(t.exit)
+	}
+	t.at = &step{exit: t.exit}
+	name, _ := calledName(call.call)
+	if from := t.info.Uses[name].Pkg(); t.isOwn[from] || from != nil && from.Path() == "testing" {
+		t.deadAfter[call] = t.at
+	}
+}
+
+func (t *tracer) traceCall(call *ast.CallExpr) *step {
+	t.traceParts(call)
+	t.calls = append(t.calls, t.add(&step{call: call}))
+	return t.at
 }
 
 func (t *tracer) landing(j jump) *step {
@@ -158,37 +229,39 @@ func (t *tracer) trace(node ast.Node) {
 	switch node := node.(type) {
 	case nil:
 	case *ast.CallExpr:
-		t.traceParts(node)
-		t.finish(t.add(&step{call: node, fate: t.fateOf(t.info, node)}))
+		t.finish(t.traceCall(node))
 	case *ast.GoStmt:
-		t.traceParts(node.Call)
-		t.add(&step{call: node.Call})
+		t.traceCall(node.Call)
 	case *ast.DeferStmt:
-		t.traceParts(node.Call)
-		t.add(&step{call: node.Call, isDeferred: true})
+		t.traceCall(node.Call).isDeferred = true
 	case *ast.UnaryExpr:
-		if t.trace(node.X); node.Op == token.ARROW {
+		if node.Op == token.NOT {
+			t.meet(t.traceCondition(node))
+		} else if t.trace(node.X); node.Op == token.ARROW {
 			t.add(&step{channel: node.X})
 		}
 	case *ast.BinaryExpr:
-		t.trace(node.X)
-		early := t.at
-		if t.trace(node.Y); node.Op == token.LAND || node.Op == token.LOR {
-			after := t.add(&step{})
-			early.next = append(early.next, after)
+		switch node.Op {
+		case token.LAND, token.LOR, token.EQL, token.NEQ:
+			t.meet(t.traceCondition(node))
+		default:
+			t.traceParts(node)
 		}
 	case *ast.AssignStmt:
 		t.traceParts(node)
 		t.assign(node.Lhs, node.Rhs)
 	case *ast.ValueSpec:
 		t.traceParts(node)
-		t.assign(namesOf(node), node.Values)
+		t.declare(namesOf(node), node.Values)
 	case *ast.FuncLit:
-		first := t.traceBody(node)
-		t.firstOf[node] = first
-		first.exit.around = t.add(&step{literals: []*step{first}})
+		t.firstOf[node] = t.traceBody(node)
 	case *ast.ReturnStmt:
-		t.traceParts(node)
+		if t.traceParts(node); t.results != nil && node.Results != nil {
+			// These names are the results' declarations, but this isn't one.
+			for i := range t.assign(t.results, node.Results) {
+				t.at.writes[i].isDeclaration = false
+			}
+		}
 		t.leave(t.exit)
 	case *ast.BranchStmt:
 		t.leave(t.landing(jump{node.Tok, t.info.Uses[node.Label]}))
@@ -198,18 +271,18 @@ func (t *tracer) trace(node ast.Node) {
 		t.trace(node.Stmt)
 	case *ast.IfStmt:
 		t.trace(node.Init)
-		t.trace(node.Cond)
-		fork := t.at
+		yes, no := t.traceCondition(node.Cond)
+		t.at = yes
 		t.trace(node.Body)
-		after := t.add(&step{})
-		t.at = fork
+		yes, t.at = t.at, no
 		t.trace(node.Else)
-		t.add(after)
+		t.meet(yes, t.at).choice = node
 	case *ast.ForStmt:
 		t.trace(node.Init)
 		head, after := t.add(&step{}), &step{}
-		if t.trace(node.Cond); node.Cond != nil {
-			t.at.next = append(t.at.next, after)
+		if node.Cond != nil {
+			yes, no := t.traceCondition(node.Cond)
+			t.at, no.next = yes, append(no.next, after)
 		}
 		t.traceLoop(node, node.Body, node.Post, head, after)
 	case *ast.RangeStmt:
@@ -221,11 +294,10 @@ func (t *tracer) trace(node ast.Node) {
 	case *ast.SwitchStmt:
 		t.trace(node.Init)
 		t.trace(node.Tag)
-		t.traceSwitch(node, node.Body.List)
+		t.traceSwitch(node, node.Tag, node.Body.List)
 	case *ast.TypeSwitchStmt:
 		t.trace(node.Init)
-		t.trace(node.Assign)
-		t.traceSwitch(node, node.Body.List)
+		t.traceSwitch(node, t.traceAsked(node.Assign), node.Body.List)
 	case *ast.SelectStmt:
 		t.traceSelect(node)
 	default:
@@ -233,15 +305,32 @@ func (t *tracer) trace(node ast.Node) {
 	}
 }
 
-func (t *tracer) assign(targets, values []ast.Expr) {
-	t.add(&step{targets: targets, values: values})
-	for i, value := range values {
-		name, _ := targets[i].(*ast.Ident)
-		if literal, ok := ast.Unparen(value).(*ast.FuncLit); ok && name != nil {
-			variable := t.info.ObjectOf(name)
-			t.literalIn[variable] = append(t.literalIn[variable], literal)
+func (t *tracer) declare(names, values []ast.Expr) {
+	for i := range t.assign(names, values) {
+		t.at.writes[i].isZero = values == nil
+	}
+}
+
+func (t *tracer) assign(targets, values []ast.Expr) []write {
+	s := t.add(&step{targets: targets, values: values})
+	for i, target := range targets {
+		to := cellOf(t.info, target)
+		if to == noCell {
+			continue
+		}
+		w := write{to: to, typ: t.info.TypeOf(target), isDeclaration: to.at == target.Pos()}
+		if values != nil {
+			w.value = ast.Unparen(nth(values, i))
+		}
+		s.writes = append(s.writes, w)
+		if literal, ok := w.value.(*ast.FuncLit); ok {
+			t.literalIn[to] = append(t.literalIn[to], t.firstOf[literal])
+		}
+		for exit := t.exit; exit.around != nil && !spans(exit.function, to.at); exit = exit.around.exit {
+			exit.outerWrites[to] = true
 		}
 	}
+	return s.writes
 }
 
 func (t *tracer) traceLoop(loop, body, post ast.Stmt, head, after *step) {
@@ -255,8 +344,18 @@ func (t *tracer) traceLoop(loop, body, post ast.Stmt, head, after *step) {
 	t.add(after)
 }
 
-func (t *tracer) traceSwitch(node ast.Stmt, clauses []ast.Stmt) {
-	after := &step{}
+// traceAsked returns the value whose type a type switch asks for.
+func (t *tracer) traceAsked(head ast.Stmt) ast.Expr {
+	if named, ok := head.(*ast.AssignStmt); ok {
+		t.trace(&ast.AssignStmt{Lhs: named.Lhs, Rhs: []ast.Expr{named.Rhs[0].(*ast.TypeAssertExpr).X}})
+		return named.Lhs[0]
+	}
+	t.trace(head)
+	return head.(*ast.ExprStmt).X.(*ast.TypeAssertExpr).X
+}
+
+func (t *tracer) traceSwitch(node ast.Stmt, tag ast.Expr, clauses []ast.Stmt) {
+	after := &step{choice: node}
 	defer t.land(token.BREAK, node, after)()
 	var bodies []*step
 	fallback := after
@@ -267,8 +366,14 @@ func (t *tracer) traceSwitch(node ast.Stmt, clauses []ast.Stmt) {
 			fallback = bodies[i]
 		}
 		for _, value := range values {
-			t.trace(value)
-			t.at.next = append(t.at.next, bodies[i])
+			var yes *step
+			if tag == nil {
+				yes, t.at = t.traceCondition(value)
+			} else {
+				t.trace(value)
+				yes, t.at = t.fork(tag, value)
+			}
+			yes.next = append(yes.next, bodies[i])
 		}
 	}
 	t.leave(fallback)
@@ -290,20 +395,21 @@ func (t *tracer) traceSelect(node *ast.SelectStmt) {
 	for _, clause := range node.Body.List {
 		clause := clause.(*ast.CommClause)
 		var channel ast.Expr
-		var targets []ast.Expr
+		var targets, values []ast.Expr
 		switch comm := clause.Comm.(type) {
 		case *ast.SendStmt:
 			t.trace(comm)
 		case *ast.ExprStmt:
 			channel = ast.Unparen(comm.X).(*ast.UnaryExpr).X
 		case *ast.AssignStmt:
-			channel, targets = ast.Unparen(comm.Rhs[0]).(*ast.UnaryExpr).X, comm.Lhs
+			channel, targets, values = ast.Unparen(comm.Rhs[0]).(*ast.UnaryExpr).X, comm.Lhs, comm.Rhs
 		}
 		t.trace(channel)
 		waiting := t.at
 		t.at = fork
 		t.add(&step{channel: channel})
-		t.trace(&ast.AssignStmt{Lhs: targets})
+		t.traceParts(&ast.AssignStmt{Lhs: targets})
+		t.assign(targets, values)
 		t.trace(&ast.BlockStmt{List: clause.Body})
 		t.add(after)
 		t.at = waiting

@@ -99,7 +99,7 @@ type fileSurveyor struct {
 	parameterOf map[ast.Expr]*function // for each argument that's given to a hook
 	isStored    map[*ast.Ident]bool    // for the names of functions that are put in a hook
 	slots       []token.Pos            // where a placeholder may be written
-	nils        map[*types.Var]*nilReader
+	nils        map[*function]*nilReader
 	layout      Layout
 	// The sites whose context has to be converted, by their places in the layout.
 	conversions map[int]token.Pos
@@ -129,7 +129,7 @@ func Of(module *load.Module, typeName, placeholderName string, followed []int, w
 			files = append(files, &fileSurveyor{
 				surveyor: s, file: file, info: p.Info,
 				slotOf: map[ast.Expr]slot{}, parameterOf: map[ast.Expr]*function{}, isStored: map[*ast.Ident]bool{},
-				nils: map[*types.Var]*nilReader{}, conversions: map[int]token.Pos{}, keepsPlaceholder: map[token.Pos]bool{},
+				nils: map[*function]*nilReader{}, conversions: map[int]token.Pos{}, keepsPlaceholder: map[token.Pos]bool{},
 				steps: map[*function][]*step{}, lateCalls: map[types.Object]map[*ast.CallExpr]bool{},
 			})
 		}

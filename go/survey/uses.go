@@ -127,13 +127,21 @@ func (s *fileSurveyor) isBackground(call *ast.CallExpr) bool {
 
 func (s *fileSurveyor) isCallTo(call *ast.CallExpr, path, function string) bool {
 	name, _ := calledName(call)
-	called, ok := s.info.Uses[name].(*types.Func)
-	return ok && called.Name() == function && called.Pkg() != nil && called.Pkg().Path() == path
+	return s.packageCalled(call) == path && name.Name == function
+}
+
+// packageCalled returns the import path of the function or the method that a call names, if it names one.
+func (s *fileSurveyor) packageCalled(call *ast.CallExpr) string {
+	name, _ := calledName(call)
+	if called, ok := s.info.Uses[name].(*types.Func); ok && called.Pkg() != nil {
+		return called.Pkg().Path()
+	}
+	return ""
 }
 
 // isDefault reports whether a placeholder is only there for when holder's context is nil.
 func (w *walk) isDefault(holder *function, placeholder *ast.CallExpr) bool {
-	return holder.carrier != nil && w.nilsOf(holder, holder.carrier.variable).isDefault(placeholder)
+	return holder.carrier != nil && w.nilsOf(holder).isDefault(holder.carrier.variable, placeholder)
 }
 
 func (w *walk) visitCall(call *ast.CallExpr, holder func() *function) {

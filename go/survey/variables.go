@@ -65,7 +65,7 @@ func (w *walk) canPass(v *types.Var, at bareSite) bool {
 	hasOthersPlaceholder := slices.ContainsFunc(w.origins.at([]token.Pos{v.Pos()}), func(origin int) bool {
 		return origin != background && origin != at.holder.id && w.functions[origin].HasPlaceholder
 	})
-	return !hasOthersPlaceholder && !w.nilsOf(at.holder, v).mayBeNil(at.call)
+	return !hasOthersPlaceholder && w.nilsOf(at.holder).at(v, at.call)&aNil == 0
 }
 
 // literalsKeeping returns the stored literals for which v is a context from around them, or is made from

@@ -1,0 +1,146 @@
+package survey
+
+import (
+	"go/ast"
+	"go/token"
+	"go/types"
+	"slices"
+)
+
+// A cell is a variable, named by where it's declared, or a part of one such as s.cancel.
+type cell struct {
+	at   token.Pos
+	part string
+}
+
+var noCell cell
+
+// cellOf returns the cell that a value is read from or assigned to, even if it's converted.
+func cellOf(info *types.Info, value ast.Expr) cell {
+	switch value := ast.Unparen(value).(type) {
+	case *ast.Ident:
+		if used, ok := info.Uses[value].(*types.Var); ok {
+			return cell{at: used.Pos()}
+		}
+		if value != nil && value.Name != "_" && info.Uses[value] == nil {
+			return cell{at: value.Pos()}
+		}
+	case *ast.StarExpr:
+		return cellOf(info, value.X)
+	case *ast.SelectorExpr, *ast.IndexExpr:
+		if whole := info.Uses[wholeOf(value)]; whole != nil {
+			return cell{whole.Pos(), types.ExprString(value)}
+		}
+	case *ast.CallExpr:
+		if info.Types[value.Fun].IsType() {
+			return cellOf(info, value.Args[0])
+		}
+	}
+	return noCell
+}
+
+// A write gives a cell a value. Several may share one value, if that has several results.
+type write struct {
+	to            cell
+	typ           types.Type // A type switch's variable has none.
+	value         ast.Expr   // A parameter, a range or a declaration may have none.
+	isDeclaration bool
+	isZero        bool
+}
+
+func (s *step) overwrites(c cell) bool {
+	return slices.ContainsFunc(s.writes, func(w write) bool { return w.to == c || w.to == cell{at: c.at} })
+}
+
+func (s *step) declares(c cell) bool {
+	return slices.ContainsFunc(s.writes, func(w write) bool { return w.to == c && w.isDeclaration })
+}
+
+// A logic says how facts of one kind move along a function's paths. Each holds on some path, whatever
+// else does. The zero fact holds everywhere, so new ones come from that.
+type logic[F comparable] interface {
+	after(*step, F) []F
+	// Only a fact about a cell that a literal writes comes back out of that literal.
+	subject(F) cell
+	// later returns what holds for work that a step has postponed, if then has led to now at the exit.
+	later(at *step, work postponed, then, now F) F
+}
+
+// A point is a fact that may hold just before a step.
+type point[F comparable] struct {
+	step *step
+	fact F
+}
+
+type search[F comparable] struct {
+	logic[F]
+	points []point[F]
+	causes [][]int // for each point, those that lead straight to it
+	index  map[point[F]]int
+}
+
+// pointsFrom returns all that may hold in a function and its literals, given its first step.
+func pointsFrom[F comparable](first *step, rules logic[F]) []point[F] {
+	s := &search[F]{logic: rules, index: map[point[F]]int{}}
+	s.add(point[F]{step: first})
+	for done := 0; done < len(s.points); {
+		for ; done < len(s.points); done++ {
+			s.advance(done)
+		}
+		for end := range done {
+			s.runPostponed(end)
+		}
+	}
+	return s.points
+}
+
+func (s *search[F]) add(p point[F], causes ...int) {
+	at, isKnown := s.index[p]
+	if !isKnown {
+		at = len(s.points)
+		s.index[p], s.points, s.causes = at, append(s.points, p), append(s.causes, nil)
+	}
+	s.causes[at] = append(s.causes[at], causes...)
+}
+
+func (s *search[F]) advance(from int) {
+	at := s.points[from].step
+	facts := s.after(at, s.points[from].fact)
+	if zero := *new(F); s.points[from].fact == zero {
+		facts = append(facts, zero)
+	}
+	for _, fact := range facts {
+		onward := at.onward()
+		if at.outerWrites[s.subject(fact)] {
+			onward = at.returnsTo
+		}
+		for _, next := range onward {
+			s.add(point[F]{next, fact}, from)
+		}
+	}
+}
+
+// runPostponed hands a fact at an exit to the work that was postponed on its way there. A variable
+// that's declared again is a new one, so that's an exit for the old one.
+func (s *search[F]) runPostponed(end int) {
+	now := s.points[end]
+	exit, subject := now.step.exit, s.subject(now.fact)
+	if !exit.hasPostponed || now.step != exit && !now.step.declares(subject) {
+		return
+	}
+	reach(s.causes[end], func(earlier int) []int {
+		then := s.points[earlier]
+		if then.step == exit.first || then.step.declares(subject) {
+			return nil
+		}
+		if then.step.exit == exit {
+			for _, work := range then.step.postponed {
+				fact := s.later(then.step, work, then.fact, now.fact)
+				for _, start := range work.starts {
+					s.add(point[F]{start, fact})
+				}
+			}
+		}
+		return s.causes[earlier]
+	})
+}
