@@ -1467,3 +1467,90 @@ test "an entry point passes over a failed context" with scenarios {
     `
   expect run_on(code, "--entry m.main --entry-context") == CommandResult { stdout }
 }
+
+test "there's a warning for a cleanup that runs after a deferred cancel" with scenarios {
+  code = `
+    package main
+
+    import "context"
+
+    func Query() {}
+
+    func Ping(ctx context.Context) {}
+
+    func main() {}
+    `
+  tests = `
+    package main
+
+    import (
+      "context"
+      "testing"
+    )
+
+    func TestSave(t *testing.T) {
+      ctx, cancel := context.WithCancel(context.Background())
+      defer cancel()
+      Ping(ctx)
+      Query() // live
+      t.Run("now", func(t *testing.T) { Query() })
+      t.Cleanup(func() { Query() }) // late
+    }
+    `
+  stdout = `
+    Stage 1 of 1
+      adds a context to m.Query (main.go:5)
+
+    The plan changes 1 signature in 1 stage. Each stage type-checks.
+    m.TestSave passes its variable ctx at main_test.go:12.
+
+    `
+  stderr = `
+    ctxplan: warning: m.TestSave passes on its context at main_test.go:14, after it has ended
+
+    `
+  expect run_on(code, "--entry m.main --entry-tests --entry-context", [("m/main_test.go", tests)])
+    == CommandResult { stdout, stderr }
+}
+
+test "there's a warning for a context that's made from one that has ended" with scenarios {
+  code = `
+    package main
+
+    import (
+      "context"
+      "time"
+    )
+
+    func Query() {}
+
+    func Ping(ctx context.Context) {}
+
+    func main() {
+      root, stop := context.WithCancel(context.Background())
+      ctx, cancel := context.WithTimeout(root, time.Hour)
+      defer cancel()
+      Query() // live
+      stop()
+      Query() // late
+      grace, done := context.WithTimeout(context.WithoutCancel(ctx), time.Second)
+      defer done()
+      Ping(grace)
+      Query() // detached
+    }
+    `
+  stdout = `
+    Stage 1 of 1
+      adds a context to m.Query (main.go:8)
+
+    The plan changes 1 signature in 1 stage. Each stage type-checks.
+    m.main passes its variable ctx at main.go:16.
+    m.main passes its variable grace at main.go:22.
+
+    `
+  stderr = `
+    ctxplan: warning: m.main passes on its context at main.go:18, after it has ended
+
+    `
+  expect run_on(code, "--entry m.main --entry-context") == CommandResult { stdout, stderr }
+}
