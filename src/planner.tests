@@ -259,8 +259,9 @@ fn expect_ended(code: Str) {
   sample = `
     -- a.go
     package m
-    import ("context"; "net/http"; "time")
+    import ("context"; "net/http"; "testing"; "time")
     type C = context.Context
+    type T = *testing.T
     type Group struct{ cancel func() }
     func (*Group) Wait() error { return nil }
     func gather(c C) (*Group, C) { return nil, c }
@@ -331,11 +332,59 @@ test "a call counts when it's made, and not where it's written" {
     func Stored(c C) { tidy := func() { slow() }; tidy(); <-c.Done() }
     func Started(c C) { go slow(); go func() { slow() }(); <-c.Done() }
     func DeferredFirst(c C) { defer slow(); c, stop := start(c); stop() }
-    func DeferredBoth(c C) { c, stop := start(c); defer slow(); defer stop() }
+    func LateDeferredBoth(c C) { c, stop := start(c); defer slow(); defer stop() }
     func DeferredElsewhere(c C, b bool) { if b { <-c.Done(); return }; defer func() { slow() }() }
     func DeferredWithin(c C) { func() { defer slow() }(); <-c.Done() }
     func DeferredAround(c C) { defer slow(); go func() { <-c.Done() }() }
     func DeferredRenewed(c, d C) { defer func() { slow() }(); <-c.Done(); c = d }
+    `)
+}
+
+test "a deferred cancel has run by the time of an earlier defer, a parallel subtest or a cleanup" {
+  expect_ended(`
+    func LateWrapped(c C) { c, stop := start(c); defer slow(); defer func() { stop() }() }
+    func LateWaited(c C) { g, c := gather(c); defer func() { slow() }(); defer g.Wait() }
+    func LateNamed(c C, b *testing.B) { c, stop := start(c); f := func() { slow() }; defer stop(); b.Cleanup(f) }
+    func LateHelper(c C, t T) { c, stop := start(c); defer stop(); func() { t.Cleanup(func() { slow() }) }() }
+    func LateParallel(c C, t T) { c, stop := start(c); defer stop(); t.Run("", func(t T) { t.Parallel(); slow() }) }
+    func LateParallelDefer(c C, t T) { c, stop := start(c); t.Run("", func(t T) { defer slow(); t.Parallel() }); stop() }
+    func LateOwn(c C, t T) { t.Cleanup(func() { c := t.Context(); slow(c) }) }
+    func Later(c C) { c, stop := start(c); defer stop(); defer slow(); defer func() { slow() }() }
+    func Serial(c C, t T) { c, stop := start(c); defer stop(); t.Run("", func(t T) { slow(); t.Parallel() }) }
+    func Inner(c C, t T) { c, stop := start(t.Context()); defer stop(); t.Run("", func(t T) { t.Cleanup(func() { slow() }) }) }
+    func Cleaned(c C, t T) { c, stop := start(t.Context()); t.Cleanup(stop); t.Run("", func(t T) { t.Parallel(); slow() }) }
+    func Grouped(c C, t T) { c, stop := start(c); defer stop(); t.Run("", func(t T) { t.Run("", func(t T) { t.Parallel(); slow() }) }) }
+    `)
+}
+
+test "a context has ended where its error, its channel or AfterFunc says so" {
+  expect_ended(`
+    func LateEqual(c C) { if context.Canceled == c.Err() { slow() } }
+    func LateCause(c C) { switch context.Cause(c) { case nil: default: slow() } }
+    func LateLoop(c C) { for c.Err() == nil {}; slow() }
+    func LateHandler(w http.ResponseWriter, r *http.Request) { if r.Context().Err() != nil { slow() } }
+    func LateSelected(c C) { done := c.Done(); go func() { select { case <-done: slow(); default: } }() }
+    func LateAfter(c C) { context.AfterFunc(c, func() { slow() }) }
+    func LateAfterNamed(c, d C) { c, _ = start(d); f := func() { slow() }; defer context.AfterFunc(d, f)() }
+    func Unequal(c C) { if c.Err() != context.Canceled { slow() } }
+    func Skipped(c, d C) { c, _ = start(d); for { if d.Err() != nil { continue }; slow() } }
+    func OtherError(c C) { err := c.Err(); _, err = with[error](c); if err != nil { slow() } }
+    func OtherChannel(c, d C) { done := c.Done(); done = d.Done(); <-done; slow() }
+    func Registered(c C) { context.AfterFunc(c, func() {}); slow() }
+    func AfterChild(c C) { d, _ := start(c); context.AfterFunc(d, func() { slow() }) }
+    `)
+}
+
+test "a context ends with any that was given to the call that made it" {
+  expect_ended(`
+    func LateSecond(c, d C) { <-d.Done(); c = context.WithValue(c, 1, d); slow() }
+    func LateReplaced(c C) { <-c.Done(); { c, _ := start(context.WithValue(context.TODO(), 1, 1)); slow(c) } }
+    func LateEmbedded(c, d C) { c = &struct{ C }{d}; <-d.Done(); slow() }
+    func LateField(c C, s struct{ base C }) { c, _ = start(s.base); <-s.base.Done(); slow() }
+    func LateRequest(w http.ResponseWriter, r *http.Request) { c, stop := start(r.Context()); r = r.WithContext(c); stop(); slow() }
+    func Request(w http.ResponseWriter, r *http.Request) { <-r.Context().Done(); r = r.WithContext(context.WithoutCancel(r.Context())); slow() }
+    func Value(c, d C) { <-d.Done(); c = context.WithValue(c, 1, d.Value(1)); slow() }
+    func Renewed(c, d C) { c, _ = start(d); d, stop := start(d); stop(); slow() }
     `)
 }
 

@@ -16,7 +16,7 @@ RECEIVERS = 1500
 FUNCTIONS = RECEIVERS + 500
 
 MAIN = """package main
-import  "context"
+import  ("context"; "testing")
 
 type fake struct {
 	context.Context
@@ -25,7 +25,11 @@ type fake struct {
 }
 var made []*fake
 func fresh() context.Context { made = append(made, &fake{}); return made[len(made)-1] }
-func derive(c context.Context) context.Context { d := fresh(); d.(*fake).parent = c.(*fake); return d }
+func derive(c context.Context) context.Context {
+	d := fresh().(*fake)
+	if parent, ok := c.(*fake); ok { d.parent, d.hasEnded = parent, parent.hasEnded }
+	return d
+}
 func (c *fake) end() {
 	c.hasEnded = true
 	for _, other := range made { if other.parent == c { other.end() } }
@@ -42,6 +46,25 @@ func (c *fake) Done() <-chan struct{} {
 	c.end()
 	return closed()
 }
+func (c *fake) Err() error {
+	if c.hasEnded = flip(); !c.hasEnded { return nil }
+	c.end()
+	return context.Canceled
+}
+
+// As in Go's own tests, the context ends just before the cleanups run, last first.
+type test struct {
+	testing.TB
+	context  context.Context
+	cleanups []func()
+}
+func newTest() testing.TB { return &test{context: fresh()} }
+func (t *test) Context() context.Context { return t.context }
+func (t *test) Cleanup(f func()) { t.cleanups = append(t.cleanups, f) }
+func finish(t testing.TB) {
+	t.Context().(*fake).end()
+	for _, f := range t.(*test).cleanups { defer f() }
+}
 
 // What ends inside a literal doesn't count outside it, so this returns a function that undoes it.
 func checkpoint() func() {
@@ -54,8 +77,22 @@ func slow(line int) { slowWith(context.TODO(), line) }
 func slowWith(c context.Context, line int) { if c.(*fake).hasEnded { note(line) } }
 """
 
-USES = ["slow(LINE)", "slowWith(context.TODO(), LINE)"]
-ENDINGS = ["cancel()", "g.Wait()", "isWaiting = true; <-ctx.Done()", "defer cancel()"]
+# A literal also counts where it's written, so it has a plain call beside it.
+USES = ["slow(LINE)", "slowWith(context.TODO(), LINE)"] * 2 + [
+    "slow(LINE); defer slow(LINE)",
+    "slow(LINE); defer func() { slow(LINE) }()",
+    "slow(LINE); t.Cleanup(func() { slow(LINE) })",
+]
+ENDINGS = [
+    "cancel()",
+    "stop()",
+    "g.Wait()",
+    "isWaiting = true; <-ctx.Done()",
+    "{ isWaiting = true; done := root.Done(); <-done }",
+    "defer cancel()",
+    "defer stop()",
+    "t.Cleanup(cancel)",
+]
 ASSIGNMENTS = [
     "ctx, cancel = start(fresh())",
     "ctx, cancel = start(ctx)",
@@ -63,8 +100,12 @@ ASSIGNMENTS = [
     "ctx = derive(ctx)",
     "ctx = fresh()",
     "cancel = func() {}",
+    "ctx = derive(derive(root))",
+    "ctx = derive(context.WithoutCancel(ctx))",
+    "ctx, cancel = start(t.Context())",
+    "root, stop = ctx, cancel",
 ]
-DECLARATIONS = "g, ctx := gather(fresh()); ctx, cancel := start(ctx); _, _ = g, cancel"
+DECLARATIONS = "g, ctx := gather(root); ctx, cancel := start(ctx); _, _ = g, cancel"
 
 GRAMMAR = Grammar(
     USES,
@@ -73,29 +114,32 @@ GRAMMAR = Grammar(
     [
         ("L#: for ; flip(); cancel() {@}", LOOP),
         ("L#: select { case <-ctx.Done():@ default:@}", CHOICE),
+        ("if ctx.Err() != nil {@}", []),
+        ("if err := ctx.Err(); err == nil {@} else {@}", []),
     ],
     DECLARATIONS,
-    literal_start="defer checkpoint()()",
+    literal_start="defer checkpoint()(); t := newTest(); defer finish(t)",
     literals_assign=False,
 )
 
 
 def draw_function(rng, number):
-    body = f"{DECLARATIONS}\n{draw_body(rng, GRAMMAR)}"
+    body = f"root, stop := start(fresh()); _ = stop; {DECLARATIONS}\n{draw_body(rng, GRAMMAR)}"
     if number < RECEIVERS:
-        return f"func F{number}(ctx context.Context) {{\n{body}\n}}"
+        return f"func F{number}(ctx context.Context, t testing.TB) {{\n{body}\n}}"
     # An entry point's own placeholders would stay.
-    return f"func FEntry{number}() {{\n{body}\n}}".replace(USES[1], USES[0])
+    return f"func FEntry{number}(t testing.TB) {{\n{body}\n}}".replace(USES[1], USES[0])
 
 
 def call_of(number):
-    return "made = nil; " + (f"F{number}(fresh())" if number < RECEIVERS else f"FEntry{number}()")
+    call = f"F{number}(fresh(), t)" if number < RECEIVERS else f"FEntry{number}(t)"
+    return f"made = nil; t := newTest(); defer finish(t); {call}"
 
 
 def main():
     rng = random.Random(int(os.environ.get("SEED", 1)))
     functions = "\n".join(draw_function(rng, number) for number in range(FUNCTIONS))
-    lines = write_module(MAIN, 'import  "context"\n' + functions, map(call_of, range(FUNCTIONS)))
+    lines = write_module(MAIN, 'import  ("context"; "testing")\n' + functions, map(call_of, range(FUNCTIONS)))
 
     options = ["--out", "../patches", "--target", "m.slow*", "--entry", "m.main", "--stage-size", "100000"]
     options += ["--entry", "m.FEntry*", "--entry-context"]
