@@ -1,8 +1,7 @@
 # Notes
 
 ## Open questions
-- **Has a variable ended if the one that it was derived from has?** Here it hasn't, as before. So after
-  `c := context.WithValue(ctx, k, v); <-ctx.Done()`, an entry point passes `c` with no warning.
+None.
 
 ## Rules that must always hold
 1. Every stage that I'm offered passes type checking, on top of the stages before it.
@@ -66,15 +65,15 @@
   could recover. Code that's only dead after a stub of mine or a `t.Skip` is planned as if that returned.
 - A literal runs where it's written, and where it or its variable is called or passed. One that's deferred
   also runs at each exit that follows, but not at `os.Exit` or `log.Fatal`. What it assigns counts after it.
-- A context variable has ended once its function calls the cancel function that was returned with it,
-  calls `Wait` on a value that was returned with it, or receives from its `Done()`. That lasts until the
-  variable is next assigned. It doesn't count if it's deferred, inside another literal, or can't lead to
-  the call. The plan still passes the context, with one warning for each line.
-- A cancel function takes and returns nothing but errors, or has "cancel" in its name. It, or the value
-  with `Wait`, still counts after `ctx = context.WithValue(ctx, k, v)`, but not once either is replaced.
-  A handler's context variable is `r.Context()`, or one that's assigned just that.
-- A call that's deferred comes after an ending that follows the `defer`, as in
-  `defer Query(); <-ctx.Done()`.
+- README.md lists the endings that are seen. One lasts until the variable is given a context that isn't
+  made from the ended one, or its `Err()` is found to be nil. It doesn't count if it's inside another
+  literal, unless that's deferred or assigns the variable, or if it can't lead to the call. The plan still
+  passes the context, with one warning for each line.
+- A cancel function takes and returns nothing but errors, or has "cancel" in its name. A copy of it counts
+  too, but not a variable that has been given something else. A request stands for its context.
+- A call is given a context as an argument or as its receiver, but not by a value that's taken from it, such
+  as `ctx.Value(k)`. `req.WithContext(ctx)` only ends with `ctx`.
+- A call that's deferred comes after an ending that follows the `defer`, as in `defer Query(); <-ctx.Done()`.
 - A closure uses the context of the function around it, unless it receives its own or its hook changes.
   So work that's started with `go` or `defer` is canceled along with its caller.
 - A callback is a literal, a named function or a method value that has a context parameter. It's passed

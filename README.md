@@ -31,11 +31,23 @@ patches. There's none for a callback that isn't followed, since the call to it i
 
 A placeholder that's only compared, or is only a default for a nil context, stays. If a function's own
 code, or a call such as `Handle(w, nil)`, shows that its context may be nil where it would be passed, the
-plan is refused until you've ruled that out.
+plan is refused until you've ruled that out. That includes wherever a failure can reach, after
+`ctx, err := Begin(ctx)` or `ctx, found := m[k]`. An error that's never tested shows nothing.
 
-If a function's own code shows that its context has ended where the plan passes it, as after `cancel()`,
-a group's `Wait` or `<-ctx.Done()`, there's a warning. That call would stop at once, so look at it.
-A nil or an ended context that shows only in some other way, such as in a helper, isn't seen.
+If a function's own code shows that its context has ended where the plan passes it, there's a warning.
+That call would stop at once, so look at it. These endings are seen:
+- After the `cancel()` or the group's `Wait` that was returned with the context.
+- After `<-ctx.Done()`, even by way of a variable, as in `done := ctx.Done(); <-done`.
+- Where `ctx.Err()` or `context.Cause(ctx)` has been found not to be nil.
+- In the literal of `context.AfterFunc(ctx, …)`.
+- Where a deferred cancel has already run: in an earlier `defer`, a `t.Cleanup` literal, or a subtest after
+  `t.Parallel()`. `t.Cleanup(cancel)` has run by an earlier cleanup, and `t.Context()` has ended in any.
+- Where the context was made from one that has ended in any of these ways. It's made from another if it's
+  the result of any call that's given that one, except `context.WithoutCancel`. So a helper of yours that
+  detaches a context gets a needless warning.
+
+A nil or an ended context that shows only in some other way, such as in a helper or through a pointer,
+isn't seen.
 
 A guard that stops is as good as one that returns, as in `if ctx == nil { log.Fatal("none") }`. These stop:
 `panic`, `os.Exit`, `syscall.Exit`, `runtime.Goexit`, the `Fatal`, `Panic`, `FailNow` and `Skip` calls of log

@@ -349,7 +349,10 @@ test "a deferred cancel has run by the time of an earlier defer, a parallel subt
     func LateParallel(c C, t T) { c, stop := start(c); defer stop(); t.Run("", func(t T) { t.Parallel(); slow() }) }
     func LateParallelDefer(c C, t T) { c, stop := start(c); t.Run("", func(t T) { defer slow(); t.Parallel() }); stop() }
     func LateOwn(c C, t T) { t.Cleanup(func() { c := t.Context(); slow(c) }) }
-    func Later(c C) { c, stop := start(c); defer stop(); defer slow(); defer func() { slow() }() }
+    func LatePanic(c C) { c, stop := start(c); defer slow(); defer stop(); for { func() { panic(1) }() } }
+    func LateEarlier(c C, b func() bool) { d, stop := start(c); for b() { c := context.WithValue(d, 1, 1); if b() { stop(); return }; defer func() { slow(c) }() } }
+    func Endless(c C) { for { c, stop := start(c); defer func() { slow(c) }(); stop() } }
+    func InTime(c C) { c, stop := start(c); defer stop(); defer slow(); defer func() { slow() }() }
     func Serial(c C, t T) { c, stop := start(c); defer stop(); t.Run("", func(t T) { slow(); t.Parallel() }) }
     func Inner(c C, t T) { c, stop := start(t.Context()); defer stop(); t.Run("", func(t T) { t.Cleanup(func() { slow() }) }) }
     func Cleaned(c C, t T) { c, stop := start(t.Context()); t.Cleanup(stop); t.Run("", func(t T) { t.Parallel(); slow() }) }

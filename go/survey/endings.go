@@ -7,15 +7,34 @@ import (
 	"strings"
 )
 
-// An endingReader follows one context variable through a function, to see where the function's own
-// code shows that it has ended. The variable may be a request, which stands for its context.
+// A handle is a cell by which code can end a context, or find that it has ended.
+type handle struct {
+	cell cell
+	role role
+}
+
+type role int
+
+const (
+	asContext  role = iota + 1 // that context, or one that it's made from
+	asReturned                 // a value that was returned with such a context
+	asDone                     // what its Done() returned
+	asErr                      // what its Err() returned
+)
+
+// An ending says that a context ends in some phase of a function, or else that it would by a handle. The
+// context has no cell once that's overwritten, but a deferred call may still have it.
+type ending struct {
+	of   cell
+	by   handle
+	when phase
+	exit *step // that function's, if the phase is still to come
+}
+
+// An endingReader follows a function's contexts, to see where its own code shows that one has ended.
 type endingReader struct {
-	*fileSurveyor
-	variable  types.Object
-	isRequest bool
-	steps     []*step
-	// An entry point's variable doesn't.
-	replacesPlaceholders bool
+	parentReader
+	isLate map[cellAtCall]bool
 }
 
 // hasEnded reports whether the context that the plan would pass at a call may have ended by then.
@@ -26,188 +45,185 @@ func (s *fileSurveyor) hasEnded(holder *function, call *ast.CallExpr) bool {
 
 // isLate reports whether one of holder's variables may have ended by the time of a call.
 func (s *fileSurveyor) isLate(holder *function, passed types.Object, call *ast.CallExpr) bool {
-	if s.lateCalls[passed] == nil {
-		s.lateCalls[passed] = endingReader{
-			fileSurveyor: s, variable: passed, steps: s.stepsOf(holder),
-			isRequest: holder.HasContext && holder.carrier.isRequest, replacesPlaceholders: holder.HasContext,
-		}.findLateCalls()
+	if s.lateCalls[holder] == nil {
+		r := endingReader{parentReader{s, holder}, map[cellAtCall]bool{}}
+		for _, p := range pointsFrom(s.stepsOf(holder)[0], r) {
+			if p.step.call != nil && p.fact.when == already {
+				r.markLate(p.fact.of, p.step.call)
+			}
+		}
+		s.lateCalls[holder] = r.isLate
 	}
-	return s.lateCalls[passed][call]
+	return s.lateCalls[holder][cellAtCall{cell{at: passed.Pos()}, call}]
 }
 
-// findLateCalls returns the calls that an ending leads to. A placeholder that's an argument goes with
-// the call that it's given to.
-func (r endingReader) findLateCalls() map[*ast.CallExpr]bool {
-	isLate := map[*ast.CallExpr]bool{}
-	mark := func(call *ast.CallExpr) {
-		isLate[call] = true
-		for _, argument := range call.Args {
-			if inner, ok := ast.Unparen(argument).(*ast.CallExpr); ok && r.isPlaceholder(inner) {
-				isLate[inner] = true
+// markLate has a placeholder that's an argument go with the call that it's given to.
+func (r endingReader) markLate(c cell, call *ast.CallExpr) {
+	r.isLate[cellAtCall{c, call}] = true
+	for _, argument := range call.Args {
+		if inner, ok := ast.Unparen(argument).(*ast.CallExpr); ok && r.isPlaceholder(inner) {
+			r.isLate[cellAtCall{c, inner}] = true
+		}
+	}
+}
+
+func (r endingReader) subject(e ending) cell { return e.of }
+
+func (r endingReader) withSubject(e ending, c cell) ending {
+	e.of = c
+	return e
+}
+
+// A deferred call is given its context at once, but a literal only reads the variable when it runs.
+func (r endingReader) later(at *step, then, now ending) ending {
+	work := at.postponed
+	// Within a phase, what's postponed last runs first.
+	if now.exit == at.exit && (now.when < work.when || now.when == work.when && then.when == never) {
+		now = ending{of: now.of, when: already}
+	}
+	if work.call != nil && now.when == already {
+		r.markLate(then.of, work.call)
+	}
+	return now
+}
+
+func (r endingReader) after(s *step, e ending) []ending {
+	switch work := s.postpones(); {
+	case e == ending{}:
+		return r.madeBy(s)
+	case s.writes != nil:
+		return r.afterWrites(s, e)
+	case s.test != nil:
+		return r.afterTest(s, e)
+	case e.when != never:
+	case !s.isDeferred && r.endsAt(s, e.by):
+		return []ending{e, e.ended()}
+	case work != nil && r.endsIn(work, e.by):
+		return []ending{e, {of: e.of, when: work.when, exit: s.exit}}
+	}
+	return []ending{e}
+}
+
+// ended only keeps a handle whose error a later test may look at.
+func (e ending) ended() ending {
+	if e.when = already; e.by.role == asReturned || e.by.role == asDone {
+		e.by = handle{}
+	}
+	return e
+}
+
+// madeBy returns how the contexts that are new at a step can end.
+func (r endingReader) madeBy(s *step) (found []ending) {
+	if s == s.exit.first {
+		return []ending{{of: s.exit.testContext(), when: beforeCleanups, exit: s.exit}}
+	}
+	for _, w := range s.writes {
+		if !r.kind.isIn(w.typ) {
+			continue
+		}
+		found = append(found, ending{of: w.to, by: handle{w.to, asContext}})
+		for _, other := range s.writtenWith(w) {
+			if !tellsOfFailure(other.typ) {
+				found = append(found, ending{of: w.to, by: handle{other.to, asReturned}})
+			}
+		}
+		// No step has made these.
+		for _, parent := range slices.DeleteFunc(r.parents(s, w.value), r.holder.hasLocal) {
+			found = append(found, r.afterWrites(s, ending{of: parent, by: handle{parent, asContext}})...)
+		}
+	}
+	return found
+}
+
+func (r endingReader) afterWrites(s *step, e ending) (found []ending) {
+	contexts, handles := []cell{e.of}, []handle{e.by}
+	if s.overwrites(e.of) {
+		contexts[0] = noCell
+	}
+	if s.overwrites(e.by.cell) {
+		handles = nil
+	}
+	for _, w := range s.writes {
+		if r.kind.isIn(w.typ) && slices.Contains(r.parents(s, w.value), e.of) {
+			contexts = append(contexts, w.to)
+		}
+		if e.when == already && r.isErrOf(s, w.value, e) {
+			handles = []handle{{w.to, asErr}}
+		}
+		for role := asContext; role <= asErr && e.when == never; role++ {
+			if r.reads(s, w.value, e.by, role) {
+				handles = append(handles, handle{w.to, role})
 			}
 		}
 	}
-	endings := r.findEndings()
-	if endings == nil {
-		return isLate
+	if handles == nil && e.when != never {
+		handles = []handle{{}}
 	}
-	var ended, exits []*step
-	for _, s := range endings {
-		ended, exits = append(ended, s.next...), append(exits, s.exit)
-	}
-
-	// A deferred call is given the context at once, so any ending of that context that follows counts.
-	for _, s := range reach(endings, r.sinceAssigned) {
-		if s.isDeferred {
-			mark(s.call)
+	for _, of := range contexts {
+		for _, by := range handles {
+			found = append(found, ending{of, by, e.when, e.exit})
 		}
 	}
-	// A deferred literal only reads the variable at the exit, so just the last context's endings count.
-	isLast := map[*step]bool{}
-	for _, s := range reach(exits, r.sinceAssigned) {
-		isLast[s] = true
-	}
-	lastEndings := slices.DeleteFunc(endings, func(s *step) bool { return !isLast[s] })
-	for _, s := range reach(lastEndings, before) {
-		if s.isDeferred {
-			ended = append(ended, s.postponed[0].starts...)
-		}
-	}
-
-	for _, s := range reach(ended, r.untilAssigned) {
-		if s.call != nil {
-			mark(s.call)
-		}
-	}
-	return isLate
+	return found
 }
 
-func (r endingReader) untilAssigned(s *step) []*step {
-	if slices.ContainsFunc(s.targets, r.isVariable) {
-		return nil
-	}
-	return slices.Concat(s.next, s.literals)
-}
-
-func (r endingReader) sinceAssigned(s *step) []*step {
-	if slices.ContainsFunc(s.targets, r.isVariable) {
-		return nil
-	}
-	return before(s)
-}
-
-// before returns the steps that lead to s in its own function or literal.
-func before(s *step) []*step {
-	return slices.DeleteFunc(slices.Clone(s.previous), func(other *step) bool { return other.exit != s.exit })
-}
-
-// findEndings returns the steps that end the context, or show that it has ended.
-func (r endingReader) findEndings() (endings []*step) {
-	for _, s := range r.steps {
-		if r.isContext(receiverOf(s.channel, "Done")) {
-			endings = append(endings, s)
+func (r endingReader) afterTest(s *step, e ending) []ending {
+	switch s.test.verdict(r.info, func(value ast.Expr) bool { return r.isErrOf(s, value, e) }) {
+	case succeeded:
+		if e.when == already {
+			return nil
 		}
-		isReturned := len(s.values) == 1 && slices.ContainsFunc(s.targets, r.isVariable)
-		for i, target := range s.targets {
-			switch {
-			case s.values == nil || r.isVariable(target):
-			case isReturned:
-				for _, later := range r.whileTied(s, target) {
-					if later.call != nil && !later.isDeferred && r.endsBy(later.call, target) {
-						endings = append(endings, later)
-					}
-				}
-			case r.isRequest && r.isContext(nth(s.values, i)):
-				for _, later := range r.whileTied(s, target) {
-					if r.isSame(receiverOf(later.channel, "Done"), target) {
-						endings = append(endings, later)
-					}
-				}
-			}
-		}
+	case failed, suspected:
+		return []ending{e, e.ended()}
 	}
-	return endings
+	return []ending{e}
 }
 
-// whileTied returns the steps after an assignment at which other still belongs to the context. It goes
-// on belonging to one that's derived from it.
-func (r endingReader) whileTied(assignment *step, other ast.Expr) []*step {
-	var from []*step
-	for s := assignment; s != nil; s = s.exit.around { // A literal may assign for the code around it.
-		from = append(from, s.next...)
-	}
-	return reach(from, func(s *step) []*step {
-		for i, target := range s.targets {
-			isReplaced := r.isVariable(target) && (s.values == nil || !r.isDerived(nth(s.values, i)))
-			if isReplaced || r.isSame(target, other) || r.isSame(target, wholeOf(other)) {
-				return nil
-			}
-		}
-		onward := s.onward()
-		if s.hasPostponed {
-			for _, other := range r.steps {
-				if other.isDeferred && other.exit == s {
-					onward = append(onward, other.postponed[0].starts...)
-				}
-			}
-		}
-		return onward
-	})
+// isErrOf reports whether a value is an error that's only nil if an ending hasn't come.
+func (r endingReader) isErrOf(s *step, value ast.Expr, e ending) bool {
+	return r.reads(s, value, e.by, asErr) || e.when == already && r.reads(s, value, handle{e.of, asContext}, asErr)
 }
 
-// isDerived reports whether a value is made from the variable, or from a placeholder that it may replace.
-func (r endingReader) isDerived(value ast.Expr) (isDerived bool) {
-	ast.Inspect(value, func(node ast.Node) bool {
-		switch node := node.(type) {
-		case *ast.Ident:
-			isDerived = isDerived || r.isVariable(node)
-		case *ast.CallExpr:
-			isDerived = isDerived || r.replacesPlaceholders && r.isPlaceholder(node)
-			return !r.isCallTo(node, "context", "WithoutCancel")
-		}
-		return true
-	})
-	return isDerived
+// reads reports whether a value is taken from a handle, and can play a role in its place.
+func (r endingReader) reads(s *step, value ast.Expr, from handle, as role) bool {
+	if from.cell == noCell || from.role != asContext {
+		return from.role == as && from.cell == cellOf(r.info, value)
+	}
+	switch call, isCall := ast.Unparen(value).(*ast.CallExpr); {
+	case as == asReturned:
+		return false
+	case as == asDone:
+		value = receiverOf(value, "Done")
+	case as == asErr && isCall && r.isCallTo(call, "context", "Cause"):
+		value = call.Args[0]
+	case as == asErr:
+		value = receiverOf(value, "Err")
+	}
+	return from.cell == r.contextIn(s, value)
 }
 
-// endsBy reports whether a call waits for a value that was returned with the context, or cancels by it.
-func (r endingReader) endsBy(call *ast.CallExpr, returned ast.Expr) bool {
-	if !r.isSame(call.Fun, returned) {
-		return r.isSame(receiverOf(call, "Wait"), returned)
+// endsAt reports whether a step ends a handle's context, or waits until that has ended.
+func (r endingReader) endsAt(s *step, by handle) bool {
+	return s.call != nil && r.isEnder(s.call.Fun, by) || r.reads(s, s.channel, by, asDone) || r.reads(s, s.awaited, by, asContext)
+}
+
+func (r endingReader) endsIn(work *postponed, by handle) bool {
+	return r.isEnder(work.function, by) || slices.ContainsFunc(stepsFrom(work.starts...), func(s *step) bool { return r.endsAt(s, by) })
+}
+
+// isEnder reports whether a function is the cancel that was returned with a context, or the Wait of a
+// value that was.
+func (r endingReader) isEnder(function ast.Expr, by handle) bool {
+	if by.role != asReturned {
+		return false
 	}
-	signature, ok := r.info.TypeOf(call.Fun).Underlying().(*types.Signature)
+	if cellOf(r.info, function) != by.cell {
+		name, method := nameIn(function)
+		return method != nil && name.Name == "Wait" && cellOf(r.info, method.X) == by.cell
+	}
+	signature, ok := r.info.TypeOf(function).Underlying().(*types.Signature)
 	return ok && areErrors(signature.Params()) && areErrors(signature.Results()) ||
-		strings.Contains(strings.ToLower(types.ExprString(returned)), "cancel")
-}
-
-// isVariable goes by the position too, since a type switch declares a variable for each clause.
-func (r endingReader) isVariable(value ast.Expr) bool {
-	name, ok := ast.Unparen(value).(*ast.Ident)
-	return ok && (name.Pos() == r.variable.Pos() || r.info.Uses[name] == r.variable)
-}
-
-func (r endingReader) isContext(value ast.Expr) bool {
-	if r.isRequest {
-		value = receiverOf(value, "Context")
-	}
-	return r.isVariable(value)
-}
-
-// isSame reports whether two expressions name one variable, or one part of it.
-func (r endingReader) isSame(a, b ast.Expr) bool {
-	first, second := wholeOf(a), wholeOf(b)
-	return first != nil && second != nil && r.info.ObjectOf(first) == r.info.ObjectOf(second) &&
-		types.ExprString(ast.Unparen(a)) == types.ExprString(ast.Unparen(b))
-}
-
-// receiverOf returns x if value is a call of x's method, and otherwise nil.
-func receiverOf(value ast.Expr, method string) ast.Expr {
-	if call, ok := ast.Unparen(value).(*ast.CallExpr); ok {
-		if name, selector := calledName(call); selector != nil && name.Name == method {
-			return selector.X
-		}
-	}
-	return nil
+		strings.Contains(strings.ToLower(types.ExprString(function)), "cancel")
 }
 
 func areErrors(list *types.Tuple) bool {

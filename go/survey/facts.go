@@ -15,6 +15,10 @@ type cell struct {
 
 var noCell cell
 
+// A variable that's declared again, as in a loop, is a new one. A deferred literal may still have an old one.
+func (c cell) old() cell     { return cell{at: -c.at} }
+func (c cell) current() cell { return cell{max(c.at, -c.at), c.part} }
+
 // cellOf returns the cell that a value is read from or assigned to, even if it's converted.
 func cellOf(info *types.Info, value ast.Expr) cell {
 	switch value := ast.Unparen(value).(type) {
@@ -39,6 +43,8 @@ func cellOf(info *types.Info, value ast.Expr) cell {
 	return noCell
 }
 
+func (f *function) hasLocal(c cell) bool { return c.part == "" && spans(f.node, c.at) }
+
 // A write gives a cell a value. Several may share one value, if that has several results.
 type write struct {
 	to            cell
@@ -46,6 +52,13 @@ type write struct {
 	value         ast.Expr   // A parameter, a range or a declaration may have none.
 	isDeclaration bool
 	isZero        bool
+}
+
+// writtenWith returns the writes that get the other results of w's value.
+func (s *step) writtenWith(w write) []write {
+	return slices.DeleteFunc(slices.Clone(s.writes), func(other write) bool {
+		return w.value == nil || other.value != w.value || other.to == w.to
+	})
 }
 
 func (s *step) overwrites(c cell) bool {
@@ -62,8 +75,9 @@ type logic[F comparable] interface {
 	after(*step, F) []F
 	// Only a fact about a cell that a literal writes comes back out of that literal.
 	subject(F) cell
+	withSubject(F, cell) F
 	// later returns what holds for work that a step has postponed, if then has led to now at the exit.
-	later(at *step, work postponed, then, now F) F
+	later(at *step, then, now F) F
 }
 
 // A point is a fact that may hold just before a step.
@@ -104,10 +118,12 @@ func (s *search[F]) add(p point[F], causes ...int) {
 }
 
 func (s *search[F]) advance(from int) {
-	at := s.points[from].step
-	facts := s.after(at, s.points[from].fact)
-	if zero := *new(F); s.points[from].fact == zero {
-		facts = append(facts, zero)
+	at, before := s.points[from].step, s.points[from].fact
+	facts := s.after(at, before)
+	if subject := s.subject(before); before == *new(F) {
+		facts = append(facts, before)
+	} else if at.exit.hasPostponed && at.declares(subject) {
+		facts = append(facts, s.after(at, s.withSubject(before, subject.old()))...)
 	}
 	for _, fact := range facts {
 		onward := at.onward()
@@ -120,24 +136,33 @@ func (s *search[F]) advance(from int) {
 	}
 }
 
-// runPostponed hands a fact at an exit to the work that was postponed on its way there. A variable
-// that's declared again is a new one, so that's an exit for the old one.
+// runPostponed hands a fact at an exit to the work that was postponed on its way there.
 func (s *search[F]) runPostponed(end int) {
-	now := s.points[end]
-	exit, subject := now.step.exit, s.subject(now.fact)
-	if !exit.hasPostponed || now.step != exit && !now.step.declares(subject) {
+	exit, now := s.points[end].step, s.points[end].fact
+	if !exit.hasPostponed {
 		return
 	}
-	reach(s.causes[end], func(earlier int) []int {
+	subject := s.subject(now).current()
+	var last []int // before its variable was declared again, if it was
+	reach([]int{end}, func(at int) []int {
+		if s.subject(s.points[at].fact) != subject {
+			return s.causes[at]
+		}
+		last = append(last, s.causes[at]...)
+		return nil
+	})
+	reach(last, func(earlier int) []int {
 		then := s.points[earlier]
 		if then.step == exit.first || then.step.declares(subject) {
 			return nil
 		}
-		if then.step.exit == exit {
-			for _, work := range then.step.postponed {
-				fact := s.later(then.step, work, then.fact, now.fact)
-				for _, start := range work.starts {
-					s.add(point[F]{start, fact})
+		if then.step.exit == exit && then.step.postponed != nil {
+			fact := s.later(then.step, then.fact, s.withSubject(now, subject))
+			for _, start := range then.step.postponed.starts {
+				s.add(point[F]{start, fact})
+				// A subtest may have deferred a call before it paused.
+				if paused, ok := s.index[point[F]{start, then.fact}]; ok && start.call != nil {
+					s.add(point[F]{start, fact}, paused)
 				}
 			}
 		}

@@ -5,20 +5,54 @@ import (
 	"slices"
 )
 
+// A phase is when something happens. Those that follow a function's exit are in the order that they run.
+type phase int
+
+const (
+	never phase = iota
+	already
+	withDefers
+	withParallelSubtests
+	beforeCleanups // t.Context() ends here
+	withCleanups
+)
+
 // postponed is work that only runs once its function has reached its exit.
 type postponed struct {
+	when     phase
 	function ast.Expr
-	starts   []*step // if that's a literal
+	starts   []*step       // where it goes on, if that's in a literal
+	call     *ast.CallExpr // if it's deferred
 }
 
 // linkLiterals finds where each literal may run: where it's written, and where it's called or passed.
 func (t *tracer) linkLiterals() {
 	for _, s := range t.calls {
-		if s.isDeferred {
-			s.postpone(postponed{s.call.Fun, t.literalsIn(s.call.Fun)})
-			s.postpone(postponed{nil, t.literalsIn(s.call.Args...)})
-		} else {
-			s.run(slices.Concat(t.literalsIn(s.call.Fun), t.literalsIn(s.call.Args...)))
+		var last ast.Expr
+		if s.call.Args != nil {
+			last = s.call.Args[len(s.call.Args)-1]
+		}
+		called, passed := t.literalsIn(s.call.Fun), t.literalsIn(s.call.Args...)
+		switch {
+		case t.isCallTo(s.call, "context", "AfterFunc"):
+			s.literals = []*step{{awaited: s.call.Args[0], literals: passed, exit: s.exit}}
+		case t.isCallTo(s.call, "testing", "Cleanup"):
+			s.postponeFor(cellOf(t.info, receiverOf(s.call, "Cleanup")), &postponed{when: withCleanups, function: last, starts: passed})
+		case s.isDeferred:
+			s.postpone(&postponed{withDefers, s.call.Fun, slices.Concat(called, passed), s.call})
+		case t.isCallTo(s.call, "testing", "Run"):
+			pauses := slices.DeleteFunc(stepsFrom(passed...), func(s *step) bool {
+				return s.call == nil || !t.isCallTo(s.call, "testing", "Parallel")
+			})
+			if len(pauses) > 0 {
+				s.postponeFor(cellOf(t.info, receiverOf(s.call, "Run")), &postponed{when: withParallelSubtests, starts: pauses})
+			}
+			fallthrough
+		default:
+			if slices.ContainsFunc(called, t.unwindsCaller) {
+				s.next = append(s.next, &step{fate: unwinds, next: []*step{s.exit}, exit: s.exit})
+			}
+			s.run(slices.Concat(called, passed))
 		}
 	}
 	for _, first := range t.firstOf {
@@ -26,6 +60,13 @@ func (t *tracer) linkLiterals() {
 			first.exit.returnsTo = first.exit.around.next
 		}
 	}
+}
+
+// unwindsCaller reports whether a literal's code shows that it may panic.
+func (t *tracer) unwindsCaller(first *step) bool {
+	body := stepsFrom(first)
+	return slices.ContainsFunc(body, func(s *step) bool { return s.fate == unwinds }) &&
+		!slices.ContainsFunc(body, func(s *step) bool { return s.isDeferred && t.recovers(s.call) })
 }
 
 // literalsIn returns the first steps of the literals that some values may be.
@@ -46,10 +87,40 @@ func (s *step) run(literals []*step) {
 	}
 }
 
-func (s *step) postpone(work postponed) {
-	s.postponed, s.exit.hasPostponed = append(s.postponed, work), true
+// postpone gives some work a step of its own, after s and what s has postponed before.
+func (s *step) postpone(work *postponed) {
+	for s.postpones() != nil {
+		s = s.next[0]
+	}
+	s.next, s.exit.hasPostponed = []*step{{postponed: work, next: s.next, exit: s.exit}}, true
 	for _, start := range work.starts {
 		start.previous = append(start.previous, s.exit)
 		start.exit.returnsTo = append(start.exit.returnsTo, s.exit)
 	}
+}
+
+// postpones returns the work whose step comes next, if any does.
+func (s *step) postpones() *postponed {
+	if len(s.next) != 1 {
+		return nil
+	}
+	return s.next[0].postponed
+}
+
+// postponeFor has work wait for the function that a test belongs to, and for each literal in between.
+func (s *step) postponeFor(test cell, work *postponed) {
+	last := s.exitOf(test)
+	for ; s.exit != last; s = s.exit.around {
+		s.postpone(work)
+	}
+	s.postpone(work)
+}
+
+// exitOf returns the exit of the literal around s that declares a cell, or else of the whole function.
+func (s *step) exitOf(c cell) *step {
+	exit := s.exit
+	for exit.around != nil && !spans(exit.function, c.at) {
+		exit = exit.around.exit
+	}
+	return exit
 }

@@ -114,7 +114,12 @@ func (r *nilReader) comparesWithNil(s *step, c cell) bool {
 
 func (r *nilReader) subject(f nilFact) cell { return f.of }
 
-func (r *nilReader) later(_ *step, _ postponed, _, now nilFact) nilFact { return now }
+func (r *nilReader) withSubject(f nilFact, c cell) nilFact {
+	f.of = c
+	return f
+}
+
+func (r *nilReader) later(_ *step, _, now nilFact) nilFact { return now }
 
 func (r *nilReader) after(s *step, f nilFact) (facts []nilFact) {
 	switch {
@@ -138,16 +143,14 @@ func (r *nilReader) after(s *step, f nilFact) (facts []nilFact) {
 		}
 		for _, w := range s.writes {
 			if cellOf(r.info, w.value) == f.of && r.isFollowed(w) {
-				facts = append(facts, nilFact{w.to, f.held, f.origin, f.isStale})
+				facts = append(facts, r.withSubject(f, w.to))
 			}
 		}
 	}
 	return facts
 }
 
-func (r *nilReader) isLocal(c cell) bool { return c.part == "" && spans(r.holder.node, c.at) }
-
-func (r *nilReader) isFollowed(w write) bool { return r.isLocal(w.to) && r.kind.isIn(w.typ) }
+func (r *nilReader) isFollowed(w write) bool { return r.holder.hasLocal(w.to) && r.kind.isIn(w.typ) }
 
 // given returns what a write puts in its variable, apart from what it copies from another.
 func (r *nilReader) given(s *step, w write) (facts []nilFact) {
@@ -161,8 +164,8 @@ func (r *nilReader) given(s *step, w write) (facts []nilFact) {
 	case isCall && (r.isPlaceholder(call) || r.packageCalled(call) == "context"):
 		return []nilFact{{of: w.to, held: aValue}}
 	}
-	for _, other := range s.writes {
-		if w.value != nil && other.value == w.value && other.to != w.to && tellsOfFailure(other.typ) {
+	for _, other := range s.writtenWith(w) {
+		if tellsOfFailure(other.typ) {
 			facts = append(facts, nilFact{of: w.to, held: untested, origin: origin{s, w.to, other.to}})
 		}
 	}
@@ -261,7 +264,7 @@ func (r *nilReader) isCopy(s *step, value ast.Expr, c cell) bool {
 // but a local variable, so a copy of anything else doesn't count.
 func (r *nilReader) copiedFrom(s *step, c cell) cell {
 	for _, w := range s.writes {
-		if w.to == c && r.isLocal(cellOf(r.info, w.value)) {
+		if w.to == c && r.holder.hasLocal(cellOf(r.info, w.value)) {
 			return cellOf(r.info, w.value)
 		}
 	}

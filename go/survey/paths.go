@@ -10,18 +10,18 @@ import (
 // A step is one thing that a function does: a call, a receive, an assignment or a test. An empty one is
 // where paths meet.
 type step struct {
-	call            *ast.CallExpr
-	isDeferred      bool
-	fate            fate
-	channel         ast.Expr
-	targets, values []ast.Expr // A declaration or a range may have no values.
-	writes          []write
-	test            *test
-	choice          ast.Stmt // the if or the switch that ends here
+	call       *ast.CallExpr
+	isDeferred bool
+	fate       fate
+	channel    ast.Expr
+	awaited    ast.Expr // the context that AfterFunc waits for
+	writes     []write
+	test       *test
+	choice     ast.Stmt // the if or the switch that ends here
 
 	next      []*step // in the same function or literal
 	literals  []*step // the first steps of those that are written, called or passed here
-	postponed []postponed
+	postponed *postponed
 	previous  []*step // even in another literal
 	exit      *step   // the last step of the function or literal that it's in
 
@@ -35,6 +35,11 @@ type step struct {
 }
 
 func (s *step) onward() []*step { return slices.Concat(s.next, s.literals) }
+
+// stepsFrom returns some steps, and all that follow in the same function or literal.
+func stepsFrom(starts ...*step) []*step {
+	return reach(starts, func(s *step) []*step { return s.next })
+}
 
 // reach returns some steps and all that they lead to, where onward says what may follow each.
 func reach[T comparable](from []T, onward func(T) []T) []T {
@@ -62,8 +67,7 @@ type jump struct {
 
 // A tracer links a function's steps in the order that they may happen. Any condition may go either way.
 type tracer struct {
-	*surveyor
-	info      *types.Info
+	*fileSurveyor
 	at, exit  *step
 	landings  map[jump]*step
 	labels    map[ast.Node]types.Object
@@ -74,9 +78,9 @@ type tracer struct {
 	deadAfter map[*step]*step // what would follow a call if it returned
 }
 
-func (s *surveyor) newTracer(info *types.Info) *tracer {
+func (s *fileSurveyor) newTracer() *tracer {
 	return &tracer{
-		surveyor: s, info: info, landings: map[jump]*step{}, labels: map[ast.Node]types.Object{},
+		fileSurveyor: s, landings: map[jump]*step{}, labels: map[ast.Node]types.Object{},
 		firstOf: map[*ast.FuncLit]*step{}, literalIn: map[cell][]*step{}, deadAfter: map[*step]*step{},
 	}
 }
@@ -84,7 +88,7 @@ func (s *surveyor) newTracer(info *types.Info) *tracer {
 // stepsOf returns the steps that can happen in a function and its literals, beginning with its first.
 func (s *fileSurveyor) stepsOf(f *function) []*step {
 	if s.steps[f] == nil {
-		t := s.newTracer(s.info)
+		t := s.newTracer()
 		first := t.traceBody(f.node)
 		t.linkLiterals()
 		s.steps[f] = t.withDeadCode(reach([]*step{first}, (*step).onward))
@@ -182,7 +186,7 @@ func (t *tracer) leave(s *step) {
 
 // finish ends the path at a call that doesn't return.
 func (t *tracer) finish(call *step) {
-	if call.fate = t.fateOf(t.info, call.call); call.fate == returns {
+	if call.fate = t.fateOf(call.call); call.fate == returns {
 		return
 	}
 	if call.fate == unwinds {
@@ -312,7 +316,7 @@ func (t *tracer) declare(names, values []ast.Expr) {
 }
 
 func (t *tracer) assign(targets, values []ast.Expr) []write {
-	s := t.add(&step{targets: targets, values: values})
+	s := t.add(&step{})
 	for i, target := range targets {
 		to := cellOf(t.info, target)
 		if to == noCell {
@@ -326,7 +330,7 @@ func (t *tracer) assign(targets, values []ast.Expr) []write {
 		if literal, ok := w.value.(*ast.FuncLit); ok {
 			t.literalIn[to] = append(t.literalIn[to], t.firstOf[literal])
 		}
-		for exit := t.exit; exit.around != nil && !spans(exit.function, to.at); exit = exit.around.exit {
+		for exit := t.exit; exit != s.exitOf(to); exit = exit.around.exit {
 			exit.outerWrites[to] = true
 		}
 	}

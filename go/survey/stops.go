@@ -25,9 +25,9 @@ var libraryFates = map[string]fate{
 }
 
 // fateOf takes a call to return, unless the code shows that it can't.
-func (s *surveyor) fateOf(info *types.Info, call *ast.CallExpr) fate {
+func (s *fileSurveyor) fateOf(call *ast.CallExpr) fate {
 	name, _ := calledName(call)
-	switch called := info.Uses[name].(type) {
+	switch called := s.info.Uses[name].(type) {
 	case *types.Builtin:
 		if called.Name() == "panic" {
 			return unwinds
@@ -46,7 +46,7 @@ func (s *surveyor) fateOf(info *types.Info, call *ast.CallExpr) fate {
 func (s *surveyor) fateOfOwn(f *function) fate {
 	if _, isKnown := s.fates[f]; !isKnown && f.hasBody() {
 		s.fates[f] = returns // for a recursion
-		s.fates[f] = s.findFate(f)
+		s.fates[f] = f.file.findFate(f)
 	}
 	return s.fates[f]
 }
@@ -56,7 +56,7 @@ func (f *function) hasBody() bool {
 	return ok && declaration.Body != nil
 }
 
-func (s *surveyor) findFate(f *function) fate {
+func (s *fileSurveyor) findFate(f *function) fate {
 	untilUnwound := func(at *step) []*step {
 		if at.fate == unwinds {
 			return nil
@@ -64,8 +64,8 @@ func (s *surveyor) findFate(f *function) fate {
 		return at.next
 	}
 	found := halts
-	for _, at := range reach([]*step{s.newTracer(f.info).traceBody(f.node)}, untilUnwound) {
-		if at == at.exit || at.isDeferred && s.mayRecover(f.info, at.call) {
+	for _, at := range reach([]*step{s.newTracer().traceBody(f.node)}, untilUnwound) {
+		if at == at.exit || at.isDeferred && s.mayRecover(at.call) {
 			return returns
 		}
 		if at.fate == unwinds {
@@ -75,28 +75,34 @@ func (s *surveyor) findFate(f *function) fate {
 	return found
 }
 
-// mayRecover reports whether a deferred call could turn a panic into a return.
-func (s *surveyor) mayRecover(info *types.Info, call *ast.CallExpr) bool {
+// recovers reports whether a deferred call's own code turns a panic into a return.
+func (s *fileSurveyor) recovers(call *ast.CallExpr) bool {
 	if literal, ok := ast.Unparen(call.Fun).(*ast.FuncLit); ok {
-		return callsRecover(info, literal)
+		return s.callsRecover(literal)
 	}
 	name, _ := calledName(call)
-	switch called := info.Uses[name].(type) {
+	f := s.functionNamed(name)
+	return f != nil && f.hasBody() && f.file.callsRecover(f.node)
+}
+
+// mayRecover also counts a call whose code isn't known, unless it's the standard library's.
+func (s *fileSurveyor) mayRecover(call *ast.CallExpr) bool {
+	name, _ := calledName(call)
+	switch called := s.info.Uses[name].(type) {
 	case *types.Builtin:
 		return false
 	case *types.Func:
-		if f := s.declared[called.Pos()]; f != nil {
-			return !f.hasBody() || callsRecover(f.info, f.node)
-		}
 		receiver := called.Signature().Recv()
-		return receiver != nil && types.IsInterface(receiver.Type()) || strings.HasPrefix(s.placeOf(called.Pos()), "vendor/")
+		isAbstract := receiver != nil && types.IsInterface(receiver.Type())
+		return isAbstract || strings.HasPrefix(s.placeOf(called.Pos()), "vendor/") || s.recovers(call)
 	}
-	return true
+	_, isLiteral := ast.Unparen(call.Fun).(*ast.FuncLit)
+	return !isLiteral || s.recovers(call)
 }
 
-func callsRecover(info *types.Info, function ast.Node) bool {
+func (s *fileSurveyor) callsRecover(function ast.Node) bool {
 	for node := range ast.Preorder(function) {
-		if name, ok := node.(*ast.Ident); ok && info.Uses[name] == types.Universe.Lookup("recover") {
+		if name, ok := node.(*ast.Ident); ok && s.info.Uses[name] == types.Universe.Lookup("recover") {
 			return true
 		}
 	}

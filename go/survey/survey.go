@@ -49,7 +49,7 @@ type function struct {
 	carrier   *carrier
 	node      ast.Node // a FuncDecl, a FuncLit, an interface method's FuncType, a variable's spec, or a hook
 	syntax    *ast.FuncType
-	info      *types.Info
+	file      *fileSurveyor
 
 	hook   *hook // if it's one
 	links  []link
@@ -107,8 +107,8 @@ type fileSurveyor struct {
 	keepsPlaceholder map[token.Pos]bool
 
 	steps map[*function][]*step
-	// For each context variable, the calls that may be made after it has ended.
-	lateCalls map[types.Object]map[*ast.CallExpr]bool
+	// The calls that may be made after a context has ended.
+	lateCalls map[*function]map[cellAtCall]bool
 }
 
 func Of(module *load.Module, typeName, placeholderName string, followed []int, withVariables bool) (*Survey, error) {
@@ -130,7 +130,7 @@ func Of(module *load.Module, typeName, placeholderName string, followed []int, w
 				surveyor: s, file: file, info: p.Info,
 				slotOf: map[ast.Expr]slot{}, parameterOf: map[ast.Expr]*function{}, isStored: map[*ast.Ident]bool{},
 				nils: map[*function]*nilReader{}, conversions: map[int]token.Pos{}, keepsPlaceholder: map[token.Pos]bool{},
-				steps: map[*function][]*step{}, lateCalls: map[types.Object]map[*ast.CallExpr]bool{},
+				steps: map[*function][]*step{}, lateCalls: map[*function]map[cellAtCall]bool{},
 			})
 		}
 	}
@@ -269,7 +269,7 @@ func (s *fileSurveyor) addDeclared(name string, ident *ast.Ident, node ast.Node,
 
 // add takes no signature for an initializer.
 func (s *fileSurveyor) add(name string, node ast.Node, signature *types.Signature) *function {
-	f := &function{id: len(s.functions), signature: signature, node: node, info: s.info}
+	f := &function{id: len(s.functions), signature: signature, node: node, file: s}
 	if signature != nil {
 		f.carrier = s.kind.carrierOf(signature)
 	}

@@ -140,8 +140,8 @@ func (s *fileSurveyor) packageCalled(call *ast.CallExpr) string {
 }
 
 // isDefault reports whether a placeholder is only there for when holder's context is nil.
-func (w *walk) isDefault(holder *function, placeholder *ast.CallExpr) bool {
-	return holder.carrier != nil && w.nilsOf(holder).isDefault(holder.carrier.variable, placeholder)
+func (s *fileSurveyor) isDefault(holder *function, placeholder *ast.CallExpr) bool {
+	return holder.carrier != nil && s.nilsOf(holder).isDefault(holder.carrier.variable, placeholder)
 }
 
 func (w *walk) visitCall(call *ast.CallExpr, holder func() *function) {
