@@ -1554,3 +1554,49 @@ test "there's a warning for a context that's made from one that has ended" with 
     `
   expect run_on(code, "--entry m.main --entry-context") == CommandResult { stdout, stderr }
 }
+
+test "there's a warning for a handler that has replaced its request" with scenarios {
+  code = `
+    package main
+
+    import (
+      "context"
+      "net/http"
+    )
+
+    func Query() {}
+
+    func Handle(w http.ResponseWriter, req *http.Request) {
+      Query()
+      req, err := http.NewRequest("GET", "http://backend"+req.URL.Path, nil)
+      if err != nil {
+        return
+      }
+      Query() // replaced
+    }
+
+    type key struct{}
+
+    func Tag(w http.ResponseWriter, req *http.Request) {
+      req = req.WithContext(context.WithValue(req.Context(), key{}, 1))
+      Query()
+    }
+
+    func main() {
+      http.HandleFunc("/", Handle)
+      http.HandleFunc("/tag", Tag)
+    }
+    `
+  stdout = `
+    Stage 1 of 1
+      adds a context to m.Query (main.go:8)
+
+    The plan changes 1 signature in 1 stage. Each stage type-checks.
+
+    `
+  stderr = `
+    ctxplan: warning: m.Handle passes on its request's context at main.go:16, after it has replaced the request
+
+    `
+  expect run_on(code, "--entry m.main") == CommandResult { stdout, stderr }
+}
