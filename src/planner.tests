@@ -691,3 +691,27 @@ test "a guard that really stops is as good as a return" {
   expect outcome_of(helper, body.replace("CALL", call)).replace(call, "return")
     == outcome_of("", body.replace("CALL", "return"))
 }
+
+test "a request isn't replaced by one from a call that's given it or its context" {
+  (body, count) = each(
+    (`r = r.WithContext(context.Background()); slow()`, 0),
+    (`r, _ = http.NewRequestWithContext(context.TODO(), "", "", nil); slow()`, 0),
+    (`r = other.WithContext(context.WithoutCancel(r.Context())); slow()`, 1),
+    (`var next *http.Request; if r.Close { next = r }; if next != nil { r = next }; slow()`, 0),
+    (`r = other; slowWith(r.Context())`, 0),
+    (`*r = *other; slow(); slowWith(context.TODO())`, 1),
+    (`r = map[string]*http.Request{}[r.Host]; slow()`, 1),
+    (`r = r.Response.Request; slow()`, 1),
+  )
+  sample = `
+    -- a.go
+    package m
+    import ("context"; "net/http")
+    func slow() {}
+    func slowWith(context.Context) {}
+    var Handle = func(w http.ResponseWriter, r, other *http.Request) { BODY }
+    `.replace("BODY", body)
+  warnings = offer_for(sample, Request { targets: ["m.slow*"] }).warnings
+  expect warnings.size == count
+  expect warnings.all(line => line.ends_with("a.go:5, after it has replaced the request"))
+}
