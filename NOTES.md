@@ -22,6 +22,7 @@ None.
 12. Without that option, an entry point that has no context passes a placeholder, and never a variable.
 13. A context that my function's own code shows may be nil is never passed.
 14. A call to a function of mine that returns is planned alike, whatever its name.
+15. A warning never changes a patch.
 
 ## Other rules
 - The last stage leaves none of the plan's placeholders, and none in a function that's on the way to a
@@ -34,6 +35,10 @@ None.
 - If the context type is `context.Context`, a function that takes both an `http.ResponseWriter` and an
   `*http.Request` already receives a context, and passes on `r.Context()`. A request alone doesn't
   count, since it may be an outgoing one with no context.
+- A handler's request is replaced once it's assigned one that isn't made from it or its context, by way of
+  local variables, and until it's assigned one that is. The plan still passes its context, with one warning
+  for each line. A call that's only given a part, such as `req.URL`, or a context from `WithoutCancel`, makes
+  another request.
 - If a signature can't change, the plan is refused, with the reason, until the user allows that
   function as an entry point. It's never wrapped in a closure, which would capture the context of
   whoever stored it.

@@ -49,6 +49,10 @@ That call would stop at once, so look at it. These endings are seen:
 A nil or an ended context that shows only in some other way, such as in a helper or through a pointer,
 isn't seen.
 
+A handler passes `req.Context()`. There's a warning where it may have replaced its request by then, as
+with `req, err := http.NewRequest(…)`, since cancellation wouldn't arrive. There's none if the new request
+comes from a call that's given the old one or its context, as with `req.WithContext(ctx)`.
+
 A guard that stops is as good as one that returns, as in `if ctx == nil { log.Fatal("none") }`. These stop:
 `panic`, `os.Exit`, `syscall.Exit`, `runtime.Goexit`, the `Fatal`, `Panic`, `FailNow` and `Skip` calls of log
 and testing, and a function of yours that has no path to a return. **Any other call is taken to return,**

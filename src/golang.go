@@ -90,8 +90,8 @@ func convertLayout(layout survey.Layout) Layout {
 		Sites: each(layout.Sites, func(s survey.Site) Site {
 			return Site{
 				Holder: s.Holder, Callee: s.Callee, Line: s.Line, From: s.From, To: s.To,
-				Before: s.Before, After: s.After, Sight: Sight(s.Sight), HasEnded: s.HasEnded, Literals: s.Literals,
-				Variable: (*Variable)(s.Variable),
+				Before: s.Before, After: s.After, Sight: Sight(s.Sight), HasEnded: s.HasEnded, IsReplaced: s.IsReplaced,
+				Literals: s.Literals, Variable: (*Variable)(s.Variable),
 			}
 		}),
 	}

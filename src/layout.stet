@@ -48,6 +48,7 @@ pub data Site {
   after: Text,
   sight: Sight,
   has_ended: Bool,       // the function's own code shows that the context there may have ended
+  is_replaced: Bool,     // it's that of a handler's request, which may have been replaced
   literals: List<Size>,  // those that would keep the holder's context in a field or a variable
   variable: Variable?,
 } where from <= to

@@ -126,6 +126,7 @@ pub fn offer(
     patches,
     description: description + printable(report.summary(plan, survey.layouts)),
     warnings: report.ended_contexts(plan, survey.layouts)
+      + report.replaced_requests(plan, survey.layouts)
       + report.stored_contexts(plan, survey.layouts)
       + report.unfollowed_contexts(plan)
       + report.warnings(plan, source.files, patched, Set.of(module.left_out())),

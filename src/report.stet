@@ -2,7 +2,7 @@
 import unicode
 import ./callgraph { CallGraph, Function, Pin }
 import ./golang { File }
-import ./layout { Layout }
+import ./layout { Layout, Site }
 import ./plans { Plan }
 import ./rewrite
 import ./roles { Obstacle }
@@ -200,21 +200,32 @@ pub fn explain_nil(holder: Function, path: Str, line: Size) -> List<Text> {
   lines
 }
 
-// A call that's given such a context stops at once. A line may have several sites.
-pub fn ended_contexts(plan: Plan, layouts: [Layout]) -> List<Text> {
-  var lines = Set<Text>()
+// The function and the place of each line on which the plan passes a context at such a site.
+fn passing_lines(plan: Plan, layouts: [Layout], is_such: fn(Site) -> Bool) -> Set<(Text, Text)> {
+  var lines = Set<(Text, Text)>()
   for layout in layouts {
     for site in rewrite.passing_sites(plan, layout) {
-      if site.has_ended {
-        name = plan.code.functions[site.holder].name
-        _ = lines.add(
-          "{name} passes on its context at {layout.path}:{site.line}, after it has ended"
-        )
+      if is_such(site) {
+        _ = lines.add((plan.code.functions[site.holder].name, "{layout.path}:{site.line}"))
       }
     }
   }
 
-  lines.keys()
+  lines
+}
+
+// A call that's given such a context stops at once.
+pub fn ended_contexts(plan: Plan, layouts: [Layout]) -> List<Text> {
+  passing_lines(plan, layouts, site => site.has_ended).map(((name, place)) => {
+    "{name} passes on its context at {place}, after it has ended"
+  })
+}
+
+// A call that's given such a context never hears that the incoming request was abandoned.
+pub fn replaced_requests(plan: Plan, layouts: [Layout]) -> List<Text> {
+  passing_lines(plan, layouts, site => site.is_replaced).map(((name, place)) => {
+    "{name} passes on its request's context at {place}, after it has replaced the request"
+  })
 }
 
 // Such a literal may be called long after that context has ended, and by work that has its own.

@@ -46,7 +46,7 @@ func (s *fileSurveyor) hasEnded(holder *function, call *ast.CallExpr) bool {
 // isLate reports whether one of holder's variables may have ended by the time of a call.
 func (s *fileSurveyor) isLate(holder *function, passed types.Object, call *ast.CallExpr) bool {
 	if s.lateCalls[holder] == nil {
-		r := endingReader{parentReader{s, holder}, map[cellAtCall]bool{}}
+		r := endingReader{parentReader{fileSurveyor: s, holder: holder}, map[cellAtCall]bool{}}
 		for _, p := range pointsFrom(s.stepsOf(holder)[0], r) {
 			if p.step.call != nil && p.fact.when == already {
 				r.markLate(p.fact.of, p.step.call)

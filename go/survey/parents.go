@@ -11,6 +11,8 @@ import (
 type parentReader struct {
 	*fileSurveyor
 	holder *function
+	// Whether req.WithContext(ctx) is made from req too, though it only ends with ctx.
+	countsEveryReceiver bool
 }
 
 // contextIn returns the cell whose context a value at a step is, once the plan has been carried out. A
@@ -69,9 +71,8 @@ func (r parentReader) parentsOfCall(s *step, call *ast.CallExpr) []cell {
 			}
 		}
 	}
-	// In req.WithContext(ctx), the context is only the argument's.
 	if _, method := calledName(call); r.info.Selections[method] != nil {
-		if r.kind.accepts(r.info.TypeOf(method.X)) || !slices.ContainsFunc(call.Args, r.hasContext) {
+		if r.countsEveryReceiver || r.kind.accepts(r.info.TypeOf(method.X)) || !slices.ContainsFunc(call.Args, r.hasContext) {
 			found = append(found, r.parents(s, method.X)...)
 		}
 	}

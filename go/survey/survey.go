@@ -109,6 +109,8 @@ type fileSurveyor struct {
 	steps map[*function][]*step
 	// The calls that may be made after a context has ended.
 	lateCalls map[*function]map[cellAtCall]bool
+	// The calls that may be made after a handler has replaced its request.
+	replacedAt map[*function]map[*ast.CallExpr]bool
 }
 
 func Of(module *load.Module, typeName, placeholderName string, followed []int, withVariables bool) (*Survey, error) {
@@ -131,6 +133,7 @@ func Of(module *load.Module, typeName, placeholderName string, followed []int, w
 				slotOf: map[ast.Expr]slot{}, parameterOf: map[ast.Expr]*function{}, isStored: map[*ast.Ident]bool{},
 				nils: map[*function]*nilReader{}, conversions: map[int]token.Pos{}, keepsPlaceholder: map[token.Pos]bool{},
 				steps: map[*function][]*step{}, lateCalls: map[*function]map[cellAtCall]bool{},
+				replacedAt: map[*function]map[*ast.CallExpr]bool{},
 			})
 		}
 	}
