@@ -1600,3 +1600,80 @@ test "there's a warning for a handler that has replaced its request" with scenar
     `
   expect run_on(code, "--entry m.main") == CommandResult { stdout, stderr }
 }
+
+test "there's a warning for a literal that reaches a field as an adapter" with scenarios {
+  code = `
+    package main
+
+    func Query() {}
+
+    type Job interface{ Run() }
+
+    type JobFunc func()
+
+    func (f JobFunc) Run() { f() }
+
+    type Server struct{ job Job }
+
+    func New() *Server {
+      return &Server{job: JobFunc(func() { Query() })}
+    }
+
+    func main() { New().job.Run() }
+    `
+  stdout = `
+    Stage 1 of 1
+      adds a context to m.Query (main.go:3)
+      adds a context to m.New (main.go:13)
+
+    The plan changes 2 signatures in 1 stage. Each stage type-checks.
+    A placeholder remains at the entry point m.main (main.go:17).
+
+    `
+  stderr = `
+    ctxplan: warning: m.New gives its context to a literal at main.go:14 that's stored in m.Server.job
+
+    `
+  expect run_on(code, "--entry m.main") == CommandResult { stdout, stderr }
+}
+
+test "there's a warning for a literal that reaches a field through a wrapper" with scenarios {
+  code = `
+    package main
+
+    func Query() {}
+
+    type Server struct {
+      load func()
+      err  error
+    }
+
+    func logged(f func()) func() {
+      return func() { f() }
+    }
+
+    func retry(f func() error) error { return f() }
+
+    func New() *Server {
+      s := &Server{load: logged(func() { Query() })}
+      s.err = retry(func() error { Query(); return nil })
+      return s
+    }
+
+    func main() { New().load() }
+    `
+  stdout = `
+    Stage 1 of 1
+      adds a context to m.Query (main.go:3)
+      adds a context to m.New (main.go:16)
+
+    The plan changes 2 signatures in 1 stage. Each stage type-checks.
+    A placeholder remains at the entry point m.main (main.go:22).
+
+    `
+  stderr = `
+    ctxplan: warning: m.New gives its context to a literal at main.go:17 that's stored in m.Server.load
+
+    `
+  expect run_on(code, "--entry m.main") == CommandResult { stdout, stderr }
+}
