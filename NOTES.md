@@ -173,6 +173,8 @@ None.
 - If the plan passes the surrounding context inside a literal whose joined hooks include a field or a
   package's variable, there's one warning for that literal. It names the first of those by place, even
   if that has a named function type. As a target, such a field stands for its type.
+- So there is for a literal that reaches a field or a package's variable by another of the routes in README.md.
+  A route ends at the first that it reaches, and the warning names the module's own before an outside one.
 - A named function type that's put in one of the module's interfaces that has methods doesn't leave its
   hook. That's an interface that the module names, or one with no name that has a method of the module's.
   A pointer to such a type does leave it, and so does asserting the type.

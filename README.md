@@ -19,8 +19,14 @@ or leaves them another way, as by outside code, a channel, `any` or a pointer, t
 named function type may be put in one of the module's interfaces that has methods, as an adapter is.
 
 A literal uses the context of the function around it, unless its hook changes. If it's stored in a field
-or a package's variable, there's a warning, since it may run much later. Make that hook a target to give
-it its caller's context instead.
+or a package's variable, even an outside one such as `pool.New`, there's a warning, since it may run much
+later. It's followed through hooks, local variables, interfaces, slices and maps, in and out of your own
+functions, and into a literal that uses it. Outside code is taken to wrap it if it returns a function, or the
+same interface, as `sync.OnceFunc` and `http.StripPrefix` do. Make the field a target to give the literal
+that's directly in it its caller's context. One that's wrapped keeps its context and its warning, so mend it
+by hand. **These routes aren't seen:** a channel, `copy`, reflection, a map's key, outside code that keeps the
+literal itself, such as `time.AfterFunc` or `sync.Map`, and a write to a field by another name, as in
+`p := &s.f; *p = f` or `jobs := s.jobs; jobs[k] = job`.
 
 A context that travels another way isn't followed, so a placeholder there may remain. That includes by a
 field, a map, a slice, a channel, a result, a package's variable or a pointer to a variable, or as another

@@ -41,7 +41,7 @@ pub data Function {
   joined: Size? = none,
   keeps: List<Size> = [],   // the heads of the hooks that can't change unless it does
   around: Size? = none,     // what a literal is in, unless it counts as part of that
-  stored_in: Size? = none,  // the first field or package's variable among a literal's hooks
+  stored_in: Text? = none,  // the name of a field or a package's variable that keeps a literal
 }
 
 // The name as a call would spell it, without its package or its type.

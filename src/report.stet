@@ -239,10 +239,9 @@ pub fn stored_contexts(plan: Plan, layouts: [Layout]) -> List<Text> {
 
   functions = plan.code.functions
   holder_of.map((id, holder) => {
-    hook =
-      functions[functions[id].stored_in else panic("a site only lists literals that are stored")]
+    store = functions[id].stored_in else panic("a site only lists literals that are stored")
     place = functions[id].place
-    "{functions[holder].name} gives its context to a literal at {place} that's stored in {hook.name}"
+    "{functions[holder].name} gives its context to a literal at {place} that's stored in {store}"
   })
 }
 

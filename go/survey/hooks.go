@@ -190,6 +190,9 @@ const (
 
 // declareHook adds a variable or a type, if it holds functions. syntax is its type, if that's written.
 func (s *fileSurveyor) declareHook(name string, object types.Object, node ast.Node, syntax ast.Expr, as use) {
+	if as == asLasting {
+		s.lastingNames[object] = name
+	}
 	h := s.addHook(name, node, object.Type(), syntax)
 	if h == nil {
 		return

@@ -172,7 +172,7 @@ func (s *surveyor) joinHooks() {
 		for _, f := range set.all {
 			f.joined, f.Joined = set, &set.head.id
 			if f.Form == "literal" && lasting != nil {
-				f.StoredIn = &lasting.id
+				f.StoredIn = &lasting.Name
 			}
 			if f.isHook() && f != set.head {
 				for _, pin := range f.Pins {

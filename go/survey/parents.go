@@ -92,10 +92,7 @@ func (r parentReader) parentsAmong(s *step, values []ast.Expr) (found []cell) {
 }
 
 func (r parentReader) hasContext(value ast.Expr) bool {
-	if results, ok := r.info.TypeOf(value).(*types.Tuple); ok {
-		return slices.ContainsFunc(variablesOf(results), func(result *types.Var) bool { return r.kind.isIn(result.Type()) })
-	}
-	return r.kind.isIn(r.info.TypeOf(value))
+	return slices.ContainsFunc(resultsOf(r.info.TypeOf(value)), r.kind.isIn)
 }
 
 // receiverOf returns x if value is a call of x's method, and otherwise nil.

@@ -24,7 +24,8 @@ type Function struct {
 	Offset                     int
 	Joined                     *int
 	Keeps                      []int
-	Around, StoredIn           *int
+	Around                     *int
+	StoredIn                   *string
 }
 
 type Call struct {
@@ -84,6 +85,7 @@ type surveyor struct {
 	storedBy      map[int]*joined
 	withVariables bool
 	fates         map[*function]fate
+	lastingNames  map[types.Object]string // of the module's fields and its packages' variables
 }
 
 // A fileSurveyor is a surveyor at work on one file.
@@ -121,7 +123,7 @@ func Of(module *load.Module, typeName, placeholderName string, followed []int, w
 	}
 	s := &surveyor{fset: module.Fset, kind: kind, declared: map[token.Pos]*function{}, isLinked: linkedSymbols(module)}
 	s.withVariables, s.fates = withVariables, map[*function]fate{}
-	s.implementations = map[token.Pos][]*function{}
+	s.implementations, s.lastingNames = map[token.Pos][]*function{}, map[types.Object]string{}
 	s.written, s.hooks = map[ast.Node]*function{}, map[types.Object]*function{}
 	s.storedBy, s.isOwn = map[int]*joined{}, map[*types.Package]bool{}
 	var files []*fileSurveyor
@@ -152,6 +154,7 @@ func Of(module *load.Module, typeName, placeholderName string, followed []int, w
 		file.findJoins()
 	}
 	s.joinHooks()
+	s.findStores(files)
 	s.findSignatureHooks()
 	for _, head := range followed {
 		s.follow(s.functions[head].joined)
