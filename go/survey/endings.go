@@ -91,7 +91,7 @@ func (r endingReader) after(s *step, e ending) []ending {
 	switch work := s.postpones(); {
 	case e == ending{}:
 		return r.madeBy(s)
-	case s.writes != nil:
+	case s.writes != nil || s.closes != nil:
 		return r.afterWrites(s, e)
 	case s.test != nil:
 		return r.afterTest(s, e)

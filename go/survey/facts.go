@@ -62,7 +62,8 @@ func (s *step) writtenWith(w write) []write {
 }
 
 func (s *step) overwrites(c cell) bool {
-	return slices.ContainsFunc(s.writes, func(w write) bool { return w.to == c || w.to == cell{at: c.at} })
+	return s.closes != nil && spans(s.closes, c.at) ||
+		slices.ContainsFunc(s.writes, func(w write) bool { return w.to == c || w.to == cell{at: c.at} })
 }
 
 func (s *step) declares(c cell) bool {

@@ -37,7 +37,8 @@ type nilFact struct {
 // that one may be nil. Any other context is taken to have a value.
 type nilReader struct {
 	*fileSurveyor
-	holder *function
+	holder     *function
+	mayCompare bool // whether it compares anything but an error with nil
 
 	atCall     map[cellAtCall]holding
 	isDoubted  map[origin]bool // whether it's compared with nil, or its outcome is tested
@@ -62,6 +63,9 @@ func (s *fileSurveyor) nilsOf(holder *function) *nilReader {
 	}
 	s.nils[holder] = r
 	for _, at := range s.stepsOf(holder) {
+		if at.test != nil && s.info.Types[at.test.right].IsNil() && s.info.TypeOf(at.test.left) != errorType {
+			r.mayCompare = true
+		}
 		for _, w := range at.writes {
 			if w.value != nil && w.to.part == "" {
 				r.assignedTo[w.value], r.valuesOf[w.to] = w.to, append(r.valuesOf[w.to], w.value)
@@ -169,8 +173,10 @@ func (r *nilReader) given(s *step, w write) (facts []nilFact) {
 			facts = append(facts, nilFact{of: w.to, held: untested, origin: origin{s, w.to, other.to}})
 		}
 	}
-	if facts == nil {
+	if facts == nil && r.mayCompare {
 		facts = []nilFact{{of: w.to, held: untested, origin: origin{s, w.to, noCell}}}
+	} else if facts == nil {
+		facts = []nilFact{{of: w.to, held: aValue}} // It's quicker not to tell the origins apart.
 	}
 	if w.isDeclaration && r.holder.NilCall != nil && w.to.at == r.holder.carrier.variable.Pos() {
 		facts = append(facts, nilFact{of: w.to, held: aCallersNil})

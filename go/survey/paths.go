@@ -18,6 +18,7 @@ type step struct {
 	writes     []write
 	test       *test
 	choice     ast.Stmt // the if or the switch that ends here
+	closes     ast.Node // a statement whose variables nothing can use from here on
 
 	next      []*step // in the same function or literal
 	literals  []*step // the first steps of those that are written, called or passed here
@@ -230,6 +231,17 @@ func (t *tracer) traceParts(whole ast.Node) {
 }
 
 func (t *tracer) trace(node ast.Node) {
+	literals := len(t.firstOf)
+	t.traceSteps(node)
+	// Dropping what's known of a block's variables keeps a long function quick.
+	if t.info.Scopes[node] != nil && len(t.firstOf) == literals {
+		if _, isStatement := node.(ast.Stmt); isStatement {
+			t.add(&step{closes: node})
+		}
+	}
+}
+
+func (t *tracer) traceSteps(node ast.Node) {
 	switch node := node.(type) {
 	case nil:
 	case *ast.CallExpr:
