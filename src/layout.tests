@@ -69,6 +69,7 @@ test "a variable is passed over where it may be nil" {
     (`b := global; slow(); if b == nil { slow(); return }; slow()`, "a a b"),
     (`b := a; slow(); if b == nil { slow(); return }; slow()`, "- - b"),
     (`a = nil; slow()`, "-"),
+    (`drop := func() { a = nil }; reset := func() { drop() }; slow(); reset(); slow()`, "a -"),
     (`if yes { goto end }; return; end: slow()`, "a"),
     (`var b C; if yes { goto end }; b = a; return; end: slow(b)`, "a"),
     (`defer os.Exit(0); var b C; slow(b)`, "a"),

@@ -83,7 +83,21 @@ func (t *tracer) literalsIn(values ...ast.Expr) (firsts []*step) {
 func (s *step) run(literals []*step) {
 	s.literals = literals
 	for _, first := range literals {
-		first.exit.returnsTo = append(first.exit.returnsTo, s.next...)
+		s.resumeAfter(first.exit, s.next...)
+	}
+}
+
+// resumeAfter takes the exit of a literal that s runs, and the steps that then see what it has written.
+func (s *step) resumeAfter(exit *step, next ...*step) {
+	exit.returnsTo = append(exit.returnsTo, next...)
+	for c := range exit.outerWrites {
+		s.noteWrite(c)
+	}
+}
+
+func (s *step) noteWrite(c cell) {
+	for exit := s.exit; exit != s.exitOf(c); exit = exit.around.exit {
+		exit.outerWrites[c] = true
 	}
 }
 
@@ -95,7 +109,7 @@ func (s *step) postpone(work *postponed) {
 	s.next, s.exit.hasPostponed = []*step{{postponed: work, next: s.next, exit: s.exit}}, true
 	for _, start := range work.starts {
 		start.previous = append(start.previous, s.exit)
-		start.exit.returnsTo = append(start.exit.returnsTo, s.exit)
+		s.resumeAfter(start.exit, s.exit)
 	}
 }
 

@@ -342,9 +342,7 @@ func (t *tracer) assign(targets, values []ast.Expr) []write {
 		if literal, ok := w.value.(*ast.FuncLit); ok {
 			t.literalIn[to] = append(t.literalIn[to], t.firstOf[literal])
 		}
-		for exit := t.exit; exit != s.exitOf(to); exit = exit.around.exit {
-			exit.outerWrites[to] = true
-		}
+		s.noteWrite(to)
 	}
 	return s.writes
 }
