@@ -1,7 +1,11 @@
 # Notes
 
 ## Open questions
-None.
+- **Should a vendored logger's `Fatal` rule out nil?** It did, by its name. Vendored bodies aren't
+  type-checked, so here it's taken to return, which can refuse a good plan but never passes a nil.
+- **Does any bool that comes with a context tell of failure?** The ticket has `!found`. Here each does once
+  it's tested, and false is the failure. So `ctx, isNew := get(ctx); if !isNew { Query() }` is refused too,
+  and a bool that's true on failure is read the wrong way round.
 
 ## Rules that must always hold
 1. Every stage that I'm offered passes type checking, on top of the stages before it.
@@ -139,8 +143,9 @@ None.
 - That's the last declared local variable of exactly the context type whose name means it at the call.
   A named result counts, and so do the variables of a literal that's part of the entry point. If there's
   none, the call gets a placeholder.
-- A variable is passed over where it may be nil, or if it's only compared and keeps its placeholder. So
-  is one that's traced to a literal that has its own context and a placeholder, since rule 3 comes first.
+- A variable is passed over, for the one before it or a placeholder, where it may be nil, or if it's only
+  compared and keeps its placeholder. So is one that's traced to a literal that has its own context and a
+  placeholder, since rule 3 comes first.
 - The warnings for a context that has ended, and for a stored literal, cover such a variable too. One that
   the literal declares only gets the second if it's made from a context variable around that literal.
 - An entry point loses its "A placeholder remains" line if it's left with none, even one that reaches no

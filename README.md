@@ -120,7 +120,8 @@ The module may import only itself, its vendor folder and the standard library. T
 this program. One build is planned: this system's, with its tests and without cgo. Calls by reflection,
 and from other modules, aren't seen.
 
-A module of 450,000 lines took 24 s for 294 stages, on four cores.
+A module of 450,000 lines took 24 s for 294 stages, on four cores. One function with hundreds of contexts
+that literals use is slow: 300 of them took 7 s.
 
 ## What's proved, and what's tested
 The Go code (go/ and src/golang.go) reads your module and finds its calls, interfaces, hooks and contexts.
@@ -180,7 +181,9 @@ it shares an interface or a hook with such a function. A literal that gains a co
   builds and runs them with Go before the plan, after each stage and after a second plan from halfway,
   cancels each request, and looks at the context that the target got. Work that chose its own context has
   to keep running. It only tries the routes in its tables, and only with `context.Context`.
-- Finding and joining hooks, which of them can't change, and the warning for a stored literal.
+- Finding and joining hooks, and which of them can't change.
+- The warning for a stored literal. Many ways to wrap one are tried with each other, and with each way to
+  store it.
 - Which hooks change. Generated programs are compared with a model that tries every choice. Where the
   functions around several stored literals lead back to each other's hooks, the plan is still whole, but
   may change a hook that another choice would have spared.
@@ -193,11 +196,14 @@ it shares an interface or a hook with such a function. A literal that gains a co
 - The warnings for a context that has ended. test/endings.py draws 1,500 functions and 500 entry points,
   and runs them along their paths once they're patched. Just the lines that passed an ended context must
   have a warning.
+- Where a context may be nil. test/nils.py draws 1,500 functions that fail, test, copy and jump, and runs
+  them along their paths. Just the lines that had a nil must be refused, or have their variable passed over.
+- The warnings for a replaced request, by test/handlers.py, which does the same with 600 handlers.
+- Which calls return, and that their names don't matter.
 - Which variable an entry point passes, and the lines that say so. test/entries.py draws 1,000 entry points
   and runs them after each stage, with and without `--entry-context`. Each call must pass the context that
   a model of Go's scopes gives, and the stages must be described alike.
-- Which signatures can't change, the refusals for a context that may be nil, and the warnings for files
-  of other builds.
+- Which signatures can't change, and the warnings for files of other builds.
 - All of the Go code, including finding calls, callbacks, contexts and interfaces, tracing where a
   call's context comes from, and choosing which packages to check again after a stage. Generated
   programs try the tracing, and must end with exactly a model's text.

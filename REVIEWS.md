@@ -1,4 +1,6 @@
 # Reviews
+Each describes the commit that it names. Bugs 1, 2 and 4 of the first have since been mended, as have its
+first two gaps, and bugs 1 to 3 of the second.
 
 ## 2027-01-07, at e565f0e
 I ran about 120 small modules before and after their plans, looking at nil and ended contexts, scopes,
