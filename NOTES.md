@@ -21,7 +21,7 @@
 8. If a function's own code shows that the context which the plan passes has ended, I'm told where.
 9. A stored function that gains a context gets it from whoever calls it, never from whoever stored it.
 10. A module that had a plan before hooks were followed gets the same patches, unless it stores a function
-    that already has a context and is on the way, or I give `--entry-context`.
+    that already has a context and is on the way, I give `--entry-context`, or rule 13 or 14 applies.
 11. `--entry-context` never changes which signatures change, or in which stage.
 12. Without that option, an entry point that has no context passes a placeholder, and never a variable.
 13. A context that my function's own code shows may be nil is never passed.
