@@ -1,12 +1,5 @@
 # Notes
 
-## Open questions
-- **Should a vendored logger's `Fatal` rule out nil?** It did, by its name. Vendored bodies aren't
-  type-checked, so here it's taken to return, which can refuse a good plan but never passes a nil.
-- **Does any bool that comes with a context tell of failure?** The ticket has `!found`. Here each does once
-  it's tested, and false is the failure. So `ctx, isNew := get(ctx); if !isNew { Query() }` is refused too,
-  and a bool that's true on failure is read the wrong way round.
-
 ## Rules that must always hold
 1. Every stage that I'm offered passes type checking, on top of the stages before it.
 2. A function that already receives a context never gets a second one.
@@ -20,13 +13,11 @@
 7. My source files and my earlier patches are never written over.
 8. If a function's own code shows that the context which the plan passes has ended, I'm told where.
 9. A stored function that gains a context gets it from whoever calls it, never from whoever stored it.
-10. A module that had a plan before hooks were followed gets the same patches, unless it stores a function
-    that already has a context and is on the way, I give `--entry-context`, or rule 13 or 14 applies.
-11. `--entry-context` never changes which signatures change, or in which stage.
-12. Without that option, an entry point that has no context passes a placeholder, and never a variable.
-13. A context that my function's own code shows may be nil is never passed.
-14. A call to a function of mine that returns is planned alike, whatever its name.
-15. A warning never changes a patch.
+10. `--entry-context` never changes which signatures change, or in which stage. Without it, an entry point
+    that has no context passes a placeholder, and never a variable.
+11. A context that my function's own code shows may be nil is never passed.
+12. A call to a function of mine that returns is planned alike, whatever its name.
+13. A warning never changes a patch.
 
 ## Other rules
 - The last stage leaves none of the plan's placeholders, and none in a function that's on the way to a

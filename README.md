@@ -38,7 +38,9 @@ patches. There's none for a callback that isn't followed, since the call to it i
 A placeholder that's only compared, or is only a default for a nil context, stays. If a function's own
 code, or a call such as `Handle(w, nil)`, shows that its context may be nil where it would be passed, the
 plan is refused until you've ruled that out. That includes wherever a failure can reach, after
-`ctx, err := Begin(ctx)` or `ctx, found := m[k]`. An error that's never tested shows nothing.
+`ctx, err := Begin(ctx)` or `ctx, found := m[k]`. An error that's never tested shows nothing. Any
+bool that comes with a context and is tested counts as `found` does, so one that's true on failure is read the
+wrong way round.
 
 If a function's own code shows that its context has ended where the plan passes it, there's a warning.
 That call would stop at once, so look at it. These endings are seen:
