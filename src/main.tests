@@ -139,6 +139,19 @@ test "earlier patches are never written over or added to" with scenarios {
   })
 }
 
+test "a file that's already in the folder is left as it is" with scenarios {
+  files = [
+    ("m/go.mod", "module m\n\ngo 1.22\n"),
+    ("m/lib.go", "package m\n\nfunc Query() \{}\n"),
+    ("out/stage-001.patch", "earlier\n"),
+  ]
+  scenarios.run(main, autostart: false, files: files.map(x => (x.0, x.1.bytes)), () => {
+    expect refusal("m --out out --target m.Query")
+      == "ctxplan: the folder for the patches isn't empty\n"
+    expect read_file("out/stage-001.patch") == "earlier\n"
+  })
+}
+
 test "two runs at once don't mix their patches" with scenarios {
   with_module(() => check_concurrent(usual, "{usual} --stage-size 1"))
 }
@@ -151,6 +164,20 @@ test "a module that's already threaded gets no patches" with scenarios {
   })
 }
 
+// Plans for the module in the folder m, which gets a plain go.mod unless it has one. A run that
+// fails mustn't write a patch.
+fn run_in(files: [(Str, Str)], options: Str) -> CommandResult {
+  var all = copy files
+  if not files.any(file => file.0 == "m/go.mod") { all.push(("m/go.mod", "module m\n\ngo 1.22\n")) }
+  var result = CommandResult {}
+  scenarios.run(main, autostart: false, files: all.map(x => (x.0, x.1.bytes)), () => {
+    result = run_command("m --out out {options}".trim())
+    expect result.exit_code == 0 or read_file("out/stage-001.patch") is none
+  })
+
+  result
+}
+
 // Plans for a program whose main.go is `code`.
 fn run_on(
   code: Str,
@@ -158,14 +185,9 @@ fn run_on(
   others: [(Str, Str)] = [],
   target: Str = "m.Query",
 ) -> CommandResult {
-  var files: List<(Str, Str)> = [("m/go.mod", "module m\n\ngo 1.22\n"), ("m/main.go", code)]
+  var files: List<(Str, Str)> = [("m/main.go", code)]
   files.extend(others)
-  var result = CommandResult {}
-  scenarios.run(main, autostart: false, files: files.map(x => (x.0, x.1.bytes)), () => {
-    result = run_command("m --out out --target {target} {options}".trim())
-  })
-
-  result
+  run_in(files, "--target {target} {options}")
 }
 
 test "nothing changes for a context that doesn't reach the target" with scenarios {
@@ -1676,4 +1698,203 @@ test "there's a warning for a literal that reaches a field through a wrapper" wi
 
     `
   expect run_on(code, "--entry m.main") == CommandResult { stdout, stderr }
+}
+
+test "a recursion changes in one stage, even if that's larger than was asked for" with scenarios {
+  code = `
+    package main
+
+    func Query() {}
+
+    func Even(n int) {
+      Query()
+      Odd(n - 1)
+    }
+
+    func Odd(n int) {
+      if n > 0 {
+        Even(n - 1)
+      }
+    }
+
+    func main() { Even(2) }
+    `
+  stdout = `
+    Stage 1 of 2
+      adds a context to m.Query (main.go:3)
+      leaves a placeholder in m.Even until stage 2
+
+    Stage 2 of 2
+      together, since they share an interface or a recursion:
+        adds a context to m.Even (main.go:5)
+        adds a context to m.Odd (main.go:10)
+
+    The plan changes 3 signatures in 2 stages. Each stage type-checks.
+    A placeholder remains at the entry point m.main (main.go:16).
+
+    `
+  expect run_on(code, "--entry m.main --stage-size 1") == CommandResult { stdout }
+}
+
+test "a method that only matches an outside interface is refused, with a way to go on"
+    with scenarios {
+  code = `
+    package main
+
+    import "io"
+
+    var _ io.Reader
+
+    type File struct{}
+
+    func Query() {}
+
+    func (File) Close() error {
+      Query()
+      return nil
+    }
+
+    func main() { File{}.Close() }
+    `
+  stderr = `
+    ctxplan: there's no plan, because:
+      m.File.Close (main.go:11) needs a context, but can't take a parameter:
+        it implements io.Closer (if that's a coincidence, pass --ignore-match io.Closer)
+        To allow a placeholder there, pass --entry m.File.Close
+
+    `
+  expect run_on(code, "--entry m.main") == CommandResult { exit_code: 1, stderr }
+}
+
+test "a file that a build tag selects is patched" with scenarios {
+  code = `
+    package m
+
+    func Query() {}
+    `
+  extra = `
+    //go:build extra
+
+    package m
+
+    func Load() { Query() }
+    `
+  stdout = `
+    Stage 1 of 1
+      adds a context to m.Query (lib.go:3)
+      adds a context to m.Load (extra.go:5)
+
+    The plan changes 2 signatures in 1 stage. Each stage type-checks.
+
+    `
+  expect run_in([("m/lib.go", code), ("m/extra.go", extra)], "--target m.Query --tag extra")
+    == CommandResult { stdout }
+}
+
+test "there's a warning for a generated file that's patched" with scenarios {
+  code = `
+    // Code generated by gen. DO NOT EDIT.
+
+    package m
+
+    func Query() {}
+    `
+  stdout = `
+    Stage 1 of 1
+      adds a context to m.Query (lib.go:5)
+
+    The plan changes 1 signature in 1 stage. Each stage type-checks.
+
+    `
+  stderr = `
+    ctxplan: warning: lib.go is generated, so change its generator too
+
+    `
+  expect run_in([("m/lib.go", code)], "--target m.Query") == CommandResult { stdout, stderr }
+}
+
+test "a name that could mean two functions is refused" with scenarios {
+  code = `
+    package store
+
+    func Query() {}
+    `
+  stderr = `
+    ctxplan: store.Query could be any of these:
+      m/a/store.Query
+      m/b/store.Query
+
+    `
+  expect run_in([("m/a/store/s.go", code), ("m/b/store/s.go", code)], "--target store.Query")
+    == CommandResult { exit_code: 2, stderr }
+}
+
+test "a vendored logger's Fatal doesn't rule out nil" with scenarios {
+  code = `
+    package m
+
+    import (
+      "context"
+
+      "example.com/logger"
+    )
+
+    func Query() {}
+
+    func Handle(ctx context.Context) {
+      if ctx == nil {
+        logger.Fatal("none")
+      }
+      Query()
+    }
+    `
+  logger = `
+    package logger
+
+    func Fatal(text string) { panic(text) }
+    `
+  stderr = `
+    ctxplan: there's no plan, because:
+      m.Handle (lib.go:11) would pass on its context at lib.go:15, where it may be nil
+        Rule that out first, with a default or an early return
+
+    `
+  files: List<(Str, Str)> = [
+    ("m/go.mod", "module m\n\ngo 1.22\n\nrequire example.com/logger v1.0.0\n"),
+    ("m/lib.go", code),
+    (
+      "m/vendor/modules.txt",
+      "# example.com/logger v1.0.0\n## explicit; go 1.22\nexample.com/logger\n",
+    ),
+    ("m/vendor/example.com/logger/logger.go", logger),
+  ]
+  expect run_in(files, "--target m.Query") == CommandResult { exit_code: 1, stderr }
+}
+
+test "any tested bool that comes with a context tells of failure when it's false" with scenarios {
+  code = `
+    package m
+
+    import "context"
+
+    func Query() {}
+
+    func get(ctx context.Context) (context.Context, bool) { return ctx, false }
+
+    func Handle(ctx context.Context) {
+      ctx, isNew := get(ctx)
+      if isNew {
+        Query()
+      } else {
+        Query()
+      }
+    }
+    `
+  stderr = `
+    ctxplan: there's no plan, because:
+      m.Handle (lib.go:9) would pass on its context at lib.go:14, where it may be nil
+        Rule that out first, with a default or an early return
+
+    `
+  expect run_in([("m/lib.go", code)], "--target m.Query") == CommandResult { exit_code: 1, stderr }
 }
