@@ -12,7 +12,7 @@ func (w *walk) local(name *ast.Ident) []token.Pos {
 	if object == nil {
 		return []token.Pos{name.Pos()} // A type switch has a variable in each clause, all declared here.
 	}
-	if v, ok := object.(*types.Var); ok && !v.IsField() && v.Parent() != v.Pkg().Scope() {
+	if v, ok := object.(*types.Var); ok && !isStore(v) {
 		return []token.Pos{v.Pos()}
 	}
 	return nil

@@ -9,8 +9,6 @@ import (
 // A hook holds functions. It's listed among the survey's functions, since it can gain a context too.
 type hook struct {
 	typ types.Type // what it's declared as
-	// Whether it outlives a call, as a field or a package's variable does.
-	isLasting bool
 	// Whether it gets a line if it changes. A local variable doesn't, nor does a use of a named type.
 	isListed bool
 	// Whether it's a local variable, or has no name.
@@ -80,7 +78,7 @@ func (s *fileSurveyor) declareHooks(name string, root ast.Node) {
 		}
 		s.declareHooksIn(name, root.Type)
 	case *ast.ValueSpec:
-		s.declareVariables(s.file.Package.Path, root, asLasting)
+		s.declareVariables(s.file.Package.Path, root, asStore)
 		for _, value := range root.Values {
 			s.declareHooksIn(name, value)
 		}
@@ -117,7 +115,7 @@ func (s *fileSurveyor) declareHooksIn(name string, root ast.Node) {
 		case *ast.FuncType:
 			s.declareSignature(name, s.info.TypeOf(node).(*types.Signature), node)
 		case *ast.StructType:
-			s.declareList(name, "", node.Fields, s.info.TypeOf(node).(*types.Struct).Field, asLasting)
+			s.declareList(name, "", node.Fields, s.info.TypeOf(node).(*types.Struct).Field, asStore)
 		case *ast.InterfaceType:
 			for _, field := range node.Methods.List {
 				if field.Names == nil {
@@ -184,14 +182,14 @@ type use int
 const (
 	asLocal     use = iota
 	asParameter     // or as a result
-	asLasting       // as a field or a package's variable
+	asStore         // as a field or a package's variable
 	asType
 )
 
 // declareHook adds a variable or a type, if it holds functions. syntax is its type, if that's written.
 func (s *fileSurveyor) declareHook(name string, object types.Object, node ast.Node, syntax ast.Expr, as use) {
-	if as == asLasting {
-		s.lastingNames[object] = name
+	if as == asStore {
+		s.storeNames[object] = name
 	}
 	h := s.addHook(name, node, object.Type(), syntax)
 	if h == nil {
@@ -199,15 +197,15 @@ func (s *fileSurveyor) declareHook(name string, object types.Object, node ast.No
 	}
 	s.hooks[object] = h
 	_, owner := held(object.Type())
-	h.hook.isLasting, h.hook.isLocal = as == asLasting && object.Name() != "_", as == asLocal
+	h.hook.isLocal = as == asLocal
 	h.hook.isListed = as != asLocal && (owner == nil || owner == object)
-	if as == asLasting || as == asType {
+	if as == asStore || as == asType {
 		h.Form = "named_hook"
 	}
 	if as == asType {
 		h.hook.typ = s.info.TypeOf(syntax)
 	}
-	if as == asLasting && s.isLinked[symbolOf(s.file, name)] {
+	if as == asStore && s.isLinked[symbolOf(s.file, name)] {
 		h.pin("no_body", "")
 	}
 }

@@ -168,12 +168,8 @@ func (s *surveyor) joinHooks() {
 		set := &joined{head: first, all: reach([]*function{first}, func(f *function) []*function { return neighbors[f] })}
 		slices.SortFunc(set.all, func(a, b *function) int { return a.id - b.id })
 		set.head = cmp.Or(set.first(func(f *function) bool { return f.isHook() && f.isTied() }), first)
-		lasting := s.firstLasting(set)
 		for _, f := range set.all {
 			f.joined, f.Joined = set, &set.head.id
-			if f.Form == "literal" && lasting != nil {
-				f.StoredIn = &lasting.Name
-			}
 			if f.isHook() && f != set.head {
 				for _, pin := range f.Pins {
 					set.head.pin(pin.Reason, pin.Subject)
@@ -191,16 +187,6 @@ func (s *surveyor) joinHooks() {
 			s.Calls = append(s.Calls, Call{Caller: head.id, Callee: standIn.id, Origins: []int{head.id}, Line: line})
 		}
 	}
-}
-
-// firstLasting returns the first field or package's variable among some hooks, by path and then position.
-func (s *surveyor) firstLasting(set *joined) *function {
-	lasting := slices.DeleteFunc(slices.Clone(set.all), func(f *function) bool { return !f.isHook() || !f.hook.isLasting })
-	if len(lasting) == 0 {
-		return nil
-	}
-	path := func(f *function) string { return s.fset.File(f.node.Pos()).Name() }
-	return slices.MinFunc(lasting, func(a, b *function) int { return cmp.Or(cmp.Compare(path(a), path(b)), a.Offset-b.Offset) })
 }
 
 // findSignatureHooks notes the hooks in each signature.

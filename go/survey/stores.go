@@ -2,127 +2,46 @@ package survey
 
 import (
 	"cmp"
-	"go/ast"
 	"go/types"
 	"slices"
 )
 
-// A keeper may hold a function, and so the context that's in it. It's a literal's *function, a local
-// variable's position, the *types.Var of a field or a package's variable, an input or an output.
-type keeper any
+// A store is a field or a package's variable. What's put in one outlives the call that put it there.
+func isStore(v *types.Var) bool { return v.IsField() || v.Parent() == v.Pkg().Scope() }
 
-// These are a parameter and a result of a *function, or an argument and a result of an *ast.CallExpr.
-type (
-	input struct {
-		of    any
-		index int
-	}
-	output input
-)
-
-// asReceiver is a receiver's index among the inputs.
-const asReceiver = -1
-
-func keeperOf(v *types.Var) keeper {
-	if v.IsField() || v.Parent() == v.Pkg().Scope() {
-		return v.Origin()
-	}
-	return v.Pos()
-}
-
-func isLasting(k keeper) bool {
-	_, is := k.(*types.Var)
-	return is
-}
-
-// routes say where a literal may end up. Unlike joins they go one way, and only lead to a warning.
-type routes struct {
-	next     map[keeper][]keeper
-	calleeOf map[any]*function // by call
-	callsTo  map[any][]*ast.CallExpr
-}
-
-func (r *routes) link(from, to keeper) { r.next[from] = append(r.next[from], to) }
-
-func (r *routes) send(sources []keeper, to ...keeper) {
-	for _, from := range sources {
-		r.next[from] = append(r.next[from], to...)
-	}
-}
-
-// findStores notes where each literal is stored, if its joined hooks don't show that.
-func (s *surveyor) findStores(files []*fileSurveyor) {
-	r := &routes{map[keeper][]keeper{}, map[any]*function{}, map[any][]*ast.CallExpr{}}
-	for _, file := range files {
-		router{file, r}.visit(file.file.Syntax, nil)
-	}
-	for _, tie := range s.Ties {
-		r.forward(s.functions[tie.First], s.functions[tie.Second])
-	}
-	for _, f := range s.functions {
-		if f.joined != nil && !f.isHook() {
-			r.forward(f.joined.head, f)
+// findStores names the store that keeps each literal, if one does. There are two ways to find it, and
+// neither covers the other:
+//   - A store among the literal's joined hooks comes first, since making that a target gives the literal a
+//     context of its own. Joins go both ways, so the literal itself may never get there.
+//   - Otherwise it's one that the literal's routes lead to. Those go where joins don't, such as through an
+//     interface or a wrapper, or to an outside field.
+func (s *surveyor) findStores(routes *routes) {
+	joinedStore := map[*joined]*types.Var{}
+	for object, h := range s.hooks {
+		if v, ok := object.(*types.Var); ok && isStore(v) && v.Name() != "_" {
+			joinedStore[h.joined] = s.firstStore(joinedStore[h.joined], v)
 		}
 	}
 	for _, f := range s.functions {
-		if f.Form == "literal" && f.StoredIn == nil {
-			if stores := r.storesOf(f); stores != nil {
-				name := s.lastingName(slices.MinFunc(stores, s.comparePlaces))
-				f.StoredIn = &name
+		if f.Form != "literal" {
+			continue
+		}
+		store := joinedStore[f.joined]
+		if store == nil {
+			for _, reached := range routes.storesOf(f) {
+				store = s.firstStore(store, reached)
 			}
+		}
+		if store != nil {
+			name := s.storeName(store)
+			f.StoredIn = &name
 		}
 	}
 }
 
-// forward makes a call to an interface's method, or through a hook, a call to a function that it may run.
-func (r *routes) forward(from, to *function) {
-	for i := asReceiver; i < from.signature.Params().Len(); i++ {
-		r.link(input{from, i}, input{to, i})
-	}
-	for i := range from.signature.Results().Len() {
-		r.link(output{to, i}, output{from, i})
-	}
-}
-
-// storesOf returns the fields and the packages' variables that a literal may reach. What a function is
-// given only comes back out at the call that gave it, so a wrapper's callers are kept apart.
-func (r *routes) storesOf(literal *function) (stores []*types.Var) {
-	type visit struct {
-		at keeper
-		by input // the argument that brought it into this function, if one did
-	}
-	for hasGrown := true; hasGrown; {
-		stores, hasGrown = nil, false
-		reach([]visit{{at: literal}}, func(v visit) (onward []visit) {
-			for _, next := range r.next[v.at] {
-				onward = append(onward, visit{next, v.by})
-			}
-			switch at := v.at.(type) {
-			case *types.Var:
-				stores = append(stores, at)
-			case input:
-				if callee := r.calleeOf[at.of]; callee != nil {
-					onward = append(onward, visit{input{callee, at.index}, at})
-				}
-			case output:
-				returned := keeper(output{v.by.of, at.index})
-				if v.by.of == nil {
-					for _, call := range r.callsTo[at.of] {
-						onward = append(onward, visit{at: output{call, at.index}})
-					}
-				} else if at.of == r.calleeOf[v.by.of] && !slices.Contains(r.next[v.by], returned) {
-					r.link(v.by, returned)
-					hasGrown = true
-				}
-			}
-			return onward
-		})
-	}
-	return stores
-}
-
-// comparePlaces goes by path and then position, and puts the module's own first.
-func (s *surveyor) comparePlaces(a, b *types.Var) int {
+// firstStore chooses between the first store so far, which may be nil, and another. The module's own come
+// first, and then they go by path and position.
+func (s *surveyor) firstStore(first, other *types.Var) *types.Var {
 	outside := func(v *types.Var) string {
 		if s.isOwn[v.Pkg()] {
 			return ""
@@ -130,12 +49,18 @@ func (s *surveyor) comparePlaces(a, b *types.Var) int {
 		return v.Pkg().Path()
 	}
 	path := func(v *types.Var) string { return s.fset.PositionFor(v.Pos(), false).Filename }
-	return cmp.Or(cmp.Compare(outside(a), outside(b)), cmp.Compare(path(a), path(b)), cmp.Compare(a.Pos(), b.Pos()))
+	compare := func(a, b *types.Var) int {
+		return cmp.Or(cmp.Compare(outside(a), outside(b)), cmp.Compare(path(a), path(b)), cmp.Compare(a.Pos(), b.Pos()))
+	}
+	if first == nil || compare(other, first) < 0 {
+		return other
+	}
+	return first
 }
 
-// lastingName names a field or a package's variable, even one that's outside the module.
-func (s *surveyor) lastingName(v *types.Var) string {
-	if name, isOwn := s.lastingNames[v]; isOwn {
+// storeName names a store, even one that's outside the module.
+func (s *surveyor) storeName(v *types.Var) string {
+	if name, isOwn := s.storeNames[v]; isOwn {
 		return name
 	}
 	scope := v.Pkg().Scope()

@@ -85,7 +85,7 @@ type surveyor struct {
 	storedBy      map[int]*joined
 	withVariables bool
 	fates         map[*function]fate
-	lastingNames  map[types.Object]string // of the module's fields and its packages' variables
+	storeNames    map[types.Object]string // of the module's fields and its packages' variables
 }
 
 // A fileSurveyor is a surveyor at work on one file.
@@ -123,7 +123,7 @@ func Of(module *load.Module, typeName, placeholderName string, followed []int, w
 	}
 	s := &surveyor{fset: module.Fset, kind: kind, declared: map[token.Pos]*function{}, isLinked: linkedSymbols(module)}
 	s.withVariables, s.fates = withVariables, map[*function]fate{}
-	s.implementations, s.lastingNames = map[token.Pos][]*function{}, map[types.Object]string{}
+	s.implementations, s.storeNames = map[token.Pos][]*function{}, map[types.Object]string{}
 	s.written, s.hooks = map[ast.Node]*function{}, map[types.Object]*function{}
 	s.storedBy, s.isOwn = map[int]*joined{}, map[*types.Package]bool{}
 	var files []*fileSurveyor
@@ -154,7 +154,7 @@ func Of(module *load.Module, typeName, placeholderName string, followed []int, w
 		file.findJoins()
 	}
 	s.joinHooks()
-	s.findStores(files)
+	s.findStores(s.findRoutes(files))
 	s.findSignatureHooks()
 	for _, head := range followed {
 		s.follow(s.functions[head].joined)

@@ -1,0 +1,220 @@
+package survey
+
+import (
+	"go/ast"
+	"go/token"
+	"go/types"
+	"slices"
+)
+
+// A router adds the ways in which one file passes functions on.
+type router struct {
+	*fileSurveyor
+	*routes
+}
+
+// visit takes the function or the literal that root is in.
+func (r router) visit(root ast.Node, around *function) {
+	ast.Inspect(root, func(node ast.Node) bool {
+		switch node := node.(type) {
+		case *ast.FuncDecl:
+			around = r.declared[node.Name.Pos()]
+			r.enter(around)
+		case *ast.FuncLit:
+			r.enter(r.written[node])
+			r.capture(node)
+			r.visit(node.Body, r.written[node])
+			return false
+		case *ast.AssignStmt:
+			r.sendAll(node.Rhs, func(i int) []keeper { return r.keepersOf(node.Lhs[i]) })
+		case *ast.ValueSpec:
+			r.sendAll(node.Values, func(i int) []keeper { return r.keepersOf(node.Names[i]) })
+		case *ast.ReturnStmt:
+			r.sendAll(node.Results, func(i int) []keeper { return []keeper{output{around, i}} })
+		case *ast.RangeStmt:
+			r.send(r.sourcesOf(node.X), r.keepersOf(node.Value)...)
+		case *ast.CompositeLit:
+			r.visitStruct(node)
+		case *ast.CallExpr:
+			r.visitCall(node)
+		}
+		return true
+	})
+}
+
+// enter links a function's variables to what it's given, and to what it returns.
+func (r router) enter(f *function) {
+	for i, v := range slices.Insert(variablesOf(f.signature.Params()), 0, f.signature.Recv()) {
+		if v != nil && mayKeep(v.Type()) {
+			r.link(input{f, i - 1}, keeperOf(v))
+		}
+	}
+	for i, v := range variablesOf(f.signature.Results()) {
+		if mayKeep(v.Type()) {
+			r.link(keeperOf(v), output{f, i})
+		}
+	}
+}
+
+// capture has a literal keep the local variables that it uses from around it.
+func (r router) capture(literal *ast.FuncLit) {
+	for node := range ast.Preorder(literal.Body) {
+		if name, ok := node.(*ast.Ident); ok && r.info.Uses[name] != nil && !spans(literal, r.info.Uses[name].Pos()) {
+			r.send(r.sourcesOf(name), r.written[literal])
+		}
+	}
+}
+
+func (r router) visitStruct(literal *ast.CompositeLit) {
+	fields, isStruct := baseType(r.info.TypeOf(literal)).Underlying().(*types.Struct)
+	if !isStruct {
+		return
+	}
+	for i, value := range literal.Elts {
+		field := fields.Field(i)
+		if pair, ok := value.(*ast.KeyValueExpr); ok {
+			field = r.info.Uses[pair.Key.(*ast.Ident)].(*types.Var)
+		}
+		r.send(r.sourcesOf(value), keeperOf(field))
+	}
+}
+
+func (r router) visitCall(call *ast.CallExpr) {
+	callee := r.ownCallee(call)
+	if callee == nil {
+		return
+	}
+	r.calleeOf[call], r.callsTo[callee] = callee, append(r.callsTo[callee], call)
+	first := 0
+	_, selector := calledName(call)
+	if method := r.info.Selections[selector]; method != nil && method.Kind() == types.MethodVal {
+		r.send(r.sourcesOf(selector.X), input{call, asReceiver})
+	} else if method != nil && method.Kind() == types.MethodExpr {
+		first = asReceiver
+	}
+	r.sendAll(call.Args, func(i int) []keeper {
+		return []keeper{input{call, min(first+i, callee.signature.Params().Len()-1)}}
+	})
+}
+
+// ownCallee returns the module's function that a call names, or the head of the hooks that it goes through.
+func (r router) ownCallee(call *ast.CallExpr) *function {
+	if through := r.hookIn(call.Fun); through != nil {
+		return through.joined.head
+	}
+	name, _ := calledName(call)
+	if called, ok := r.info.Uses[name].(*types.Func); ok {
+		return r.declared[called.Pos()]
+	}
+	return r.written[ast.Unparen(call.Fun)]
+}
+
+// sendAll takes a list of values, which one call may give.
+func (r router) sendAll(values []ast.Expr, to func(int) []keeper) {
+	for i, value := range values {
+		if sources := r.sourcesOf(value); len(sources) > 0 {
+			r.send(sources, to(i)...)
+		}
+		if call, ok := ast.Unparen(value).(*ast.CallExpr); ok {
+			for i := 1; i < len(resultsOf(r.info.TypeOf(call))); i++ {
+				r.send([]keeper{output{call, i}}, to(i)...)
+			}
+		}
+	}
+}
+
+// sourcesOf leaves out stores, since a route ends at the first of those.
+func (r router) sourcesOf(value ast.Expr) []keeper {
+	return slices.DeleteFunc(r.keepersOf(value), func(k keeper) bool {
+		_, isEnd := k.(*types.Var)
+		return isEnd
+	})
+}
+
+// keepersOf returns what a value's functions are read from, or would be assigned to.
+func (r router) keepersOf(value ast.Expr) (found []keeper) {
+	var parts []ast.Expr
+	switch value := ast.Unparen(value).(type) {
+	case *ast.FuncLit:
+		return []keeper{r.written[value]}
+	case *ast.Ident:
+		if v, ok := r.info.ObjectOf(value).(*types.Var); ok && v.Name() != "_" && mayKeep(v.Type()) {
+			return []keeper{keeperOf(v)}
+		}
+		if r.info.ObjectOf(value) == nil && value.Name != "_" {
+			return []keeper{value.Pos()} // A type switch declares it.
+		}
+	case *ast.SelectorExpr:
+		if method := r.info.Selections[value]; method != nil && method.Kind() == types.MethodVal {
+			return r.keepersOf(value.X)
+		}
+		return r.keepersOf(value.Sel)
+	case *ast.IndexExpr:
+		return r.keepersOf(value.X)
+	case *ast.SliceExpr:
+		return r.keepersOf(value.X)
+	case *ast.StarExpr:
+		return r.keepersOf(value.X)
+	case *ast.TypeAssertExpr:
+		return r.keepersOf(value.X)
+	case *ast.KeyValueExpr:
+		return r.keepersOf(value.Value)
+	case *ast.UnaryExpr:
+		if value.Op == token.AND {
+			return r.keepersOf(value.X)
+		}
+	case *ast.CompositeLit:
+		if element := elementOf(r.info.TypeOf(value)); element != nil && mayKeep(element) {
+			parts = value.Elts
+		}
+	case *ast.CallExpr:
+		if r.ownCallee(value) != nil {
+			return []keeper{output{value, 0}}
+		}
+		parts = r.wrappedBy(value)
+	}
+	for _, part := range parts {
+		found = append(found, r.keepersOf(part)...)
+	}
+	return found
+}
+
+// wrappedBy returns the arguments that are kept in the result of a call to no function of the module's.
+// Outside code is taken to wrap them if it returns a function, as sync.OnceFunc does, or an interface with
+// methods that they have too, as http.StripPrefix does.
+func (r router) wrappedBy(call *ast.CallExpr) []ast.Expr {
+	results := resultsOf(r.info.TypeOf(call))
+	if len(results) == 0 || !mayKeep(results[0]) || r.isCallTo(call, "context", "AfterFunc") {
+		return nil
+	}
+	if r.isConversion(call) || r.info.Types[call.Fun].IsBuiltin() || holdsFunctions(results[0]) {
+		return call.Args
+	}
+	methods, isInterface := results[0].Underlying().(*types.Interface)
+	return slices.DeleteFunc(slices.Clone(call.Args), func(argument ast.Expr) bool {
+		return !isInterface || methods.Empty() || !types.AssignableTo(resultsOf(r.info.TypeOf(argument))[0], methods)
+	})
+}
+
+// resultsOf returns the types of the values that an expression of type t gives.
+func resultsOf(t types.Type) []types.Type {
+	if _, isSeveral := t.(*types.Tuple); isSeveral {
+		_, parts := takeApart(t)
+		return parts
+	}
+	return []types.Type{t}
+}
+
+// mayKeep reports whether a value of type t may hold a function, other than in a field.
+func mayKeep(t types.Type) bool {
+	for seen := make([]types.Type, 0, 4); !slices.Contains(seen, t); {
+		seen = append(seen, t)
+		switch outer := t.Underlying().(type) {
+		case *types.Signature, *types.Interface:
+			return true
+		case interface{ Elem() types.Type }:
+			t = outer.Elem()
+		}
+	}
+	return false
+}
