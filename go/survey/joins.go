@@ -21,69 +21,61 @@ type slot struct {
 
 // A joiner finds where functions go in a file. It knows the ways that join hooks, and any other use of a
 // hook pins it.
-type joiner struct {
-	*fileSurveyor
-	literal *function // the innermost one around the code that has a context of its own
-}
+type joiner struct{ *fileSurveyor }
 
 func (s *fileSurveyor) findJoins() {
 	for _, h := range s.ownHooks {
 		s.linkToType(h)
 	}
-	joiner{fileSurveyor: s}.visit(s.file.Syntax, nil)
+	followMoves(s, joiner{s})
 	load.EachAssertion(s.file.Syntax, func(_, asked ast.Expr) { s.openAll(s.info.TypeOf(asked), asked.Pos()) })
 }
 
-// visit takes the signature of the function or literal that root is in.
-func (j joiner) visit(root ast.Node, around *types.Signature) {
-	ast.Inspect(root, func(node ast.Node) bool {
-		if value, ok := node.(ast.Expr); ok && mayHoldFunctions(value) {
-			if found := j.info.Types[value]; found.IsValue() && holdsFunctions(found.Type) && j.slotOf[value].typ == nil {
-				j.leave(j.use(value), value.Pos())
-			}
+func (j joiner) source(value ast.Expr) slot { return j.use(value) }
+
+func (j joiner) sourceAmong(call ast.Expr, i int) slot {
+	return j.variable(j.severalResults(call).At(i), call.Pos())
+}
+
+func (j joiner) target(assigned ast.Expr) slot { return j.use(assigned) }
+
+func (j joiner) field(field *types.Var, at token.Pos) slot { return j.variable(field, at) }
+
+func (j joiner) result(of *function, i int, at token.Pos) slot {
+	return j.variable(of.signature.Results().At(i), at)
+}
+
+func (j joiner) visit(node ast.Node, around []*function) {
+	if value, ok := node.(ast.Expr); ok && mayHoldFunctions(value) {
+		if found := j.info.Types[value]; found.IsValue() && holdsFunctions(found.Type) && j.slotOf[value].typ == nil {
+			j.leave(j.use(value), value.Pos())
 		}
-		switch node := node.(type) {
-		case *ast.FuncDecl:
-			around = j.info.Defs[node.Name].(*types.Func).Signature()
-		case *ast.FuncLit:
-			inner := j
-			if j.written[node].HasContext {
-				inner.literal = j.written[node]
-			}
-			inner.visit(node.Body, j.written[node].signature)
-			return false
-		case *ast.AssignStmt:
-			j.giveAll(node.Rhs, func(i int) slot { return j.use(node.Lhs[i]) })
-		case *ast.ValueSpec:
-			j.giveAll(node.Values, func(i int) slot { return j.use(node.Names[i]) })
-		case *ast.ReturnStmt:
-			j.giveAll(node.Results, func(i int) slot { return j.variable(around.Results().At(i), node.Pos()) })
-		case *ast.SendStmt:
-			if element := elementOf(j.info.TypeOf(node.Chan)); element != nil {
-				j.give(j.unfollowed(element, node.Pos()), j.use(node.Value), node.Pos())
-			}
-		case *ast.RangeStmt:
-			j.visitRange(node)
-		case *ast.CallExpr:
-			j.visitCall(node)
-		case *ast.CompositeLit:
-			j.visitComposite(node)
-		case *ast.ExprStmt:
+	}
+	switch node := node.(type) {
+	case *ast.SendStmt:
+		if element := elementOf(j.info.TypeOf(node.Chan)); element != nil {
+			j.give(j.unfollowed(element, node.Pos()), j.use(node.Value), node.Pos())
+		}
+	case *ast.RangeStmt:
+		j.visitRange(node)
+	case *ast.CallExpr:
+		j.visitCall(node, around)
+	case *ast.CompositeLit:
+		j.visitElements(node)
+	case *ast.ExprStmt:
+		j.use(node.X)
+	case *ast.GoStmt:
+		j.use(node.Call)
+	case *ast.DeferStmt:
+		j.use(node.Call)
+	case *ast.SwitchStmt:
+		j.use(node.Tag)
+	case *ast.BinaryExpr:
+		if node.Op == token.EQL || node.Op == token.NEQ { // A function can only be compared with nil.
 			j.use(node.X)
-		case *ast.GoStmt:
-			j.use(node.Call)
-		case *ast.DeferStmt:
-			j.use(node.Call)
-		case *ast.SwitchStmt:
-			j.use(node.Tag)
-		case *ast.BinaryExpr:
-			if node.Op == token.EQL || node.Op == token.NEQ { // A function can only be compared with nil.
-				j.use(node.X)
-				j.use(node.Y)
-			}
+			j.use(node.Y)
 		}
-		return true
-	})
+	}
 }
 
 // mayHoldFunctions saves looking up the types of most of a module's tables and arithmetic.
@@ -113,26 +105,20 @@ func (j joiner) visitRange(loop *ast.RangeStmt) {
 	}
 }
 
-func (j joiner) visitComposite(literal *ast.CompositeLit) {
-	fields, isStruct := baseType(j.info.TypeOf(literal)).Underlying().(*types.Struct)
+func (j joiner) visitElements(literal *ast.CompositeLit) {
 	element := elementOf(j.info.TypeOf(literal))
-	for i, value := range literal.Elts {
-		var key ast.Expr
+	if element == nil {
+		return
+	}
+	for _, value := range literal.Elts {
 		if pair, ok := value.(*ast.KeyValueExpr); ok {
-			key, value = pair.Key, pair.Value
+			value = pair.Value
 		}
-		switch {
-		case isStruct && key != nil:
-			j.give(j.variable(j.info.Uses[key.(*ast.Ident)].(*types.Var), value.Pos()), j.use(value), value.Pos())
-		case isStruct:
-			j.give(j.variable(fields.Field(i), value.Pos()), j.use(value), value.Pos())
-		case element != nil:
-			j.give(slot{holder: j.use(literal).holder, typ: element}, j.use(value), value.Pos())
-		}
+		j.give(slot{holder: j.use(literal).holder, typ: element}, j.use(value), value.Pos())
 	}
 }
 
-func (j joiner) visitCall(call *ast.CallExpr) {
+func (j joiner) visitCall(call *ast.CallExpr, around []*function) {
 	signature, hasSignature := j.info.TypeOf(call.Fun).Underlying().(*types.Signature)
 	switch builtin := j.builtinName(call); {
 	case j.isConversion(call):
@@ -140,9 +126,9 @@ func (j joiner) visitCall(call *ast.CallExpr) {
 	case builtin == "len" || builtin == "cap" || builtin == "delete" || builtin == "clear":
 		j.use(call.Args[0])
 	case !hasSignature: // Its type is a type parameter.
-		j.giveAll(call.Args, func(int) slot { return slot{typ: types.Universe.Lookup("any").Type()} })
+		giveAll(j.fileSurveyor, j, call.Args, func(int) slot { return slot{typ: types.Universe.Lookup("any").Type()} })
 	case builtin == "append":
-		j.giveAll(call.Args, func(i int) slot {
+		giveAll(j.fileSurveyor, j, call.Args, func(i int) slot {
 			_, typ := parameterFor(call, signature, i)
 			return slot{holder: j.use(call).holder, typ: typ}
 		})
@@ -151,10 +137,10 @@ func (j joiner) visitCall(call *ast.CallExpr) {
 		if called.isHook() && j.isSpread(call) {
 			called.pin("spread_call", j.place(call))
 		}
-		if called.isHook() && j.literal != nil && !spans(j.literal.node, called.node.Pos()) {
-			called.hook.calledIn = append(called.hook.calledIn, j.literal)
+		if literal := literalWithContext(around); called.isHook() && literal != nil && !spans(literal.node, called.node.Pos()) {
+			called.hook.calledIn = append(called.hook.calledIn, literal)
 		}
-		j.giveAll(call.Args, func(i int) slot {
+		giveAll(j.fileSurveyor, j, call.Args, func(i int) slot {
 			parameter, typ := parameterFor(call, signature, i)
 			_, selector := calledName(call)
 			if method := j.info.Selections[selector]; i == 0 && method != nil && method.Kind() == types.MethodExpr {
@@ -168,6 +154,16 @@ func (j joiner) visitCall(call *ast.CallExpr) {
 			return slot{holder: to, typ: typ, way: byArgument}
 		})
 	}
+}
+
+// literalWithContext returns the innermost literal that has a context of its own, if any does.
+func literalWithContext(around []*function) *function {
+	for _, f := range slices.Backward(around) {
+		if _, isLiteral := f.node.(*ast.FuncLit); isLiteral && f.HasContext {
+			return f
+		}
+	}
+	return nil
 }
 
 func receiverOfMethod(method *types.Selection) *types.Var {
@@ -189,27 +185,6 @@ func parameterFor(call *ast.CallExpr, signature *types.Signature, i int) (*types
 		return parameter, elementOf(parameter.Type())
 	}
 	return parameter, parameter.Type()
-}
-
-func (j joiner) giveAll(values []ast.Expr, to func(int) slot) {
-	for i, from := range j.useAll(values) {
-		j.give(to(i), from, nth(values, i).Pos())
-	}
-}
-
-// useAll returns the slots of a list of values, which one call may give.
-func (j joiner) useAll(values []ast.Expr) (slots []slot) {
-	for _, value := range values {
-		results, isSeveral := j.info.TypeOf(value).(*types.Tuple)
-		if _, isCall := ast.Unparen(value).(*ast.CallExpr); isCall && isSeveral {
-			for result := range results.Variables() {
-				slots = append(slots, j.variable(result, value.Pos()))
-			}
-		} else {
-			slots = append(slots, j.use(value))
-		}
-	}
-	return slots
 }
 
 // use returns an expression's slot, and notes that the code around it has dealt with it.
@@ -270,7 +245,7 @@ func (j joiner) findSlot(value ast.Expr, t types.Type) slot {
 		case builtin == "make":
 			found.holder = j.addUnnamedHook(value, value.Args[0])
 		case builtin == "append":
-			found = j.useAll(value.Args)[0]
+			found = sourcesIn(j.fileSurveyor, j, value.Args)[0]
 		case hasSignature:
 			found = j.variable(signature.Results().At(0), value.Pos())
 		}

@@ -13,33 +13,41 @@ type router struct {
 	*routes
 }
 
-// visit takes the function or the literal that root is in.
-func (r router) visit(root ast.Node, around *function) {
-	ast.Inspect(root, func(node ast.Node) bool {
-		switch node := node.(type) {
-		case *ast.FuncDecl:
-			around = r.declared[node.Name.Pos()]
-			r.enter(around)
-		case *ast.FuncLit:
-			r.enter(r.written[node])
-			r.capture(node)
-			r.visit(node.Body, r.written[node])
-			return false
-		case *ast.AssignStmt:
-			r.sendAll(node.Rhs, func(i int) []keeper { return r.keepersOf(node.Lhs[i]) })
-		case *ast.ValueSpec:
-			r.sendAll(node.Values, func(i int) []keeper { return r.keepersOf(node.Names[i]) })
-		case *ast.ReturnStmt:
-			r.sendAll(node.Results, func(i int) []keeper { return []keeper{output{around, i}} })
-		case *ast.RangeStmt:
-			r.send(r.sourcesOf(node.X), r.keepersOf(node.Value)...)
-		case *ast.CompositeLit:
-			r.visitStruct(node)
-		case *ast.CallExpr:
-			r.visitCall(node)
-		}
-		return true
+// source leaves out stores, since a route ends at the first of those.
+func (r router) source(value ast.Expr) []keeper {
+	return slices.DeleteFunc(r.keepersOf(value), func(k keeper) bool {
+		_, isEnd := k.(*types.Var)
+		return isEnd
 	})
+}
+
+func (r router) sourceAmong(call ast.Expr, i int) []keeper {
+	if i == 0 {
+		return r.source(call) // Only the first result is taken to wrap the arguments.
+	}
+	return []keeper{output{ast.Unparen(call), i}}
+}
+
+func (r router) target(assigned ast.Expr) []keeper { return r.keepersOf(assigned) }
+
+func (r router) field(field *types.Var, _ token.Pos) []keeper { return []keeper{keeperOf(field)} }
+
+func (r router) result(of *function, i int, _ token.Pos) []keeper { return []keeper{output{of, i}} }
+
+func (r router) give(to, from []keeper, _ token.Pos) { r.send(from, to...) }
+
+func (r router) visit(node ast.Node, _ []*function) {
+	switch node := node.(type) {
+	case *ast.FuncDecl:
+		r.enter(r.declared[node.Name.Pos()])
+	case *ast.FuncLit:
+		r.enter(r.written[node])
+		r.capture(node)
+	case *ast.RangeStmt:
+		r.send(r.source(node.X), r.target(node.Value)...)
+	case *ast.CallExpr:
+		r.visitCall(node)
+	}
 }
 
 // enter links a function's variables to what it's given, and to what it returns.
@@ -60,22 +68,8 @@ func (r router) enter(f *function) {
 func (r router) capture(literal *ast.FuncLit) {
 	for node := range ast.Preorder(literal.Body) {
 		if name, ok := node.(*ast.Ident); ok && r.info.Uses[name] != nil && !spans(literal, r.info.Uses[name].Pos()) {
-			r.send(r.sourcesOf(name), r.written[literal])
+			r.send(r.source(name), r.written[literal])
 		}
-	}
-}
-
-func (r router) visitStruct(literal *ast.CompositeLit) {
-	fields, isStruct := baseType(r.info.TypeOf(literal)).Underlying().(*types.Struct)
-	if !isStruct {
-		return
-	}
-	for i, value := range literal.Elts {
-		field := fields.Field(i)
-		if pair, ok := value.(*ast.KeyValueExpr); ok {
-			field = r.info.Uses[pair.Key.(*ast.Ident)].(*types.Var)
-		}
-		r.send(r.sourcesOf(value), keeperOf(field))
 	}
 }
 
@@ -88,11 +82,11 @@ func (r router) visitCall(call *ast.CallExpr) {
 	first := 0
 	_, selector := calledName(call)
 	if method := r.info.Selections[selector]; method != nil && method.Kind() == types.MethodVal {
-		r.send(r.sourcesOf(selector.X), input{call, asReceiver})
+		r.send(r.source(selector.X), input{call, asReceiver})
 	} else if method != nil && method.Kind() == types.MethodExpr {
 		first = asReceiver
 	}
-	r.sendAll(call.Args, func(i int) []keeper {
+	giveAll(r.fileSurveyor, r, call.Args, func(i int) []keeper {
 		return []keeper{input{call, min(first+i, callee.signature.Params().Len()-1)}}
 	})
 }
@@ -107,28 +101,6 @@ func (r router) ownCallee(call *ast.CallExpr) *function {
 		return r.declared[called.Pos()]
 	}
 	return r.written[ast.Unparen(call.Fun)]
-}
-
-// sendAll takes a list of values, which one call may give.
-func (r router) sendAll(values []ast.Expr, to func(int) []keeper) {
-	for i, value := range values {
-		if sources := r.sourcesOf(value); len(sources) > 0 {
-			r.send(sources, to(i)...)
-		}
-		if call, ok := ast.Unparen(value).(*ast.CallExpr); ok {
-			for i := 1; i < len(resultsOf(r.info.TypeOf(call))); i++ {
-				r.send([]keeper{output{call, i}}, to(i)...)
-			}
-		}
-	}
-}
-
-// sourcesOf leaves out stores, since a route ends at the first of those.
-func (r router) sourcesOf(value ast.Expr) []keeper {
-	return slices.DeleteFunc(r.keepersOf(value), func(k keeper) bool {
-		_, isEnd := k.(*types.Var)
-		return isEnd
-	})
 }
 
 // keepersOf returns what a value's functions are read from, or would be assigned to.

@@ -48,7 +48,7 @@ func (r *routes) send(sources []keeper, to ...keeper) {
 func (s *surveyor) findRoutes(files []*fileSurveyor) *routes {
 	r := &routes{map[keeper][]keeper{}, map[any]*function{}, map[any][]*ast.CallExpr{}}
 	for _, file := range files {
-		router{file, r}.visit(file.file.Syntax, nil)
+		followMoves(file, router{file, r})
 	}
 	for _, tie := range s.Ties {
 		r.forward(s.functions[tie.First], s.functions[tie.Second])
