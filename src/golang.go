@@ -90,11 +90,18 @@ func convertLayout(layout survey.Layout) Layout {
 		Sites: each(layout.Sites, func(s survey.Site) Site {
 			return Site{
 				Holder: s.Holder, Callee: s.Callee, Line: s.Line, From: s.From, To: s.To,
-				Before: s.Before, After: s.After, Sight: Sight(s.Sight), HasEnded: s.HasEnded, IsReplaced: s.IsReplaced,
-				Literals: s.Literals, Variable: (*Variable)(s.Variable),
+				Before: s.Before, After: s.After, Sight: Sight(s.Sight),
+				Context: Context(s.Context), Variable: convertVariable(s.Variable),
 			}
 		}),
 	}
+}
+
+func convertVariable(v *survey.Variable) *Variable {
+	if v == nil {
+		return nil
+	}
+	return &Variable{Name: v.Name, DeclaredAt: v.DeclaredAt, Context: Context(v.Context)}
 }
 
 func (m *Module) CheckWith(changed []File) []string { return m.loaded.CheckWith(sources(changed)) }

@@ -27,14 +27,16 @@ pub type Sight =
   | hidden  // something else, a context that may be nil, or the parameter has no name
   | maybe_nil  // the function's code or a call to it shows that it may be nil, so none is passed
 
+// What's known of a context that could be passed at a site.
+pub data Context {
+  has_ended: Bool,       // the function's own code shows that it may have ended by then
+  is_replaced: Bool,     // it's that of a handler's request, which may have been replaced
+  literals: List<Size>,  // those around the site that would keep it in a field or a variable
+}
+
 // A local variable of exactly the context type, that a function with no context could pass at a
 // site. It's the last declared of those that can be named there and are safe to pass.
-pub data Variable {
-  name: Text,
-  declared_at: Size,
-  has_ended: Bool,  // these two are as in a Site, but of this variable
-  literals: List<Size>,
-}
+pub data Variable { name: Text, declared_at: Size, context: Context }
 
 // A place for a context in the body of `holder`. It's an argument that a call would need if
 // `callee` gained a parameter, or with no callee, a placeholder that's already there.
@@ -47,9 +49,7 @@ pub data Site {
   before: Text,  // these two separate it from the other arguments, or convert it
   after: Text,
   sight: Sight,
-  has_ended: Bool,       // the function's own code shows that the context there may have ended
-  is_replaced: Bool,     // it's that of a handler's request, which may have been replaced
-  literals: List<Size>,  // those that would keep the holder's context in a field or a variable
+  context: Context,  // the holder's, whether it has that already or would gain it
   variable: Variable?,
 } where from <= to
 

@@ -47,8 +47,9 @@ fn is_finished(plan: Plan, after: CallGraph) -> Bool {
 fn refuse_nils(plan: Plan, layouts: [Layout]) {
   var reasons = List<Text>(), named = Set<Size>()
   for layout in layouts {
-    for site in rewrite.passing_sites(plan, layout) {
-      if site.sight == :maybe_nil and named.add(site.holder) {
+    for site in layout.sites {
+      passes_nil = site.sight == :maybe_nil and rewrite.final_argument(plan, site) == :context
+      if passes_nil and named.add(site.holder) {
         reasons.extend(report.explain_nil(plan.code.functions[site.holder], layout.path, site.line))
       }
     }

@@ -2,7 +2,7 @@
 import unicode
 import ./callgraph { CallGraph, Function, Pin }
 import ./golang { File }
-import ./layout { Layout, Site }
+import ./layout { Context, Layout }
 import ./plans { Plan }
 import ./rewrite
 import ./roles { Obstacle }
@@ -200,12 +200,12 @@ pub fn explain_nil(holder: Function, path: Str, line: Size) -> List<Text> {
   lines
 }
 
-// The function and the place of each line on which the plan passes a context at such a site.
-fn passing_lines(plan: Plan, layouts: [Layout], is_such: fn(Site) -> Bool) -> Set<(Text, Text)> {
+// The function and the place of each line on which the plan passes such a context.
+fn passing_lines(plan: Plan, layouts: [Layout], is_such: fn(Context) -> Bool) -> Set<(Text, Text)> {
   var lines = Set<(Text, Text)>()
   for layout in layouts {
-    for site in rewrite.passing_sites(plan, layout) {
-      if is_such(site) {
+    for site in layout.sites {
+      if rewrite.passed_context(plan, site) is some(context) and is_such(context) {
         _ = lines.add((plan.code.functions[site.holder].name, "{layout.path}:{site.line}"))
       }
     }
@@ -216,14 +216,14 @@ fn passing_lines(plan: Plan, layouts: [Layout], is_such: fn(Site) -> Bool) -> Se
 
 // A call that's given such a context stops at once.
 pub fn ended_contexts(plan: Plan, layouts: [Layout]) -> List<Text> {
-  passing_lines(plan, layouts, site => site.has_ended).map(((name, place)) => {
+  passing_lines(plan, layouts, context => context.has_ended).map(((name, place)) => {
     "{name} passes on its context at {place}, after it has ended"
   })
 }
 
 // A call that's given such a context never hears that the incoming request was abandoned.
 pub fn replaced_requests(plan: Plan, layouts: [Layout]) -> List<Text> {
-  passing_lines(plan, layouts, site => site.is_replaced).map(((name, place)) => {
+  passing_lines(plan, layouts, context => context.is_replaced).map(((name, place)) => {
     "{name} passes on its request's context at {place}, after it has replaced the request"
   })
 }
@@ -232,14 +232,15 @@ pub fn replaced_requests(plan: Plan, layouts: [Layout]) -> List<Text> {
 pub fn stored_contexts(plan: Plan, layouts: [Layout]) -> List<Text> {
   var holder_of = Map<Size, Size>()
   for layout in layouts {
-    for site in rewrite.passing_sites(plan, layout) {
-      for literal in site.literals { holder_of[literal] = site.holder }
+    for site in layout.sites {
+      context = rewrite.passed_context(plan, site) else continue
+      for literal in context.literals { holder_of[literal] = site.holder }
     }
   }
 
   functions = plan.code.functions
   holder_of.map((id, holder) => {
-    store = functions[id].stored_in else panic("a site only lists literals that are stored")
+    store = functions[id].stored_in else panic("a context only lists literals that are stored")
     place = functions[id].place
     "{functions[holder].name} gives its context to a literal at {place} that's stored in {store}"
   })

@@ -2,7 +2,7 @@
 // was read, so positions never shift, and a temporary placeholder or import leaves no trace.
 import ./callgraph { Call }
 import ./golang { Go }
-import ./layout { Edit, Layout, Site, Variable }
+import ./layout { Context, Edit, Layout, Site, Variable }
 import ./plans { Plan }
 
 pub type Written = nothing | placeholder | context | variable(Variable)
@@ -26,18 +26,13 @@ pub fn final_argument(plan: Plan, site: Site) -> Written {
   argument_at(plan, site, plan.stages.size)
 }
 
-// The sites at which the plan ends up passing their holder's context. Where that's an entry
-// point's variable, the site describes that.
-pub fn passing_sites(plan: Plan, layout: Layout) -> List<Site> {
-  layout.sites.filter_map(site => match final_argument(plan, site) {
-    :context => site
-    :variable(variable) => Site {
-      ..site,
-      has_ended: variable.has_ended,
-      literals: variable.literals,
-    }
+// The context that the plan ends up passing at a site, unless it passes a placeholder or nothing.
+pub fn passed_context(plan: Plan, site: Site) -> Context? {
+  match final_argument(plan, site) {
+    :context => site.context
+    :variable(variable) => variable.context
     :nothing | :placeholder => none
-  })
+  }
 }
 
 fn edits(plan: Plan, layout: Layout, done: Size) -> List<Edit> {

@@ -37,14 +37,8 @@ type endingReader struct {
 	isLate map[cellAtCall]bool
 }
 
-// hasEnded reports whether the context that the plan would pass at a call may have ended by then.
-func (s *fileSurveyor) hasEnded(holder *function, call *ast.CallExpr) bool {
-	passed := s.passedAt(holder, call)
-	return passed != nil && s.isLate(holder, passed, call)
-}
-
-// isLate reports whether one of holder's variables may have ended by the time of a call.
-func (s *fileSurveyor) isLate(holder *function, passed types.Object, call *ast.CallExpr) bool {
+// hasEnded reports whether one of holder's variables may have ended by the time of a call.
+func (s *fileSurveyor) hasEnded(holder *function, passed types.Object, call *ast.CallExpr) bool {
 	if s.lateCalls[holder] == nil {
 		r := endingReader{parentReader{fileSurveyor: s, holder: holder}, map[cellAtCall]bool{}}
 		for _, p := range pointsFrom(s.stepsOf(holder)[0], r) {

@@ -36,9 +36,7 @@ type Site struct {
 	From, To      int
 	Before, After string
 	Sight         string
-	HasEnded      bool
-	IsReplaced    bool
-	Literals      []int
+	Context       Context
 	Variable      *Variable
 }
 
@@ -219,10 +217,7 @@ func (s *fileSurveyor) addPlaceholder(holder *function, call *ast.CallExpr, isAr
 }
 
 func (s *fileSurveyor) siteAt(holder *function, call *ast.CallExpr) Site {
-	return Site{
-		Holder: holder.id, Line: s.line(call), Sight: s.sight(holder, call),
-		HasEnded: s.hasEnded(holder, call), IsReplaced: s.isReplaced(holder, call),
-	}
+	return Site{Holder: holder.id, Line: s.line(call), Sight: s.sight(holder, call)}
 }
 
 func (s *fileSurveyor) noteImport(name string, p *types.Package) {

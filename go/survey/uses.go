@@ -5,6 +5,7 @@ import (
 	"go/token"
 	"go/types"
 	"slices"
+	"sync"
 )
 
 // background stands among a context's origins for context.Background(). It sorts before the functions.
@@ -23,9 +24,10 @@ type walk struct {
 	// For each spot, the functions with a context parameter that it may be.
 	callbacks flow
 	// These are judged last, since an assignment counts wherever it is.
-	calls     []heldCall
-	captures  []capture
-	bareSites []bareSite
+	calls []heldCall
+	sites []heldSite
+	// The declaration's context variables, which are only looked for if they're needed.
+	variables func() []*types.Var
 }
 
 type heldCall struct {
@@ -37,6 +39,7 @@ func (s *fileSurveyor) findUses(_ string, node ast.Node) {
 	w := &walk{
 		fileSurveyor: s, isSettled: map[ast.Node]bool{}, isArgument: map[ast.Node]bool{},
 		origins: newFlow(), callbacks: newFlow(),
+		variables: sync.OnceValue(func() []*types.Var { return s.contextVariables(node) }),
 	}
 	w.settleComparisons(node)
 	w.visit(node, nil, func() *function {
@@ -51,10 +54,9 @@ func (s *fileSurveyor) findUses(_ string, node ast.Node) {
 	for _, held := range w.calls {
 		w.addCalls(held.call, held.holder)
 	}
-	for _, c := range w.captures {
-		w.addCapture(c)
+	for _, held := range w.sites {
+		w.describeSite(held)
 	}
-	w.addVariables(node)
 }
 
 // visit takes the function that holds root lazily, so that a variable only counts as one if it has to.
@@ -91,10 +93,7 @@ func (w *walk) visit(root ast.Node, literals []*function, holder func() *functio
 		case *ast.CallExpr:
 			sites := len(w.layout.Sites)
 			if w.visitCall(node, holder); len(w.layout.Sites) > sites {
-				w.noteCaptures(node, holder(), literals)
-				if w.withVariables && w.layout.Sites[sites].Callee != nil && !holder().HasContext {
-					w.bareSites = append(w.bareSites, bareSite{sites, node, holder(), literals})
-				}
+				w.sites = append(w.sites, heldSite{sites, node, holder(), literals})
 			}
 		case *ast.Ident:
 			if used := w.functionNamed(node); used != nil && !w.isSettled[node] && !w.isStored[node] {
