@@ -7,59 +7,6 @@ import (
 	"slices"
 )
 
-// A step is one thing that a function does: a call, a receive, an assignment or a test. An empty one is
-// where paths meet.
-type step struct {
-	call       *ast.CallExpr
-	isDeferred bool
-	fate       fate
-	channel    ast.Expr
-	awaited    ast.Expr // the context that AfterFunc waits for
-	writes     []write
-	test       *test
-	choice     ast.Stmt // the if or the switch that ends here
-	closes     ast.Node // a statement whose variables nothing can use from here on
-
-	next      []*step // in the same function or literal
-	literals  []*step // the first steps of those that are written, called or passed here
-	postponed *postponed
-	previous  []*step // even in another literal
-	exit      *step   // the last step of the function or literal that it's in
-
-	// Only an exit has these.
-	function     ast.Node
-	first        *step
-	hasPostponed bool
-	around       *step // where its literal is written
-	returnsTo    []*step
-	outerWrites  map[cell]bool // the cells around its literal that this writes
-}
-
-func (s *step) onward() []*step { return slices.Concat(s.next, s.literals) }
-
-// stepsFrom returns some steps, and all that follow in the same function or literal.
-func stepsFrom(starts ...*step) []*step {
-	return reach(starts, func(s *step) []*step { return s.next })
-}
-
-// reach returns some steps and all that they lead to, where onward says what may follow each.
-func reach[T comparable](from []T, onward func(T) []T) []T {
-	var found []T
-	isFound := map[T]bool{}
-	add := func(steps []T) {
-		for _, s := range steps {
-			if !isFound[s] {
-				isFound[s], found = true, append(found, s)
-			}
-		}
-	}
-	add(from)
-	for i := 0; i < len(found); i++ {
-		add(onward(found[i]))
-	}
-	return found
-}
-
 // A jump is a break, a continue, a goto or a fallthrough, with its label if it has one.
 type jump struct {
 	keyword token.Token
@@ -84,52 +31,6 @@ func (s *fileSurveyor) newTracer() *tracer {
 		fileSurveyor: s, landings: map[jump]*step{}, labels: map[ast.Node]types.Object{},
 		firstOf: map[*ast.FuncLit]*step{}, literalIn: map[cell][]*step{}, deadAfter: map[*step]*step{},
 	}
-}
-
-// stepsOf returns the steps that can happen in a function and its literals, beginning with its first.
-func (s *fileSurveyor) stepsOf(f *function) []*step {
-	if s.steps[f] == nil {
-		t := s.newTracer()
-		first := t.traceBody(f.node)
-		t.linkLiterals()
-		s.steps[f] = t.withDeadCode(reach([]*step{first}, (*step).onward))
-		for _, at := range s.steps[f] {
-			onward := at.onward()
-			if len(at.outerWrites) > 0 {
-				onward = at.returnsTo
-			}
-			for _, next := range onward {
-				next.previous = append(next.previous, at)
-			}
-		}
-	}
-	return s.steps[f]
-}
-
-// withDeadCode adds the code that's only dead after a stub or a t.Skip, since that may be removed. No
-// path leads from there to code that's alive.
-func (t *tracer) withDeadCode(steps []*step) []*step {
-	isAlive := map[*step]bool{}
-	dead := func(all []*step) []*step {
-		return slices.DeleteFunc(slices.Clone(all), func(s *step) bool { return isAlive[s] })
-	}
-	for _, call := range t.calls {
-		after := t.deadAfter[call]
-		if after == nil {
-			continue
-		}
-		for _, s := range steps[len(isAlive):] {
-			isAlive[s] = true
-		}
-		if isAlive[call] {
-			call.next = append(call.next, after)
-			steps = append(steps, reach([]*step{after}, func(s *step) []*step {
-				s.next, s.literals = dead(s.next), dead(s.literals)
-				return s.onward()
-			})...)
-		}
-	}
-	return steps
 }
 
 // traceBody returns the first step of a function or a literal.
@@ -183,21 +84,6 @@ func (t *tracer) add(s *step) *step {
 func (t *tracer) leave(s *step) {
 	t.add(s)
 	t.at = &step{}
-}
-
-// finish ends the path at a call that doesn't return.
-func (t *tracer) finish(call *step) {
-	if call.fate = t.fateOf(call.call); call.fate == returns {
-		return
-	}
-	if call.fate == unwinds {
-		t.add(t.exit)
-	}
-	t.at = &step{exit: t.exit}
-	name, _ := calledName(call.call)
-	if from := t.info.Uses[name].Pkg(); t.isOwn[from] || from != nil && from.Path() == "testing" {
-		t.deadAfter[call] = t.at
-	}
 }
 
 func (t *tracer) traceCall(call *ast.CallExpr) *step {
