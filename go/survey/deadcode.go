@@ -34,9 +34,9 @@ func (t *tracer) finish(call *step) {
 		return
 	}
 	if call.fate == unwinds {
-		t.add(t.exit)
+		t.add(t.body.exit)
 	}
-	t.at = &step{exit: t.exit}
+	t.at = &step{body: t.body}
 	name, _ := calledName(call.call)
 	if from := t.info.Uses[name].Pkg(); t.isOwn[from] || from != nil && from.Path() == "testing" {
 		t.deadAfter[call] = t.at

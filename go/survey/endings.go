@@ -28,7 +28,7 @@ type ending struct {
 	of   cell
 	by   handle
 	when phase
-	exit *step // that function's, if the phase is still to come
+	in   *body // that function, if the phase is still to come
 }
 
 // An endingReader follows a function's contexts, to see where its own code shows that one has ended.
@@ -72,7 +72,7 @@ func (r endingReader) withSubject(e ending, c cell) ending {
 func (r endingReader) later(at *step, then, now ending) ending {
 	work := at.postponed
 	// Within a phase, what's postponed last runs first.
-	if now.exit == at.exit && (now.when < work.when || now.when == work.when && then.when == never) {
+	if now.in == at.body && (now.when < work.when || now.when == work.when && then.when == never) {
 		now = ending{of: now.of, when: already}
 	}
 	if work.call != nil && now.when == already {
@@ -93,7 +93,7 @@ func (r endingReader) after(s *step, e ending) []ending {
 	case !s.isDeferred && r.endsAt(s, e.by):
 		return []ending{e, e.ended()}
 	case work != nil && r.endsIn(work, e.by):
-		return []ending{e, {of: e.of, when: work.when, exit: s.exit}}
+		return []ending{e, {of: e.of, when: work.when, in: s.body}}
 	}
 	return []ending{e}
 }
@@ -108,8 +108,8 @@ func (e ending) ended() ending {
 
 // madeBy returns how the contexts that are new at a step can end.
 func (r endingReader) madeBy(s *step) (found []ending) {
-	if s == s.exit.first {
-		return []ending{{of: s.exit.testContext(), when: beforeCleanups, exit: s.exit}}
+	if s == s.body.first {
+		return []ending{{of: s.body.testContext(), when: beforeCleanups, in: s.body}}
 	}
 	for _, w := range s.writes {
 		if !r.kind.isIn(w.typ) {
@@ -155,7 +155,7 @@ func (r endingReader) afterWrites(s *step, e ending) (found []ending) {
 	}
 	for _, of := range contexts {
 		for _, by := range handles {
-			found = append(found, ending{of, by, e.when, e.exit})
+			found = append(found, ending{of, by, e.when, e.in})
 		}
 	}
 	return found

@@ -123,16 +123,15 @@ func (s *search[F]) advance(from int) {
 	facts := s.after(at, before)
 	if subject := s.subject(before); before == *new(F) {
 		facts = append(facts, before)
-	} else if at.exit.hasPostponed && at.declares(subject) {
+	} else if at.body.hasPostponed && at.declares(subject) {
 		facts = append(facts, s.after(at, s.withSubject(before, subject.old()))...)
 	}
+	successors := at.successors()
 	for _, fact := range facts {
-		onward := at.onward()
-		if at.outerWrites[s.subject(fact)] {
-			onward = at.returnsTo
-		}
-		for _, next := range onward {
-			s.add(point[F]{next, fact}, from)
+		if at.passesOn(s.subject(fact)) {
+			for _, next := range successors {
+				s.add(point[F]{next, fact}, from)
+			}
 		}
 	}
 }
@@ -140,7 +139,7 @@ func (s *search[F]) advance(from int) {
 // runPostponed hands a fact at an exit to the work that was postponed on its way there.
 func (s *search[F]) runPostponed(end int) {
 	exit, now := s.points[end].step, s.points[end].fact
-	if !exit.hasPostponed {
+	if !exit.isExit() || !exit.body.hasPostponed {
 		return
 	}
 	subject := s.subject(now).current()
@@ -154,10 +153,10 @@ func (s *search[F]) runPostponed(end int) {
 	})
 	reach(last, func(earlier int) []int {
 		then := s.points[earlier]
-		if then.step == exit.first || then.step.declares(subject) {
+		if then.step == exit.body.first || then.step.declares(subject) {
 			return nil
 		}
-		if then.step.exit == exit && then.step.postponed != nil {
+		if then.step.body == exit.body && then.step.postponed != nil {
 			fact := s.later(then.step, then.fact, s.withSubject(now, subject))
 			for _, start := range then.step.postponed.starts {
 				s.add(point[F]{start, fact})

@@ -35,7 +35,7 @@ func (t *tracer) linkLiterals() {
 		called, passed := t.literalsIn(s.call.Fun), t.literalsIn(s.call.Args...)
 		switch {
 		case t.isCallTo(s.call, "context", "AfterFunc"):
-			s.literals = []*step{{awaited: s.call.Args[0], literals: passed, exit: s.exit}}
+			s.literals = []*step{{awaited: s.call.Args[0], literals: passed, body: s.body}}
 		case t.isCallTo(s.call, "testing", "Cleanup"):
 			s.postponeFor(cellOf(t.info, receiverOf(s.call, "Cleanup")), &postponed{when: withCleanups, function: last, starts: passed})
 		case s.isDeferred:
@@ -50,14 +50,14 @@ func (t *tracer) linkLiterals() {
 			fallthrough
 		default:
 			if slices.ContainsFunc(called, t.unwindsCaller) {
-				s.next = append(s.next, &step{fate: unwinds, next: []*step{s.exit}, exit: s.exit})
+				s.next = append(s.next, &step{fate: unwinds, next: []*step{s.body.exit}, body: s.body})
 			}
 			s.run(slices.Concat(called, passed))
 		}
 	}
 	for _, first := range t.firstOf {
-		if first.exit.returnsTo == nil {
-			first.exit.returnsTo = first.exit.around.next
+		if first.body.returnsTo == nil {
+			first.body.returnsTo = first.body.around.next
 		}
 	}
 }
@@ -83,21 +83,15 @@ func (t *tracer) literalsIn(values ...ast.Expr) (firsts []*step) {
 func (s *step) run(literals []*step) {
 	s.literals = literals
 	for _, first := range literals {
-		s.resumeAfter(first.exit, s.next...)
+		s.resumeAfter(first.body, s.next...)
 	}
 }
 
-// resumeAfter takes the exit of a literal that s runs, and the steps that then see what it has written.
-func (s *step) resumeAfter(exit *step, next ...*step) {
-	exit.returnsTo = append(exit.returnsTo, next...)
-	for c := range exit.outerWrites {
+// resumeAfter takes a literal that s runs, and the steps that then see what it has written.
+func (s *step) resumeAfter(literal *body, next ...*step) {
+	literal.returnsTo = append(literal.returnsTo, next...)
+	for c := range literal.outerWrites {
 		s.noteWrite(c)
-	}
-}
-
-func (s *step) noteWrite(c cell) {
-	for exit := s.exit; exit != s.exitOf(c); exit = exit.around.exit {
-		exit.outerWrites[c] = true
 	}
 }
 
@@ -106,10 +100,10 @@ func (s *step) postpone(work *postponed) {
 	for s.postpones() != nil {
 		s = s.next[0]
 	}
-	s.next, s.exit.hasPostponed = []*step{{postponed: work, next: s.next, exit: s.exit}}, true
+	s.next, s.body.hasPostponed = []*step{{postponed: work, next: s.next, body: s.body}}, true
 	for _, start := range work.starts {
-		start.previous = append(start.previous, s.exit)
-		s.resumeAfter(start.exit, s.exit)
+		start.previous = append(start.previous, s.body.exit)
+		s.resumeAfter(start.body, s.body.exit)
 	}
 }
 
@@ -123,18 +117,9 @@ func (s *step) postpones() *postponed {
 
 // postponeFor has work wait for the function that a test belongs to, and for each literal in between.
 func (s *step) postponeFor(test cell, work *postponed) {
-	last := s.exitOf(test)
-	for ; s.exit != last; s = s.exit.around {
+	last := s.bodyOf(test)
+	for ; s.body != last; s = s.body.around {
 		s.postpone(work)
 	}
 	s.postpone(work)
-}
-
-// exitOf returns the exit of the literal around s that declares a cell, or else of the whole function.
-func (s *step) exitOf(c cell) *step {
-	exit := s.exit
-	for exit.around != nil && !spans(exit.function, c.at) {
-		exit = exit.around.exit
-	}
-	return exit
 }

@@ -24,15 +24,15 @@ func (r parentReader) contextIn(s *step, value ast.Expr) cell {
 	case r.isCallTo(call, "net/http", "Context"):
 		return cellOf(r.info, receiverOf(call, "Context"))
 	case r.isCallTo(call, "testing", "Context"):
-		return s.exitOf(cellOf(r.info, receiverOf(call, "Context"))).testContext()
+		return s.bodyOf(cellOf(r.info, receiverOf(call, "Context"))).testContext()
 	case r.isPlaceholder(call) && r.holder.HasContext && !r.isDefault(r.holder, call):
 		return cell{at: r.passedAt(r.holder, call).Pos()}
 	}
 	return cellOf(r.info, value)
 }
 
-// testContext stands for t.Context(), where t belongs to the function that has this exit.
-func (s *step) testContext() cell { return cell{s.function.Pos(), "Context()"} }
+// testContext stands for t.Context(), where t belongs to this function or literal.
+func (b *body) testContext() cell { return cell{b.function.Pos(), "Context()"} }
 
 // parents returns the contexts and the requests that a value is a copy of, or is made from.
 func (r parentReader) parents(s *step, value ast.Expr) []cell {

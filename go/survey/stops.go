@@ -65,7 +65,7 @@ func (s *fileSurveyor) findFate(f *function) fate {
 	}
 	found := halts
 	for _, at := range reach([]*step{s.newTracer().traceBody(f.node)}, untilUnwound) {
-		if at == at.exit || at.isDeferred && s.mayRecover(at.call) {
+		if at.isExit() || at.isDeferred && s.mayRecover(at.call) {
 			return returns
 		}
 		if at.fate == unwinds {

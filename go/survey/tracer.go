@@ -16,7 +16,8 @@ type jump struct {
 // A tracer links a function's steps in the order that they may happen. Any condition may go either way.
 type tracer struct {
 	*fileSurveyor
-	at, exit  *step
+	at        *step
+	body      *body
 	landings  map[jump]*step
 	labels    map[ast.Node]types.Object
 	firstOf   map[*ast.FuncLit]*step
@@ -35,14 +36,13 @@ func (s *fileSurveyor) newTracer() *tracer {
 
 // traceBody returns the first step of a function or a literal.
 func (t *tracer) traceBody(function ast.Node) *step {
-	at, exit, results := t.at, t.exit, t.results
-	first := &step{}
-	first.exit = &step{function: function, first: first, outerWrites: map[cell]bool{}}
-	if exit != nil {
-		at = t.add(&step{literals: []*step{first}})
-		first.exit.around = at
+	inner := &body{function: function, exit: &step{}, outerWrites: map[cell]bool{}}
+	inner.first = &step{body: inner}
+	if t.body != nil {
+		inner.around = t.add(&step{literals: []*step{inner.first}})
 	}
-	t.at, t.exit, t.results = first, first.exit, nil
+	outer, results := t.body, t.results
+	t.at, t.body, t.results = inner.first, inner, nil
 	switch function := function.(type) {
 	case *ast.FuncDecl:
 		t.begin(t.info.Defs[function.Name].(*types.Func).Signature(), function.Type)
@@ -50,9 +50,9 @@ func (t *tracer) traceBody(function ast.Node) *step {
 		t.begin(t.info.TypeOf(function).(*types.Signature), function.Type)
 	}
 	t.traceParts(function)
-	t.add(t.exit)
-	t.at, t.exit, t.results = at, exit, results
-	return first
+	t.add(inner.exit)
+	t.at, t.body, t.results = inner.around, outer, results
+	return inner.first
 }
 
 // begin declares a function's receiver, parameters and named results.
@@ -76,7 +76,7 @@ func (t *tracer) begin(signature *types.Signature, syntax *ast.FuncType) {
 // add makes s the next step, and returns it.
 func (t *tracer) add(s *step) *step {
 	t.at.next = append(t.at.next, s)
-	t.at, s.exit = s, t.exit
+	t.at, s.body = s, t.body
 	return s
 }
 
@@ -164,7 +164,7 @@ func (t *tracer) traceSteps(node ast.Node) {
 				t.at.writes[i].isDeclaration = false
 			}
 		}
-		t.leave(t.exit)
+		t.leave(t.body.exit)
 	case *ast.BranchStmt:
 		t.leave(t.landing(jump{node.Tok, t.info.Uses[node.Label]}))
 	case *ast.LabeledStmt:
