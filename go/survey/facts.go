@@ -2,48 +2,9 @@ package survey
 
 import (
 	"go/ast"
-	"go/token"
 	"go/types"
 	"slices"
 )
-
-// A cell is a variable, named by where it's declared, or a part of one such as s.cancel.
-type cell struct {
-	at   token.Pos
-	part string
-}
-
-var noCell cell
-
-// A variable that's declared again, as in a loop, is a new one. A deferred literal may still have an old one.
-func (c cell) old() cell     { return cell{at: -c.at} }
-func (c cell) current() cell { return cell{max(c.at, -c.at), c.part} }
-
-// cellOf returns the cell that a value is read from or assigned to, even if it's converted.
-func cellOf(info *types.Info, value ast.Expr) cell {
-	switch value := ast.Unparen(value).(type) {
-	case *ast.Ident:
-		if used, ok := info.Uses[value].(*types.Var); ok {
-			return cell{at: used.Pos()}
-		}
-		if value != nil && value.Name != "_" && info.Uses[value] == nil {
-			return cell{at: value.Pos()}
-		}
-	case *ast.StarExpr:
-		return cellOf(info, value.X)
-	case *ast.SelectorExpr, *ast.IndexExpr:
-		if whole := info.Uses[wholeOf(value)]; whole != nil {
-			return cell{whole.Pos(), types.ExprString(value)}
-		}
-	case *ast.CallExpr:
-		if info.Types[value.Fun].IsType() {
-			return cellOf(info, value.Args[0])
-		}
-	}
-	return noCell
-}
-
-func (f *function) hasLocal(c cell) bool { return c.part == "" && spans(f.node, c.at) }
 
 // A write gives a cell a value. Several may share one value, if that has several results.
 type write struct {
@@ -62,6 +23,9 @@ func (s *step) writtenWith(w write) []write {
 }
 
 func (s *step) overwrites(c cell) bool {
+	if c.sort == oldVariable {
+		return false
+	}
 	return s.closes != nil && spans(s.closes, c.at) ||
 		slices.ContainsFunc(s.writes, func(w write) bool { return w.to == c || w.to == cell{at: c.at} })
 }

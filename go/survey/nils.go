@@ -67,7 +67,7 @@ func (s *fileSurveyor) nilsOf(holder *function) *nilReader {
 			r.mayCompare = true
 		}
 		for _, w := range at.writes {
-			if w.value != nil && w.to.part == "" {
+			if w.value != nil && w.to.isVariable() {
 				r.assignedTo[w.value], r.valuesOf[w.to] = w.to, append(r.valuesOf[w.to], w.value)
 			}
 		}

@@ -31,9 +31,6 @@ func (r parentReader) contextIn(s *step, value ast.Expr) cell {
 	return cellOf(r.info, value)
 }
 
-// testContext stands for t.Context(), where t belongs to this function or literal.
-func (b *body) testContext() cell { return cell{b.function.Pos(), "Context()"} }
-
 // parents returns the contexts and the requests that a value is a copy of, or is made from.
 func (r parentReader) parents(s *step, value ast.Expr) []cell {
 	if c := r.contextIn(s, value); c != noCell {
