@@ -31,6 +31,6 @@ func (w *walk) callbackSpot(value ast.Expr) []token.Pos {
 	if named == nil || !named.HasContext || w.kind.carrierOf(w.info.TypeOf(value).(*types.Signature)) == nil {
 		return nil
 	}
-	w.callbacks.give(name.Pos(), named.id)
+	w.callbacks.give(name.Pos(), named)
 	return []token.Pos{name.Pos()}
 }

@@ -8,19 +8,23 @@ import (
 
 // A flow says which functions each spot in a declaration leads back to. A spot is a local variable or
 // an expression, named by its position. The order in which facts are added doesn't matter.
-type flow struct {
-	functions map[token.Pos]map[int]bool
+// F is how it names a function.
+type flow[F comparable] struct {
+	functions map[token.Pos]map[F]bool
 	heirs     map[token.Pos][]token.Pos
+	compare   func(a, b F) int
 }
 
-func newFlow() flow { return flow{map[token.Pos]map[int]bool{}, map[token.Pos][]token.Pos{}} }
+func newFlow[F comparable](compare func(a, b F) int) flow[F] {
+	return flow[F]{map[token.Pos]map[F]bool{}, map[token.Pos][]token.Pos{}, compare}
+}
 
-func (f flow) give(spot token.Pos, function int) {
+func (f flow[F]) give(spot token.Pos, function F) {
 	if f.functions[spot][function] {
 		return
 	}
 	if f.functions[spot] == nil {
-		f.functions[spot] = map[int]bool{}
+		f.functions[spot] = map[F]bool{}
 	}
 	f.functions[spot][function] = true
 	for _, heir := range f.heirs[spot] {
@@ -29,7 +33,7 @@ func (f flow) give(spot token.Pos, function int) {
 }
 
 // inherit gives heir all that the spots have, now or later.
-func (f flow) inherit(heir token.Pos, spots []token.Pos) {
+func (f flow[F]) inherit(heir token.Pos, spots []token.Pos) {
 	for _, spot := range spots {
 		f.heirs[spot] = append(f.heirs[spot], heir)
 		for function := range f.functions[spot] {
@@ -39,15 +43,15 @@ func (f flow) inherit(heir token.Pos, spots []token.Pos) {
 }
 
 // at returns what any of the spots has, in order.
-func (f flow) at(spots []token.Pos) (found []int) {
+func (f flow[F]) at(spots []token.Pos) (found []F) {
 	for _, spot := range spots {
 		found = slices.AppendSeq(found, maps.Keys(f.functions[spot]))
 	}
-	slices.Sort(found)
-	return slices.Compact(found)
+	slices.SortFunc(found, f.compare)
+	return slices.CompactFunc(found, func(a, b F) bool { return f.compare(a, b) == 0 })
 }
 
 // madeFrom returns some spots, and all that inherit from them.
-func (f flow) madeFrom(spots []token.Pos) []token.Pos {
+func (f flow[F]) madeFrom(spots []token.Pos) []token.Pos {
 	return reach(spots, func(spot token.Pos) []token.Pos { return f.heirs[spot] })
 }

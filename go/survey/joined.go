@@ -178,15 +178,6 @@ func (s *surveyor) joinHooks() {
 			}
 		}
 	}
-
-	// A hook that holds an outside interface's method passes its context to each implementation.
-	for _, standIn := range s.storedStandIns {
-		if l := standIn.links[0]; !l.isLoan() && l.to.joined.head.HasContext {
-			head := l.to.joined.head
-			line := s.fset.PositionFor(head.node.Pos(), false).Line
-			s.Calls = append(s.Calls, Call{Caller: head.id, Callee: standIn.id, Origins: []int{head.id}, Line: line})
-		}
-	}
 }
 
 // findSignatureHooks notes the hooks in each signature.

@@ -299,7 +299,8 @@ func (j joiner) give(to, from slot, at token.Pos) {
 	default:
 		from.holder.link(to.holder, to.way)
 		j.isStored[from.name] = true
-		if from.holder.id < 0 {
+		// An outside method's signature can't change, so neither can that of a hook that holds it.
+		if from.holder.isStandIn() {
 			j.storedStandIns = append(j.storedStandIns, from.holder)
 			j.open(to.holder, at)
 		}

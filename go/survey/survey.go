@@ -52,6 +52,8 @@ type function struct {
 	syntax    *ast.FuncType
 	file      *fileSurveyor
 
+	standsFor token.Pos // where the method is declared, if this is a stand-in
+
 	hook   *hook // if it's one
 	links  []link
 	joined *joined
@@ -154,6 +156,7 @@ func Of(module *load.Module, typeName, placeholderName string, followed []int, w
 		file.findJoins()
 	}
 	s.joinHooks()
+	s.addStoredStandInCalls()
 	s.findStores(s.findRoutes(files))
 	s.findSignatureHooks()
 	for _, head := range followed {
@@ -164,7 +167,6 @@ func Of(module *load.Module, typeName, placeholderName string, followed []int, w
 		s.Layouts = append(s.Layouts, file.layOut())
 	}
 	s.dropStoringCalls()
-	s.replaceStandIns()
 
 	// Some were found in the order of Go's maps, and the same module must always get the same plan.
 	slices.SortFunc(s.Ties, func(a, b Tie) int { return cmp.Or(a.First-b.First, a.Second-b.Second) })

@@ -1,6 +1,7 @@
 package survey
 
 import (
+	"cmp"
 	"go/ast"
 	"go/token"
 	"go/types"
@@ -20,9 +21,9 @@ type walk struct {
 	isArgument map[ast.Node]bool
 
 	// For each spot, the functions whose placeholders or own contexts it comes from.
-	origins flow
+	origins flow[int]
 	// For each spot, the functions with a context parameter that it may be.
-	callbacks flow
+	callbacks flow[*function]
 	// These are judged last, since an assignment counts wherever it is.
 	calls []heldCall
 	sites []heldSite
@@ -38,7 +39,7 @@ type heldCall struct {
 func (s *fileSurveyor) findUses(_ string, node ast.Node) {
 	w := &walk{
 		fileSurveyor: s, isSettled: map[ast.Node]bool{}, isArgument: map[ast.Node]bool{},
-		origins: newFlow(), callbacks: newFlow(),
+		origins: newFlow(cmp.Compare[int]), callbacks: newFlow(compareCallees),
 		variables: sync.OnceValue(func() []*types.Var { return s.contextVariables(node) }),
 	}
 	w.settleComparisons(node)
@@ -71,7 +72,7 @@ func (w *walk) visit(root ast.Node, literals []*function, holder func() *functio
 				w.addSignature(literal, node.Type, holder())
 				literal.Around = &holder().id
 				w.receive(literal, literal.signature)
-				w.callbacks.give(node.Pos(), literal.id)
+				w.callbacks.give(node.Pos(), literal)
 				w.visit(node.Body, nil, func() *function { return literal })
 			} else {
 				w.visit(node.Body, append(slices.Clip(literals), literal), holder)
@@ -189,15 +190,15 @@ func (s *fileSurveyor) isSpread(call *ast.CallExpr) bool {
 
 // addCalls records the function or the hook that a call names, and each callback that it passes a context to.
 func (w *walk) addCalls(call *ast.CallExpr, holder func() *function) {
-	add := func(callee int, passed []token.Pos) {
-		found := Call{Caller: holder().id, Callee: callee, Origins: w.origins.at(passed), Line: w.line(call)}
+	add := func(callee *function, passed []token.Pos) {
+		found := Call{Caller: holder().id, Origins: w.origins.at(passed), Line: w.line(call)}
 		if found.IsFromBackground = slices.Contains(found.Origins, background); found.IsFromBackground {
 			found.Origins = found.Origins[1:]
 		}
-		w.Calls = append(w.Calls, found)
+		w.addCall(found, callee)
 	}
 	addThrough := func(through *function, passed []token.Pos) {
-		add(through.joined.callee.id, passed)
+		add(through.joined.callee, passed)
 		through.joined.hasUntracedCall = through.joined.hasUntracedCall || w.origins.at(passed) == nil
 	}
 	name, _ := calledName(call)
@@ -205,7 +206,7 @@ func (w *walk) addCalls(call *ast.CallExpr, holder func() *function) {
 	case w.isConversion(call):
 		return
 	case through.mayGain():
-		add(through.joined.callee.id, w.atHand(holder(), call))
+		add(through.joined.callee, w.atHand(holder(), call))
 	case callee == nil:
 		for _, callback := range w.callbacks.at(w.callbackSpot(call.Fun)) {
 			add(callback, w.mentions(w.contextsPassed(call)...))
@@ -214,9 +215,9 @@ func (w *walk) addCalls(call *ast.CallExpr, holder func() *function) {
 			addThrough(through, w.mentions(w.contextsPassed(call)...))
 		}
 	case callee.HasContext:
-		add(callee.id, w.mentions(w.contextsPassed(call)...))
+		add(callee, w.mentions(w.contextsPassed(call)...))
 	default:
-		add(callee.id, w.atHand(holder(), call))
+		add(callee, w.atHand(holder(), call))
 	}
 
 	// A helper is taken to call its callbacks with the contexts that it's given.
