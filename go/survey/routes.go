@@ -45,9 +45,9 @@ func (r *routes) send(sources []keeper, to ...keeper) {
 }
 
 // findRoutes needs the ties and the joined hooks, since a call may go by way of either.
-func (s *surveyor) findRoutes(files []*fileSurveyor) *routes {
+func (s *surveyor) findRoutes() *routes {
 	r := &routes{map[keeper][]keeper{}, map[any]*function{}, map[any][]*ast.CallExpr{}}
-	for _, file := range files {
+	for _, file := range s.files {
 		followMoves(file, router{file, r})
 	}
 	for _, tie := range s.Ties {

@@ -8,7 +8,6 @@ import (
 	"go/ast"
 	"go/token"
 	"go/types"
-	"regexp"
 	"slices"
 
 	"ctxplan/go/load"
@@ -72,6 +71,7 @@ type surveyor struct {
 	Survey
 	fset      *token.FileSet
 	kind      *kind
+	files     []*fileSurveyor
 	functions []*function
 	// The key is where the name is declared, which a generic function shares with its instances.
 	declared map[token.Pos]*function
@@ -117,58 +117,65 @@ type fileSurveyor struct {
 	replacedAt map[*function]map[*ast.CallExpr]bool
 }
 
+// Of surveys a module. Each phase needs all of those before it, in every file.
 func Of(module *load.Module, typeName, placeholderName string, followed []int, withVariables bool) (*Survey, error) {
 	packages := module.Describe()
 	kind, err := findKind(module, typeName, placeholderName)
 	if err != nil {
 		return nil, err
 	}
-	s := &surveyor{fset: module.Fset, kind: kind, declared: map[token.Pos]*function{}, isLinked: linkedSymbols(module)}
-	s.withVariables, s.fates = withVariables, map[*function]fate{}
-	s.implementations, s.storeNames = map[token.Pos][]*function{}, map[types.Object]string{}
-	s.written, s.hooks = map[ast.Node]*function{}, map[types.Object]*function{}
-	s.storedBy, s.isOwn = map[int]*joined{}, map[*types.Package]bool{}
-	var files []*fileSurveyor
-	for _, p := range packages {
-		s.isOwn[p.Types] = true
-		for _, file := range p.Files {
-			files = append(files, &fileSurveyor{
-				surveyor: s, file: file, info: p.Info,
-				slotOf: map[ast.Expr]slot{}, parameterOf: map[ast.Expr]*function{}, isStored: map[*ast.Ident]bool{},
-				nils: map[*function]*nilReader{}, conversions: map[int]token.Pos{}, keepsPlaceholder: map[token.Pos]bool{},
-				steps: map[*function][]*step{}, lateCalls: map[*function]map[cellAtCall]bool{},
-				replacedAt: map[*function]map[*ast.CallExpr]bool{},
-			})
-		}
-	}
-	for _, file := range files {
-		file.eachDeclaration(file.declare)
-	}
-	for _, file := range files {
-		file.eachDeclaration(file.declareLiterals)
-	}
-	for _, file := range files {
-		file.eachDeclaration(file.declareHooks)
-		file.findNilCalls()
-	}
-	s.findTies(module, packages)
-	for _, file := range files {
-		file.findJoins()
-	}
-	s.joinHooks()
-	s.addStoredStandInCalls()
-	s.findStores(s.findRoutes(files))
-	s.findSignatureHooks()
+	s := newSurveyor(module, packages, kind, withVariables)
+	s.declareAll()
+	s.connectAll(module, packages)
+	// Nothing so far depends on which hooks are followed. That's why a head from one survey suits the next.
 	for _, head := range followed {
 		s.follow(s.functions[head].joined)
 	}
-	for _, file := range files {
-		file.eachDeclaration(file.findUses)
-		s.Layouts = append(s.Layouts, file.layOut())
-	}
-	s.dropStoringCalls()
+	s.findAllUses()
+	return s.finish(), nil
+}
 
-	// Some were found in the order of Go's maps, and the same module must always get the same plan.
+// declareAll lists the functions, the literals and the named hooks. That order gives them their ids.
+func (s *surveyor) declareAll() {
+	for _, file := range s.files {
+		file.eachDeclaration(file.declare)
+	}
+	for _, file := range s.files {
+		file.eachDeclaration(file.declareLiterals)
+	}
+	for _, file := range s.files {
+		file.eachDeclaration(file.declareHooks) // A literal's parameters are named after it.
+		file.findNilCalls()                     // This needs the functions of every file.
+	}
+}
+
+// connectAll finds what has to change together, and where functions are kept.
+func (s *surveyor) connectAll(module *load.Module, packages []*load.Package) {
+	// Both of these link hooks, and neither needs the other.
+	s.findTies(module, packages)
+	for _, file := range s.files {
+		file.findJoins() // This also adds the hooks that have no name.
+	}
+
+	s.joinHooks() // This needs every link.
+
+	// These need the joined hooks, and the first two need the ties as well.
+	s.addStoredStandInCalls()
+	s.findStores(s.findRoutes())
+	s.findSignatureHooks()
+}
+
+// findAllUses finds the calls, and the places to edit. A call through a hook only counts if that's followed.
+func (s *surveyor) findAllUses() {
+	for _, file := range s.files {
+		file.eachDeclaration(file.findUses)
+		s.Layouts = append(s.Layouts, file.layOut()) // This only needs the file's own uses.
+	}
+	s.dropStoringCalls() // This needs the calls of every file.
+}
+
+// finish sorts what was found in the order of Go's maps, since a module must always get the same plan.
+func (s *surveyor) finish() *Survey {
 	slices.SortFunc(s.Ties, func(a, b Tie) int { return cmp.Or(a.First-b.First, a.Second-b.Second) })
 	s.Ties = slices.Compact(s.Ties)
 	for _, f := range s.functions {
@@ -177,31 +184,29 @@ func Of(module *load.Module, typeName, placeholderName string, followed []int, w
 		})
 		s.Functions = append(s.Functions, f.Function)
 	}
-	return &s.Survey, nil
+	return &s.Survey
 }
 
-// eachDeclaration visits the file's functions, types, variables and constants, with their full names.
-func (s *fileSurveyor) eachDeclaration(visit func(name string, node ast.Node)) {
-	prefix := s.file.Package.Path + "."
-	for _, declaration := range s.file.Syntax.Decls {
-		switch declaration := declaration.(type) {
-		case *ast.FuncDecl:
-			name := declaration.Name.Name
-			if receiver := s.info.Defs[declaration.Name].(*types.Func).Signature().Recv(); receiver != nil {
-				name = baseType(receiver.Type()).(*types.Named).Obj().Name() + "." + name
-			}
-			visit(prefix+name, declaration)
-		case *ast.GenDecl:
-			for _, spec := range declaration.Specs {
-				switch spec := spec.(type) {
-				case *ast.TypeSpec:
-					visit(prefix+spec.Name.Name, spec)
-				case *ast.ValueSpec:
-					visit(prefix+spec.Names[0].Name, spec)
-				}
-			}
+func newSurveyor(module *load.Module, packages []*load.Package, kind *kind, withVariables bool) *surveyor {
+	s := &surveyor{
+		fset: module.Fset, kind: kind, withVariables: withVariables, isLinked: linkedSymbols(module),
+		declared: map[token.Pos]*function{}, written: map[ast.Node]*function{}, hooks: map[types.Object]*function{},
+		implementations: map[token.Pos][]*function{}, isOwn: map[*types.Package]bool{},
+		storedBy: map[int]*joined{}, fates: map[*function]fate{}, storeNames: map[types.Object]string{},
+	}
+	for _, p := range packages {
+		s.isOwn[p.Types] = true
+		for _, file := range p.Files {
+			s.files = append(s.files, &fileSurveyor{
+				surveyor: s, file: file, info: p.Info,
+				slotOf: map[ast.Expr]slot{}, parameterOf: map[ast.Expr]*function{}, isStored: map[*ast.Ident]bool{},
+				nils: map[*function]*nilReader{}, conversions: map[int]token.Pos{}, keepsPlaceholder: map[token.Pos]bool{},
+				steps: map[*function][]*step{}, lateCalls: map[*function]map[cellAtCall]bool{},
+				replacedAt: map[*function]map[*ast.CallExpr]bool{},
+			})
 		}
 	}
+	return s
 }
 
 func baseType(t types.Type) types.Type {
@@ -209,87 +214,6 @@ func baseType(t types.Type) types.Type {
 		t = base
 	}
 	return types.Unalias(t)
-}
-
-var testName = regexp.MustCompile(`^(Test|Benchmark|Fuzz|Example)($|\P{Ll})`)
-
-// declare adds the function that node declares, and the methods of the interfaces that it contains.
-func (s *fileSurveyor) declare(name string, node ast.Node) {
-	if declaration, ok := node.(*ast.FuncDecl); ok {
-		f := s.addDeclared(name, declaration.Name, declaration, declaration.Type)
-		switch short := declaration.Name.Name; {
-		case declaration.Body == nil || s.isLinked[symbolOf(s.file, name)]:
-			f.pin("no_body", "")
-		case declaration.Recv != nil:
-		case short == "init" || short == "main" && s.file.Syntax.Name.Name == "main":
-			f.pin("run_by_go", "")
-		case s.file.IsTest() && testName.MatchString(short):
-			f.pin("test", "")
-		}
-	}
-	ast.Inspect(node, func(node ast.Node) bool {
-		if methods, ok := node.(*ast.InterfaceType); ok {
-			for _, field := range methods.Methods.List {
-				for _, method := range field.Names {
-					s.addDeclared(name+"."+method.Name, method, field.Type, field.Type.(*ast.FuncType))
-				}
-			}
-		}
-		return true
-	})
-}
-
-// declareLiterals adds a declaration's literals, and its initializer if it's a variable that runs code.
-// A plan adds and removes none of them, so each has the same position in every survey of the module.
-func (s *fileSurveyor) declareLiterals(name string, node ast.Node) {
-	_, isFunction := node.(*ast.FuncDecl)
-	var with, without []*function
-	for part := range ast.Preorder(node) {
-		syntax, isLiteral := part.(*ast.FuncLit)
-		_, isCall := part.(*ast.CallExpr)
-		if (isLiteral || isCall) && !isFunction && s.written[node] == nil {
-			initializer := s.add(name, node, nil)
-			initializer.Form = "variable"
-			initializer.pin("initializer", "")
-			s.written[node] = initializer
-		}
-		if isLiteral {
-			literal := s.add("", syntax, s.info.TypeOf(syntax).(*types.Signature))
-			if s.written[syntax] = literal; literal.HasContext {
-				with = append(with, literal)
-			} else {
-				literal.Form = "literal"
-				without = append(without, literal)
-			}
-		}
-	}
-	for at, literal := range slices.Concat(with, without) {
-		literal.Name = fmt.Sprintf("%s.func%d", name, at+1)
-	}
-}
-
-func (s *fileSurveyor) addDeclared(name string, ident *ast.Ident, node ast.Node, syntax *ast.FuncType) *function {
-	f := s.add(name, node, s.info.Defs[ident].(*types.Func).Signature())
-	s.declared[ident.Pos()] = f
-	s.addSignature(f, syntax, nil)
-	return f
-}
-
-// add takes no signature for an initializer.
-func (s *fileSurveyor) add(name string, node ast.Node, signature *types.Signature) *function {
-	f := &function{id: len(s.functions), signature: signature, node: node, file: s}
-	if signature != nil {
-		f.carrier = s.kind.carrierOf(signature)
-	}
-	f.Function = Function{Name: name, Place: s.place(node), Offset: s.offset(node.Pos()), Form: "function", HasContext: f.carrier != nil}
-	s.functions = append(s.functions, f)
-	return f
-}
-
-func (s *fileSurveyor) addSignature(f *function, syntax *ast.FuncType, outer *function) {
-	f.syntax, f.outer = syntax, outer
-	s.chooseSpareName(f)
-	s.own = append(s.own, f)
 }
 
 func (s *surveyor) place(node ast.Node) string { return s.placeOf(node.Pos()) }
