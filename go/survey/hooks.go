@@ -14,7 +14,7 @@ type hook struct {
 	// Whether it's a local variable, or has no name.
 	isLocal bool
 
-	// These are for go/survey/helpers.go.
+	// These are for lending.go.
 	isHanded bool        // it's a parameter for a callback, of a function that has a context
 	isLeft   bool        // a function leaves it in a way that isn't followed
 	calledIn []*function // the literals with a context of their own that call it from further in

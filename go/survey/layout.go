@@ -57,16 +57,16 @@ func (s *fileSurveyor) insert(pos token.Pos, text string) Edit {
 
 // layOut finishes the file's layout, once its sites have been found.
 func (s *fileSurveyor) layOut() Layout {
-	typeSlots := slices.Collect(maps.Values(s.conversions))
+	typesAt := slices.Collect(maps.Values(s.conversions))
 	hooks := slices.DeleteFunc(slices.Clone(s.ownHooks), func(h *function) bool { return h.syntax == nil || !h.mayGain() })
 	for _, f := range slices.Concat(s.own, hooks) {
-		typeSlots = append(typeSlots, f.syntax.Params.Opening)
+		typesAt = append(typesAt, f.syntax.Params.Opening)
 	}
 	shared := slices.DeleteFunc(s.sharedTypes, func(t sharedType) bool { return !slices.ContainsFunc(t.hooks, (*function).mayGain) })
 	for _, t := range shared {
-		typeSlots = append(typeSlots, funcTypeIn(t.syntax).Params.Opening)
+		typesAt = append(typesAt, funcTypeIn(t.syntax).Params.Opening)
 	}
-	typeName := s.qualified(s.kind.name, typeSlots)
+	typeName := s.qualified(s.kind.name, typesAt)
 	if s.kind.isPointer {
 		typeName = "*" + typeName
 	}
@@ -74,7 +74,7 @@ func (s *fileSurveyor) layOut() Layout {
 		s.layout.Sites[at].Before, s.layout.Sites[at].After = typeName+"(", ")"
 	}
 	s.layout.Path = s.file.Path
-	s.layout.Placeholder = s.qualified(s.kind.placeholder, s.slots) + "()"
+	s.layout.Placeholder = s.qualified(s.kind.placeholder, s.newArguments) + "()"
 
 	// Replacing placeholders may leave one of these unused.
 	for _, existing := range s.importsOf(s.kind.placeholder.Pkg()) {
@@ -187,8 +187,8 @@ func (s *fileSurveyor) separatorsAlone(opening, closing token.Pos) (before, afte
 	return before + "\t", after
 }
 
-// addSlot records where a context would go among a call's arguments.
-func (s *fileSurveyor) addSlot(holder, callee *function, call *ast.CallExpr, selector *ast.SelectorExpr) {
+// addArgument records where a context would go among a call's arguments.
+func (s *fileSurveyor) addArgument(holder, callee *function, call *ast.CallExpr, selector *ast.SelectorExpr) {
 	site := s.siteAt(holder, call)
 	site.Callee = &callee.id
 	at := call.Lparen + 1
@@ -201,7 +201,7 @@ func (s *fileSurveyor) addSlot(holder, callee *function, call *ast.CallExpr, sel
 	}
 	site.From, site.To = s.offset(at), s.offset(at)
 	s.layout.Sites = append(s.layout.Sites, site)
-	s.slots = append(s.slots, call.Lparen)
+	s.newArguments = append(s.newArguments, call.Lparen)
 }
 
 // addPlaceholder takes whether the placeholder is an argument for a parameter of a fixed type. Anywhere

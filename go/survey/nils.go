@@ -13,14 +13,14 @@ type holding uint8
 const (
 	aValue holding = 1 << iota
 	aNil
-	// This is a value, unless the function doubts its origin somewhere.
+	// This is a value, unless the function doubts the write that gave it somewhere.
 	untested
 	// This is a nil that a caller writes out. Unlike aNil, any default for nil rules it out.
 	aCallersNil
 )
 
-// An origin is where a variable was given something untested.
-type origin struct {
+// An untestedWrite is where a variable was given something untested.
+type untestedWrite struct {
 	step    *step
 	of      cell
 	outcome cell // an error or a bool that came along with it
@@ -29,7 +29,7 @@ type origin struct {
 type nilFact struct {
 	of      cell
 	held    holding
-	origin  origin
+	from    untestedWrite
 	isStale bool // whether its outcome has been overwritten
 }
 
@@ -41,7 +41,7 @@ type nilReader struct {
 	mayCompare bool // whether it compares anything but an error with nil
 
 	atCall     map[cellAtCall]holding
-	isDoubted  map[origin]bool // whether it's compared with nil, or its outcome is tested
+	isDoubted  map[untestedWrite]bool // whether it's compared with nil, or its outcome is tested
 	areSame    map[cellPair]bool
 	assignedTo map[ast.Expr]cell
 	valuesOf   map[cell][]ast.Expr
@@ -58,7 +58,7 @@ func (s *fileSurveyor) nilsOf(holder *function) *nilReader {
 		return s.nils[holder]
 	}
 	r := &nilReader{
-		fileSurveyor: s, holder: holder, atCall: map[cellAtCall]holding{}, isDoubted: map[origin]bool{},
+		fileSurveyor: s, holder: holder, atCall: map[cellAtCall]holding{}, isDoubted: map[untestedWrite]bool{},
 		areSame: map[cellPair]bool{}, assignedTo: map[ast.Expr]cell{}, valuesOf: map[cell][]ast.Expr{},
 	}
 	s.nils[holder] = r
@@ -76,7 +76,7 @@ func (s *fileSurveyor) nilsOf(holder *function) *nilReader {
 	r.doubtCompared(points)
 	for _, p := range points {
 		held := p.fact.held
-		if held == aCallersNil || held == untested && r.isDoubted[p.fact.origin] {
+		if held == aCallersNil || held == untested && r.isDoubted[p.fact.from] {
 			held = aValue | aNil
 		} else if held == untested {
 			held = aValue
@@ -103,10 +103,10 @@ func (r *nilReader) doubtCompared(points []point[nilFact]) {
 		}
 	}
 	for _, facts := range compared {
-		isOnly := !slices.ContainsFunc(facts, func(f nilFact) bool { return f.origin.step != facts[0].origin.step })
+		isOnly := !slices.ContainsFunc(facts, func(f nilFact) bool { return f.from.step != facts[0].from.step })
 		for _, f := range facts {
-			if f.held == untested && (isOnly || f.origin.step.declares(f.of)) {
-				r.isDoubted[f.origin] = true
+			if f.held == untested && (isOnly || f.from.step.declares(f.of)) {
+				r.isDoubted[f.from] = true
 			}
 		}
 	}
@@ -170,13 +170,13 @@ func (r *nilReader) given(s *step, w write) (facts []nilFact) {
 	}
 	for _, other := range s.writtenWith(w) {
 		if tellsOfFailure(other.typ) {
-			facts = append(facts, nilFact{of: w.to, held: untested, origin: origin{s, w.to, other.to}})
+			facts = append(facts, nilFact{of: w.to, held: untested, from: untestedWrite{s, w.to, other.to}})
 		}
 	}
 	if facts == nil && r.mayCompare {
-		facts = []nilFact{{of: w.to, held: untested, origin: origin{s, w.to, noCell}}}
+		facts = []nilFact{{of: w.to, held: untested, from: untestedWrite{s, w.to, noCell}}}
 	} else if facts == nil {
-		facts = []nilFact{{of: w.to, held: aValue}} // It's quicker not to tell the origins apart.
+		facts = []nilFact{{of: w.to, held: aValue}} // It's quicker not to tell the writes apart.
 	}
 	if w.isDeclaration && r.holder.NilCall != nil && w.to.at == r.holder.carrier.variable.Pos() {
 		facts = append(facts, nilFact{of: w.to, held: aCallersNil})
@@ -186,7 +186,7 @@ func (r *nilReader) given(s *step, w write) (facts []nilFact) {
 
 // afterOutcome applies what a step does with the error or the bool that came with a value.
 func (r *nilReader) afterOutcome(s *step, f nilFact) (facts []nilFact) {
-	outcome := f.origin.outcome
+	outcome := f.from.outcome
 	if outcome == noCell || f.isStale {
 		return []nilFact{f}
 	}
@@ -196,24 +196,24 @@ func (r *nilReader) afterOutcome(s *step, f nilFact) (facts []nilFact) {
 		case succeeded:
 			f = nilFact{of: f.of, held: aValue}
 		case failed, undecided:
-			r.isDoubted[f.origin], f.held = true, aValue|aNil
+			r.isDoubted[f.from], f.held = true, aValue|aNil
 		case suspected:
 			f.held = aValue | aNil
 		}
 	}
 	if s.call != nil && r.testsError(s.call) && slices.ContainsFunc(s.call.Args, isOutcome) {
-		r.isDoubted[f.origin] = true
+		r.isDoubted[f.from] = true
 	}
 	isStale := s.overwrites(outcome)
 	for _, w := range s.writes {
 		switch asserted, isAsserted := w.value.(*ast.TypeAssertExpr); {
 		case isAsserted && isOutcome(asserted.X):
-			r.isDoubted[f.origin] = true
+			r.isDoubted[f.from] = true
 		case w.to == outcome:
 			isStale = !r.keepsOutcome(w.value, f)
 		case cellOf(r.info, w.value) == outcome:
 			copied := f
-			copied.origin.outcome = w.to
+			copied.from.outcome = w.to
 			facts = append(facts, copied)
 		}
 	}
@@ -225,8 +225,8 @@ func (r *nilReader) afterOutcome(s *step, f nilFact) (facts []nilFact) {
 // an error that's untested, but may be putting up with one that has been found.
 func (r *nilReader) keepsOutcome(value ast.Expr, f nilFact) bool {
 	call, isCall := value.(*ast.CallExpr)
-	isWrapped := isCall && r.isMentioned(f.origin.outcome, call) && (f.held == untested || r.isCallTo(call, "fmt", "Errorf"))
-	return isWrapped || cellOf(r.info, value) == f.origin.outcome
+	isWrapped := isCall && r.isMentioned(f.from.outcome, call) && (f.held == untested || r.isCallTo(call, "fmt", "Errorf"))
+	return isWrapped || cellOf(r.info, value) == f.from.outcome
 }
 
 // testsError reports whether a call is one such as errors.Is or os.IsNotExist.

@@ -42,7 +42,7 @@ func (r router) visit(node ast.Node, _ []*function) {
 		r.enter(r.declared[node.Name.Pos()])
 	case *ast.FuncLit:
 		r.enter(r.written[node])
-		r.capture(node)
+		r.keepOuterVariables(node)
 	case *ast.RangeStmt:
 		r.send(r.source(node.X), r.target(node.Value)...)
 	case *ast.CallExpr:
@@ -64,8 +64,8 @@ func (r router) enter(f *function) {
 	}
 }
 
-// capture has a literal keep the local variables that it uses from around it.
-func (r router) capture(literal *ast.FuncLit) {
+// keepOuterVariables has a literal keep the local variables that it uses from around it.
+func (r router) keepOuterVariables(literal *ast.FuncLit) {
 	for node := range ast.Preorder(literal.Body) {
 		if name, ok := node.(*ast.Ident); ok && r.info.Uses[name] != nil && !spans(literal, r.info.Uses[name].Pos()) {
 			r.send(r.source(name), r.written[literal])

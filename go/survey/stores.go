@@ -16,7 +16,7 @@ func isStore(v *types.Var) bool { return v.IsField() || v.Parent() == v.Pkg().Sc
 //   - Otherwise it's one that the literal's routes lead to. Those go where joins don't, such as through an
 //     interface or a wrapper, or to an outside field.
 func (s *surveyor) findStores(routes *routes) {
-	joinedStore := map[*joined]*types.Var{}
+	joinedStore := map[*hookSet]*types.Var{}
 	for object, h := range s.hooks {
 		if v, ok := object.(*types.Var); ok && isStore(v) && v.Name() != "_" {
 			joinedStore[h.joined] = s.firstStore(joinedStore[h.joined], v)

@@ -55,7 +55,7 @@ type function struct {
 
 	hook   *hook // if it's one
 	links  []link
-	joined *joined
+	joined *hookSet
 
 	spareName string
 	outer     *function // the function around it, if it's a literal that has a context or may gain one
@@ -84,7 +84,7 @@ type surveyor struct {
 	isOwn           map[*types.Package]bool
 	storedStandIns  []*function
 	// For each call that a helper is supposed to make to its callback, the hooks that it stores that in.
-	storedBy      map[int]*joined
+	storedBy      map[int]*hookSet
 	withVariables bool
 	fates         map[*function]fate
 	storeNames    map[types.Object]string // of the module's fields and its packages' variables
@@ -96,15 +96,15 @@ type fileSurveyor struct {
 	file *load.File
 	info *types.Info
 
-	own         []*function // the file's functions that have a signature
-	ownHooks    []*function
-	slotOf      map[ast.Expr]slot // for each expression that holds functions
-	sharedTypes []sharedType
-	parameterOf map[ast.Expr]*function // for each argument that's given to a hook
-	isStored    map[*ast.Ident]bool    // for the names of functions that are put in a hook
-	slots       []token.Pos            // where a placeholder may be written
-	nils        map[*function]*nilReader
-	layout      Layout
+	own          []*function // the file's functions that have a signature
+	ownHooks     []*function
+	slotOf       map[ast.Expr]slot // for each expression that holds functions
+	sharedTypes  []sharedType
+	parameterOf  map[ast.Expr]*function // for each argument that's given to a hook
+	isStored     map[*ast.Ident]bool    // for the names of functions that are put in a hook
+	newArguments []token.Pos            // where a placeholder may be written
+	nils         map[*function]*nilReader
+	layout       Layout
 	// The sites whose context has to be converted, by their places in the layout.
 	conversions map[int]token.Pos
 	// The variables whose placeholder stays, since they're only compared, by where they're declared.
@@ -192,7 +192,7 @@ func newSurveyor(module *load.Module, packages []*load.Package, kind *kind, with
 		fset: module.Fset, kind: kind, withVariables: withVariables, isLinked: linkedSymbols(module),
 		declared: map[token.Pos]*function{}, written: map[ast.Node]*function{}, hooks: map[types.Object]*function{},
 		implementations: map[token.Pos][]*function{}, isOwn: map[*types.Package]bool{},
-		storedBy: map[int]*joined{}, fates: map[*function]fate{}, storeNames: map[types.Object]string{},
+		storedBy: map[int]*hookSet{}, fates: map[*function]fate{}, storeNames: map[types.Object]string{},
 	}
 	for _, p := range packages {
 		s.isOwn[p.Types] = true

@@ -165,14 +165,14 @@ func (w *walk) visitCall(call *ast.CallExpr, holder func() *function) {
 	}
 	w.calls = append(w.calls, heldCall{call, holder})
 	if through := w.hookIn(call.Fun); through.mayGain() {
-		w.addSlot(holder(), through.joined.callee, call, selector)
+		w.addArgument(holder(), through.joined.callee, call, selector)
 	}
 	callee := w.functionNamed(name)
 	if callee == nil {
 		return
 	}
 	if !callee.HasContext {
-		w.addSlot(holder(), callee, call, selector)
+		w.addArgument(holder(), callee, call, selector)
 	}
 	if w.isSpread(call) {
 		callee.pin("spread_call", w.place(call))
