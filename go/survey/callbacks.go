@@ -6,8 +6,6 @@ import (
 	"go/types"
 )
 
-func (s *fileSurveyor) isConversion(call *ast.CallExpr) bool { return s.info.Types[call.Fun].IsType() }
-
 // callbackSpot returns the spot of an expression that may be a callback, or a local variable that
 // holds one. A field, an element or a result has none.
 func (w *walk) callbackSpot(value ast.Expr) []token.Pos {

@@ -43,24 +43,24 @@ func (c cell) isVariable() bool { return c.sort == plainCell && c.part == "" }
 func (f *function) hasLocal(c cell) bool { return c.isVariable() && spans(f.node, c.at) }
 
 // cellOf returns the cell that a value is read from or assigned to, even if it's converted.
-func cellOf(info *types.Info, value ast.Expr) cell {
+func (s *fileSurveyor) cellOf(value ast.Expr) cell {
 	switch value := ast.Unparen(value).(type) {
 	case *ast.Ident:
-		if used, ok := info.Uses[value].(*types.Var); ok {
+		if used, ok := s.info.Uses[value].(*types.Var); ok {
 			return cell{at: used.Pos()}
 		}
-		if value != nil && value.Name != "_" && info.Uses[value] == nil {
+		if value != nil && value.Name != "_" && s.info.Uses[value] == nil {
 			return cell{at: value.Pos()}
 		}
 	case *ast.StarExpr:
-		return cellOf(info, value.X)
+		return s.cellOf(value.X)
 	case *ast.SelectorExpr, *ast.IndexExpr:
-		if whole := info.Uses[wholeOf(value)]; whole != nil {
+		if whole := s.info.Uses[wholeOf(value)]; whole != nil {
 			return cell{at: whole.Pos(), part: types.ExprString(value)}
 		}
 	case *ast.CallExpr:
-		if info.Types[value.Fun].IsType() {
-			return cellOf(info, value.Args[0])
+		if s.isConversion(value) {
+			return s.cellOf(value.Args[0])
 		}
 	}
 	return noCell

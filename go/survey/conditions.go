@@ -100,16 +100,3 @@ func (t *test) verdict(info *types.Info, isOutcome func(ast.Expr) bool) verdict 
 	}
 	return choose(suspected, unasked)
 }
-
-// hasPart reports whether some code, which may be nil, has an expression that suits.
-func hasPart(code ast.Node, suits func(ast.Expr) bool) bool {
-	if code == nil {
-		return false
-	}
-	for node := range ast.Preorder(code) {
-		if value, ok := node.(ast.Expr); ok && suits(value) {
-			return true
-		}
-	}
-	return false
-}

@@ -36,30 +36,6 @@ func (w *walk) mentions(values ...ast.Expr) (spots []token.Pos) {
 	return spots
 }
 
-// wholeOf returns x for a part of it, such as x.f[i] or *x, and nil if no name holds that part.
-func wholeOf(part ast.Expr) *ast.Ident {
-	switch part := ast.Unparen(part).(type) {
-	case *ast.Ident:
-		return part
-	case *ast.SelectorExpr:
-		return wholeOf(part.X)
-	case *ast.IndexExpr:
-		return wholeOf(part.X)
-	case *ast.SliceExpr:
-		return wholeOf(part.X)
-	case *ast.StarExpr:
-		return wholeOf(part.X)
-	case *ast.TypeAssertExpr:
-		return wholeOf(part.X)
-	case *ast.UnaryExpr:
-		return wholeOf(part.X)
-	}
-	return nil
-}
-
-// nth returns the expression that gives a list's nth value. One expression may give them all.
-func nth(values []ast.Expr, n int) ast.Expr { return values[min(n, len(values)-1)] }
-
 func (w *walk) assign(to, value ast.Expr) {
 	if whole := wholeOf(to); whole != nil {
 		for _, variable := range w.local(whole) {

@@ -59,5 +59,5 @@ func (r *nilReader) asks(node ast.Node, c cell, call *ast.CallExpr) bool {
 }
 
 func (s *fileSurveyor) isMentioned(c cell, code ast.Node) bool {
-	return hasPart(code, func(value ast.Expr) bool { return cellOf(s.info, value) == c })
+	return hasPart(code, func(value ast.Expr) bool { return s.cellOf(value) == c })
 }

@@ -181,7 +181,7 @@ func (r endingReader) isErrOf(s *step, value ast.Expr, e ending) bool {
 // reads reports whether a value is taken from a handle, and can play a role in its place.
 func (r endingReader) reads(s *step, value ast.Expr, from handle, as role) bool {
 	if from.cell == noCell || from.role != asContext {
-		return from.role == as && from.cell == cellOf(r.info, value)
+		return from.role == as && from.cell == r.cellOf(value)
 	}
 	switch call, isCall := ast.Unparen(value).(*ast.CallExpr); {
 	case as == asReturned:
@@ -211,9 +211,9 @@ func (r endingReader) isEnder(function ast.Expr, by handle) bool {
 	if by.role != asReturned {
 		return false
 	}
-	if cellOf(r.info, function) != by.cell {
+	if r.cellOf(function) != by.cell {
 		name, method := nameIn(function)
-		return method != nil && name.Name == "Wait" && cellOf(r.info, method.X) == by.cell
+		return method != nil && name.Name == "Wait" && r.cellOf(method.X) == by.cell
 	}
 	signature, ok := r.info.TypeOf(function).Underlying().(*types.Signature)
 	return ok && areErrors(signature.Params()) && areErrors(signature.Results()) ||

@@ -87,14 +87,6 @@ func mayHoldFunctions(value ast.Expr) bool {
 	return true
 }
 
-// elementOf returns the type of the values in a slice, an array, a map or a channel, and otherwise nil.
-func elementOf(t types.Type) types.Type {
-	if container, ok := baseType(t).Underlying().(interface{ Elem() types.Type }); ok {
-		return container.Elem()
-	}
-	return nil
-}
-
 func (j joiner) visitRange(loop *ast.RangeStmt) {
 	key, value := j.use(loop.Key), j.use(loop.Value)
 	j.give(key, slot{typ: key.typ}, loop.Pos())

@@ -2,7 +2,6 @@ package survey
 
 import (
 	"fmt"
-	"go/ast"
 	"go/types"
 	"strings"
 
@@ -42,11 +41,6 @@ func findKind(module *load.Module, typeName, placeholderName string) (*kind, err
 		}
 	}
 	return nil, fmt.Errorf("%s isn't a func() %s", placeholderName, k.typ)
-}
-
-func isGeneric(t types.Type) bool {
-	declared, ok := t.(interface{ TypeParams() *types.TypeParamList })
-	return ok && declared.TypeParams().Len() > 0
 }
 
 // lookUp finds a name such as example.com/app/scope.Scope.
@@ -122,35 +116,4 @@ func (k *kind) isReceiver(receiver *types.Var) bool {
 func (k *kind) carries(signature *types.Signature, param *types.Var) bool {
 	carrier := k.carrierOf(signature)
 	return carrier != nil && (param == carrier.variable || k.accepts(param.Type()))
-}
-
-// pointee returns what t points to, or nil if it isn't a pointer.
-func pointee(t types.Type) types.Type {
-	if pointer, ok := types.Unalias(t).(*types.Pointer); ok {
-		return pointer.Elem()
-	}
-	return nil
-}
-
-func isNamed(t types.Type, path, name string) bool {
-	named, ok := types.Unalias(t).(*types.Named)
-	return ok && named.Obj().Name() == name && named.Obj().Pkg() != nil && named.Obj().Pkg().Path() == path
-}
-
-// calledName returns the identifier that a call names, as in f(), p.f(), x.m() or f[T]().
-func calledName(call *ast.CallExpr) (*ast.Ident, *ast.SelectorExpr) { return nameIn(call.Fun) }
-
-func nameIn(function ast.Expr) (*ast.Ident, *ast.SelectorExpr) {
-	called := ast.Unparen(function)
-	switch instance := called.(type) {
-	case *ast.IndexExpr:
-		called = ast.Unparen(instance.X)
-	case *ast.IndexListExpr:
-		called = ast.Unparen(instance.X)
-	}
-	if selector, ok := called.(*ast.SelectorExpr); ok {
-		return selector.Sel, selector
-	}
-	name, _ := called.(*ast.Ident)
-	return name, nil
 }

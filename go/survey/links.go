@@ -55,17 +55,6 @@ func (s *surveyor) openAll(t types.Type, at token.Pos) {
 	}
 }
 
-// variablesOf returns the variables whose types are the parts that takeApart returns, if there are any.
-func variablesOf(t types.Type) []*types.Var {
-	switch t := t.(type) {
-	case *types.Tuple:
-		return slices.Collect(t.Variables())
-	case *types.Struct:
-		return slices.Collect(t.Fields())
-	}
-	return nil
-}
-
 // hooksIn returns the hooks that can't change unless t does. A named struct's fields aren't among them.
 func (s *surveyor) hooksIn(t types.Type) (found []*function) {
 	var add func(types.Type)

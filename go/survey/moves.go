@@ -72,14 +72,6 @@ func sourcesIn[P any](s *fileSurveyor, f follower[P], values []ast.Expr) (source
 	return sources
 }
 
-// severalResults returns nil unless a value is a call that has several.
-func (s *fileSurveyor) severalResults(value ast.Expr) (results *types.Tuple) {
-	if _, isCall := ast.Unparen(value).(*ast.CallExpr); isCall {
-		results, _ = s.info.TypeOf(value).(*types.Tuple)
-	}
-	return results
-}
-
 func giveFields[P any](s *fileSurveyor, f follower[P], literal *ast.CompositeLit) {
 	fields, isStruct := baseType(s.info.TypeOf(literal)).Underlying().(*types.Struct)
 	if !isStruct {

@@ -43,7 +43,7 @@ func (s *fileSurveyor) givesNil(call *ast.CallExpr, called *types.Func, to *carr
 
 // writesNil reports whether a value is nil, even if it's converted.
 func (s *fileSurveyor) writesNil(value ast.Expr) bool {
-	if call, ok := ast.Unparen(value).(*ast.CallExpr); ok && s.info.Types[call.Fun].IsType() {
+	if call, ok := ast.Unparen(value).(*ast.CallExpr); ok && s.isConversion(call) {
 		return s.writesNil(call.Args[0])
 	}
 	return s.info.Types[value].IsNil()

@@ -2,7 +2,6 @@ package survey
 
 import (
 	"go/ast"
-	"go/token"
 	"go/types"
 	"slices"
 )
@@ -146,7 +145,7 @@ func (r *nilReader) after(s *step, f nilFact) (facts []nilFact) {
 			facts = append(facts, f)
 		}
 		for _, w := range s.writes {
-			if cellOf(r.info, w.value) == f.of && r.isFollowed(w) {
+			if r.cellOf(w.value) == f.of && r.isFollowed(w) {
 				facts = append(facts, r.withSubject(f, w.to))
 			}
 		}
@@ -163,7 +162,7 @@ func (r *nilReader) given(s *step, w write) (facts []nilFact) {
 	case w.isZero || r.writesNil(w.value):
 		return []nilFact{{of: w.to, held: aNil}}
 	case w.isDeclaration:
-	case r.isFollowed(write{to: cellOf(r.info, w.value), typ: r.info.TypeOf(w.value)}):
+	case r.isFollowed(write{to: r.cellOf(w.value), typ: r.info.TypeOf(w.value)}):
 		return nil
 	case isCall && (r.isPlaceholder(call) || r.packageCalled(call) == "context"):
 		return []nilFact{{of: w.to, held: aValue}}
@@ -211,7 +210,7 @@ func (r *nilReader) afterOutcome(s *step, f nilFact) (facts []nilFact) {
 			r.isDoubted[f.from] = true
 		case w.to == outcome:
 			isStale = !r.keepsOutcome(w.value, f)
-		case cellOf(r.info, w.value) == outcome:
+		case r.cellOf(w.value) == outcome:
 			copied := f
 			copied.from.outcome = w.to
 			facts = append(facts, copied)
@@ -226,7 +225,7 @@ func (r *nilReader) afterOutcome(s *step, f nilFact) (facts []nilFact) {
 func (r *nilReader) keepsOutcome(value ast.Expr, f nilFact) bool {
 	call, isCall := value.(*ast.CallExpr)
 	isWrapped := isCall && r.isMentioned(f.from.outcome, call) && (f.held == untested || r.isCallTo(call, "fmt", "Errorf"))
-	return isWrapped || cellOf(r.info, value) == f.from.outcome
+	return isWrapped || r.cellOf(value) == f.from.outcome
 }
 
 // testsError reports whether a call is one such as errors.Is or os.IsNotExist.
@@ -243,7 +242,7 @@ type cellPair struct {
 
 // isCopy reports whether a value is a cell, or is sure to hold the same by the time of a step.
 func (r *nilReader) isCopy(s *step, value ast.Expr, c cell) bool {
-	asked := cellPair{s, cellOf(r.info, value), c}
+	asked := cellPair{s, r.cellOf(value), c}
 	if asked.a == noCell || c == noCell || asked.a == c {
 		return c != noCell && asked.a == c
 	}
@@ -270,8 +269,8 @@ func (r *nilReader) isCopy(s *step, value ast.Expr, c cell) bool {
 // but a local variable, so a copy of anything else doesn't count.
 func (r *nilReader) copiedFrom(s *step, c cell) cell {
 	for _, w := range s.writes {
-		if w.to == c && r.holder.hasLocal(cellOf(r.info, w.value)) {
-			return cellOf(r.info, w.value)
+		if w.to == c && r.holder.hasLocal(r.cellOf(w.value)) {
+			return r.cellOf(w.value)
 		}
 	}
 	if s.overwrites(c) {
@@ -281,11 +280,3 @@ func (r *nilReader) copiedFrom(s *step, c cell) cell {
 }
 
 func tellsOfFailure(t types.Type) bool { return isBool(t) || types.AssignableTo(t, errorType) }
-
-var errorType = types.Universe.Lookup("error").Type()
-
-func isError(t types.Type) bool { return types.Identical(t, errorType) }
-
-func isBool(t types.Type) bool { return types.Identical(t.Underlying(), types.Typ[types.Bool]) }
-
-func spans(node ast.Node, at token.Pos) bool { return node.Pos() <= at && at < node.End() }

@@ -22,13 +22,13 @@ func (r parentReader) contextIn(s *step, value ast.Expr) cell {
 	switch {
 	case !isCall:
 	case r.isCallTo(call, "net/http", "Context"):
-		return cellOf(r.info, receiverOf(call, "Context"))
+		return r.cellOf(receiverOf(call, "Context"))
 	case r.isCallTo(call, "testing", "Context"):
-		return s.bodyOf(cellOf(r.info, receiverOf(call, "Context"))).testContext()
+		return s.bodyOf(r.cellOf(receiverOf(call, "Context"))).testContext()
 	case r.isPlaceholder(call) && r.holder.HasContext && !r.isDefault(r.holder, call):
 		return cell{at: r.passedAt(r.holder, call).Pos()}
 	}
-	return cellOf(r.info, value)
+	return r.cellOf(value)
 }
 
 // parents returns the contexts and the requests that a value is a copy of, or is made from.
@@ -90,14 +90,4 @@ func (r parentReader) parentsAmong(s *step, values []ast.Expr) (found []cell) {
 
 func (r parentReader) hasContext(value ast.Expr) bool {
 	return slices.ContainsFunc(resultsOf(r.info.TypeOf(value)), r.kind.isIn)
-}
-
-// receiverOf returns x if value is a call of x's method, and otherwise nil.
-func receiverOf(value ast.Expr, method string) ast.Expr {
-	if call, ok := ast.Unparen(value).(*ast.CallExpr); ok {
-		if name, selector := calledName(call); selector != nil && name.Name == method {
-			return selector.X
-		}
-	}
-	return nil
 }

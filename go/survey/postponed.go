@@ -37,7 +37,7 @@ func (t *tracer) linkLiterals() {
 		case t.isCallTo(s.call, "context", "AfterFunc"):
 			s.literals = []*step{{awaited: s.call.Args[0], literals: passed, body: s.body}}
 		case t.isCallTo(s.call, "testing", "Cleanup"):
-			s.postponeFor(cellOf(t.info, receiverOf(s.call, "Cleanup")), &postponed{when: withCleanups, function: last, starts: passed})
+			s.postponeFor(t.cellOf(receiverOf(s.call, "Cleanup")), &postponed{when: withCleanups, function: last, starts: passed})
 		case s.isDeferred:
 			s.postpone(&postponed{withDefers, s.call.Fun, slices.Concat(called, passed), s.call})
 		case t.isCallTo(s.call, "testing", "Run"):
@@ -45,7 +45,7 @@ func (t *tracer) linkLiterals() {
 				return s.call == nil || !t.isCallTo(s.call, "testing", "Parallel")
 			})
 			if len(pauses) > 0 {
-				s.postponeFor(cellOf(t.info, receiverOf(s.call, "Run")), &postponed{when: withParallelSubtests, starts: pauses})
+				s.postponeFor(t.cellOf(receiverOf(s.call, "Run")), &postponed{when: withParallelSubtests, starts: pauses})
 			}
 			fallthrough
 		default:
@@ -75,7 +75,7 @@ func (t *tracer) literalsIn(values ...ast.Expr) (firsts []*step) {
 		if literal, ok := ast.Unparen(value).(*ast.FuncLit); ok {
 			firsts = append(firsts, t.firstOf[literal])
 		}
-		firsts = append(firsts, t.literalIn[cellOf(t.info, value)]...)
+		firsts = append(firsts, t.literalIn[t.cellOf(value)]...)
 	}
 	return firsts
 }

@@ -168,15 +168,6 @@ func (r router) wrappedBy(call *ast.CallExpr) []ast.Expr {
 	})
 }
 
-// resultsOf returns the types of the values that an expression of type t gives.
-func resultsOf(t types.Type) []types.Type {
-	if _, isSeveral := t.(*types.Tuple); isSeveral {
-		_, parts := takeApart(t)
-		return parts
-	}
-	return []types.Type{t}
-}
-
 // mayKeep reports whether a value of type t may hold a function, other than in a field.
 func mayKeep(t types.Type) bool {
 	for seen := make([]types.Type, 0, 4); !slices.Contains(seen, t); {

@@ -209,13 +209,6 @@ func newSurveyor(module *load.Module, packages []*load.Package, kind *kind, with
 	return s
 }
 
-func baseType(t types.Type) types.Type {
-	if base := pointee(t); base != nil {
-		t = base
-	}
-	return types.Unalias(t)
-}
-
 func (s *surveyor) place(node ast.Node) string { return s.placeOf(node.Pos()) }
 
 // placeOf ignores //line comments, since the user has to find it in this module.

@@ -190,39 +190,3 @@ func mayMatch(a, b types.Type) bool {
 	kindOfB, partsOfB := takeApart(b)
 	return kindOfA == kindOfB && slices.EqualFunc(partsOfA, partsOfB, mayMatch)
 }
-
-func isTypeParam(t types.Type) bool {
-	_, ok := t.(*types.TypeParam)
-	return ok
-}
-
-// takeApart returns the types that t is built from, and a value that stands for the rest of it.
-func takeApart(t types.Type) (kind any, parts []types.Type) {
-	switch t := t.(type) {
-	case *types.Named:
-		return t.Origin(), slices.Collect(t.TypeArgs().Types())
-	case *types.Pointer:
-		return "pointer", []types.Type{t.Elem()}
-	case *types.Slice:
-		return "slice", []types.Type{t.Elem()}
-	case *types.Array:
-		return t.Len(), []types.Type{t.Elem()}
-	case *types.Chan:
-		return t.Dir(), []types.Type{t.Elem()}
-	case *types.Map:
-		return "map", []types.Type{t.Key(), t.Elem()}
-	case *types.Signature:
-		return t.Variadic(), []types.Type{t.Params(), t.Results()}
-	case *types.Tuple:
-		for variable := range t.Variables() {
-			parts = append(parts, variable.Type())
-		}
-		return "tuple", parts
-	case *types.Struct:
-		for field := range t.Fields() {
-			parts = append(parts, field.Type())
-		}
-		return "struct", parts
-	}
-	return t, nil
-}

@@ -216,7 +216,7 @@ func (t *tracer) declare(names, values []ast.Expr) {
 func (t *tracer) assign(targets, values []ast.Expr) []write {
 	s := t.add(&step{})
 	for i, target := range targets {
-		to := cellOf(t.info, target)
+		to := t.cellOf(target)
 		if to == noCell {
 			continue
 		}
@@ -316,11 +316,4 @@ func (t *tracer) traceSelect(node *ast.SelectStmt) {
 	}
 	t.leave(fork)
 	t.add(after)
-}
-
-func namesOf(spec *ast.ValueSpec) (names []ast.Expr) {
-	for _, name := range spec.Names {
-		names = append(names, name)
-	}
-	return names
 }

@@ -125,20 +125,6 @@ func (s *fileSurveyor) isBackground(call *ast.CallExpr) bool {
 	return s.isCallTo(call, "context", "Background")
 }
 
-func (s *fileSurveyor) isCallTo(call *ast.CallExpr, path, function string) bool {
-	name, _ := calledName(call)
-	return s.packageCalled(call) == path && name.Name == function
-}
-
-// packageCalled returns the import path of the function or the method that a call names, if it names one.
-func (s *fileSurveyor) packageCalled(call *ast.CallExpr) string {
-	name, _ := calledName(call)
-	if called, ok := s.info.Uses[name].(*types.Func); ok && called.Pkg() != nil {
-		return called.Pkg().Path()
-	}
-	return ""
-}
-
 // isDefault reports whether a placeholder is only there for when holder's context is nil.
 func (s *fileSurveyor) isDefault(holder *function, placeholder *ast.CallExpr) bool {
 	return holder.carrier != nil && s.nilsOf(holder).isDefault(holder.carrier.variable, placeholder)
@@ -177,15 +163,6 @@ func (w *walk) visitCall(call *ast.CallExpr, holder func() *function) {
 	if w.isSpread(call) {
 		callee.pin("spread_call", w.place(call))
 	}
-}
-
-// isSpread reports whether a call's arguments are the several results of another.
-func (s *fileSurveyor) isSpread(call *ast.CallExpr) bool {
-	if len(call.Args) != 1 {
-		return false
-	}
-	_, isSeveral := s.info.TypeOf(call.Args[0]).(*types.Tuple)
-	return isSeveral
 }
 
 // addCalls records the function or the hook that a call names, and each callback that it passes a context to.
