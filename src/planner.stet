@@ -10,6 +10,7 @@ import ./requests { Request }
 import ./rewrite
 import ./roles { Goal }
 import ./stages
+import ./warnings
 
 pub data Patch { name: Text, bytes: List<u8> }
 
@@ -126,10 +127,12 @@ pub fn offer(
   Offer {
     patches,
     description: description + printable(report.summary(plan, survey.layouts)),
-    warnings: report.ended_contexts(plan, survey.layouts)
-      + report.replaced_requests(plan, survey.layouts)
-      + report.stored_contexts(plan, survey.layouts)
-      + report.unfollowed_contexts(plan)
-      + report.warnings(plan, source.files, patched, Set.of(module.left_out())),
+    warnings: warnings.about(
+      plan,
+      survey.layouts,
+      source.files,
+      patched,
+      Set.of(module.left_out()),
+    ),
   }
 }

@@ -1,5 +1,6 @@
 // Small call graphs for generated tests. With only eight functions, calls often form cycles.
 import ./callgraph { Call, CallGraph, Function, Pin, Tie }
+import ./plans { Plan }
 import ./roles { Goal }
 
 pub type Id = Int where 0 <= it < 8
@@ -54,4 +55,10 @@ pub fn is_joined(steps: [(Size, Size)], from: Size, to: Size) -> Bool {
   }
 
   seen.has(to)
+}
+
+// Its stages change two functions each.
+pub fn plan_for(strokes: [Stroke]) -> Plan {
+  (code, goal) = sketch(strokes)
+  Plan(code, goal, 2)
 }
