@@ -9,7 +9,7 @@ import ./report
 import ./requests { Request }
 import ./rewrite
 import ./roles { Goal }
-import ./stages
+import ./stages { Stage }
 import ./warnings
 
 pub data Patch { name: Text, bytes: List<u8> }
@@ -41,6 +41,12 @@ fn is_finished(plan: Plan, after: CallGraph) -> Bool {
   }
 
   true
+}
+
+// `module` has to hold what the last stage leaves.
+fn require_finished(edit module: Module, kind: Kind, plan: Plan) {
+  after = module.survey(kind, [], with_variables: false)
+  if not is_finished(plan, after.code) { panic("the last stage left work undone") }
 }
 
 // Passing the context there could crash, and passing a placeholder could lose a cancellation. It's
@@ -91,14 +97,7 @@ fn study(edit module: Module, kind: Kind, request: Request) -> (Survey, Goal) {
   }
 }
 
-pub fn offer(
-  take module: Module,
-  source: Source,
-  kind: Kind,
-  request: Request,
-  size: StageSize,
-) -> Offer {
-  (survey, goal) = study(edit module, kind, request)
+fn plan_or_refuse(survey: Survey, goal: Goal, request: Request, size: StageSize) -> Plan {
   code = survey.code
   var plan = Plan(code, goal, size) catch roles.Blocked(blocked) {
     fail NoPlan {
@@ -108,31 +107,39 @@ pub fn offer(
 
   if request.entries_pass_variables { plan.pass_entry_variables() }
   refuse_nils(plan, survey.layouts)
-  checked = stages.carry_out(edit module, source.files, survey.layouts, plan)
-  if not is_finished(plan, module.survey(kind, [], with_variables: false).code) {
-    panic("the last stage left work undone")
-  }
+  plan
+}
 
-  // The names sort in the order that the patches are applied.
+// Each patch begins with its stage's heading. The names sort in the order that they're applied.
+fn patches_of(checked: [Stage], headings: [Text]) -> List<Patch> {
   digits = max(3, "{checked.size}".size)
-  var patches = List<Patch>(), description = "", patched = Set<Text>()
-  for at, lines in report.describe_stages(plan) {
-    heading = printable(lines) + "\n"
+  var patches = List<Patch>()
+  for at, stage in checked {
     name = "stage-{(at + 1).zero_pad(digits)}.patch"
-    patches.push(Patch { name, bytes: concat([heading, checked[at].diff]) })
-    description.add(heading)
-    patched.extend(checked[at].paths)
+    patches.push(Patch { name, bytes: concat([headings[at], stage.diff]) })
   }
 
+  patches
+}
+
+pub fn offer(
+  take module: Module,
+  source: Source,
+  kind: Kind,
+  request: Request,
+  size: StageSize,
+) -> Offer {
+  (survey, goal) = study(edit module, kind, request)
+  plan = plan_or_refuse(survey, goal, request, size)
+  checked = stages.carry_out(edit module, source.files, survey.layouts, plan)
+  require_finished(edit module, kind, plan)
+
+  headings = report.describe_stages(plan).map(lines => printable(lines) + "\n")
+  patched = Set.of(checked.flat_map(stage => stage.paths))
+  left_out = Set.of(module.left_out())
   Offer {
-    patches,
-    description: description + printable(report.summary(plan, survey.layouts)),
-    warnings: warnings.about(
-      plan,
-      survey.layouts,
-      source.files,
-      patched,
-      Set.of(module.left_out()),
-    ),
+    patches: patches_of(checked, headings),
+    description: headings.join("") + printable(report.summary(plan, survey.layouts)),
+    warnings: warnings.about(plan, survey.layouts, source.files, patched, left_out),
   }
 }
