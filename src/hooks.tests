@@ -1,20 +1,11 @@
 // Whole plans for modules that store functions.
-import ./golang { Kind }
-import ./planner { NoPlan, Offer }
+import ./offers { hook_offer, offer_for }
+import ./planner { NoPlan }
 import ./requests { Request }
-import ./samples { load, source_of }
-
-// The module's one file begins with `code`, on line 3. Its odd spacing keeps it from being
-// formatted.
-fn offer_for(code: Str, entries: List<Text> = [], targets: List<Text> = ["m.slow"]) -> Offer {
-  sample =
-    "-- a.go\npackage m\nimport  \"context\"\n{code}\nfunc slow() \{}\ntype C = context.Context"
-  planner.offer(load(sample), source_of(sample), Kind {}, Request { targets, entries }, 100)
-}
 
 // The lines that the plan writes, apart from the target's.
 fn patched(code: Str, entries: List<Text> = [], targets: List<Text> = ["m.slow"]) -> Text {
-  text = offer_for(code, entries, targets).patches[0].bytes.utf8_lossy()
+  text = hook_offer(code, entries, targets).patches[0].bytes.utf8_lossy()
   added = text.lines().filter(line => line.starts_with("+") and not line.starts_with("+++"))
   added
     .map(line => "{line[1..].replace("context.Context", "C")}")
@@ -23,7 +14,7 @@ fn patched(code: Str, entries: List<Text> = [], targets: List<Text> = ["m.slow"]
 }
 
 fn refusal(code: Str, entries: List<Text> = [], targets: List<Text> = ["m.slow"]) -> Text {
-  _ = offer_for(code, entries, targets) catch NoPlan(refused) {
+  _ = hook_offer(code, entries, targets) catch NoPlan(refused) {
     return refused.reasons.join("\n").replace("x.io/m.", "")
   }
 
@@ -66,7 +57,7 @@ test "a local variable gets no line, and lines are in order of place" {
     func late() { f := func() {}; f = early; f() }
     func early() { slow() }
     `
-  expect offer_for(code).description.replace("x.io/m.", "") == `
+  expect hook_offer(code).description.replace("x.io/m.", "") == `
     Stage 1 of 1
       adds a context to slow (a.go:5)
       together, since they share a function type:
@@ -145,9 +136,9 @@ test "a hook in a method's signature can change once a match with outside code i
     type Doer interface{ Do(func()) }
     `
   request = Request { targets: ["m.slow"] }
-  expect planner.offer(load(sample), source_of(sample), Kind {}, request, 10) fails NoPlan { .. }
+  expect offer_for(sample, request) fails NoPlan { .. }
   ignoring = Request { ..request, ignored_matches: ["y.io/z.Doer"] }
-  expect planner.offer(load(sample), source_of(sample), Kind {}, ignoring, 10).patches.size == 1
+  expect offer_for(sample, ignoring).patches.size == 1
 }
 
 test "a literal outside any function changes its hook, unless its variable is an entry point" {
@@ -241,7 +232,7 @@ fn hooks_among(names: Set<Text>) -> Set<Text> { names.filter(name => name.starts
 // Checks that the plan is right for the hooks that it changes. Returns whether it changes none
 // without a function in it that needs a context, if any choice of hooks allows for that.
 fn is_exact(program: Program) -> Bool {
-  description = offer_for(program.text(), [], ["m.F0"]).description
+  description = hook_offer(program.text(), [], ["m.F0"]).description
   names: List<Text> = ["F0", "F1", "F2", "F3", "h0", "h1", "h2"]
   target = Set.of(names[..1])
   gained = Set.of(names.filter(name => description.contains("adds a context to x.io/m.{name} ")))
@@ -335,7 +326,7 @@ test "a literal that keeps the context around it is warned of once, with its fir
     func entry() { first = func() { slow() } }
     func replaced(ctx C) { first = func() { typed(context.TODO()) } }
     `
-  expect offer_for(code, ["m.entry"]).warnings.map(line => line.replace("x.io/m.", "")) == [
+  expect hook_offer(code, ["m.entry"]).warnings.map(line => line.replace("x.io/m.", "")) == [
     "twice gives its context to a literal at a.go:3 that's stored in first",
     "typed gives its context to a literal at a.go:8 that's stored in T.task",
     "replaced gives its context to a literal at a.go:13 that's stored in first",
@@ -390,7 +381,7 @@ fn stored_warnings(body: Str, targets: List<Text> = ["m.slow"]) -> List<Text> {
     var middleware = func(f func()) func() { return func() { go f() } }
     var jobs, _ = []Job{}, flag.Args
     `.replace("BODY", body)
-  offer = planner.offer(load(sample), source_of(sample), Kind {}, Request { targets }, 100)
+  offer = offer_for(sample, Request { targets }, 100)
   offer.warnings.map(line => line.replace("x.io/m.", ""))
 }
 
@@ -446,7 +437,7 @@ test "another build's file gets a warning for a hook's name, or a function's tha
     package m // WORD
     `.replace("WORD", word)
   request = Request { targets: ["m.slow"] }
-  expect planner.offer(load(sample), source_of(sample), Kind {}, request, 10).warnings.size == count
+  expect offer_for(sample, request).warnings.size == count
 }
 
 // Gives `first` a callback that's on the way, and `second` one that isn't, by `call`. Returns those
@@ -455,7 +446,7 @@ fn threaded_by(helper: Str, call: Str = "help(context.TODO(), FUNC)") -> Text {
   code = "{helper}; type Op func(C); var last Op; func with(c C) \{ slow() }; func quick(C) \{}"
     + "\nfunc first() \{ {call.replace("FUNC", "with")} }"
     + "\nfunc second() \{ {call.replace("FUNC", "quick")} }"
-  description = offer_for(code).description
+  description = hook_offer(code).description
   ["first", "second"].filter(name => description.contains("m.{name} ")).join(" ")
 }
 
@@ -505,7 +496,7 @@ test "a helper that puts its callback in an interface does more than call it" {
   expect threaded_by(helper.replace("GIVEN", "context.Background()")) == ""
   code = "{helper.replace("GIVEN", "context.TODO()")}; type Op func(C)"
     + `; func first() { help(context.Background(), func(C) { slow() }) }`
-  expect offer_for(code).description.contains("adds a context to x.io/m.later ")
+  expect hook_offer(code).description.contains("adds a context to x.io/m.later ")
   expect threaded_by(helper.replace("GIVEN", "nil").replace("kept = f", "I(f).Run(c)"))
     == "first second"
 }
@@ -560,8 +551,7 @@ test "a hook that holds an outside interface's method leads to its implementatio
     func store(p driver.Pinger) T { return T{p.Ping} }
     func run(t T) { t.ping(context.TODO()) }
     `
-  offer =
-    planner.offer(load(sample), source_of(sample), Kind {}, Request { targets: ["m.slow"] }, 10)
+  offer = offer_for(sample, Request { targets: ["m.slow"] })
   expect offer.description.contains("m.run ") and not offer.description.contains("m.store ")
 }
 
@@ -607,8 +597,7 @@ test "a declaration is whole again once all of its hooks have changed" {
     func later() { a() }
     func init() { a, b = slow, later }
     `
-  offer =
-    planner.offer(load(sample), source_of(sample), Kind {}, Request { targets: ["m.slow"] }, 1)
+  offer = offer_for(sample, Request { targets: ["m.slow"] }, 1)
   expect offer.patches[0].bytes.contains("+var  a func(context.Context); var b func()\n")
   expect offer.patches[1].bytes.contains("+var  a, b func(context.Context)\n")
 }

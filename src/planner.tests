@@ -1,10 +1,6 @@
 import ./journeys { Journey, Origin, Place, Program, Route, Way }
-import ./samples { load, source_of }
+import ./offers { final_line, offer_for, one_file, with_entry_context }
 import ./sketches { Id, Stroke, is_joined, sketch }
-
-fn offer_for(sample: Str, request: Request, size: StageSize = 10) -> Offer {
-  offer(load(sample), source_of(sample), Kind {}, request, size)
-}
 
 test "a method may come to match an interface that has nothing to do with the targets" {
   sample = `
@@ -116,12 +112,6 @@ fn as_go(code: CallGraph) -> List<Text> {
   }
 
   lines
-}
-
-// The last version of a line that any of the patches writes.
-fn final_line(patches: [Patch], start: Str) -> Text? {
-  added = patches.flat_map(patch => patch.bytes.utf8_lossy().lines().map(line => "{line}"))
-  "{(try added.last_where(line => line.starts_with("+{start}")))[1..]}"
 }
 
 test "generated modules are refused for a reason, or end as the spec says" (
@@ -394,7 +384,7 @@ test "a context ends with any that was given to the call that made it" {
 // The calls that a refusal blames for a nil.
 fn nil_calls(sample: Str, kind: Kind = Kind {}) -> List<Text> {
   request = Request { targets: ["m.slow"] }
-  _ = offer(load(sample), source_of(sample), kind, request, 10) catch NoPlan(refusal) {
+  _ = offer_for(sample, request, kind: kind) catch NoPlan(refusal) {
     return refusal.reasons.filter(line => line.ends_with("gives it nil"))
   }
 
@@ -466,22 +456,14 @@ test "a function is warned of once, at its first call whose context isn't follow
   ]
 }
 
-const with_entry_context = Request {
-  targets: ["m.slow*"],
-  entries: ["*.Entry*"],
-  entries_pass_variables: true,
-}
-
-// The module's one file begins with `code`, on line 3. Its odd spacing keeps it from being
-// formatted.
+// `code` begins on line 3.
 fn entry_offer(code: Str, size: StageSize = 10, passes_variables: Bool = true) -> Offer {
   request = Request { ..with_entry_context, entries_pass_variables: passes_variables }
   rest = `
     func slow(...any) {}
-    type C = context.Context
     func fresh() C { return context.Background() }
     `
-  offer_for("-- a.go\npackage m\nimport  \"context\"\n{code}\n{rest}", request, size)
+  offer_for(one_file("{code}\n{rest}"), request, size)
 }
 
 // The lines that follow "The plan changes".
