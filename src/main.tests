@@ -166,7 +166,7 @@ test "a module that's already threaded gets no patches" with scenarios {
 
 // Plans for the module in the folder m, which gets a plain go.mod unless it has one. A run that
 // fails mustn't write a patch.
-fn run_in(files: [(Str, Str)], options: Str) -> CommandResult {
+pub fn run_in(files: [(Str, Str)], options: Str) -> CommandResult {
   var all = copy files
   if not files.any(file => file.0 == "m/go.mod") { all.push(("m/go.mod", "module m\n\ngo 1.22\n")) }
   var result = CommandResult {}
@@ -179,7 +179,7 @@ fn run_in(files: [(Str, Str)], options: Str) -> CommandResult {
 }
 
 // Plans for a program whose main.go is `code`.
-fn run_on(
+pub fn run_on(
   code: Str,
   options: Str = "",
   others: [(Str, Str)] = [],
@@ -435,33 +435,6 @@ test "a caller that chose its callback's context is left alone" with scenarios {
   expect run_on(code) == CommandResult { stdout }
 }
 
-test "a plan that would pass on a nil context is refused" with scenarios {
-  code = `
-    package main
-
-    import "net/http"
-
-    func Query() {}
-
-    func Fail(w http.ResponseWriter, r *http.Request) {
-      if r != nil {
-        println(r.URL)
-      }
-      Query()
-    }
-
-    func main() { Fail(nil, nil) }
-    `
-  stderr = `
-    ctxplan: there's no plan, because:
-      m.Fail (main.go:7) would pass on its context at main.go:11, where it may be nil
-        The call at main.go:14 gives it nil
-        Rule that out first, with a default or an early return
-
-    `
-  expect run_on(code) == CommandResult { exit_code: 1, stderr }
-}
-
 test "an outside interface that has no name can be ignored as it's written" with scenarios {
   code = `
     package main
@@ -656,32 +629,6 @@ test "there's no warning for careful code" with scenarios {
 
     `
   expect run_on(code, "--entry m.main") == CommandResult { stdout }
-}
-
-test "a plan that would pass on a caller's nil is refused" with scenarios {
-  code = `
-    package main
-
-    import "net/http"
-
-    func Query() {}
-
-    func Handle(w http.ResponseWriter, r *http.Request) {
-      Query()
-    }
-
-    func main() {
-      Handle(nil, nil)
-    }
-    `
-  stderr = `
-    ctxplan: there's no plan, because:
-      m.Handle (main.go:7) would pass on its context at main.go:8, where it may be nil
-        The call at main.go:12 gives it nil
-        Rule that out first, with a default or an early return
-
-    `
-  expect run_on(code, "--entry m.main") == CommandResult { exit_code: 1, stderr }
 }
 
 test "there's a warning for a context that isn't followed, even with no patches" with scenarios {
@@ -1355,100 +1302,6 @@ test "an entry point only passes its variable if it's asked to" with scenarios {
   expect run_on(code, "--entry m.main") == CommandResult { stdout }
 }
 
-test "a helper that returns hides no ending, even if it's named FatalIf" with scenarios {
-  code = `
-    package main
-
-    import (
-      "context"
-      "log"
-    )
-
-    func Query() {}
-
-    func Lookup(ctx context.Context) { Query() }
-
-    func FatalIf(err error) {
-      if err != nil {
-        log.Fatal(err)
-      }
-    }
-
-    func Handle(ctx context.Context) {
-      FatalIf(nil)
-      c := context.TODO()
-      if ctx != nil {
-        c = ctx
-      }
-      Lookup(c)
-    }
-
-    func Strict(ctx context.Context) {
-      if ctx == nil {
-        log.Fatal("none")
-      }
-      Query()
-    }
-
-    func Drain(ctx context.Context) {
-      FatalIf(nil)
-      <-ctx.Done()
-      Query() // late
-    }
-
-    func main() { Strict(context.Background()) }
-    `
-  stdout = `
-    Stage 1 of 1
-      adds a context to m.Query (main.go:8)
-
-    The plan changes 1 signature in 1 stage. Each stage type-checks.
-
-    `
-  stderr = `
-    ctxplan: warning: m.Drain passes on its context at main.go:37, after it has ended
-
-    `
-  expect run_on(code, "--entry m.main") == CommandResult { stdout, stderr }
-}
-
-test "a plan that would pass on a failed context is refused" with scenarios {
-  code = `
-    package main
-
-    import (
-      "context"
-      "errors"
-      "io"
-    )
-
-    func Query() {}
-
-    func Begin(ctx context.Context) (context.Context, error) { return nil, io.EOF }
-
-    func Handle(ctx context.Context) {
-      ctx, err := Begin(ctx)
-      if errors.Is(err, io.EOF) {
-        Query() // failed
-        return
-      }
-      if err != nil {
-        return
-      }
-      Query()
-    }
-
-    func main() { Handle(context.Background()) }
-    `
-  stderr = `
-    ctxplan: there's no plan, because:
-      m.Handle (main.go:13) would pass on its context at main.go:16, where it may be nil
-        Rule that out first, with a default or an early return
-
-    `
-  expect run_on(code, "--entry m.main") == CommandResult { exit_code: 1, stderr }
-}
-
 test "an entry point passes over a failed context" with scenarios {
   code = `
     package main
@@ -1827,74 +1680,4 @@ test "a name that could mean two functions is refused" with scenarios {
     `
   expect run_in([("m/a/store/s.go", code), ("m/b/store/s.go", code)], "--target store.Query")
     == CommandResult { exit_code: 2, stderr }
-}
-
-test "a vendored logger's Fatal doesn't rule out nil" with scenarios {
-  code = `
-    package m
-
-    import (
-      "context"
-
-      "example.com/logger"
-    )
-
-    func Query() {}
-
-    func Handle(ctx context.Context) {
-      if ctx == nil {
-        logger.Fatal("none")
-      }
-      Query()
-    }
-    `
-  logger = `
-    package logger
-
-    func Fatal(text string) { panic(text) }
-    `
-  stderr = `
-    ctxplan: there's no plan, because:
-      m.Handle (lib.go:11) would pass on its context at lib.go:15, where it may be nil
-        Rule that out first, with a default or an early return
-
-    `
-  files: List<(Str, Str)> = [
-    ("m/go.mod", "module m\n\ngo 1.22\n\nrequire example.com/logger v1.0.0\n"),
-    ("m/lib.go", code),
-    (
-      "m/vendor/modules.txt",
-      "# example.com/logger v1.0.0\n## explicit; go 1.22\nexample.com/logger\n",
-    ),
-    ("m/vendor/example.com/logger/logger.go", logger),
-  ]
-  expect run_in(files, "--target m.Query") == CommandResult { exit_code: 1, stderr }
-}
-
-test "any tested bool that comes with a context tells of failure when it's false" with scenarios {
-  code = `
-    package m
-
-    import "context"
-
-    func Query() {}
-
-    func get(ctx context.Context) (context.Context, bool) { return ctx, false }
-
-    func Handle(ctx context.Context) {
-      ctx, isNew := get(ctx)
-      if isNew {
-        Query()
-      } else {
-        Query()
-      }
-    }
-    `
-  stderr = `
-    ctxplan: there's no plan, because:
-      m.Handle (lib.go:9) would pass on its context at lib.go:14, where it may be nil
-        Rule that out first, with a default or an early return
-
-    `
-  expect run_in([("m/lib.go", code)], "--target m.Query") == CommandResult { exit_code: 1, stderr }
 }

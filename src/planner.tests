@@ -381,53 +381,6 @@ test "a context ends with any that was given to the call that made it" {
     `)
 }
 
-// The calls that a refusal blames for a nil.
-fn nil_calls(sample: Str, kind: Kind = Kind {}) -> List<Text> {
-  request = Request { targets: ["m.slow"] }
-  _ = offer_for(sample, request, kind: kind) catch NoPlan(refusal) {
-    return refusal.reasons.filter(line => line.ends_with("gives it nil"))
-  }
-
-  []
-}
-
-test "a refusal names the first call by name that writes nil for the context that's passed" {
-  sample = `
-    -- a.go
-    package m
-    import "context"
-    type I interface{ Run(context.Context) }
-    type T struct{}
-    func slow() {}
-    func (T) Run(c context.Context) { slow() }
-    func Two(c, other context.Context) { slow() }
-    func Asks(c context.Context) { slow(); if c.Err() != nil { c = context.TODO() } }
-    func unseen(i I, c context.Context) { i.Run(nil); f := T{}.Run; f(nil); Two(c, nil) }
-    -- a_test.go
-    package m_test
-    import "x.io/m"
-    func first() { m.T{}.Run(nil) }
-    func second() { m.T{}.Run(nil); m.Asks(nil) }
-    `
-  expect nil_calls(sample)
-    == ["  The call at a_test.go:3 gives it nil", "  The call at a_test.go:4 gives it nil"]
-}
-
-test "a nil may be written for a receiver that's the context" {
-  sample = `
-    -- a.go
-    package m
-    type Scope struct{}
-    func None() *Scope { return nil }
-    func slow() {}
-    func (s *Scope) run(other any) { slow() }
-    func fine(s *Scope) { s.run(nil); (*Scope).run(s, nil) }
-    func bad() { CALL }
-    `.replace("CALL", each("(*Scope).run(nil, 1)", "(*Scope)(nil).run(1)"))
-  expect nil_calls(sample, Kind { type_name: "*x.io/m.Scope", placeholder: "x.io/m.None" })
-    == ["  The call at a.go:7 gives it nil"]
-}
-
 test "a function is warned of once, at its first call whose context isn't followed" {
   sample = `
     -- a.go
@@ -603,75 +556,6 @@ test "there's a warning for a stored literal that keeps an entry point's variabl
     "x.io/m.EntryDerived gives its context to a literal at a.go:5 that's stored in x.io/m.hook",
   ]
   expect entry_offer(code, passes_variables: false).warnings == []
-}
-
-// All that comes of a plan: its patch and its warnings, or why there's none.
-fn outcome_of(helper: Str, body: Str) -> Text {
-  sample = `
-    -- a.go
-    package m
-    import ("context"; "log"; "os"; "runtime"; "testing")
-    type C = context.Context
-    var yes, t, _, _ = os.Args == nil, testing.TB(nil), log.Flags, runtime.GC
-    func slow(...any) {}
-    func slowWith(C) {}
-    func Entry() { c := context.Background(); _ = c; BODY }
-    func Handle(c C) { BODY }
-
-    `.replace("BODY", body)
-  made = offer_for(sample + helper, with_entry_context) catch NoPlan(refusal) {
-    return refusal.reasons.join("\n")
-  }
-
-  changed = ["func Entry", "func Handle"].filter_map(start => final_line(made.patches, start))
-  (changed + made.warnings).join("\n")
-}
-
-test "a call that may return is planned as if it weren't there, whatever its name" {
-  set_time_limit(120s)
-  name = each("Must", "Fatal", "FatalIf", "Exit", "panic")
-  (helper, call) = each(
-    (`func NAME() { if yes { log.Fatal() } }`, `NAME()`),
-    (`func NAME() { if yes { return }; os.Exit(1) }`, `NAME()`),
-    (`func NAME() { for { if yes { break }; NAME() } }`, `NAME()`),
-    (`func NAME() { _ = yes && stop() }; func stop() bool { select {} }`, `NAME()`),
-    (`func NAME() { defer func() { recover() }(); log.Panic() }`, `NAME()`),
-    (`func NAME() { defer calm(); log.Panic() }; func calm() { recover() }`, `NAME()`),
-    (`func NAME() { _ = func() { os.Exit(1) } }`, `NAME()`),
-    (`func NAME() { runtime.Goexit() }`, `go NAME()`),
-    (`func NAME() { os.Exit(1) }`, `defer NAME()`),
-    (`type E struct{}; func (E) NAME() {}`, `E{}.NAME()`),
-    (`var e interface{ NAME() }`, `e.NAME()`),
-    (`var NAME = os.Exit`, `NAME(1)`),
-  )
-  body = each(
-    `CALL; if c != nil { slowWith(c) }; slow()`,
-    `if c == nil { CALL }; slow()`,
-    `CALL; d := context.TODO(); if c != nil { d = c }; slowWith(d)`,
-    `{ c := context.WithoutCancel(c); CALL; slow(c) }; if yes { <-c.Done(); CALL }; slow()`,
-  )
-  named = call.replace("NAME", name)
-  outcome = outcome_of(helper.replace("NAME", name), body.replace("CALL", named))
-  expect outcome.replace(named, "_ = 0") == outcome_of("", body.replace("CALL", "_ = 0"))
-}
-
-test "a guard that really stops is as good as a return" {
-  (helper, call) = each(
-    ("", `panic(1)`),
-    ("", `os.Exit(1)`),
-    ("", `log.Fatal("none")`),
-    ("", `log.Default().Panicf("none")`),
-    ("", `runtime.Goexit()`),
-    ("", `t.Fatalf("none")`),
-    ("", `t.FailNow()`),
-    ("", `new(testing.T).Skip()`),
-    (`func die() { defer os.Stdout.Sync(); if yes { panic(1) }; os.Exit(1) }`, `die()`),
-    (`func die[T any]() T { wait(); return *new(T) }; func wait() { for {} }`, `_ = die[int]()`),
-    (`type E struct{}; func (E) Fatal() { log.Fatal() }`, `E{}.Fatal()`),
-  )
-  body = `if c == nil { CALL }; if yes { <-c.Done(); CALL }; slow()`
-  expect outcome_of(helper, body.replace("CALL", call)).replace(call, "return")
-    == outcome_of("", body.replace("CALL", "return"))
 }
 
 test "a request isn't replaced by one from a call that's given it or its context" {

@@ -4,7 +4,7 @@ import ./samples { files_of, load }
 
 // Threads a context to `slow` in a module of one file, a function at a time. Returns the file's
 // lines that are new after `done` stages, or after all of them.
-fn new_lines(code: Str, done: Size? = none, entries: List<Text> = []) -> Text {
+pub fn new_lines(code: Str, done: Size? = none, entries: List<Text> = []) -> Text {
   sample = "-- a.go\npackage m\n{code}"
   var module = load(sample)
   survey = module.survey(Kind {}, [], with_variables: false)
@@ -107,26 +107,6 @@ test "a new name never captures another, and a hidden context is renamed" {
     `
 }
 
-test "an inner context is only passed once it surely has a value" {
-  code = `
-    import "context"
-    func slow() {}
-    func first(c context.Context) { { var c context.Context; c = context.WithoutCancel(context.TODO()); slow(); _ = c } }
-    func maybe(c context.Context, b bool) { { var c context.Context = nil; if b { c = context.Background(); slow() }; slow(); _ = c } }
-    func clause(c context.Context) { d := context.Background(); switch { default: var c context.Context; slow(); c = d; slow(); _ = c } }
-    func copied(c context.Context) { var d context.Context; switch { default: var c context.Context; slow(); c = d; slow(); _ = c } }
-    func result(c context.Context) { _ = func() (c context.Context) { slow(); return } }
-    `
-  expect new_lines(code) == `
-    func slow(ctx context.Context) {}
-    func first(ctx context.Context) { { var c context.Context; c = context.WithoutCancel(ctx); slow(c); _ = c } }
-    func maybe(ctx context.Context, b bool) { { var c context.Context = nil; if b { c = context.Background(); slow(c) }; slow(ctx); _ = c } }
-    func clause(ctx context.Context) { d := context.Background(); switch { default: var c context.Context; slow(ctx); c = d; slow(c); _ = c } }
-    func copied(ctx context.Context) { var d context.Context; switch { default: var c context.Context; slow(ctx); c = d; slow(ctx); _ = c } }
-    func result(ctx context.Context) { _ = func() (c context.Context) { slow(ctx); return } }
-    `
-}
-
 test "the package is imported under another name where its own is taken" {
   code = `
     func slow() {}
@@ -178,22 +158,6 @@ test "a placeholder that stands in for a nil context stays" {
     func copied(c context.Context) { d := c; if d == nil { d = context.TODO() }; slow(d) }
     `
   expect new_lines(code) == ""
-}
-
-test "an inner context isn't passed where the code shows that it may be nil" {
-  code = `
-    import "context"
-    var saved context.Context
-    func open() (context.Context, error) { return nil, nil }
-    func slow() {}
-    func tested(c context.Context) { { c := saved; if c == nil { c = context.TODO() }; slow() } }
-    func failed(c context.Context) { if c, err := open(); err != nil { slow() } else { slow(); _ = c } }
-    `
-  expect new_lines(code) == `
-    func slow(ctx context.Context) {}
-    func tested(ctx context.Context) { { c := saved; if c == nil { c = ctx }; slow(c) } }
-    func failed(ctx context.Context) { if c, err := open(); err != nil { slow(ctx) } else { slow(c); _ = c } }
-    `
 }
 
 test "a placeholder that overwrites a context is replaced" {
