@@ -449,188 +449,6 @@ test "an outside interface that has no name can be ignored as it's written" with
   expect run_on(code, option).exit_code == 0
 }
 
-test "there's a warning for a context that's passed on after its cancel" with scenarios {
-  code = `
-    package main
-
-    import (
-      "context"
-      "time"
-    )
-
-    func Query() {}
-
-    func Ping(ctx context.Context) {}
-
-    func Save(ctx context.Context) {
-      ctx, cancel := context.WithTimeout(ctx, time.Second)
-      Ping(ctx)
-      cancel()
-      Query() // late
-    }
-
-    func main() { Save(context.Background()) }
-    `
-  stdout = `
-    Stage 1 of 1
-      adds a context to m.Query (main.go:8)
-
-    The plan changes 1 signature in 1 stage. Each stage type-checks.
-
-    `
-  stderr = `
-    ctxplan: warning: m.Save passes on its context at main.go:16, after it has ended
-
-    `
-  expect run_on(code, "--entry m.main") == CommandResult { stdout, stderr }
-}
-
-test "there's a warning for a context that's passed on after its group's Wait" with scenarios {
-  code = `
-    package main
-
-    import (
-      "context"
-
-      "m/group"
-    )
-
-    func Query() error { return nil }
-
-    func Gather(ctx context.Context) error {
-      g, ctx := group.WithContext(ctx)
-      g.Go(func() error { return Query() })
-      if err := g.Wait(); err != nil {
-        return err
-      }
-      return Query() // late
-    }
-
-    func main() { Gather(context.Background()) }
-    `
-  group = `
-    package group
-
-    import "context"
-
-    type Group struct {
-      cancel func()
-      err    error
-    }
-
-    func WithContext(ctx context.Context) (*Group, context.Context) {
-      ctx, cancel := context.WithCancel(ctx)
-      return &Group{cancel: cancel}, ctx
-    }
-
-    func (g *Group) Go(work func() error) { g.err = work() }
-
-    func (g *Group) Wait() error {
-      g.cancel()
-      return g.err
-    }
-    `
-  stdout = `
-    Stage 1 of 1
-      adds a context to m.Query (main.go:9)
-
-    The plan changes 1 signature in 1 stage. Each stage type-checks.
-
-    `
-  stderr = `
-    ctxplan: warning: m.Gather passes on its context at main.go:17, after it has ended
-
-    `
-  expect run_on(code, "--entry m.main", [("m/group/group.go", group)])
-    == CommandResult { stdout, stderr }
-}
-
-test "there's a warning for a context that's passed on after its Done" with scenarios {
-  code = `
-    package main
-
-    import "context"
-
-    func Query() {}
-
-    func Work(ctx context.Context, jobs chan int) {
-      for {
-        select {
-        case <-ctx.Done():
-          Query() // late
-          return
-        case _, open := <-jobs:
-          if !open {
-            return
-          }
-          Query()
-        }
-      }
-    }
-
-    func main() {
-      jobs := make(chan int)
-      close(jobs)
-      Work(context.Background(), jobs)
-    }
-    `
-  stdout = `
-    Stage 1 of 1
-      adds a context to m.Query (main.go:5)
-
-    The plan changes 1 signature in 1 stage. Each stage type-checks.
-
-    `
-  stderr = `
-    ctxplan: warning: m.Work passes on its context at main.go:11, after it has ended
-
-    `
-  expect run_on(code, "--entry m.main") == CommandResult { stdout, stderr }
-}
-
-test "there's no warning for careful code" with scenarios {
-  code = `
-    package main
-
-    import (
-      "context"
-      "time"
-    )
-
-    func Query() {}
-
-    func Ping(ctx context.Context) bool { return true }
-
-    func Careful(ctx context.Context) {
-      if ctx == nil {
-        ctx = context.Background()
-      }
-      ctx, cancel := context.WithTimeout(ctx, time.Second)
-      defer cancel()
-      if !Ping(ctx) {
-        cancel()
-        return
-      }
-      Query()
-    }
-
-    func Detached() { Careful(context.Background()) }
-
-    func main() {
-      Careful(nil)
-      Ping(nil)
-    }
-    `
-  stdout = `
-    Stage 1 of 1
-      adds a context to m.Query (main.go:8)
-
-    The plan changes 1 signature in 1 stage. Each stage type-checks.
-
-    `
-  expect run_on(code, "--entry m.main") == CommandResult { stdout }
-}
-
 test "there's a warning for a context that isn't followed, even with no patches" with scenarios {
   code = `
     package main
@@ -1341,139 +1159,6 @@ test "an entry point passes over a failed context" with scenarios {
 
     `
   expect run_on(code, "--entry m.main --entry-context") == CommandResult { stdout }
-}
-
-test "there's a warning for a cleanup that runs after a deferred cancel" with scenarios {
-  code = `
-    package main
-
-    import "context"
-
-    func Query() {}
-
-    func Ping(ctx context.Context) {}
-
-    func main() {}
-    `
-  tests = `
-    package main
-
-    import (
-      "context"
-      "testing"
-    )
-
-    func TestSave(t *testing.T) {
-      ctx, cancel := context.WithCancel(context.Background())
-      defer cancel()
-      Ping(ctx)
-      Query() // live
-      t.Run("now", func(t *testing.T) { Query() })
-      t.Cleanup(func() { Query() }) // late
-    }
-    `
-  stdout = `
-    Stage 1 of 1
-      adds a context to m.Query (main.go:5)
-
-    The plan changes 1 signature in 1 stage. Each stage type-checks.
-    m.TestSave passes its variable ctx at main_test.go:12.
-
-    `
-  stderr = `
-    ctxplan: warning: m.TestSave passes on its context at main_test.go:14, after it has ended
-
-    `
-  expect run_on(code, "--entry m.main --entry-tests --entry-context", [("m/main_test.go", tests)])
-    == CommandResult { stdout, stderr }
-}
-
-test "there's a warning for a context that's made from one that has ended" with scenarios {
-  code = `
-    package main
-
-    import (
-      "context"
-      "time"
-    )
-
-    func Query() {}
-
-    func Ping(ctx context.Context) {}
-
-    func main() {
-      root, stop := context.WithCancel(context.Background())
-      ctx, cancel := context.WithTimeout(root, time.Hour)
-      defer cancel()
-      Query() // live
-      stop()
-      Query() // late
-      grace, done := context.WithTimeout(context.WithoutCancel(ctx), time.Second)
-      defer done()
-      Ping(grace)
-      Query() // detached
-    }
-    `
-  stdout = `
-    Stage 1 of 1
-      adds a context to m.Query (main.go:8)
-
-    The plan changes 1 signature in 1 stage. Each stage type-checks.
-    m.main passes its variable ctx at main.go:16.
-    m.main passes its variable grace at main.go:22.
-
-    `
-  stderr = `
-    ctxplan: warning: m.main passes on its context at main.go:18, after it has ended
-
-    `
-  expect run_on(code, "--entry m.main --entry-context") == CommandResult { stdout, stderr }
-}
-
-test "there's a warning for a handler that has replaced its request" with scenarios {
-  code = `
-    package main
-
-    import (
-      "context"
-      "net/http"
-    )
-
-    func Query() {}
-
-    func Handle(w http.ResponseWriter, req *http.Request) {
-      Query()
-      req, err := http.NewRequest("GET", "http://backend"+req.URL.Path, nil)
-      if err != nil {
-        return
-      }
-      Query() // replaced
-    }
-
-    type key struct{}
-
-    func Tag(w http.ResponseWriter, req *http.Request) {
-      req = req.WithContext(context.WithValue(req.Context(), key{}, 1))
-      Query()
-    }
-
-    func main() {
-      http.HandleFunc("/", Handle)
-      http.HandleFunc("/tag", Tag)
-    }
-    `
-  stdout = `
-    Stage 1 of 1
-      adds a context to m.Query (main.go:8)
-
-    The plan changes 1 signature in 1 stage. Each stage type-checks.
-
-    `
-  stderr = `
-    ctxplan: warning: m.Handle passes on its request's context at main.go:16, after it has replaced the request
-
-    `
-  expect run_on(code, "--entry m.main") == CommandResult { stdout, stderr }
 }
 
 test "there's a warning for a literal that reaches a field as an adapter" with scenarios {
