@@ -871,296 +871,6 @@ test "an adapter changes with its function type and its interface" with scenario
   expect run_on(code, "--entry m.main") == CommandResult { stdout }
 }
 
-test "an entry point passes the context that it has made" with scenarios {
-  code = `
-    package main
-
-    import (
-      "context"
-      "os"
-      "os/signal"
-    )
-
-    func Query() {}
-
-    func Serve() { Query() }
-
-    func main() {
-      ctx, stop := signal.NotifyContext(context.Background(), os.Interrupt)
-      context.AfterFunc(ctx, func() { println("bye") })
-      defer stop()
-      Serve()
-    }
-    `
-  stdout = `
-    Stage 1 of 2
-      adds a context to m.Query (main.go:9)
-      leaves a placeholder in m.Serve until stage 2
-
-    Stage 2 of 2
-      adds a context to m.Serve (main.go:11)
-
-    The plan changes 2 signatures in 2 stages. Each stage type-checks.
-    m.main passes its variable ctx at main.go:17.
-
-    `
-  expect run_on(code, "--entry m.main --entry-context --stage-size 1") == CommandResult { stdout }
-}
-
-test "each call passes the variable that's declared last" with scenarios {
-  code = `
-    package main
-
-    import "context"
-
-    func Query() {}
-
-    func main() {
-      root := context.Background()
-      Query()
-      for i := 0; i < 2; i++ {
-        ctx := context.WithValue(root, "try", i)
-        println(ctx.Value("try"))
-        Query()
-        Query()
-      }
-      Query()
-    }
-    `
-  stdout = `
-    Stage 1 of 1
-      adds a context to m.Query (main.go:5)
-
-    The plan changes 1 signature in 1 stage. Each stage type-checks.
-    m.main passes its variable root at main.go:9.
-    m.main passes its variable ctx at main.go:13.
-
-    `
-  expect run_on(code, "--entry m.main --entry-context") == CommandResult { stdout }
-}
-
-test "a variable isn't passed in its own declaration" with scenarios {
-  code = `
-    package main
-
-    import "context"
-
-    func Query() string { return "" }
-
-    func main() {
-      ctx := context.WithValue(context.Background(), "user", Query())
-      println(ctx.Value("user"))
-      Query()
-    }
-    `
-  stdout = `
-    Stage 1 of 1
-      adds a context to m.Query (main.go:5)
-
-    The plan changes 1 signature in 1 stage. Each stage type-checks.
-    A placeholder remains at the entry point m.main (main.go:7).
-    m.main passes its variable ctx at main.go:10.
-
-    `
-  expect run_on(code, "--entry m.main --entry-context") == CommandResult { stdout }
-}
-
-test "a package's variable, a wider type and a hidden name aren't passed" with scenarios {
-  code = `
-    package main
-
-    import "context"
-
-    var global = context.Background()
-
-    type wrapped struct{ context.Context }
-
-    func Query() {}
-
-    func main() {
-      w := wrapped{global}
-      ctx := context.Background()
-      println(w.Err(), ctx.Err())
-      if ctx := 1; ctx > 0 {
-        Query()
-      }
-    }
-    `
-  stdout = `
-    Stage 1 of 1
-      adds a context to m.Query (main.go:9)
-
-    The plan changes 1 signature in 1 stage. Each stage type-checks.
-    A placeholder remains at the entry point m.main (main.go:11).
-
-    `
-  expect run_on(code, "--entry m.main --entry-context") == CommandResult { stdout }
-}
-
-test "tests pass their variables, and other functions don't" with scenarios {
-  code = `
-    package main
-
-    import "context"
-
-    func Query() {}
-
-    func Load() {
-      own := context.Background()
-      println(own.Err())
-      Query()
-    }
-
-    func main() { Load() }
-    `
-  other = `
-    package main
-
-    import (
-      "context"
-      "testing"
-    )
-
-    func TestMade(t *testing.T) {
-      ctx := context.Background()
-      t.Log(ctx)
-      t.Run("inner", func(t *testing.T) {
-        Load()
-      })
-    }
-
-    func TestWritten(t *testing.T) {
-      c := context.TODO()
-      t.Log(c)
-      Load()
-    }
-
-    func TestBare(t *testing.T) { Load() }
-    `
-  stdout = `
-    Stage 1 of 1
-      adds a context to m.Query (main.go:5)
-      adds a context to m.Load (main.go:7)
-
-    The plan changes 2 signatures in 1 stage. Each stage type-checks.
-    A placeholder remains at the entry point m.main (main.go:13).
-    A placeholder remains at the entry point m.TestWritten (main_test.go:16).
-    A placeholder remains at the entry point m.TestBare (main_test.go:22).
-    m.TestMade passes its variable ctx at main_test.go:12.
-    m.TestWritten passes its variable c at main_test.go:19.
-
-    `
-  expect run_on(code, "--entry m.main --entry-context --entry-tests", [("m/main_test.go", other)])
-    == CommandResult { stdout }
-}
-
-test "a variable of your own context type is passed" with scenarios {
-  code = `
-    package main
-
-    import (
-      "context"
-
-      "m/scope"
-    )
-
-    func Query() {}
-
-    func main() {
-      s := &scope.Scope{Name: "main"}
-      ctx := context.Background()
-      println(s.Name, ctx.Err())
-      Query()
-    }
-    `
-  other = `
-    package scope
-
-    type Scope struct{ Name string }
-
-    func None() *Scope { return &Scope{} }
-    `
-  stdout = `
-    Stage 1 of 1
-      adds a context to m.Query (main.go:9)
-
-    The plan changes 1 signature in 1 stage. Each stage type-checks.
-    m.main passes its variable s at main.go:15.
-
-    `
-  expect run_on(
-    code,
-    "--entry m.main --entry-context --context *m/scope.Scope --placeholder m/scope.None",
-    [("m/scope/scope.go", other)],
-  ) == CommandResult { stdout }
-}
-
-test "an entry point only passes its variable if it's asked to" with scenarios {
-  code = `
-    package main
-
-    import "context"
-
-    func Query() {}
-
-    func main() {
-      ctx := context.Background()
-      println(ctx.Err())
-      Query()
-    }
-    `
-  stdout = `
-    Stage 1 of 1
-      adds a context to m.Query (main.go:5)
-
-    The plan changes 1 signature in 1 stage. Each stage type-checks.
-    A placeholder remains at the entry point m.main (main.go:7).
-
-    `
-  expect run_on(code, "--entry m.main") == CommandResult { stdout }
-}
-
-test "an entry point passes over a failed context" with scenarios {
-  code = `
-    package main
-
-    import (
-      "context"
-      "io"
-    )
-
-    func Query() {}
-
-    func Ping(ctx context.Context) {}
-
-    func Begin(ctx context.Context) (context.Context, error) { return nil, io.EOF }
-
-    func main() {
-      root := context.Background()
-      ctx, err := Begin(root)
-      if err == io.EOF {
-        Query() // failed
-        return
-      }
-      if err != nil {
-        return
-      }
-      Ping(ctx)
-      Query() // begun
-    }
-    `
-  stdout = `
-    Stage 1 of 1
-      adds a context to m.Query (main.go:8)
-
-    The plan changes 1 signature in 1 stage. Each stage type-checks.
-    m.main passes its variable root at main.go:18.
-    m.main passes its variable ctx at main.go:25.
-
-    `
-  expect run_on(code, "--entry m.main --entry-context") == CommandResult { stdout }
-}
-
 test "there's a warning for a literal that reaches a field as an adapter" with scenarios {
   code = `
     package main

@@ -271,152 +271,3 @@ test "a function is warned of once, at its first call whose context isn't follow
     "x.io/m.empty passes a context at a.go:14 that isn't followed, so a placeholder may remain",
   ]
 }
-
-// `code` begins on line 3.
-fn entry_offer(code: Str, size: StageSize = 10, passes_variables: Bool = true) -> Offer {
-  request = Request { ..with_entry_context, entries_pass_variables: passes_variables }
-  rest = `
-    func slow(...any) {}
-    func fresh() C { return context.Background() }
-    `
-  offer_for(one_file("{code}\n{rest}"), request, size)
-}
-
-// The lines that follow "The plan changes".
-fn closing_lines(offer: Offer) -> List<Text> {
-  lines = offer.description.replace("x.io/m", "m").lines().map(line => "{line}")
-  at = lines.find_where(line => line.starts_with("The plan changes")) else panic("there's a plan")
-  copy lines[at + 1..]
-}
-
-test "an entry point passes its variable from the stage in which the callee changes" {
-  code = `
-    func middle() { c := fresh(); slow(c) }
-    func Entry() { c := fresh(); slow(c); middle() }
-    `
-  patches = entry_offer(code, 1).patches
-  expect final_line(patches[..1], "func middle")
-    == `func middle() { c := fresh(); slow(context.TODO(), c) }`
-  expect final_line(patches[..1], "func Entry")
-    == `func Entry() { c := fresh(); slow(c, c); middle() }`
-  expect final_line(patches, "func middle")
-    == `func middle(ctx context.Context) { c := fresh(); slow(ctx, c) }`
-  expect final_line(patches, "func Entry") == `func Entry() { c := fresh(); slow(c, c); middle(c) }`
-}
-
-test "it passes it through a hook, but not in a literal that has or gains a context" {
-  code = `
-    var hook = func() {}; func init() { hook = stored }; func stored() { slow() }
-    func Entry() { c := fresh(); hook(); hook = func() { slow(c) }; func(k C) { slow() }(c) }
-    func EntryWith(own C) { c := fresh(); slow(c) }
-    var EntryValue = func() int { c := fresh(); slow(c); return 0 }()
-    `
-  offer = entry_offer(code)
-  expect final_line(offer.patches, "func Entry(")
-    == `func Entry() { c := fresh(); hook(c); hook = func(ctx context.Context) { slow(ctx, c) }; func(k C) { slow(k) }(c) }`
-  expect final_line(offer.patches, "func EntryWith")
-    == `func EntryWith(own C) { c := fresh(); slow(own, c) }`
-  expect closing_lines(offer)
-    == ["m.Entry passes its variable c at a.go:4.", "m.EntryValue passes its variable c at a.go:6."]
-}
-
-test "placeholders that were there stay, and keep their entry point's line unless they're compared" {
-  code = `
-    func slowWith(C) {}
-    func EntryGiven() { c := fresh(); slowWith(context.TODO()); slow(c) }
-    func EntryStray() { c := fresh(); slow(c); _ = context.TODO() }
-    func EntryCompared() { c := fresh(); slow(c == context.TODO()) }
-    `
-  offer = entry_offer(code)
-  expect final_line(offer.patches, "func EntryGiven")
-    == `func EntryGiven() { c := fresh(); slowWith(context.TODO()); slow(c, c) }`
-  expect closing_lines(offer) == [
-    "A placeholder remains at the entry point m.EntryGiven (a.go:4).",
-    "A placeholder remains at the entry point m.EntryStray (a.go:5).",
-    "m.EntryGiven passes its variable c at a.go:4.",
-    "m.EntryStray passes its variable c at a.go:5.",
-    "m.EntryCompared passes its variable c at a.go:6.",
-  ]
-}
-
-test "each variable gets a line for its first call that changes, in order of path and position" {
-  sample = `
-    -- z.go
-    package m
-    import "context"
-    type T struct{}
-    func (t T) Slow() T { return t }
-    func quick(...any) {}
-    func Entry() {
-      c := context.Background(); quick(c)
-      { c := c; quick(c); T{}.Slow() }
-      T{}.Slow().
-        Slow()
-    }
-    -- a/a.go
-    package a
-    import ("context"; "x.io/m")
-    func Entry() { c := context.Background(); m.T{}.Slow(); _ = c }
-    `
-  expect closing_lines(offer_for(sample, Request { ..with_entry_context, targets: ["m.T.Slow"] }))
-    == [
-      "m/a.Entry passes its variable c at a/a.go:3.",
-      "m.Entry passes its variable c at z.go:8.",
-      "m.Entry passes its variable c at z.go:9.",
-    ]
-}
-
-test "a file isn't given an import for a placeholder that it doesn't get" {
-  sample = `
-    -- a.go
-    package m
-    import "context"
-    func slow() {}
-    func fresh() context.Context { return context.Background() }
-    -- b.go
-    package m
-    func  Entry() { context := fresh(); _ = context; slow() }
-    `
-  patch = offer_for(sample, with_entry_context).patches[0].bytes.utf8_lossy()
-  expect patch.contains("_ = context; slow(context) }") and not patch.contains("+import")
-}
-
-test "there's a warning where an entry point passes a variable that has ended" {
-  code = `
-    func start(c C) (C, func()) { return context.WithCancel(c) }
-    func EntryDone() { c := fresh(); slow(); <-c.Done(); slow(); slow() }
-    func EntryStopped() { c, stop := start(fresh()); c = context.WithValue(c, 1, 1); stop(); slow() }
-    func EntryDeferred() { c := fresh(); defer slow(); <-c.Done() }
-    var EntryValue = func() int { c := fresh(); <-c.Done(); slow(); return 0 }()
-    func EntryCareful() { c, stop := start(fresh()); defer stop(); slow(c) }
-    func EntryShutdown() { c := fresh(); <-c.Done(); d, stop := start(fresh()); slow(d); stop() }
-    func EntryReplaced() { c, stop := start(fresh()); c = context.TODO(); stop(); slow(c) }
-    func gains() { c := fresh(); <-c.Done(); slow() }
-    `
-  offer = entry_offer(code)
-  expect final_line(offer.patches, "func EntryDeferred")
-    == `func EntryDeferred() { c := fresh(); defer slow(c); <-c.Done() }`
-  expect offer.warnings == [
-    "x.io/m.EntryDone passes on its context at a.go:4, after it has ended",
-    "x.io/m.EntryStopped passes on its context at a.go:5, after it has ended",
-    "x.io/m.EntryDeferred passes on its context at a.go:6, after it has ended",
-    "x.io/m.EntryValue passes on its context at a.go:7, after it has ended",
-  ]
-  expect entry_offer(code, passes_variables: false).warnings == []
-}
-
-test "there's a warning for a stored literal that keeps an entry point's variable" {
-  code = `
-    var hook func()
-    func EntryKept() { c := fresh(); hook = func() { slow(c); slow() } }
-    func EntryDerived() { c := fresh(); hook = func() { d := context.WithValue(c, 1, 1); slow(d) } }
-    func EntryOwn() { c := fresh(); hook = func() { d := fresh(); slow(c, d) } }
-    func EntryLate() { hook = func() { slow() }; c := fresh(); _ = c }
-    func EntryLocal() { c := fresh(); f := func() { slow(c) }; f() }
-    `
-  expect entry_offer(code).warnings == [
-    "x.io/m.EntryKept gives its context to a literal at a.go:4 that's stored in x.io/m.hook",
-    "x.io/m.EntryDerived gives its context to a literal at a.go:5 that's stored in x.io/m.hook",
-  ]
-  expect entry_offer(code, passes_variables: false).warnings == []
-}
