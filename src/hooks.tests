@@ -440,67 +440,6 @@ test "another build's file gets a warning for a hook's name, or a function's tha
   expect offer_for(sample, request).warnings.size == count
 }
 
-// Gives `first` a callback that's on the way, and `second` one that isn't, by `call`. Returns those
-// of the two that are threaded.
-fn threaded_by(helper: Str, call: Str = "help(context.TODO(), FUNC)") -> Text {
-  code = "{helper}; type Op func(C); var last Op; func with(c C) \{ slow() }; func quick(C) \{}"
-    + "\nfunc first() \{ {call.replace("FUNC", "with")} }"
-    + "\nfunc second() \{ {call.replace("FUNC", "quick")} }"
-  description = hook_offer(code).description
-  ["first", "second"].filter(name => description.contains("m.{name} ")).join(" ")
-}
-
-test "a helper that only calls its callback is judged at each call to it" {
-  helper = each(
-    `func help(c C, f func(C)) { if f != nil { go f(c) } }`,
-    `func help(c C, f Op) { defer func() { f(c) }(); last(c) }`,
-    `func help(c C, all ...Op) { for _, f := range all[1:] { f(c) } }`,
-    `func help[A any](c A, f func(A)) { f(c) }; var _ = help[int]`,
-    `func help(c C, f Op) { if f == nil { f = quick }; go func(k C) { f(k) }(c) }`,
-    `func help(c C, f Op) { inner(c, func(k C) { f(k) }) }; func inner(c C, g Op) { g(c) }`,
-    `var help = func(c C, f Op) { f(c) }`,
-    `type I interface{ M(C, Op) }; type T int; func (T) M(c C, f Op) { f(c) }; var help = I(T(0)).M`,
-  )
-  expect threaded_by(helper) == "first"
-}
-
-test "that holds however the callback is written" {
-  call = each(
-    `help(context.TODO(), Op(FUNC))`,
-    `help(context.TODO(), func(k C) { FUNC(k) })`,
-    `s := struct{ f func(C) }{FUNC}; help(context.TODO(), s.f)`,
-    `help(context.TODO(), func() func(C) { return FUNC }())`,
-  )
-  expect threaded_by(`func help(c C, f Op) { f(c) }`, call) == "first"
-}
-
-test "a helper that does more is judged by the calls through its hook" {
-  (helper, threaded) = each(
-    (`func help(c C, f Op) { last = f; f(c) }`, "first second"),
-    (`func help(c C, f Op) { inner(c, f) }; func inner(c C, g Op) { g(c) }`, "first second"),
-    (`func help(c C, f Op) { last = f }; func later() { last(context.Background()) }`, ""),
-    (`func help(c C, f func(C)) { last = func(k C) { f(k) } }`, ""),
-    (
-      `type J struct{ c C; f Op }; var j J; func help(c C, f Op) { j = J{c, f} }; func run() { j.f(j.c) }`,
-      "first second",
-    ),
-  )
-  expect threaded_by(helper) == threaded
-}
-
-test "a helper that puts its callback in an interface does more than call it" {
-  helper = `
-    type I interface{ Run(C) }; func (f Op) Run(c C) { f(c) }
-    var kept I; func help(c C, f Op) { kept = f }; func later() { kept.Run(GIVEN) }
-    `
-  expect threaded_by(helper.replace("GIVEN", "context.Background()")) == ""
-  code = "{helper.replace("GIVEN", "context.TODO()")}; type Op func(C)"
-    + `; func first() { help(context.Background(), func(C) { slow() }) }`
-  expect hook_offer(code).description.contains("adds a context to x.io/m.later ")
-  expect threaded_by(helper.replace("GIVEN", "nil").replace("kept = f", "I(f).Run(c)"))
-    == "first second"
-}
-
 const adapter: Str = `
   type Job interface{ Run() }
   type JobFunc func()

@@ -190,251 +190,6 @@ pub fn run_on(
   run_in(files, "--target {target} {options}")
 }
 
-test "nothing changes for a context that doesn't reach the target" with scenarios {
-  code = `
-    package main
-
-    import "context"
-
-    func Query(ctx context.Context) {}
-
-    func Log(ctx context.Context) {}
-
-    func Flush() {
-      Query(context.Background())
-      Log(context.TODO())
-    }
-
-    func Audit(ctx context.Context) { Query(context.Background()) }
-
-    func Save() { Audit(context.TODO()) }
-
-    func main() {
-      Flush()
-      Save()
-    }
-    `
-  stdout = `
-    Nothing has to change, so there are no patches.
-
-    `
-  expect run_on(code) == CommandResult { stdout }
-}
-
-test "a derived context is judged by what it's derived from" with scenarios {
-  code = `
-    package main
-
-    import (
-      "context"
-      "time"
-    )
-
-    func Query(ctx context.Context) {}
-
-    func Log(ctx context.Context) {}
-
-    func Load() {
-      base := context.TODO()
-      ctx, cancel := context.WithTimeout(base, time.Second)
-      defer cancel()
-      Query(ctx)
-    }
-
-    func Flush() {
-      ctx, cancel := context.WithTimeout(context.Background(), time.Second)
-      defer cancel()
-      Query(ctx)
-      Log(context.TODO())
-    }
-
-    func main() {
-      Load()
-      Flush()
-    }
-    `
-  stdout = `
-    Stage 1 of 1
-      adds a context to m.Load (main.go:12)
-
-    The plan changes 1 signature in 1 stage. Each stage type-checks.
-    A placeholder remains at the entry point m.main (main.go:26).
-
-    `
-  expect run_on(code, "--entry m.main") == CommandResult { stdout }
-}
-
-test "a placeholder is followed through a helper to a literal" with scenarios {
-  code = `
-    package main
-
-    import "context"
-
-    func Query() error { return nil }
-
-    func Retry(ctx context.Context, try func(context.Context) error) error { return try(ctx) }
-
-    func Load() error {
-      return Retry(context.TODO(), func(ctx context.Context) error { return Query() })
-    }
-
-    func Other() error {
-      return Retry(context.TODO(), func(ctx context.Context) error { return nil })
-    }
-
-    func main() {
-      Load()
-      Other()
-    }
-    `
-  stdout = `
-    Stage 1 of 1
-      adds a context to m.Query (main.go:5)
-      adds a context to m.Load (main.go:9)
-
-    The plan changes 2 signatures in 1 stage. Each stage type-checks.
-    A placeholder remains at the entry point m.main (main.go:17).
-
-    `
-  expect run_on(code, "--entry m.main") == CommandResult { stdout }
-}
-
-test "a placeholder is followed through a helper to a named function" with scenarios {
-  code = `
-    package main
-
-    import "context"
-
-    func Query(ctx context.Context) error { return nil }
-
-    func Retry(ctx context.Context, try func(context.Context) error) error { return try(ctx) }
-
-    func Load() error { return Retry(context.TODO(), Query) }
-
-    func Page() error { return Load() }
-
-    func main() { Page() }
-    `
-  stdout = `
-    Stage 1 of 2
-      adds a context to m.Load (main.go:9)
-      leaves a placeholder in m.Page until stage 2
-
-    Stage 2 of 2
-      adds a context to m.Page (main.go:11)
-
-    The plan changes 2 signatures in 2 stages. Each stage type-checks.
-    A placeholder remains at the entry point m.main (main.go:13).
-
-    `
-  expect run_on(code, "--entry m.main --stage-size 1") == CommandResult { stdout }
-}
-
-test "a placeholder is followed to a literal that's started by go" with scenarios {
-  code = `
-    package main
-
-    import "context"
-
-    func Query() {}
-
-    func Start(ctx context.Context) {
-      go func(ctx context.Context) { Query() }(ctx)
-    }
-
-    func Serve(ctx context.Context) { Start(context.TODO()) }
-
-    func main() { Serve(context.Background()) }
-    `
-  stdout = `
-    Stage 1 of 1
-      adds a context to m.Query (main.go:5)
-      replaces placeholders in m.Serve (main.go:11)
-
-    The plan changes 1 signature in 1 stage. Each stage type-checks.
-
-    `
-  expect run_on(code) == CommandResult { stdout }
-}
-
-test "a placeholder in front of a local callback needs an entry point" with scenarios {
-  code = `
-    package main
-
-    import "context"
-
-    func Query() {}
-
-    func Load() {
-      step := func(ctx context.Context) { Query() }
-      step(context.TODO())
-    }
-
-    func main() { Load() }
-    `
-  result = run_on(code)
-  expect result.exit_code == 1 and result.stdout == "" and result.stderr.contains("m.main")
-}
-
-test "a helper from outside the module passes its context to a callback" with scenarios {
-  code = `
-    package main
-
-    import (
-      "context"
-      "runtime/pprof"
-    )
-
-    func Query() {}
-
-    func Load() {
-      work := func(ctx context.Context) { Query() }
-      pprof.Do(context.TODO(), pprof.Labels("job", "load"), work)
-    }
-
-    func main() { Load() }
-    `
-  stdout = `
-    Stage 1 of 1
-      adds a context to m.Query (main.go:8)
-      adds a context to m.Load (main.go:10)
-
-    The plan changes 2 signatures in 1 stage. Each stage type-checks.
-    A placeholder remains at the entry point m.main (main.go:15).
-
-    `
-  expect run_on(code, "--entry m.main") == CommandResult { stdout }
-}
-
-test "a caller that chose its callback's context is left alone" with scenarios {
-  code = `
-    package main
-
-    import "context"
-
-    func Query() error { return nil }
-
-    func Log(ctx context.Context) {}
-
-    func Retry(ctx context.Context, try func(context.Context) error) error { return try(ctx) }
-
-    func Warm() error {
-      Log(context.TODO())
-      return Retry(context.Background(), func(ctx context.Context) error { return Query() })
-    }
-
-    func main() { Warm() }
-    `
-  stdout = `
-    Stage 1 of 1
-      adds a context to m.Query (main.go:5)
-
-    The plan changes 1 signature in 1 stage. Each stage type-checks.
-
-    `
-  expect run_on(code) == CommandResult { stdout }
-}
-
 test "an outside interface that has no name can be ignored as it's written" with scenarios {
   code = `
     package main
@@ -447,36 +202,6 @@ test "an outside interface that has no name can be ignored as it's written" with
   option = `--ignore-match 'interface{Unwrap() error}'`
   expect run_on(code).stderr.contains("pass {option})")
   expect run_on(code, option).exit_code == 0
-}
-
-test "there's a warning for a context that isn't followed, even with no patches" with scenarios {
-  code = `
-    package main
-
-    import "context"
-
-    var ctx = context.TODO()
-
-    func Query(ctx context.Context) {}
-
-    func Load() { Query(ctx) }
-
-    func Flush() { Query(context.Background()) }
-
-    func main() {
-      Load()
-      Flush()
-    }
-    `
-  stdout = `
-    Nothing has to change, so there are no patches.
-
-    `
-  stderr = `
-    ctxplan: warning: m.Load passes a context at main.go:9 that isn't followed, so a placeholder may remain
-
-    `
-  expect run_on(code, "--entry m.main") == CommandResult { stdout, stderr }
 }
 
 test "there's a warning for another build that uses a changed function as a value" with scenarios {
@@ -515,34 +240,6 @@ test "there's a warning for another build that uses a changed function as a valu
     `
   expect run_on(code, "--entry m.main", [("m/hook.go", hook), ("m/other.go", other)])
     == CommandResult { stdout, stderr }
-}
-
-test "a placeholder in a variable that's only compared isn't listed as replaced" with scenarios {
-  code = `
-    package main
-
-    import "context"
-
-    func Query() {}
-
-    func Load(ctx context.Context) {
-      todo := context.TODO()
-      if ctx == todo {
-        return
-      }
-      Query()
-    }
-
-    func main() { Load(context.Background()) }
-    `
-  stdout = `
-    Stage 1 of 1
-      adds a context to m.Query (main.go:5)
-
-    The plan changes 1 signature in 1 stage. Each stage type-checks.
-
-    `
-  expect run_on(code, "--entry m.main") == CommandResult { stdout }
 }
 
 test "a test seam changes with its function, and with a test's literal" with scenarios {

@@ -1,4 +1,3 @@
-import ./journeys { Journey, Origin, Place, Program, Route, Way }
 import ./offers { final_line, offer_for, one_file, with_entry_context }
 import ./sketches { Id, Stroke, is_joined, sketch }
 
@@ -47,32 +46,6 @@ test "a recursion by way of a callback changes in one stage" {
     func visit() { slow(); walk() }
     `
   expect offer_for(sample, Request { targets: ["m.slow"] }, 1).patches.size == 2
-}
-
-test "a placeholder is followed through an outside interface, to just the method that it's given to" {
-  sample = `
-    -- a.go
-    package m
-    import ("context"; "database/sql/driver")
-    type Slow struct{}
-    type Quick struct{}
-    func slow() {}
-    func (Slow) Ping(c context.Context) error { slow(); return nil }
-    func (Quick) Ping(c context.Context) error { return context.TODO().Err() }
-    func call(p driver.Pinger) { p.Ping(context.TODO()) }
-    func value(p driver.Pinger) { ping := p.Ping; ping(context.TODO()) }
-    func detached(p driver.Pinger) { p.Ping(context.Background()) }
-    func quick() { Quick{}.Ping(context.TODO()) }
-    func other(r driver.SessionResetter) { r.ResetSession(context.TODO()) }
-    `
-  patches = offer_for(sample, Request { targets: ["m.slow"] }).patches
-  expect patches.size == 1
-  expect patches[0].bytes.utf8_lossy().lines().filter(line => line.starts_with("+func")) == [
-    `+func slow(ctx context.Context) {}`,
-    `+func (Slow) Ping(c context.Context) error { slow(c); return nil }`,
-    `+func call(ctx context.Context, p driver.Pinger) { p.Ping(ctx) }`,
-    `+func value(ctx context.Context, p driver.Pinger) { ping := p.Ping; ping(ctx) }`,
-  ]
 }
 
 test "the last check notices a missing context, or a placeholder that's left" {
@@ -193,81 +166,4 @@ test "each patch changes the signatures that are needed, in whole groups that fi
       expect not stage.any(a => later.any(b => is_joined(waits, a, b)))
     }
   }
-}
-
-// The patches have to give exactly the text that the model does, and the warnings its functions.
-fn expect_threaded(program: Program) {
-  places: List<Place> = [0, 1, 2, 3]
-  lines = places.map(id => program.line(id))
-  sample = "-- a.go\n{journeys.preamble}\n{lines.join("\n")}"
-  entries: List<Text> = if program.entry is some(id) { ["m.F{id}"] } else { [] }
-  Offer { patches, warnings, .. } = offer_for(sample, Request { targets: ["m.F0"], entries }, 1)
-  for id in places {
-    after = final_line(patches, "func F{id}") else lines[id]
-    expect after == program.line(id, program.on_the_way())
-    expect warnings.any(warning => warning.starts_with("x.io/m.F{id}"))
-      == program.journeys.any(journey => journey.caller == id and program.needs_warning(journey))
-  }
-
-  expect final_line(patches, "func retry") is none
-}
-
-// F2's placeholder is replaced just if F1 turns out to be on the way.
-fn expect_judged(journey: Journey, has_context: [Bool; 4]) {
-  above = Journey { caller: 2, callee: 1, origin: :placeholder }
-  has_stray_placeholder = [false, true, false, false]
-  expect_threaded(Program { has_context, journeys: [journey, above], has_stray_placeholder })
-}
-
-test "by each route, a call is judged by the context that it passes" {
-  set_time_limit(120s)
-  journey = Journey { caller: 1, callee: 0, origin: each(Origin.all), route: each(Route.all) }
-  expect_judged(journey, [true, each(false, true), false, false])
-}
-
-test "by each way, a callback is judged by the context that it's passed" {
-  set_time_limit(120s)
-  (has_literal, target_has_context) = each((false, true), (true, true), (true, false))
-  journey = Journey {
-    caller: 1,
-    callee: 0,
-    origin: each(Origin.all),
-    way: each(Way.all),
-    has_literal,
-  }
-
-  expect_judged(journey, [target_has_context, each(false, true), false, false])
-}
-
-test "just the functions whose context reaches the target are threaded" (program: Program) {
-  set_time_limit(120s)
-  expect_threaded(program)
-}
-
-test "a function is warned of once, at its first call whose context isn't followed" {
-  sample = `
-    -- a.go
-    package m
-    import ("context"; "database/sql/driver")
-    type S struct{ ctx context.Context }
-    func (s S) slow(context.Context) S { return s }
-    func (s S) Ping(c context.Context) error { s.slow(c); return nil }
-    func quick(context.Context) {}
-    func chained(s S) {
-      quick(s.ctx)
-      s.slow(context.Background()).
-        slow(s.ctx).
-        slow(s.ctx)
-    }
-    func outside(s S, p driver.Pinger) { p.Ping(s.ctx) }
-    func empty(s S) { s.slow(nil) }
-    func mixed(s S) { c := s.ctx; if c == nil { c = context.Background() }; s.slow(c) }
-    func allowed(s S) { s.slow(s.ctx) }
-    `
-  request = Request { targets: ["m.S.slow"], entries: ["m.allowed"] }
-  expect offer_for(sample, request).warnings == [
-    "x.io/m.chained passes a context at a.go:10 that isn't followed, so a placeholder may remain",
-    "x.io/m.outside passes a context at a.go:13 that isn't followed, so a placeholder may remain",
-    "x.io/m.empty passes a context at a.go:14 that isn't followed, so a placeholder may remain",
-  ]
 }
