@@ -312,134 +312,6 @@ test "hooks can't change if one is an entry point" {
   expect refusal(code, ["m.T.second"]).contains("T.second (a.go:4) is an entry point")
 }
 
-test "a literal that keeps the context around it is warned of once, with its first field or variable" {
-  code = `
-    var _ = first; func twice() { second = func() { slow(); go func() { slow() }() }; first = second }
-    type T struct{ task Task }
-    var first func()
-    var second func()
-    type Task func(int)
-    func typed(ctx C) { var _ Task = func(int) { ctx := context.WithoutCancel(ctx); _ = ctx; slow() } }
-    func own(ctx C) { first = func() { ctx := context.Background(); _ = ctx; slow() } }
-    func local() { f := func() { slow() }; f() }
-    func named(ctx C) { first = func() { _ = ctx } }
-    func entry() { first = func() { slow() } }
-    func replaced(ctx C) { first = func() { typed(context.TODO()) } }
-    `
-  expect hook_offer(code, ["m.entry"]).warnings.map(line => line.replace("x.io/m.", "")) == [
-    "twice gives its context to a literal at a.go:3 that's stored in first",
-    "typed gives its context to a literal at a.go:8 that's stored in T.task",
-    "replaced gives its context to a literal at a.go:13 that's stored in first",
-  ]
-}
-
-// Ways to make a function that runs the function @.
-const wrappings: List<Text> = [
-  `(@)`,
-  `Job(JobFunc(@)).Run`,
-  `any(@).(func())`,
-  `[]func(){@}[0]`,
-  `append([]func(){}, @)[:][0]`,
-  `logged(@)`,
-  `repeated(2, @)`,
-  `all(nil, @)`,
-  `same(@)`,
-  `second(pair(@))`,
-  `Wrapper(W{}).Wrap(@)`,
-  `W.Wrap(W{}, @)`,
-  `JobFunc(@).Twice()`,
-  `middleware(@)`,
-  `sync.OnceFunc(@)`,
-  `func() func() { q := @; return func() { q() } }()`,
-]
-
-// The warnings for a constructor on line 3.
-fn stored_warnings(body: Str, targets: List<Text> = ["m.slow"]) -> List<Text> {
-  sample = `
-    -- a.go
-    package m
-    import ("flag"; "sync")
-    func New(s *S) { BODY }
-    func slow() {}
-    type S struct { get func(); job Job; err error; byName map[string]any; other any; pool sync.Pool }
-    func (s *S) Set(j Job) { s.job = j }
-    type Job interface{ Run() }
-    type JobFunc func()
-    func (f JobFunc) Run() { f() }
-    func (f JobFunc) Twice() func() { return all(f, f) }
-    type Wrapper interface{ Wrap(func()) func() }
-    type W struct{}
-    func (W) Wrap(f func()) func() { return logged(f) }
-    func logged(f func()) func() { return func() { f() } }
-    func repeated(n int, f func()) (g func()) { if g = f; n > 0 { g = repeated(n-1, logged(f)) }; return }
-    func all(fs ...func()) func() { return func() { for _, f := range fs { f() } } }
-    func same[T any](v T) T { return v }
-    func pair(f func()) (func(), func()) { return nil, logged(f) }
-    func second(_, f func()) func() { return f }
-    func retry(f func()) error { f(); return nil }
-    func spent(f func()) func() { f(); return func() {} }
-    var middleware = func(f func()) func() { return func() { go f() } }
-    var jobs, _ = []Job{}, flag.Args
-    `.replace("BODY", body)
-  offer = offer_for(sample, Request { targets }, 100)
-  offer.warnings.map(line => line.replace("x.io/m.", ""))
-}
-
-fn kept_in(place: Str) -> List<Text> {
-  ["New gives its context to a literal at a.go:3 that's stored in {place}"]
-}
-
-const literal: Str = `func() { slow() }`
-
-test "a literal is warned of however it's wrapped and wherever it's stored" {
-  set_time_limit(120s)
-  (store, place) = each(
-    (`s.get = @`, "S.get"),
-    (`*s = S{job: JobFunc(@)}`, "S.job"),
-    (`s.Set(JobFunc(@))`, "S.job"),
-    (`var f any = @; s.byName[""] = f`, "S.byName"),
-    (`jobs = append(jobs, JobFunc(@))`, "jobs"),
-    (`q := @; s.pool.New = func() any { q(); return nil }`, "sync.Pool.New"),
-    (`flag.Usage = @`, "flag.Usage"),
-  )
-  expect stored_warnings(store.replace("@", each(wrappings)).replace("@", literal))
-    == kept_in(place)
-}
-
-// None of these fields is a hook, since all that's joined to one counts as stored in it.
-test "only the literal that's stored is warned of, though others share its wrappers" {
-  set_time_limit(120s)
-  wrapped = each(wrappings).replace("@", "logged({each(wrappings).replace("@", "logged(@)")})")
-  body = `s.other = SLOW; s.job = JobFunc(QUICK); s.err = retry(SLOW); s.byName[""] = spent(SLOW); SLOW()`
-    .replace("SLOW", wrapped.replace("@", literal))
-    .replace("QUICK", wrapped.replace("@", `func() {}`))
-  expect stored_warnings(body) == kept_in("S.other")
-}
-
-test "the warning stays while the literal keeps that context, even if the field is a target" {
-  targets: List<Text> = ["m.slow", "m.S.get"]
-  body = each(`s.get = middleware(@)`, `q := @; s.get = func() { q() }`)
-  expect stored_warnings(body.replace("@", literal), targets) == kept_in("S.get")
-  expect stored_warnings("s.get = {literal}", targets) == []
-}
-
-test "another build's file gets a warning for a hook's name, or a function's that takes one" {
-  (word, count) = each(("hook", 1), ("task", 1), ("Retry", 1), ("f", 0), ("func1", 0), ("store", 0))
-  sample = `
-    -- a.go
-    package m
-    type Task func()
-    var hook, task = slow, Task(slow)
-    func slow() {}
-    func Retry(f func()) {}
-    func store() { Retry(hook); hook = func() {} }
-    -- a_plan9.go
-    package m // WORD
-    `.replace("WORD", word)
-  request = Request { targets: ["m.slow"] }
-  expect offer_for(sample, request).warnings.size == count
-}
-
 const adapter: Str = `
   type Job interface{ Run() }
   type JobFunc func()

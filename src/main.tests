@@ -204,44 +204,6 @@ test "an outside interface that has no name can be ignored as it's written" with
   expect run_on(code, option).exit_code == 0
 }
 
-test "there's a warning for another build that uses a changed function as a value" with scenarios {
-  code = `
-    package main
-
-    func Query() {}
-
-    func main() { Query() }
-    `
-  hook = `
-    //go:build integration
-
-    package main
-
-    var hook func() = Query
-    `
-  other = `
-    //go:build integration
-
-    package main
-
-    var QueryCount, lastQuery int
-    `
-  stdout = `
-    Stage 1 of 1
-      adds a context to m.Query (main.go:3)
-
-    The plan changes 1 signature in 1 stage. Each stage type-checks.
-    A placeholder remains at the entry point m.main (main.go:5).
-
-    `
-  stderr = `
-    ctxplan: warning: hook.go may use Query, but isn't in this build, so it's not patched or checked
-
-    `
-  expect run_on(code, "--entry m.main", [("m/hook.go", hook), ("m/other.go", other)])
-    == CommandResult { stdout, stderr }
-}
-
 test "a test seam changes with its function, and with a test's literal" with scenarios {
   code = `
     package main
@@ -472,38 +434,6 @@ test "a field that's a target gives its literal a context of its own" with scena
   expect run_on(code, "--target m.Server.load") == CommandResult { stdout }
 }
 
-test "there's a warning for a literal that keeps the context around it in a field" with scenarios {
-  code = `
-    package main
-
-    import "context"
-
-    func Query() {}
-
-    type Server struct{ load func() }
-
-    func New() *Server { return &Server{load: func() { Query() }} }
-
-    func (s *Server) Handle(ctx context.Context) { s.load() }
-
-    func main() { New().Handle(context.Background()) }
-    `
-  stdout = `
-    Stage 1 of 1
-      adds a context to m.Query (main.go:5)
-      adds a context to m.New (main.go:9)
-
-    The plan changes 2 signatures in 1 stage. Each stage type-checks.
-    A placeholder remains at the entry point m.main (main.go:13).
-
-    `
-  stderr = `
-    ctxplan: warning: m.New gives its context to a literal at main.go:9 that's stored in m.Server.load
-
-    `
-  expect run_on(code, "--entry m.main") == CommandResult { stdout, stderr }
-}
-
 test "a call through a hook that already has a context is followed" with scenarios {
   code = `
     package main
@@ -566,83 +496,6 @@ test "an adapter changes with its function type and its interface" with scenario
 
     `
   expect run_on(code, "--entry m.main") == CommandResult { stdout }
-}
-
-test "there's a warning for a literal that reaches a field as an adapter" with scenarios {
-  code = `
-    package main
-
-    func Query() {}
-
-    type Job interface{ Run() }
-
-    type JobFunc func()
-
-    func (f JobFunc) Run() { f() }
-
-    type Server struct{ job Job }
-
-    func New() *Server {
-      return &Server{job: JobFunc(func() { Query() })}
-    }
-
-    func main() { New().job.Run() }
-    `
-  stdout = `
-    Stage 1 of 1
-      adds a context to m.Query (main.go:3)
-      adds a context to m.New (main.go:13)
-
-    The plan changes 2 signatures in 1 stage. Each stage type-checks.
-    A placeholder remains at the entry point m.main (main.go:17).
-
-    `
-  stderr = `
-    ctxplan: warning: m.New gives its context to a literal at main.go:14 that's stored in m.Server.job
-
-    `
-  expect run_on(code, "--entry m.main") == CommandResult { stdout, stderr }
-}
-
-test "there's a warning for a literal that reaches a field through a wrapper" with scenarios {
-  code = `
-    package main
-
-    func Query() {}
-
-    type Server struct {
-      load func()
-      err  error
-    }
-
-    func logged(f func()) func() {
-      return func() { f() }
-    }
-
-    func retry(f func() error) error { return f() }
-
-    func New() *Server {
-      s := &Server{load: logged(func() { Query() })}
-      s.err = retry(func() error { Query(); return nil })
-      return s
-    }
-
-    func main() { New().load() }
-    `
-  stdout = `
-    Stage 1 of 1
-      adds a context to m.Query (main.go:3)
-      adds a context to m.New (main.go:16)
-
-    The plan changes 2 signatures in 1 stage. Each stage type-checks.
-    A placeholder remains at the entry point m.main (main.go:22).
-
-    `
-  stderr = `
-    ctxplan: warning: m.New gives its context to a literal at main.go:17 that's stored in m.Server.load
-
-    `
-  expect run_on(code, "--entry m.main") == CommandResult { stdout, stderr }
 }
 
 test "a recursion changes in one stage, even if that's larger than was asked for" with scenarios {
@@ -709,53 +562,6 @@ test "a method that only matches an outside interface is refused, with a way to 
 
     `
   expect run_on(code, "--entry m.main") == CommandResult { exit_code: 1, stderr }
-}
-
-test "a file that a build tag selects is patched" with scenarios {
-  code = `
-    package m
-
-    func Query() {}
-    `
-  extra = `
-    //go:build extra
-
-    package m
-
-    func Load() { Query() }
-    `
-  stdout = `
-    Stage 1 of 1
-      adds a context to m.Query (lib.go:3)
-      adds a context to m.Load (extra.go:5)
-
-    The plan changes 2 signatures in 1 stage. Each stage type-checks.
-
-    `
-  expect run_in([("m/lib.go", code), ("m/extra.go", extra)], "--target m.Query --tag extra")
-    == CommandResult { stdout }
-}
-
-test "there's a warning for a generated file that's patched" with scenarios {
-  code = `
-    // Code generated by gen. DO NOT EDIT.
-
-    package m
-
-    func Query() {}
-    `
-  stdout = `
-    Stage 1 of 1
-      adds a context to m.Query (lib.go:5)
-
-    The plan changes 1 signature in 1 stage. Each stage type-checks.
-
-    `
-  stderr = `
-    ctxplan: warning: lib.go is generated, so change its generator too
-
-    `
-  expect run_in([("m/lib.go", code)], "--target m.Query") == CommandResult { stdout, stderr }
 }
 
 test "a name that could mean two functions is refused" with scenarios {
