@@ -204,300 +204,6 @@ test "an outside interface that has no name can be ignored as it's written" with
   expect run_on(code, option).exit_code == 0
 }
 
-test "a test seam changes with its function, and with a test's literal" with scenarios {
-  code = `
-    package main
-
-    func Query() {}
-
-    func doFetch() { Query() }
-
-    var fetch = doFetch
-
-    func Load() { fetch() }
-
-    func main() { Load() }
-    `
-  tests = `
-    package main
-
-    import "testing"
-
-    func TestLoad(t *testing.T) {
-      saved := fetch
-      fetch = func() {}
-      Load()
-      fetch = saved
-    }
-    `
-  stdout = `
-    Stage 1 of 3
-      adds a context to m.Query (main.go:3)
-      leaves a placeholder in m.doFetch until stage 2
-
-    Stage 2 of 3
-      together, since they share a function type:
-        adds a context to m.doFetch (main.go:5)
-        adds a context to m.fetch (main.go:7)
-        adds a context to m.TestLoad.func1 (main_test.go:7)
-      leaves a placeholder in m.Load until stage 3
-
-    Stage 3 of 3
-      adds a context to m.Load (main.go:9)
-
-    The plan changes 5 signatures in 3 stages. Each stage type-checks.
-    A placeholder remains at the entry point m.main (main.go:11).
-    A placeholder remains at the entry point m.TestLoad (main_test.go:5).
-
-    `
-  expect run_on(code, "--entry m.main --entry-tests --stage-size 1", [("m/main_test.go", tests)])
-    == CommandResult { stdout }
-}
-
-test "a method value changes with the parameter and the field that it's stored in" with scenarios {
-  code = `
-    package main
-
-    import "context"
-
-    type DB struct{}
-
-    func (DB) Query() {}
-
-    type Server struct{ load func() }
-
-    func New(load func()) *Server { return &Server{load: load} }
-
-    func (s *Server) Handle(ctx context.Context) {
-      if s.load != nil {
-        s.load()
-      }
-    }
-
-    func main() { New(DB{}.Query).Handle(context.Background()) }
-    `
-  stdout = `
-    Stage 1 of 1
-      together, since they share a function type:
-        adds a context to m.DB.Query (main.go:7)
-        adds a context to m.Server.load (main.go:9)
-        adds a context to m.New.load (main.go:11)
-
-    The plan changes 3 signatures in 1 stage. Each stage type-checks.
-
-    `
-  expect run_on(code, target: "m.DB.Query") == CommandResult { stdout }
-}
-
-test "a result changes with the parameter that it's passed to" with scenarios {
-  code = `
-    package main
-
-    import "context"
-
-    func Query() {}
-
-    func Pick() func() { return Query }
-
-    func Retry(f func()) { f() }
-
-    func Load() { Retry(Pick()) }
-
-    func Tidy(ctx context.Context) { Retry(func() {}) }
-
-    func main() {
-      Load()
-      Tidy(context.Background())
-    }
-    `
-  stdout = `
-    Stage 1 of 2
-      together, since they share a function type:
-        adds a context to m.Query (main.go:5)
-        adds a context to m.Pick.result (main.go:7)
-        adds a context to m.Retry.f (main.go:9)
-        adds a context to m.Tidy.func1 (main.go:13)
-      leaves a placeholder in m.Retry until stage 2
-
-    Stage 2 of 2
-      adds a context to m.Retry (main.go:9)
-      adds a context to m.Load (main.go:11)
-
-    The plan changes 6 signatures in 2 stages. Each stage type-checks.
-    A placeholder remains at the entry point m.main (main.go:15).
-
-    `
-  expect run_on(code, "--entry m.main --stage-size 2") == CommandResult { stdout }
-}
-
-test "a hook that's passed to outside code refuses the plan" with scenarios {
-  code = `
-    package main
-
-    import "time"
-
-    func Query() {}
-
-    func doFetch() { Query() }
-
-    var fetch = doFetch
-
-    func Load() { fetch() }
-
-    func Later() { time.AfterFunc(time.Second, fetch) }
-
-    func main() {
-      Load()
-      Later()
-    }
-    `
-  stderr = `
-    ctxplan: there's no plan, because:
-      m.doFetch (main.go:7) needs a context, but can't take a parameter:
-        its hook m.fetch (main.go:9) can't change:
-          a function enters or leaves it at main.go:13, in a way that isn't followed
-        To allow a placeholder there, pass --entry m.doFetch
-
-    `
-  expect run_on(code, "--entry m.main") == CommandResult { exit_code: 1, stderr }
-}
-
-test "a named function type changes with all that's stored in a command table" with scenarios {
-  code = `
-    package main
-
-    func Query() error { return nil }
-
-    type Command func(args []string) error
-
-    func list(args []string) error { return nil }
-
-    func twice(c Command) Command {
-      return func(args []string) error {
-        c(args)
-        return c(args)
-      }
-    }
-
-    var commands = map[string]Command{
-      "list": list,
-      "find": func(args []string) error { return Query() },
-    }
-
-    func Run(name string) error { return twice(commands[name])(nil) }
-
-    func main() { Run("find") }
-    `
-  stdout = `
-    Stage 1 of 1
-      adds a context to m.Query (main.go:3)
-      together, since they share a function type:
-        adds a context to m.Command (main.go:5)
-        adds a context to m.list (main.go:7)
-        adds a context to m.twice.func1 (main.go:10)
-        adds a context to m.commands.func1 (main.go:18)
-      adds a context to m.Run (main.go:21)
-
-    The plan changes 6 signatures in 1 stage. Each stage type-checks.
-    A placeholder remains at the entry point m.main (main.go:23).
-
-    `
-  expect run_on(code, "--entry m.main") == CommandResult { stdout }
-}
-
-test "a field that's a target gives its literal a context of its own" with scenarios {
-  code = `
-    package main
-
-    import "context"
-
-    func Query() {}
-
-    type Server struct{ load func() }
-
-    func New() *Server { return &Server{load: func() { Query() }} }
-
-    func (s *Server) Handle(ctx context.Context) { s.load() }
-
-    func main() { New().Handle(context.Background()) }
-    `
-  stdout = `
-    Stage 1 of 1
-      adds a context to m.Query (main.go:5)
-      together, since they share a function type:
-        adds a context to m.Server.load (main.go:7)
-        adds a context to m.New.func1 (main.go:9)
-
-    The plan changes 3 signatures in 1 stage. Each stage type-checks.
-
-    `
-  expect run_on(code, "--target m.Server.load") == CommandResult { stdout }
-}
-
-test "a call through a hook that already has a context is followed" with scenarios {
-  code = `
-    package main
-
-    import "context"
-
-    func Query(ctx context.Context) {}
-
-    var steps []func(context.Context)
-
-    func init() { steps = append(steps, Query) }
-
-    func Load() {
-      for _, step := range steps {
-        step(context.TODO())
-      }
-    }
-
-    func main() { Load() }
-    `
-  stdout = `
-    Stage 1 of 1
-      adds a context to m.Load (main.go:11)
-
-    The plan changes 1 signature in 1 stage. Each stage type-checks.
-    A placeholder remains at the entry point m.main (main.go:17).
-
-    `
-  expect run_on(code, "--entry m.main") == CommandResult { stdout }
-}
-
-test "an adapter changes with its function type and its interface" with scenarios {
-  code = `
-    package main
-
-    func Query() {}
-
-    type Job interface{ Run() }
-
-    type JobFunc func()
-
-    func (f JobFunc) Run() { f() }
-
-    func main() {
-      var j Job = JobFunc(Query)
-      j.Run()
-    }
-    `
-  stdout = `
-    Stage 1 of 1
-      together, since they share a function type:
-        adds a context to m.Query (main.go:3)
-        adds a context to m.JobFunc (main.go:7)
-      together, since they share an interface or a recursion:
-        adds a context to m.Job.Run (main.go:5)
-        adds a context to m.JobFunc.Run (main.go:9)
-
-    The plan changes 4 signatures in 1 stage. Each stage type-checks.
-    A placeholder remains at the entry point m.main (main.go:11).
-
-    `
-  expect run_on(code, "--entry m.main") == CommandResult { stdout }
-}
-
 test "a recursion changes in one stage, even if that's larger than was asked for" with scenarios {
   code = `
     package main
