@@ -1,5 +1,32 @@
-// These run the real main on a simulated machine, with the real Go side.
+// These run the real main on a simulated machine, with the real Go side. They're about the command
+// itself. The tests of each rule are in src/rules, and many use `run_in` or `run_on` from here.
 import server/scenarios { CommandResult, check_concurrent, read_file, run_command, write_file }
+
+// Plans for the module in the folder m, which gets a plain go.mod unless it has one. A run that
+// fails mustn't write a patch.
+pub fn run_in(files: [(Str, Str)], options: Str) -> CommandResult {
+  var all = copy files
+  if not files.any(file => file.0 == "m/go.mod") { all.push(("m/go.mod", "module m\n\ngo 1.22\n")) }
+  var result = CommandResult {}
+  scenarios.run(main, autostart: false, files: all.map(x => (x.0, x.1.bytes)), () => {
+    result = run_command("m --out out {options}".trim())
+    expect result.exit_code == 0 or read_file("out/stage-001.patch") is none
+  })
+
+  result
+}
+
+// Plans for a program whose main.go is `code`.
+pub fn run_on(
+  code: Str,
+  options: Str = "",
+  others: [(Str, Str)] = [],
+  target: Str = "m.Query",
+) -> CommandResult {
+  var files: List<(Str, Str)> = [("m/main.go", code)]
+  files.extend(others)
+  run_in(files, "--target {target} {options}")
+}
 
 const store: Str = `
   package store
@@ -130,6 +157,22 @@ test "bad input is refused" with scenarios {
   })
 }
 
+test "a name that could mean two functions is refused" with scenarios {
+  code = `
+    package store
+
+    func Query() {}
+    `
+  stderr = `
+    ctxplan: store.Query could be any of these:
+      m/a/store.Query
+      m/b/store.Query
+
+    `
+  expect run_in([("m/a/store/s.go", code), ("m/b/store/s.go", code)], "--target store.Query")
+    == CommandResult { exit_code: 2, stderr }
+}
+
 test "earlier patches are never written over or added to" with scenarios {
   with_module(() => {
     expect run_command(usual).exit_code == 0
@@ -162,126 +205,4 @@ test "a module that's already threaded gets no patches" with scenarios {
     expect run_command("m -o out -t m.done")
       == CommandResult { stdout: "Nothing has to change, so there are no patches.\n" }
   })
-}
-
-// Plans for the module in the folder m, which gets a plain go.mod unless it has one. A run that
-// fails mustn't write a patch.
-pub fn run_in(files: [(Str, Str)], options: Str) -> CommandResult {
-  var all = copy files
-  if not files.any(file => file.0 == "m/go.mod") { all.push(("m/go.mod", "module m\n\ngo 1.22\n")) }
-  var result = CommandResult {}
-  scenarios.run(main, autostart: false, files: all.map(x => (x.0, x.1.bytes)), () => {
-    result = run_command("m --out out {options}".trim())
-    expect result.exit_code == 0 or read_file("out/stage-001.patch") is none
-  })
-
-  result
-}
-
-// Plans for a program whose main.go is `code`.
-pub fn run_on(
-  code: Str,
-  options: Str = "",
-  others: [(Str, Str)] = [],
-  target: Str = "m.Query",
-) -> CommandResult {
-  var files: List<(Str, Str)> = [("m/main.go", code)]
-  files.extend(others)
-  run_in(files, "--target {target} {options}")
-}
-
-test "an outside interface that has no name can be ignored as it's written" with scenarios {
-  code = `
-    package main
-    import "errors"
-    type T struct{ error }
-    func Query() {}
-    func (T) Unwrap() error { Query(); return errors.ErrUnsupported }
-    func main() {}
-    `
-  option = `--ignore-match 'interface{Unwrap() error}'`
-  expect run_on(code).stderr.contains("pass {option})")
-  expect run_on(code, option).exit_code == 0
-}
-
-test "a recursion changes in one stage, even if that's larger than was asked for" with scenarios {
-  code = `
-    package main
-
-    func Query() {}
-
-    func Even(n int) {
-      Query()
-      Odd(n - 1)
-    }
-
-    func Odd(n int) {
-      if n > 0 {
-        Even(n - 1)
-      }
-    }
-
-    func main() { Even(2) }
-    `
-  stdout = `
-    Stage 1 of 2
-      adds a context to m.Query (main.go:3)
-      leaves a placeholder in m.Even until stage 2
-
-    Stage 2 of 2
-      together, since they share an interface or a recursion:
-        adds a context to m.Even (main.go:5)
-        adds a context to m.Odd (main.go:10)
-
-    The plan changes 3 signatures in 2 stages. Each stage type-checks.
-    A placeholder remains at the entry point m.main (main.go:16).
-
-    `
-  expect run_on(code, "--entry m.main --stage-size 1") == CommandResult { stdout }
-}
-
-test "a method that only matches an outside interface is refused, with a way to go on"
-    with scenarios {
-  code = `
-    package main
-
-    import "io"
-
-    var _ io.Reader
-
-    type File struct{}
-
-    func Query() {}
-
-    func (File) Close() error {
-      Query()
-      return nil
-    }
-
-    func main() { File{}.Close() }
-    `
-  stderr = `
-    ctxplan: there's no plan, because:
-      m.File.Close (main.go:11) needs a context, but can't take a parameter:
-        it implements io.Closer (if that's a coincidence, pass --ignore-match io.Closer)
-        To allow a placeholder there, pass --entry m.File.Close
-
-    `
-  expect run_on(code, "--entry m.main") == CommandResult { exit_code: 1, stderr }
-}
-
-test "a name that could mean two functions is refused" with scenarios {
-  code = `
-    package store
-
-    func Query() {}
-    `
-  stderr = `
-    ctxplan: store.Query could be any of these:
-      m/a/store.Query
-      m/b/store.Query
-
-    `
-  expect run_in([("m/a/store/s.go", code), ("m/b/store/s.go", code)], "--target store.Query")
-    == CommandResult { exit_code: 2, stderr }
 }

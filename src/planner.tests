@@ -1,52 +1,6 @@
+// The planner's last check, and whole plans for generated modules.
 import ./offers { final_line, offer_for, one_file, with_entry_context }
 import ./sketches { Id, Stroke, is_joined, sketch }
-
-test "a method may come to match an interface that has nothing to do with the targets" {
-  sample = `
-    -- a.go
-    package m
-    import "context"
-    type Job struct{}
-    func (Job) Run() {}
-    type Service interface{ Run(context.Context) }
-    func start(s Service) { s.Run(context.TODO()) }
-    `
-  expect offer_for(sample, Request { targets: ["m.Job.Run"] }).patches.size == 1
-}
-
-test "constraints, promoted methods and a package's own tests are threaded" {
-  sample = `
-    -- a.go
-    package m
-    type G[T any] struct{}
-    func (G[T]) Slow(T) {}
-    func Use[T any, S interface{ Slow(T) }](s S, t T) { s.Slow(t) }
-    -- a_test.go
-    package m
-    import "testing"
-    type fake struct{ G[int] }
-    func (G[T]) extra(t T) { Use(G[T]{}, t) }
-    func TestA(t *testing.T) { fake{}.extra(1); (*fake).Slow(&fake{}, 2) }
-    `
-  patches = offer_for(sample, Request { targets: ["m.G.Slow"], tests_are_entries: true }, 1).patches
-  expect final_line(patches, "func Use")
-    == `func Use[T any, S interface{ Slow(context.Context, T) }](ctx context.Context, s S, t T) { s.Slow(ctx, t) }`
-  expect final_line(patches, "func TestA")
-    == `func TestA(t *testing.T) { fake{}.extra(context.TODO(), 1); (*fake).Slow(&fake{}, context.TODO(), 2) }`
-}
-
-test "a recursion by way of a callback changes in one stage" {
-  sample = `
-    -- a.go
-    package m
-    import "context"
-    func slow() {}
-    func retry(c context.Context, try func(context.Context)) { try(c) }
-    func walk() { retry(context.TODO(), func(context.Context) { visit() }) }
-    func visit() { slow(); walk() }
-    `
-  expect offer_for(sample, Request { targets: ["m.slow"] }, 1).patches.size == 2
-}
 
 test "the last check notices a missing context, or a placeholder that's left" {
   (code, goal) = sketch([:chain(2), :entry(2)])
