@@ -1,5 +1,5 @@
 // Checks which hooks a plan changes, against a model. src/rules/hooks.tests has the plain cases.
-import ./offers { hook_offer, offer_for }
+import ./offers { hook_offer }
 
 type Place = Int where 0 <= it < 4
 type Hook = Int where 0 <= it < 3

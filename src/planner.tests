@@ -1,5 +1,5 @@
 // The planner's last check, and whole plans for generated modules.
-import ./offers { final_line, offer_for, one_file, with_entry_context }
+import ./offers { final_line, offer_for }
 import ./sketches { Id, Stroke, is_joined, sketch }
 
 test "the last check notices a missing context, or a placeholder that's left" {
