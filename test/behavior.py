@@ -7,9 +7,10 @@ ran may now have stopped. A trial that can't be patched safely has to be refused
 """
 import os
 import re
-import subprocess
 from pathlib import Path
 from typing import NamedTuple
+
+from modules import run, write
 
 
 class Trial(NamedTuple):
@@ -319,19 +320,6 @@ def link_trials():
         yield Trial(push + "func try#(context.Context) { outside.Pull#(7) }", pull, is_refused=True)
 
 
-def run(*command, check=True):
-    environment = os.environ | {"CGO_ENABLED": "0", "GOTOOLCHAIN": "local"}
-    result = subprocess.run(command, cwd="module", env=environment, text=True, capture_output=True)
-    assert not check or result.returncode == 0, result.stderr[:2000]
-    return result
-
-
-def write(path, text):
-    file = Path("module", path)
-    file.parent.mkdir(parents=True, exist_ok=True)
-    file.write_text(text)
-
-
 def go_file(number, trial):
     code = (trial.code + "\nfunc init() { trials[#] = try# }\n").replace("#", str(number))
     paths = ["context", "errors", "io", "net/http", "os", "y.io/outside"]
@@ -350,7 +338,7 @@ def plan():
     refused = set()
     while True:
         options = ["--out", "../patches", "--target", "m.slow*", "--entry", "m.main", "--stage-size", "100"]
-        result = run(os.environ["PROGRAM"], ".", *options, check=False)
+        result = run(os.environ["PROGRAM"], ".", *options, exit_code=None)
         if result.returncode == 0:
             return refused
         named = {int(number) for number in re.findall(r"\(t(\d+)\.go:", result.stderr)}

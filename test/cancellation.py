@@ -9,9 +9,10 @@ import os
 import random
 import re
 import shutil
-import subprocess
 from pathlib import Path
 from typing import NamedTuple
+
+from modules import run, write
 
 DEPTH = 4
 DRAWN_TRIALS = 300
@@ -261,22 +262,9 @@ def plain_trial(hop):
     return [Hop("named", source="own"), hop, Hop(), Hop("named")]
 
 
-def run(*command):
-    environment = os.environ | {"CGO_ENABLED": "0", "GOTOOLCHAIN": "local"}
-    result = subprocess.run(command, cwd="module", env=environment, text=True, capture_output=True)
-    assert result.returncode == 0, result.stderr[:2000]
-    return result
-
-
 def plan(folder):
     planned = run(os.environ["PROGRAM"], ".", "--out", f"../{folder}", "--target", "p0.*", "--stage-size", "300")
     return planned, sorted(Path(folder).iterdir())
-
-
-def write(path, text):
-    file = Path("module", path)
-    file.parent.mkdir(parents=True, exist_ok=True)
-    file.write_text(text)
 
 
 def check(trials, when, is_right):

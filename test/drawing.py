@@ -1,10 +1,11 @@
 """Draws Go functions with every kind of branch, loop and jump, and runs them along all of their paths."""
 import itertools
 import os
+import random
 import re
-import subprocess
-from pathlib import Path
 from typing import NamedTuple
+
+from modules import run, write
 
 STATEMENTS = 9
 
@@ -77,6 +78,10 @@ class Grammar(NamedTuple):
     literals_assign: bool = True  # to the variables around them
 
 
+def seeded():
+    return random.Random(int(os.environ.get("SEED", 1)))
+
+
 def draw_body(rng, grammar):
     labels = itertools.count()
     room = STATEMENTS
@@ -117,19 +122,11 @@ def draw_body(rng, grammar):
 def write_module(main, drawn, calls):
     """Takes a statement that runs each drawn function. Returns the lines of drawn.go."""
     lines = [line.replace("LINE", str(at + 1)) for at, line in enumerate(["package main", *drawn.splitlines()])]
-    Path("module").mkdir()
-    Path("module/go.mod").write_text("module m\n\ngo 1.24\n")
-    Path("module/main.go").write_text(main)
-    Path("module/explore.go").write_text(EXPLORER.replace("ALL", ", ".join(f"func() {{ {call} }}" for call in calls)))
-    Path("module/drawn.go").write_text("\n".join(lines) + "\n")
+    write("go.mod", "module m\n\ngo 1.24\n")
+    write("main.go", main)
+    write("explore.go", EXPLORER.replace("ALL", ", ".join(f"func() {{ {call} }}" for call in calls)))
+    write("drawn.go", "\n".join(lines) + "\n")
     return lines
-
-
-def run(*command, exit_code=0):
-    environment = os.environ | {"CGO_ENABLED": "0", "GOTOOLCHAIN": "local"}
-    result = subprocess.run(command, cwd="module", env=environment, text=True, capture_output=True)
-    assert result.returncode == exit_code, result.stderr[:2000]
-    return result
 
 
 def explore(count, expected):
@@ -148,3 +145,21 @@ def require_none(wrong, problem, lines):
         first = max(at for at in range(line) if lines[at].startswith("func "))
         print(f"line {line} {problem}:", "\n".join(lines[first:]).split("\nfunc ")[0], sep="\n")
     assert not wrong, f"{len(wrong)} lines {problem}"
+
+
+def judge_warnings(main, imports, functions, calls, warning, options=()):
+    """Plans for some drawn functions. The warnings have to name just the lines that the patched ones note.
+
+    warning is a pattern, whose two groups are a function's number and a line.
+    """
+    drawn = "\n".join(functions)
+    lines = write_module(main, f"{imports}\n{drawn}", calls)
+    usual = ["--out", "../patches", "--target", "m.slow*", "--entry", "m.main", "--stage-size", "100000"]
+    planned = run(os.environ["PROGRAM"], ".", *usual, *options)
+    warned = {int(line): number for number, line in re.findall(warning, planned.stderr)}
+    assert len(warned) == len(planned.stderr.splitlines()), planned.stderr[:2000]
+    run("patch", "-s", "-p1", "-i", "../patches/stage-001.patch")
+    noted = explore(len(functions), warned)
+    assert len(functions) / 2 < len(noted) < drawn.count("LINE") * 0.7, "the functions are too one-sided"
+    require_none(noted - set(warned), "got no warning", lines)
+    require_none(set(warned) - noted, "got a needless warning", lines)

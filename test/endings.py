@@ -6,11 +6,7 @@ judge of what can lead to what is Go itself. The contexts are fakes, which end o
 that a function's own code shows it. The last functions are entry points, which make their own context.
 Set SEED to draw other functions.
 """
-import os
-import random
-import re
-
-from drawing import CHOICE, LOOP, Grammar, draw_body, explore, require_none, run, write_module
+from drawing import CHOICE, LOOP, Grammar, draw_body, judge_warnings, seeded
 
 RECEIVERS = 1500
 FUNCTIONS = RECEIVERS + 500
@@ -137,21 +133,15 @@ def call_of(number):
 
 
 def main():
-    rng = random.Random(int(os.environ.get("SEED", 1)))
-    functions = "\n".join(draw_function(rng, number) for number in range(FUNCTIONS))
-    lines = write_module(MAIN, 'import  ("context"; "testing")\n' + functions, map(call_of, range(FUNCTIONS)))
-
-    options = ["--out", "../patches", "--target", "m.slow*", "--entry", "m.main", "--stage-size", "100000"]
-    options += ["--entry", "m.FEntry*", "--entry-context"]
-    planned = run(os.environ["PROGRAM"], ".", *options)
-    warning = r"m\.F(?:Entry)?(\d+) passes on its context at drawn\.go:(\d+), after it has ended"
-    warned = {int(line): number for number, line in re.findall(warning, planned.stderr)}
-    assert len(warned) == len(planned.stderr.splitlines()), planned.stderr[:2000]
-    run("patch", "-s", "-p1", "-i", "../patches/stage-001.patch")
-    late = explore(FUNCTIONS, warned)
-    assert FUNCTIONS / 2 < len(late) < functions.count("LINE") * 0.7, "the functions are too one-sided"
-    require_none(late - set(warned), "got no warning", lines)
-    require_none(set(warned) - late, "got a needless warning", lines)
+    rng = seeded()
+    judge_warnings(
+        MAIN,
+        'import  ("context"; "testing")',
+        [draw_function(rng, number) for number in range(FUNCTIONS)],
+        [call_of(number) for number in range(FUNCTIONS)],
+        r"m\.F(?:Entry)?(\d+) passes on its context at drawn\.go:(\d+), after it has ended",
+        ["--entry", "m.FEntry*", "--entry-context"],
+    )
 
 
 main()

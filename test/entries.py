@@ -8,9 +8,10 @@ other entry points.
 import os
 import random
 import shutil
-import subprocess
 from pathlib import Path
 from typing import NamedTuple
+
+from modules import run, write
 
 ENTRIES = 1000
 NAMES = ["a", "b", "ctx"]
@@ -100,22 +101,22 @@ def draw(rng):
     return lines, calls, starts
 
 
-def run(folder, *command):
-    environment = os.environ | {"CGO_ENABLED": "0", "GOTOOLCHAIN": "local"}
-    result = subprocess.run(command, cwd=folder, env=environment, text=True, capture_output=True)
-    assert result.returncode == 0 and not result.stderr, result.stderr[:2000]
+def output_of(folder, *command):
+    """Requires the command to print no warning."""
+    result = run(*command, folder=folder)
+    assert not result.stderr, result.stderr[:2000]
     return result.stdout
 
 
 def check(folder, options, calls, starts):
     """Plans, and runs each stage. Returns the description of the stages."""
     options += ["--out", f"../{folder}.patches", "--target", "m.slow", "--entry", "m.Entry*", "--stage-size", "1"]
-    stages, closing = run(folder, os.environ["PROGRAM"], ".", *options).split(" Each stage type-checks.\n")
+    stages, closing = output_of(folder, os.environ["PROGRAM"], ".", *options).split(" Each stage type-checks.\n")
     patches = sorted(Path(f"{folder}.patches").iterdir())
     assert len(patches) == max(CALLEES.values())
     for stage, patch in enumerate(patches, 1):
-        run(folder, "patch", "-s", "-p1", "-i", f"../{patch}")
-        got = dict(line.split() for line in run(folder, "go", "run", "-gcflags=-N -l", ".").splitlines())
+        output_of(folder, "patch", "-s", "-p1", "-i", f"../{patch}")
+        got = dict(line.split() for line in output_of(folder, "go", "run", "-gcflags=-N -l", ".").splitlines())
         for line, call in calls.items():
             wanted = str(call.passed.line) if call.passed and call.stage <= stage else "<nil>"
             assert got[str(line)] == wanted, f"{patch}: line {line} passed {got[str(line)]}, and not {wanted}"
@@ -133,10 +134,9 @@ def check(folder, options, calls, starts):
 def main():
     lines, calls, starts = draw(random.Random(int(os.environ.get("SEED", 1))))
     assert 0.3 < sum(1 for call in calls.values() if call.passed) / len(calls) < 0.7, "the calls are too one-sided"
-    Path("with").mkdir()
-    Path("with/go.mod").write_text("module m\n\ngo 1.22\n")
-    Path("with/main.go").write_text(MAIN.replace("ALL", "; ".join(f"Entry{n}()" for n in range(ENTRIES))))
-    Path("with/drawn.go").write_text("\n".join(lines) + "\n")
+    write("go.mod", "module m\n\ngo 1.22\n", "with")
+    write("main.go", MAIN.replace("ALL", "; ".join(f"Entry{n}()" for n in range(ENTRIES))), "with")
+    write("drawn.go", "\n".join(lines) + "\n", "with")
     shutil.copytree("with", "without")
 
     placeholders = {line: call._replace(passed=None) for line, call in calls.items()}

@@ -4,11 +4,7 @@
 The warnings have to name just the lines at which some run of the patched program passed a context that
 isn't made from the incoming request's. Set SEED to draw other handlers.
 """
-import os
-import random
-import re
-
-from drawing import Grammar, draw_body, explore, require_none, run, write_module
+from drawing import Grammar, draw_body, judge_warnings, seeded
 
 FUNCTIONS = 600
 
@@ -52,25 +48,19 @@ GRAMMAR = Grammar(
 )
 
 
-def main():
-    rng = random.Random(int(os.environ.get("SEED", 1)))
-    functions = "\n".join(
-        f"func F{number}(w http.ResponseWriter, req *http.Request) {{ {START}\n{draw_body(rng, GRAMMAR)}\n}}"
-        for number in range(FUNCTIONS)
-    )
-    calls = [f"F{number}(nil, incoming())" for number in range(FUNCTIONS)]
-    lines = write_module(MAIN, 'import  ("context"; "net/http")\n' + functions, calls)
+def draw_handler(rng, number):
+    return f"func F{number}(w http.ResponseWriter, req *http.Request) {{ {START}\n{draw_body(rng, GRAMMAR)}\n}}"
 
-    options = ["--out", "../patches", "--target", "m.slow*", "--entry", "m.main", "--stage-size", "100000"]
-    planned = run(os.environ["PROGRAM"], ".", *options)
-    warning = r"m\.F(\d+) passes on its request's context at drawn\.go:(\d+), after it has replaced the request"
-    warned = {int(line): number for number, line in re.findall(warning, planned.stderr)}
-    assert len(warned) == len(planned.stderr.splitlines()), planned.stderr[:2000]
-    run("patch", "-s", "-p1", "-i", "../patches/stage-001.patch")
-    lost = explore(FUNCTIONS, warned)
-    assert FUNCTIONS / 2 < len(lost) < functions.count("LINE") * 0.7, "the handlers are too one-sided"
-    require_none(lost - set(warned), "got no warning", lines)
-    require_none(set(warned) - lost, "got a needless warning", lines)
+
+def main():
+    rng = seeded()
+    judge_warnings(
+        MAIN,
+        'import  ("context"; "net/http")',
+        [draw_handler(rng, number) for number in range(FUNCTIONS)],
+        [f"F{number}(nil, incoming())" for number in range(FUNCTIONS)],
+        r"m\.F(\d+) passes on its request's context at drawn\.go:(\d+), after it has replaced the request",
+    )
 
 
 main()

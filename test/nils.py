@@ -6,11 +6,11 @@ all of the other lines and on none of those. Each function tests all that may fa
 every nil. Set SEED to draw other functions.
 """
 import os
-import random
 import re
 from pathlib import Path
 
-from drawing import CHOICE, LOOP, Grammar, draw_body, explore, require_none, run, write_module
+from drawing import CHOICE, LOOP, Grammar, draw_body, explore, require_none, seeded, write_module
+from modules import run
 
 FUNCTIONS = 1500
 
@@ -85,7 +85,7 @@ def draw_function(rng, number):
 
 
 def main():
-    rng = random.Random(int(os.environ.get("SEED", 1)))
+    rng = seeded()
     functions = "\n".join(draw_function(rng, number) for number in range(FUNCTIONS))
     calls = [f"F{number}(fresh())" if number % 2 else f"Entry{number}()" for number in range(FUNCTIONS)]
     lines = write_module(MAIN, IMPORTS + functions, calls)
