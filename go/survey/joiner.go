@@ -45,6 +45,9 @@ func (j joiner) result(of *function, i int, at token.Pos) slot {
 	return j.variable(of.signature.Results().At(i), at)
 }
 
+// A target that was never looked up would be taken to leave its hook.
+func (j joiner) canSkip(slot) bool { return false }
+
 func (j joiner) visit(node ast.Node, around []*function) {
 	if value, ok := node.(ast.Expr); ok && mayHoldFunctions(value) {
 		if found := j.info.Types[value]; found.IsValue() && holdsFunctions(found.Type) && j.slotOf[value].typ == nil {
@@ -237,7 +240,7 @@ func (j joiner) findSlot(value ast.Expr, t types.Type) slot {
 		case builtin == "make":
 			found.holder = j.addUnnamedHook(value, value.Args[0])
 		case builtin == "append":
-			found = sourcesIn(j.fileSurveyor, j, value.Args)[0]
+			found = appendSources(nil, j.fileSurveyor, j, value.Args)[0]
 		case hasSignature:
 			found = j.variable(signature.Results().At(0), value.Pos())
 		}

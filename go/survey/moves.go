@@ -16,6 +16,7 @@ type follower[P any] interface {
 	field(field *types.Var, at token.Pos) P
 	result(of *function, i int, at token.Pos) P
 	give(to, from P, at token.Pos)
+	canSkip(from P) bool // whether it needn't be told where a value goes, which saves finding that
 
 	// visit sees each node first. It deals with the moves that followers take differently, such as calls.
 	// around has the function and the literals that the node is in, with the innermost last.
@@ -31,6 +32,9 @@ func followMoves[P any](s *fileSurveyor, f follower[P]) {
 
 func followMovesIn[P any](s *fileSurveyor, f follower[P], root ast.Node, around []*function) {
 	ast.Inspect(root, func(node ast.Node) bool {
+		if node == nil {
+			return false
+		}
 		f.visit(node, around)
 		switch node := node.(type) {
 		case *ast.FuncDecl:
@@ -53,13 +57,16 @@ func followMovesIn[P any](s *fileSurveyor, f follower[P], root ast.Node, around 
 
 // giveAll reads all of a list's values before it asks where any of them goes.
 func giveAll[P any](s *fileSurveyor, f follower[P], values []ast.Expr, to func(i int) P) {
-	for i, from := range sourcesIn(s, f, values) {
-		f.give(to(i), from, nth(values, i).Pos())
+	var room [4]P
+	for i, from := range appendSources(room[:0], s, f, values) {
+		if !f.canSkip(from) {
+			f.give(to(i), from, nth(values, i).Pos())
+		}
 	}
 }
 
-// sourcesIn takes a list of values, which one call may give.
-func sourcesIn[P any](s *fileSurveyor, f follower[P], values []ast.Expr) (sources []P) {
+// appendSources takes a list of values, which one call may give.
+func appendSources[P any](sources []P, s *fileSurveyor, f follower[P], values []ast.Expr) []P {
 	for _, value := range values {
 		if results := s.severalResults(value); results != nil {
 			for i := range results.Len() {

@@ -36,6 +36,8 @@ func (r router) result(of *function, i int, _ token.Pos) []keeper { return []kee
 
 func (r router) give(to, from []keeper, _ token.Pos) { r.send(from, to...) }
 
+func (r router) canSkip(from []keeper) bool { return len(from) == 0 }
+
 func (r router) visit(node ast.Node, _ []*function) {
 	switch node := node.(type) {
 	case *ast.FuncDecl:
