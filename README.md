@@ -80,9 +80,9 @@ this program. One build is planned: this system's, with its tests and without cg
 and from other modules, aren't seen.
 
 ## What's proved, and what's tested
-In short, it's proved that a plan adds just the parameters that are needed, in a sound order, and that no
-patch is saved unless every stage has passed the type checker. Reading your Go code, writing the patches'
-text, and whether the patched program still behaves as it did are only tested.
+In short, it's proved that a plan adds just the parameters that are needed by the calls that were found, with
+callees first, and that no patch is saved unless every stage has passed the type checker. Finding those calls,
+writing the patches' text, and whether the patched program still behaves as it did are only tested.
 
 The Go code (go/ and src/golang.go) reads your module and finds its calls, interfaces, hooks and contexts.
 The plan is made from those findings, in Stet. The proofs take the findings, the choice of hooks to follow
@@ -186,12 +186,12 @@ There's a warning for a call whose context isn't followed, as in `Query(s.ctx)`,
 patches. There's none for a callback that isn't followed, since the call to it isn't seen.
 
 ### Stored functions
-Stored functions are followed too. A *hook* is a variable, field, parameter, result or named type that
-holds a function, or a slice, array or map of them, such as `var fetch = doFetch`. Hooks are joined where
-a function goes from one to another. If a function in them needs a context, they all gain one together,
-with all that's stored in them, and each call through them passes its own caller's. If a function enters
-or leaves them another way, as by outside code, a channel, `any` or a pointer, the plan is refused. A
-named function type may be put in one of the module's interfaces that has methods, as an adapter is.
+A *hook* is a variable, field, parameter, result or named type in your module that holds a function, or a
+slice, array or map of them. Hooks are joined where a function goes from one to another. If a function in
+them needs a context, they all gain one together, with all that's stored in them, and each call through them
+passes its own caller's. If a function enters or leaves them another way, as by outside code, a channel,
+`any` or a pointer, the plan is refused. A named function type may be put in one of the module's interfaces
+that has methods, as an adapter is.
 
 A literal uses the context of the function around it, unless its hook changes. If it's stored in a field
 or a package's variable, even an outside one such as `pool.New`, there's a warning, since it may run much
