@@ -193,7 +193,8 @@ passes its own caller's. If a function enters or leaves them another way, as by 
 `any` or a pointer, the plan is refused. A named function type may be put in one of the module's interfaces
 that has methods, as an adapter is.
 
-A literal uses the context of the function around it, unless its hook changes. If it's stored in a field
+A literal uses the context of the function around it, unless it receives its own or its hook changes. So work
+that's started with `go` or `defer` is canceled along with its caller. If the literal is stored in a field
 or a package's variable, even an outside one such as `pool.New`, there's a warning, since it may run much
 later. It's followed through hooks, local variables, interfaces, slices and maps, in and out of your own
 functions, and into a literal that uses it. Outside code is taken to wrap it if it returns a function, or the

@@ -2,7 +2,7 @@
 """Runs generated functions along every path, to see where a plan passes a context that has ended.
 
 The warnings have to name just the lines at which some run of the patched program passed one. So the
-judge of what can lead to what is Go itself. The contexts are fakes, which end only as NOTES.md says
+judge of what can lead to what is Go itself. The contexts are fakes, which end only as README.md says
 that a function's own code shows it. The last functions are entry points, which make their own context.
 Set SEED to draw other functions.
 """
